@@ -1,0 +1,56 @@
+# Notes
+
+## Open questions
+1. **Which shifts are "on both sides" of a missing report?** A report is made at a handover, so we
+   take them to be the shift that ends there and the one that begins there. If Tuesday afternoon has
+   no report, Tuesday morning and Tuesday afternoon are unjudged. Tuesday night is judged as usual,
+   since its own report and the next one are both in.
+2. **May a cashier who works a double rate their own first shift?** The brief doesn't say, and
+   refusing would leave two shifts unjudged. So they may, it counts, and the shift says so.
+3. **How late may a report be?** It can be filed until the next shift's report opens. One that's
+   over an hour late counts like any other, and is marked as late.
+4. **What if the wrong person files a shift's report?** It can't be withdrawn or handed to someone
+   else, since that would also be a way out of a bad verdict. They can attach an explanation.
+
+## Rules that always hold
+### Reports
+- Each shift has at most one arrival report. Whoever files it is that shift's cashier.
+- A report is filed in the cashier's own name, and only while its shift's report is open.
+- Only its cashier can correct a report. What they first said, and when they changed it, stay on
+  record.
+- A report locks when the next cashier files theirs. Nobody can change it then, even a manager.
+- A report is never removed.
+- Changing the store's hours never moves a shift that has a report.
+
+### Verdicts
+- Each area of a shift is judged by its own report and the next shift's: poor then fine is *fixed*,
+  fine then fine is *kept up*, poor then poor is *inherited*, and fine then poor is *let slip*.
+- Nobody is blamed for something that was already poor when they arrived.
+- A missing report leaves the shifts on both sides of it unjudged.
+- A problem is traced to the shift that found the area fine and left it poor. It's never traced
+  across a missing report.
+- An explanation never changes a verdict.
+
+### Who may see and do what
+- **A visitor** can only sign in, or choose a password by a mailed link. Nobody joins uninvited.
+- **A cashier** files and corrects their own reports, sees their own record, and explains their own
+  shifts. They see the report that follows each of their shifts, without its cashier's name. They
+  see no other report, and nobody else's record or explanation.
+- **A manager** can do all that a cashier can, and sees every shift, record and explanation. Only a
+  manager sets the hours, replies to explanations, and invites, promotes or disables people.
+- Only a shift's cashier can write or change its explanation.
+
+## Other rules that you'd notice
+- A day has two to four shifts, which start at least two hours apart. Each lasts until the next one
+  starts, so in a store that closes overnight, the opener's report judges the closer.
+- A shift belongs to the day on which it starts, and all times are the store's.
+- A shift's report opens 30 minutes before it starts, and closes when the next one opens.
+- A cashier isn't shown the previous report, so they rate what they see.
+- If the next report is missing, a report locks when any later one is filed.
+- A shift's verdicts can change until the report after it has locked, and the shift says so.
+- New hours begin on the next day. Until the first report is filed, they apply at once.
+- Shifts before the store's first report aren't counted as missing.
+- If an area is poor on both sides of a missing report, that's two problems, since it may have been
+  fixed in between. The second is untraced.
+- A repair rate is what someone fixed, out of what they found poor on their judged shifts.
+- An explanation that's changed after a manager has read it is unread again.
