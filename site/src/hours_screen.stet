@@ -1,0 +1,83 @@
+// Where a manager sets the store's time zone and shifts.
+import editing { Draft }
+import icons { Icon }
+import locale
+import widgets/combobox { Option }
+import widgets/toasts
+import ../../share/timetable { ShiftPlan, max_shifts, min_shifts }
+import ../../src/hours { Timetable }
+import ./layout { Field, Layout }
+
+view HoursScreen() at "/hours" in Layout {
+  live timetable = await Server.hours.current()
+
+  <title>"Store hours"</title>
+  <header>
+    <hgroup>
+      <h1>"Store hours"</h1>
+      <p>"Each shift gets one arrival report, and lasts until the next one starts."</p>
+    </hgroup>
+  </header>
+  <HoursForm timetable={@timetable}/>
+}
+
+view HoursForm(timetable: Timetable) {
+  var device_zone = locale.zone_name()
+  var draft = Draft.of(timetable).preset((edit new) => {
+    if timetable.zone is none { new.zone.set(@device_zone) }
+  })
+
+  <form
+    class="card"
+    edits={edit @draft}
+    key={1}
+    on.submit={
+      await Server.hours.set(form)
+      toasts.show("The hours have been saved.", kind: :success)
+    }
+  >
+    <ZoneField zone={edit @draft.zone} initial={timetable.zone else @device_zone}/>
+    <ShiftFields shifts={edit @draft.shifts}/>
+    <footer><button class="primary">"Save hours"</button></footer>
+  </form>
+}
+
+fn zone_option(name: Str) -> Option { Option { value: name, label: name.replace("_", " ") } }
+
+view ZoneField(edit zone: Draft<Text?>, initial: Text?) {
+  var words = ""
+  live found = Server.hours.find_zones(@words)
+
+  <div>
+    <label>
+      "Time zone"
+      <combobox.SelectField
+        value={edit @zone}
+        options={@found.map(names => names.map(name => zone_option(name)))}
+        saved={initial.map(name => zone_option(name))}
+        placeholder="Type a city, such as Chicago"
+        on.search={@words = value}
+      />
+    </label>
+  </div>
+}
+
+// The server puts the shifts in order, so rows are only added and removed at the end.
+view ShiftFields(edit shifts: Draft<List<ShiftPlan>>) {
+  for i, _ in @shifts key i {
+    <div class="shift-fields">
+      <Field label="Shift {i + 1} name" value={edit @shifts[i].name} required/>
+      <Field label="Shift {i + 1} starts" type="time" value={edit @shifts[i].starts} required/>
+    </div>
+  }
+  <div class="row">
+    <button type="button" disabled={@shifts.size >= max_shifts} on.click={_ = @shifts.add()}>
+      <Icon name={icons.plus}/>
+      "Add a shift"
+    </button>
+    <button type="button" disabled={@shifts.size <= min_shifts} on.click={_ = @shifts.pop()}>
+      <Icon name={icons.minus}/>
+      "Remove the last"
+    </button>
+  </div>
+}

@@ -1,0 +1,43 @@
+// The store's time zone and shifts, which a manager sets.
+import calls
+import calls { Edit }
+import text_search
+import tzdata
+import server/backend { Staff, Tx }
+import ../share/timetable
+import ../share/timetable { ShiftPlan }
+import ./state { State }
+
+// A new store has the usual shifts, and no zone.
+pub data Timetable { zone: Text?, shifts: List<ShiftPlan> }
+
+const max_zones_offered = 30
+
+export query current(manager: Staff, db: State) -> Timetable {
+  hours = db.newest_hours(manager)
+    else return Timetable { zone: none, shifts: timetable.usual_shifts() }
+
+  Timetable { zone: hours.zone, shifts: hours.shifts }
+}
+
+export query find_zones(_: Staff, words: Text) -> List<Text> {
+  var found = tzdata.names().filter(name => text_search.contains(name.replace("_", " "), words))
+  found.truncate(max_zones_offered)
+  found
+}
+
+export mutation set(
+  manager: Staff,
+  edit db: State,
+  edit tx: Tx,
+  change: Edit<Timetable>,
+) -> Timetable {
+  typed = change.over(current(manager, db))
+  zone = typed.zone else ""
+  if tzdata.load(zone) is none {
+    fail calls.invalid("Choose the store's time zone.", field: "zone")
+  }
+
+  db.set_hours(tx, zone, typed.shifts.sorted_by(shift => shift.starts))
+  current(manager, db)
+}

@@ -1,0 +1,45 @@
+import test_tabs { css }
+import server/scenarios { TestClient }
+import ../share/timetable { plan }
+import ./account { joined, signed_in }
+import ./main { play }
+
+with scenarios
+
+pub fn set_hours(manager: TestClient, zone: Str, shifts: List<ShiftPlan>) {
+  was = manager.send(Server.hours.current())
+  _ = manager.send(Server.hours.set(Edit.of(was, Timetable { zone: Text(zone), shifts })))
+}
+
+test "a manager sets the hours, and the shifts are put in order" with test_tabs {
+  play(() => {
+    manager = signed_in("admin")
+    tab = manager.open_tab("/hours")
+    tab.type("Time zone", "new york")
+    tab.click("America/New York")
+    tab.click("Add a shift")
+    tab.type("Shift 4 name", "Lunch")
+    tab.type("Shift 4 starts", "13:00")
+    tab.click("Save hours")
+    expect tab.is_visible("Shifts have to start at least two hours apart.")
+
+    tab.type("Shift 4 starts", "11:00")
+    tab.click("Save hours")
+    expect tab.value("Shift 2 name") == "Lunch" and tab.is_disabled("Add a shift")
+    saved = manager.send(Server.hours.current())
+    expect saved.zone == "America/New_York"
+    expect saved.shifts
+      == [plan("Morning", 6), plan("Lunch", 11), plan("Afternoon", 14), plan("Night", 22)]
+  })
+}
+
+test "the hours need a real time zone, and a manager" {
+  play(() => {
+    expect set_hours(signed_in("admin"), "Mars/Olympus", timetable.usual_shifts()) fails e
+      and e.message == "Choose the store's time zone."
+
+    usual = Timetable { zone: none, shifts: timetable.usual_shifts() }
+    change = Edit.of(usual, Timetable { ..usual, zone: "UTC" })
+    expect joined("ann").send(Server.hours.set(change)) fails e and e.kind is :forbidden
+  })
+}
