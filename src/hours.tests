@@ -1,8 +1,9 @@
 import test_tabs { css }
 import server/scenarios { TestClient }
 import ../share/timetable { plan }
-import ./account { joined, signed_in }
+import ./account { signed_in }
 import ./main { play }
+import ./people { hired }
 
 with scenarios
 
@@ -13,7 +14,7 @@ pub fn set_hours(manager: TestClient, zone: Str, shifts: List<ShiftPlan>) {
 
 test "a manager sets the hours, and the shifts are put in order" with test_tabs {
   play(() => {
-    manager = signed_in("admin")
+    manager = signed_in("meg")
     tab = manager.open_tab("/hours")
     tab.type("Time zone", "new york")
     tab.click("America/New York")
@@ -35,11 +36,11 @@ test "a manager sets the hours, and the shifts are put in order" with test_tabs 
 
 test "the hours need a real time zone, and a manager" {
   play(() => {
-    expect set_hours(signed_in("admin"), "Mars/Olympus", timetable.usual_shifts()) fails e
+    expect set_hours(signed_in("meg"), "Mars/Olympus", timetable.usual_shifts()) fails e
       and e.message == "Choose the store's time zone."
 
     usual = Timetable { zone: none, shifts: timetable.usual_shifts() }
     change = Edit.of(usual, Timetable { ..usual, zone: "UTC" })
-    expect joined("ann").send(Server.hours.set(change)) fails e and e.kind is :forbidden
+    expect hired("ann").send(Server.hours.set(change)) fails e and e.kind is :forbidden
   })
 }

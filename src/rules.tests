@@ -8,7 +8,7 @@ fn usual_hours() -> Hours {
 // Returns the name of the rule that this edit breaks, if any. Meg is the manager.
 fn broken_rule(user_id: Str, make_edit: fn(edit State)) -> Text? {
   before = State {}
-  role = if user_id == "meg" { Role.staff.rank() } else { 0 }
+  role = if user_id == "meg" { Role.manager.rank() } else { 0 }
   var after = copy before, tx = saved_state.fake_tx(user_id, Moment.epoch(), role)
   make_edit(edit after)
   saved_state.run_rules(before, after, edit tx)

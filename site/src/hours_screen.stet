@@ -6,18 +6,16 @@ import widgets/combobox { Option }
 import widgets/toasts
 import ../../share/timetable { ShiftPlan, max_shifts, min_shifts }
 import ../../src/hours { Timetable }
-import ./layout { Field, Layout }
+import ./layout { Field, Heading }
+import ./shell { Shell }
 
-view HoursScreen() at "/hours" in Layout {
+view HoursScreen() at "/hours" in Shell {
   live timetable = await Server.hours.current()
 
-  <title>"Store hours"</title>
-  <header>
-    <hgroup>
-      <h1>"Store hours"</h1>
-      <p>"Each shift gets one arrival report, and lasts until the next one starts."</p>
-    </hgroup>
-  </header>
+  <Heading
+    title="Store hours"
+    about="Each shift gets one arrival report, and lasts until the next one starts."
+  />
   <HoursForm timetable={@timetable}/>
 }
 
@@ -28,7 +26,7 @@ view HoursForm(timetable: Timetable) {
   })
 
   <form
-    class="card"
+    class="card form-card"
     edits={edit @draft}
     key={1}
     on.submit={

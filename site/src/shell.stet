@@ -1,0 +1,40 @@
+// The frame around the screens that need an account.
+import avatar { Avatar }
+import icons { Icon }
+import widgets/menus
+import ../../src/account { Me }
+import ./layout { Layout }
+
+pub view Shell(children: view()) in Layout {
+  live me = await Server.account.me()
+
+  task live { await Server.follow_changes() }
+
+  <div class="shell">
+    <header>
+      <a class="brand" href="/"><Icon name={icons.store}/>"How You Left the Store"</a>
+      <AccountMenu me={@me}/>
+    </header>
+    <main class="flow">children()</main>
+  </div>
+}
+
+view AccountMenu(me: Me) {
+  <div class="row account-menu">
+    <menus.Menu class="ghost" aria-label="Account menu">
+      view label() {
+        <Avatar name={me.name}/>
+        <span class="wide-only">{me.name}</span>
+      }
+      if me.is_manager {
+        <menus.MenuLink href="/people"><Icon name={icons.users}/>"People"</menus.MenuLink>
+        <menus.MenuLink href="/hours"><Icon name={icons.clock}/>"Store hours"</menus.MenuLink>
+      }
+      <menus.MenuLink href="/account"><Icon name={icons.user}/>"Your account"</menus.MenuLink>
+      <menus.MenuItem on.click={Server.sign_out("/")}>
+        <Icon name={icons.log_out}/>
+        "Sign out"
+      </menus.MenuItem>
+    </menus.Menu>
+  </div>
+}
