@@ -13,14 +13,11 @@ import server/store
 import ../share/timetable
 import ../share/timetable { ShiftPlan }
 import ./roles { Role }
+import ./schedule { Hours }
 
 // A form shows the message that follows each `where`.
 pub type UserName = Text
   where not it.is_blank() and it.char_count() <= 100, "Enter a name of up to 100 characters."
-
-// The store's time zone and shifts, from `first_day` on.
-pub data Hours { first_day: time.Date, zone: Text, shifts: List<ShiftPlan> }
-  where timetable.flaw(@shifts) is none
 
 pub type State {
   pub names: store.Table<Text, UserName> = store.Table(),  // by user id

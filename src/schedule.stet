@@ -1,0 +1,123 @@
+// When each shift is. Shifts are numbered one after another, through every change of hours, so
+// "the next shift" is always `number + 1`, and nothing else has to know about days or clocks.
+import time
+import tzdata
+import zone { LocalTime, Zone }
+import ../share/timetable
+import ../share/timetable { ShiftPlan }
+
+// A cashier who comes in a little early can file at once.
+const opens_early_by = 30m
+
+// The store's time zone and shifts, from `first_day` on.
+pub data Hours { first_day: time.Date, zone: Text, shifts: List<ShiftPlan> }
+  where timetable.flaw(@shifts) is none
+
+// A shift as the store's own clock and calendar have it.
+pub data Shift {
+  key number: Int,
+  day: time.Date,
+  name: Text,
+  starts: time.TimeOfDay,
+  ends: time.TimeOfDay,
+}
+
+// A run of days that have the same hours.
+type Era { first_shift: Int, first_day: time.Date, zone: Zone, shifts: List<ShiftPlan> }
+
+// The first era also covers the days before it, and the last one goes on for ever.
+pub type Schedule { eras: List<Era> }
+
+// Takes each set of hours in order, with the number of its first shift. There has to be one.
+pub fn Schedule.new(saved: [(Int, Hours)]) -> Schedule {
+  Schedule {
+    eras: saved.map(((first_shift, hours)) => Era {
+      first_shift,
+      first_day: hours.first_day,
+      zone: load_zone(hours.zone),
+      shifts: hours.shifts,
+    }),
+  }
+}
+
+fn load_zone(name: Str) -> Zone {
+  tzdata.load(name) else panic("a zone is tested when it's set")
+}
+
+pub fn days_after(day: time.Date, count: Int) -> time.Date {
+  day.plus_days(count) else panic("the store's days are all near today")
+}
+
+// When the clocks skip a time or show it twice, this picks one moment for it.
+fn moment_of(store_zone: Zone, day: time.Date, of_day: time.TimeOfDay) -> Moment {
+  match store_zone.to_moment(LocalTime { date: day, time: of_day }) {
+    :unique(moment) | :ambiguous(moment, _) | :skipped(_, moment) => moment
+  }
+}
+
+fn Era.day_of(self, number: Int) -> time.Date {
+  days_after(@first_day, (number - @first_shift).floor_div(@shifts.size))
+}
+
+fn Era.plan_of(self, number: Int) -> read ShiftPlan {
+  @shifts[(number - @first_shift).floor_mod(@shifts.size)]
+}
+
+fn Schedule.era_of(self, number: Int) -> read Era {
+  @eras[@eras.find_last_where(era => era.first_shift <= number) else 0]
+}
+
+pub fn Schedule.start_of(self, number: Int) -> Moment {
+  era = @era_of(number)
+  moment_of(era.zone, era.day_of(number), era.plan_of(number).starts)
+}
+
+pub fn Schedule.opening_of(self, number: Int) -> Moment { @start_of(number) - opens_early_by }
+
+// What the store's clock showed at a moment, in the time zone that it had for this shift.
+pub fn Schedule.clock(self, number: Int, moment: Moment) -> LocalTime {
+  @era_of(number).zone.to_local(moment)
+}
+
+pub fn Schedule.shift(self, number: Int) -> Shift {
+  era = @era_of(number)
+  plan = era.plan_of(number)
+  ends = @clock(number, @start_of(number + 1)).time
+  Shift { number, day: era.day_of(number), name: plan.name, starts: plan.starts, ends }
+}
+
+// The first shift that starts on this day or later.
+pub fn Schedule.first_shift_from(self, day: time.Date) -> Int {
+  index = @eras.find_last_where(era => era.first_day <= day) else 0
+  era = @eras[index]
+  number = era.first_shift + time.days_between(era.first_day, day) * era.shifts.size
+
+  // A move to another time zone can leave out a day.
+  if @eras.get(index + 1) is some(next) { min(number, next.first_shift) } else { number }
+}
+
+// The one shift whose report can be filed at this moment.
+pub fn Schedule.open_shift(self, now: Moment) -> Int {
+  // No time zone is two days ahead of UTC, so this starts from a shift that's still to come.
+  var number = @first_shift_from(days_after(time.date(now), 3))
+  while @opening_of(number) > now { number -= 1 }
+  number
+}
+
+// Says where new hours take over: at which shift, and on which day. That's tomorrow's first shift,
+// unless it would then be open already, or come before the shift that it follows.
+pub fn Schedule.takeover(
+  self,
+  now: Moment,
+  new_zone: Str,
+  first_start: time.TimeOfDay,
+) -> (Int, time.Date) {
+  today = @clock(@open_shift(now), now + opens_early_by).date
+  newest_era = @eras[@eras.size - 1]
+  number = max(@first_shift_from(days_after(today, 1)), newest_era.first_shift)
+  earliest = max(now + opens_early_by, @start_of(number - 1))
+  store_zone = load_zone(new_zone)
+  var day = days_after(@shift(number - 1).day, 1)
+  while moment_of(store_zone, day, first_start) <= earliest { day = days_after(day, 1) }
+  (number, day)
+}

@@ -1,0 +1,88 @@
+import ../share/timetable { plan }
+
+fn at(text: Str) -> Moment { time.parse(text) else panic("not a time") }
+fn on(text: Str) -> time.Date { time.Date.parse(text) else panic("not a date") }
+
+// Shift 1 is the morning of Monday, March 1.
+fn chicago_hours() -> Hours {
+  Hours { first_day: on("2027-03-01"), zone: "America/Chicago", shifts: timetable.usual_shifts() }
+}
+
+fn chicago() -> Schedule { Schedule([(1, chicago_hours())]) }
+
+fn describe(shift: Shift) -> Text {
+  "{shift.day} {shift.name} {shift.starts.hour}-{shift.ends.hour}"
+}
+
+test "a night belongs to the day on which it starts, and is followed by the next morning" {
+  expect describe(chicago().shift(3)) == "2027-03-01 Night 22-6"
+  expect describe(chicago().shift(4)) == "2027-03-02 Morning 6-14"
+  expect describe(chicago().shift(0)) == "2027-02-28 Night 22-6"
+  expect chicago().open_shift(at("2027-03-02T03:00:00-06:00")) == 3
+}
+
+test "a report opens half an hour before its shift, by the store's clock" {
+  expect chicago().open_shift(at("2027-03-01T13:29:59-06:00")) == 1
+  expect chicago().open_shift(at("2027-03-01T13:30:00-06:00")) == 2
+}
+
+test "the night when the clocks go forward is an hour shorter" {
+  night = chicago().first_shift_from(on("2027-03-14")) - 1
+  expect chicago().start_of(night + 1) - chicago().start_of(night) == 7h
+}
+
+test "new hours take over with tomorrow's first shift" {
+  shifts = [plan("Day", 7), plan("Late", 19)]
+  (number, first_day) =
+    chicago().takeover(at("2027-03-02T15:00:00-06:00"), "America/Chicago", shifts[0].starts)
+  changed =
+    Schedule([(1, chicago_hours()), (number, Hours { ..chicago_hours(), first_day, shifts })])
+  expect describe(changed.shift(6)) == "2027-03-02 Night 22-7"
+  expect describe(changed.shift(7)) == "2027-03-03 Day 7-19"
+  expect describe(changed.shift(9)) == "2027-03-04 Day 7-19"
+}
+
+table Place  | zone: Str {
+  chicago    | "America/Chicago"
+  london     | "Europe/London"
+  kiritimati | "Pacific/Kiritimati"
+  pago_pago  | "Pacific/Pago_Pago"
+}
+
+type Minutes = Int where 0 <= it <= 4_000
+type FirstHour = Int where 0 <= it <= 11
+data Change { after: Minutes, place: Place, first_hour: FirstHour, has_three: Bool }
+
+fn shifts_for(change: Change) -> List<ShiftPlan> {
+  var shifts: List<ShiftPlan> = [plan("A", change.first_hour), plan("B", change.first_hour + 10)]
+  if change.has_three { shifts.push(plan("C", change.first_hour + 12)) }
+  shifts
+}
+
+// The changes begin just before Chicago's clocks go forward, and may cross the date line.
+test "whatever the changes, shifts stay in order, and none that has opened is moved" (
+  changes: List<Change>,
+) {
+  var saved: List<(Int, Hours)> = [(1, chicago_hours())]
+  var now = at("2027-03-12T00:00:00Z")
+  for change in changes[..min(changes.size, 6)] {
+    now = now + 1m * change.after
+    (before, shifts) = (Schedule(saved), shifts_for(change))
+    (number, first_day) = before.takeover(now, change.place.zone, shifts[0].starts)
+    saved.retain(((first_shift, _)) => first_shift != number)
+    saved.push((number, Hours { first_day, zone: change.place.zone, shifts }))
+
+    (after, open) = (Schedule(saved), before.open_shift(now))
+    expect after.open_shift(now) == open
+    expect after.opening_of(open) <= now < after.opening_of(open + 1)
+    for old_shift in open - 8..=open {
+      expect after.start_of(old_shift) == before.start_of(old_shift)
+    }
+
+    for shift in open - 8..open + 16 {
+      expect after.start_of(shift) < after.start_of(shift + 1)
+      day = after.shift(shift).day
+      expect after.first_shift_from(day) <= shift < after.first_shift_from(days_after(day, 1))
+    }
+  }
+}
