@@ -6,3 +6,11 @@ part of state
 pub fn State.newest_hours(self, _manager: Staff) -> Hours? {
   @hours.all().reversed().limit(1).values().first()
 }
+
+pub type Filer = nobody | me | someone_else
+
+// Anyone may know whether a shift has its report, since they'd find out by trying to file one.
+pub fn State.filer(self, user: User, shift: Int) -> Filer {
+  filed = @reports.get(shift) else return :nobody
+  if filed.cashier_id == user.id { :me } else { :someone_else }
+}

@@ -1,7 +1,8 @@
 import server/access_test { Customer }
-import server/scenarios { anonymous }
+import server/scenarios { anonymous, wait }
 import server/two_worlds
 import ./account { signed_in }
+import ./check_in { arrive, open_store }
 import ./main { play }
 import ./people { hired, id_of }
 
@@ -9,7 +10,10 @@ import ./people { hired, id_of }
 // finds each export by itself.
 test "each route keeps users apart" with scenarios {
   set_time_limit(5m)
-  access_test.run(play, set_up_users, [:shared("/_calls/reset/*")])
+  access_test.run(play, set_up_users, [
+    :shared("/_calls/reset/*"),
+    :shared_input("POST /_calls/check_in/file", "shift"),  // Anyone may take the open shift.
+  ])
 }
 
 // This plays a scene twice, changing only a secret, and fails if any route then sends an outsider
@@ -29,9 +33,13 @@ test "only a manager can tell what someone's email address is" with scenarios {
 
 // This is called for each of two cashiers, on one server.
 fn set_up_users(name: Str) -> Customer {
-  (cashier, signed_out, meg) = (hired(name), hired("old-{name}"), signed_in("meg"))
+  (cashier, signed_out, meg) = (hired(name), hired("old-{name}"), open_store())
   expect signed_out.post("/_calls/sign_out", "").status() == 204
   leaver = hired("left-{name}", :manager)
+
+  // Each cashier works one shift, and the next one is left open for the test to file.
+  arrive(cashier, [:trash], note: "{name} found a spill")
+  wait(8h)
   Customer {
     people: [cashier],
     staff: [copy meg],

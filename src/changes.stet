@@ -3,5 +3,34 @@ part of state
 
 pub fn State.set_hours(edit self, tx: saved_state.Tx, zone: Text, shifts: List<ShiftPlan>) {
   if timetable.flaw(shifts) is some(reason) { fail calls.invalid(reason) }
-  @hours.put(1, Hours { first_day: time.date(tx.now), zone, shifts })
+
+  // While there are no reports, nothing depends on the old hours, and these replace them.
+  (first_shift, first_day) = if @reports.size() > 0 and @schedule() is some(current) {
+    current.takeover(tx.now, zone, shifts[0].starts)
+  } else {
+    (1, time.date(tx.now))
+  }
+
+  if @has_reports_from(first_shift) {
+    fail calls.invalid("The server's clock is behind the latest report, so try again later.")
+  }
+
+  @hours.put(first_shift, Hours { first_day, zone, shifts })
+}
+
+pub fn State.file_report(edit self, tx: saved_state.Tx, shift: Int, findings: Findings) {
+  claim succeeds == (old @open_shift(tx.now) == shift and not old @has_reports_from(shift))
+  claim if succeeds {
+    @reports.row(shift) == some(Report { cashier_id: tx.user_id, filed_at: tx.now, findings })
+  }
+
+  if @open_shift(tx.now) != shift {
+    fail calls.invalid("That shift's report isn't open now, so yours wasn't filed.")
+  }
+
+  if @has_reports_from(shift) {
+    fail calls.invalid("That shift already has its arrival report, so this one wasn't filed.")
+  }
+
+  @reports.insert(shift, Report { cashier_id: tx.user_id, filed_at: tx.now, findings })
 }

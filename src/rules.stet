@@ -8,7 +8,7 @@ pub State is saved_state.Stored {
 
   fn rules(before: State, after: State, edit tx: saved_state.Tx) {
     // A new table won't compile until it's listed here.
-    State { names, hours } = after
+    State { names, hours, reports } = after
     is_manager = tx.role >= Role.manager.rank()
 
     only_own_name = names.all_changes(before.names, (id, _, _) => id == tx.user_id)
@@ -16,5 +16,30 @@ pub State is saved_state.Stored {
 
     managers_set_hours = hours.all_changes(before.hours, (_, _, _) => is_manager)
     tx.guard_rule("only a manager can set the hours", managers_set_hours)
+
+    latest_shift = report.latest_shift(before.reports)
+    only_later_shifts = hours.all_changes(before.hours, (first_shift, _, _) => {
+      latest_shift is not some(latest) or first_shift > latest
+    })
+
+    kept_only_later_shifts =
+      tx.keeps_rule("new hours don't move a shift that has a report", only_later_shifts)
+    proved require kept_only_later_shifts
+
+    open_shift = before.open_shift(tx.now)
+    filed_properly = reports.all_changes(before.reports, (shift, old_report, new_report) => {
+      old_report is not none
+        or (new_report?.cashier_id == tx.user_id
+          and new_report?.filed_at == tx.now
+          and open_shift == shift)
+    })
+
+    kept_filed_properly =
+      tx.keeps_rule("a report is filed in its cashier's name, while it's open", filed_properly)
+    proved require kept_filed_properly
+
+    stay_on_record = reports.all_old_rows(before.reports, _ => false)
+    kept_stay_on_record = tx.keeps_rule("what a report first said stays on record", stay_on_record)
+    proved require kept_stay_on_record
   }
 }

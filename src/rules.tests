@@ -1,15 +1,34 @@
 // These tests break each rule on purpose. The mutations never do, so nothing else would notice if a
 // rule were weakened or removed.
 
+import ../share/ratings { Area }
+import ./check_in { found }
+
+// The time is the start of shift 3.
+const now = Moment.epoch() + 22h
+
 fn usual_hours() -> Hours {
-  Hours { first_day: time.date(Moment.epoch()), zone: "UTC", shifts: timetable.usual_shifts() }
+  Hours { first_day: time.date(now), zone: "UTC", shifts: timetable.usual_shifts() }
+}
+
+fn report_by(cashier_id: Str, poor: [Area] = []) -> Report {
+  Report { cashier_id, filed_at: now, findings: found(poor) }
+}
+
+// Ann worked shift 1, and Bo shift 2.
+fn sample_state() -> State {
+  var sample = State {}
+  sample.hours.put(1, usual_hours())
+  sample.reports.put(1, report_by("ann"))
+  sample.reports.put(2, report_by("bo"))
+  sample
 }
 
 // Returns the name of the rule that this edit breaks, if any. Meg is the manager.
 fn broken_rule(user_id: Str, make_edit: fn(edit State)) -> Text? {
-  before = State {}
+  before = sample_state()
   role = if user_id == "meg" { Role.manager.rank() } else { 0 }
-  var after = copy before, tx = saved_state.fake_tx(user_id, Moment.epoch(), role)
+  var after = copy before, tx = saved_state.fake_tx(user_id, now, role)
   make_edit(edit after)
   saved_state.run_rules(before, after, edit tx)
   tx.broken_rule.map(rule => "{rule.text()}")
@@ -25,4 +44,26 @@ test "only a manager can set the hours" {
   expect broken_rule("meg", db => db.hours.put(9, usual_hours())) is none
   expect broken_rule("ann", db => db.hours.put(9, usual_hours()))
     == "only a manager can set the hours"
+}
+
+test "new hours don't move a shift that has a report" {
+  rule = "new hours don't move a shift that has a report"
+  expect broken_rule("meg", db => db.hours.put(each(0, 2), usual_hours())) == rule
+  expect broken_rule("meg", db => db.hours.remove(1)) == rule
+}
+
+test "a report is filed in its cashier's name, while it's open" {
+  rule = "a report is filed in its cashier's name, while it's open"
+  backdated = Report { ..report_by("cy"), filed_at: now - 1m }
+  expect broken_rule("cy", db => db.reports.put(3, report_by("cy"))) is none
+  expect broken_rule("meg", db => db.reports.put(3, report_by("cy"))) == rule
+  expect broken_rule("cy", db => db.reports.put(4, report_by("cy"))) == rule
+  expect broken_rule("cy", db => db.reports.put(3, backdated)) == rule
+}
+
+test "what a report first said stays on record" {
+  rule = "what a report first said stays on record"
+  expect broken_rule("bo", db => db.reports.remove(2)) == rule
+  expect broken_rule("bo", db => db.reports.put(2, report_by("bo", poor: [:trash]))) == rule
+  expect broken_rule("bo", db => db.reports.put(2, report_by("cy"))) == rule
 }

@@ -3,15 +3,17 @@
 import time
 import tzdata
 import zone { LocalTime, Zone }
-import ../share/timetable
-import ../share/timetable { ShiftPlan }
+import ../share/timetable { ShiftPlan, max_shifts, min_shifts }
 
 // A cashier who comes in a little early can file at once.
 const opens_early_by = 30m
 
+// After this long, a report may no longer show the store as the last shift left it.
+const late_after = 1h
+
 // The store's time zone and shifts, from `first_day` on.
 pub data Hours { first_day: time.Date, zone: Text, shifts: List<ShiftPlan> }
-  where timetable.flaw(@shifts) is none
+  where min_shifts <= @shifts.size <= max_shifts
 
 // A shift as the store's own clock and calendar have it.
 pub data Shift {
@@ -73,6 +75,10 @@ pub fn Schedule.start_of(self, number: Int) -> Moment {
 }
 
 pub fn Schedule.opening_of(self, number: Int) -> Moment { @start_of(number) - opens_early_by }
+
+pub fn Schedule.is_late(self, number: Int, filed_at: Moment) -> Bool {
+  filed_at > @start_of(number) + late_after
+}
 
 // What the store's clock showed at a moment, in the time zone that it had for this shift.
 pub fn Schedule.clock(self, number: Int, moment: Moment) -> LocalTime {

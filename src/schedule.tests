@@ -1,3 +1,4 @@
+import ../share/timetable
 import ../share/timetable { plan }
 
 fn at(text: Str) -> Moment { time.parse(text) else panic("not a time") }

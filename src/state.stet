@@ -6,14 +6,17 @@ part rules
 
 import calls
 import time
-import server/backend { Staff }
+import server/backend { Staff, User }
 import server/members
 import server/saved_state
 import server/store
+import ../share/ratings { Findings }
 import ../share/timetable
 import ../share/timetable { ShiftPlan }
+import ./report
+import ./report { Report, Reports }
 import ./roles { Role }
-import ./schedule { Hours }
+import ./schedule { Hours, Schedule }
 
 // A form shows the message that follows each `where`.
 pub type UserName = Text
@@ -22,6 +25,7 @@ pub type UserName = Text
 pub type State {
   pub names: store.Table<Text, UserName> = store.Table(),  // by user id
   hours: store.Table<Int, Hours> = store.Table(),          // by the number of their first shift
+  reports: Reports = store.Table(),
 }
 
 pub State is store.Tables
@@ -36,4 +40,15 @@ pub const store_options: saved_state.Options = saved_state.Options {
     // So that a manager who leaves can be removed by another.
     top_role: Role.manager.rank(),
   },
+}
+
+// This is none until a manager has set the hours.
+pub fn State.schedule(self) -> Schedule? {
+  if @hours.size() > 0 { Schedule(@hours.all().to_list()) } else { none }
+}
+
+fn State.open_shift(self, now: Moment) -> Int? { (try @schedule()).open_shift(now) }
+
+fn State.has_reports_from(self, shift: Int) -> Bool {
+  report.latest_shift(@reports) is some(latest) and latest >= shift
 }

@@ -1,0 +1,34 @@
+// Filing an arrival report.
+import time
+import server/backend { Now, Tx, User }
+import ../share/ratings { Findings }
+import ./schedule { Shift }
+import ./state { Filer, State }
+
+// The shift whose report is open, and the one after it.
+pub data CheckIn {
+  shift: Shift,
+  filer: Filer,
+  is_late: Bool,
+  next_shift: Shift,
+  next_opens: time.TimeOfDay,
+}
+
+// This is none until a manager has set the hours. It leaves out the previous report, so that a
+// cashier rates what they see.
+export query current(user: User, db: State, now: Now) -> CheckIn? {
+  schedule = try db.schedule()
+  number = schedule.open_shift(now)
+  CheckIn {
+    shift: schedule.shift(number),
+    filer: db.filer(user, number),
+    is_late: schedule.is_late(number, now),
+    next_shift: schedule.shift(number + 1),
+    next_opens: schedule.clock(number, schedule.opening_of(number + 1)).time,
+  }
+}
+
+// The page names the shift that it showed, so a form that was left open can't file for a later one.
+export mutation file(edit db: State, edit tx: Tx, shift: Int, findings: Findings) {
+  db.file_report(tx, shift, findings)
+}

@@ -1,0 +1,98 @@
+import tasks
+import server/scenarios { TestClient, anonymous, kill, start, wait }
+import ../share/ratings { Area, Rating, Ratings }
+import ../share/timetable
+import ../share/timetable { plan }
+import ./account { signed_in }
+import ./hours { set_hours }
+import ./main { play }
+import ./people { hired }
+
+with scenarios
+
+// Sets the usual hours, and returns the manager. A scene starts on Monday, March 1, just after
+// 06:00 in São Paulo. So shift 1 has just begun, and each wait of eight hours brings the next.
+pub fn open_store() -> TestClient {
+  meg = signed_in("meg")
+  set_hours(meg, "America/Sao_Paulo", timetable.usual_shifts())
+  meg
+}
+
+// Findings in which just these areas are poor.
+pub fn found(poor: [Area], note: Str = "") -> Findings {
+  rated = Area.all.map(area => if poor.has(area) { Rating.poor } else { Rating.fine })
+  ratings = Ratings { shelves: rated[0], coffee: rated[1], trash: rated[2], register: rated[3] }
+  Findings { ratings, note }
+}
+
+fn open_now(cashier: TestClient) -> CheckIn {
+  cashier.send(Server.check_in.current()) else panic("the hours aren't set")
+}
+
+// Files the report that's open now.
+pub fn arrive(cashier: TestClient, poor: [Area], note: Str = "") {
+  cashier.send(Server.check_in.file(open_now(cashier).shift.number, found(poor, note: note)))
+}
+
+test "a shift takes one report, even when several cashiers file at once" {
+  play(() => {
+    simulate(only: [], () => {
+      _ = open_store()
+      cashiers = ["Ann", "Bo", "Cy"].map(name => hired(name))
+      filing = Server.check_in.file(1, found([]))
+      replies = tasks.map_index(cashiers.size, i => cashiers[i].post_call(filing))
+      expect replies.count(reply => reply.status() == 200) == 1
+      for i, cashier in cashiers {
+        expect (open_now(cashier).filer is :me) == (replies[i].status() == 200)
+        expect replies[i].status() == 200 or replies[i].contains("already has its arrival report")
+      }
+    })
+  })
+}
+
+test "a report can't be filed for a shift that has passed or is still to come" {
+  play(() => {
+    (_, ann) = (open_store(), hired("Ann"))
+    wait(8h)
+    shift = each(1, 3, -5, Int.max_value(), Int.min_value())
+    expect ann.send(Server.check_in.file(shift, found([]))) fails e
+      and e.message == "That shift's report isn't open now, so yours wasn't filed."
+  })
+}
+
+test "nothing is filed by a visitor, or before the hours are set" {
+  play(() => {
+    (ann, filing) = (hired("Ann"), Server.check_in.file(1, found([])))
+    expect ann.send(Server.check_in.current()) is none
+    expect ann.send(filing) fails e and e.kind is :invalid
+    _ = open_store()
+    expect anonymous().send(filing) fails e and e.kind is :signed_out
+  })
+}
+
+test "a report that's sent again after a crash is accepted, and filed once" {
+  play(() => {
+    (_, ann) = (open_store(), hired("Ann"))
+    same_call = ann.with_header("idempotency-key", "first-report")
+    _ = simulate(() => same_call.post_call(Server.check_in.file(1, found([:trash]))))
+    kill()
+    start([])
+    same_call.send(Server.check_in.file(1, found([:trash])))
+    expect open_now(ann).filer is :me
+  })
+}
+
+test "new hours apply at once until there's a report, and from tomorrow after that" {
+  play(() => {
+    (meg, ann) = (open_store(), hired("Ann"))
+    set_hours(meg, "America/Sao_Paulo", [plan("Early", 5), plan("Late", 17)])
+    expect open_now(ann).shift.name == "Early"
+    arrive(ann, [])
+
+    set_hours(meg, "America/Sao_Paulo", [plan("Oops", 4), plan("Wrong", 16)])
+    set_hours(meg, "America/Sao_Paulo", [plan("Day", 6), plan("Night", 18)])
+    expect open_now(ann).shift.name == "Early" and open_now(ann).next_shift.name == "Late"
+    wait(24h)
+    expect open_now(ann).shift.name == "Day" and open_now(ann).shift.number == 3
+  })
+}
