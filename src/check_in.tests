@@ -1,5 +1,6 @@
 import tasks
-import server/scenarios { TestClient, anonymous, kill, start, wait }
+import test_tabs { BrowserTab, css }
+import server/scenarios { TestClient, anonymous, becomes_true, kill, start, wait }
 import ../share/ratings { Area, Rating, Ratings }
 import ../share/timetable
 import ../share/timetable { plan }
@@ -94,5 +95,66 @@ test "new hours apply at once until there's a report, and from tomorrow after th
     expect open_now(ann).shift.name == "Early" and open_now(ann).next_shift.name == "Late"
     wait(24h)
     expect open_now(ann).shift.name == "Day" and open_now(ann).shift.number == 3
+  })
+}
+
+// ## Through the page
+
+fn rate_all_fine(tab: BrowserTab) {
+  for area in Area.all { tab.click("{area.label} fine") }
+}
+
+test "a cashier has to rate all four areas, and the next to look is told that it's done"
+    with test_tabs {
+  play(() => {
+    _ = open_store()
+    (ann, bo) = (hired("Ann").open_tab("/"), hired("Bo").open_tab("/"))
+    expect ann.is_visible("Morning shift") and ann.count(css(".alert")) == 0
+    expect ann.has_text(css("header p"), "Mon, Mar 1, 6:00")
+    ann.click("Shelves fine")
+    ann.click("File my report")
+    expect ann.count(css(".field-error")) == 3
+
+    rate_all_fine(ann)
+    ann.click("File my report")
+    expect ann.is_visible("Your report is in. Have a good shift!")
+    expect ann.has_text(css(".filed"), "The Afternoon report opens at 1:30")
+    expect becomes_true(5s, () => bo.is_visible("Someone has already checked in for this shift."))
+  })
+}
+
+test "a report is filed once, whatever the network does" with test_tabs {
+  play(() => {
+    _ = open_store()
+    tab = hired("Ann").open_tab("/check-in")
+    rate_all_fine(tab)
+    tab.set_network(
+      each(:lost_request(1), :lost_reply(1), :repeat(5s)),
+      only: "/_calls/check_in/file",
+    )
+    tab.click("File my report")
+    wait(45s)
+    expect tab.is_visible("Your report is in. Have a good shift!")
+    expect not tab.has_text(css("body"), "wasn't filed")
+  })
+}
+
+test "a form that's left open warns that it's late, and then starts over for the next shift"
+    with test_tabs {
+  play(() => {
+    _ = open_store()
+    wait(7h + 29m)
+    tab = hired("Ann").open_tab("/check-in")
+    expect tab.has_text(css(".alert"), "will be marked late")
+    rate_all_fine(tab)
+    wait(2m)
+    expect tab.is_visible("Afternoon shift") and not tab.is_checked("Shelves fine")
+  })
+}
+
+test "a new store asks its manager to set the hours, and its cashiers to wait" with test_tabs {
+  play(() => {
+    expect hired("Ann").open_tab("/").is_visible("You can check in once your manager has set them.")
+    expect signed_in("meg").open_tab("/").is_visible("Set the hours")
   })
 }

@@ -2,6 +2,7 @@
 import calls { CallError }
 import ./layout { Layout }
 import ./account_screen
+import ./check_in_screen
 import ./home_screen
 import ./hours_screen
 import ./people_screen

@@ -1,9 +1,7 @@
-// The first screen.
-import ../../src/account
+// Sends each person to the screen that they most likely came for.
+import router
 import ./shell { Shell }
 
 view HomeScreen() at "/" in Shell {
-  live me = await Server.account.me()
-
-  <h1>"Hello, {@me.name}"</h1>
+  task go_on { router.replace("/check-in") }
 }

@@ -1,6 +1,7 @@
 // The frame around the screens that need an account.
 import avatar { Avatar }
 import icons { Icon }
+import router
 import widgets/menus
 import ../../src/account { Me }
 import ./layout { Layout }
@@ -13,10 +14,19 @@ pub view Shell(children: view()) in Layout {
   <div class="shell">
     <header>
       <a class="brand" href="/"><Icon name={icons.store}/>"How You Left the Store"</a>
+      <nav>
+        <NavLink path="check-in"><Icon name={icons.clipboard_check}/>"Check in"</NavLink>
+      </nav>
       <AccountMenu me={@me}/>
     </header>
     <main class="flow">children()</main>
   </div>
+}
+
+view NavLink(path: Str, children: view()) {
+  <a href="/{path}" aria-current={if router.segments().first() == path { "page" }}>
+    children()
+  </a>
 }
 
 view AccountMenu(me: Me) {
@@ -36,5 +46,21 @@ view AccountMenu(me: Me) {
         "Sign out"
       </menus.MenuItem>
     </menus.Menu>
+  </div>
+}
+
+// Takes the place of a screen that needs shifts, in a store that has none yet.
+pub view NoHours() {
+  live me = Server.account.me()
+
+  <div class="empty">
+    <Icon name={icons.clock}/>
+    <h1>"The store's hours aren't set yet"</h1>
+    if @me?.is_manager == true {
+      <p>"Say when each shift starts, and then invite your cashiers."</p>
+      <a class="button primary" href="/hours">"Set the hours"</a>
+    } else {
+      <p>"You can check in once your manager has set them."</p>
+    }
   </div>
 }

@@ -1,0 +1,69 @@
+// Where a cashier rates the store as they take over.
+import editing { Draft }
+import icons { Icon }
+import locale
+import ../../share/ratings { Findings }
+import ../../src/check_in { CheckIn }
+import ./findings_fields { FindingsFields }
+import ./layout { Heading }
+import ./shell { NoHours, Shell }
+import ./wording { day_text, hours_text }
+
+view CheckInScreen() at "/check-in" in Shell {
+  live found = await Server.check_in.current()
+
+  if @found is some(open) { <OpenShift open={open}/> } else { <NoHours/> }
+}
+
+view OpenShift(open: CheckIn) {
+  <div class="stack reading-width">
+    <Heading
+      title="{open.shift.name} shift"
+      about="{day_text(open.shift.day)}, {hours_text(open.shift)}"
+    />
+    match open.filer {
+      :nobody => <ReportForm open={open} key={open.shift.number}/>
+      :me => <Filed open={open} headline="Your report is in. Have a good shift!"/>
+      :someone_else => <Filed
+        open={open}
+        headline="Someone has already checked in for this shift."
+      />
+    }
+  </div>
+}
+
+fn next_opening(open: CheckIn) -> Text {
+  "The {open.next_shift.name} report opens at {locale.time(open.next_opens)}."
+}
+
+view ReportForm(open: CheckIn) {
+  var draft = Draft<Findings>.blank()
+
+  if open.is_late {
+    <p class="alert warning">
+      "This shift began over an hour ago, so your report will be marked late. Here for the next one? {next_opening(open)}"
+    </p>
+  }
+  <form
+    class="card"
+    edits={edit @draft}
+    key={open.shift.number}
+    on.submit={await Server.check_in.file(open.shift.number, form)}
+  >
+    <hgroup>
+      <h2>"How did you find the store?"</h2>
+      <p>"Rate it as it was when you walked in. What's already poor is never held against you."</p>
+    </hgroup>
+    <FindingsFields findings={edit @draft}/>
+    <button class="primary file">"File my report"</button>
+  </form>
+}
+
+view Filed(open: CheckIn, headline: Str, children: view()) {
+  <div class="card filed" role="status">
+    <span class="area-tile fine"><Icon name={icons.check}/></span>
+    <h2>{headline}</h2>
+    <p class="muted">{next_opening(open)}</p>
+    children()
+  </div>
+}
