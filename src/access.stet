@@ -14,3 +14,8 @@ pub fn State.filer(self, user: User, shift: Int) -> Filer {
   filed = @reports.get(shift) else return :nobody
   if filed.cashier_id == user.id { :me } else { :someone_else }
 }
+
+pub fn State.own_report(self, user_id: Str, shift: Int) -> Report {
+  if @reports.get(shift) is some(filed) and filed.cashier_id == user_id { return filed }
+  fail calls.not_found("That isn't one of your shifts.")
+}

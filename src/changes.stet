@@ -21,7 +21,8 @@ pub fn State.set_hours(edit self, tx: saved_state.Tx, zone: Text, shifts: List<S
 pub fn State.file_report(edit self, tx: saved_state.Tx, shift: Int, findings: Findings) {
   claim succeeds == (old @open_shift(tx.now) == shift and not old @has_reports_from(shift))
   claim if succeeds {
-    @reports.row(shift) == some(Report { cashier_id: tx.user_id, filed_at: tx.now, findings })
+    @reports.row(shift)
+      == some(Report { cashier_id: tx.user_id, filed_at: tx.now, first_findings: findings })
   }
 
   if @open_shift(tx.now) != shift {
@@ -32,5 +33,25 @@ pub fn State.file_report(edit self, tx: saved_state.Tx, shift: Int, findings: Fi
     fail calls.invalid("That shift already has its arrival report, so this one wasn't filed.")
   }
 
-  @reports.insert(shift, Report { cashier_id: tx.user_id, filed_at: tx.now, findings })
+  @reports.insert(shift, Report {
+    cashier_id: tx.user_id,
+    filed_at: tx.now,
+    first_findings: findings,
+  })
+}
+
+pub fn State.correct_report(edit self, tx: saved_state.Tx, shift: Int, findings: Findings) {
+  claim succeeds
+    == ((old @reports).row(shift)?.cashier_id == tx.user_id and not old @is_locked(shift))
+  claim if succeeds {
+    @reports.row(shift) is some(saved) and saved.findings() == findings
+  }
+
+  filed = @own_report(tx.user_id, shift)
+  if @is_locked(shift) {
+    fail calls.invalid("The next cashier has filed their report, so yours is locked.")
+  }
+
+  if findings == filed.findings() { return }
+  @reports.put(shift, Report { ..filed, correction: Correction { made_at: tx.now, findings } })
 }

@@ -1,4 +1,5 @@
-// Filing an arrival report.
+// Filing an arrival report, and correcting it.
+import calls { Edit }
 import time
 import server/backend { Now, Tx, User }
 import ../share/ratings { Findings }
@@ -31,4 +32,15 @@ export query current(user: User, db: State, now: Now) -> CheckIn? {
 // The page names the shift that it showed, so a form that was left open can't file for a later one.
 export mutation file(edit db: State, edit tx: Tx, shift: Int, findings: Findings) {
   db.file_report(tx, shift, findings)
+}
+
+export mutation correct(
+  edit db: State,
+  edit tx: Tx,
+  shift: Int,
+  change: Edit<Findings>,
+) -> Findings {
+  findings = change.over(db.own_report(tx.user_id, shift).findings())
+  db.correct_report(tx, shift, findings)
+  findings
 }

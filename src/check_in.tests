@@ -98,6 +98,41 @@ test "new hours apply at once until there's a report, and from tomorrow after th
   })
 }
 
+fn correct_first(cashier: TestClient, was: [Area], poor: [Area]) {
+  _ = cashier.send(Server.check_in.correct(1, Edit.of(found(was), found(poor))))
+}
+
+test "a report can be corrected until a later one is filed, even after a missing one" {
+  play(() => {
+    (_, ann, bo) = (open_store(), hired("Ann"), hired("Bo"))
+    arrive(ann, [])
+    wait(each(8h, 16h))
+    correct_first(ann, [], [:coffee])
+    arrive(bo, [:trash])
+    expect correct_first(ann, [:coffee], [:trash]) fails e
+      and e.message == "The next cashier has filed their report, so yours is locked."
+  })
+}
+
+test "nobody else can correct a report, even a manager" {
+  play(() => {
+    (meg, ann, bo) = (open_store(), hired("Ann"), hired("Bo"))
+    arrive(ann, [])
+    for other in [meg, bo] {
+      expect correct_first(other, [], [:trash]) fails e and e.kind is :not_found
+    }
+  })
+}
+
+test "a correction from a screen that's behind doesn't undo a newer one" {
+  play(() => {
+    (_, ann) = (open_store(), hired("Ann"))
+    arrive(ann, [])
+    correct_first(ann, [], [:coffee])
+    expect correct_first(ann, [], [:trash]) fails e and e.code == "changed_elsewhere"
+  })
+}
+
 // ## Through the page
 
 fn rate_all_fine(tab: BrowserTab) {

@@ -2,7 +2,18 @@
 import server/store
 import ../share/ratings { Findings }
 
-pub data Report { cashier_id: Text, filed_at: Moment, findings: Findings }
+// A correction goes beside what was first said, so that a quiet change can't shift the blame.
+pub data Report {
+  cashier_id: Text,
+  filed_at: Moment,
+  first_findings: Findings,
+  correction: Correction? = none,
+}
+
+pub data Correction { made_at: Moment, findings: Findings }
+
+// What the report says now.
+pub fn Report.findings(self) -> Findings { @correction?.findings else @first_findings }
 
 pub data ReportIndexes { cashier: store.Index<Text> }
 

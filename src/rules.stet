@@ -38,8 +38,25 @@ pub State is saved_state.Stored {
       tx.keeps_rule("a report is filed in its cashier's name, while it's open", filed_properly)
     proved require kept_filed_properly
 
-    stay_on_record = reports.all_old_rows(before.reports, _ => false)
+    stay_on_record = reports.all_changes(before.reports, (_, old_report, new_report) => {
+      filed = old_report else return true
+      new_report is some(corrected)
+        and corrected == Report { ..filed, correction: corrected.correction }
+        and corrected.correction?.made_at == tx.now
+    })
+
     kept_stay_on_record = tx.keeps_rule("what a report first said stays on record", stay_on_record)
     proved require kept_stay_on_record
+
+    only_own_reports = reports.all_old_rows(before.reports, filed => filed.cashier_id == tx.user_id)
+    kept_only_own_reports = tx.keeps_rule("only its cashier can correct a report", only_own_reports)
+    proved require kept_only_own_reports
+
+    locks_hold = reports.all_changes(before.reports, (shift, _, _) => {
+      latest_shift is not some(latest) or shift >= latest
+    })
+
+    kept_locks_hold = tx.keeps_rule("a report locks when a later one is filed", locks_hold)
+    proved require kept_locks_hold
   }
 }

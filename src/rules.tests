@@ -12,7 +12,11 @@ fn usual_hours() -> Hours {
 }
 
 fn report_by(cashier_id: Str, poor: [Area] = []) -> Report {
-  Report { cashier_id, filed_at: now, findings: found(poor) }
+  Report { cashier_id, filed_at: now, first_findings: found(poor) }
+}
+
+fn corrected(cashier_id: Str, made_at: Moment = now) -> Report {
+  Report { ..report_by(cashier_id), correction: Correction { made_at, findings: found([:trash]) } }
 }
 
 // Ann worked shift 1, and Bo shift 2.
@@ -65,5 +69,17 @@ test "what a report first said stays on record" {
   rule = "what a report first said stays on record"
   expect broken_rule("bo", db => db.reports.remove(2)) == rule
   expect broken_rule("bo", db => db.reports.put(2, report_by("bo", poor: [:trash]))) == rule
-  expect broken_rule("bo", db => db.reports.put(2, report_by("cy"))) == rule
+  expect broken_rule("bo", db => db.reports.put(2, corrected("cy"))) == rule
+  expect broken_rule("bo", db => db.reports.put(2, corrected("bo", made_at: now - 1m))) == rule
+}
+
+test "only its cashier can correct a report" {
+  expect broken_rule("bo", db => db.reports.put(2, corrected("bo"))) is none
+  expect broken_rule(each("ann", "meg"), db => db.reports.put(2, corrected("bo")))
+    == "only its cashier can correct a report"
+}
+
+test "a report locks when a later one is filed" {
+  expect broken_rule("ann", db => db.reports.put(1, corrected("ann")))
+    == "a report locks when a later one is filed"
 }

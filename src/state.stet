@@ -14,7 +14,7 @@ import ../share/ratings { Findings }
 import ../share/timetable
 import ../share/timetable { ShiftPlan }
 import ./report
-import ./report { Report, Reports }
+import ./report { Correction, Report, Reports }
 import ./roles { Role }
 import ./schedule { Hours, Schedule }
 
@@ -51,4 +51,11 @@ fn State.open_shift(self, now: Moment) -> Int? { (try @schedule()).open_shift(no
 
 fn State.has_reports_from(self, shift: Int) -> Bool {
   report.latest_shift(@reports) is some(latest) and latest >= shift
+}
+
+// Any later report locks this one, so a missing report doesn't leave it open for good.
+pub fn State.is_locked(self, shift: Int) -> Bool {
+  claim result == any later: Int { later > shift and @reports.row(later) is not none }
+
+  report.latest_shift(@reports) is some(latest) and latest > shift
 }
