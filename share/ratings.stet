@@ -16,6 +16,8 @@ pub table Rating | label: Str {
 pub data Ratings { shelves: Rating, coffee: Rating, trash: Rating, register: Rating }
 
 pub fn Ratings.for_area(self, area: Area) -> Rating {
+  claim result == [@shelves, @coffee, @trash, @register][Int(area)]
+
   match area {
     :shelves => @shelves
     :coffee => @coffee

@@ -13,7 +13,11 @@ pub data Report {
 pub data Correction { made_at: Moment, findings: Findings }
 
 // What the report says now.
-pub fn Report.findings(self) -> Findings { @correction?.findings else @first_findings }
+pub fn Report.findings(self) -> Findings {
+  claim result == if @correction is some(latest) { latest.findings } else { @first_findings }
+
+  @correction?.findings else @first_findings
+}
 
 pub data ReportIndexes { cashier: store.Index<Text> }
 

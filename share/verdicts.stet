@@ -1,0 +1,41 @@
+// What a shift did to each area.
+import ./ratings { Area, Rating, Ratings }
+
+pub table Verdict | label: Str | meaning: Str {
+  fixed     | "Fixed"     | "Found poor, left fine"
+  kept_up   | "Kept up"   | "Found fine, left fine"
+  inherited | "Inherited" | "Found poor, left poor"
+  let_slip  | "Let slip"  | "Found fine, left poor"
+}
+
+table compare(found: Rating, left: Rating) -> Verdict {
+  :poor | :fine => :fixed
+  :fine | :fine => :kept_up
+  :poor | :poor => :inherited
+  :fine | :poor => :let_slip
+}
+
+// How a shift found the store, and how it left it, which is how the next cashier found it.
+pub data Handover { found: Ratings, left: Ratings }
+
+pub fn Handover.verdict(self, area: Area) -> Verdict {
+  // Nobody is blamed for what was poor when they arrived, or for what they left fine.
+  claim if @found.for_area(area) is :poor { result is :fixed | :inherited }
+  claim if @found.for_area(area) is :fine { result is :kept_up | :let_slip }
+  claim (@left.for_area(area) is :fine) == (result is :fixed | :kept_up)
+
+  compare(@found.for_area(area), @left.for_area(area))
+}
+
+// Every case but the first is a reason why a shift is unjudged.
+pub type Outcome =
+  | judged(Handover)
+  | not_begun
+  | awaiting_report
+  | awaiting_next_report
+  | report_missing
+  | next_report_missing
+
+pub fn Outcome.handover(self) -> Handover? {
+  if self is :judged(handover) { handover } else { none }
+}
