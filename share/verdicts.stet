@@ -1,11 +1,11 @@
 // What a shift did to each area.
 import ./ratings { Area, Rating, Ratings }
 
-pub table Verdict | label: Str | meaning: Str {
-  fixed     | "Fixed"     | "Found poor, left fine"
-  kept_up   | "Kept up"   | "Found fine, left fine"
-  inherited | "Inherited" | "Found poor, left poor"
-  let_slip  | "Let slip"  | "Found fine, left poor"
+pub table Verdict | label: Str  | meaning: Str {
+  fixed           | "Fixed"     | "Found poor, left fine"
+  kept_up         | "Kept up"   | "Found fine, left fine"
+  inherited       | "Inherited" | "Found poor, left poor"
+  let_slip        | "Let slip"  | "Found fine, left poor"
 }
 
 table compare(found: Rating, left: Rating) -> Verdict {

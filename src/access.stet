@@ -2,6 +2,12 @@
 // themselves. One that takes a `Staff` is for managers, since nobody else can get one.
 part of state
 
+pub fn is_manager(user: User) -> Bool {
+  claim result == (user.role >= Role.manager.rank())
+
+  roles.with_rank(user.role) is :manager
+}
+
 // The hours that were set last, which may not have begun yet.
 pub fn State.newest_hours(self, _manager: Staff) -> Hours? {
   @hours.all().reversed().limit(1).values().first()
@@ -18,4 +24,30 @@ pub fn State.filer(self, user: User, shift: Int) -> Filer {
 pub fn State.own_report(self, user_id: Str, shift: Int) -> Report {
   if @reports.get(shift) is some(filed) and filed.cashier_id == user_id { return filed }
   fail calls.not_found("That isn't one of your shifts.")
+}
+
+// A shift's own report and the next one, which between them judge it.
+pub fn State.reports_around(self, user: User, shift: Int, open_shift: Int) -> (Report?, Report?) {
+  claim if succeeds {
+    is_manager(user) or @reports.row(shift)?.cashier_id == user.id
+  }
+
+  claim if succeeds { result == (@reports.row(shift), @reports.row(shift + 1)) }
+
+  if not is_manager(user) {
+    return (@own_report(user.id, shift), @reports.get(shift + 1))
+  }
+
+  if not @first_shift(open_shift) <= shift <= open_shift {
+    fail calls.not_found("There's no such shift.")
+  }
+
+  (@reports.get(shift), @reports.get(shift + 1))
+}
+
+// A cashier isn't told who rated their shift.
+pub fn State.name_for(self, user: User, id: Str) -> Text? {
+  claim if result is not none { is_manager(user) or id == user.id }
+
+  if is_manager(user) or id == user.id { @names.get(id) } else { none }
 }

@@ -1,7 +1,6 @@
 // Signing in, and a user's own account. Nobody joins by themselves: a manager invites them.
 import calls { Edit }
 import server/backend { Password, Session, User }
-import ./roles
 import ./state { database, State }
 
 pub type UserName = state.UserName
@@ -10,7 +9,7 @@ pub data Me { name: UserName, is_manager: Bool }
 
 export query me(user: User, db: State) -> Me {
   name = db.names.get(user.id) else panic("every account is made with a name")
-  Me { name, is_manager: roles.with_rank(user.role) is :manager }
+  Me { name, is_manager: state.is_manager(user) }
 }
 
 export mutation rename(user: User, edit db: State, name: Edit<UserName>) -> UserName {

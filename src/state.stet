@@ -15,6 +15,7 @@ import ../share/timetable
 import ../share/timetable { ShiftPlan }
 import ./report
 import ./report { Correction, Report, Reports }
+import ./roles
 import ./roles { Role }
 import ./schedule { Hours, Schedule }
 
@@ -58,4 +59,9 @@ pub fn State.is_locked(self, shift: Int) -> Bool {
   claim result == any later: Int { later > shift and @reports.row(later) is not none }
 
   report.latest_shift(@reports) is some(latest) and latest > shift
+}
+
+// Where the store's records begin. The shifts before its first report aren't counted as missing.
+pub fn State.first_shift(self, open_shift: Int) -> Int {
+  @reports.all().limit(1).keys().first() else open_shift
 }

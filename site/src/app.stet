@@ -7,6 +7,7 @@ import ./home_screen
 import ./hours_screen
 import ./people_screen
 import ./reset_screens
+import ./shift_screen
 import ./sign_in { Welcome }
 
 // This takes a screen's place if there's no such address, or if a query that the screen awaits is

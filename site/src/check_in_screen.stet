@@ -23,7 +23,9 @@ view OpenShift(open: CheckIn) {
     />
     match open.filer {
       :nobody => <ReportForm open={open} key={open.shift.number}/>
-      :me => <Filed open={open} headline="Your report is in. Have a good shift!"/>
+      :me => <Filed open={open} headline="Your report is in. Have a good shift!">
+        <a class="button" href="/shifts/{open.shift.number}">"See my shift"</a>
+      </Filed>
       :someone_else => <Filed
         open={open}
         headline="Someone has already checked in for this shift."

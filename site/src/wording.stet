@@ -1,6 +1,7 @@
 // How the page writes shifts and times. They come from the server in the store's own time.
 import locale
 import time
+import zone { LocalTime }
 import ../../src/schedule { Shift }
 
 // As in "Mon, Mar 1".
@@ -10,4 +11,10 @@ pub fn day_text(day: time.Date) -> Text {
 
 pub fn hours_text(shift: Shift) -> Text {
   "{locale.time(shift.starts)} to {locale.time(shift.ends)}"
+}
+
+// As in "at 6:05 AM", with the date too if it isn't `usual_day`.
+pub fn clock_text(when: LocalTime, usual_day: time.Date) -> Text {
+  at = "at {locale.time(when.time)}"
+  if when.date == usual_day { at } else { "on {day_text(when.date)} {at}" }
 }

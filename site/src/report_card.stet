@@ -1,0 +1,88 @@
+// Who filed a report and when, its note, and any correction.
+import editing { Draft }
+import icons { Icon }
+import time
+import widgets/dialog
+import ../../share/ratings { Area, Findings }
+import ../../src/shifts { Amendment, Filing }
+import ./findings_fields { FindingsFields }
+import ./wording { clock_text }
+import ../../src/check_in
+
+// A time on any day but `day` is shown with its date.
+pub view ReportCard(title: Str, filing: Filing?, day: time.Date, children: view()) {
+  <article class="card stack report" aria-label={title}>
+    <div class="row">
+      <h2>{title}</h2>
+      if filing?.is_late == true { <span class="badge warning">"Late"</span> }
+      if filing?.is_locked == true {
+        <span class="badge"><Icon name={icons.lock}/>"Locked"</span>
+      }
+    </div>
+    if filing is some(filed) {
+      by = filed.cashier.map(name => " by {name}") else ""
+      <p class="muted">"Filed{by} {clock_text(filed.filed, day)}"</p>
+      if not filed.findings.note.is_blank() { <p class="quote">{filed.findings.note}</p> }
+      if filed.amendment is some(amendment) {
+        <p class="alert warning">
+          "Corrected {clock_text(amendment.made, day)}. {changes(amendment, filed.findings)}"
+        </p>
+      }
+    } else {
+      <p class="muted">"Not filed"</p>
+    }
+    children()
+  </article>
+}
+
+fn changes(amendment: Amendment, now: Findings) -> Text {
+  var sentences = List<Text>()
+  for area in Area.all {
+    was = amendment.was.ratings.for_area(area)
+    if was != now.ratings.for_area(area) { sentences.push("{area.label}: first rated {was.name}.") }
+  }
+
+  if amendment.was.note != now.note {
+    note = amendment.was.note
+    sentences.push(if note.is_blank() { "The note was added." } else { "The note said “{note}”" })
+  }
+
+  if sentences.is_empty() { "It's back to what it first said." } else { sentences.join(" ") }
+}
+
+pub view CorrectButton(shift: Int, findings: Findings) {
+  var is_open = false
+
+  <div class="row">
+    <button on.click={@is_open = true}><Icon name={icons.pencil}/>"Correct my report"</button>
+    <small class="muted">"It locks when the next cashier files theirs."</small>
+  </div>
+  if @is_open {
+    <CorrectionDialog shift={shift} findings={findings} on.close={@is_open = false}/>
+  }
+}
+
+view CorrectionDialog(shift: Int, findings: Findings, on.close) {
+  var draft = Draft.of(findings)
+
+  <dialog.Dialog class="correction" aria-label="Correction" on.close={on.close()}>
+    <form
+      edits={edit @draft}
+      key={shift}
+      on.submit={
+        await Server.check_in.correct(shift, form)
+        await on.close()
+      }
+    >
+      <hgroup>
+        <h2>"How did you find the store?"</h2>
+        <p>"Your manager and the last cashier will see what you changed."</p>
+      </hgroup>
+      <FindingsFields findings={edit @draft}/>
+      <footer>
+        <button type="button" on.click={on.close()}>"Cancel"</button>
+        <button class="primary">"Save correction"</button>
+      </footer>
+    </form>
+  </dialog.Dialog>
+}

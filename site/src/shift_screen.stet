@@ -1,0 +1,75 @@
+// One shift, for its cashier or a manager.
+import ../../share/ratings { Area }
+import ../../src/shifts { Filing, Sheet }
+import ./layout { Heading }
+import ./marks { AreaIcon, VerdictBadge }
+import ./report_card { CorrectButton, ReportCard }
+import ./shell { Shell }
+import ./wording { day_text, hours_text }
+
+view ShiftScreen(number: Int) at "/shifts/{number}" in Shell {
+  live sheet = await Server.shifts.sheet(number)
+  live shift = @sheet.shift
+
+  <Heading title={title_of(@sheet)} about="{day_text(@shift.day)}, {hours_text(@shift)}"/>
+  if caveat(@sheet) is some(text) { <p class="alert">{text}</p> }
+  <ul class="area-cards">
+    for area in Area.all { <AreaCard sheet={@sheet} area={area}/> }
+  </ul>
+  <div class="columns">
+    <ReportCard title="Arrival report" filing={@sheet.arrival} day={@shift.day}>
+      if @sheet.is_mine and @sheet.arrival is some(own) and not own.is_locked {
+        <CorrectButton shift={number} findings={own.findings}/>
+      }
+    </ReportCard>
+    <ReportCard title="Next cashier's report" filing={@sheet.next} day={@shift.day}/>
+  </div>
+}
+
+fn title_of(sheet: Sheet) -> Text {
+  if sheet.is_mine { return "Your {sheet.shift.name} shift" }
+  name = sheet.arrival?.cashier else return "{sheet.shift.name} shift"
+  "{name}'s {sheet.shift.name} shift"
+}
+
+// Why the shift has no verdicts, or what to bear in mind about them.
+fn caveat(sheet: Sheet) -> Str? {
+  match sheet.outcome {
+    :not_begun | :awaiting_report => "Nobody has checked in for this shift yet."
+    :awaiting_next_report => "This shift is judged when the next cashier files their report."
+    :report_missing =>
+      "Nobody filed a report for this shift, so it's unjudged, and so is the one before it."
+    :next_report_missing =>
+      "The next shift has no report, so this one is unjudged. It counts neither way."
+    :judged(_) if sheet.is_double =>
+      "The same cashier stayed for the next shift, so both reports are theirs."
+    :judged(_) if sheet.next?.is_locked == false =>
+      "The next cashier can still correct their report, so these verdicts may change."
+    :judged(_) => none
+  }
+}
+
+view AreaCard(sheet: Sheet, area: Area) {
+  live verdict = sheet.outcome.handover().map(handover => handover.verdict(area))
+
+  <li class="card area-card {@verdict?.name else "unjudged"}">
+    <span class="area-tile"><AreaIcon area={area}/></span>
+    <h2>{area.label}</h2>
+    if @verdict is some(verdict) { <VerdictBadge verdict={verdict}/> }
+    <dl>
+      <Seen label="Found" filing={sheet.arrival} area={area}/>
+      <Seen label="Left" filing={sheet.next} area={area}/>
+    </dl>
+  </li>
+}
+
+view Seen(label: Str, filing: Filing?, area: Area) {
+  <div>
+    <dt>{label}</dt>
+    if filing?.findings.ratings.for_area(area) is some(rating) {
+      <dd class="toned {rating.name}">{rating.label}</dd>
+    } else {
+      <dd class="muted">"Unknown"</dd>
+    }
+  </div>
+}

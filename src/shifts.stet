@@ -1,0 +1,60 @@
+// One shift in full: its two reports, and what they say about it.
+import calls
+import zone { LocalTime }
+import server/backend { Now, User }
+import ../share/ratings { Findings }
+import ../share/verdicts { Outcome }
+import ./judging
+import ./report { Report }
+import ./schedule { Schedule, Shift }
+import ./state { State }
+
+pub data Amendment { made: LocalTime, was: Findings }
+
+// A report as it's shown. `cashier` is none if the reader may not know who filed it.
+pub data Filing {
+  cashier: Text?,
+  filed: LocalTime,
+  is_late: Bool,
+  is_locked: Bool,
+  findings: Findings,
+  amendment: Amendment?,
+}
+
+// `is_double` says that the same cashier took the next shift, and so rated their own work.
+pub data Sheet {
+  shift: Shift,
+  is_mine: Bool,
+  is_double: Bool,
+  arrival: Filing?,
+  next: Filing?,
+  outcome: Outcome,
+}
+
+export query sheet(user: User, db: State, now: Now, number: Int) -> Sheet {
+  schedule = db.schedule() else fail calls.not_found("The store has no shifts yet.")
+  open_shift = schedule.open_shift(now)
+  (arrival, next) = db.reports_around(user, number, open_shift)
+  Sheet {
+    shift: schedule.shift(number),
+    is_mine: arrival?.cashier_id == user.id,
+    is_double: arrival is some(own) and next?.cashier_id == own.cashier_id,
+    arrival: arrival.map(filed => filing(db, user, schedule, number, filed)),
+    next: next.map(filed => filing(db, user, schedule, number + 1, filed)),
+    outcome: judging.outcome(number, arrival, next, open_shift),
+  }
+}
+
+fn filing(db: State, user: User, schedule: Schedule, number: Int, filed: Report) -> Filing {
+  Filing {
+    cashier: db.name_for(user, filed.cashier_id),
+    filed: schedule.clock(number, filed.filed_at),
+    is_late: schedule.is_late(number, filed.filed_at),
+    is_locked: db.is_locked(number),
+    findings: filed.findings(),
+    amendment: filed.correction.map(correction => Amendment {
+      made: schedule.clock(number, correction.made_at),
+      was: filed.first_findings,
+    }),
+  }
+}
