@@ -51,3 +51,11 @@ pub fn State.name_for(self, user: User, id: Str) -> Text? {
 
   if is_manager(user) or id == user.id { @names.get(id) } else { none }
 }
+
+// The shifts that someone has worked since `first`, newest first.
+pub fn State.shifts_worked(self, user: User, cashier_id: Str, first: Int) -> List<Int> {
+  claim if succeeds { is_manager(user) or cashier_id == user.id }
+
+  if not is_manager(user) and cashier_id != user.id { fail calls.not_found() }
+  @reports.all_with_key(it => it.cashier, cashier_id).from(first).reversed().keys()
+}

@@ -6,6 +6,7 @@ import ./account_mail
 import ./check_in
 import ./hours
 import ./people
+import ./records
 import ./reset
 import ./shifts
 import ./state { database }
@@ -23,6 +24,7 @@ pub fn add(edit router: backend.Router) {
   check_in.add_routes(edit router)
   hours.add_routes(edit router)
   people.add_routes(edit router)
+  records.add_routes(edit router)
   reset.add_routes(edit router)
   shifts.add_routes(edit router)
   backend.add_sign_out(edit router, database)

@@ -10,6 +10,7 @@ import server/backend { Staff, User }
 import server/members
 import server/saved_state
 import server/store
+import ../share/period { Period }
 import ../share/ratings { Findings }
 import ../share/timetable
 import ../share/timetable { ShiftPlan }
@@ -17,7 +18,7 @@ import ./report
 import ./report { Correction, Report, Reports }
 import ./roles
 import ./roles { Role }
-import ./schedule { Hours, Schedule }
+import ./schedule { Hours, Schedule, days_after }
 
 // A form shows the message that follows each `where`.
 pub type UserName = Text
@@ -64,4 +65,18 @@ pub fn State.is_locked(self, shift: Int) -> Bool {
 // Where the store's records begin. The shifts before its first report aren't counted as missing.
 pub fn State.first_shift(self, open_shift: Int) -> Int {
   @reports.all().limit(1).keys().first() else open_shift
+}
+
+// The shifts that a screen covers, from `first` through the one that's open now.
+pub data Span { schedule: Schedule, first: Int, open: Int }
+
+pub fn State.span(self, period: Period, now: Moment) -> Span? {
+  current = try @schedule()
+  open = current.open_shift(now)
+  var first = @first_shift(open)
+  if period.days is some(days) {
+    first = max(first, current.first_shift_from(days_after(current.shift(open).day, 1 - days)))
+  }
+
+  Span { schedule: current, first, open }
 }

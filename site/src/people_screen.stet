@@ -41,7 +41,7 @@ view PeopleScreen() at "/people" in Shell {
   <data_table.Table table={@table} label="People">
     view cell(person, field) {
       match field {
-        "name" => "{person.name}"
+        "name" => <a href="/people/{person.id}">{person.name}</a>
         "email" => "{person.email}"
         "role" => "{role_label(person.role)}"
         "status" => <StatusBadge person={person}/>

@@ -16,6 +16,7 @@ pub view Shell(children: view()) in Layout {
       <a class="brand" href="/"><Icon name={icons.store}/>"How You Left the Store"</a>
       <nav>
         <NavLink path="check-in"><Icon name={icons.clipboard_check}/>"Check in"</NavLink>
+        <NavLink path="record"><Icon name={icons.scroll_text}/>"My record"</NavLink>
       </nav>
       <AccountMenu me={@me}/>
     </header>

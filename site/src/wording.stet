@@ -2,12 +2,15 @@
 import locale
 import time
 import zone { LocalTime }
+import ../../share/verdicts { Outcome }
 import ../../src/schedule { Shift }
 
 // As in "Mon, Mar 1".
 pub fn day_text(day: time.Date) -> Text {
   "{locale.date(day, :short_weekday)}, {locale.date(day, :month_and_day)}"
 }
+
+pub fn shift_text(shift: Shift) -> Text { "{day_text(shift.day)} · {shift.name}" }
 
 pub fn hours_text(shift: Shift) -> Text {
   "{locale.time(shift.starts)} to {locale.time(shift.ends)}"
@@ -17,4 +20,13 @@ pub fn hours_text(shift: Shift) -> Text {
 pub fn clock_text(when: LocalTime, usual_day: time.Date) -> Text {
   at = "at {locale.time(when.time)}"
   if when.date == usual_day { at } else { "on {day_text(when.date)} {at}" }
+}
+
+pub table outcome_label(outcome: Outcome) -> Str {
+  :judged(_)            => "Judged"
+  :not_begun            => "Still to come"
+  :awaiting_report      => "Report due"
+  :awaiting_next_report => "Awaiting next report"
+  :report_missing       => "No report"
+  :next_report_missing  => "Next report missing"
 }

@@ -1,0 +1,90 @@
+// A cashier's record, as they see it and as a manager does.
+import extra/data_table
+import ../../share/period { Period }
+import ../../share/ratings { Area }
+import ../../share/verdicts { Verdict }
+import ../../src/records { Record, Worked }
+import ./layout { Heading }
+import ./marks { VerdictBadge, VerdictIcon }
+import ./period_picker { PeriodPicker }
+import ./shell { Shell }
+import ./wording { outcome_label, shift_text }
+
+view OwnRecord(edit period: Period = :month) at "/record" in Shell {
+  live record = await Server.records.record(none, @period)
+
+  <Heading title="My record" about={summary(@record)}>
+    <PeriodPicker period={edit @period}/>
+  </Heading>
+  <RecordBody record={@record}/>
+}
+
+view TheirRecord(id: Text, edit period: Period = :month) at "/people/{id}" in Shell {
+  live record = await Server.records.record(id, @period)
+
+  <Heading title="{@record.name}'s record" about={summary(@record)}>
+    <PeriodPicker period={edit @period}/>
+  </Heading>
+  <RecordBody record={@record}/>
+}
+
+fn summary(record: Record) -> Text {
+  judged = record.shifts.count(worked => worked.outcome is :judged(_))
+  worked = "{record.shifts.size.with_noun("shift", "shifts")} worked, {judged} judged."
+  found_poor = record.tally.found_poor()
+  if found_poor == 0 { return worked }
+  "{worked} Fixed {record.tally.fixed} of {found_poor.with_noun("thing", "things")} found poor."
+}
+
+view RecordBody(record: Record) {
+  <ul class="area-cards">
+    for verdict in Verdict.all {
+      <li class="card total {verdict.name}">
+        <span class="area-tile"><VerdictIcon verdict={verdict}/></span>
+        <p><b>"{record.tally.for_verdict(verdict)}"</b> " {verdict.label}"</p>
+        <small class="muted">{verdict.meaning}</small>
+      </li>
+    }
+  </ul>
+  <ShiftTable shifts={record.shifts}/>
+}
+
+fn shift_columns() -> List<data_table.Column> {
+  var columns: List<data_table.Column> = [data_table.column("shift.day", "Shift", sortable: false)]
+  for area in Area.all {
+    columns.push(data_table.column(area.name, area.label, has_data: false))
+  }
+
+  columns.push(data_table.column("remarks", "Remarks", has_data: false))
+  columns
+}
+
+view ShiftTable(shifts: List<Worked>) {
+  live columns = shift_columns()
+  live table = data_table.table(shifts, worked => "{worked.shift.number}", @columns)
+
+  <data_table.Table
+    table={@table}
+    label="Shifts"
+    empty="No shifts in this time. Each one that's checked in for is listed here."
+  >
+    view cell(worked, field) { <ShiftCell worked={worked} field={field}/> }
+  </data_table.Table>
+  if @table.page_count > 1 { <data_table.Footer table={@table}/> }
+}
+
+view ShiftCell(worked: Worked, field: Str) {
+  if Area.from_name(field) is some(area) {
+    if worked.outcome is :judged(handover) {
+      <VerdictBadge verdict={handover.verdict(area)}/>
+    } else {
+      <span class="muted">"–"</span>
+    }
+  } else if field == "remarks" {
+    if worked.outcome is not :judged(_) {
+      <span class="muted">{outcome_label(worked.outcome)}</span>
+    }
+  } else {
+    <a class="row-link" href="/shifts/{worked.shift.number}">{shift_text(worked.shift)}</a>
+  }
+}

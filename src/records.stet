@@ -1,0 +1,37 @@
+// A cashier's record: the shifts that they worked, and how those were judged.
+import calls
+import fields
+import server/backend { Now, User }
+import ../share/period { Period }
+import ../share/tally
+import ../share/tally { Tally }
+import ../share/verdicts { Outcome }
+import ./judging
+import ./schedule { Shift }
+import ./state { State }
+
+pub data Worked { shift: Shift, outcome: Outcome }
+
+pub Worked is fields.Fields
+
+pub data Record { name: Text, tally: Tally, shifts: List<Worked> }
+
+// With no `cashier_id`, this is the user's own record.
+export query record(user: User, db: State, now: Now, cashier_id: Text?, period: Period) -> Record {
+  id = cashier_id else user.id
+  name = db.name_for(user, id) else fail calls.not_found("There's no such record.")
+  var shifts = List<Worked>()
+  if db.span(period, now) is some(span) {
+    for number in db.shifts_worked(user, id, span.first) {
+      (arrival, next) = db.reports_around(user, number, span.open)
+      outcome = judging.outcome(number, arrival, next, span.open)
+      shifts.push(Worked { shift: span.schedule.shift(number), outcome })
+    }
+  }
+
+  Record {
+    name,
+    tally: tally.count(shifts.filter_map(worked => worked.outcome.handover())),
+    shifts,
+  }
+}

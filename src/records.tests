@@ -1,0 +1,73 @@
+import test_tabs { BrowserTab, css }
+import server/scenarios { TestClient, wait }
+import ../share/ratings { Area }
+import ./check_in { arrive, open_store }
+import ./main { play }
+import ./people { hired, id_of }
+
+with scenarios
+
+pub data Crew { meg: TestClient, ann: TestClient, bo: TestClient, cy: TestClient }
+
+// Ann works mornings, Bo afternoons and Cy nights, from Monday until Wednesday night has begun.
+// Several screens' tests have worked out their answers from this.
+pub fn three_days() -> Crew {
+  crew = Crew { meg: open_store(), ann: hired("Ann"), bo: hired("Bo"), cy: hired("Cy") }
+  arrive(crew.ann, [])
+  take_over(crew.bo, [:trash])
+  take_over(crew.cy, [:coffee, :trash])
+
+  take_over(crew.ann, [:register])
+  take_over(crew.bo, [:coffee])
+  wait(8h)  // Cy forgets Tuesday night's report.
+
+  take_over(crew.ann, [:shelves])
+  take_over(crew.bo, [:shelves, :trash])
+  take_over(crew.cy, [:trash, :register])
+  crew
+}
+
+pub fn take_over(cashier: TestClient, poor: [Area]) {
+  wait(8h)
+  arrive(cashier, poor)
+}
+
+// Each row of the table, with its cells joined by bars.
+pub fn rows(tab: BrowserTab) -> List<Text> {
+  cells = tab.texts(css("tbody td"))
+  cells.chunks(tab.count(css("thead th"))).map(row => row.join(" | "))
+}
+
+test "a cashier sees their own totals and shifts, newest first" with test_tabs {
+  play(() => {
+    tab = three_days().bo.open_tab("/record")
+    expect tab.is_visible("3 shifts worked, 2 judged. Fixed 1 of 3 things found poor.")
+    expect tab.texts(css(".total p")) == ["1 Fixed", "3 Kept up", "2 Inherited", "2 Let slip"]
+    expect rows(tab) == [
+      "Wed, Mar 3 · Afternoon | Fixed | Kept up | Inherited | Let slip | ",
+      "Tue, Mar 2 · Afternoon | – | – | – | – | Next report missing",
+      "Mon, Mar 1 · Afternoon | Kept up | Let slip | Inherited | Kept up | ",
+    ]
+  })
+}
+
+test "a manager opens anyone's record, and a week is today and the six days before" with test_tabs {
+  play(() => {
+    crew = three_days()
+    wait(120h)  // It's Monday night, so last Monday has dropped out of the week.
+    tab = crew.meg.open_tab("/people")
+    tab.click("Ann")
+    expect tab.texts(css(".total p")) == ["1 Fixed", "7 Kept up", "1 Inherited", "3 Let slip"]
+    tab.click("7 days")
+    expect tab.texts(css(".total p")) == ["1 Fixed", "4 Kept up", "1 Inherited", "2 Let slip"]
+  })
+}
+
+test "a cashier can't open another's record, and starts with an empty one" with test_tabs {
+  play(() => {
+    (meg, ann, bo) = (open_store(), hired("Ann"), hired("Bo"))
+    arrive(ann, [])
+    expect bo.send(Server.records.record(id_of(meg, "Ann"), :ever)) fails e and e.kind is :not_found
+    expect bo.open_tab("/record").is_visible("0 shifts worked, 0 judged.")
+  })
+}
