@@ -1,0 +1,81 @@
+// Follows each problem back to the shift where it began, and on to the one that fixed it.
+import ../share/ratings { Area, Rating }
+import ../share/verdicts { Verdict }
+import ./judging
+import ./report { Reports }
+
+// A problem is lost track of when the report after it is missing.
+pub type Ending = fixed | still_poor | lost_track
+
+// An unbroken run of reports that found an area poor. `origin` is the shift that let it slip, or
+// none if the report before the run is missing. If it was fixed, the shift `last_seen` fixed it.
+pub data Problem { area: Area, origin: Int?, first_seen: Int, last_seen: Int, ending: Ending }
+
+fn rating(reports: Reports, shift: Int, area: Area) -> Rating? {
+  reports.get(shift).map(filed => filed.findings().ratings.for_area(area))
+}
+
+// The problem that this shift walked into, if it found the area poor.
+pub fn trace(reports: Reports, area: Area, shift: Int, open_shift: Int) -> Problem? {
+  claim (result is not none) == (rating(reports, shift, area) == :poor)
+  claim if result is some(problem) {
+    problem.first_seen <= shift <= problem.last_seen
+      and every seen in problem.first_seen..=problem.last_seen {
+        rating(reports, seen, area) == :poor
+      }
+  }
+
+  // It's untraced only if the report before it is missing.
+  claim if result is some(problem) {
+    if reports.row(problem.first_seen - 1) is none {
+      problem.origin is none
+    } else {
+      problem.origin == problem.first_seen - 1
+    }
+  }
+
+  // The shift that gets the blame was judged to have let it slip, and likewise for the credit.
+  claim if result?.origin is some(blamed) { was_judged(reports, blamed, area, :let_slip) }
+  claim if result is some(problem) {
+    (problem.ending is :fixed) == was_judged(reports, problem.last_seen, area, :fixed)
+  }
+
+  if rating(reports, shift, area) != :poor { return none }
+  var first_seen = shift, last_seen = shift
+  while rating(reports, first_seen - 1, area) == :poor { first_seen -= 1 }
+  while rating(reports, last_seen + 1, area) == :poor { last_seen += 1 }
+
+  origin = if reports.has(first_seen - 1) { first_seen - 1 } else { none }
+  ending: Ending = if reports.has(last_seen + 1) {
+    :fixed
+  } else if last_seen + 1 < open_shift {
+    :lost_track
+  } else {
+    :still_poor
+  }
+
+  Problem { area, origin, first_seen, last_seen, ending }
+}
+
+spec fn was_judged(reports: Reports, shift: Int, area: Area, verdict: Verdict) -> Bool {
+  judging.outcome(shift, reports.row(shift), reports.row(shift + 1), shift) is :judged(handover)
+    and handover.verdict(area) == verdict
+}
+
+// Each problem that a report has shown since `first`, even if it began before that.
+pub fn problems_since(reports: Reports, first: Int, open_shift: Int) -> List<Problem> {
+  var problems = List<Problem>()
+  for area in Area.all {
+    var shift = first
+    while shift <= open_shift {
+      if trace(reports, area, shift, open_shift) is some(problem) {
+        shift = problem.last_seen
+        problems.push(problem)
+      }
+
+      shift += 1
+    }
+  }
+
+  problems
+}
