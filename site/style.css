@@ -48,3 +48,4 @@ body::before {
 
 /* Something that a person wrote. */
 .quote { padding-inline-start: 0.75rem; border-inline-start: 3px solid var(--border); white-space: pre-wrap; overflow-wrap: anywhere }
+.with-icon { display: inline-flex; align-items: center; gap: 0.5rem }

@@ -13,6 +13,12 @@ pub fn State.newest_hours(self, _manager: Staff) -> Hours? {
   @hours.all().reversed().limit(1).values().first()
 }
 
+pub fn State.all_reports(self, _manager: Staff) -> read Reports { @reports }
+
+pub fn State.name_of(self, _manager: Staff, id: Str) -> Text {
+  @names.get(id) else panic("a name is kept for as long as its account")
+}
+
 pub type Filer = nobody | me | someone_else
 
 // Anyone may know whether a shift has its report, since they'd find out by trying to file one.

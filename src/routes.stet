@@ -6,6 +6,7 @@ import ./account_mail
 import ./check_in
 import ./hours
 import ./people
+import ./problems
 import ./records
 import ./reset
 import ./shifts
@@ -24,6 +25,7 @@ pub fn add(edit router: backend.Router) {
   check_in.add_routes(edit router)
   hours.add_routes(edit router)
   people.add_routes(edit router)
+  problems.add_routes(edit router)
   records.add_routes(edit router)
   reset.add_routes(edit router)
   shifts.add_routes(edit router)

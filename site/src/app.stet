@@ -6,6 +6,7 @@ import ./check_in_screen
 import ./home_screen
 import ./hours_screen
 import ./people_screen
+import ./problems_screen
 import ./record_screens
 import ./reset_screens
 import ./shift_screen

@@ -15,6 +15,9 @@ pub view Shell(children: view()) in Layout {
     <header>
       <a class="brand" href="/"><Icon name={icons.store}/>"How You Left the Store"</a>
       <nav>
+        if @me.is_manager {
+          <NavLink path="problems"><Icon name={icons.triangle_alert}/>"Problems"</NavLink>
+        }
         <NavLink path="check-in"><Icon name={icons.clipboard_check}/>"Check in"</NavLink>
         <NavLink path="record"><Icon name={icons.scroll_text}/>"My record"</NavLink>
       </nav>

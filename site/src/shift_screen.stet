@@ -3,18 +3,26 @@ import ../../share/ratings { Area }
 import ../../src/shifts { Filing, Sheet }
 import ./layout { Heading }
 import ./marks { AreaIcon, VerdictBadge }
+import ./problems_screen { Origin }
 import ./report_card { CorrectButton, ReportCard }
 import ./shell { Shell }
 import ./wording { day_text, hours_text }
+import ../../src/account
+import ../../src/problems
 
 view ShiftScreen(number: Int) at "/shifts/{number}" in Shell {
   live sheet = await Server.shifts.sheet(number)
+  live me = await Server.account.me()
   live shift = @sheet.shift
 
   <Heading title={title_of(@sheet)} about="{day_text(@shift.day)}, {hours_text(@shift)}"/>
   if caveat(@sheet) is some(text) { <p class="alert">{text}</p> }
   <ul class="area-cards">
-    for area in Area.all { <AreaCard sheet={@sheet} area={area}/> }
+    for area in Area.all {
+      <AreaCard sheet={@sheet} area={area}>
+        if @me.is_manager { <OriginOf shift={number} area={area}/> }
+      </AreaCard>
+    }
   </ul>
   <div class="columns">
     <ReportCard title="Arrival report" filing={@sheet.arrival} day={@shift.day}>
@@ -49,7 +57,7 @@ fn caveat(sheet: Sheet) -> Str? {
   }
 }
 
-view AreaCard(sheet: Sheet, area: Area) {
+view AreaCard(sheet: Sheet, area: Area, children: view()) {
   live verdict = sheet.outcome.handover().map(handover => handover.verdict(area))
 
   <li class="card area-card {@verdict?.name else "unjudged"}">
@@ -60,6 +68,7 @@ view AreaCard(sheet: Sheet, area: Area) {
       <Seen label="Found" filing={sheet.arrival} area={area}/>
       <Seen label="Left" filing={sheet.next} area={area}/>
     </dl>
+    children()
   </li>
 }
 
@@ -72,4 +81,12 @@ view Seen(label: Str, filing: Filing?, area: Area) {
       <dd class="muted">"Unknown"</dd>
     }
   </div>
+}
+
+view OriginOf(shift: Int, area: Area) {
+  live found = Server.problems.found_by(shift)
+
+  if @found?.first_where(problem => problem.area == area) is some(problem) {
+    <Origin problem={problem}/>
+  }
 }

@@ -1,0 +1,1 @@
+.origin { font-size: 0.8125rem; color: var(--muted-foreground) }

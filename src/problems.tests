@@ -1,0 +1,37 @@
+import test_tabs { css }
+import server/scenarios
+import ./main { play }
+import ./records { rows, three_days }
+
+with scenarios
+
+test "a manager sees where each problem began and how it ended" with test_tabs {
+  play(() => {
+    tab = three_days().meg.open_tab("/problems")
+    expect rows(tab) == [
+      "Register | Wed, Mar 3 · Afternoon | Bo | 1 | Still poor | ",
+      "Trash | Wed, Mar 3 · Morning | Ann | 2 | Still poor | ",
+      "Shelves | Before Wed, Mar 3 · Morning | Untraced | 2 | Fixed | Bo",
+      "Coffee station | Tue, Mar 2 · Morning | Ann | 1 | Lost track | ",
+      "Register | Mon, Mar 1 · Night | Cy | 1 | Fixed | Ann",
+      "Coffee station | Mon, Mar 1 · Afternoon | Bo | 1 | Fixed | Cy",
+      "Trash | Mon, Mar 1 · Morning | Ann | 2 | Fixed | Cy",
+    ]
+
+    tab.type("Search", "trash")
+    expect rows(tab).size == 2
+  })
+}
+
+test "on a shift, only a manager sees where what it walked into began" with test_tabs {
+  play(() => {
+    crew = three_days()
+    expect crew.meg.open_tab("/shifts/8").texts(css(".origin")) == [
+      "Untraced: there's no report before Wed, Mar 3 · Morning",
+      "Began with Ann on Wed, Mar 3 · Morning",
+    ]
+    expect crew.bo.open_tab("/shifts/8").count(css(".origin")) == 0
+    expect crew.bo.send(Server.problems.found_by(8)) fails e and e.kind is :forbidden
+    expect crew.bo.send(Server.problems.list(:ever)) fails e and e.kind is :forbidden
+  })
+}
