@@ -5,6 +5,7 @@ import ./account
 import ./account_mail
 import ./check_in
 import ./hours
+import ./overview
 import ./people
 import ./problems
 import ./records
@@ -24,6 +25,7 @@ pub fn add(edit router: backend.Router) {
   account.add_routes(edit router)
   check_in.add_routes(edit router)
   hours.add_routes(edit router)
+  overview.add_routes(edit router)
   people.add_routes(edit router)
   problems.add_routes(edit router)
   records.add_routes(edit router)

@@ -16,6 +16,7 @@ pub view Shell(children: view()) in Layout {
       <a class="brand" href="/"><Icon name={icons.store}/>"How You Left the Store"</a>
       <nav>
         if @me.is_manager {
+          <NavLink path="overview"><Icon name={icons.layout_dashboard}/>"Overview"</NavLink>
           <NavLink path="problems"><Icon name={icons.triangle_alert}/>"Problems"</NavLink>
         }
         <NavLink path="check-in"><Icon name={icons.clipboard_check}/>"Check in"</NavLink>

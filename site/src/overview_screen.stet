@@ -1,0 +1,87 @@
+// What a manager sees first.
+import ../../share/period { Period }
+import ../../share/ratings { Area }
+import ../../src/overview { Latest, Overview }
+import ./layout { Heading }
+import ./marks { AreaIcon }
+import ./period_picker { PeriodPicker }
+import ./problems_screen { Origin }
+import ./repair_table { RepairTable }
+import ./shell { NoHours, Shell }
+import ./wording { shift_text }
+
+view OverviewScreen(edit period: Period = :month) at "/overview" in Shell {
+  live found = await Server.overview.overview(@period)
+
+  if @found is some(overview) {
+    if overview.latest is some(latest) {
+      <LatestReport latest={latest}/>
+      <Trends overview={overview} period={edit @period}/>
+    } else {
+      <NoReports/>
+    }
+  } else {
+    <NoHours/>
+  }
+}
+
+view NoReports() {
+  <title>"Overview"</title>
+  <div class="empty">
+    <h1>"No reports yet"</h1>
+    <p>"Once two shifts in a row have checked in, you'll see how the first one left the store."</p>
+    <a class="button primary" href="/people">"Invite your cashiers"</a>
+  </div>
+}
+
+view LatestReport(latest: Latest) {
+  <Heading
+    title="The store at the last check-in"
+    about="{shift_text(latest.turn.shift)}, as {latest.turn.cashier} found it"
+  />
+  <ul class="area-cards">
+    for area in Area.all {
+      rating = latest.ratings.for_area(area)
+      <li class="card area-card {rating.name}">
+        <div class="row">
+          <span class="area-tile"><AreaIcon area={area}/></span>
+          <hgroup><h2>{area.label}</h2><strong class="toned">{rating.label}</strong></hgroup>
+        </div>
+        if latest.problems.first_where(it => it.area == area) is some(problem) {
+          <Origin problem={problem}/>
+        }
+      </li>
+    }
+  </ul>
+}
+
+view Trends(overview: Overview, edit period: Period) {
+  <section>
+    <header><h2>"Looking back"</h2><PeriodPicker period={edit @period}/></header>
+    <dl class="stats">
+      <div>
+        <dt>"Reports filed"</dt>
+        <dd>"{overview.reports_filed}"</dd>
+        <dd>"{overview.reports_missing} missing"</dd>
+      </div>
+      <div>
+        <dt>"Shifts judged"</dt><dd>"{overview.shifts_judged}"</dd><dd>"With both reports in"</dd>
+      </div>
+      <div>
+        <dt>"Let slip"</dt><dd>"{overview.tally.let_slip}"</dd><dd>"Problems traced to a shift"</dd>
+      </div>
+      <div>
+        <dt>"Fixed"</dt>
+        <dd>"{overview.tally.fixed}"</dd>
+        <dd>"Out of {overview.tally.found_poor()} found poor"</dd>
+      </div>
+    </dl>
+  </section>
+  <section>
+    <hgroup>
+      <h2>"Who tends to repair things"</h2>
+      <p>"The repair rate is what someone fixed, out of what they found poor."</p>
+    </hgroup>
+    <RepairTable standings={overview.standings}/>
+  </section>
+}

@@ -1,0 +1,58 @@
+import test_tabs { css }
+import server/scenarios { wait }
+import ./check_in { arrive, open_store }
+import ./main { play }
+import ./people { hired }
+import ./records { rows, take_over, three_days }
+
+with scenarios
+
+test "a manager sees how the store stands, and where its problems began" with test_tabs {
+  play(() => {
+    tab = three_days().meg.open_tab("/")
+    expect tab.is_visible("Wed, Mar 3 · Night, as Cy found it")
+    expect tab.texts(css(".area-card strong")) == ["Fine", "Fine", "Poor", "Poor"]
+    expect tab.texts(css(".origin"))
+      == ["Began with Ann on Wed, Mar 3 · Morning", "Began with Bo on Wed, Mar 3 · Afternoon"]
+  })
+}
+
+test "the totals and the repair rates count only judged shifts" with test_tabs {
+  play(() => {
+    tab = three_days().meg.open_tab("/overview")
+    expect tab.texts(css(".stats dd:first-of-type")) == ["8", "6", "6", "4"]
+    expect tab.is_visible("1 missing") and tab.is_visible("Out of 7 found poor")
+    expect rows(tab) == [
+      "C Cy | 100% 2 of 2 | 1 | 2 | 1 | 0 | 1",
+      "A Ann | 50% 1 of 2 | 3 | 1 | 7 | 1 | 3",
+      "B Bo | 33% 1 of 3 | 2 | 1 | 3 | 2 | 2",
+    ]
+    expect tab.attribute(css("tbody tr:nth-of-type(2) .bar"), "style")?.contains("50%") == true
+  })
+}
+
+test "a report isn't missing before the first one, or while it's open" {
+  play(() => {
+    (meg, ann) = (open_store(), hired("Ann"))
+    wait(24h)
+    arrive(ann, [])
+    wait(16h)
+    overview = meg.send(Server.overview.overview(:week)) else panic("the hours are set")
+    expect overview.reports_filed == 1 and overview.reports_missing == 1
+  })
+}
+
+test "someone who never found anything poor has no rate, and a new store has no figures"
+    with test_tabs {
+  play(() => {
+    (meg, ann, bo) = (open_store(), hired("Ann"), hired("Bo"))
+    tab = meg.open_tab("/overview")
+    expect tab.is_visible("No reports yet")
+    tab.close()
+    arrive(ann, [])
+    take_over(bo, [:trash])
+    take_over(ann, [:trash])
+    expect rows(meg.open_tab("/overview"))
+      == ["B Bo | 0% 0 of 1 | 1 | 0 | 3 | 1 | 0", "A Ann | Found nothing poor | 1 | 0 | 3 | 0 | 1"]
+  })
+}
