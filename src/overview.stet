@@ -1,4 +1,4 @@
-// What a manager sees first: how the store stands, and who tends to repair things.
+// What a manager sees first: how the store stands, who repairs things, and when problems start.
 import fields
 import server/backend { Now, Staff }
 import ../share/period { Period }
@@ -12,6 +12,8 @@ import ./problems { Traced, Turn }
 import ./report
 import ./report { Reports }
 import ./schedule { Schedule, Shift }
+import ./starts
+import ./starts { Judged, Starts }
 import ./state { Span, State }
 
 // The newest report, however old it is.
@@ -28,9 +30,8 @@ pub data Overview {
   shifts_judged: Int,
   tally: Tally,
   standings: List<Standing>,
+  starts: List<Starts>,
 }
-
-data Judged { shift: Shift, cashier_id: Text, handover: Handover }
 
 // This is none until the hours are set.
 export query overview(manager: Staff, db: State, now: Now, period: Period) -> Overview? {
@@ -45,6 +46,7 @@ export query overview(manager: Staff, db: State, now: Now, period: Period) -> Ov
     shifts_judged: judged.size,
     tally: tally.count(judged.map(one => one.handover)),
     standings: standings(manager, db, judged),
+    starts: starts.by_shift(judged),
   }
 }
 

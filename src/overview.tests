@@ -56,3 +56,27 @@ test "someone who never found anything poor has no rate, and a new store has no 
       == ["B Bo | 0% 0 of 1 | 1 | 0 | 3 | 1 | 0", "A Ann | Found nothing poor | 1 | 0 | 3 | 0 | 1"]
   })
 }
+
+test "the heat maps count each problem once, on the shift and day where it began" with test_tabs {
+  play(() => {
+    tab = three_days().meg.open_tab("/overview")
+    expect tab.is_visible("More start on the Morning shift than on any other: 3 of 6.")
+    expect tab.texts(css(".heat-map tbody th"))[..3]
+      == ["Morning 3 judged", "Afternoon 2 judged", "Night 1 judged"]
+
+    cells = tab.texts(css(".heat-map tbody td"))
+    expect cells[..21].chunks(7).map(row => row.join("")) == ["111––––", "1–1––––", "1––––––"]
+    expect cells[21..].chunks(4).map(row => row.join("")) == ["0120", "0101", "0001"]
+    expect tab.attribute(css(".heat-map td", text: "2"), "class")?.contains("heat-4") == true
+  })
+}
+
+test "no shift is singled out in a tie" with test_tabs {
+  play(() => {
+    (meg, ann, bo) = (open_store(), hired("Ann"), hired("Bo"))
+    arrive(ann, [])
+    take_over(bo, [:trash])
+    take_over(ann, [:coffee])
+    expect meg.open_tab("/overview").is_visible("No one shift stands out.")
+  })
+}

@@ -34,8 +34,8 @@ pub fn take_over(cashier: TestClient, poor: [Area]) {
 
 // Each row of the table, with its cells joined by bars.
 pub fn rows(tab: BrowserTab) -> List<Text> {
-  cells = tab.texts(css("tbody td"))
-  cells.chunks(tab.count(css("thead th"))).map(row => row.join(" | "))
+  cells = tab.texts(css("table:not(.heat-map) tbody td"))
+  cells.chunks(tab.count(css("table:not(.heat-map) thead th"))).map(row => row.join(" | "))
 }
 
 test "a cashier sees their own totals and shifts, newest first" with test_tabs {

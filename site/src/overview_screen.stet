@@ -2,6 +2,7 @@
 import ../../share/period { Period }
 import ../../share/ratings { Area }
 import ../../src/overview { Latest, Overview }
+import ./heat_maps { WhenProblemsStart }
 import ./layout { Heading }
 import ./marks { AreaIcon }
 import ./period_picker { PeriodPicker }
@@ -84,4 +85,5 @@ view Trends(overview: Overview, edit period: Period) {
     </hgroup>
     <RepairTable standings={overview.standings}/>
   </section>
+  <WhenProblemsStart starts={overview.starts}/>
 }
