@@ -78,7 +78,10 @@ fn set_up_users(name: Str) -> Customer {
   Customer {
     people: [cashier],
     staff: [copy meg],
-    staff_only: ["/_calls/people/*", "/_calls/hours/*", "/_calls/problems/*", "/_calls/overview/*"],
+    staff_only: [
+      "/_calls/people/*", "/_calls/hours/*", "/_calls/problems/*", "/_calls/shift_log/*",
+      "/_calls/overview/*",
+    ],
     refused: [(signed_out, "/_calls/account/me")],
     leavers: [(leaver, meg.new_call(Server.people.set_disabled(id_of(meg, "left-{name}"), true)))],
   }

@@ -17,6 +17,7 @@ pub view Shell(children: view()) in Layout {
       <nav>
         if @me.is_manager {
           <NavLink path="overview"><Icon name={icons.layout_dashboard}/>"Overview"</NavLink>
+          <NavLink path="log"><Icon name={icons.calendar_days}/>"Shift log"</NavLink>
           <NavLink path="problems"><Icon name={icons.triangle_alert}/>"Problems"</NavLink>
         }
         <NavLink path="check-in"><Icon name={icons.clipboard_check}/>"Check in"</NavLink>

@@ -1,0 +1,93 @@
+// A week of shifts at a glance.
+import icons { Icon }
+import locale
+import time
+import widgets/tooltips
+import ../../share/ratings { Area }
+import ../../share/verdicts { Handover, Verdict }
+import ../../src/shift_log { Entry, LoggedDay, Week }
+import ./layout { Heading }
+import ./marks { AreaIcon, VerdictBadge, VerdictIcon }
+import ./shell { NoHours, Shell }
+import ./wording { outcome_label }
+
+view LogScreen(week: time.Date? = none) at "/log" in Shell {
+  live found = await Server.shift_log.week(week)
+
+  if @found is some(shown) { <WeekLog week={shown}/> } else { <NoHours/> }
+}
+
+view WeekLog(week: Week) {
+  <Heading title="Shift log" about="The week of {locale.date(week.monday, :long)}">
+    <div class="row">
+      if week.earlier is some(monday) {
+        <a class="button" href="/log?week={monday}"><Icon name={icons.chevron_left}/>"Earlier"</a>
+      }
+      if week.later is some(monday) {
+        <a class="button" href="/log?week={monday}">"Later"<Icon name={icons.chevron_right}/></a>
+      }
+    </div>
+  </Heading>
+  <div class="row" role="group" aria-label="Key">
+    for verdict in Verdict.all {
+      <span data-tip={verdict.meaning}><VerdictBadge verdict={verdict}/></span>
+    }
+  </div>
+  <ol class="days">
+    for logged in week.days { <DayRow logged={logged}/> }
+  </ol>
+  <tooltips.Tooltips/>
+}
+
+view DayRow(logged: LoggedDay) {
+  <li class="day">
+    <h2>
+      {locale.date(logged.day, :short_weekday)} <small class="muted">
+        " {locale.date(logged.day, :month_and_day)}"
+      </small>
+    </h2>
+    <div class="entries">
+      for entry in logged.entries key entry.shift.number {
+        if entry.outcome is :not_begun {
+          <div class="entry unfiled"><EntryBody entry={entry}/></div>
+        } else {
+          <a
+            class="entry"
+            class.unfiled={entry.cashier is none}
+            href="/shifts/{entry.shift.number}"
+          >
+            <EntryBody entry={entry}/>
+          </a>
+        }
+      }
+    </div>
+  </li>
+}
+
+view EntryBody(entry: Entry) {
+  <span class="who">
+    if entry.cashier is some(name) { <b>"{name} "</b> }
+    <span class="muted">{entry.shift.name}</span>
+    if entry.is_late { <span class="badge warning">"Late"</span> }
+  </span>
+  if entry.outcome is :judged(handover) {
+    <Chips handover={handover}/>
+  } else {
+    <span class="reason" class.danger={entry.outcome is :report_missing}>
+      {outcome_label(entry.outcome)}
+    </span>
+  }
+}
+
+view Chips(handover: Handover) {
+  <span class="chips">
+    for area in Area.all {
+      verdict = handover.verdict(area)
+      words = "{area.label}: {verdict.label}"
+      <span class="area-chip verdict {verdict.name}" role="img" aria-label={words} data-tip={words}>
+        <AreaIcon area={area}/>
+        <VerdictIcon verdict={verdict}/>
+      </span>
+    }
+  </span>
+}

@@ -1,0 +1,53 @@
+// A week of shifts at a glance, for a manager.
+import time
+import server/backend { Now, Staff }
+import ../share/verdicts { Outcome }
+import ./judging
+import ./schedule { Shift, days_after }
+import ./state { Span, State }
+
+pub data Entry { shift: Shift, cashier: Text?, outcome: Outcome, is_late: Bool }
+pub data LoggedDay { key day: time.Date, entries: List<Entry> }
+
+// `earlier` and `later` are the Mondays of the weeks beside this one, if the log has them.
+pub data Week { monday: time.Date, days: List<LoggedDay>, earlier: time.Date?, later: time.Date? }
+
+// The week that has `day` in it, or the nearest that the log has. This is none until the hours are
+// set.
+export query week(manager: Staff, db: State, now: Now, day: time.Date?) -> Week? {
+  span = try db.span(:ever, now)
+  first_monday = span.schedule.shift(span.first).day.monday()
+  this_monday = span.schedule.shift(span.open).day.monday()
+  monday = min(max(day?.monday() else this_monday, first_monday), this_monday)
+  Week {
+    monday,
+    days: monday.through(days_after(monday, 6))
+      .map(one_day => logged_day(manager, db, span, one_day))
+      .filter(logged => not logged.entries.is_empty()),
+    earlier: if monday > first_monday { days_after(monday, -7) } else { none },
+    later: if monday < this_monday { days_after(monday, 7) } else { none },
+  }
+}
+
+// A day is shown whole once it has begun, and is empty if it's outside the span.
+fn logged_day(manager: Staff, db: State, span: Span, day: time.Date) -> LoggedDay {
+  first = max(span.first, span.schedule.first_shift_from(day))
+  end = span.schedule.first_shift_from(days_after(day, 1))
+  var entries = List<Entry>()
+  if first <= span.open {
+    for number in first..end { entries.push(entry(manager, db, span, number)) }
+  }
+
+  LoggedDay { day, entries }
+}
+
+fn entry(manager: Staff, db: State, span: Span, number: Int) -> Entry {
+  reports = db.all_reports(manager)
+  arrival = reports.get(number)
+  Entry {
+    shift: span.schedule.shift(number),
+    cashier: arrival.map(filed => db.name_of(manager, filed.cashier_id)),
+    outcome: judging.outcome(number, arrival, reports.get(number + 1), span.open),
+    is_late: arrival is some(filed) and span.schedule.is_late(number, filed.filed_at),
+  }
+}
