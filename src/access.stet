@@ -65,3 +65,18 @@ pub fn State.shifts_worked(self, user: User, cashier_id: Str, first: Int) -> Lis
   if not is_manager(user) and cashier_id != user.id { fail calls.not_found() }
   @reports.all_with_key(it => it.cashier, cashier_id).from(first).reversed().keys()
 }
+
+// This is the only way to look inside a private row, as a claim in main.stet shows.
+pub fn open_private<T>(user: User, stored: Private<T>) -> read T? {
+  from stored
+  claim if result is not none { is_manager(user) or stored.owner == user.id }
+
+  stored.read(private_rows.read_as(if is_manager(user) { stored.owner } else { user.id }))
+}
+
+pub fn State.explanation(self, user: User, shift: Int) -> Explanation? {
+  stored = try @explanations.get(shift)
+  open_private(user, stored)
+}
+
+pub fn State.is_explained(self, _manager: Staff, shift: Int) -> Bool { @explanations.has(shift) }

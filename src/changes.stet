@@ -55,3 +55,12 @@ pub fn State.correct_report(edit self, tx: saved_state.Tx, shift: Int, findings:
   if findings == filed.findings() { return }
   @reports.put(shift, Report { ..filed, correction: Correction { made_at: tx.now, findings } })
 }
+
+pub fn State.explain(edit self, tx: saved_state.Tx, shift: Int, text: Words, revision: Int = 1) {
+  // An explanation never changes a verdict, since those come from the reports alone.
+  claim identical(@reports, old @reports)
+
+  filed = @own_report(tx.user_id, shift)
+  explanation = Explanation { text, written_at: tx.now, revision }
+  @explanations.put(shift, Private(filed.cashier_id, explanation))
+}

@@ -9,7 +9,7 @@ import ./tracing
 import ./tracing { Ending, Problem }
 
 // A shift, and who worked it.
-pub data Turn { shift: Shift, cashier: Text }
+pub data Turn { shift: Shift, cashier: Text, is_explained: Bool }
 
 // `times_found` counts the reports that showed the problem.
 pub data Traced {
@@ -58,5 +58,9 @@ fn describe(manager: Staff, db: State, schedule: Schedule, problem: Problem) -> 
 // The shift has to have a report.
 pub fn turn(manager: Staff, db: State, schedule: Schedule, number: Int) -> Turn {
   filed = db.all_reports(manager).get(number) else panic("that shift has no report")
-  Turn { shift: schedule.shift(number), cashier: db.name_of(manager, filed.cashier_id) }
+  Turn {
+    shift: schedule.shift(number),
+    cashier: db.name_of(manager, filed.cashier_id),
+    is_explained: db.is_explained(manager, number),
+  }
 }

@@ -10,7 +10,7 @@ import ./judging
 import ./schedule { Shift }
 import ./state { State }
 
-pub data Worked { shift: Shift, outcome: Outcome }
+pub data Worked { shift: Shift, outcome: Outcome, is_explained: Bool }
 
 pub Worked is fields.Fields
 
@@ -25,7 +25,8 @@ export query record(user: User, db: State, now: Now, cashier_id: Text?, period: 
     for number in db.shifts_worked(user, id, span.first) {
       (arrival, next) = db.reports_around(user, number, span.open)
       outcome = judging.outcome(number, arrival, next, span.open)
-      shifts.push(Worked { shift: span.schedule.shift(number), outcome })
+      is_explained = db.explanation(user, number) is not none
+      shifts.push(Worked { shift: span.schedule.shift(number), outcome, is_explained })
     }
   }
 

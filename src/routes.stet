@@ -4,6 +4,7 @@ import server/http
 import ./account
 import ./account_mail
 import ./check_in
+import ./explanations
 import ./hours
 import ./overview
 import ./people
@@ -25,6 +26,7 @@ pub fn config() -> http.Config {
 pub fn add(edit router: backend.Router) {
   account.add_routes(edit router)
   check_in.add_routes(edit router)
+  explanations.add_routes(edit router)
   hours.add_routes(edit router)
   overview.add_routes(edit router)
   people.add_routes(edit router)

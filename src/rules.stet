@@ -8,7 +8,7 @@ pub State is saved_state.Stored {
 
   fn rules(before: State, after: State, edit tx: saved_state.Tx) {
     // A new table won't compile until it's listed here.
-    State { names, hours, reports } = after
+    State { names, hours, reports, explanations } = after
     is_manager = tx.role >= Role.manager.rank()
 
     only_own_name = names.all_changes(before.names, (id, _, _) => id == tx.user_id)
@@ -58,5 +58,12 @@ pub State is saved_state.Stored {
 
     kept_locks_hold = tx.keeps_rule("a report locks when a later one is filed", locks_hold)
     proved require kept_locks_hold
+
+    own_explanations = explanations.all_changes(before.explanations, (shift, _, written) => {
+      written?.owner == tx.user_id and before.reports.get(shift)?.cashier_id == tx.user_id
+    })
+
+    kept_own_explanations = tx.keeps_rule("only a shift's cashier can explain it", own_explanations)
+    proved require kept_own_explanations
   }
 }

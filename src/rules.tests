@@ -83,3 +83,12 @@ test "a report locks when a later one is filed" {
   expect broken_rule("ann", db => db.reports.put(1, corrected("ann")))
     == "a report locks when a later one is filed"
 }
+
+test "only a shift's cashier can explain it" {
+  rule = "only a shift's cashier can explain it"
+  words = Explanation { text: "A rush", written_at: now, revision: 1 }
+  expect broken_rule("ann", db => db.explanations.put(1, Private("ann", words))) is none
+  expect broken_rule("ann", db => db.explanations.put(each(2, 3), Private("ann", words))) == rule
+  expect broken_rule("ann", db => db.explanations.put(1, Private("bo", words))) == rule
+  expect broken_rule("meg", db => db.explanations.put(1, Private("ann", words))) == rule
+}

@@ -8,6 +8,8 @@ import calls
 import time
 import server/backend { Staff, User }
 import server/members
+import server/private_rows
+import server/private_rows { Private }
 import server/saved_state
 import server/store
 import ../share/period { Period }
@@ -24,10 +26,18 @@ import ./schedule { Hours, Schedule, days_after }
 pub type UserName = Text
   where not it.is_blank() and it.char_count() <= 100, "Enter a name of up to 100 characters."
 
+pub type Words = Text where it.char_count() <= 1_000, "Keep it to 1,000 characters."
+
+// `revision` goes up with each change.
+pub data Explanation { text: Words, written_at: Moment, revision: Int }
+
 pub type State {
   pub names: store.Table<Text, UserName> = store.Table(),  // by user id
   hours: store.Table<Int, Hours> = store.Table(),          // by the number of their first shift
   reports: Reports = store.Table(),
+
+  // By shift. These may be personal, so each is private to the shift's cashier.
+  explanations: store.Table<Int, Private<Explanation>> = store.Table(),
 }
 
 pub State is store.Tables

@@ -56,7 +56,12 @@ view ProblemCell(problem: Traced, field: Str) {
     "area" => <span class="with-icon"><AreaIcon area={problem.area}/>{problem.area.label}</span>
     "began" => <Beginning problem={problem}/>
     "origin.cashier" => if problem.origin is some(origin) {
-      "{origin.cashier}"
+      <span class="with-icon">
+        "{origin.cashier} "
+        if origin.is_explained {
+          <a class="badge" href="/shifts/{origin.shift.number}">"Explained"</a>
+        }
+      </span>
     } else {
       <span class="muted">"Untraced"</span>
     }

@@ -81,6 +81,7 @@ view ShiftCell(worked: Worked, field: Str) {
       <span class="muted">"–"</span>
     }
   } else if field == "remarks" {
+    if worked.is_explained { <span class="badge">"Explained"</span> }
     if worked.outcome is not :judged(_) {
       <span class="muted">{outcome_label(worked.outcome)}</span>
     }

@@ -1,6 +1,7 @@
 // One shift, for its cashier or a manager.
 import ../../share/ratings { Area }
 import ../../src/shifts { Filing, Sheet }
+import ./explanation_card { ExplanationCard }
 import ./layout { Heading }
 import ./marks { AreaIcon, VerdictBadge }
 import ./problems_screen { Origin }
@@ -9,9 +10,11 @@ import ./shell { Shell }
 import ./wording { day_text, hours_text }
 import ../../src/account
 import ../../src/problems
+import ../../src/explanations
 
 view ShiftScreen(number: Int) at "/shifts/{number}" in Shell {
   live sheet = await Server.shifts.sheet(number)
+  live thread = await Server.explanations.thread(number)
   live me = await Server.account.me()
   live shift = @sheet.shift
 
@@ -24,6 +27,9 @@ view ShiftScreen(number: Int) at "/shifts/{number}" in Shell {
       </AreaCard>
     }
   </ul>
+  if @sheet.is_mine or @thread is not none {
+    <ExplanationCard shift={number} day={@shift.day} thread={@thread} is_mine={@sheet.is_mine}/>
+  }
   <div class="columns">
     <ReportCard title="Arrival report" filing={@sheet.arrival} day={@shift.day}>
       if @sheet.is_mine and @sheet.arrival is some(own) and not own.is_locked {

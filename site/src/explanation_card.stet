@@ -1,0 +1,58 @@
+// A shift's explanation, which its cashier can write or change.
+import editing { Draft }
+import icons { Icon }
+import time
+import ../../src/explanations { Thread, Words }
+import ./wording { clock_text }
+
+pub view ExplanationCard(shift: Int, day: time.Date, thread: Thread?, is_mine: Bool) {
+  var is_editing = false
+
+  <article class="card stack explanation" aria-label="Explanation">
+    <h2>
+      {if is_mine { "Your explanation" } else { "The cashier's explanation" }}
+    </h2>
+    if @is_editing {
+      <ExplanationForm shift={shift} text={thread?.text else ""} on.close={@is_editing = false}/>
+    } else {
+      if thread is some(shown) {
+        <p class="quote">{shown.text}</p>
+        <small class="muted">"Written {clock_text(shown.written, day)}"</small>
+      } else {
+        <p class="muted">
+          "Was there a delivery, a rush or a broken machine? Only you and your manager can read what you write."
+        </p>
+      }
+      if is_mine {
+        <div class="row">
+          <button on.click={@is_editing = true}>
+            <Icon name={icons.message_square_text}/>
+            {if thread is none { "Add an explanation" } else { "Change my explanation" }}
+          </button>
+        </div>
+      }
+    }
+  </article>
+}
+
+view ExplanationForm(shift: Int, text: Words, on.close) {
+  var draft = Draft.of(text)
+
+  <form
+    edits={edit @draft}
+    key={shift}
+    on.submit={
+      await Server.explanations.explain(shift, form)
+      await on.close()
+    }
+  >
+    <label>
+      "What happened?"
+      <textarea value={edit @draft} required autofocus></textarea>
+    </label>
+    <footer>
+      <button type="button" on.click={on.close()}>"Cancel"</button>
+      <button class="primary">"Save explanation"</button>
+    </footer>
+  </form>
+}

@@ -1,0 +1,35 @@
+// A cashier's explanation of one of their shifts.
+import calls { Edit }
+import zone { LocalTime }
+import server/backend { Tx, User }
+import ./state { State }
+
+pub type Words = state.Words
+
+pub data Thread { shift: Int, text: Words, written: LocalTime }
+
+// This is none both if there's no explanation, and if the user may not read it.
+export query thread(user: User, db: State, shift: Int) -> Thread? {
+  explanation = try db.explanation(user, shift)
+  schedule = try db.schedule()
+  Thread { shift, text: explanation.text, written: schedule.clock(shift, explanation.written_at) }
+}
+
+// A shift that has no explanation yet is edited from a blank one.
+export mutation explain(
+  user: User,
+  edit db: State,
+  edit tx: Tx,
+  shift: Int,
+  change: Edit<Words>,
+) -> Words {
+  _ = db.own_report(tx.user_id, shift)
+  saved = db.explanation(user, shift)
+  text = change.over(saved?.text else "")
+  if text.is_blank() { fail calls.invalid("Write what happened first.") }
+  if text != saved?.text {
+    db.explain(tx, shift, text, revision: (saved?.revision else 0) + 1)
+  }
+
+  text
+}
