@@ -80,3 +80,16 @@ pub fn State.explanation(self, user: User, shift: Int) -> Explanation? {
 }
 
 pub fn State.is_explained(self, _manager: Staff, shift: Int) -> Bool { @explanations.has(shift) }
+
+pub fn State.explained_shifts(self, _manager: Staff) -> List<Int> {
+  @explanations.all().reversed().keys()
+}
+
+pub fn State.reading(self, user: User, shift: Int) -> Reading? {
+  stored = try @readings.get(shift)
+  open_private(user, stored)
+}
+
+pub fn State.is_unread(self, user: User, shift: Int) -> Bool {
+  @explanation(user, shift)?.revision != @reading(user, shift)?.revision
+}

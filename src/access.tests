@@ -79,7 +79,8 @@ fn set_up_users(name: Str) -> Customer {
     people: [cashier],
     staff: [copy meg],
     staff_only: [
-      "/_calls/people/*", "/_calls/hours/*", "/_calls/problems/*", "/_calls/shift_log/*",
+      "/_calls/people/*", "/_calls/hours/*", "/_calls/problems/*",
+      "/_calls/inbox/*", "/_calls/shift_log/*",
       "/_calls/overview/*",
     ],
     refused: [(signed_out, "/_calls/account/me")],

@@ -64,3 +64,16 @@ pub fn State.explain(edit self, tx: saved_state.Tx, shift: Int, text: Words, rev
   explanation = Explanation { text, written_at: tx.now, revision }
   @explanations.put(shift, Private(filed.cashier_id, explanation))
 }
+
+// With no `text`, any earlier reply stays.
+pub fn State.mark_read(edit self, manager: User, tx: saved_state.Tx, shift: Int, text: Words?) {
+  stored = @explanations.get(shift) else fail calls.not_found()
+  explanation = open_private(manager, stored) else fail calls.not_found()
+  reply = if text is some(words) and not words.is_blank() {
+    some(Reply { manager_id: tx.user_id, text: words, written_at: tx.now })
+  } else {
+    @reading(manager, shift)?.reply
+  }
+
+  @readings.put(shift, Private(stored.owner, Reading { revision: explanation.revision, reply }))
+}

@@ -1,4 +1,4 @@
-// A cashier's explanation of one of their shifts.
+// A cashier's explanation of one of their shifts, and the manager's reply.
 import calls { Edit }
 import zone { LocalTime }
 import server/backend { Tx, User }
@@ -6,13 +6,27 @@ import ./state { State }
 
 pub type Words = state.Words
 
-pub data Thread { shift: Int, text: Words, written: LocalTime }
+// `manager` is none for a cashier, who is told nobody else's name.
+pub data Answer { manager: Text?, text: Words, written: LocalTime }
+
+pub data Thread { shift: Int, text: Words, written: LocalTime, is_unread: Bool, reply: Answer? }
 
 // This is none both if there's no explanation, and if the user may not read it.
 export query thread(user: User, db: State, shift: Int) -> Thread? {
   explanation = try db.explanation(user, shift)
   schedule = try db.schedule()
-  Thread { shift, text: explanation.text, written: schedule.clock(shift, explanation.written_at) }
+  reply = db.reading(user, shift)?.reply
+  Thread {
+    shift,
+    text: explanation.text,
+    written: schedule.clock(shift, explanation.written_at),
+    is_unread: db.is_unread(user, shift),
+    reply: reply.map(sent => Answer {
+      manager: db.name_for(user, sent.manager_id),
+      text: sent.text,
+      written: schedule.clock(shift, sent.written_at),
+    }),
+  }
 }
 
 // A shift that has no explanation yet is edited from a blank one.

@@ -8,9 +8,9 @@ import ../share/tally { Tally }
 import ../share/verdicts { Outcome }
 import ./judging
 import ./schedule { Shift }
-import ./state { State }
+import ./state { Span, State }
 
-pub data Worked { shift: Shift, outcome: Outcome, is_explained: Bool }
+pub data Worked { shift: Shift, outcome: Outcome, is_explained: Bool, is_answered: Bool }
 
 pub Worked is fields.Fields
 
@@ -23,16 +23,19 @@ export query record(user: User, db: State, now: Now, cashier_id: Text?, period: 
   var shifts = List<Worked>()
   if db.span(period, now) is some(span) {
     for number in db.shifts_worked(user, id, span.first) {
-      (arrival, next) = db.reports_around(user, number, span.open)
-      outcome = judging.outcome(number, arrival, next, span.open)
-      is_explained = db.explanation(user, number) is not none
-      shifts.push(Worked { shift: span.schedule.shift(number), outcome, is_explained })
+      shifts.push(worked(user, db, span, number))
     }
   }
 
-  Record {
-    name,
-    tally: tally.count(shifts.filter_map(worked => worked.outcome.handover())),
-    shifts,
+  Record { name, tally: tally.count(shifts.filter_map(one => one.outcome.handover())), shifts }
+}
+
+fn worked(user: User, db: State, span: Span, number: Int) -> Worked {
+  (arrival, next) = db.reports_around(user, number, span.open)
+  Worked {
+    shift: span.schedule.shift(number),
+    outcome: judging.outcome(number, arrival, next, span.open),
+    is_explained: db.explanation(user, number) is not none,
+    is_answered: db.reading(user, number)?.reply is not none,
   }
 }

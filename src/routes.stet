@@ -6,6 +6,7 @@ import ./account_mail
 import ./check_in
 import ./explanations
 import ./hours
+import ./inbox
 import ./overview
 import ./people
 import ./problems
@@ -28,6 +29,7 @@ pub fn add(edit router: backend.Router) {
   check_in.add_routes(edit router)
   explanations.add_routes(edit router)
   hours.add_routes(edit router)
+  inbox.add_routes(edit router)
   overview.add_routes(edit router)
   people.add_routes(edit router)
   problems.add_routes(edit router)

@@ -8,14 +8,17 @@ pub State is saved_state.Stored {
 
   fn rules(before: State, after: State, edit tx: saved_state.Tx) {
     // A new table won't compile until it's listed here.
-    State { names, hours, reports, explanations } = after
+    State { names, hours, reports, explanations, readings } = after
     is_manager = tx.role >= Role.manager.rank()
 
     only_own_name = names.all_changes(before.names, (id, _, _) => id == tx.user_id)
-    tx.guard_rule("only a manager can set someone else's name", only_own_name or is_manager)
+    kept_names =
+      tx.keeps_rule("only a manager can set someone else's name", only_own_name or is_manager)
+    proved require kept_names
 
     managers_set_hours = hours.all_changes(before.hours, (_, _, _) => is_manager)
-    tx.guard_rule("only a manager can set the hours", managers_set_hours)
+    kept_managers_set_hours = tx.keeps_rule("only a manager can set the hours", managers_set_hours)
+    proved require kept_managers_set_hours
 
     latest_shift = report.latest_shift(before.reports)
     only_later_shifts = hours.all_changes(before.hours, (first_shift, _, _) => {
@@ -65,5 +68,13 @@ pub State is saved_state.Stored {
 
     kept_own_explanations = tx.keeps_rule("only a shift's cashier can explain it", own_explanations)
     proved require kept_own_explanations
+
+    managers_reply = readings.all_changes(before.readings, (shift, _, reading) => {
+      is_manager and reading?.owner == explanations.get(shift)?.owner
+    })
+
+    kept_managers_reply =
+      tx.keeps_rule("only a manager can reply, and only to the cashier who wrote", managers_reply)
+    proved require kept_managers_reply
   }
 }

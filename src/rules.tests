@@ -19,12 +19,18 @@ fn corrected(cashier_id: Str, made_at: Moment = now) -> Report {
   Report { ..report_by(cashier_id), correction: Correction { made_at, findings: found([:trash]) } }
 }
 
-// Ann worked shift 1, and Bo shift 2.
+// Ann worked shift 1, and Bo worked shift 2 and has explained it.
 fn sample_state() -> State {
   var sample = State {}
   sample.hours.put(1, usual_hours())
   sample.reports.put(1, report_by("ann"))
   sample.reports.put(2, report_by("bo"))
+  sample.explanations.put(2, Private("bo", Explanation {
+    text: "A jam",
+    written_at: now,
+    revision: 1,
+  }))
+
   sample
 }
 
@@ -91,4 +97,12 @@ test "only a shift's cashier can explain it" {
   expect broken_rule("ann", db => db.explanations.put(each(2, 3), Private("ann", words))) == rule
   expect broken_rule("ann", db => db.explanations.put(1, Private("bo", words))) == rule
   expect broken_rule("meg", db => db.explanations.put(1, Private("ann", words))) == rule
+}
+
+test "only a manager can reply, and only to the cashier who wrote" {
+  rule = "only a manager can reply, and only to the cashier who wrote"
+  reading = Reading { revision: 1, reply: none }
+  expect broken_rule("meg", db => db.readings.put(2, Private("bo", reading))) is none
+  expect broken_rule("meg", db => db.readings.put(each(1, 2), Private("ann", reading))) == rule
+  expect broken_rule("bo", db => db.readings.put(2, Private("bo", reading))) == rule
 }

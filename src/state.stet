@@ -31,6 +31,10 @@ pub type Words = Text where it.char_count() <= 1_000, "Keep it to 1,000 characte
 // `revision` goes up with each change.
 pub data Explanation { text: Words, written_at: Moment, revision: Int }
 
+// The revision of an explanation that a manager has read, and the latest reply to it.
+pub data Reading { revision: Int, reply: Reply? }
+pub data Reply { manager_id: Text, text: Words, written_at: Moment }
+
 pub type State {
   pub names: store.Table<Text, UserName> = store.Table(),  // by user id
   hours: store.Table<Int, Hours> = store.Table(),          // by the number of their first shift
@@ -38,6 +42,7 @@ pub type State {
 
   // By shift. These may be personal, so each is private to the shift's cashier.
   explanations: store.Table<Int, Private<Explanation>> = store.Table(),
+  readings: store.Table<Int, Private<Reading>> = store.Table(),
 }
 
 pub State is store.Tables

@@ -5,6 +5,7 @@ import ./account_screen
 import ./check_in_screen
 import ./home_screen
 import ./hours_screen
+import ./inbox_screen
 import ./log_screen
 import ./overview_screen
 import ./people_screen

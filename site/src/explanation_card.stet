@@ -3,7 +3,7 @@ import editing { Draft }
 import icons { Icon }
 import time
 import ../../src/explanations { Thread, Words }
-import ./wording { clock_text }
+import ./conversation { Conversation }
 
 pub view ExplanationCard(shift: Int, day: time.Date, thread: Thread?, is_mine: Bool) {
   var is_editing = false
@@ -16,8 +16,7 @@ pub view ExplanationCard(shift: Int, day: time.Date, thread: Thread?, is_mine: B
       <ExplanationForm shift={shift} text={thread?.text else ""} on.close={@is_editing = false}/>
     } else {
       if thread is some(shown) {
-        <p class="quote">{shown.text}</p>
-        <small class="muted">"Written {clock_text(shown.written, day)}"</small>
+        <Conversation thread={shown} day={day} may_answer={not is_mine}/>
       } else {
         <p class="muted">
           "Was there a delivery, a rush or a broken machine? Only you and your manager can read what you write."

@@ -81,7 +81,11 @@ view ShiftCell(worked: Worked, field: Str) {
       <span class="muted">"–"</span>
     }
   } else if field == "remarks" {
-    if worked.is_explained { <span class="badge">"Explained"</span> }
+    if worked.is_answered {
+      <span class="badge primary">"Manager replied"</span>
+    } else if worked.is_explained {
+      <span class="badge">"Explained"</span>
+    }
     if worked.outcome is not :judged(_) {
       <span class="muted">{outcome_label(worked.outcome)}</span>
     }

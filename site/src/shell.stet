@@ -5,6 +5,7 @@ import router
 import widgets/menus
 import ../../src/account { Me }
 import ./layout { Layout }
+import ../../src/inbox
 
 pub view Shell(children: view()) in Layout {
   live me = await Server.account.me()
@@ -15,18 +16,29 @@ pub view Shell(children: view()) in Layout {
     <header>
       <a class="brand" href="/"><Icon name={icons.store}/>"How You Left the Store"</a>
       <nav>
-        if @me.is_manager {
-          <NavLink path="overview"><Icon name={icons.layout_dashboard}/>"Overview"</NavLink>
-          <NavLink path="log"><Icon name={icons.calendar_days}/>"Shift log"</NavLink>
-          <NavLink path="problems"><Icon name={icons.triangle_alert}/>"Problems"</NavLink>
-        }
+        if @me.is_manager { <ManagerLinks/> }
         <NavLink path="check-in"><Icon name={icons.clipboard_check}/>"Check in"</NavLink>
-        <NavLink path="record"><Icon name={icons.scroll_text}/>"My record"</NavLink>
+        if not @me.is_manager {
+          <NavLink path="record"><Icon name={icons.scroll_text}/>"My record"</NavLink>
+        }
       </nav>
       <AccountMenu me={@me}/>
     </header>
     <main class="flow">children()</main>
   </div>
+}
+
+view ManagerLinks() {
+  live unread = Server.inbox.unread_count()
+
+  <NavLink path="overview"><Icon name={icons.layout_dashboard}/>"Overview"</NavLink>
+  <NavLink path="log"><Icon name={icons.calendar_days}/>"Shift log"</NavLink>
+  <NavLink path="problems"><Icon name={icons.triangle_alert}/>"Problems"</NavLink>
+  <NavLink path="explanations">
+    <Icon name={icons.message_square_text}/>
+    "Explanations"
+    if @unread is some(count) and count > 0 { <span class="badge primary">"{count}"</span> }
+  </NavLink>
 }
 
 view NavLink(path: Str, children: view()) {
@@ -45,6 +57,7 @@ view AccountMenu(me: Me) {
       if me.is_manager {
         <menus.MenuLink href="/people"><Icon name={icons.users}/>"People"</menus.MenuLink>
         <menus.MenuLink href="/hours"><Icon name={icons.clock}/>"Store hours"</menus.MenuLink>
+        <menus.MenuLink href="/record"><Icon name={icons.scroll_text}/>"My record"</menus.MenuLink>
       }
       <menus.MenuLink href="/account"><Icon name={icons.user}/>"Your account"</menus.MenuLink>
       <menus.MenuItem on.click={Server.sign_out("/")}>

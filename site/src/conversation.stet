@@ -1,0 +1,52 @@
+// An explanation and its reply, and the form with which a manager answers.
+import calls
+import time
+import ../../src/explanations { Thread }
+import ../../src/inbox
+import ./wording { clock_text }
+
+pub view Conversation(thread: Thread, day: time.Date, may_answer: Bool) {
+  <p class="quote">{thread.text}</p>
+  <small class="muted">
+    "Written {clock_text(thread.written, day)} · {if thread.is_unread { "Not read yet" } else { "Read" }}"
+  </small>
+  if thread.reply is some(reply) {
+    <div class="reply">
+      <small class="muted">
+        "{reply.manager else "Your manager"} replied {clock_text(reply.written, day)}"
+      </small>
+      <p>{reply.text}</p>
+    </div>
+  }
+  if may_answer and (thread.is_unread or thread.reply is none) { <ReplyForm thread={thread}/> }
+}
+
+view ReplyForm(thread: Thread) {
+  live decision = calls.deciding_on(thread)
+
+  <form
+    class="row"
+    key={thread.shift}
+    on.submit={await Server.inbox.mark_read(@decision.seen, form)}
+  >
+    <div class="reply-field">
+      <input
+        name="reply"
+        aria-label="Your reply"
+        placeholder="Write a reply"
+        autocomplete="off"
+        required
+      />
+    </div>
+    <button>"Reply"</button>
+    if thread.is_unread {
+      <button
+        type="button"
+        class="ghost"
+        on.click={await Server.inbox.mark_read(@decision.seen, none)}
+      >
+        "Mark as read"
+      </button>
+    }
+  </form>
+}

@@ -1,0 +1,54 @@
+// The cashiers' explanations, with the unread ones first.
+import avatar { Avatar }
+import ../../share/ratings { Area }
+import ../../src/inbox { Letter }
+import ./conversation { Conversation }
+import ./layout { Heading }
+import ./marks { AreaIcon }
+import ./shell { Shell }
+import ./wording { outcome_label, shift_text }
+
+view InboxScreen() at "/explanations" in Shell {
+  live letters = await Server.inbox.list()
+
+  <div class="stack reading-width">
+    <Heading
+      title="Explanations"
+      about="The cashiers' side of the story. It never changes a verdict."
+    />
+    if @letters.unread.is_empty() { <p class="empty">"There's nothing new to read."</p> }
+    for letter in @letters.unread key letter.thread.shift { <LetterCard letter={letter}/> }
+    if not @letters.read.is_empty() { <h2>"Recently read"</h2> }
+    for letter in @letters.read key letter.thread.shift { <LetterCard letter={letter}/> }
+  </div>
+}
+
+view LetterCard(letter: Letter) {
+  live shift = letter.turn.shift
+
+  <article class="card stack letter">
+    <div class="row">
+      <Avatar name={letter.turn.cashier} aria-hidden="true"/>
+      <hgroup>
+        <h3>{letter.turn.cashier}</h3>
+        <a href="/shifts/{@shift.number}">{shift_text(@shift)}</a>
+      </hgroup>
+      <div class="row end"><Troubles letter={letter}/></div>
+    </div>
+    <Conversation thread={letter.thread} day={@shift.day} may_answer={true}/>
+  </article>
+}
+
+// What the explanation is likely to be about.
+view Troubles(letter: Letter) {
+  if letter.outcome is :judged(handover) {
+    for area in Area.all if handover.left.for_area(area) is :poor {
+      verdict = handover.verdict(area)
+      <span class="badge verdict {verdict.name}">
+        <AreaIcon area={area}/>"{area.label}: {verdict.label}"
+      </span>
+    }
+  } else {
+    <span class="badge">{outcome_label(letter.outcome)}</span>
+  }
+}

@@ -1,0 +1,61 @@
+// The explanations, for a manager to read and answer.
+import calls
+import calls { Seen }
+import server/backend { Now, Staff, Tx, User }
+import ../share/verdicts { Outcome }
+import ./explanations
+import ./explanations { Thread, Words }
+import ./judging
+import ./problems
+import ./problems { Turn }
+import ./state { Span, State }
+
+pub data Letter { turn: Turn, outcome: Outcome, thread: Thread }
+
+// Each list has the newest shift first.
+pub data Inbox { unread: List<Letter> = [], read: List<Letter> = [] }
+
+// Older ones can still be read on their shifts.
+const max_read_shown = 20
+
+export query unread_count(manager: Staff, db: State) -> Int {
+  db.explained_shifts(manager).count(shift => db.is_unread(User.of_staff(manager), shift))
+}
+
+export query list(manager: Staff, db: State, now: Now) -> Inbox {
+  var inbox = Inbox {}
+  span = db.span(:ever, now) else return inbox
+  for shift in db.explained_shifts(manager) {
+    if db.is_unread(User.of_staff(manager), shift) {
+      inbox.unread.push(letter(manager, db, span, shift))
+    } else if inbox.read.size < max_read_shown {
+      inbox.read.push(letter(manager, db, span, shift))
+    }
+  }
+
+  inbox
+}
+
+fn letter(manager: Staff, db: State, span: Span, shift: Int) -> Letter {
+  user = User.of_staff(manager)
+  (arrival, next) = db.reports_around(user, shift, span.open)
+  Letter {
+    turn: problems.turn(manager, db, span.schedule, shift),
+    outcome: judging.outcome(shift, arrival, next, span.open),
+    thread: explanations.thread(user, db, shift) else panic("that shift is explained"),
+  }
+}
+
+// This takes what the manager saw, so they can't mark words as read that they weren't shown.
+export mutation mark_read(
+  manager: Staff,
+  edit db: State,
+  edit tx: Tx,
+  seen: Seen<Thread>,
+  reply: Words?,
+) {
+  (user, shift) = (User.of_staff(manager), seen.value.shift)
+  current = explanations.thread(user, db, shift) else fail calls.not_found()
+  seen.check_unchanged(current)
+  db.mark_read(user, tx, shift, reply)
+}

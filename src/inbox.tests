@@ -1,0 +1,65 @@
+import test_tabs { css }
+import server/scenarios { TestClient, becomes_true }
+import ./explanations { explain_as }
+import ./main { play }
+import ./people { hired }
+import ./records { rows, three_days }
+
+with scenarios
+
+fn thread_of(reader: TestClient, shift: Int) -> Thread {
+  reader.send(Server.explanations.thread(shift)) else panic("there's no explanation")
+}
+
+test "a manager replies to an explanation, and its cashier sees that" with test_tabs {
+  play(() => {
+    crew = three_days()
+    explain_as(crew.bo, 8, "The printer jammed.")
+    office = crew.meg.open_tab("/explanations")
+    expect office.texts(css("nav .badge")) == ["1"]
+    expect office.texts(css(".letter .verdict")) == ["Trash: Inherited", "Register: Let slip"]
+    office.type("Your reply", "A new one is coming.")
+    office.click("Reply")
+    expect office.is_visible("There's nothing new to read.")
+      and office.count(css("nav .badge")) == 0
+
+    tab = crew.bo.open_tab("/record")
+    expect rows(tab)[0].ends_with("Manager replied")
+    tab.click("Wed, Mar 3 · Afternoon")
+    expect tab.has_text(css(".reply"), "Your manager replied")
+    expect tab.texts(css(".reply p")) == ["A new one is coming."] and not tab.is_visible("Reply")
+  })
+}
+
+test "a changed explanation is unread again, and marking it as read keeps the reply"
+    with test_tabs {
+  play(() => {
+    crew = three_days()
+    explain_as(crew.bo, 8, "A jam")
+    crew.meg.send(Server.inbox.mark_read(Seen.of(thread_of(crew.meg, 8)), "Thanks"))
+    office = crew.meg.open_tab("/explanations")
+    explain_as(crew.bo, 8, "Two jams", was: "A jam")
+    expect becomes_true(5s, () => office.is_visible("Mark as read"))
+    office.click("Mark as read")
+    expect not thread_of(crew.bo, 8).is_unread and thread_of(crew.bo, 8).reply?.text == "Thanks"
+  })
+}
+
+test "a reply from a screen that's behind is refused, and so is a cashier's" {
+  play(() => {
+    (crew, max) = (three_days(), hired("Max", :manager))
+    explain_as(crew.bo, 8, "A jam")
+    first = Seen.of(thread_of(crew.meg, 8))
+    expect crew.bo.send(Server.inbox.mark_read(first, "Well done, me")) fails e
+      and e.kind is :forbidden
+
+    explain_as(crew.bo, 8, "Two jams", was: "A jam")
+    expect crew.meg.send(Server.inbox.mark_read(first, none)) fails e
+      and e.code == "changed_elsewhere"
+
+    second = Seen.of(thread_of(crew.meg, 8))
+    max.send(Server.inbox.mark_read(second, "I'll call them."))
+    expect crew.meg.send(Server.inbox.mark_read(second, "Ignore it.")) fails e
+      and e.code == "changed_elsewhere"
+  })
+}
