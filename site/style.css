@@ -22,11 +22,11 @@ body::before {
 /* A rating or a verdict sets a tone, which whatever shows it can use. */
 :root { --tone: var(--muted-foreground); --tone-soft: var(--muted); --on-tone: light-dark(#fff, #14130f) }
 .fine, .fixed { --tone: light-dark(#1a7345, #6fd39b); --tone-soft: light-dark(#e2f4e9, #15301f) }
-.kept_up { --tone: light-dark(#3b5f8f, #a3c0e8); --tone-soft: light-dark(#e9eff8, #1c2839) }
+.kept_up { --tone: light-dark(#4d5d72, #aebbcc); --tone-soft: light-dark(#eff2f6, #242930) }
 .inherited { --tone: light-dark(#8a5a00, #f0c060); --tone-soft: light-dark(#fdf1d4, #392b0d) }
 .poor, .let_slip { --tone: light-dark(#b92d22, #ff9488); --tone-soft: light-dark(#fde8e5, #421b17) }
 
-.area-tile {
+.icon-box {
   display: inline-grid;
   flex: none;
   place-items: center;
@@ -41,11 +41,10 @@ body::before {
 .toned { color: var(--tone) }
 .verdict { color: var(--tone); background: var(--tone-soft); font-weight: 600 }
 
-/* A card for each of the four areas. */
-.area-cards { display: grid; grid-template-columns: repeat(4, minmax(0, 1fr)); gap: 1rem; padding: 0; list-style: none }
-.area-card { display: grid; align-content: start; justify-items: start; gap: 0.625rem; margin: 0 }
-@media (width < 52rem) { .area-cards { grid-template-columns: repeat(2, minmax(0, 1fr)); gap: 0.75rem } }
+/* These cards space their own contents. */
+.card.stack > * { margin-block: 0 }
+main.flow > :is(ul, article) { margin-bottom: 1rem }
 
 /* Something that a person wrote. */
 .quote { padding-inline-start: 0.75rem; border-inline-start: 3px solid var(--border); white-space: pre-wrap; overflow-wrap: anywhere }
-.with-icon { display: inline-flex; align-items: center; gap: 0.5rem }
+.with-icon { display: inline-flex; align-items: center; gap: 0.5rem; vertical-align: middle }

@@ -21,7 +21,7 @@ test "a cashier explains a locked shift, which the manager sees, and no verdict 
     tab.type("What happened?", "The dumpster was locked.")
     tab.click("Save explanation")
     expect tab.texts(css(".explanation .quote")) == ["The dumpster was locked."]
-    expect tab.texts(css(".area-card .verdict")) == ["Inherited", "Kept up", "Let slip", "Kept up"]
+    expect tab.texts(css(".tile strong")) == ["Inherited", "Kept up", "Let slip", "Kept up"]
     tab.click("My record")
     expect rows(tab).map(row => row.ends_with("Explained")) == [true, false, false]
 

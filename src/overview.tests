@@ -11,7 +11,7 @@ test "a manager sees how the store stands, and where its problems began" with te
   play(() => {
     tab = three_days().meg.open_tab("/")
     expect tab.is_visible("Wed, Mar 3 · Night, as Cy found it")
-    expect tab.texts(css(".area-card strong")) == ["Fine", "Fine", "Poor", "Poor"]
+    expect tab.texts(css(".tile strong")) == ["Fine", "Fine", "Poor", "Poor"]
     expect tab.texts(css(".origin"))
       == ["Began with Ann on Wed, Mar 3 · Morning", "Began with Bo on Wed, Mar 3 · Afternoon"]
   })

@@ -38,11 +38,15 @@ pub fn rows(tab: BrowserTab) -> List<Text> {
   cells.chunks(tab.count(css("table:not(.heat-map) thead th"))).map(row => row.join(" | "))
 }
 
+fn totals(tab: BrowserTab) -> List<Text> {
+  tab.texts(css(".tile :is(h2, strong)")).chunks(2).map(pair => pair.join(" "))
+}
+
 test "a cashier sees their own totals and shifts, newest first" with test_tabs {
   play(() => {
     tab = three_days().bo.open_tab("/record")
     expect tab.is_visible("3 shifts worked, 2 judged. Fixed 1 of 3 things found poor.")
-    expect tab.texts(css(".total p")) == ["1 Fixed", "3 Kept up", "2 Inherited", "2 Let slip"]
+    expect totals(tab) == ["Fixed 1", "Kept up 3", "Inherited 2", "Let slip 2"]
     expect rows(tab) == [
       "Wed, Mar 3 · Afternoon | Fixed | Kept up | Inherited | Let slip | ",
       "Tue, Mar 2 · Afternoon | – | – | – | – | Next report missing",
@@ -57,9 +61,9 @@ test "a manager opens anyone's record, and a week is today and the six days befo
     wait(120h)  // It's Monday night, so last Monday has dropped out of the week.
     tab = crew.meg.open_tab("/people")
     tab.click("Ann")
-    expect tab.texts(css(".total p")) == ["1 Fixed", "7 Kept up", "1 Inherited", "3 Let slip"]
+    expect totals(tab) == ["Fixed 1", "Kept up 7", "Inherited 1", "Let slip 3"]
     tab.click("7 days")
-    expect tab.texts(css(".total p")) == ["1 Fixed", "4 Kept up", "1 Inherited", "2 Let slip"]
+    expect totals(tab) == ["Fixed 1", "Kept up 4", "Inherited 1", "Let slip 2"]
   })
 }
 

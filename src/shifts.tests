@@ -23,8 +23,8 @@ test "a shift shows each area's two ratings and its verdict" with test_tabs {
     wait(9h + 30m)
     arrive(bo, [:trash, :register], note: "No receipt paper")
     own = ann.open_tab("/shifts/1")
-    expect own.texts(css(".area-card .verdict")) == ["Fixed", "Kept up", "Inherited", "Let slip"]
-    expect own.texts(css(".area-card dd"))
+    expect own.texts(css(".tile strong")) == ["Fixed", "Kept up", "Inherited", "Let slip"]
+    expect own.texts(css(".tile dd"))
       == ["Poor", "Fine", "Fine", "Fine", "Poor", "Poor", "Fine", "Poor"]
     expect own.texts(css(".report .badge")) == ["Locked", "Late"]
     expect plain_texts(own, ".report p")

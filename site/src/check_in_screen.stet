@@ -63,7 +63,7 @@ view ReportForm(open: CheckIn) {
 
 view Filed(open: CheckIn, headline: Str, children: view()) {
   <div class="card filed" role="status">
-    <span class="area-tile fine"><Icon name={icons.check}/></span>
+    <span class="icon-box fine"><Icon name={icons.check}/></span>
     <h2>{headline}</h2>
     <p class="muted">{next_opening(open)}</p>
     children()

@@ -22,7 +22,7 @@ pub view FindingsFields(edit findings: Draft<Findings>) {
 
 view Question(area: Area, edit rating: Draft<Rating>) {
   <div class="question" role="radiogroup" aria-label={area.label}>
-    <span class="area-tile"><AreaIcon area={area}/></span>
+    <span class="icon-box"><AreaIcon area={area}/></span>
     <div class="words">
       <strong>{area.label}</strong><small class="muted">{area.standard}</small>
     </div>

@@ -36,6 +36,9 @@ view HoursForm(timetable: Timetable) {
   >
     <ZoneField zone={edit @draft.zone} initial={timetable.zone else @device_zone}/>
     <ShiftFields shifts={edit @draft.shifts}/>
+    <small class="muted">
+      "Once anyone has filed a report, changes begin the next day. Earlier shifts keep their hours."
+    </small>
     <footer><button class="primary">"Save hours"</button></footer>
   </form>
 }

@@ -9,6 +9,7 @@ import ./period_picker { PeriodPicker }
 import ./problems_screen { Origin }
 import ./repair_table { RepairTable }
 import ./shell { NoHours, Shell }
+import ./tile { Tile, Tiles }
 import ./wording { shift_text }
 
 view OverviewScreen(edit period: Period = :month) at "/overview" in Shell {
@@ -40,20 +41,17 @@ view LatestReport(latest: Latest) {
     title="The store at the last check-in"
     about="{shift_text(latest.turn.shift)}, as {latest.turn.cashier} found it"
   />
-  <ul class="area-cards">
+  <Tiles>
     for area in Area.all {
       rating = latest.ratings.for_area(area)
-      <li class="card area-card {rating.name}">
-        <div class="row">
-          <span class="area-tile"><AreaIcon area={area}/></span>
-          <hgroup><h2>{area.label}</h2><strong class="toned">{rating.label}</strong></hgroup>
-        </div>
+      <Tile class={rating.name} title={area.label} headline={rating.label}>
+        view icon() { <AreaIcon area={area}/> }
         if latest.problems.first_where(it => it.area == area) is some(problem) {
           <Origin problem={problem}/>
         }
-      </li>
+      </Tile>
     }
-  </ul>
+  </Tiles>
 }
 
 view Trends(overview: Overview, edit period: Period) {

@@ -8,6 +8,7 @@ import ./layout { Heading }
 import ./marks { VerdictBadge, VerdictIcon }
 import ./period_picker { PeriodPicker }
 import ./shell { Shell }
+import ./tile { Tile, Tiles }
 import ./wording { outcome_label, shift_text }
 
 view OwnRecord(edit period: Period = :month) at "/record" in Shell {
@@ -37,15 +38,18 @@ fn summary(record: Record) -> Text {
 }
 
 view RecordBody(record: Record) {
-  <ul class="area-cards">
+  <Tiles>
     for verdict in Verdict.all {
-      <li class="card total {verdict.name}">
-        <span class="area-tile"><VerdictIcon verdict={verdict}/></span>
-        <p><b>"{record.tally.for_verdict(verdict)}"</b> " {verdict.label}"</p>
+      <Tile
+        class={verdict.name}
+        title={verdict.label}
+        headline="{record.tally.for_verdict(verdict)}"
+      >
+        view icon() { <VerdictIcon verdict={verdict}/> }
         <small class="muted">{verdict.meaning}</small>
-      </li>
+      </Tile>
     }
-  </ul>
+  </Tiles>
   <ShiftTable shifts={record.shifts}/>
 }
 

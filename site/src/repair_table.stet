@@ -8,11 +8,11 @@ import ../../src/overview { Standing }
 fn standing_columns() -> List<data_table.Column> {
   var columns: List<data_table.Column> = [
     data_table.column("name", "Cashier"),
-    data_table.column("repair_rate", "Repair rate", cell_class: "rate-cell"),
-    data_table.column("judged", "Shifts judged"),
+    data_table.column("repair_rate", "Repair rate", width: 320),
+    data_table.column("judged", "Shifts judged", cell_class: "wide-only"),
   ]
   for verdict in Verdict.all {
-    columns.push(data_table.column("tally.{verdict.name}", verdict.label))
+    columns.push(data_table.column("tally.{verdict.name}", verdict.label, cell_class: "wide-only"))
   }
 
   columns

@@ -14,7 +14,9 @@ pub view Shell(children: view()) in Layout {
 
   <div class="shell">
     <header>
-      <a class="brand" href="/"><Icon name={icons.store}/>"How You Left the Store"</a>
+      <a class="brand" href="/" aria-label="How You Left the Store">
+        <Icon name={icons.store}/><span class="brand-name">"How You Left the Store"</span>
+      </a>
       <nav>
         if @me.is_manager { <ManagerLinks/> }
         <NavLink path="check-in"><Icon name={icons.clipboard_check}/>"Check in"</NavLink>
@@ -52,7 +54,7 @@ view AccountMenu(me: Me) {
     <menus.Menu class="ghost" aria-label="Account menu">
       view label() {
         <Avatar name={me.name}/>
-        <span class="wide-only">{me.name}</span>
+        <span class="wide-only user-name">{me.name}</span>
       }
       if me.is_manager {
         <menus.MenuLink href="/people"><Icon name={icons.users}/>"People"</menus.MenuLink>

@@ -2,3 +2,4 @@ dl { display: grid; grid-template-columns: 1fr 1fr; width: 100%; margin: 0; padd
 dl > div { display: grid }
 dt { font-size: 0.8125rem; color: var(--muted-foreground) }
 dd { margin: 0; font-weight: 600 }
+.columns { --gap: 1rem }

@@ -7,6 +7,7 @@ import ./marks { AreaIcon, VerdictBadge }
 import ./problems_screen { Origin }
 import ./report_card { CorrectButton, ReportCard }
 import ./shell { Shell }
+import ./tile { Tile, Tiles }
 import ./wording { day_text, hours_text }
 import ../../src/account
 import ../../src/problems
@@ -20,13 +21,13 @@ view ShiftScreen(number: Int) at "/shifts/{number}" in Shell {
 
   <Heading title={title_of(@sheet)} about="{day_text(@shift.day)}, {hours_text(@shift)}"/>
   if caveat(@sheet) is some(text) { <p class="alert">{text}</p> }
-  <ul class="area-cards">
+  <Tiles>
     for area in Area.all {
-      <AreaCard sheet={@sheet} area={area}>
+      <AreaTile sheet={@sheet} area={area}>
         if @me.is_manager { <OriginOf shift={number} area={area}/> }
-      </AreaCard>
+      </AreaTile>
     }
-  </ul>
+  </Tiles>
   if @sheet.is_mine or @thread is not none {
     <ExplanationCard shift={number} day={@shift.day} thread={@thread} is_mine={@sheet.is_mine}/>
   }
@@ -63,19 +64,21 @@ fn caveat(sheet: Sheet) -> Str? {
   }
 }
 
-view AreaCard(sheet: Sheet, area: Area, children: view()) {
+view AreaTile(sheet: Sheet, area: Area, children: view()) {
   live verdict = sheet.outcome.handover().map(handover => handover.verdict(area))
 
-  <li class="card area-card {@verdict?.name else "unjudged"}">
-    <span class="area-tile"><AreaIcon area={area}/></span>
-    <h2>{area.label}</h2>
-    if @verdict is some(verdict) { <VerdictBadge verdict={verdict}/> }
+  <Tile
+    class={@verdict?.name else "unjudged"}
+    title={area.label}
+    headline={@verdict?.label else "Unjudged"}
+  >
+    view icon() { <AreaIcon area={area}/> }
     <dl>
       <Seen label="Found" filing={sheet.arrival} area={area}/>
       <Seen label="Left" filing={sheet.next} area={area}/>
     </dl>
     children()
-  </li>
+  </Tile>
 }
 
 view Seen(label: Str, filing: Filing?, area: Area) {

@@ -1,0 +1,8 @@
+/* A manager's links need the whole bar on a tablet. */
+@media (48rem <= width < 70rem) {
+  .brand-name, .user-name { display: none }
+}
+
+@media (width >= 48rem) {
+  nav .badge { color: var(--primary-foreground); background: var(--primary) }
+}
