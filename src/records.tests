@@ -75,3 +75,15 @@ test "a cashier can't open another's record, and starts with an empty one" with 
     expect bo.open_tab("/record").is_visible("0 shifts worked, 0 judged.")
   })
 }
+
+test "checking in shows how you left your last shift, and not the one that you're on"
+    with test_tabs {
+  play(() => {
+    crew = three_days()
+    tab = crew.cy.open_tab("/check-in")
+    expect tab.texts(css(".last-shift a")) == ["Mon, Mar 1 · Night"]
+    expect tab.texts(css(".last-shift .badge"))
+      == ["Shelves: Kept up", "Coffee station: Fixed", "Trash: Fixed", "Register: Let slip"]
+    expect crew.ann.open_tab("/check-in").texts(css(".last-shift a")) == ["Wed, Mar 3 · Morning"]
+  })
+}

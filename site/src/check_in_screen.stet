@@ -5,6 +5,7 @@ import locale
 import ../../share/ratings { Findings }
 import ../../src/check_in { CheckIn }
 import ./findings_fields { FindingsFields }
+import ./last_shift { LastShift }
 import ./layout { Heading }
 import ./shell { NoHours, Shell }
 import ./wording { day_text, hours_text }
@@ -31,6 +32,7 @@ view OpenShift(open: CheckIn) {
         headline="Someone has already checked in for this shift."
       />
     }
+    <LastShift open_shift={open.shift.number}/>
   </div>
 }
 

@@ -4,7 +4,7 @@ import ../../share/ratings { Area }
 import ../../src/inbox { Letter }
 import ./conversation { Conversation }
 import ./layout { Heading }
-import ./marks { AreaIcon }
+import ./marks { AreaVerdict }
 import ./shell { Shell }
 import ./wording { outcome_label, shift_text }
 
@@ -43,10 +43,7 @@ view LetterCard(letter: Letter) {
 view Troubles(letter: Letter) {
   if letter.outcome is :judged(handover) {
     for area in Area.all if handover.left.for_area(area) is :poor {
-      verdict = handover.verdict(area)
-      <span class="badge verdict {verdict.name}">
-        <AreaIcon area={area}/>"{area.label}: {verdict.label}"
-      </span>
+      <AreaVerdict area={area} verdict={handover.verdict(area)}/>
     }
   } else {
     <span class="badge">{outcome_label(letter.outcome)}</span>

@@ -25,3 +25,10 @@ pub view VerdictIcon(verdict: Verdict) {
 pub view VerdictBadge(verdict: Verdict) {
   <span class="badge verdict {verdict.name}"><VerdictIcon verdict={verdict}/>{verdict.label}</span>
 }
+
+pub view AreaVerdict(area: Area, verdict: Verdict) {
+  <span class="badge verdict {verdict.name}">
+    <AreaIcon area={area}/>
+    "{area.label}: {verdict.label}"
+  </span>
+}

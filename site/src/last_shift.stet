@@ -1,0 +1,26 @@
+// How a cashier left the store last time, which they see as they check in.
+import ../../share/ratings { Area }
+import ../../src/records
+import ./marks { AreaVerdict }
+import ./wording { outcome_label, shift_text }
+
+pub view LastShift(open_shift: Int) {
+  live record = Server.records.record(none, :month)
+
+  if @record?.shifts.first_where(worked => worked.shift.number < open_shift) is some(last) {
+    <article class="card stack last-shift">
+      <hgroup>
+        <h2>"How you left it last time"</h2>
+        <a href="/shifts/{last.shift.number}">{shift_text(last.shift)}</a>
+      </hgroup>
+      <div class="row">
+        if last.outcome is :judged(handover) {
+          for area in Area.all { <AreaVerdict area={area} verdict={handover.verdict(area)}/> }
+        } else {
+          <span class="badge">{outcome_label(last.outcome)}</span>
+        }
+        if last.is_answered { <span class="badge primary">"Manager replied"</span> }
+      </div>
+    </article>
+  }
+}
