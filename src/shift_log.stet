@@ -6,7 +6,15 @@ import ./judging
 import ./schedule { Shift, days_after }
 import ./state { Span, State }
 
-pub data Entry { shift: Shift, cashier: Text?, outcome: Outcome, is_late: Bool, is_explained: Bool }
+pub data Entry {
+  shift: Shift,
+  cashier: Text?,
+  outcome: Outcome,
+  is_late: Bool,
+  is_corrected: Bool,
+  is_explained: Bool,
+}
+
 pub data LoggedDay { key day: time.Date, entries: List<Entry> }
 
 // `earlier` and `later` are the Mondays of the weeks beside this one, if the log has them.
@@ -49,6 +57,7 @@ fn entry(manager: Staff, db: State, span: Span, number: Int) -> Entry {
     cashier: arrival.map(filed => db.name_of(manager, filed.cashier_id)),
     outcome: judging.outcome(number, arrival, reports.get(number + 1), span.open),
     is_late: arrival is some(filed) and span.schedule.is_late(number, filed.filed_at),
+    is_corrected: arrival?.correction is not none,
     is_explained: db.is_explained(manager, number),
   }
 }

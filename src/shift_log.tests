@@ -1,6 +1,9 @@
+import calls { Edit }
 import test_tabs { css }
 import server/scenarios { wait }
+import ./check_in { arrive, found, open_store }
 import ./main { play }
+import ./people { hired }
 import ./records { three_days }
 
 with scenarios
@@ -38,5 +41,19 @@ test "the log turns by weeks, from the first report to today" with test_tabs {
     expect tab.count(css(".entry")) == 21
     tab.visit("/log?week=0000-01-01")
     expect tab.is_visible("The week of March 1, 2027")
+  })
+}
+
+test "the log marks a report that was corrected, or over an hour late" with test_tabs {
+  play(() => {
+    (meg, ann) = (open_store(), hired("Ann"))
+    wait(59m)
+    arrive(ann, [])
+    _ = ann.send(Server.check_in.correct(1, Edit.of(found([]), found([:trash]))))
+    wait(8h + 2m)
+    arrive(ann, [])
+    tab = meg.open_tab("/log")
+    expect tab.texts(css("[href='/shifts/1'] .badge")) == ["Corrected"]
+    expect tab.texts(css("[href='/shifts/2'] .badge")) == ["Late"]
   })
 }

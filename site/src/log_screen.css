@@ -17,7 +17,7 @@
 
 a.entry:hover { border-color: var(--primary) }
 .unfiled { border-style: dashed; border-color: var(--input); background: none }
-.who { display: flex; align-items: center; gap: 0.5rem; min-width: 0 }
+.who { display: flex; flex-wrap: wrap; align-items: center; gap: 0.125rem 0.5rem; min-width: 0 }
 .who b { overflow: hidden; text-overflow: ellipsis; white-space: nowrap }
 .explained { display: flex; margin-inline-start: auto; color: var(--primary-text) }
 .reason { line-height: 1.75rem }

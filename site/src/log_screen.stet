@@ -69,6 +69,7 @@ view EntryBody(entry: Entry) {
     if entry.cashier is some(name) { <b>"{name} "</b> }
     <span class="muted">{entry.shift.name}</span>
     if entry.is_late { <span class="badge warning">"Late"</span> }
+    if entry.is_corrected { <span class="badge warning">"Corrected"</span> }
     if entry.is_explained {
       <span class="explained" role="img" aria-label="Explained" data-tip="Explained">
         <Icon name={icons.message_square_text}/>
