@@ -8,7 +8,7 @@ pub fn State.set_hours(edit self, tx: saved_state.Tx, zone: Text, shifts: List<S
   (first_shift, first_day) = if @reports.size() > 0 and @schedule() is some(current) {
     current.takeover(tx.now, zone, shifts[0].starts)
   } else {
-    (1, time.date(tx.now))
+    (1, schedule.opening_day(tx.now, zone, shifts))
   }
 
   if @has_reports_from(first_shift) {

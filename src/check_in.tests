@@ -98,6 +98,16 @@ test "new hours apply at once until there's a report, and from tomorrow after th
   })
 }
 
+test "new hours leave the first report alone, in a store that opened after midnight in UTC" {
+  play(() => {
+    wait(16h)  // It's Tuesday in UTC, and Monday evening in São Paulo.
+    (meg, ann) = (open_store(), hired("Ann"))
+    arrive(ann, [])
+    set_hours(meg, "America/Sao_Paulo", [plan("Day", 6), plan("Late", 18)])
+    expect open_now(ann).shift.name == "Night" and open_now(ann).filer is :me
+  })
+}
+
 fn correct_first(cashier: TestClient, was: [Area], poor: [Area]) {
   _ = cashier.send(Server.check_in.correct(1, Edit.of(found(was), found(poor))))
 }

@@ -104,10 +104,21 @@ pub fn Schedule.first_shift_from(self, day: time.Date) -> Int {
 
 // The one shift whose report can be filed at this moment.
 pub fn Schedule.open_shift(self, now: Moment) -> Int {
+  // A shift from before the first hours would move if those were replaced, so none is ever open.
+  max(@last_to_open(now), @eras[0].first_shift)
+}
+
+fn Schedule.last_to_open(self, now: Moment) -> Int {
   // No time zone is two days ahead of UTC, so this starts from a shift that's still to come.
   var number = @first_shift_from(days_after(time.date(now), 3))
   while @opening_of(number) > now { number -= 1 }
   number
+}
+
+// The day on which a new store's hours begin, which is that of the shift that's under way.
+pub fn opening_day(now: Moment, store_zone: Text, shifts: List<ShiftPlan>) -> time.Date {
+  trial = Schedule([(1, Hours { first_day: time.date(now), zone: store_zone, shifts })])
+  trial.shift(trial.last_to_open(now)).day
 }
 
 // Says where new hours take over: at which shift, and on which day. That's tomorrow's first shift,

@@ -87,3 +87,12 @@ test "whatever the changes, shifts stay in order, and none that has opened is mo
     }
   }
 }
+
+test "a new store begins on the day of the shift that's under way, by its own clock" {
+  now = at(
+    each("2027-03-01T05:30:00-06:00", "2027-03-01T20:00:00-06:00", "2027-03-02T05:29:00-06:00")
+  )
+  expect opening_day(now, "America/Chicago", timetable.usual_shifts()) == on("2027-03-01")
+}
+
+expect chicago().open_shift(at("2027-02-01T00:00:00Z")) == 1

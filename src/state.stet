@@ -20,6 +20,7 @@ import ./report
 import ./report { Correction, Report, Reports }
 import ./roles
 import ./roles { Role }
+import ./schedule
 import ./schedule { Hours, Schedule, days_after }
 
 // A form shows the message that follows each `where`.
