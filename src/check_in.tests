@@ -4,7 +4,7 @@ import server/scenarios { TestClient, anonymous, becomes_true, kill, start, wait
 import ../share/ratings { Area, Rating, Ratings }
 import ../share/timetable
 import ../share/timetable { plan }
-import ./account { signed_in }
+import ./account { sign_in_by_form, signed_in }
 import ./hours { set_hours }
 import ./main { play }
 import ./people { hired }
@@ -157,11 +157,11 @@ test "a cashier has to rate all four areas, and the next to look is told that it
     expect ann.is_visible("Morning shift") and ann.count(css(".alert")) == 0
     expect ann.has_text(css("header p"), "Mon, Mar 1, 6:00")
     ann.click("Shelves fine")
-    ann.click("File my report")
+    ann.click("File as Ann")
     expect ann.count(css(".field-error")) == 3
 
     rate_all_fine(ann)
-    ann.click("File my report")
+    ann.click("File as Ann")
     expect ann.is_visible("Your report is in. Have a good shift!")
     expect ann.has_text(css(".filed"), "The Afternoon report opens at 1:30")
     expect becomes_true(5s, () => bo.is_visible("Someone has already checked in for this shift."))
@@ -177,7 +177,7 @@ test "a report is filed once, whatever the network does" with test_tabs {
       each(:lost_request(1), :lost_reply(1), :repeat(5s)),
       only: "/_calls/check_in/file",
     )
-    tab.click("File my report")
+    tab.click("File as Ann")
     wait(45s)
     expect tab.is_visible("Your report is in. Have a good shift!")
     expect not tab.has_text(css("body"), "wasn't filed")
@@ -201,5 +201,18 @@ test "a new store asks its manager to set the hours, and its cashiers to wait" w
   play(() => {
     expect hired("Ann").open_tab("/").is_visible("You can check in once your manager has set them.")
     expect signed_in("meg").open_tab("/").is_visible("Set the hours")
+  })
+}
+
+test "on a shared tablet, the next cashier signs the last one out and files as themselves"
+    with test_tabs {
+  play(() => {
+    (_, ann, bo) = (open_store(), hired("Ann"), hired("Bo"))
+    tab = ann.open_tab("/check-in")
+    tab.click("Not Ann? Sign out")
+    sign_in_by_form(tab, "bo", "a-password")
+    rate_all_fine(tab)
+    tab.click("File as Bo")
+    expect open_now(bo).filer is :me
   })
 }

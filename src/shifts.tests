@@ -16,7 +16,7 @@ test "a shift shows each area's two ratings and its verdict" with test_tabs {
     (meg, ann, bo) = (open_store(), hired("Ann"), hired("Bo"))
     arrive(ann, [:shelves, :trash])
     tab = ann.open_tab("/check-in")
-    tab.click("See my shift")
+    tab.click("See or correct my report")
     expect tab.is_visible("This shift is judged when the next cashier files their report.")
     tab.close()
 

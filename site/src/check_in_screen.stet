@@ -3,6 +3,7 @@ import editing { Draft }
 import icons { Icon }
 import locale
 import ../../share/ratings { Findings }
+import ../../src/account
 import ../../src/check_in { CheckIn }
 import ./findings_fields { FindingsFields }
 import ./last_shift { LastShift }
@@ -12,20 +13,21 @@ import ./wording { day_text, hours_text }
 
 view CheckInScreen() at "/check-in" in Shell {
   live found = await Server.check_in.current()
+  live me = await Server.account.me()
 
-  if @found is some(open) { <OpenShift open={open}/> } else { <NoHours/> }
+  if @found is some(open) { <OpenShift open={open} name={@me.name}/> } else { <NoHours/> }
 }
 
-view OpenShift(open: CheckIn) {
+view OpenShift(open: CheckIn, name: Str) {
   <div class="stack reading-width">
     <Heading
       title="{open.shift.name} shift"
       about="{day_text(open.shift.day)}, {hours_text(open.shift)}"
     />
     match open.filer {
-      :nobody => <ReportForm open={open} key={open.shift.number}/>
+      :nobody => <ReportForm open={open} name={name} key={open.shift.number}/>
       :me => <Filed open={open} headline="Your report is in. Have a good shift!">
-        <a class="button" href="/shifts/{open.shift.number}">"See my shift"</a>
+        <a class="button" href="/shifts/{open.shift.number}">"See or correct my report"</a>
       </Filed>
       :someone_else => <Filed
         open={open}
@@ -40,7 +42,7 @@ fn next_opening(open: CheckIn) -> Text {
   "The {open.next_shift.name} report opens at {locale.time(open.next_opens)}."
 }
 
-view ReportForm(open: CheckIn) {
+view ReportForm(open: CheckIn, name: Str) {
   var draft = Draft<Findings>.blank()
 
   if open.is_late {
@@ -59,7 +61,9 @@ view ReportForm(open: CheckIn) {
       <p>"Rate it as it was when you walked in. What's already poor is never held against you."</p>
     </hgroup>
     <FindingsFields findings={edit @draft}/>
-    <button class="primary file">"File my report"</button>
+    // The last cashier may still be signed in on the store's tablet, and a report can't be withdrawn.
+    <button class="primary file">"File as {name}"</button>
+    <button type="button" class="link switch" on.click={Server.sign_out("/")}>"Not {name}? Sign out"</button>
   </form>
 }
 
