@@ -1,4 +1,5 @@
-// The rules that every change has to follow. If one is broken, nothing is saved.
+// The rules that every change has to follow. Each is tested as a change is saved, and `stet prove`
+// shows that no mutation can break it, including any that's added later.
 part of state
 
 pub State is saved_state.Stored {
@@ -9,72 +10,77 @@ pub State is saved_state.Stored {
   fn rules(before: State, after: State, edit tx: saved_state.Tx) {
     // A new table won't compile until it's listed here.
     State { names, hours, reports, explanations, readings } = after
-    is_manager = tx.role >= Role.manager.rank()
+    by_manager = tx.role >= Role.manager.rank()
 
-    only_own_name = names.all_changes(before.names, (id, _, _) => id == tx.user_id)
-    kept_names =
-      tx.keeps_rule("only a manager can set someone else's name", only_own_name or is_manager)
-    proved require kept_names
+    own_name = names.all_changes(before.names, (id, _, _) => by_manager or id == tx.user_id)
+    kept_own_name = tx.keeps_rule("only a manager can set someone else's name", own_name)
+    proved require kept_own_name
 
-    managers_set_hours = hours.all_changes(before.hours, (_, _, _) => is_manager)
-    kept_managers_set_hours = tx.keeps_rule("only a manager can set the hours", managers_set_hours)
-    proved require kept_managers_set_hours
+    set_by_manager = hours.all_changes(before.hours, (_, _, _) => by_manager)
+    kept_set_by_manager = tx.keeps_rule("only a manager can set the hours", set_by_manager)
+    proved require kept_set_by_manager
 
-    latest_shift = report.latest_shift(before.reports)
-    only_later_shifts = hours.all_changes(before.hours, (first_shift, _, _) => {
-      latest_shift is not some(latest) or first_shift > latest
-    })
+    only_later = changes_only_later_hours(before, after)
+    kept_only_later = tx.keeps_rule("new hours don't move a shift that has a report", only_later)
+    proved require kept_only_later
 
-    kept_only_later_shifts =
-      tx.keeps_rule("new hours don't move a shift that has a report", only_later_shifts)
-    proved require kept_only_later_shifts
+    honest = files_honestly(before, after, tx, before.open_shift(tx.now))
+    kept_honest = tx.keeps_rule("a report is filed in its cashier's name, while it's open", honest)
+    proved require kept_honest
 
-    open_shift = before.open_shift(tx.now)
-    filed_properly = reports.all_changes(before.reports, (shift, old_report, new_report) => {
-      old_report is not none
-        or (new_report?.cashier_id == tx.user_id
-          and new_report?.filed_at == tx.now
-          and open_shift == shift)
-    })
+    on_record = only_adds_corrections(before, after, tx)
+    kept_on_record = tx.keeps_rule("what a report first said stays on record", on_record)
+    proved require kept_on_record
 
-    kept_filed_properly =
-      tx.keeps_rule("a report is filed in its cashier's name, while it's open", filed_properly)
-    proved require kept_filed_properly
+    own_report = reports.all_old_rows(before.reports, filed => filed.cashier_id == tx.user_id)
+    kept_own_report = tx.keeps_rule("only its cashier can correct a report", own_report)
+    proved require kept_own_report
 
-    stay_on_record = reports.all_changes(before.reports, (_, old_report, new_report) => {
-      filed = old_report else return true
-      new_report is some(corrected)
-        and corrected == Report { ..filed, correction: corrected.correction }
-        and corrected.correction?.made_at == tx.now
-    })
+    locks = respects_locks(before, after)
+    kept_locks = tx.keeps_rule("a report locks when a later one is filed", locks)
+    proved require kept_locks
 
-    kept_stay_on_record = tx.keeps_rule("what a report first said stays on record", stay_on_record)
-    proved require kept_stay_on_record
-
-    only_own_reports = reports.all_old_rows(before.reports, filed => filed.cashier_id == tx.user_id)
-    kept_only_own_reports = tx.keeps_rule("only its cashier can correct a report", only_own_reports)
-    proved require kept_only_own_reports
-
-    locks_hold = reports.all_changes(before.reports, (shift, _, _) => {
-      latest_shift is not some(latest) or shift >= latest
-    })
-
-    kept_locks_hold = tx.keeps_rule("a report locks when a later one is filed", locks_hold)
-    proved require kept_locks_hold
-
-    own_explanations = explanations.all_changes(before.explanations, (shift, _, written) => {
+    own_shift = explanations.all_changes(before.explanations, (shift, _, written) => {
       written?.owner == tx.user_id and before.reports.get(shift)?.cashier_id == tx.user_id
     })
 
-    kept_own_explanations = tx.keeps_rule("only a shift's cashier can explain it", own_explanations)
-    proved require kept_own_explanations
+    kept_own_shift = tx.keeps_rule("only a shift's cashier can explain it", own_shift)
+    proved require kept_own_shift
 
-    managers_reply = readings.all_changes(before.readings, (shift, _, reading) => {
-      is_manager and reading?.owner == explanations.get(shift)?.owner
+    replies = readings.all_changes(before.readings, (shift, _, reading) => {
+      by_manager and reading?.owner == explanations.get(shift)?.owner
     })
 
-    kept_managers_reply =
-      tx.keeps_rule("only a manager can reply, and only to the cashier who wrote", managers_reply)
-    proved require kept_managers_reply
+    kept_replies =
+      tx.keeps_rule("only a manager can reply, and only to the cashier who wrote", replies)
+    proved require kept_replies
   }
+}
+
+fn changes_only_later_hours(before: State, after: State) -> Bool {
+  latest = report.latest_shift(before.reports) else return true
+  after.hours.all_changes(before.hours, (first_shift, _, _) => first_shift > latest)
+}
+
+fn files_honestly(before: State, after: State, tx: saved_state.Tx, open_shift: Int?) -> Bool {
+  after.reports.all_changes(before.reports, (shift, old_report, new_report) => {
+    if old_report is not none { return true }
+    new_report?.cashier_id == tx.user_id and new_report?.filed_at == tx.now and open_shift == shift
+  })
+}
+
+// A report that's there isn't removed, and all that it may gain is a correction that's dated now.
+fn only_adds_corrections(before: State, after: State, tx: saved_state.Tx) -> Bool {
+  after.reports.all_changes(before.reports, (_, old_report, new_report) => {
+    filed = old_report else return true
+    new_report is some(corrected)
+      and corrected == Report { ..filed, correction: corrected.correction }
+      and corrected.correction?.made_at == tx.now
+  })
+}
+
+// Nothing is added or changed behind the latest report.
+fn respects_locks(before: State, after: State) -> Bool {
+  latest = report.latest_shift(before.reports) else return true
+  after.reports.all_changes(before.reports, (shift, _, _) => shift >= latest)
 }

@@ -5,7 +5,6 @@ part changes
 part rules
 
 import calls
-import time
 import server/backend { Staff, User }
 import server/members
 import server/private_rows

@@ -61,9 +61,12 @@ view ReportForm(open: CheckIn, name: Str) {
       <p>"Rate it as it was when you walked in. What's already poor is never held against you."</p>
     </hgroup>
     <FindingsFields findings={edit @draft}/>
-    // The last cashier may still be signed in on the store's tablet, and a report can't be withdrawn.
+    // The last cashier may still be signed in on the store's tablet, and a report can't be
+    // withdrawn.
     <button class="primary file">"File as {name}"</button>
-    <button type="button" class="link switch" on.click={Server.sign_out("/")}>"Not {name}? Sign out"</button>
+    <button type="button" class="link switch" on.click={Server.sign_out("/")}>
+      "Not {name}? Sign out"
+    </button>
   </form>
 }
 

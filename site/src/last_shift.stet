@@ -15,7 +15,9 @@ pub view LastShift(open_shift: Int) {
       </hgroup>
       <div class="row">
         if last.outcome is :judged(handover) {
-          for area in Area.all { <AreaVerdict area={area} verdict={handover.verdict(area)}/> }
+          for area in Area.all {
+            <AreaVerdict area={area} verdict={handover.verdict(area)}/>
+          }
         } else {
           <span class="badge">{outcome_label(last.outcome)}</span>
         }
