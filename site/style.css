@@ -42,7 +42,7 @@ body::before {
 .verdict { color: var(--tone); background: var(--tone-soft); font-weight: 600 }
 
 /* These cards space their own contents. */
-.card.stack > * { margin-block: 0 }
+.card.stack > :not(dialog) { margin-block: 0 }
 main.flow > :is(ul, article) { margin-bottom: 1rem }
 
 /* Something that a person wrote. */

@@ -3,6 +3,7 @@ import server/scenarios { becomes_true, wait }
 import ./check_in { arrive, open_store }
 import ./main { play }
 import ./people { hired }
+import ./records { take_over }
 
 with scenarios
 
@@ -100,5 +101,19 @@ test "a cashier can't open the shifts beside their own, and nobody one that isn'
     for number in [0, 5, Int.max_value(), Int.min_value()] {
       expect meg.send(Server.shifts.sheet(number)) fails e and e.kind is :not_found
     }
+  })
+}
+
+test "a shift that its own cashier rated says so, and says when its verdicts are final"
+    with test_tabs {
+  play(() => {
+    (meg, ann) = (open_store(), hired("Ann"))
+    arrive(ann, [])
+    take_over(ann, [])
+    double = "The same cashier stayed for the next shift, so both reports are theirs."
+    expect meg.open_tab("/shifts/1").texts(css(".alert"))
+      == [double, "The next report can still be corrected, so these verdicts may change."]
+    take_over(hired("Bo"), [])
+    expect meg.open_tab("/shifts/1").texts(css(".alert")) == [double]
   })
 }

@@ -1,11 +1,11 @@
 // The page. Each screen is a view with an address, in one of the files that's imported here.
 import calls { CallError }
-import ./layout { Layout }
 import ./account_screen
 import ./check_in_screen
 import ./home_screen
 import ./hours_screen
 import ./inbox_screen
+import ./layout { Layout }
 import ./log_screen
 import ./overview_screen
 import ./people_screen

@@ -5,8 +5,8 @@ import ../../src/overview { Latest, Overview }
 import ./heat_maps { WhenProblemsStart }
 import ./layout { Heading }
 import ./marks { AreaIcon }
+import ./origin { Origin }
 import ./period_picker { PeriodPicker }
-import ./problems_screen { Origin }
 import ./repair_table { RepairTable }
 import ./shell { NoHours, Shell }
 import ./tile { Tile, Tiles }

@@ -45,7 +45,7 @@ pub view RepairTable(standings: List<Standing>) {
 view RepairRate(standing: Standing) {
   if standing.repair_rate is some(rate) {
     <span class="rate fixed">
-      <span class="track wide-only" aria-hidden="true">
+      <span class="track" aria-hidden="true">
         <span class="bar" style.width="{rate * 100.0}%"></span>
       </span>
       <b>{locale.percent(rate)}</b>

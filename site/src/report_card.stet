@@ -4,10 +4,10 @@ import icons { Icon }
 import time
 import widgets/dialog
 import ../../share/ratings { Area, Findings }
+import ../../src/check_in
 import ../../src/shifts { Amendment, Filing }
 import ./findings_fields { FindingsFields }
 import ./wording { clock_text }
-import ../../src/check_in
 
 // A time on any day but `day` is shown with its date.
 pub view ReportCard(title: Str, filing: Filing?, day: time.Date, children: view()) {

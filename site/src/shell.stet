@@ -4,8 +4,8 @@ import icons { Icon }
 import router
 import widgets/menus
 import ../../src/account { Me }
-import ./layout { Layout }
 import ../../src/inbox
+import ./layout { Layout }
 
 pub view Shell(children: view()) in Layout {
   live me = await Server.account.me()

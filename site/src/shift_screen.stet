@@ -1,17 +1,18 @@
 // One shift, for its cashier or a manager.
 import ../../share/ratings { Area }
+import ../../share/verdicts { Outcome }
+import ../../src/account
+import ../../src/explanations
+import ../../src/problems
 import ../../src/shifts { Filing, Sheet }
 import ./explanation_card { ExplanationCard }
 import ./layout { Heading }
-import ./marks { AreaIcon, VerdictBadge }
-import ./problems_screen { Origin }
+import ./marks { AreaIcon }
+import ./origin { Origin }
 import ./report_card { CorrectButton, ReportCard }
 import ./shell { Shell }
 import ./tile { Tile, Tiles }
 import ./wording { day_text, hours_text }
-import ../../src/account
-import ../../src/problems
-import ../../src/explanations
 
 view ShiftScreen(number: Int) at "/shifts/{number}" in Shell {
   live sheet = await Server.shifts.sheet(number)
@@ -20,7 +21,7 @@ view ShiftScreen(number: Int) at "/shifts/{number}" in Shell {
   live shift = @sheet.shift
 
   <Heading title={title_of(@sheet)} about="{day_text(@shift.day)}, {hours_text(@shift)}"/>
-  if caveat(@sheet) is some(text) { <p class="alert">{text}</p> }
+  for text in caveats(@sheet) { <p class="alert">{text}</p> }
   <Tiles>
     for area in Area.all {
       <AreaTile sheet={@sheet} area={area}>
@@ -47,21 +48,27 @@ fn title_of(sheet: Sheet) -> Text {
   "{name}'s {sheet.shift.name} shift"
 }
 
+table why_unjudged(outcome: Outcome) -> Str? {
+  :judged(_)                     => none
+  :not_begun or :awaiting_report => "Nobody has checked in for this shift yet."
+  :awaiting_next_report          => "This shift is judged when the next cashier files their report."
+  :report_missing                => "Nobody filed a report for this shift, so it's unjudged."
+  :next_report_missing           => "The next shift has no report, so this one counts neither way."
+}
+
 // Why the shift has no verdicts, or what to bear in mind about them.
-fn caveat(sheet: Sheet) -> Str? {
-  match sheet.outcome {
-    :not_begun | :awaiting_report => "Nobody has checked in for this shift yet."
-    :awaiting_next_report => "This shift is judged when the next cashier files their report."
-    :report_missing =>
-      "Nobody filed a report for this shift, so it's unjudged, and so is the one before it."
-    :next_report_missing =>
-      "The next shift has no report, so this one is unjudged. It counts neither way."
-    :judged(_) if sheet.is_double =>
-      "The same cashier stayed for the next shift, so both reports are theirs."
-    :judged(_) if sheet.next?.is_locked == false =>
-      "The next cashier can still correct their report, so these verdicts may change."
-    :judged(_) => none
+fn caveats(sheet: Sheet) -> List<Text> {
+  if why_unjudged(sheet.outcome) is some(reason) { return [reason] }
+  var found = List<Text>()
+  if sheet.is_double {
+    found.push("The same cashier stayed for the next shift, so both reports are theirs.")
   }
+
+  if sheet.next?.is_locked == false {
+    found.push("The next report can still be corrected, so these verdicts may change.")
+  }
+
+  found
 }
 
 view AreaTile(sheet: Sheet, area: Area, children: view()) {
