@@ -1,17 +1,21 @@
+import calls { Edit, Seen }
 import server/access_test { Customer }
-import server/scenarios { anonymous, wait }
+import server/scenarios { TestClient, anonymous, wait }
 import server/two_worlds
 import ./account { signed_in }
-import ./check_in { arrive, found, open_store }
+import ./check_in { arrive, found, open_now, open_store }
+import ./explanations { explain_as }
+import ./inbox { thread_of }
 import ./main { play }
 import ./people { hired, id_of }
+import ./records { take_over }
 import ./shifts
 
 // This fails if a cashier can see or change what's another's, or use what's only for managers. It
 // finds each export by itself.
 test "each route keeps users apart" with scenarios {
   set_time_limit(5m)
-  access_test.run(play, set_up_users, [
+  access_test.run(play_in_open_store, set_up_users, [
     :shared("/_calls/reset/*"),
     :shared_input("POST /_calls/check_in/file", "shift"),  // Anyone may take the open shift.
   ])
@@ -22,7 +26,7 @@ test "each route keeps users apart" with scenarios {
 test "only a manager can tell what someone's email address is" with scenarios {
   set_time_limit(5m)
   two_worlds.run(play, worlds => {
-    (meg, bo) = (signed_in("meg"), hired("Bo"))
+    (meg, bo) = (open_store(), hired("Bo"))
     _ = worlds.secretly_either(
       owner: meg,
       outsiders: [bo, anonymous()],
@@ -44,7 +48,7 @@ test "a cashier can't tell what the report before theirs says" with scenarios {
     )
     wait(8h)
     arrive(bo, [:trash])
-    expect bo.send(Server.shifts.sheet(1)) fails _
+    try_writes(bo, [1, 2])
   })
 }
 
@@ -62,28 +66,73 @@ test "a cashier can't tell who rated their shift" with scenarios {
       () => cy.post_call(filing),
     )
     expect ann.send(Server.shifts.sheet(1)).next is not none
+    try_writes(ann, [1, 2])
+  })
+}
+
+test "a cashier can't tell whether another has explained a shift, or been answered" with scenarios {
+  set_time_limit(5m)
+  two_worlds.run(play, worlds => {
+    (meg, ann, bo) = (open_store(), hired("Ann"), hired("Bo"))
+    arrive(ann, [])
+    take_over(bo, [:trash])
+    _ = worlds.secretly(owner: ann, outsiders: [bo, anonymous()], () => {
+      explain_as(ann, 1, "I was unwell.")
+      meg.post_call(Server.inbox.mark_read(Seen.of(thread_of(meg, 1)), "Get well soon."))
+    })
+
+    try_writes(bo, [1, 2])
+  })
+}
+
+// two_worlds can't make up an Edit that fits, so an outsider sends these in the scene.
+fn try_writes(outsider: TestClient, shifts: [Int]) {
+  for shift in shifts {
+    _ = outsider.post_call(Server.explanations.explain(shift, Edit.of("", "A guess")))
+    for guess in [found([]), found([:trash])] {
+      _ = outsider.post_call(Server.check_in.correct(shift, Edit.of(guess, found([:coffee]))))
+    }
+  }
+}
+
+fn play_in_open_store(scene: fn()) {
+  play(() => {
+    _ = open_store()
+    scene()
   })
 }
 
 // This is called for each of two cashiers, on one server.
 fn set_up_users(name: Str) -> Customer {
-  (cashier, signed_out, meg) = (hired(name), hired("old-{name}"), open_store())
+  (cashier, signed_out, meg) = (hired(name), hired("old-{name}"), signed_in("meg"))
   expect signed_out.post("/_calls/sign_out", "").status() == 204
   leaver = hired("left-{name}", :manager)
-
-  // A cashier may read the report after their own, so a shift is left between the two. The one
-  // after that is open for the test to file.
-  arrive(cashier, [:trash], note: "{name} found a spill")
-  wait(16h)
+  _ = cashier.send(Server.records.record(id_of(meg, name), :week))
+  work_a_shift(cashier, name)
   Customer {
     people: [cashier],
     staff: [copy meg],
     staff_only: [
-      "/_calls/people/*", "/_calls/hours/*", "/_calls/problems/*",
-      "/_calls/inbox/*", "/_calls/shift_log/*",
+      "/_calls/hours/*",
+      "/_calls/inbox/*",
       "/_calls/overview/*",
+      "/_calls/people/*",
+      "/_calls/problems/*",
+      "/_calls/shift_log/*",
     ],
     refused: [(signed_out, "/_calls/account/me")],
     leavers: [(leaver, meg.new_call(Server.people.set_disabled(id_of(meg, "left-{name}"), true)))],
   }
+}
+
+fn work_a_shift(cashier: TestClient, name: Str) {
+  shift = open_now(cashier).shift.number
+  findings = found([:trash], note: "{name} found a spill")
+  cashier.send(Server.check_in.file(shift, findings))
+  _ = cashier.send(Server.check_in.correct(shift, Edit.of(findings, findings)))
+  _ = cashier.send(Server.explanations.explain(shift, Edit.of("", "{name} was alone")))
+
+  // A cashier may read the report after their own, so a shift is left between the two cashiers'.
+  // The one after that is open for the test to file.
+  wait(16h)
 }

@@ -26,7 +26,7 @@ pub fn found(poor: [Area], note: Str = "") -> Findings {
   Findings { ratings, note }
 }
 
-fn open_now(cashier: TestClient) -> CheckIn {
+pub fn open_now(cashier: TestClient) -> CheckIn {
   cashier.send(Server.check_in.current()) else panic("the hours aren't set")
 }
 

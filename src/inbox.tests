@@ -7,7 +7,7 @@ import ./records { rows, three_days }
 
 with scenarios
 
-fn thread_of(reader: TestClient, shift: Int) -> Thread {
+pub fn thread_of(reader: TestClient, shift: Int) -> Thread {
   reader.send(Server.explanations.thread(shift)) else panic("there's no explanation")
 }
 
