@@ -8,6 +8,7 @@ import ./account { sign_in_by_form, signed_in }
 import ./hours { set_hours }
 import ./main { play }
 import ./people { hired }
+import ./shifts
 
 with scenarios
 
@@ -214,5 +215,17 @@ test "on a shared tablet, the next cashier signs the last one out and files as t
     rate_all_fine(tab)
     tab.click("File as Bo")
     expect open_now(bo).filer is :me
+  })
+}
+
+test "each question saves its own area" with test_tabs {
+  play(() => {
+    (_, ann, poor) = (open_store(), hired("Ann"), each(Area.shelves, :coffee, :trash, :register))
+    tab = ann.open_tab("/check-in")
+    rate_all_fine(tab)
+    tab.click("{poor.label} poor")
+    tab.type("Note (optional)", "A mess")
+    tab.click("File as Ann")
+    expect ann.send(Server.shifts.sheet(1)).arrival?.findings == found([poor], note: "A mess")
   })
 }

@@ -22,6 +22,7 @@ test "a manager replies to an explanation, and its cashier sees that" with test_
     office.click("Reply")
     expect office.is_visible("There's nothing new to read.")
       and office.count(css("nav .badge")) == 0
+    expect office.texts(css(".letter .reply p")) == ["A new one is coming."]
 
     tab = crew.bo.open_tab("/record")
     expect rows(tab)[0].ends_with("Manager replied")

@@ -1,6 +1,7 @@
+import calls { Edit }
 import test_tabs { css }
 import server/scenarios { wait }
-import ./check_in { arrive, open_store }
+import ./check_in { arrive, found, open_store }
 import ./main { play }
 import ./people { hired }
 import ./records { rows, take_over, three_days }
@@ -78,5 +79,26 @@ test "no shift is singled out in a tie" with test_tabs {
     take_over(bo, [:trash])
     take_over(ann, [:coffee])
     expect meg.open_tab("/overview").is_visible("No one shift stands out.")
+  })
+}
+
+test "a shorter period leaves out the days before it" with test_tabs {
+  play(() => {
+    meg = three_days().meg
+    wait(120h)  // It's Monday night, so the week began last Tuesday.
+    tab = meg.open_tab("/overview")
+    tab.click("7 days")
+    expect tab.texts(css(".stats dd:first-of-type")) == ["5", "3", "3", "2"]
+    expect tab.is_visible("15 missing")
+    expect rows(tab).map(row => row.cut('|').0.trim()) == ["A Ann", "B Bo"]
+  })
+}
+
+test "the store's latest state follows a correction" with test_tabs {
+  play(() => {
+    (meg, ann) = (open_store(), hired("Ann"))
+    arrive(ann, [:shelves])
+    _ = ann.send(Server.check_in.correct(1, Edit.of(found([:shelves]), found([:coffee]))))
+    expect meg.open_tab("/overview").texts(css(".tile strong")) == ["Fine", "Poor", "Fine", "Fine"]
   })
 }

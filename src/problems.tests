@@ -1,5 +1,5 @@
 import test_tabs { css }
-import server/scenarios
+import server/scenarios { wait }
 import ./main { play }
 import ./records { rows, three_days }
 
@@ -33,5 +33,14 @@ test "on a shift, only a manager sees where what it walked into began" with test
     expect crew.bo.open_tab("/shifts/8").count(css(".origin")) == 0
     expect crew.bo.send(Server.problems.found_by(8)) fails e and e.kind is :forbidden
     expect crew.bo.send(Server.problems.list(:ever)) fails e and e.kind is :forbidden
+  })
+}
+
+test "a week has the problems that were found in it, wherever they began" {
+  play(() => {
+    meg = three_days().meg
+    wait(120h)  // It's Monday night, so the week began with shift 4.
+    listed = meg.send(Server.problems.list(:week))
+    expect listed.map(problem => problem.origin?.shift.number else 0) == [8, 7, 0, 4, 3]
   })
 }
