@@ -11,16 +11,17 @@
    over an hour late counts like any other, and is marked as late.
 4. **What if the wrong person files a shift's report?** It can't be withdrawn or handed to someone
    else, since that would also be a way out of a bad verdict. They can attach an explanation.
+   There's no rota, so the app can't tell who was meant to work, or whose report is missing.
 
 ## Rules that always hold
 ### Reports
 - Each shift has at most one arrival report. Whoever files it is that shift's cashier.
 - A report is filed in the cashier's own name, and only while its shift's report is open.
-- Only its cashier can correct a report. What they first said, and when they changed it, stay on
-  record.
+- Only its cashier can correct a report. What they first said, and when they last changed it, stay
+  on record.
 - A report locks when the next cashier files theirs. Nobody can change it then, even a manager.
 - A report is never removed.
-- Changing the store's hours never moves a shift that has a report.
+- Changing the store's hours never changes the day, name or start of a shift that has a report.
 
 ### Verdicts
 - Each area of a shift is judged by its own report and the next shift's: poor then fine is *fixed*,
@@ -54,3 +55,7 @@
   fixed in between. The second is untraced.
 - A repair rate is what someone fixed, out of what they found poor on their judged shifts.
 - An explanation that's changed after a manager has read it is unread again.
+- A report may have a note, which a manager and the cashier of the shift before can read.
+- An explanation can be changed at any time, but not removed. It has one reply at a time.
+- "7 days" is the open shift's day and the six before it, and the longer periods count likewise.
+- Someone whose account is disabled keeps their record.
