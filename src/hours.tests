@@ -1,7 +1,7 @@
-import test_tabs { css }
+import test_tabs { open_blank_tab }
 import server/scenarios { TestClient }
 import ../share/timetable { plan }
-import ./account { signed_in }
+import ./account { sign_in_by_form, signed_in }
 import ./main { play }
 import ./people { hired }
 
@@ -42,5 +42,19 @@ test "the hours need a real time zone, and a manager" {
     usual = Timetable { zone: none, shifts: timetable.usual_shifts() }
     change = Edit.of(usual, Timetable { ..usual, zone: "UTC" })
     expect hired("ann").send(Server.hours.set(change)) fails e and e.kind is :forbidden
+  })
+}
+
+test "a new store is offered the usual shifts in the device's zone, and can take them as they are"
+    with test_tabs {
+  play(() => {
+    manager = signed_in("meg")
+    tab = open_blank_tab()
+    tab.set_time_zone("America/Denver")
+    tab.visit("/hours")
+    sign_in_by_form(tab, "meg", "a-password")
+    tab.click("Save hours")
+    expect manager.send(Server.hours.current())
+      == Timetable { zone: "America/Denver", shifts: timetable.usual_shifts() }
   })
 }
