@@ -38,7 +38,8 @@
   shifts. They see the report that follows each of their shifts, without its cashier's name. They
   see no other report, and nobody else's record or explanation.
 - **A manager** can do all that a cashier can, and sees every shift, record and explanation. Only a
-  manager sets the hours, replies to explanations, and invites, promotes or disables people.
+  manager sets the hours, replies to explanations, and invites, renames, promotes or
+  disables people.
 - Only a shift's cashier can write or change its explanation.
 
 ## Other rules that you'd notice

@@ -20,7 +20,7 @@ Open http://127.0.0.1:8081, sign in with those, set the store's hours, and invit
 For every mutation, including any that's added later (src/rules.stet):
 - A report is filed in its cashier's name, for the shift that's open. Working out which shift that is from the clock is only tested.
 - Only its cashier can correct a report, and nobody can once a later one is filed. It's never removed, and what it first said stays.
-- Only a shift's cashier can explain it, and only a manager can reply, set the hours or rename someone else.
+- Only a shift's cashier can explain it, and only a manager can reply, set the hours or change a name.
 - New hours take over after the latest report. That earlier shifts then keep their days and starting times is only tested.
 
 For the functions that decide:

@@ -1,5 +1,4 @@
 // Signing in, and a user's own account. Nobody joins by themselves: a manager invites them.
-import calls { Edit }
 import server/backend { Password, Session, User }
 import ./state { database, State }
 
@@ -10,12 +9,6 @@ pub data Me { name: UserName, is_manager: Bool }
 export query me(user: User, db: State) -> Me {
   name = db.names.get(user.id) else panic("every account is made with a name")
   Me { name, is_manager: state.is_manager(user) }
-}
-
-export mutation rename(user: User, edit db: State, name: Edit<UserName>) -> UserName {
-  new_name = name.over(me(user, db).name)
-  db.names.put(user.id, new_name)
-  new_name
 }
 
 export mutation sign_in(edit session: Session, email: Text, password: Password) by anyone {

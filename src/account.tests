@@ -38,15 +38,13 @@ test "signing in takes the right password, which its owner can change" with scen
   })
 }
 
-test "someone changes their name, and a sign-out clears every tab" with scenarios, test_tabs {
+test "a sign-out clears every tab" with scenarios, test_tabs {
   play(() => {
     ann = hired("Ann")
     (tab, other_tab) = (ann.open_tab("/account"), ann.open_tab("/account"))
-    tab.type("Your name", "Annie")
-    tab.click("Save name")
-    expect tab.has_text(css(".account-menu"), "Annie")
+    expect other_tab.has_text(css("body"), "Ann")
     tab.click("Account menu")
     tab.click("Sign out")
-    expect other_tab.is_visible("Sign in") and not other_tab.has_text(css("body"), "Annie")
+    expect other_tab.is_visible("Sign in") and not other_tab.has_text(css("body"), "Ann")
   })
 }

@@ -3,6 +3,8 @@
 //
 // Nothing here sets a password or an address, since whoever can do that can sign in as anyone, and
 // read what's private to them. People choose their own passwords, by a link that's mailed to them.
+import calls
+import calls { Edit }
 import fields
 import server/backend { After, Staff, Tx }
 import server/members
@@ -27,14 +29,21 @@ pub fn add_first_manager() {
 
 pub type Status = active | invited | disabled
 
-pub data Person { key id: Text, name: Text, email: Text, role: Role, status: Status, is_me: Bool }
+pub data Person {
+  key id: Text,
+  name: UserName,
+  email: Text,
+  role: Role,
+  status: Status,
+  is_me: Bool,
+}
 
 pub Person is fields.Fields
 
 export query list(staff: Staff) -> List<Person> {
   database.members().list().items.map(member => Person {
     id: member.id,
-    name: database.state().names.get(member.id) else "",
+    name: database.state().names.get(member.id) else "Unnamed",
     email: member.name,
     role: roles.with_rank(member.role),
     status: if member.disabled { :disabled } else if member.invited { :invited } else { :active },
@@ -64,6 +73,13 @@ Invitation is backend.Change {
 export mutation withdraw(staff: Staff, edit db: State, edit tx: Tx, id: Text) {
   members.withdraw_invitation(edit tx, id, members.as_staff(staff), database)
   db.names.remove(id)
+}
+
+// Verdicts are shown by name, so a cashier can't change theirs to someone else's.
+export mutation rename(_: Staff, edit db: State, id: Text, name: Edit<UserName>) -> UserName {
+  new_name = name.over(db.names.get(id) else fail calls.not_found())
+  db.names.put(id, new_name)
+  new_name
 }
 
 export mutation set_role(staff: Staff, edit _db: State, edit tx: Tx, id: Text, role: Role) {

@@ -1,3 +1,4 @@
+import calls { Edit }
 import test_tabs { css }
 import server/scenarios { TestClient, anonymous, checkpoint }
 import ./account { mailed_code, signed_in }
@@ -62,5 +63,20 @@ test "a manager can disable another, even the first, but not themselves" with sc
     expect meg.send(Server.people.list()) fails e and e.kind is :signed_out
     expect ann.send(Server.people.set_disabled(id_of(ann, "Ann"), true)) fails e
       and e.kind is :forbidden
+  })
+}
+
+test "a manager renames someone, and a cashier can't even rename themselves"
+    with scenarios, test_tabs {
+  play(() => {
+    (meg, ann) = (signed_in("meg"), hired("Ann"))
+    expect ann.send(Server.people.rename(id_of(meg, "Ann"), Edit.of("Ann", "Bo"))) fails e
+      and e.kind is :forbidden
+    office = meg.open_tab("/people")
+    office.click("Change Ann")
+    office.click("Rename")
+    office.type("Name to show beside their shifts", "Annie")
+    office.click("Save name")
+    expect office.is_visible("Annie") and ann.send(Server.account.me()).name == "Annie"
   })
 }

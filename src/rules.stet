@@ -12,9 +12,13 @@ pub State is saved_state.Stored {
     State { names, hours, reports, explanations, readings } = after
     by_manager = tx.role >= Role.manager.rank()
 
-    own_name = names.all_changes(before.names, (id, _, _) => by_manager or id == tx.user_id)
-    kept_own_name = tx.keeps_rule("only a manager can set someone else's name", own_name)
-    proved require kept_own_name
+    // The first manager's name is added with their account.
+    named = names.all_changes(before.names, (id, old_name, _) => {
+      by_manager or (old_name is none and id == tx.user_id)
+    })
+
+    kept_named = tx.keeps_rule("only a manager can change a name", named)
+    proved require kept_named
 
     set_by_manager = hours.all_changes(before.hours, (_, _, _) => by_manager)
     kept_set_by_manager = tx.keeps_rule("only a manager can set the hours", set_by_manager)

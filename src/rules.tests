@@ -23,6 +23,7 @@ fn corrected(cashier_id: Str, made_at: Moment = now) -> Report {
 // Ann worked shift 1, and Bo worked shift 2 and has explained it.
 fn sample_state() -> State {
   var sample = State {}
+  sample.names.put("ann", "Ann")
   sample.hours.put(1, usual_hours())
   sample.reports.put(1, report_by("ann"))
   sample.reports.put(2, report_by("bo"))
@@ -45,10 +46,10 @@ fn broken_rule(user_id: Str, make_edit: fn(edit State)) -> Text? {
   tx.broken_rule.map(rule => "{rule.text()}")
 }
 
-test "only a manager can set someone else's name" {
-  expect broken_rule(each("ann", "meg"), db => db.names.put("ann", "Ann")) is none
-  expect broken_rule("bo", db => db.names.put("ann", "Ann"))
-    == "only a manager can set someone else's name"
+test "only a manager can change a name" {
+  rule = "only a manager can change a name"
+  expect broken_rule("meg", db => db.names.put("ann", "Annie")) is none
+  expect broken_rule("ann", db => db.names.put(each("ann", "bo"), "Annie")) == rule
 }
 
 test "only a manager can set the hours" {

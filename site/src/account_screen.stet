@@ -1,33 +1,14 @@
 // A user's own account.
-import editing { Draft }
 import widgets/toasts
-import ../../src/account { UserName }
+import ../../src/account
 import ./layout { Field, Heading }
 import ./shell { Shell }
 
 view AccountScreen() at "/account" in Shell {
   live me = await Server.account.me()
 
-  <Heading title="Your account" about="Your manager sees this name beside your shifts."/>
-  <NameForm name={@me.name}/>
+  <Heading title="Your account" about="You're signed in as {@me.name}."/>
   <PasswordForm/>
-}
-
-view NameForm(name: UserName) {
-  var draft = Draft.of(name)
-
-  <form
-    class="card form-card"
-    edits={edit @draft}
-    key={1}
-    on.submit={
-      await Server.account.rename(form)
-      toasts.show("Your name has been saved.", kind: :success)
-    }
-  >
-    <Field label="Your name" value={edit @draft} required autocomplete="name"/>
-    <footer><button>"Save name"</button></footer>
-  </form>
 }
 
 view PasswordForm() {

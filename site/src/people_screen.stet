@@ -1,18 +1,12 @@
 // The manager's list of accounts.
 import icons { Icon }
 import extra/data_table
-import widgets/dialog
 import widgets/menus
-import widgets/toasts
 import ../../src/people { Person }
 import ../../src/roles { Role }
-import ./layout { Field, Heading }
+import ./layout { Heading }
+import ./people_dialogs { InviteDialog, RenameDialog, role_label }
 import ./shell { Shell }
-
-table role_label(role: Role) -> Str {
-  :cashier => "Cashier"
-  :manager => "Manager"
-}
 
 view PeopleScreen() at "/people" in Shell {
   live everyone = await Server.people.list()
@@ -45,7 +39,7 @@ view PeopleScreen() at "/people" in Shell {
         "email" => "{person.email}"
         "role" => "{role_label(person.role)}"
         "status" => <StatusBadge person={person}/>
-        else => if not person.is_me { <PersonMenu person={person}/> }
+        else => <PersonMenu person={person}/>
       }
     }
   </data_table.Table>
@@ -61,50 +55,33 @@ view StatusBadge(person: Person) {
 }
 
 view PersonMenu(person: Person) {
+  var is_renaming = false
+
   <menus.Menu class="ghost icon small" aria-label="Change {person.name}">
     view label() { <Icon name={icons.ellipsis}/> }
-    for role in Role.all if role != person.role {
-      <menus.MenuItem on.click={await Server.people.set_role(person.id, role)}>
-        "Make {role.name}"
-      </menus.MenuItem>
-    }
-    match person.status {
-      :active => <menus.MenuItem on.click={await Server.people.set_disabled(person.id, true)}>
-        "Disable account"
-      </menus.MenuItem>
-      :disabled => <menus.MenuItem on.click={await Server.people.set_disabled(person.id, false)}>
-        "Enable account"
-      </menus.MenuItem>
-      :invited => <menus.MenuItem on.click={await Server.people.withdraw(person.id)}>
-        "Withdraw invitation"
-      </menus.MenuItem>
-    }
+    <menus.MenuItem on.click={@is_renaming = true}>"Rename"</menus.MenuItem>
+    if not person.is_me { <AccountItems person={person}/> }
   </menus.Menu>
+  if @is_renaming {
+    <RenameDialog person={person} on.close={@is_renaming = false}/>
+  }
 }
 
-view InviteDialog(on.close) {
-  <dialog.Dialog aria-label="Invitation" on.close={on.close()}>
-    <form
-      on.submit={
-        await Server.people.invite(form)
-        toasts.show("They'll get an email with a link to choose a password.", kind: :success)
-        await on.close()
-      }
-    >
-      <h2>"Who is joining?"</h2>
-      <Field label="Their name" name="name" required autocomplete="off"/>
-      <Field label="Their email" name="email" type="email" required autocomplete="off"/>
-      <label>
-        "Their role"
-        <select name="role">
-          for role in Role.all { <option value={role}>{role_label(role)}</option> }
-        </select>
-      </label>
-      <small class="muted">"A manager sees every record, and can demote or disable you."</small>
-      <footer>
-        <button type="button" on.click={on.close()}>"Cancel"</button>
-        <button class="primary">"Send invitation"</button>
-      </footer>
-    </form>
-  </dialog.Dialog>
+view AccountItems(person: Person) {
+  for role in Role.all if role != person.role {
+    <menus.MenuItem on.click={await Server.people.set_role(person.id, role)}>
+      "Make {role.name}"
+    </menus.MenuItem>
+  }
+  match person.status {
+    :active => <menus.MenuItem on.click={await Server.people.set_disabled(person.id, true)}>
+      "Disable account"
+    </menus.MenuItem>
+    :disabled => <menus.MenuItem on.click={await Server.people.set_disabled(person.id, false)}>
+      "Enable account"
+    </menus.MenuItem>
+    :invited => <menus.MenuItem on.click={await Server.people.withdraw(person.id)}>
+      "Withdraw invitation"
+    </menus.MenuItem>
+  }
 }
