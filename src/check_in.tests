@@ -38,9 +38,9 @@ pub fn arrive(cashier: TestClient, poor: [Area], note: Str = "") {
 
 test "a shift takes one report, even when several cashiers file at once" {
   play(() => {
+    _ = open_store()
+    cashiers = ["Ann", "Bo", "Cy"].map(name => hired(name))
     simulate(only: [], () => {
-      _ = open_store()
-      cashiers = ["Ann", "Bo", "Cy"].map(name => hired(name))
       filing = Server.check_in.file(1, found([]))
       replies = tasks.map_index(cashiers.size, i => cashiers[i].post_call(filing))
       expect replies.count(reply => reply.status() == 200) == 1
