@@ -51,6 +51,14 @@ pub fn State.reports_around(self, user: User, shift: Int, open_shift: Int) -> (R
   (@reports.get(shift), @reports.get(shift + 1))
 }
 
+pub fn State.outcome(self, user: User, shift: Int, open_shift: Int) -> Outcome {
+  claim succeeds == (is_manager(user) or @reports.row(shift)?.cashier_id == user.id)
+  claim if succeeds { result == judging.outcome(@reports, shift, open_shift) }
+
+  if not is_manager(user) { _ = @own_report(user.id, shift) }
+  judging.outcome(@reports, shift, open_shift)
+}
+
 // A cashier isn't told who rated their shift.
 pub fn State.name_for(self, user: User, id: Str) -> Text? {
   claim if result is not none { is_manager(user) or id == user.id }

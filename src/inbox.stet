@@ -23,6 +23,14 @@ export query unread_count(manager: Staff, db: State) -> Int {
 }
 
 export query list(manager: Staff, db: State, now: Now) -> Inbox {
+  // Each explanation is shown with the outcome of the shift that it explains.
+  claim if succeeds {
+    every one in result.unread + result.read {
+      one.turn.shift.number == one.thread.shift
+        and db.has_outcome(one.thread.shift, now, one.outcome)
+    }
+  }
+
   var inbox = Inbox {}
   span = db.span(:ever, now) else return inbox
   for shift in db.explained_shifts(manager) {
@@ -38,10 +46,9 @@ export query list(manager: Staff, db: State, now: Now) -> Inbox {
 
 fn letter(manager: Staff, db: State, span: Span, shift: Int) -> Letter {
   user = User.of_staff(manager)
-  (arrival, next) = db.reports_around(user, shift, span.open)
   Letter {
     turn: problems.turn(manager, db, span.schedule, shift),
-    outcome: judging.outcome(shift, arrival, next, span.open),
+    outcome: judging.outcome(db.all_reports(manager), shift, span.open),
     thread: explanations.thread(user, db, shift) else panic("that shift is explained"),
   }
 }

@@ -1,10 +1,15 @@
 // Judges a shift by its own report and the next one.
-import ../share/verdicts { Handover, Outcome }
-import ./report { Report }
+import ../share/ratings { Area }
+import ../share/verdicts { Handover, Outcome, Verdict }
+import ./report { Reports }
 
-// `open_shift` only tells a report that's still to come from one that's missing.
-pub fn outcome(shift: Int, arrival: Report?, next: Report?, open_shift: Int) -> Outcome {
-  // A shift is judged just when it has both reports, and by what those say now.
+// This finds both reports itself, so no caller can pair the wrong two. `open_shift` only tells a
+// report that's still to come from one that's missing.
+pub fn outcome(reports: Reports, shift: Int, open_shift: Int) -> Outcome {
+  spec arrival = reports.row(shift)
+  spec next = reports.row(shift + 1)
+
+  // A shift is judged just when it and the very next one have reports, and by what those say now.
   claim (result is :judged(_)) == (arrival is not none and next is not none)
   claim if result is :judged(handover) {
     arrival is some(own)
@@ -13,7 +18,16 @@ pub fn outcome(shift: Int, arrival: Report?, next: Report?, open_shift: Int) -> 
       and handover.left == following.findings().ratings
   }
 
-  match (arrival, next) {
+  // Otherwise, it's given the reason that's true of it.
+  claim (result is :not_begun) == (arrival is none and shift > open_shift)
+  claim (result is :awaiting_report) == (arrival is none and shift == open_shift)
+  claim (result is :report_missing) == is_missing(reports, shift, open_shift)
+  claim (result is :next_report_missing)
+    == (arrival is not none and is_missing(reports, shift + 1, open_shift))
+  claim (result is :awaiting_next_report)
+    == (arrival is not none and next is none and shift + 1 >= open_shift)
+
+  match (reports.get(shift), reports.get(shift + 1)) {
     (some(own), some(following)) =>
       :judged(Handover { found: own.findings().ratings, left: following.findings().ratings })
     (some(_), none) if open_shift - 1 > shift => :next_report_missing
@@ -22,4 +36,13 @@ pub fn outcome(shift: Int, arrival: Report?, next: Report?, open_shift: Int) -> 
     (none, _) if shift == open_shift => :awaiting_report
     (none, _) => :not_begun
   }
+}
+
+// A report is only missing once it's too late to file it.
+pub spec fn is_missing(reports: Reports, shift: Int, open_shift: Int) -> Bool {
+  reports.row(shift) is none and shift < open_shift
+}
+
+pub spec fn was_judged(reports: Reports, shift: Int, area: Area, verdict: Verdict) -> Bool {
+  outcome(reports, shift, shift) is :judged(handover) and handover.verdict(area) == verdict
 }

@@ -1,14 +1,23 @@
-import ../share/ratings { Area }
-import ../share/verdicts { Verdict }
+import server/store
 import ./check_in { found }
-import ./report { Correction }
+import ./report { Correction, Report }
 
 pub fn report_of(cashier_id: Str, poor: [Area]) -> Report {
   Report { cashier_id, filed_at: Moment.epoch(), first_findings: found(poor) }
 }
 
+fn outcome_between(shift: Int, arrival: Report?, next: Report?, open_shift: Int) -> Outcome {
+  var reports: Reports = store.Table()
+  if arrival is some(own) { reports.put(shift, own) }
+  if next is some(following) { reports.put(shift + 1, following) }
+
+  // The reports on either side make no difference.
+  for other in [shift - 1, shift + 2] { reports.put(other, report_of("cy", Area.all)) }
+  outcome(reports, shift, open_shift)
+}
+
 fn verdicts(arrival: Report, next: Report) -> List<Verdict> {
-  handover = outcome(1, arrival, next, 2).handover() else panic("it wasn't judged")
+  handover = outcome_between(1, arrival, next, 2).handover() else panic("it wasn't judged")
   Area.all.map(area => handover.verdict(area))
 }
 
@@ -26,9 +35,9 @@ test "a corrected report is judged by its correction" {
 
 test "a report isn't missing until it's too late to file it" {
   filed = report_of("ann", [])
-  expect outcome(5, filed, none, each(5, 6)) is :awaiting_next_report
-  expect outcome(5, filed, none, 7) is :next_report_missing
-  expect outcome(5, none, none, 4) is :not_begun
-  expect outcome(5, none, none, 5) is :awaiting_report
-  expect outcome(5, none, filed, 6) is :report_missing
+  expect outcome_between(5, filed, none, each(5, 6)) is :awaiting_next_report
+  expect outcome_between(5, filed, none, 7) is :next_report_missing
+  expect outcome_between(5, none, none, 4) is :not_begun
+  expect outcome_between(5, none, none, 5) is :awaiting_report
+  expect outcome_between(5, none, filed, 6) is :report_missing
 }

@@ -52,7 +52,7 @@ export query overview(manager: Staff, db: State, now: Now, period: Period) -> Ov
 
 fn judged_shifts(reports: Reports, span: Span) -> List<Judged> {
   reports.all().from(span.first).to_list().filter_map(((number, filed)) => {
-    handover = try judging.outcome(number, filed, reports.get(number + 1), span.open).handover()
+    handover = try judging.outcome(reports, number, span.open).handover()
     some(Judged { shift: span.schedule.shift(number), cashier_id: filed.cashier_id, handover })
   })
 }

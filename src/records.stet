@@ -6,7 +6,6 @@ import ../share/period { Period }
 import ../share/tally
 import ../share/tally { Tally }
 import ../share/verdicts { Outcome }
-import ./judging
 import ./schedule { Shift }
 import ./state { Span, State }
 
@@ -18,6 +17,10 @@ pub data Record { name: Text, tally: Tally, shifts: List<Worked> }
 
 // With no `cashier_id`, this is the user's own record.
 export query record(user: User, db: State, now: Now, cashier_id: Text?, period: Period) -> Record {
+  claim if succeeds {
+    every one in result.shifts { db.has_outcome(one.shift.number, now, one.outcome) }
+  }
+
   id = cashier_id else user.id
   name = db.name_for(user, id) else fail calls.not_found("There's no such record.")
   var shifts = List<Worked>()
@@ -31,10 +34,9 @@ export query record(user: User, db: State, now: Now, cashier_id: Text?, period: 
 }
 
 fn worked(user: User, db: State, span: Span, number: Int) -> Worked {
-  (arrival, next) = db.reports_around(user, number, span.open)
   Worked {
     shift: span.schedule.shift(number),
-    outcome: judging.outcome(number, arrival, next, span.open),
+    outcome: db.outcome(user, number, span.open),
     is_explained: db.explanation(user, number) is not none,
     is_answered: db.reading(user, number)?.reply is not none,
   }

@@ -23,6 +23,16 @@ pub data Week { monday: time.Date, days: List<LoggedDay>, earlier: time.Date?, l
 // The week that has `day` in it, or the nearest that the log has. This is none until the hours are
 // set.
 export query week(manager: Staff, db: State, now: Now, day: time.Date?) -> Week? {
+  // Each entry has its own shift's outcome, beside the name of that shift's own cashier.
+  claim if succeeds and result is some(shown) {
+    every logged in shown.days {
+      every one in logged.entries {
+        db.has_outcome(one.shift.number, now, one.outcome)
+          and one.cashier == db.cashier_name(one.shift.number)
+      }
+    }
+  }
+
   span = try db.span(:ever, now)
   first_monday = span.schedule.shift(span.first).day.monday()
   this_monday = span.schedule.shift(span.open).day.monday()
@@ -39,6 +49,11 @@ export query week(manager: Staff, db: State, now: Now, day: time.Date?) -> Week?
 
 // A day is shown whole once it has begun, and is empty if it's outside the span.
 fn logged_day(manager: Staff, db: State, span: Span, day: time.Date) -> LoggedDay {
+  claim every one in result.entries {
+    one.outcome == judging.outcome(db.saved_reports(), one.shift.number, span.open)
+      and one.cashier == db.cashier_name(one.shift.number)
+  }
+
   first = max(span.first, span.schedule.first_shift_from(day))
   end = span.schedule.first_shift_from(days_after(day, 1))
   var entries = List<Entry>()
@@ -55,7 +70,7 @@ fn entry(manager: Staff, db: State, span: Span, number: Int) -> Entry {
   Entry {
     shift: span.schedule.shift(number),
     cashier: arrival.map(filed => db.name_of(manager, filed.cashier_id)),
-    outcome: judging.outcome(number, arrival, reports.get(number + 1), span.open),
+    outcome: judging.outcome(reports, number, span.open),
     is_late: arrival is some(filed) and span.schedule.is_late(number, filed.filed_at),
     is_corrected: arrival?.correction is not none,
     is_explained: db.is_explained(manager, number),

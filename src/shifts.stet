@@ -4,7 +4,6 @@ import zone { LocalTime }
 import server/backend { Now, User }
 import ../share/ratings { Findings }
 import ../share/verdicts { Outcome }
-import ./judging
 import ./report { Report }
 import ./schedule { Schedule, Shift }
 import ./state { State }
@@ -32,6 +31,14 @@ pub data Sheet {
 }
 
 export query sheet(user: User, db: State, now: Now, number: Int) -> Sheet {
+  // It shows the shift that was asked for, with the two reports that judged it.
+  claim if succeeds {
+    result.shift.number == number
+      and db.has_outcome(number, now, result.outcome)
+      and result.arrival?.findings == db.saved_reports().row(number)?.findings()
+      and result.next?.findings == db.saved_reports().row(number + 1)?.findings()
+  }
+
   schedule = db.schedule() else fail calls.not_found("The store has no shifts yet.")
   open_shift = schedule.open_shift(now)
   (arrival, next) = db.reports_around(user, number, open_shift)
@@ -41,7 +48,7 @@ export query sheet(user: User, db: State, now: Now, number: Int) -> Sheet {
     is_double: arrival is some(own) and next?.cashier_id == own.cashier_id,
     arrival: arrival.map(filed => filing(db, user, schedule, number, filed)),
     next: next.map(filed => filing(db, user, schedule, number + 1, filed)),
-    outcome: judging.outcome(number, arrival, next, open_shift),
+    outcome: db.outcome(user, number, open_shift),
   }
 }
 

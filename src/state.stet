@@ -1,8 +1,10 @@
 // What the server saves. The tables are private to this module, whose parts are the only way in:
 // access.stet reads them, changes.stet edits them, and rules.stet tests every edit.
+// terms.stet lets the claims in other modules speak of them.
 part access
 part changes
 part rules
+part terms
 
 import calls
 import server/backend { Staff, User }
@@ -15,6 +17,8 @@ import ../share/period { Period }
 import ../share/ratings { Findings }
 import ../share/timetable
 import ../share/timetable { ShiftPlan }
+import ../share/verdicts { Outcome }
+import ./judging
 import ./report
 import ./report { Correction, Report, Reports }
 import ./roles
@@ -86,6 +90,8 @@ pub fn State.first_shift(self, open_shift: Int) -> Int {
 pub data Span { schedule: Schedule, first: Int, open: Int }
 
 pub fn State.span(self, period: Period, now: Moment) -> Span? {
+  claim result?.open == @open_shift(now)
+
   current = try @schedule()
   open = current.open_shift(now)
   var first = @first_shift(open)

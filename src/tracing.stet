@@ -1,7 +1,6 @@
 // Follows each problem back to the shift where it began, and on to the one that fixed it.
 import ../share/ratings { Area, Rating }
-import ../share/verdicts { Verdict }
-import ./judging
+import ./judging { is_missing, was_judged }
 import ./report { Reports }
 
 // A problem is lost track of when the report after it is missing.
@@ -40,6 +39,17 @@ pub fn trace(reports: Reports, area: Area, shift: Int, open_shift: Int) -> Probl
     (problem.ending is :fixed) == was_judged(reports, problem.last_seen, area, :fixed)
   }
 
+  // It's lost track of just when the report after it is missing. It's only called still poor while
+  // that report can yet be filed.
+  claim if result is some(problem) {
+    (problem.ending is :lost_track) == is_missing(reports, problem.last_seen + 1, open_shift)
+  }
+
+  claim if result is some(problem) {
+    (problem.ending is :still_poor)
+      == (reports.row(problem.last_seen + 1) is none and problem.last_seen + 1 >= open_shift)
+  }
+
   if rating(reports, shift, area) != :poor { return none }
   var first_seen = shift, last_seen = shift
   while rating(reports, first_seen - 1, area) == :poor { first_seen -= 1 }
@@ -55,11 +65,6 @@ pub fn trace(reports: Reports, area: Area, shift: Int, open_shift: Int) -> Probl
   }
 
   Problem { area, origin, first_seen, last_seen, ending }
-}
-
-spec fn was_judged(reports: Reports, shift: Int, area: Area, verdict: Verdict) -> Bool {
-  judging.outcome(shift, reports.row(shift), reports.row(shift + 1), shift) is :judged(handover)
-    and handover.verdict(area) == verdict
 }
 
 // Each problem that a report has shown since `first`, even if it began before that.
