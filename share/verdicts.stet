@@ -27,6 +27,10 @@ pub fn Handover.verdict(self, area: Area) -> Verdict {
   compare(@found.for_area(area), @left.for_area(area))
 }
 
+pub spec fn Handover.times(self, verdict: Verdict) -> Int {
+  Area.all.count(area => @verdict(area) == verdict)
+}
+
 // Every case but the first is a reason why a shift is unjudged.
 pub type Outcome =
   | judged(Handover)
@@ -37,5 +41,7 @@ pub type Outcome =
   | next_report_missing
 
 pub fn Outcome.handover(self) -> Handover? {
+  claim every one: Handover { (result == one) == (self == :judged(one)) }
+
   if self is :judged(handover) { handover } else { none }
 }

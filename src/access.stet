@@ -68,7 +68,13 @@ pub fn State.name_for(self, user: User, id: Str) -> Text? {
 
 // The shifts that someone has worked since `first`, newest first.
 pub fn State.shifts_worked(self, user: User, cashier_id: Str, first: Int) -> List<Int> {
-  claim if succeeds { is_manager(user) or cashier_id == user.id }
+  claim succeeds == (is_manager(user) or cashier_id == user.id)
+  claim if succeeds { result.strictly_sorted((a, b) => a > b) }
+  claim if succeeds {
+    every shift: Int {
+      result.has(shift) == (shift >= first and @reports.row(shift)?.cashier_id == cashier_id)
+    }
+  }
 
   if not is_manager(user) and cashier_id != user.id { fail calls.not_found() }
   @reports.all_with_key(it => it.cashier, cashier_id).from(first).reversed().keys()

@@ -38,6 +38,10 @@ pub fn outcome(reports: Reports, shift: Int, open_shift: Int) -> Outcome {
   }
 }
 
+pub spec fn is_judged(reports: Reports, shift: Int) -> Bool {
+  reports.row(shift) is not none and shift < Int.max_value() and reports.row(shift + 1) is not none
+}
+
 // A report is only missing once it's too late to file it.
 pub spec fn is_missing(reports: Reports, shift: Int, open_shift: Int) -> Bool {
   reports.row(shift) is none and shift < open_shift

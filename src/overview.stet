@@ -5,7 +5,6 @@ import ../share/period { Period }
 import ../share/ratings { Ratings }
 import ../share/tally
 import ../share/tally { Tally }
-import ../share/verdicts { Handover }
 import ./judging
 import ./problems
 import ./problems { Traced, Turn }
@@ -35,9 +34,22 @@ pub data Overview {
 
 // This is none until the hours are set.
 export query overview(manager: Staff, db: State, now: Now, period: Period) -> Overview? {
+  // Every figure is drawn from the period's judged shifts, and from all of them.
+  claim if succeeds and result is some(shown) {
+    db.span(period, now) is some(covered)
+      and shown.sums_up(db, judged_shifts(db.saved_reports(), covered))
+  }
+
+  // The heat maps add up to what was let slip.
+  claim if succeeds and result is some(shown) {
+    shown.starts.sum(row => row.total) == shown.tally.let_slip
+  }
+
   span = try db.span(period, now)
   reports = db.all_reports(manager)
   judged = judged_shifts(reports, span)
+  prove judged.sum(starts.times_slipped)
+    == judged.map(one => one.handover).sum(handover => handover.times(:let_slip))
   closed_filed = reports.all().from(span.first).before(span.open).count()
   Overview {
     latest: latest(manager, db, now, span.schedule),
@@ -50,11 +62,37 @@ export query overview(manager: Staff, db: State, now: Now, period: Period) -> Ov
   }
 }
 
+spec fn Overview.sums_up(self, db: State, judged: [Judged]) -> Bool {
+  @shifts_judged == judged.size
+    and @tally.counts(judged.map(one => one.handover))
+    and are_standings_of(@standings, db, judged)
+    and starts.are_starts_of(@starts, judged)
+}
+
 fn judged_shifts(reports: Reports, span: Span) -> List<Judged> {
-  reports.all().from(span.first).to_list().filter_map(((number, filed)) => {
-    handover = try judging.outcome(reports, number, span.open).handover()
-    some(Judged { shift: span.schedule.shift(number), cashier_id: filed.cashier_id, handover })
-  })
+  // Each judged shift of the span is here once, and no other.
+  claim result.strictly_sorted((a, b) => a.shift.number < b.shift.number)
+  claim every number: Int {
+    (any one in result { one.shift.number == number })
+      == (number >= span.first and judging.is_judged(reports, number))
+  }
+
+  // It comes with its own cashier, its own verdicts and its own day.
+  claim every one in result {
+    reports.row(one.shift.number)?.cashier_id == one.cashier_id
+      and judging.outcome(reports, one.shift.number, span.open) == :judged(one.handover)
+      and one.shift == span.schedule.shift(one.shift.number)
+  }
+
+  numbers = reports.all().from(span.first).keys().filter(number => reports.has(number + 1))
+  numbers.map(number => judged_shift(reports, span, number))
+}
+
+fn judged_shift(reports: Reports, span: Span, number: Int) -> Judged {
+  filed = reports.get(number) else panic("that shift has no report")
+  :judged(handover) =
+    judging.outcome(reports, number, span.open) else panic("the next shift has no report")
+  Judged { shift: span.schedule.shift(number), cashier_id: filed.cashier_id, handover }
 }
 
 fn latest(manager: Staff, db: State, now: Now, schedule: Schedule) -> Latest? {
@@ -67,15 +105,35 @@ fn latest(manager: Staff, db: State, now: Now, schedule: Schedule) -> Latest? {
   }
 }
 
-fn standings(manager: Staff, db: State, judged: [Judged]) -> List<Standing> {
-  var by_cashier = Map<Text, List<Handover>>()
-  for one in judged {
-    by_cashier.get_or_insert(one.cashier_id, []).push(one.handover)
+// Everyone who has a judged shift has one standing, which counts their own shifts and no others.
+spec fn are_standings_of(shown: [Standing], db: State, judged: [Judged]) -> Bool {
+  has_everyone = every one in judged { shown.any(standing => standing.id == one.cashier_id) }
+  has_no_repeats = every j in 0..shown.size {
+    every i in 0..j { shown[i].id != shown[j].id }
   }
 
-  by_cashier.map((id, handovers) => {
-    total = tally.count(handovers)
-    name = db.name_of(manager, id)
-    Standing { id, name, judged: handovers.size, tally: total, repair_rate: total.repair_rate() }
-  })
+  has_everyone and has_no_repeats and every standing in shown {
+    standing.sums_up(db, judged.filter(one => one.cashier_id == standing.id))
+  }
+}
+
+spec fn Standing.sums_up(self, db: State, own: [Judged]) -> Bool {
+  db.names.row(@id) == @name
+    and @judged == own.size
+    and @tally.counts(own.map(one => one.handover))
+    and identical(@repair_rate, @tally.repair_rate())
+}
+
+fn standings(manager: Staff, db: State, judged: [Judged]) -> List<Standing> {
+  claim are_standings_of(result, db, judged)
+
+  judged.group_by(one => one.cashier_id).map((id, own) => standing_of(manager, db, id, own))
+}
+
+fn standing_of(manager: Staff, db: State, id: Str, own: [Judged]) -> Standing {
+  claim result.id == id and result.sums_up(db, own)
+
+  total = tally.count(own.map(one => one.handover))
+  name = db.name_of(manager, id)
+  Standing { id, name, judged: own.size, tally: total, repair_rate: total.repair_rate() }
 }

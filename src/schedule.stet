@@ -86,6 +86,8 @@ pub fn Schedule.clock(self, number: Int, moment: Moment) -> LocalTime {
 }
 
 pub fn Schedule.shift(self, number: Int) -> Shift {
+  claim result.number == number
+
   era = @era_of(number)
   plan = era.plan_of(number)
   ends = @clock(number, @start_of(number + 1)).time

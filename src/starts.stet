@@ -1,4 +1,6 @@
 // When problems start, by shift and by day of the week or area.
+part proofs/starts
+
 import ../share/ratings { Area }
 import ../share/verdicts { Handover }
 import ./schedule { Shift }
@@ -17,25 +19,87 @@ pub data Starts {
 
 // The shifts come in the order of the day.
 pub fn by_shift(judged: [Judged]) -> List<Starts> {
-  var by_name = Map<Text, List<Judged>>()
-  for one in judged.sorted_by(one => one.shift.starts) {
-    by_name.get_or_insert(one.shift.name, []).push(one)
-  }
+  claim are_starts_of(result, judged)
+  claim result.sum(row => row.total) == judged.sum(times_slipped)
 
-  by_name.map((shift_name, shifts) => Starts {
-    shift_name,
-    judged: shifts.size,
-    total: slips(shifts, Area.all),
-    by_weekday: List.filled_by(7, i => slips_on(shifts, i + 1)),
-    by_area: Area.all.map(area => slips(shifts, [area])),
-  })
+  in_order = judged.sorted_by(one => one.shift.starts)
+  by_name = in_order.group_by(one => one.shift.name)
+  rows = by_name.map(row_of)
+  prove every row in rows { row.counts(in_order) }
+  prove every row in rows { row.counts(judged) } by { order_is_ignored(row, in_order, judged) }
+  proof sum_by_groups(in_order, one => one.shift.name, by_name, times_slipped)
+  prove rows.sum(row => row.total)
+    == by_name.entry_list().sum(entry => entry.value.sum(times_slipped))
+  rows
 }
 
-fn slips(shifts: [Judged], areas: [Area]) -> Int {
-  shifts.sum(one => areas.count(area => one.handover.verdict(area) is :let_slip))
+fn row_of(shift_name: Text, shifts: List<Judged>) -> Starts {
+  claim result.shift_name == shift_name and result.sums_up(shifts)
+
+  proof cells_add_up(shifts)
+  Starts {
+    shift_name,
+    judged: shifts.size,
+    total: slips(shifts),
+    by_weekday: List.filled_by(7, i => slips_on(shifts, i + 1)),
+    by_area: Area.all.map(area => shifts.count(one => one.handover.verdict(area) is :let_slip)),
+  }
+}
+
+fn slips(shifts: [Judged]) -> Int {
+  claim result == shifts.sum(times_slipped)
+
+  shifts.sum(one => Area.all.count(area => one.handover.verdict(area) is :let_slip))
 }
 
 fn slips_on(shifts: [Judged], weekday: Int) -> Int? {
+  claim (result else 0) == slipped_on(shifts, weekday)
+  claim (result is none) == every one in shifts { one.shift.day.weekday() != weekday }
+
   on_that_day = shifts.filter(one => one.shift.day.weekday() == weekday)
-  if on_that_day.is_empty() { none } else { slips(on_that_day, Area.all) }
+  if on_that_day.is_empty() { none } else { slips(on_that_day) }
+}
+
+// ## What the claims mean
+
+// Each shift's name has one row, which counts the shifts that have that name and no others.
+pub spec fn are_starts_of(rows: [Starts], judged: [Judged]) -> Bool {
+  has_every_name = every one in judged { rows.any(row => row.shift_name == one.shift.name) }
+  has_no_repeats = every j in 0..rows.size {
+    every i in 0..j { rows[i].shift_name != rows[j].shift_name }
+  }
+
+  has_every_name and has_no_repeats and every row in rows { row.counts(judged) }
+}
+
+spec fn Starts.counts(self, judged: [Judged]) -> Bool {
+  @sums_up(judged.filter(one => one.shift.name == @shift_name))
+}
+
+// Each slip is in the cell for its own weekday and the cell for its own area, and each heat map
+// adds up to the row's total.
+spec fn Starts.sums_up(self, own: [Judged]) -> Bool {
+  has_right_days = @by_weekday.size == 7 and every i, cell in @by_weekday {
+    (cell else 0) == slipped_on(own, i + 1)
+      and (cell is none) == every one in own { one.shift.day.weekday() != i + 1 }
+  }
+
+  has_right_areas = @by_area.size == 4
+    and every area: Area { @by_area[Int(area)] == slipped_in(own, area) }
+  adds_up = @by_weekday.sum(cell => cell else 0) == @total and @by_area.sum() == @total
+  @judged == own.size
+    and @total == own.sum(times_slipped)
+    and has_right_days
+    and has_right_areas
+    and adds_up
+}
+
+pub spec fn times_slipped(one: Judged) -> Int { one.handover.times(:let_slip) }
+
+spec fn slipped_on(shifts: [Judged], weekday: Int) -> Int {
+  shifts.sum(one => if one.shift.day.weekday() == weekday { times_slipped(one) } else { 0 })
+}
+
+spec fn slipped_in(shifts: [Judged], area: Area) -> Int {
+  shifts.count(one => one.handover.verdict(area) is :let_slip)
 }

@@ -83,6 +83,11 @@ pub fn State.is_locked(self, shift: Int) -> Bool {
 
 // Where the store's records begin. The shifts before its first report aren't counted as missing.
 pub fn State.first_shift(self, open_shift: Int) -> Int {
+  claim if @reports.size() > 0 { @reports.row(result) is not none } else { result == open_shift }
+  claim every shift: Int {
+    if @reports.row(shift) is not none { result <= shift }
+  }
+
   @reports.all().limit(1).keys().first() else open_shift
 }
 
@@ -91,6 +96,9 @@ pub data Span { schedule: Schedule, first: Int, open: Int }
 
 pub fn State.span(self, period: Period, now: Moment) -> Span? {
   claim result?.open == @open_shift(now)
+
+  // "All time" leaves out no report.
+  claim if period is :ever and result is some(span) { span.first == @first_shift(span.open) }
 
   current = try @schedule()
   open = current.open_shift(now)
