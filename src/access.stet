@@ -27,22 +27,30 @@ pub fn State.filer(self, user: User, shift: Int) -> Filer {
   if filed.cashier_id == user.id { :me } else { :someone_else }
 }
 
-pub fn State.own_report(self, user_id: Str, shift: Int) -> Report {
-  if @reports.get(shift) is some(filed) and filed.cashier_id == user_id { return filed }
+// Only signing in makes a User, so no export can ask for a report under someone else's id.
+pub fn State.own_report(self, user: User, shift: Int) -> Report {
+  claim succeeds == (@reports.row(shift)?.cashier_id == user.id)
+  claim if succeeds { @reports.row(shift) == result }
+
+  @report_filed_by(user.id, shift)
+}
+
+// This believes the id that it's given, so it has to stay private.
+fn State.report_filed_by(self, cashier_id: Str, shift: Int) -> Report {
+  if @reports.get(shift) is some(filed) and filed.cashier_id == cashier_id { return filed }
   fail calls.not_found("That isn't one of your shifts.")
 }
 
 // A shift's own report and the next one, which between them judge it.
 pub fn State.reports_around(self, user: User, shift: Int, open_shift: Int) -> (Report?, Report?) {
-  claim if succeeds {
-    is_manager(user) or @reports.row(shift)?.cashier_id == user.id
+  claim if not is_manager(user) { succeeds == (@reports.row(shift)?.cashier_id == user.id) }
+  claim if is_manager(user) {
+    succeeds == (@first_shift(open_shift) <= shift <= open_shift)
   }
 
   claim if succeeds { result == (@reports.row(shift), @reports.row(shift + 1)) }
 
-  if not is_manager(user) {
-    return (@own_report(user.id, shift), @reports.get(shift + 1))
-  }
+  if not is_manager(user) { return (@own_report(user, shift), @reports.get(shift + 1)) }
 
   if not @first_shift(open_shift) <= shift <= open_shift {
     fail calls.not_found("There's no such shift.")
@@ -55,13 +63,13 @@ pub fn State.outcome(self, user: User, shift: Int, open_shift: Int) -> Outcome {
   claim succeeds == (is_manager(user) or @reports.row(shift)?.cashier_id == user.id)
   claim if succeeds { result == judging.outcome(@reports, shift, open_shift) }
 
-  if not is_manager(user) { _ = @own_report(user.id, shift) }
+  if not is_manager(user) { _ = @own_report(user, shift) }
   judging.outcome(@reports, shift, open_shift)
 }
 
 // A cashier isn't told who rated their shift.
 pub fn State.name_for(self, user: User, id: Str) -> Text? {
-  claim if result is not none { is_manager(user) or id == user.id }
+  claim result == if is_manager(user) or id == user.id { @names.row(id) } else { none }
 
   if is_manager(user) or id == user.id { @names.get(id) } else { none }
 }
@@ -83,12 +91,15 @@ pub fn State.shifts_worked(self, user: User, cashier_id: Str, first: Int) -> Lis
 // This is the only way to look inside a private row, as a claim in main.stet shows.
 pub fn open_private<T>(user: User, stored: Private<T>) -> read T? {
   from stored
-  claim if result is not none { is_manager(user) or stored.owner == user.id }
+  claim (result is not none) == (is_manager(user) or stored.owner == user.id)
+  claim if result is some(row) { identical(inside(stored), some(row)) }
 
   stored.read(private_rows.read_as(if is_manager(user) { stored.owner } else { user.id }))
 }
 
 pub fn State.explanation(self, user: User, shift: Int) -> Explanation? {
+  claim result == if @may_read_explanation(user, shift) { @saved_explanation(shift) } else { none }
+
   stored = try @explanations.get(shift)
   open_private(user, stored)
 }
@@ -96,10 +107,19 @@ pub fn State.explanation(self, user: User, shift: Int) -> Explanation? {
 pub fn State.is_explained(self, _manager: Staff, shift: Int) -> Bool { @explanations.has(shift) }
 
 pub fn State.explained_shifts(self, _manager: Staff) -> List<Int> {
+  claim every shift: Int { result.has(shift) == (@explanations.row(shift) is not none) }
+
   @explanations.all().reversed().keys()
 }
 
 pub fn State.reading(self, user: User, shift: Int) -> Reading? {
+  claim result
+    == if is_manager(user) or @readings.row(shift)?.owner == user.id {
+      @saved_reading(shift)
+    } else {
+      none
+    }
+
   stored = try @readings.get(shift)
   open_private(user, stored)
 }

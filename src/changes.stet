@@ -47,7 +47,7 @@ pub fn State.correct_report(edit self, tx: saved_state.Tx, shift: Int, findings:
     @reports.row(shift) is some(saved) and saved.findings() == findings
   }
 
-  filed = @own_report(tx.user_id, shift)
+  filed = @report_filed_by(tx.user_id, shift)
   if @is_locked(shift) {
     fail calls.invalid("The next cashier has filed their report, so yours is locked.")
   }
@@ -57,16 +57,41 @@ pub fn State.correct_report(edit self, tx: saved_state.Tx, shift: Int, findings:
 }
 
 pub fn State.explain(edit self, tx: saved_state.Tx, shift: Int, text: Words, revision: Int = 1) {
+  claim succeeds == ((old @reports).row(shift)?.cashier_id == tx.user_id)
+  claim if succeeds {
+    @explainer(shift) == tx.user_id
+      and @saved_explanation(shift) == Explanation { text, written_at: tx.now, revision }
+  }
+
   // An explanation never changes a verdict, since those come from the reports alone.
   claim identical(@reports, old @reports)
 
-  filed = @own_report(tx.user_id, shift)
+  filed = @report_filed_by(tx.user_id, shift)
   explanation = Explanation { text, written_at: tx.now, revision }
   @explanations.put(shift, Private(filed.cashier_id, explanation))
 }
 
 // With no `text`, any earlier reply stays.
 pub fn State.mark_read(edit self, manager: User, tx: saved_state.Tx, shift: Int, text: Words?) {
+  claim if is_manager(manager) { succeeds == (old @explainer(shift) is not none) }
+
+  // The explanation is left as it was, and is now read.
+  claim identical(self, State { ..old self, readings: @readings })
+  claim if succeeds {
+    @saved_reading(shift)?.revision == @saved_explanation(shift)?.revision
+  }
+
+  // A reply is saved in the manager's own name, where the cashier who wrote can read it.
+  claim if succeeds { @readings.row(shift)?.owner == @explainer(shift) }
+  claim if succeeds and is_manager(manager) {
+    @saved_reading(shift)?.reply
+      == if text is some(words) and not words.is_blank() {
+        some(Reply { manager_id: tx.user_id, text: words, written_at: tx.now })
+      } else {
+        old @saved_reading(shift)?.reply
+      }
+  }
+
   stored = @explanations.get(shift) else fail calls.not_found()
   explanation = open_private(manager, stored) else fail calls.not_found()
   reply = if text is some(words) and not words.is_blank() {

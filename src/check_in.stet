@@ -35,12 +35,20 @@ export mutation file(edit db: State, edit tx: Tx, shift: Int, findings: Findings
 }
 
 export mutation correct(
+  user: User,
   edit db: State,
   edit tx: Tx,
   shift: Int,
   change: Edit<Findings>,
 ) -> Findings {
-  findings = change.over(db.own_report(tx.user_id, shift).findings())
+  // What's saved is what the cashier typed.
+  claim if succeeds {
+    (old db).saved_reports().row(shift) is some(filed)
+      and change.over(filed.findings()) == result
+      and db.saved_reports().row(shift)?.findings() == result
+  }
+
+  findings = change.over(db.own_report(user, shift).findings())
   db.correct_report(tx, shift, findings)
   findings
 }

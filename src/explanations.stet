@@ -13,6 +13,17 @@ pub data Thread { shift: Int, text: Words, written: LocalTime, is_unread: Bool, 
 
 // This is none both if there's no explanation, and if the user may not read it.
 export query thread(user: User, db: State, shift: Int) -> Thread? {
+  // Its writer and every manager are shown it, with any reply, and nobody else is.
+  claim if db.may_read_explanation(user, shift) and db.schedule() is not none {
+    succeeds and result?.text == db.saved_explanation(shift)?.text
+  }
+
+  claim if succeeds and result is some(shown) {
+    db.may_read_explanation(user, shift)
+      and shown.shift == shift
+      and shown.reply?.text == db.reading(user, shift)?.reply?.text
+  }
+
   explanation = try db.explanation(user, shift)
   schedule = try db.schedule()
   reply = db.reading(user, shift)?.reply
@@ -37,7 +48,22 @@ export mutation explain(
   shift: Int,
   change: Edit<Words>,
 ) -> Words {
-  _ = db.own_report(tx.user_id, shift)
+  // A cashier's explanation of their own shift is accepted, however old the shift is, unless it's
+  // blank or was typed over one that has since changed.
+  spec is_own =
+    (old tx).user_id == user.id and (old db).saved_reports().row(shift)?.cashier_id == user.id
+  claim if is_own and change.over((old db).explanation(user, shift)?.text else "") returns typed {
+    if typed.is_blank() { fails } else { succeeds and result == typed }
+  }
+
+  // It's then saved, where they can read it, and no report has changed.
+  claim if succeeds and is_own {
+    db.saved_explanation(shift)?.text == result and db.may_read_explanation(user, shift)
+  }
+
+  claim identical(db.saved_reports(), (old db).saved_reports())
+
+  _ = db.own_report(user, shift)
   saved = db.explanation(user, shift)
   text = change.over(saved?.text else "")
   if text.is_blank() { fail calls.invalid("Write what happened first.") }

@@ -31,6 +31,15 @@ export query list(manager: Staff, db: State, now: Now) -> Inbox {
     }
   }
 
+  // No unread explanation is left out.
+  claim if succeeds and db.schedule() is not none {
+    every shift: Int {
+      if db.explainer(shift) is not none and db.is_unread(User.of_staff(manager), shift) {
+        result.unread.any(one => one.thread.shift == shift)
+      }
+    }
+  }
+
   var inbox = Inbox {}
   span = db.span(:ever, now) else return inbox
   for shift in db.explained_shifts(manager) {
