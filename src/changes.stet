@@ -1,7 +1,19 @@
 // The ways to change the tables. Each refuses in words that the person will understand.
 part of state
 
+pub fn State.remove_name(edit self, id: Str) {
+  if @has_reports_by(id) {
+    fail calls.invalid("They've filed reports, so disable them instead.")
+  }
+
+  @names.remove(id)
+}
+
 pub fn State.set_hours(edit self, tx: saved_state.Tx, zone: Text, shifts: List<ShiftPlan>) {
+  if not schedule.is_zone(zone) {
+    fail calls.invalid("Choose the store's time zone.", field: "zone")
+  }
+
   if timetable.flaw(shifts) is some(reason) { fail calls.invalid(reason) }
 
   // While there are no reports, nothing depends on the old hours, and these replace them.
@@ -33,6 +45,7 @@ pub fn State.file_report(edit self, tx: saved_state.Tx, shift: Int, findings: Fi
     fail calls.invalid("That shift already has its arrival report, so this one wasn't filed.")
   }
 
+  if not @names.has(tx.user_id) { panic("every account is made with a name") }
   @reports.insert(shift, Report {
     cashier_id: tx.user_id,
     filed_at: tx.now,

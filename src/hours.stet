@@ -1,5 +1,4 @@
 // The store's time zone and shifts, which a manager sets.
-import calls
 import calls { Edit }
 import text_search
 import tzdata
@@ -33,11 +32,6 @@ export mutation set(
   change: Edit<Timetable>,
 ) -> Timetable {
   typed = change.over(current(manager, db))
-  zone = typed.zone else ""
-  if tzdata.load(zone) is none {
-    fail calls.invalid("Choose the store's time zone.", field: "zone")
-  }
-
-  db.set_hours(tx, zone, typed.shifts.sorted_by(shift => shift.starts))
+  db.set_hours(tx, typed.zone else "", typed.shifts.sorted_by(shift => shift.starts))
   current(manager, db)
 }

@@ -2,10 +2,12 @@ import calls { Edit }
 import test_tabs { css }
 import server/scenarios { TestClient, anonymous, checkpoint }
 import ./account { mailed_code, signed_in }
+import ./check_in { arrive, open_store }
 import ./main { play }
 import ./people
 import ./reset
 import ./roles { Role }
+import ./overview
 
 // Returns someone whom the manager has invited, and who has chosen a password.
 pub fn hired(name: Str, role: Role = :cashier) -> TestClient {
@@ -41,6 +43,20 @@ test "a manager invites someone as a manager, demotes them, and disables them"
     office.click("Change Ann")
     office.click("Disable account")
     expect ann.send(Server.people.list()) fails e and e.kind is :signed_out
+  })
+}
+
+test "an invitation can be withdrawn, but not someone who has worked a shift" with scenarios {
+  play(() => {
+    (meg, ann) = (open_store(), hired("Ann"))
+    arrive(ann, [])
+    meg.send(Server.people.invite("Bo", "bo@example.com", :cashier))
+    meg.send(Server.people.withdraw(id_of(meg, "Bo")))
+    expect meg.send(Server.people.list()).map(person => person.name).sorted() == ["Ann", "Manager"]
+
+    meg.send(Server.people.set_disabled(id_of(meg, "Ann"), each(false, true)))
+    expect meg.send(Server.people.withdraw(id_of(meg, "Ann"))) fails e and e.code == "in_use"
+    expect meg.send(Server.overview.overview(:week))?.latest?.turn.cashier == "Ann"
   })
 }
 

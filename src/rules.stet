@@ -24,6 +24,14 @@ pub State is saved_state.Stored {
     kept_set_by_manager = tx.keeps_rule("only a manager can set the hours", set_by_manager)
     proved require kept_set_by_manager
 
+    make_a_day = hours.all_new_values(
+      before.hours,
+      saved => saved.shifts,
+      shifts => timetable.flaw(shifts) is none,
+    )
+    kept_make_a_day = tx.keeps_rule("the shifts make up a day", make_a_day)
+    proved require kept_make_a_day
+
     only_later = changes_only_later_hours(before, after)
     kept_only_later = tx.keeps_rule("new hours don't move a shift that has a report", only_later)
     proved require kept_only_later
@@ -59,10 +67,32 @@ pub State is saved_state.Stored {
       tx.keeps_rule("only a manager can reply, and only to the cashier who wrote", replies)
     proved require kept_replies
   }
+
+  // `name_of` and `load_zone` would panic without these. So the server also tests them as it
+  // starts, on any rows that another release saved.
+  fn invariants(before: State, after: State, edit checks: saved_state.Checks) {
+    State { names, hours, reports, .. } = after
+
+    has_name =
+      reports.all_new_values(before.reports, filed => filed.cashier_id, id => names.has(id))
+    kept_has_name = checks.keeps_rule("a report's cashier has a name", has_name)
+    proved require kept_has_name
+
+    name_stays =
+      names.all_changes(before.names, (id, _, _) => names.has(id) or not after.has_reports_by(id))
+    kept_name_stays = checks.keeps_rule("someone who has reports keeps their name", name_stays)
+    proved require kept_name_stays
+
+    zone_loads =
+      hours.all_new_values(before.hours, saved => saved.zone, zone => schedule.is_zone(zone))
+    kept_zone_loads = checks.keeps_rule("the store's time zone loads", zone_loads)
+    proved require kept_zone_loads
+  }
 }
 
+// This covers a report that's filed in the same change.
 fn changes_only_later_hours(before: State, after: State) -> Bool {
-  latest = report.latest_shift(before.reports) else return true
+  latest = report.latest_shift(after.reports) else return true
   after.hours.all_changes(before.hours, (first_shift, _, _) => first_shift > latest)
 }
 

@@ -24,6 +24,8 @@ fn corrected(cashier_id: Str, made_at: Moment = now) -> Report {
 fn sample_state() -> State {
   var sample = State {}
   sample.names.put("ann", "Ann")
+  sample.names.put("bo", "Bo")
+  sample.names.put("cy", "Cy")
   sample.hours.put(1, usual_hours())
   sample.reports.put(1, report_by("ann"))
   sample.reports.put(2, report_by("bo"))
@@ -38,7 +40,10 @@ fn sample_state() -> State {
 
 // Returns the name of the rule that this edit breaks, if any. Meg is the manager.
 fn broken_rule(user_id: Str, make_edit: fn(edit State)) -> Text? {
-  before = sample_state()
+  broken_from(sample_state(), user_id, make_edit)
+}
+
+fn broken_from(before: State, user_id: Str, make_edit: fn(edit State)) -> Text? {
   role = if user_id == "meg" { Role.manager.rank() } else { 0 }
   var after = copy before, tx = saved_state.fake_tx(user_id, now, role)
   make_edit(edit after)
@@ -50,6 +55,30 @@ test "only a manager can change a name" {
   rule = "only a manager can change a name"
   expect broken_rule("meg", db => db.names.put("ann", "Annie")) is none
   expect broken_rule("ann", db => db.names.put(each("ann", "bo"), "Annie")) == rule
+  expect broken_rule("cy", db => db.names.remove("cy")) == rule
+}
+
+test "a report's cashier has a name" {
+  expect broken_rule("dee", db => db.reports.put(3, report_by("dee")))
+    == "a report's cashier has a name"
+}
+
+test "someone who has reports keeps their name" {
+  expect broken_rule("meg", db => db.names.remove("cy")) is none
+  expect broken_rule("meg", db => db.names.remove(each("ann", "bo")))
+    == "someone who has reports keeps their name"
+}
+
+test "the store's time zone loads" {
+  hours = Hours { ..usual_hours(), zone: each("", "Mars/Olympus") }
+  expect broken_rule("meg", db => db.hours.put(9, hours)) == "the store's time zone loads"
+}
+
+test "the shifts make up a day" {
+  (early, late) = (timetable.plan("Early", 6), timetable.plan("Late", 18))
+  shifts: List<ShiftPlan> = each([late, early], [early, timetable.plan("Soon", 7)])
+  expect broken_rule("meg", db => db.hours.put(9, Hours { ..usual_hours(), shifts }))
+    == "the shifts make up a day"
 }
 
 test "only a manager can set the hours" {
@@ -62,6 +91,18 @@ test "new hours don't move a shift that has a report" {
   rule = "new hours don't move a shift that has a report"
   expect broken_rule("meg", db => db.hours.put(each(0, 2), usual_hours())) == rule
   expect broken_rule("meg", db => db.hours.remove(1)) == rule
+}
+
+test "the change that files the first report can't move its shift either" {
+  var new_store = State {}
+  new_store.names.put("meg", "Meg")
+  new_store.hours.put(1, usual_hours())
+  broken = broken_from(new_store, "meg", db => {
+    db.reports.put(3, report_by("meg"))
+    db.hours.put(1, Hours { ..usual_hours(), zone: "Europe/London" })
+  })
+
+  expect broken == "new hours don't move a shift that has a report"
 }
 
 test "a report is filed in its cashier's name, while it's open" {
@@ -99,6 +140,7 @@ test "only a shift's cashier can explain it" {
   expect broken_rule("ann", db => db.explanations.put(each(2, 3), Private("ann", words))) == rule
   expect broken_rule("ann", db => db.explanations.put(1, Private("bo", words))) == rule
   expect broken_rule("meg", db => db.explanations.put(1, Private("ann", words))) == rule
+  expect broken_rule(each("bo", "meg"), db => db.explanations.remove(2)) == rule
 }
 
 test "only a manager can reply, and only to the cashier who wrote" {

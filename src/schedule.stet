@@ -42,6 +42,8 @@ pub fn Schedule.new(saved: [(Int, Hours)]) -> Schedule {
   }
 }
 
+pub fn is_zone(name: Str) -> Bool { tzdata.load(name) is not none }
+
 fn load_zone(name: Str) -> Zone {
   tzdata.load(name) else panic("a zone is tested when it's set")
 }

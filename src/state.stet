@@ -74,6 +74,12 @@ fn State.has_reports_from(self, shift: Int) -> Bool {
   report.latest_shift(@reports) is some(latest) and latest >= shift
 }
 
+fn State.has_reports_by(self, cashier_id: Str) -> Bool {
+  claim result == any shift: Int { @reports.row(shift)?.cashier_id == cashier_id }
+
+  @reports.count_by(it => it.cashier, cashier_id) > 0
+}
+
 // Any later report locks this one, so a missing report doesn't leave it open for good.
 pub fn State.is_locked(self, shift: Int) -> Bool {
   claim result == any later: Int { later > shift and @reports.row(later) is not none }
