@@ -8,6 +8,7 @@ import ../share/tally { Tally }
 import ../share/verdicts { Outcome }
 import ./judging
 import ./schedule { Shift }
+import ./state
 import ./state { Span, State }
 
 pub data Worked { shift: Shift, outcome: Outcome, is_explained: Bool, is_answered: Bool }
@@ -18,24 +19,20 @@ pub data Record { name: Text, tally: Tally, shifts: List<Worked> }
 
 // With no `cashier_id`, this is the user's own record.
 export query record(user: User, db: State, now: Now, cashier_id: Text?, period: Period) -> Record {
-  // It has each shift of the period that this cashier worked, once, and no other.
-  claim if succeeds {
-    result.shifts.strictly_sorted((a, b) => a.shift.number > b.shift.number)
-  }
+  spec whose = cashier_id else user.id
+  claim succeeds
+    == ((state.is_manager(user) or whose == user.id) and db.names.row(whose) is not none)
+  claim if succeeds { db.names.row(whose) == result.name }
 
-  claim if succeeds and db.span(period, now) is some(covered) {
-    every number: Int {
-      (any one in result.shifts { one.shift.number == number })
-        == (number >= covered.first
-          and db.saved_reports().row(number)?.cashier_id == (cashier_id else user.id))
+  claim if succeeds {
+    if db.span(period, now) is some(covered) {
+      are_worked_by(result.shifts, user, db, covered, whose)
+    } else {
+      result.shifts.is_empty()
     }
   }
 
-  // Each has its own outcome, and the tally counts those that were judged.
-  claim if succeeds {
-    every one in result.shifts { db.has_outcome(one.shift.number, now, one.outcome) }
-  }
-
+  // The tally counts those of its shifts that were judged.
   claim if succeeds {
     result.tally.counts(result.shifts.filter_map(one => one.outcome.handover()))
   }
@@ -43,7 +40,7 @@ export query record(user: User, db: State, now: Now, cashier_id: Text?, period: 
   id = cashier_id else user.id
   name = db.name_for(user, id) else fail calls.not_found("There's no such record.")
   shifts: List<Worked> = if db.span(period, now) is some(span) {
-    db.shifts_worked(user, id, span.first).map(number => worked(user, db, span, number))
+    all_worked(user, db, span, id)
   } else {
     []
   }
@@ -51,10 +48,15 @@ export query record(user: User, db: State, now: Now, cashier_id: Text?, period: 
   Record { name, tally: tally.count(shifts.filter_map(one => one.outcome.handover())), shifts }
 }
 
+fn all_worked(user: User, db: State, span: Span, cashier_id: Str) -> List<Worked> {
+  claim if succeeds { are_worked_by(result, user, db, span, cashier_id) }
+
+  db.shifts_worked(user, cashier_id, span.first).map(number => worked(user, db, span, number))
+}
+
 fn worked(user: User, db: State, span: Span, number: Int) -> Worked {
   claim if succeeds {
-    result.shift.number == number
-      and result.outcome == judging.outcome(db.saved_reports(), number, span.open)
+    result.shift.number == number and result.is_true_of(user, db, span)
   }
 
   Worked {
@@ -63,4 +65,30 @@ fn worked(user: User, db: State, span: Span, number: Int) -> Worked {
     is_explained: db.explanation(user, number) is not none,
     is_answered: db.reading(user, number)?.reply is not none,
   }
+}
+
+// These are the span's shifts that this cashier worked, each once, and no others.
+pub spec fn are_worked_by(
+  shifts: [Worked],
+  user: User,
+  db: State,
+  span: Span,
+  cashier_id: Str,
+) -> Bool {
+  is_newest_first = shifts.strictly_sorted((a, b) => a.shift.number > b.shift.number)
+  has_just_theirs = every number: Int {
+    (any one in shifts { one.shift.number == number })
+      == (number >= span.first and db.saved_reports().row(number)?.cashier_id == cashier_id)
+  }
+
+  is_newest_first and has_just_theirs and every one in shifts { one.is_true_of(user, db, span) }
+}
+
+pub spec fn Worked.is_true_of(self, user: User, db: State, span: Span) -> Bool {
+  number = @shift.number
+  @shift == span.schedule.shift(number)
+    and judging.outcome(db.saved_reports(), number, span.open) returns _
+    and @outcome == judging.outcome(db.saved_reports(), number, span.open)
+    and @is_explained == (db.explanation(user, number) is not none)
+    and @is_answered == (db.reading(user, number)?.reply is not none)
 }

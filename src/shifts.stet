@@ -53,6 +53,8 @@ export query sheet(user: User, db: State, now: Now, number: Int) -> Sheet {
 }
 
 fn filing(db: State, user: User, schedule: Schedule, number: Int, filed: Report) -> Filing {
+  claim result.is_locked == db.has_later_report(number)
+
   Filing {
     cashier: db.name_for(user, filed.cashier_id),
     filed: schedule.clock(number, filed.filed_at),

@@ -5,6 +5,7 @@ part access
 part changes
 part rules
 part terms
+part proofs/state
 
 import calls
 import server/backend { Staff, User }
@@ -82,7 +83,7 @@ fn State.has_reports_by(self, cashier_id: Str) -> Bool {
 
 // Any later report locks this one, so a missing report doesn't leave it open for good.
 pub fn State.is_locked(self, shift: Int) -> Bool {
-  claim result == any later: Int { later > shift and @reports.row(later) is not none }
+  claim result == @has_later_report(shift)
 
   report.latest_shift(@reports) is some(latest) and latest > shift
 }

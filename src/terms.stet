@@ -4,6 +4,10 @@ part of state
 
 pub spec fn State.saved_reports(self) -> Reports { @reports }
 
+pub spec fn State.has_later_report(self, shift: Int) -> Bool {
+  any later: Int { later > shift and @reports.row(later) is not none }
+}
+
 pub spec fn State.cashier_name(self, shift: Int) -> Text? {
   @names.row((try @reports.row(shift)).cashier_id)
 }
@@ -25,3 +29,48 @@ pub spec fn State.may_read_explanation(self, user: User, shift: Int) -> Bool {
 }
 
 spec fn inside<T>(stored: Private<T>) -> T? { stored.read(private_rows.read_as(stored.owner)) }
+
+// All that a cashier may know is the same in both stores. Anything else may differ, including what
+// other reports say, who filed them and when, other people's names, and whether they've explained
+// a shift or been answered. This calls nothing in access.stet, so a mistake there can't change it.
+pub spec fn State.looks_like(self, other: State, cashier: User) -> Bool {
+  cashier.role < Role.manager.rank()
+    and identical(@hours, other.hours)
+    and @names.row(cashier.id) == other.names.row(cashier.id)
+    and every shift: Int {
+      identical(@known_to(cashier.id, shift), other.known_to(cashier.id, shift))
+    }
+}
+
+// What a cashier may know of one shift.
+spec data Known {
+  has_report: Bool,
+  own_report: Report?,
+  report_after_own: Report?,
+  own_explanation: Private<Explanation>?,
+  own_reading: Private<Reading>?,
+}
+
+spec fn State.known_to(self, cashier_id: Str, shift: Int) -> Known {
+  filed = @reports.row(shift)
+  follows_own = shift > Int.min_value() and @reports.row(shift - 1)?.cashier_id == cashier_id
+  Known {
+    has_report: filed is not none,
+    own_report: if filed?.cashier_id == cashier_id { filed } else { none },
+    report_after_own: if follows_own and filed is some(next) {
+      Report { ..next, cashier_id: "" }
+    } else {
+      none
+    },
+    own_explanation: if @explanations.row(shift)?.owner == cashier_id {
+      @explanations.row(shift)
+    } else {
+      none
+    },
+    own_reading: if @readings.row(shift)?.owner == cashier_id {
+      @readings.row(shift)
+    } else {
+      none
+    },
+  }
+}

@@ -1,0 +1,45 @@
+// The lemmas which show that a cashier's record is the same in two stores that look alike.
+part of privacy
+
+proof fn same_shifts_listed(
+  a: State,
+  b: State,
+  user: User,
+  span: Span,
+  in_a: [Worked],
+  in_b: [Worked],
+) {
+  require a.looks_like(b, user)
+  require records.are_worked_by(in_a, user, a, span, user.id)
+  require records.are_worked_by(in_b, user, b, span, user.id)
+  claim identical(in_a, in_b)
+
+  state.same_shifts_reported(a, b, user)
+  prove every one in in_a {
+    any other in in_b { other.shift.number == one.shift.number }
+  }
+
+  prove every other in in_b {
+    any one in in_a { other.shift.number == one.shift.number }
+  }
+
+  prove every one in in_a {
+    every other in in_b {
+      if other.shift.number == one.shift.number { identical(one, other) }
+    }
+  } by {
+    same_row(a, b, user, span, one, other)
+  }
+
+  same_members_sorted(in_a, in_b, (newer, older) => newer.shift.number > older.shift.number)
+}
+
+proof fn same_row(a: State, b: State, user: User, span: Span, one: Worked, other: Worked) {
+  require a.looks_like(b, user) and one.shift.number == other.shift.number
+  require a.saved_reports().row(one.shift.number)?.cashier_id == user.id
+  require one.is_true_of(user, a, span) and other.is_true_of(user, b, span)
+  claim identical(one, other)
+
+  state.same_shifts_reported(a, b, user)
+  state.same_own_shift(a, b, user, one.shift.number)
+}
