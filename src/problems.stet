@@ -25,6 +25,11 @@ pub Traced is fields.Fields
 
 // The newest come first.
 export query list(manager: Staff, db: State, now: Now, period: Period) -> List<Traced> {
+  // It lists the period's problems, all of them, and no others.
+  claim if succeeds and db.span(period, now) is some(covered) {
+    tell_of(result, db, tracing.problems_since(db.saved_reports(), covered.first, covered.open))
+  }
+
   span = db.span(period, now) else return []
   tracing.problems_since(db.all_reports(manager), span.first, span.open)
     .sorted_by(problem => -problem.first_seen)
@@ -41,6 +46,8 @@ export query found_by(manager: Staff, db: State, now: Now, shift: Int) -> List<T
 }
 
 fn describe(manager: Staff, db: State, schedule: Schedule, problem: Problem) -> Traced {
+  claim result.tells_of(db, problem)
+
   Traced {
     area: problem.area,
     origin: problem.origin.map(number => turn(manager, db, schedule, number)),
@@ -57,10 +64,33 @@ fn describe(manager: Staff, db: State, schedule: Schedule, problem: Problem) -> 
 
 // The shift has to have a report.
 pub fn turn(manager: Staff, db: State, schedule: Schedule, number: Int) -> Turn {
+  claim result.shift.number == number and db.cashier_name(number) == result.cashier
+
   filed = db.all_reports(manager).get(number) else panic("that shift has no report")
   Turn {
     shift: schedule.shift(number),
     cashier: db.name_of(manager, filed.cashier_id),
     is_explained: db.is_explained(manager, number),
   }
+}
+
+spec fn tell_of(shown: [Traced], db: State, problems: [Problem]) -> Bool {
+  has_all = every problem in problems { shown.any(traced => traced.tells_of(db, problem)) }
+  has_no_others = every traced in shown { problems.any(problem => traced.tells_of(db, problem)) }
+  shown.size == problems.size and has_all and has_no_others
+}
+
+// The blame and the credit each go to the cashier of the shift that was traced.
+spec fn Traced.tells_of(self, db: State, problem: Problem) -> Bool {
+  fixed_by: Int? = if problem.ending is :fixed { problem.last_seen } else { none }
+  @area == problem.area
+    and @ending == problem.ending
+    and @first_seen.number == problem.first_seen
+    and names_shift(@origin, db, problem.origin)
+    and names_shift(@fixer, db, fixed_by)
+}
+
+spec fn names_shift(shown: Turn?, db: State, shift: Int?) -> Bool {
+  shown?.shift.number == shift
+    and if shown is some(one) { db.cashier_name(one.shift.number) == one.cashier }
 }

@@ -96,6 +96,24 @@ fn changes_only_later_hours(before: State, after: State) -> Bool {
   after.hours.all_changes(before.hours, (first_shift, _, _) => first_shift > latest)
 }
 
+// That rule is enough. If a change leaves alone the hours that had taken over by some shift, then
+// that shift keeps its day, name and start. `State.open_shift` claims that there are such hours for
+// any shift that can be reported on.
+pub proof fn earlier_shifts_stay_put(before: State, after: State, shift: Int) {
+  require before.has_hours_by(shift)
+  require every first: Int {
+    first > shift or identical(before.hours.row(first), after.hours.row(first))
+  }
+
+  claim if before.schedule() returns some(was) and after.schedule() returns some(now) {
+    was.places_alike(now, shift)
+  }
+
+  if before.schedule() returns some(was) and after.schedule() returns some(now) {
+    schedule.later_hours_are_ignored(was, now, before.hours.entries(), after.hours.entries(), shift)
+  }
+}
+
 fn files_honestly(before: State, after: State, tx: saved_state.Tx, open_shift: Int?) -> Bool {
   after.reports.all_changes(before.reports, (shift, old_report, new_report) => {
     if old_report is not none { return true }

@@ -32,6 +32,8 @@ pub type Schedule { eras: List<Era> }
 
 // Takes each set of hours in order, with the number of its first shift. There has to be one.
 pub fn Schedule.new(saved: [(Int, Hours)]) -> Schedule {
+  claim result.is_made_of(saved)
+
   Schedule {
     eras: saved.map(((first_shift, hours)) => Era {
       first_shift,
@@ -108,6 +110,10 @@ pub fn Schedule.first_shift_from(self, day: time.Date) -> Int {
 
 // The one shift whose report can be filed at this moment.
 pub fn Schedule.open_shift(self, now: Moment) -> Int {
+  // Apart from a new store's first, no report opens more than half an hour before its shift.
+  claim @begins_by(result)
+  claim result == @eras[0].first_shift or @start_of(result) - 30m <= now
+
   // A shift from before the first hours would move if those were replaced, so none is ever open.
   max(@last_to_open(now), @eras[0].first_shift)
 }
@@ -141,4 +147,64 @@ pub fn Schedule.takeover(
   var day = days_after(@shift(number - 1).day, 1)
   while moment_of(store_zone, day, first_start) <= earliest { day = days_after(day, 1) }
   (number, day)
+}
+
+// ## What the claims mean
+
+pub spec fn Schedule.is_made_of(self, saved: [(Int, Hours)]) -> Bool {
+  @eras.size == saved.size and every i, era in @eras {
+    (first_shift, hours) = saved[i]
+    era.first_shift == first_shift
+      and era.first_day == hours.first_day
+      and identical(era.shifts, hours.shifts)
+      and identical(tzdata.load(hours.zone), some(era.zone))
+      and tzdata.load(hours.zone) returns _
+  }
+}
+
+pub spec fn Schedule.begins_by(self, number: Int) -> Bool {
+  @eras.size > 0 and @eras[0].first_shift <= number
+}
+
+// This shift has the same day, name and start in both.
+pub spec fn Schedule.places_alike(self, other: Schedule, number: Int) -> Bool {
+  if @shift(number) returns one and other.shift(number) returns same {
+    one.day == same.day
+      and one.name == same.name
+      and one.starts == same.starts
+      and @start_of(number) == other.start_of(number)
+  }
+}
+
+// Where a shift falls doesn't depend on any hours that take over after it.
+pub proof fn later_hours_are_ignored(
+  one: Schedule,
+  other: Schedule,
+  a: [(Int, Hours)],
+  b: [(Int, Hours)],
+  number: Int,
+) {
+  require one.is_made_of(a) and other.is_made_of(b)
+  require a.strictly_sorted((x, y) => x.0 < y.0) and b.strictly_sorted((x, y) => x.0 < y.0)
+  require every saved in a {
+    saved.0 > number or any same in b { identical(saved, same) }
+  }
+
+  require every saved in b {
+    saved.0 > number or any same in a { identical(saved, same) }
+  }
+
+  require any saved in a { saved.0 <= number }
+  claim one.places_alike(other, number)
+
+  prove one.eras.find_last_where(era => era.first_shift <= number) is not none
+  prove other.eras.find_last_where(era => era.first_shift <= number) is not none
+
+  if one.eras.find_last_where(era => era.first_shift <= number) is some(i)
+      and other.eras.find_last_where(era => era.first_shift <= number) is some(j) {
+    prove a[i].0 <= b[j].0
+    prove b[j].0 <= a[i].0
+    prove identical(a[i], b[j])
+    prove identical(one.eras[i], other.eras[j])
+  }
 }

@@ -66,10 +66,16 @@ pub const store_options: saved_state.Options = saved_state.Options {
 
 // This is none until a manager has set the hours.
 pub fn State.schedule(self) -> Schedule? {
+  claim if result is some(current) { current.is_made_of(@hours.entries()) }
+
   if @hours.size() > 0 { Schedule(@hours.all().to_list()) } else { none }
 }
 
-fn State.open_shift(self, now: Moment) -> Int? { (try @schedule()).open_shift(now) }
+fn State.open_shift(self, now: Moment) -> Int? {
+  claim if result is some(open) { @has_hours_by(open) }
+
+  (try @schedule()).open_shift(now)
+}
 
 fn State.has_reports_from(self, shift: Int) -> Bool {
   report.latest_shift(@reports) is some(latest) and latest >= shift

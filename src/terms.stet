@@ -8,6 +8,10 @@ pub spec fn State.has_later_report(self, shift: Int) -> Bool {
   any later: Int { later > shift and @reports.row(later) is not none }
 }
 
+pub spec fn State.has_hours_by(self, shift: Int) -> Bool {
+  any first: Int { first <= shift and @hours.row(first) is not none }
+}
+
 pub spec fn State.cashier_name(self, shift: Int) -> Text? {
   @names.row((try @reports.row(shift)).cashier_id)
 }

@@ -11,6 +11,8 @@ pub type Ending = fixed | still_poor | lost_track
 pub data Problem { area: Area, origin: Int?, first_seen: Int, last_seen: Int, ending: Ending }
 
 fn rating(reports: Reports, shift: Int, area: Area) -> Rating? {
+  claim result == reports.row(shift)?.findings().ratings.for_area(area)
+
   reports.get(shift).map(filed => filed.findings().ratings.for_area(area))
 }
 
@@ -18,10 +20,9 @@ fn rating(reports: Reports, shift: Int, area: Area) -> Rating? {
 pub fn trace(reports: Reports, area: Area, shift: Int, open_shift: Int) -> Problem? {
   claim (result is not none) == (rating(reports, shift, area) == :poor)
   claim if result is some(problem) {
-    problem.first_seen <= shift <= problem.last_seen
-      and every seen in problem.first_seen..=problem.last_seen {
-        rating(reports, seen, area) == :poor
-      }
+    problem.covers(area, shift) and every seen in problem.first_seen..=problem.last_seen {
+      rating(reports, seen, area) == :poor
+    }
   }
 
   // It's untraced only if the report before it is missing.
@@ -69,18 +70,72 @@ pub fn trace(reports: Reports, area: Area, shift: Int, open_shift: Int) -> Probl
 
 // Each problem that a report has shown since `first`, even if it began before that.
 pub fn problems_since(reports: Reports, first: Int, open_shift: Int) -> List<Problem> {
-  var problems = List<Problem>()
-  for area in Area.all {
-    var shift = first
-    while shift <= open_shift {
-      if trace(reports, area, shift, open_shift) is some(problem) {
-        shift = problem.last_seen
-        problems.push(problem)
+  // No poor rating is left out.
+  claim every area: Area {
+    every shift in first..=open_shift {
+      if rating(reports, shift, area) == :poor {
+        result.any(problem => problem.covers(area, shift))
       }
-
-      shift += 1
     }
   }
 
+  // Nothing is made up, or listed twice.
+  claim every problem in result { problem.was_traced(reports, first, open_shift) }
+  claim every j in 0..result.size {
+    every i in 0..j {
+      result[i].area != result[j].area or result[i].last_seen < result[j].first_seen
+    }
+  }
+
+  var problems = List<Problem>()
+  for area in Area.all {
+    problems.append(problems_in_area(reports, area, first, open_shift))
+  }
+
   problems
+}
+
+fn problems_in_area(reports: Reports, area: Area, first: Int, open_shift: Int) -> List<Problem> {
+  claim every shift in first..=open_shift {
+    if rating(reports, shift, area) == :poor { result.any(problem => problem.covers(area, shift)) }
+  }
+
+  claim every problem in result {
+    problem.area == area and problem.was_traced(reports, first, open_shift)
+  }
+
+  claim every j in 0..result.size {
+    every i in 0..j { result[i].last_seen < result[j].first_seen }
+  }
+
+  var problems = List<Problem>(), shift = first
+  while shift <= open_shift {
+    invariant first <= shift
+    invariant every seen in first..shift {
+      if rating(reports, seen, area) == :poor {
+        problems.any(problem => problem.covers(area, seen))
+      }
+    }
+
+    invariant every problem in problems {
+      problem.last_seen < shift and rating(reports, problem.last_seen + 1, area) != :poor
+    }
+
+    if trace(reports, area, shift, open_shift) is some(problem) {
+      shift = problem.last_seen
+      problems.push(problem)
+    }
+
+    shift += 1
+  }
+
+  problems
+}
+
+spec fn Problem.covers(self, area: Area, shift: Int) -> Bool {
+  @area == area and @first_seen <= shift <= @last_seen
+}
+
+spec fn Problem.was_traced(self, reports: Reports, first: Int, open_shift: Int) -> Bool {
+  any shift in first..=open_shift { trace(reports, @area, shift, open_shift) == self }
 }
