@@ -1,0 +1,263 @@
+// Plays random weeks in the store, and compares the server with a plain model of NOTES.md. The
+// model calls none of the server's code. It covers what the proofs take as given: which shift is
+// open, each shift's day and name, and where a period begins.
+import calls { Edit, Seen }
+import random
+import server/scenarios { TestClient, kill, start, wait }
+import ../share/period { Period }
+import ../share/ratings { Area }
+import ../share/tally { Tally }
+import ../share/verdicts { Outcome, Verdict }
+import ./check_in { found, open_store }
+import ./explanations
+import ./inbox
+import ./main { play }
+import ./overview
+import ./people { hired }
+import ./problems
+import ./records
+import ./shift_log
+
+const cashier_names: [Str] = ["Ann", "Bo", "Cy"]
+const shift_names: [Str] = ["Morning", "Afternoon", "Night"]
+
+data Filed { cashier: Int, poor: List<Area>, explanation: Text = "", is_unread: Bool = false }
+
+// Shift 1 is a Monday morning, and is always reported on.
+data Model { open: Int = 1, reports: Map<Int, Filed> = Map() }
+
+fn day_of(shift: Int) -> Int { (shift - 1) / 3 }
+
+fn Model.shifts_in(self, period: Period) -> List<Int> {
+  List
+    .filled_by(@open, i => i + 1)
+    .filter(shift => period is :ever or day_of(shift) >= day_of(@open) - 6)
+}
+
+fn Model.is_poor(self, shift: Int, area: Area) -> Bool {
+  @reports.get(shift)?.poor.has(area) == true
+}
+
+fn Model.is_judged(self, shift: Int) -> Bool { @reports.has(shift) and @reports.has(shift + 1) }
+
+fn Model.verdict(self, shift: Int, area: Area) -> Verdict? {
+  if not @is_judged(shift) { return none }
+  match (@is_poor(shift, area), @is_poor(shift + 1, area)) {
+    (true, false) => Verdict.fixed
+    (false, false) => Verdict.kept_up
+    (true, true) => Verdict.inherited
+    (false, true) => Verdict.let_slip
+  }
+}
+
+fn Model.times(self, shifts: [Int], verdict: Verdict, areas: [Area] = Area.all) -> Int {
+  shifts.sum(shift => areas.count(area => @verdict(shift, area) == verdict))
+}
+
+fn Model.tally(self, shifts: [Int]) -> Tally {
+  Tally {
+    fixed: @times(shifts, :fixed),
+    kept_up: @times(shifts, :kept_up),
+    inherited: @times(shifts, :inherited),
+    let_slip: @times(shifts, :let_slip),
+  }
+}
+
+fn Model.worked_by(self, cashier: Int, shifts: [Int]) -> List<Int> {
+  shifts.filter(shift => @reports.get(shift)?.cashier == cashier)
+}
+
+fn Model.name_on(self, shift: Int) -> Text? {
+  @reports.get(shift).map(filed => Text(cashier_names[filed.cashier]))
+}
+
+// ## Playing
+
+test "the server agrees with a plain model" (seed: u32) with scenarios {
+  set_time_limit(5m)
+  play(() => {
+    (meg, cashiers) = (open_store(), cashier_names.map(name => hired(name)))
+    var model = Model {}, rng = random.new(seed)
+    try_filing(edit model, cashiers, 0, some_areas(edit rng))
+    for _ in 0..40 + rng.below(120) { act(edit model, edit rng, meg, cashiers) }
+
+    kill()
+    start([])
+    for period in [Period.week, :ever] {
+      compare_overview(model, meg, period)
+      compare_problems(model, meg, period)
+      compare_records(model, cashiers, period)
+    }
+
+    compare_log(model, meg)
+    compare_explanations(model, meg, cashiers)
+  })
+}
+
+fn some_areas(edit rng: random.Rng) -> List<Area> {
+  var poor = List<Area>()
+  for area in Area.all {
+    if rng.below(2) == 0 { poor.push(area) }
+  }
+
+  poor
+}
+
+fn act(edit model: Model, edit rng: random.Rng, meg: TestClient, cashiers: [TestClient]) {
+  (who, recent) = (rng.below(cashiers.size), model.open - rng.below(3))
+  match rng.below(10) {
+    0..=2 => {
+      wait(8h)
+      model.open += 1
+      if rng.below(5) > 0 { try_filing(edit model, cashiers, who, some_areas(edit rng)) }
+    }
+    3 => try_filing(edit model, cashiers, who, some_areas(edit rng))
+    4..=6 => try_correcting(edit model, cashiers, who, recent, some_areas(edit rng))
+    7..=8 => try_explaining(edit model, cashiers, who, recent, "Reason {rng.below(2)}")
+    else => if meg.send(Server.explanations.thread(recent)) is some(thread) {
+      meg.send(Server.inbox.mark_read(Seen.of(thread), none))
+      model.reports[recent].is_unread = false
+    }
+  }
+}
+
+fn try_filing(edit model: Model, cashiers: [TestClient], who: Int, poor: List<Area>) {
+  is_allowed = not model.reports.has(model.open)
+  reply = cashiers[who].post_call(Server.check_in.file(model.open, found(poor)))
+  expect reply.status() == if is_allowed { 200 } else { 400 }
+  if is_allowed { model.reports[model.open] = Filed { cashier: who, poor } }
+}
+
+fn try_correcting(
+  edit model: Model,
+  cashiers: [TestClient],
+  who: Int,
+  shift: Int,
+  poor: List<Area>,
+) {
+  is_own = model.reports.get(shift)?.cashier == who
+  is_locked = model.reports.any((other, _) => other > shift)
+  change = Edit.of(found(model.reports.get(shift)?.poor else []), found(poor))
+  reply = cashiers[who].post_call(Server.check_in.correct(shift, change))
+  expect reply.status() == if not is_own { 404 } else if is_locked { 400 } else { 200 }
+  if is_own and not is_locked { model.reports[shift].poor = poor }
+}
+
+fn try_explaining(edit model: Model, cashiers: [TestClient], who: Int, shift: Int, text: Text) {
+  is_own = model.reports.get(shift)?.cashier == who
+  was = copy (model.reports.get(shift)?.explanation else "")
+  reply = cashiers[who].post_call(Server.explanations.explain(shift, Edit.of(was, text)))
+  expect reply.status() == if is_own { 200 } else { 404 }
+  if is_own and text != was {
+    model.reports[shift].explanation = text
+    model.reports[shift].is_unread = true
+  }
+}
+
+// ## Comparing
+
+fn compare_overview(model: Model, meg: TestClient, period: Period) {
+  shown = meg.send(Server.overview.overview(period)) else panic("the hours are set")
+  shifts = model.shifts_in(period)
+  judged = shifts.filter(shift => model.is_judged(shift))
+  expect shown.reports_filed == shifts.count(shift => model.reports.has(shift))
+  expect shown.reports_missing
+    == shifts.count(shift => shift < model.open and not model.reports.has(shift))
+  expect shown.shifts_judged == judged.size and shown.tally == model.tally(judged)
+
+  for who, name in cashier_names {
+    own = model.worked_by(who, judged)
+    standing = shown.standings.first_where(it => it.name == name)
+    expect standing?.tally == if own.is_empty() { none } else { some(model.tally(own)) }
+  }
+
+  named = shift_names.filter(name => judged.any(shift => shift_names[(shift - 1) % 3] == name))
+  expect shown.starts.map(row => row.shift_name) == named.map(name => Text(name))
+  for row in shown.starts {
+    own = judged.filter(shift => shift_names[(shift - 1) % 3] == row.shift_name)
+    expect row.by_area == Area.all.map(area => model.times(own, :let_slip, areas: [area]))
+    for weekday, cell in row.by_weekday {
+      on_day = own.filter(shift => day_of(shift) % 7 == weekday)
+      expect cell == if on_day.is_empty() { none } else { some(model.times(on_day, :let_slip)) }
+    }
+  }
+}
+
+fn compare_problems(model: Model, meg: TestClient, period: Period) {
+  var wanted = List<Text>()
+  for first in reverse 1..=model.open {
+    for area in Area.all {
+      if not model.is_poor(first, area) or model.is_poor(first - 1, area) { continue }
+      var last = first
+      while model.is_poor(last + 1, area) { last += 1 }
+      if not model.shifts_in(period).has(last) { continue }
+
+      ending = if model.reports.has(last + 1) {
+        "fixed {model.name_on(last) else ""}"
+      } else if last + 1 < model.open {
+        "lost_track "
+      } else {
+        "still_poor "
+      }
+
+      wanted.push(
+        "{area.name} {first}+{last - first + 1} {model.name_on(first - 1) else "?"} {ending}"
+      )
+    }
+  }
+
+  expect wanted == meg.send(Server.problems.list(period)).map(it => {
+    ending = "{it.ending.name} {it.fixer?.cashier else ""}"
+    "{it.area.name} {it.first_seen.number}+{it.times_found} {it.origin?.cashier else "?"} {ending}"
+  })
+}
+
+fn compare_records(model: Model, cashiers: [TestClient], period: Period) {
+  for who, cashier in cashiers {
+    own = model.worked_by(who, model.shifts_in(period))
+    shown = cashier.send(Server.records.record(none, period))
+    expect shown.shifts.map(worked => worked.shift.number) == own.reversed()
+    expect shown.tally == model.tally(own)
+  }
+}
+
+// Turning back through the weeks shows each shift once.
+fn compare_log(model: Model, meg: TestClient) {
+  var numbers = List<Int>(), week = meg.send(Server.shift_log.week(none))
+  while week is some(shown) {
+    entries = shown.days.flat_map(logged => logged.entries)
+    numbers = entries.map(entry => entry.shift.number) + numbers
+    for entry in entries {
+      shift = entry.shift.number
+      expect entry.cashier == model.name_on(shift)
+      expect entry.shift.name == shift_names[(shift - 1) % 3]
+      expect entry.shift.day.weekday() == day_of(shift) % 7 + 1
+      for area in Area.all {
+        expect entry.outcome.handover()?.verdict(area) == model.verdict(shift, area)
+      }
+    }
+
+    week = if shown.earlier is some(monday) {
+      meg.send(Server.shift_log.week(monday))
+    } else {
+      none
+    }
+  }
+
+  expect numbers == List.filled_by((day_of(model.open) + 1) * 3, i => i + 1)
+}
+
+fn compare_explanations(model: Model, meg: TestClient, cashiers: [TestClient]) {
+  unread = model.reports.keys().filter(shift => model.reports[shift].is_unread).reversed()
+  expect meg.send(Server.inbox.list()).unread.map(letter => letter.thread.shift) == unread
+  expect meg.send(Server.inbox.unread_count()) == unread.size
+
+  for shift, filed in model.reports {
+    asking = Server.explanations.thread(shift)
+    expect (meg.send(asking)?.text else "") == filed.explanation
+    for who, cashier in cashiers {
+      expect (cashier.send(asking)?.text else "")
+        == if who == filed.cashier { filed.explanation } else { "" }
+    }
+  }
+}
