@@ -12,6 +12,9 @@
 4. **What if the wrong person files a shift's report?** It can't be withdrawn or handed to someone
    else, since that would also be a way out of a bad verdict. They can attach an explanation.
    There's no rota, so the app can't tell who was meant to work, or whose report is missing.
+5. **Should a cashier wait to see how their last shift was judged?** If they work every other shift,
+   the report that judged it is also the one before the report that they're about to file. The
+   check-in screen holds those verdicts back until they've filed, but their record doesn't.
 
 ## Rules that always hold
 ### Reports
@@ -47,7 +50,8 @@
   starts, so in a store that closes overnight, the opener's report judges the closer.
 - A shift belongs to the day on which it starts, and all times are the store's.
 - A shift's report opens 30 minutes before it starts, and closes when the next one opens.
-- A cashier isn't shown the previous report, so they rate what they see.
+- The check-in form doesn't show the previous report, or verdicts that give it away, so a cashier
+  rates what they see.
 - If the next report is missing, a report locks when any later one is filed.
 - A shift's verdicts can change until the report after it has locked, and the shift says so.
 - New hours begin on the next day. Until the first report is filed, they apply at once.

@@ -1,7 +1,9 @@
 import test_tabs { BrowserTab, css }
-import server/scenarios { TestClient, wait }
+import server/scenarios { TestClient, becomes_true, wait }
 import ../share/ratings { Area }
+import ../share/timetable { plan }
 import ./check_in { arrive, open_store }
+import ./hours { set_hours }
 import ./main { play }
 import ./people { hired, id_of }
 
@@ -85,5 +87,27 @@ test "checking in shows how you left your last shift, and not the one that you'r
     expect tab.texts(css(".last-shift .badge"))
       == ["Shelves: Kept up", "Coffee station: Fixed", "Trash: Fixed", "Register: Let slip"]
     expect crew.ann.open_tab("/check-in").texts(css(".last-shift a")) == ["Wed, Mar 3 · Morning"]
+
+    wait(8h)  // Ann is about to rate the store, and her last shift was judged by an older report.
+    expect crew.ann.open_tab("/check-in").texts(css(".last-shift .badge")).has("Trash: Let slip")
+  })
+}
+
+// With two shifts a day, the previous report is the one that judged your own last shift.
+test "checking in doesn't give away the previous report until yours is filed" with test_tabs {
+  play(() => {
+    (meg, ann, bo) = (open_store(), hired("Ann"), hired("Bo"))
+    set_hours(meg, "America/Sao_Paulo", [plan("Day", 6), plan("Night", 18)])
+    arrive(ann, [])
+    wait(12h)
+    arrive(bo, [:trash])
+    wait(12h)
+    tab = ann.open_tab("/check-in")
+    expect tab.texts(css(".last-shift a")) == ["Mon, Mar 1 · Day"]
+    expect tab.texts(css(".last-shift .badge")) == ["Shown once you've checked in"]
+
+    for area in Area.all { tab.click("{area.label} fine") }
+    tab.click("File as Ann")
+    expect becomes_true(5s, () => tab.texts(css(".last-shift .badge")).has("Trash: Let slip"))
   })
 }

@@ -34,7 +34,7 @@ view OpenShift(open: CheckIn, name: Str) {
         headline="Someone has already checked in for this shift."
       />
     }
-    <LastShift open_shift={open.shift.number}/>
+    <LastShift open_shift={open.shift.number} is_rating={open.filer is :nobody}/>
   </div>
 }
 

@@ -4,7 +4,7 @@ import ../../src/records
 import ./marks { AreaVerdict }
 import ./wording { outcome_label, shift_text }
 
-pub view LastShift(open_shift: Int) {
+pub view LastShift(open_shift: Int, is_rating: Bool) {
   live record = Server.records.record(none, :month)
 
   if @record?.shifts.first_where(worked => worked.shift.number < open_shift) is some(last) {
@@ -15,8 +15,13 @@ pub view LastShift(open_shift: Int) {
       </hgroup>
       <div class="row">
         if last.outcome is :judged(handover) {
-          for area in Area.all {
-            <AreaVerdict area={area} verdict={handover.verdict(area)}/>
+          // The previous report judged this shift, so its verdicts would say what to rate.
+          if is_rating and last.shift.number + 1 == open_shift - 1 {
+            <span class="badge">"Shown once you've checked in"</span>
+          } else {
+            for area in Area.all {
+              <AreaVerdict area={area} verdict={handover.verdict(area)}/>
+            }
           }
         } else {
           <span class="badge">{outcome_label(last.outcome)}</span>
