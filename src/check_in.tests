@@ -1,13 +1,16 @@
 import tasks
 import test_tabs { BrowserTab, css }
-import server/scenarios { TestClient, anonymous, becomes_true, kill, start, wait }
+import server/scenarios { TestClient, anonymous, becomes_true, kill, move_clock, start, wait }
 import ../share/ratings { Area, Rating, Ratings }
 import ../share/timetable
 import ../share/timetable { plan }
 import ./account { sign_in_by_form, signed_in }
+import ./explanations { explain_as }
 import ./hours { set_hours }
+import ./inbox
 import ./main { play }
-import ./people { hired }
+import ./people { hired, id_of }
+import ./records
 import ./shifts
 
 with scenarios
@@ -122,6 +125,42 @@ test "a report can be corrected until a later one is filed, even after a missing
     arrive(bo, [:trash])
     expect correct_first(ann, [:coffee], [:trash]) fails e
       and e.message == "The next cashier has filed their report, so yours is locked."
+  })
+}
+
+test "a correction that races the next report is either saved and judged, or refused" {
+  play(() => {
+    (meg, ann, bo) = (open_store(), hired("Ann"), hired("Bo"))
+    arrive(ann, [])
+    wait(8h, jumps: 1)
+    simulate(only: [], () => {
+      statuses = tasks.map_index(2, i => if i == 0 {
+        ann.post_call(Server.check_in.correct(1, Edit.of(found([]), found([:trash])))).status()
+      } else {
+        bo.post_call(Server.check_in.file(2, found([:trash]))).status()
+      })
+
+      verdict = meg.send(Server.shifts.sheet(1)).outcome.handover()?.verdict(:trash)
+      expect (statuses, verdict) is ([200, 200], some(:inherited)) | ([400, 200], some(:let_slip))
+    })
+  })
+}
+
+test "when the clock is set back, nothing moves a later report, and its explanation can be read" {
+  play(() => {
+    (meg, ann, bo) = (open_store(), hired("Ann"), hired("Bo"))
+    arrive(ann, [])
+    wait(72h)
+    arrive(bo, [])
+    explain_as(bo, 10, "A jam")
+    move_clock(-64h)
+
+    expect open_now(ann).shift.number == 2
+    expect arrive(ann, []) fails e and e.kind is :invalid
+    expect set_hours(meg, "UTC", timetable.usual_shifts()) fails e
+      and e.message == "The server's clock is behind the latest report, so try again later."
+    expect meg.send(Server.inbox.list()).unread.map(letter => letter.thread.text) == ["A jam"]
+    expect meg.send(Server.records.record(id_of(meg, "Bo"), :ever)).shifts.size == 1
   })
 }
 

@@ -107,7 +107,7 @@ fn act(edit model: Model, edit rng: random.Rng, meg: TestClient, cashiers: [Test
   (who, recent) = (rng.below(cashiers.size), model.open - rng.below(3))
   match rng.below(10) {
     0..=2 => {
-      wait(8h)
+      wait(8h, jumps: 1)
       model.open += 1
       if rng.below(5) > 0 { try_filing(edit model, cashiers, who, some_areas(edit rng)) }
     }

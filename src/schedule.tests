@@ -27,6 +27,11 @@ test "a report opens half an hour before its shift, by the store's clock" {
   expect chicago().open_shift(at("2027-03-01T13:30:00-06:00")) == 2
 }
 
+test "a report is late once its shift is over an hour old" {
+  expect not chicago().is_late(2, at("2027-03-01T15:00:00-06:00"))
+  expect chicago().is_late(2, at("2027-03-01T15:00:01-06:00"))
+}
+
 test "the night when the clocks go forward is an hour shorter" {
   night = chicago().first_shift_from(on("2027-03-14")) - 1
   expect chicago().start_of(night + 1) - chicago().start_of(night) == 7h
@@ -96,3 +101,18 @@ test "a new store begins on the day of the shift that's under way, by its own cl
 }
 
 expect chicago().open_shift(at("2027-02-01T00:00:00Z")) == 1
+
+// The clocks skip 2:30 on March 14, and show 1:30 twice on November 7.
+test "a shift that starts as the clocks change still gets its turn" {
+  day = on(each("2027-03-14", "2027-11-07"))
+  starts = time.TimeOfDay { hour: each(0, 1, 2, 3), minute: 30, second: 0, ms: 0 }
+  soon_after = time.TimeOfDay { ..starts, hour: starts.hour + 2 }
+  shifts = [ShiftPlan { name: "A", starts }, ShiftPlan { name: "B", starts: soon_after }]
+  changing = Schedule([(1, Hours { ..chicago_hours(), shifts })])
+  first = changing.first_shift_from(day)
+  for shift in first - 2..first + 4 {
+    expect changing.opening_of(shift) + 1h <= changing.opening_of(shift + 1)
+    expect changing.open_shift(changing.opening_of(shift)) == shift
+    expect changing.open_shift(changing.opening_of(shift) - 1s) == shift - 1
+  }
+}
