@@ -23,7 +23,8 @@
 - Only its cashier can correct a report. What they first said, and when they last changed it, stay
   on record.
 - A report locks when the next cashier files theirs. Nobody can change it then, even a manager.
-- A report is never removed.
+- A report is never removed, and its cashier's name is kept.
+- The store's saved time zone is always a real one, and its shifts always make up a day.
 - Changing the store's hours never changes the day, name or start of a shift that has a report.
 
 ### Verdicts
@@ -33,13 +34,18 @@
 - A missing report leaves the shifts on both sides of it unjudged.
 - A problem is traced to the shift that found the area fine and left it poor. It's never traced
   across a missing report.
+- A report isn't missing until it's too late to file it. A problem is *lost track of* once the
+  report after it is missing, and is *still poor* while that report can yet be filed.
+- A tally counts each area of each judged shift once, for that shift's own cashier. The heat maps
+  add up to what was let slip.
 - An explanation never changes a verdict.
 
 ### Who may see and do what
 - **A visitor** can only sign in, or choose a password by a mailed link. Nobody joins uninvited.
 - **A cashier** files and corrects their own reports, sees their own record, and explains their own
   shifts. They see the report that follows each of their shifts, without its cashier's name. They
-  see no other report, and nobody else's record or explanation.
+  see no other report, and nobody else's record or explanation. They may learn whether a shift has
+  a report.
 - **A manager** can do all that a cashier can, and sees every shift, record and explanation. Only a
   manager sets the hours, replies to explanations, and invites, renames, promotes or
   disables people.
@@ -63,4 +69,6 @@
 - A report may have a note, which a manager and the cashier of the shift before can read.
 - An explanation can be changed at any time, but not removed. It has one reply at a time.
 - "7 days" is the open shift's day and the six before it, and the longer periods count likewise.
+- If the server's clock is set back behind the latest report, no report can be filed until it has
+  caught up.
 - Someone whose account is disabled keeps their record.

@@ -17,30 +17,52 @@ Open http://127.0.0.1:8081, sign in with those, set the store's hours, and invit
     stet test --thorough --scripts    # needs Node 22.15 or later, and Chromium
 
 ## What's proved
-For every mutation, including any that's added later (src/rules.stet):
-- A report is filed in its cashier's name, for the shift that's open. Working out which shift that is from the clock is only tested.
+**Saved data,** for every mutation, including any that's added later (src/rules.stet). Each rule is also checked as a change is saved.
+- A report is filed in its cashier's name, for the shift that's open. Apart from a new store's first, no report opens more than half an hour before its shift. Working out when a shift starts, and that its report closes when the next one opens, is only tested.
 - Only its cashier can correct a report, and nobody can once a later one is filed. It's never removed, and what it first said stays.
 - Only a shift's cashier can explain it, and only a manager can reply, set the hours or change a name.
-- New hours take over after the latest report. That earlier shifts then keep their days and starting times is only tested.
+- Someone who has reports has a name, and keeps it. That every account has a name is only tested: filing checks it on every call, and panics without one.
+- The saved time zone loads, and the shifts pass the test of what makes a day. That test (share/timetable.stet) is itself only tested.
+- New hours take over after the latest report, so a shift that has one keeps its day, name and start.
 
-For the functions that decide:
-- A report for the open shift is accepted unless that shift or a later one has one. A cashier's correction is accepted until it's locked, though the mutation also refuses one from a screen that's out of date (src/changes.stet).
-- An area that was poor on arrival is never "let slip", and each of the four verdicts goes with its own pair of ratings (share/verdicts.stet).
-- A shift is judged just when it's given both reports (src/judging.stet). That each screen passes the right two is only tested.
-- A problem is traced through an unbroken run of poor ratings, to a shift that was judged to have let it slip. It's untraced just when the report before that run is missing (src/tracing.stet).
-- A cashier can open only their own shift, which comes with the next report, and only their own explanations. One function alone can look inside an explanation or a reply (src/access.stet).
+The server won't start on older rows in which a report has no name or a time zone doesn't load. The other rules are only about changes.
 
-The proofs take Stet's store on trust.
+**What's accepted** (src/check_in.stet, src/explanations.stet, src/changes.stet)
+- A report for the open shift is accepted unless that shift or a later one has one. A cashier's correction is accepted until it's locked, unless it comes from a screen that's out of date. What's saved is what they sent.
+- A cashier's explanation of their own shift is accepted and saved, unless it's blank or from such a screen, and it changes no report. They and every manager can then read it, and any reply.
+- The inbox leaves out no unread explanation. That a changed one is unread again is only tested.
+
+**Verdicts and problems** (share/verdicts.stet, src/judging.stet, src/tracing.stet)
+- An area that was poor on arrival is never "let slip", and each of the four verdicts goes with its own pair of ratings.
+- A shift is judged just when it and the very next shift have reports, and by those two. Otherwise it's given the reason that's true of it, and a report isn't called missing while it can still be filed. The shift's own screen, the log, a record, the inbox and the overview all get that outcome.
+- A problem is traced through an unbroken run of poor ratings, to a shift that was judged to have let it slip, and that shift's cashier is the one who's named. It's untraced just when the report before that run is missing.
+- It's "fixed" just when its last shift was judged to have fixed it, "lost track" just when the report after it is missing, and otherwise "still poor".
+- The list of problems leaves out no poor rating in its period, and has no problem twice.
+
+**Figures** (share/tally.stet, src/overview.stet, src/starts.stet, src/records.stet)
+- The store's tally counts each area of each judged shift in the period once, under its own verdict.
+- A cashier's tally and repair rate count their own judged shifts and no others. Their record has each shift that they worked in the period, once.
+- Each slip is in the heat maps' cells for its own shift's name, weekday and area, and both maps add up to what was let slip.
+
+These take as given where a period begins, and each shift's day and name, which are only tested.
+
+**Privacy** (src/privacy.stet, src/access.stet)
+- What a cashier is sent, whether a reply or a refusal, depends on no saved data but the hours, which shifts have reports, their own name, reports, explanations and replies, and the report after each of their shifts, without its cashier. Nor can their own writes bring anything else into view.
+- That covers the eight exports that use the store's tables and don't need a manager. A new one needs its own proof. It leaves out signing in and passwords, how long a reply takes, panics, live updates, and whatever a manager chooses to tell them.
+- One function alone can look inside an explanation or a reply.
+
+The proofs are about calls that return, and they stop at what an export returns, before it's sent and drawn. They take on trust Stet's store, its time zones, and its word on who is calling and who is a manager.
 
 ## What's only tested
-- All that the screens show: the totals, repair rates, heat maps and log, and that the list of problems is complete.
-- That no query gives anything away. src/access.tests tries every route as a stranger and as another cashier, and compares the replies with and without a secret.
-- Time zones and clock changes, accounts, cashiers who file at once, lost replies and crashes.
+- Days, periods, time zones and clock changes, the counts of reports filed and missing, and that the log shows every shift. src/model.tests plays random weeks, and compares the screens' data with a plain model of the rules.
+- All that the page draws, including the overview's latest report and the marks for late and corrected reports.
+- That visitors are kept out, and cashiers kept from the managers' exports. src/access.tests tries every route as a stranger and as another cashier, and compares the replies with and without a secret.
+- Accounts, cashiers who file or correct at once, lost replies, crashes and a clock that's set back.
 
 Nothing can check that a rating is honest. A report that's late, corrected, or filed by the same cashier as the one before is marked for the manager.
 
 ## The code
-src/ is the server. Start with state.stet, which has the data, and its parts: rules.stet, access.stet and changes.stet. schedule.stet numbers the shifts, judging.stet and tracing.stet draw the conclusions, and most other files serve one screen each. site/src/ is the page, and share/ has what both use. After changing a saved type, run `stet accept`.
+src/ is the server. Start with state.stet, which has the data, and its parts: rules.stet, access.stet, changes.stet and terms.stet. schedule.stet numbers the shifts, judging.stet and tracing.stet draw the conclusions, and most other files serve one screen each. privacy.stet and src/proofs/ are only for the prover. site/src/ is the page, and share/ has what both use. After changing a saved type, run `stet accept`.
 
 The page uses Stet's look, data_table, dialog, menus, combobox, toasts, tooltips, avatar and icons. The heat maps are plain `<table>`s and not data_table's, since they're charts with nothing to sort or filter. The period is chosen with the look's segmented buttons and not tabs, since it filters one view. Times are written out and not left to relative_time, since they have to be the store's.
 

@@ -125,5 +125,9 @@ pub fn State.reading(self, user: User, shift: Int) -> Reading? {
 }
 
 pub fn State.is_unread(self, user: User, shift: Int) -> Bool {
+  claim if is_manager(user) {
+    result == (@saved_explanation(shift)?.revision != @saved_reading(shift)?.revision)
+  }
+
   @explanation(user, shift)?.revision != @reading(user, shift)?.revision
 }

@@ -31,6 +31,9 @@ export query current(user: User, db: State, now: Now) -> CheckIn? {
 
 // The page names the shift that it showed, so a form that was left open can't file for a later one.
 export mutation file(edit db: State, edit tx: Tx, shift: Int, findings: Findings) {
+  claim succeeds == (old db).awaits_report(shift, (old tx).now)
+  claim if succeeds { db.saved_reports().row(shift)?.findings() == findings }
+
   db.file_report(tx, shift, findings)
 }
 
@@ -41,6 +44,14 @@ export mutation correct(
   shift: Int,
   change: Edit<Findings>,
 ) -> Findings {
+  // Its cashier's correction is accepted until it's locked, unless their screen was out of date.
+  claim if (old db).saved_reports().row(shift) is some(filed)
+      and filed.cashier_id == user.id
+      and (old tx).user_id == user.id
+      and change.over(filed.findings()) returns _ {
+    succeeds == (not (old db).has_later_report(shift))
+  }
+
   // What's saved is what the cashier typed.
   claim if succeeds {
     (old db).saved_reports().row(shift) is some(filed)

@@ -23,6 +23,8 @@ export query unread_count(manager: Staff, db: State) -> Int {
 }
 
 export query list(manager: Staff, db: State, now: Now) -> Inbox {
+  claim succeeds
+
   // Each explanation is shown with the outcome of the shift that it explains.
   claim if succeeds {
     every one in result.unread + result.read {
@@ -54,6 +56,8 @@ export query list(manager: Staff, db: State, now: Now) -> Inbox {
 }
 
 fn letter(manager: Staff, db: State, span: Span, shift: Int) -> Letter {
+  claim if succeeds { result.thread.shift == shift }
+
   user = User.of_staff(manager)
   Letter {
     turn: problems.turn(manager, db, span.schedule, shift),

@@ -34,6 +34,8 @@ pub data Overview {
 
 // This is none until the hours are set.
 export query overview(manager: Staff, db: State, now: Now, period: Period) -> Overview? {
+  claim succeeds and (result is none) == (db.schedule() is none)
+
   // Every figure is drawn from the period's judged shifts, and from all of them.
   claim if succeeds and result is some(shown) {
     db.span(period, now) is some(covered)

@@ -62,6 +62,13 @@ pub fn sheet_keeps_secrets(a: State, b: State, user: User, now: Now, shift: Int)
   other = reply(() => shifts.sheet(user, b, now, shift))
   proof state.same_shifts_reported(a, b, user)
   proof state.same_own_shift(a, b, user, shift)
+  prove (one is :replied(_)) == (other is :replied(_))
+  if one is :replied(mine) and other is :replied(twin) {
+    prove identical(mine.outcome, twin.outcome)
+    prove identical(mine.arrival, twin.arrival)
+    prove identical(mine.next, twin.next)
+  }
+
   proof_only(identical(one, other))
 }
 
@@ -78,7 +85,6 @@ pub fn record_keeps_secrets(
 
   one = reply(() => records.record(user, a, now, cashier_id, period))
   other = reply(() => records.record(user, b, now, cashier_id, period))
-  proof state.same_shifts_reported(a, b, user)
   proof state.same_span(a, b, user, period, now)
   if one is :replied(mine) and other is :replied(twin) {
     prove identical(a.span(period, now), b.span(period, now))

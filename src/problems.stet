@@ -25,6 +25,8 @@ pub Traced is fields.Fields
 
 // The newest come first.
 export query list(manager: Staff, db: State, now: Now, period: Period) -> List<Traced> {
+  claim succeeds
+
   // It lists the period's problems, all of them, and no others.
   claim if succeeds and db.span(period, now) is some(covered) {
     tell_of(result, db, tracing.problems_since(db.saved_reports(), covered.first, covered.open))

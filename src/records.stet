@@ -49,6 +49,7 @@ export query record(user: User, db: State, now: Now, cashier_id: Text?, period: 
 }
 
 fn all_worked(user: User, db: State, span: Span, cashier_id: Str) -> List<Worked> {
+  claim succeeds == (state.is_manager(user) or cashier_id == user.id)
   claim if succeeds { are_worked_by(result, user, db, span, cashier_id) }
 
   db.shifts_worked(user, cashier_id, span.first).map(number => worked(user, db, span, number))

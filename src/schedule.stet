@@ -197,14 +197,9 @@ pub proof fn later_hours_are_ignored(
   require any saved in a { saved.0 <= number }
   claim one.places_alike(other, number)
 
-  prove one.eras.find_last_where(era => era.first_shift <= number) is not none
-  prove other.eras.find_last_where(era => era.first_shift <= number) is not none
-
   if one.eras.find_last_where(era => era.first_shift <= number) is some(i)
       and other.eras.find_last_where(era => era.first_shift <= number) is some(j) {
     prove a[i].0 <= b[j].0
-    prove b[j].0 <= a[i].0
     prove identical(a[i], b[j])
-    prove identical(one.eras[i], other.eras[j])
   }
 }

@@ -72,6 +72,7 @@ pub fn State.schedule(self) -> Schedule? {
 }
 
 fn State.open_shift(self, now: Moment) -> Int? {
+  claim result == @schedule()?.open_shift(now)
   claim if result is some(open) { @has_hours_by(open) }
 
   (try @schedule()).open_shift(now)

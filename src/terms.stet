@@ -8,6 +8,10 @@ pub spec fn State.has_later_report(self, shift: Int) -> Bool {
   any later: Int { later > shift and @reports.row(later) is not none }
 }
 
+pub spec fn State.awaits_report(self, shift: Int, now: Moment) -> Bool {
+  @open_shift(now) == shift and @reports.row(shift) is none and not @has_later_report(shift)
+}
+
 pub spec fn State.has_hours_by(self, shift: Int) -> Bool {
   any first: Int { first <= shift and @hours.row(first) is not none }
 }

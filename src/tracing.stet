@@ -110,6 +110,7 @@ fn problems_in_area(reports: Reports, area: Area, first: Int, open_shift: Int) -
 
   var problems = List<Problem>(), shift = first
   while shift <= open_shift {
+    // Each poor rating so far is in a problem, and each of those problems has ended.
     invariant first <= shift
     invariant every seen in first..shift {
       if rating(reports, seen, area) == :poor {

@@ -14,15 +14,6 @@ proof fn same_shifts_listed(
   require records.are_worked_by(in_b, user, b, span, user.id)
   claim identical(in_a, in_b)
 
-  state.same_shifts_reported(a, b, user)
-  prove every one in in_a {
-    any other in in_b { other.shift.number == one.shift.number }
-  }
-
-  prove every other in in_b {
-    any one in in_a { other.shift.number == one.shift.number }
-  }
-
   prove every one in in_a {
     every other in in_b {
       if other.shift.number == one.shift.number { identical(one, other) }
@@ -40,6 +31,6 @@ proof fn same_row(a: State, b: State, user: User, span: Span, one: Worked, other
   require one.is_true_of(user, a, span) and other.is_true_of(user, b, span)
   claim identical(one, other)
 
-  state.same_shifts_reported(a, b, user)
+  // The row is drawn from the two reports that the cashier may see, and their own explanation.
   state.same_own_shift(a, b, user, one.shift.number)
 }
