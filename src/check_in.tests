@@ -3,7 +3,7 @@ import test_tabs { BrowserTab, css }
 import server/scenarios { TestClient, anonymous, becomes_true, kill, move_clock, start, wait }
 import ../share/ratings { Area, Rating, Ratings }
 import ../share/timetable
-import ../share/timetable { plan }
+import ../share/timetable { ShiftPlan, plan }
 import ./account { sign_in_by_form, signed_in }
 import ./explanations { explain_as }
 import ./hours { set_hours }
@@ -109,6 +109,30 @@ test "new hours leave the first report alone, in a store that opened after midni
     arrive(ann, [])
     set_hours(meg, "America/Sao_Paulo", [plan("Day", 6), plan("Late", 18)])
     expect open_now(ann).shift.name == "Night" and open_now(ann).filer is :me
+  })
+}
+
+test "hours that are saved just before midnight begin the next morning" {
+  play(() => {
+    (meg, ann) = (open_store(), hired("Ann"))
+    arrive(ann, [])
+    wait(17h + 45m)
+    set_hours(meg, "America/Sao_Paulo", [plan("Day", 7), plan("Late", 19)])
+    wait(8h)
+    expect open_now(ann).shift.name == "Day"
+  })
+}
+
+test "a late move to a zone that's an hour ahead leaves tomorrow its shifts" {
+  play(() => {
+    (meg, ann) = (signed_in("meg"), hired("Ann"))
+    from_midnight: List<ShiftPlan> = [plan("Night", 0), plan("Day", 8), plan("Evening", 16)]
+    set_hours(meg, "America/Manaus", from_midnight)
+    arrive(ann, [])
+    wait(17h + 45m)  // It's 22:45 in Manaus, and 23:45 in São Paulo.
+    set_hours(meg, "America/Sao_Paulo", from_midnight)
+    wait(10h)
+    expect open_now(ann).shift.name == "Day"
   })
 }
 
