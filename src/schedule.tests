@@ -48,6 +48,27 @@ test "new hours take over with tomorrow's first shift" {
   expect describe(changed.shift(9)) == "2027-03-04 Day 7-19"
 }
 
+fn three_from(hour: FirstHour) -> List<ShiftPlan> {
+  [plan("A", hour), plan("B", hour + 6), plan("C", hour + 12)]
+}
+
+test "whenever hours are saved, they begin on the first day that they can, and no day is lost" {
+  old_hours = Hours { ..chicago_hours(), shifts: three_from(each(0, 1, 6)) }
+  shifts = three_from(each(0, 1, 6))
+  (new_zone, ahead) = each(("America/Chicago", 0), ("America/New_York", 1), ("America/Denver", -1))
+  (before, midnight) = (Schedule([(1, old_hours)]), at("2027-03-03T00:00:00-06:00"))
+
+  // It's too late for tomorrow once its first report has opened, by the old hours or the new.
+  first_hour = min(old_hours.shifts[0].starts.hour, shifts[0].starts.hour - ahead)
+  too_late = midnight + 1h * first_hour - 30m
+  for quarters in 1..=96 {
+    now = midnight - 15m * quarters
+    (number, first_day) = before.takeover(now, new_zone, shifts[0].starts)
+    expect first_day == on(if now < too_late { "2027-03-03" } else { "2027-03-04" })
+    expect number == before.first_shift_from(first_day)
+  }
+}
+
 table Place  | zone: Str {
   chicago    | "America/Chicago"
   london     | "Europe/London"
