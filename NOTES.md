@@ -60,7 +60,11 @@
   rates what they see.
 - If the next report is missing, a report locks when any later one is filed.
 - A shift's verdicts can change until the report after it has locked, and the shift says so.
-- New hours begin on the next day. Until the first report is filed, they apply at once.
+- New hours begin on the next day, or a day later if that day's first report would be open already,
+  by the old hours or the new. They never begin before hours that are already waiting. Until the
+  first report is filed, they apply at once.
+- The last shift of the old hours lasts until the first of the new, however long or short that makes
+  it, and is judged like any other.
 - Shifts before the store's first report aren't counted as missing.
 - If an area is poor on both sides of a missing report, that's two problems, since it may have been
   fixed in between. The second is untraced.

@@ -132,21 +132,29 @@ pub fn opening_day(now: Moment, store_zone: Text, shifts: List<ShiftPlan>) -> ti
 }
 
 // Says where new hours take over: at which shift, and on which day. That's tomorrow's first shift,
-// unless it would then be open already, or come before the shift that it follows.
+// unless its report is open already, by the old hours or the new. The old hours then run on for
+// another day.
 pub fn Schedule.takeover(
   self,
   now: Moment,
   new_zone: Str,
   first_start: time.TimeOfDay,
 ) -> (Int, time.Date) {
-  today = @clock(@open_shift(now), now + opens_early_by).date
+  today = @clock(@open_shift(now), now).date
   newest_era = @eras[@eras.size - 1]
-  number = max(@first_shift_from(days_after(today, 1)), newest_era.first_shift)
-  earliest = max(now + opens_early_by, @start_of(number - 1))
   store_zone = load_zone(new_zone)
-  var day = days_after(@shift(number - 1).day, 1)
-  while moment_of(store_zone, day, first_start) <= earliest { day = days_after(day, 1) }
-  (number, day)
+  var number = max(@first_shift_from(days_after(today, 1)), newest_era.first_shift)
+  loop {
+    // After a move to the east, the next day could begin before the shift that it has to follow.
+    var day = days_after(@shift(number - 1).day, 1)
+    while moment_of(store_zone, day, first_start) <= @start_of(number - 1) {
+      day = days_after(day, 1)
+    }
+
+    new_opening = moment_of(store_zone, day, first_start) - opens_early_by
+    if now < @opening_of(number) and now < new_opening { return (number, day) }
+    number = @first_shift_from(days_after(@shift(number).day, 1))
+  }
 }
 
 // ## What the claims mean
