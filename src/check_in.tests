@@ -10,6 +10,7 @@ import ./hours { set_hours }
 import ./inbox
 import ./main { play }
 import ./people { hired, id_of }
+import ./problems
 import ./records
 import ./shifts
 
@@ -185,6 +186,31 @@ test "when the clock is set back, nothing moves a later report, and its explanat
       and e.message == "The server's clock is behind the latest report, so try again later."
     expect meg.send(Server.inbox.list()).unread.map(letter => letter.thread.text) == ["A jam"]
     expect meg.send(Server.records.record(id_of(meg, "Bo"), :ever)).shifts.size == 1
+  })
+}
+
+test "a manager can open a shift whose report was filed just before the clock was set back" {
+  play(() => {
+    (meg, ann) = (open_store(), hired("Ann"))
+    arrive(ann, [])
+    wait(7h + 31m)
+    arrive(meg, [:trash])
+    move_clock(-5m)
+
+    expect meg.send(Server.shifts.sheet(2)).is_mine
+    expect meg.send(Server.problems.list(:ever)).map(it => it.origin?.cashier else "") == ["Ann"]
+  })
+}
+
+test "a report that's refused because of the clock isn't said to have been filed already" {
+  play(() => {
+    (meg, ann) = (open_store(), hired("Ann"))
+    wait(8h)
+    arrive(meg, [])
+    move_clock(-1h)
+
+    expect arrive(ann, []) fails e
+      and e.message == "The server's clock is behind the latest report, so yours wasn't filed."
   })
 }
 
