@@ -3,7 +3,7 @@
 // open, each shift's day and name, and where a period begins.
 import calls { Edit, Seen }
 import random
-import server/scenarios { TestClient, kill, start, wait }
+import server/scenarios { TestClient, kill, move_clock, start, wait }
 import ../share/period { Period }
 import ../share/ratings { Area }
 import ../share/tally { Tally }
@@ -16,7 +16,8 @@ import ./overview
 import ./people { hired }
 import ./problems
 import ./records
-import ./shift_log
+import ./shift_log { Entry }
+import ./shifts
 
 const cashier_names: [Str] = ["Ann", "Bo", "Cy"]
 const shift_names: [Str] = ["Morning", "Afternoon", "Night"]
@@ -91,6 +92,9 @@ test "the server agrees with a plain model" (seed: u32) with scenarios {
 
     compare_log(model, meg)
     compare_explanations(model, meg, cashiers)
+
+    move_clock(-8h * (1 + rng.below(model.open)))
+    find_every_report(model, meg)
   })
 }
 
@@ -221,22 +225,11 @@ fn compare_records(model: Model, cashiers: [TestClient], period: Period) {
   }
 }
 
-// Turning back through the weeks shows each shift once.
-fn compare_log(model: Model, meg: TestClient) {
-  var numbers = List<Int>(), week = meg.send(Server.shift_log.week(none))
+// Turns back through the weeks, and returns their entries with the oldest first.
+fn whole_log(meg: TestClient) -> List<Entry> {
+  var entries = List<Entry>(), week = meg.send(Server.shift_log.week(none))
   while week is some(shown) {
-    entries = shown.days.flat_map(logged => logged.entries)
-    numbers = entries.map(entry => entry.shift.number) + numbers
-    for entry in entries {
-      shift = entry.shift.number
-      expect entry.cashier == model.name_on(shift)
-      expect entry.shift.name == shift_names[(shift - 1) % 3]
-      expect entry.shift.day.weekday() == day_of(shift) % 7 + 1
-      for area in Area.all {
-        expect entry.outcome.handover()?.verdict(area) == model.verdict(shift, area)
-      }
-    }
-
+    entries = shown.days.flat_map(logged => logged.entries) + entries
     week = if shown.earlier is some(monday) {
       meg.send(Server.shift_log.week(monday))
     } else {
@@ -244,7 +237,36 @@ fn compare_log(model: Model, meg: TestClient) {
     }
   }
 
-  expect numbers == List.filled_by((day_of(model.open) + 1) * 3, i => i + 1)
+  entries
+}
+
+fn compare_log(model: Model, meg: TestClient) {
+  entries = whole_log(meg)
+  expect entries.map(entry => entry.shift.number)
+    == List.filled_by((day_of(model.open) + 1) * 3, i => i + 1)
+
+  for entry in entries {
+    shift = entry.shift.number
+    expect entry.cashier == model.name_on(shift)
+    expect entry.shift.name == shift_names[(shift - 1) % 3]
+    expect entry.shift.day.weekday() == day_of(shift) % 7 + 1
+    for area in Area.all {
+      expect entry.outcome.handover()?.verdict(area) == model.verdict(shift, area)
+    }
+  }
+}
+
+// This holds whatever the clock says.
+fn find_every_report(model: Model, meg: TestClient) {
+  logged = whole_log(meg).filter(entry => entry.cashier is not none)
+  expect logged.map(entry => entry.shift.number) == model.reports.keys()
+  expect meg.send(Server.overview.overview(:ever))?.reports_filed == model.reports.size
+  expect meg.send(Server.problems.list(:ever)).sum(problem => problem.times_found)
+    == model.reports.values().sum(filed => filed.poor.size)
+
+  for shift, _ in model.reports {
+    expect meg.send(Server.shifts.sheet(shift)).arrival?.cashier == model.name_on(shift)
+  }
 }
 
 fn compare_explanations(model: Model, meg: TestClient, cashiers: [TestClient]) {

@@ -32,6 +32,18 @@ export query list(manager: Staff, db: State, now: Now, period: Period) -> List<T
     tell_of(result, db, tracing.problems_since(db.saved_reports(), covered.first, covered.open))
   }
 
+  // Whatever the time, no poor rating since the period began is hidden from the manager.
+  claim if succeeds and db.span(period, now) is some(covered) {
+    every shift: Int {
+      every area: Area {
+        if shift >= covered.first
+            and db.saved_reports().row(shift)?.findings().ratings.for_area(area) == :poor {
+          result.any(traced => traced.covers(area, shift))
+        }
+      }
+    }
+  }
+
   span = db.span(period, now) else return []
   tracing.problems_since(db.all_reports(manager), span.first, span.open)
     .sorted_by(problem => -problem.first_seen)
@@ -74,6 +86,10 @@ pub fn turn(manager: Staff, db: State, schedule: Schedule, number: Int) -> Turn 
     cashier: db.name_of(manager, filed.cashier_id),
     is_explained: db.is_explained(manager, number),
   }
+}
+
+spec fn Traced.covers(self, area: Area, shift: Int) -> Bool {
+  @area == area and @first_seen.number <= shift < @first_seen.number + @times_found
 }
 
 spec fn tell_of(shown: [Traced], db: State, problems: [Problem]) -> Bool {

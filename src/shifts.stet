@@ -31,6 +31,11 @@ pub data Sheet {
 }
 
 export query sheet(user: User, db: State, now: Now, number: Int) -> Sheet {
+  // Whatever the time, a shift that has a report opens for its cashier and for every manager.
+  claim if db.schedule() is not none and db.saved_reports().row(number) is some(filed) {
+    succeeds == (state.is_manager(user) or filed.cashier_id == user.id)
+  }
+
   // It shows the shift that was asked for, with the two reports that judged it.
   claim if succeeds {
     result.shift.number == number
