@@ -74,5 +74,5 @@
 - An explanation can be changed at any time, but not removed. It has one reply at a time.
 - "7 days" is the open shift's day and the six before it, and the longer periods count likewise.
 - If the server's clock is set back behind the latest report, no report can be filed until it has
-  caught up.
+  caught up. Every screen still shows the reports that are ahead of it.
 - Someone whose account is disabled keeps their record.

@@ -45,14 +45,14 @@ fn State.report_filed_by(self, cashier_id: Str, shift: Int) -> Report {
 pub fn State.reports_around(self, user: User, shift: Int, open_shift: Int) -> (Report?, Report?) {
   claim if not is_manager(user) { succeeds == (@reports.row(shift)?.cashier_id == user.id) }
   claim if is_manager(user) {
-    succeeds == (@first_shift(open_shift) <= shift <= open_shift)
+    succeeds == (@first_shift(open_shift) <= shift <= report.last_on_record(@reports, open_shift))
   }
 
   claim if succeeds { result == (@reports.row(shift), @reports.row(shift + 1)) }
 
   if not is_manager(user) { return (@own_report(user, shift), @reports.get(shift + 1)) }
 
-  if not @first_shift(open_shift) <= shift <= open_shift {
+  if not @first_shift(open_shift) <= shift <= report.last_on_record(@reports, open_shift) {
     fail calls.not_found("There's no such shift.")
   }
 

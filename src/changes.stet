@@ -42,7 +42,11 @@ pub fn State.file_report(edit self, tx: saved_state.Tx, shift: Int, findings: Fi
   }
 
   if @has_reports_from(shift) {
-    fail calls.invalid("That shift already has its arrival report, so this one wasn't filed.")
+    if @reports.has(shift) {
+      fail calls.invalid("That shift already has its arrival report, so this one wasn't filed.")
+    }
+
+    fail calls.invalid("The server's clock is behind the latest report, so yours wasn't filed.")
   }
 
   if not @names.has(tx.user_id) { panic("every account is made with a name") }

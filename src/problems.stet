@@ -104,6 +104,7 @@ spec fn Traced.tells_of(self, db: State, problem: Problem) -> Bool {
   @area == problem.area
     and @ending == problem.ending
     and @first_seen.number == problem.first_seen
+    and @times_found == problem.last_seen - problem.first_seen + 1
     and names_shift(@origin, db, problem.origin)
     and names_shift(@fixer, db, fixed_by)
 }

@@ -37,3 +37,13 @@ pub fn latest_shift(reports: Reports) -> Int? {
 
   reports.all().reversed().limit(1).keys().first()
 }
+
+// Where the store's records end. That's the open shift, unless the clock has been set back.
+pub fn last_on_record(reports: Reports, open_shift: Int) -> Int {
+  claim result == open_shift or (result > open_shift and reports.row(result) is not none)
+  claim every shift: Int {
+    if reports.row(shift) is not none { shift <= result }
+  }
+
+  max(open_shift, latest_shift(reports) else open_shift)
+}

@@ -35,15 +35,15 @@ export query week(manager: Staff, db: State, now: Now, day: time.Date?) -> Week?
 
   span = try db.span(:ever, now)
   first_monday = span.schedule.shift(span.first).day.monday()
-  this_monday = span.schedule.shift(span.open).day.monday()
-  monday = min(max(day?.monday() else this_monday, first_monday), this_monday)
+  last_monday = span.schedule.shift(span.last).day.monday()
+  monday = min(max(day?.monday() else last_monday, first_monday), last_monday)
   Week {
     monday,
     days: monday.through(days_after(monday, 6))
       .map(one_day => logged_day(manager, db, span, one_day))
       .filter(logged => not logged.entries.is_empty()),
     earlier: if monday > first_monday { days_after(monday, -7) } else { none },
-    later: if monday < this_monday { days_after(monday, 7) } else { none },
+    later: if monday < last_monday { days_after(monday, 7) } else { none },
   }
 }
 
@@ -57,7 +57,7 @@ fn logged_day(manager: Staff, db: State, span: Span, day: time.Date) -> LoggedDa
   first = max(span.first, span.schedule.first_shift_from(day))
   end = span.schedule.first_shift_from(days_after(day, 1))
   var entries = List<Entry>()
-  if first <= span.open {
+  if first <= span.last {
     for number in first..end { entries.push(entry(manager, db, span, number)) }
   }
 

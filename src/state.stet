@@ -105,8 +105,8 @@ pub fn State.first_shift(self, open_shift: Int) -> Int {
   @reports.all().limit(1).keys().first() else open_shift
 }
 
-// The shifts that a screen covers, from `first` through the one that's open now.
-pub data Span { schedule: Schedule, first: Int, open: Int }
+// The shifts that a screen covers, from `first` through `last`, and the one that's open now.
+pub data Span { schedule: Schedule, first: Int, last: Int, open: Int }
 
 pub fn State.span(self, period: Period, now: Moment) -> Span? {
   claim result?.open == @open_shift(now)
@@ -121,5 +121,5 @@ pub fn State.span(self, period: Period, now: Moment) -> Span? {
     first = max(first, current.first_shift_from(days_after(current.shift(open).day, 1 - days)))
   }
 
-  Span { schedule: current, first, open }
+  Span { schedule: current, first, last: report.last_on_record(@reports, open), open }
 }

@@ -72,8 +72,8 @@ pub fn trace(reports: Reports, area: Area, shift: Int, open_shift: Int) -> Probl
 pub fn problems_since(reports: Reports, first: Int, open_shift: Int) -> List<Problem> {
   // No poor rating is left out.
   claim every area: Area {
-    every shift in first..=open_shift {
-      if rating(reports, shift, area) == :poor {
+    every shift: Int {
+      if shift >= first and rating(reports, shift, area) == :poor {
         result.any(problem => problem.covers(area, shift))
       }
     }
@@ -96,8 +96,10 @@ pub fn problems_since(reports: Reports, first: Int, open_shift: Int) -> List<Pro
 }
 
 fn problems_in_area(reports: Reports, area: Area, first: Int, open_shift: Int) -> List<Problem> {
-  claim every shift in first..=open_shift {
-    if rating(reports, shift, area) == :poor { result.any(problem => problem.covers(area, shift)) }
+  claim every shift: Int {
+    if shift >= first and rating(reports, shift, area) == :poor {
+      result.any(problem => problem.covers(area, shift))
+    }
   }
 
   claim every problem in result {
@@ -108,8 +110,9 @@ fn problems_in_area(reports: Reports, area: Area, first: Int, open_shift: Int) -
     every i in 0..j { result[i].last_seen < result[j].first_seen }
   }
 
+  last = report.last_on_record(reports, open_shift)
   var problems = List<Problem>(), shift = first
-  while shift <= open_shift {
+  while shift <= last {
     // Each poor rating so far is in a problem, and each of those problems has ended.
     invariant first <= shift
     invariant every seen in first..shift {
@@ -138,5 +141,7 @@ spec fn Problem.covers(self, area: Area, shift: Int) -> Bool {
 }
 
 spec fn Problem.was_traced(self, reports: Reports, first: Int, open_shift: Int) -> Bool {
-  any shift in first..=open_shift { trace(reports, @area, shift, open_shift) == self }
+  any shift: Int {
+    shift >= first and trace(reports, @area, shift, open_shift) == self
+  }
 }
