@@ -46,6 +46,17 @@ test "a changed explanation is unread again, and marking it as read keeps the re
   })
 }
 
+test "marking an explanation as read can't throw away a reply that's been typed" with test_tabs {
+  play(() => {
+    crew = three_days()
+    explain_as(crew.bo, 8, "A jam")
+    office = crew.meg.open_tab("/explanations")
+    office.type("Your reply", "A new one is coming.")
+    if office.is_enabled("Mark as read") { office.click("Mark as read") }
+    expect office.value("Your reply") == "A new one is coming."
+  })
+}
+
 test "a reply from a screen that's behind is refused, and so is a cashier's" {
   play(() => {
     (crew, max) = (three_days(), hired("Max", :manager))
