@@ -1,5 +1,6 @@
 import test_tabs { css }
 import server/scenarios { TestClient, becomes_true }
+import ./check_in { arrive, open_store }
 import ./explanations { explain_as }
 import ./main { play }
 import ./people { hired }
@@ -54,6 +55,27 @@ test "marking an explanation as read can't throw away a reply that's been typed"
     office.type("Your reply", "A new one is coming.")
     if office.is_enabled("Mark as read") { office.click("Mark as read") }
     expect office.value("Your reply") == "A new one is coming."
+  })
+}
+
+test "whichever button is pressed, a typed reply is sent or stays on the screen" with test_tabs {
+  play(() => {
+    (meg, bo) = (open_store(), hired("Bo"))
+    arrive(bo, [])
+    explain_as(bo, 1, "A jam")
+    if each(false, true) {
+      meg.send(Server.inbox.mark_read(Seen.of(thread_of(meg, 1)), "Thanks"))
+      explain_as(bo, 1, "Two jams", was: "A jam")
+    }
+
+    office = meg.open_tab(each("/explanations", "/shifts/1"))
+    office.type("Your reply", "On its way")
+    if each(false, true) { office.reload() }
+
+    buttons = office.texts(css("main button"))
+    button = buttons[each(0..buttons.size)]
+    if office.is_enabled(button) { office.click(button) }
+    expect thread_of(bo, 1).reply?.text == "On its way" or office.screen().contains("On its way")
   })
 }
 
