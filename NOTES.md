@@ -70,6 +70,8 @@
   fixed in between. The second is untraced.
 - A repair rate is what someone fixed, out of what they found poor on their judged shifts.
 - An explanation that's changed after a manager has read it is unread again.
+- "Mark as read" can't be pressed while a reply is typed.
+- The inbox has every unread explanation, and the 20 read ones whose shifts are newest.
 - A report may have a note, which a manager and the cashier of the shift before can read.
 - An explanation can be changed at any time, but not removed. It has one reply at a time.
 - "7 days" is the open shift's day and the six before it, and the longer periods count likewise.

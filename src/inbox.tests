@@ -55,6 +55,10 @@ test "marking an explanation as read can't throw away a reply that's been typed"
     office.type("Your reply", "A new one is coming.")
     if office.is_enabled("Mark as read") { office.click("Mark as read") }
     expect office.value("Your reply") == "A new one is coming."
+
+    office.type("Your reply", "")
+    office.click("Mark as read")
+    expect not thread_of(crew.bo, 8).is_unread
   })
 }
 

@@ -23,6 +23,7 @@ pub view Conversation(thread: Thread, day: time.Date, may_answer: Bool) {
 
 view ReplyForm(thread: Thread) {
   live decision = calls.deciding_on(thread)
+  var has_typed = false
 
   <form
     class="row"
@@ -36,13 +37,16 @@ view ReplyForm(thread: Thread) {
         placeholder="Write a reply"
         autocomplete="off"
         required
+        on.input={@has_typed = not value.is_blank()}
       />
     </div>
     <button>"Reply"</button>
     if thread.is_unread {
+      // This moves the card out of the inbox's unread list, which would lose a typed reply.
       <button
         type="button"
         class="ghost"
+        disabled={@has_typed}
         on.click={await Server.inbox.mark_read(@decision.seen, none)}
       >
         "Mark as read"
