@@ -23,6 +23,14 @@ test "a manager sees where each problem began and how it ended" with test_tabs {
   })
 }
 
+test "searching for a shift's name finds the problems that began on it" with test_tabs {
+  play(() => {
+    tab = three_days().meg.open_tab("/problems")
+    tab.type("Search", "night")
+    expect rows(tab) == ["Register | Mon, Mar 1 · Night | Cy | 1 | Fixed | Ann"]
+  })
+}
+
 test "on a shift, only a manager sees where what it walked into began" with test_tabs {
   play(() => {
     crew = three_days()
