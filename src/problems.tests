@@ -1,5 +1,6 @@
 import test_tabs { css }
 import server/scenarios { wait }
+import ./explanations { explain_as }
 import ./main { play }
 import ./records { rows, three_days }
 
@@ -28,6 +29,20 @@ test "searching for a shift's name finds the problems that began on it" with tes
     tab = three_days().meg.open_tab("/problems")
     tab.type("Search", "night")
     expect rows(tab) == ["Register | Mon, Mar 1 · Night | Cy | 1 | Fixed | Ann"]
+  })
+}
+
+test "a problem is found by whatever any of its cells says" with test_tabs {
+  play(() => {
+    crew = three_days()
+    explain_as(crew.ann, 7, "The dumpster was locked.")
+    tab = crew.meg.open_tab("/problems")
+    for row in rows(tab) {
+      for cell in row.split('|') {
+        tab.type("Search", cell)
+        expect rows(tab).has(row)
+      }
+    }
   })
 }
 
