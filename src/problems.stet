@@ -1,5 +1,4 @@
 // The store's problems, for a manager: where each began, and how it ended.
-import fields
 import server/backend { Now, Staff }
 import ../share/period { Period }
 import ../share/ratings { Area }
@@ -20,8 +19,6 @@ pub data Traced {
   ending: Ending,
   fixer: Turn?,
 }
-
-pub Traced is fields.Fields
 
 // The newest come first.
 export query list(manager: Staff, db: State, now: Now, period: Period) -> List<Traced> {

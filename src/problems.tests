@@ -19,6 +19,9 @@ test "a manager sees where each problem began and how it ended" with test_tabs {
       "Trash | Mon, Mar 1 · Morning | Ann | 2 | Fixed | Cy",
     ]
 
+    expect tab.attribute("Wed, Mar 3 · Afternoon", "href") == "/shifts/8"
+    expect tab.attribute("Before Wed, Mar 3 · Morning", "href") == "/shifts/7"
+
     tab.type("Search", "trash")
     expect rows(tab).size == 2
   })

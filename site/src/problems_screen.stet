@@ -1,4 +1,5 @@
 // Every problem, with where it began and how it ended.
+import fields
 import extra/data_table
 import extra/data_table { DataTable, FilterOption }
 import ../../share/period { Period }
@@ -17,14 +18,40 @@ table ending_label(ending: Ending) -> Str {
   :lost_track => "Lost track"
 }
 
+// The search looks only at a row's fields, so these hold all the words that its cells show.
+data Row {
+  area: Area,
+  first_seen: Int,
+  began: Text,
+  origin: Turn?,
+  remark: Text,
+  times_found: Int,
+  ending: Ending,
+  fixer: Turn?,
+}
+
+Row is fields.Fields
+
+fn row_of(problem: Traced) -> Row {
+  Traced { area, origin, first_seen, times_found, ending, fixer } = problem
+  began = origin.map(turn => shift_text(turn.shift)) else "Before {shift_text(first_seen)}"
+  remark = match origin?.is_explained {
+    none => "Untraced"
+    some(true) => "Explained"
+    some(false) => ""
+  }
+
+  Row { area, first_seen: first_seen.number, began, origin, remark, times_found, ending, fixer }
+}
+
 fn problem_columns() -> List<data_table.Column> {
   areas = Area.all.map(area => FilterOption { value: area.name, label: area.label })
   endings =
     Ending.all.map(ending => FilterOption { value: ending.name, label: ending_label(ending) })
   [
     data_table.column("area", "Area", options: areas),
-    data_table.column("began", "Began", has_data: false),
-    data_table.column("origin.cashier", "Let slip by", filter: true),
+    data_table.column("began", "Began", sortable: false),
+    data_table.column("origin.cashier", "Let slip by", filter: true, also_shows: ["remark"]),
     data_table.column("times_found", "Shifts that found it"),
     data_table.column("ending", "Status", options: endings),
     data_table.column("fixer.cashier", "Fixed by"),
@@ -35,8 +62,8 @@ view ProblemsScreen(edit period: Period = :month) at "/problems" in Shell {
   live problems = await Server.problems.list(@period)
   live columns = problem_columns()
   live table = data_table.table(
-    @problems,
-    problem => "{problem.area.name} {problem.first_seen.number}",
+    @problems.map(row_of),
+    problem => "{problem.area.name} {problem.first_seen}",
     @columns,
   )
 
@@ -51,19 +78,21 @@ view ProblemsScreen(edit period: Period = :month) at "/problems" in Shell {
   </DataTable>
 }
 
-view ProblemCell(problem: Traced, field: Str) {
+view ProblemCell(problem: Row, field: Str) {
   match field {
     "area" => <span class="with-icon"><AreaIcon area={problem.area}/>{problem.area.label}</span>
-    "began" => <Beginning problem={problem}/>
+    "began" => <a href="/shifts/{problem.origin?.shift.number else problem.first_seen}">
+      {problem.began}
+    </a>
     "origin.cashier" => if problem.origin is some(origin) {
       <span class="with-icon">
         "{origin.cashier} "
         if origin.is_explained {
-          <a class="badge" href="/shifts/{origin.shift.number}">"Explained"</a>
+          <a class="badge" href="/shifts/{origin.shift.number}">{problem.remark}</a>
         }
       </span>
     } else {
-      <span class="muted">"Untraced"</span>
+      <span class="muted">{problem.remark}</span>
     }
     "times_found" => "{problem.times_found}"
     "ending" => <span
@@ -76,13 +105,5 @@ view ProblemCell(problem: Traced, field: Str) {
     else => if problem.fixer is some(fixer) {
       <a href="/shifts/{fixer.shift.number}">{fixer.cashier}</a>
     }
-  }
-}
-
-view Beginning(problem: Traced) {
-  if problem.origin is some(origin) {
-    <a href="/shifts/{origin.shift.number}">{shift_text(origin.shift)}</a>
-  } else {
-    <a href="/shifts/{problem.first_seen.number}">"Before {shift_text(problem.first_seen)}"</a>
   }
 }
