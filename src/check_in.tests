@@ -307,6 +307,17 @@ test "on a shared tablet, the next cashier signs the last one out and files as t
   })
 }
 
+test "on a phone, a long name fits the button that files the report" with test_tabs {
+  play(() => {
+    (meg, ann) = (open_store(), hired("Ann"))
+    long_name = "María de los Ángeles Fernández-Villalobos"
+    _ = meg.send(Server.people.rename(id_of(meg, "Ann"), Edit.of("Ann", long_name)))
+    tab = ann.open_tab("/check-in")
+    tab.resize(360, 800)
+    expect not tab.overflows_horizontally("File as {long_name}")
+  })
+}
+
 test "each question saves its own area" with test_tabs {
   play(() => {
     (_, ann, poor) = (open_store(), hired("Ann"), each(Area.shelves, :coffee, :trash, :register))
