@@ -1,10 +1,12 @@
 import calls { Edit }
 import test_tabs { css }
-import server/scenarios { TestClient, anonymous, checkpoint }
+import server/scenarios { TestClient, anonymous, checkpoint, wait }
 import ./account { mailed_code, signed_in }
 import ./check_in { arrive, open_store }
+import ./explanations { explain_as }
 import ./main { play }
 import ./people
+import ./records { take_over, three_days }
 import ./reset
 import ./roles { Role }
 import ./overview
@@ -94,5 +96,25 @@ test "a manager renames someone, and a cashier can't even rename themselves"
     office.type("Name to show beside their shifts", "Annie")
     office.click("Save name")
     expect office.is_visible("Annie") and ann.send(Server.account.me()).name == "Annie"
+  })
+}
+
+test "the longest name fits each screen of a phone" with scenarios, test_tabs {
+  set_time_limit(2m)
+  play(() => {
+    (crew, name) = (three_days(), each("Wilhelmina", "Wilhelm W ").repeat(10))
+    id = id_of(crew.meg, "Ann")
+    _ = crew.meg.send(Server.people.rename(id, Edit.of("Ann", name)))
+    crew.meg.send(Server.people.set_role(id, :manager))
+    explain_as(crew.ann, 7, "The dumpster was locked.")
+    take_over(crew.ann, [:trash])
+    wait(8h)
+
+    tab = crew.ann.open_tab("/")
+    tab.resize(360, 800)
+    for screen in "check-in overview log problems explanations people/{id} shifts/7 account".words() {
+      tab.visit("/{screen}")
+      expect not tab.overflows_horizontally(css("html, main :is(.card, hgroup, button)"))
+    }
   })
 }
