@@ -45,6 +45,9 @@ body::before {
 .card.stack > :not(dialog) { margin-block: 0 }
 main.flow > :is(ul, article) { margin-bottom: 1rem }
 
+/* These may hold a name that's wider than a phone. */
+h1, h3, p { overflow-wrap: anywhere }
+
 /* Something that a person wrote. */
 .quote { padding-inline-start: 0.75rem; border-inline-start: 3px solid var(--border); white-space: pre-wrap; overflow-wrap: anywhere }
 .with-icon { display: inline-flex; align-items: center; gap: 0.5rem; vertical-align: middle }
