@@ -16,6 +16,11 @@ pub data ShiftPlan { name: ShiftName, starts: time.TimeOfDay }
 
 // Says why these shifts don't make a day, or returns none if they do. They have to be in order.
 pub fn flaw(shifts: [ShiftPlan]) -> Str? {
+  // A day that's accepted has two to four shifts, and each lasts two hours or more.
+  claim if result is none {
+    2 <= shifts.size <= 4 and every i in 0..shifts.size { length_ms(shifts, i) >= 7_200_000 }
+  }
+
   if not min_shifts <= shifts.size <= max_shifts { return "A day needs two to four shifts." }
   if Set.of(shifts.map(shift => unicode.name_key(shift.name))).size < shifts.size {
     return "Give each shift a different name."
@@ -30,6 +35,17 @@ pub fn flaw(shifts: [ShiftPlan]) -> Str? {
   }
 
   none
+}
+
+// The last shift runs until the next day's first.
+spec fn length_ms(shifts: [ShiftPlan], i: Int) -> Int {
+  ends = if i + 1 < shifts.size {
+    shifts[i + 1].starts.ms_since_midnight()
+  } else {
+    shifts[0].starts.ms_since_midnight() + 86_400_000
+  }
+
+  ends - shifts[i].starts.ms_since_midnight()
 }
 
 pub fn plan(name: ShiftName, hour: time.Hour) -> ShiftPlan {

@@ -63,6 +63,13 @@ export mutation explain(
 
   claim identical(db.saved_reports(), (old db).saved_reports())
 
+  // Nobody can change the words that a manager has read, and leave them marked as read.
+  claim if succeeds and (old db).explanation(user, shift) is some(was) and was.text != result {
+    db.saved_explanation(shift) is some(changed)
+      and changed.revision > was.revision
+      and db.saved_reading(shift) == (old db).saved_reading(shift)
+  }
+
   _ = db.own_report(user, shift)
   saved = db.explanation(user, shift)
   text = change.over(saved?.text else "")

@@ -74,6 +74,17 @@ export mutation mark_read(
   seen: Seen<Thread>,
   reply: Words?,
 ) {
+  // It's the explanation that they were shown that's now read, and it has the reply that they
+  // typed.
+  spec shown = seen.value.shift
+  claim if succeeds {
+    db.saved_reading(shown)?.revision == db.saved_explanation(shown)?.revision
+  }
+
+  claim if succeeds and reply is some(words) and not words.is_blank() {
+    db.saved_reading(shown)?.reply?.text == words
+  }
+
   (user, shift) = (User.of_staff(manager), seen.value.shift)
   current = explanations.thread(user, db, shift) else fail calls.not_found()
   seen.check_unchanged(current)

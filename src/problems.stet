@@ -2,6 +2,7 @@
 import server/backend { Now, Staff }
 import ../share/period { Period }
 import ../share/ratings { Area }
+import ./judging
 import ./schedule { Schedule, Shift }
 import ./state { State }
 import ./tracing
@@ -49,11 +50,34 @@ export query list(manager: Staff, db: State, now: Now, period: Period) -> List<T
 
 // The problems that one shift walked into.
 export query found_by(manager: Staff, db: State, now: Now, shift: Int) -> List<Traced> {
+  // There's one for each area that this shift found poor, and each blames whoever let it slip.
+  claim if succeeds and db.schedule() is not none {
+    every area in Area.all {
+      result.any(traced => traced.covers(area, shift))
+        == (db.saved_reports().row(shift)?.findings().ratings.for_area(area) == :poor)
+    }
+  }
+
+  claim if succeeds {
+    every traced in result {
+      if traced.origin is some(blamed) {
+        db.cashier_name(blamed.shift.number) == blamed.cashier
+          and judging.was_judged(db.saved_reports(), blamed.shift.number, traced.area, :let_slip)
+      }
+    }
+  }
+
   schedule = db.schedule() else return []
   open_shift = schedule.open_shift(now)
-  Area.all
-    .filter_map(area => tracing.trace(db.all_reports(manager), area, shift, open_shift))
-    .map(problem => describe(manager, db, schedule, problem))
+  reports = db.all_reports(manager)
+  found = Area.all.filter_map(area => tracing.trace(reports, area, shift, open_shift))
+  prove every area in Area.all {
+    if reports.row(shift)?.findings().ratings.for_area(area) == :poor {
+      found.any(it => it.area == area and it.first_seen <= shift <= it.last_seen)
+    }
+  }
+
+  found.map(problem => describe(manager, db, schedule, problem))
 }
 
 fn describe(manager: Staff, db: State, schedule: Schedule, problem: Problem) -> Traced {
