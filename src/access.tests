@@ -102,6 +102,26 @@ fn play_in_open_store(scene: fn()) {
   })
 }
 
+// A cashier has to be refused by any other route. Before you add one that uses the store's tables,
+// prove it in privacy.stet.
+const open_to_cashiers: [Str] = [
+  "account/me",
+  "check_in/correct",
+  "check_in/current",
+  "check_in/file",
+  "explanations/explain",
+  "explanations/thread",
+  "records/record",
+  "shifts/sheet",
+  // These use none of the tables.
+  "account/change_password",
+  "account/sign_in",
+  "reset/send_link",
+  "reset/set_password",
+  "session",
+  "sign_out",
+]
+
 // This is called for each of two cashiers, on one server.
 fn set_up_users(name: Str) -> Customer {
   (cashier, signed_out, meg) = (hired(name), hired("old-{name}"), signed_in("meg"))
@@ -120,7 +140,10 @@ fn set_up_users(name: Str) -> Customer {
       "/_calls/problems/*",
       "/_calls/shift_log/*",
     ],
-    refused: [(signed_out, "/_calls/account/me")],
+    refused: [
+      (signed_out, "/_calls/account/me"),
+      (cashier, "/_calls/* except {open_to_cashiers.map(path => "/_calls/{path}").join(" ")}"),
+    ],
     leavers: [(leaver, meg.new_call(Server.people.set_disabled(id_of(meg, "left-{name}"), true)))],
   }
 }

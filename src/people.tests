@@ -1,4 +1,5 @@
 import calls { Edit }
+import tasks
 import test_tabs { css }
 import server/scenarios { TestClient, anonymous, checkpoint, wait }
 import ./account { mailed_code, signed_in }
@@ -81,6 +82,24 @@ test "a manager can disable another, even the first, but not themselves" with sc
     expect meg.send(Server.people.list()) fails e and e.kind is :signed_out
     expect ann.send(Server.people.set_disabled(id_of(ann, "Ann"), true)) fails e
       and e.kind is :forbidden
+  })
+}
+
+test "when two managers remove each other at once, one is left" with scenarios {
+  play(() => {
+    managers = [signed_in("meg"), hired("Ann", :manager)]
+    rivals = ["Ann", "Manager"].map(name => id_of(managers[0], name))
+    simulate(only: [], () => {
+      statuses = tasks.map_index(2, i => if i == 0 {
+        managers[0].post_call(Server.people.set_role(rivals[0], :cashier)).status()
+      } else {
+        managers[1].post_call(Server.people.set_disabled(rivals[1], true)).status()
+      })
+
+      afterward = managers.map(manager => manager.post_call(Server.people.list()).status())
+      expect afterward is [200, 403] | [401, 200]
+      expect statuses.map(status => status == 200) == afterward.map(status => status == 200)
+    })
   })
 }
 
