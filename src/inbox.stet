@@ -42,6 +42,9 @@ export query list(manager: Staff, db: State, now: Now) -> Inbox {
     }
   }
 
+  // The schedule grows with each change of hours, so it isn't worked out again for each letter.
+  claim State.schedule.calls.size <= 1
+
   var inbox = Inbox {}
   span = db.span(:ever, now) else return inbox
   for shift in db.explained_shifts(manager) {
