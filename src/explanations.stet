@@ -2,6 +2,7 @@
 import calls { Edit }
 import zone { LocalTime }
 import server/backend { Tx, User }
+import ./schedule { Schedule }
 import ./state { State }
 
 pub type Words = state.Words
@@ -24,8 +25,11 @@ export query thread(user: User, db: State, shift: Int) -> Thread? {
       and shown.reply?.text == db.reading(user, shift)?.reply?.text
   }
 
+  thread_in(user, db, try db.schedule(), shift)
+}
+
+pub fn thread_in(user: User, db: State, schedule: Schedule, shift: Int) -> Thread? {
   explanation = try db.explanation(user, shift)
-  schedule = try db.schedule()
   reply = db.reading(user, shift)?.reply
   Thread {
     shift,

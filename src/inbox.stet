@@ -65,7 +65,8 @@ fn letter(manager: Staff, db: State, span: Span, shift: Int) -> Letter {
   Letter {
     turn: problems.turn(manager, db, span.schedule, shift),
     outcome: judging.outcome(db.all_reports(manager), shift, span.open),
-    thread: explanations.thread(user, db, shift) else panic("that shift is explained"),
+    thread: explanations.thread_in(user, db, span.schedule, shift)
+      else panic("that shift is explained"),
   }
 }
 
