@@ -1,20 +1,40 @@
 # Notes
 
 ## Open questions
+Please settle 2, 3 and 8 before a release, since each lets someone cheat.
+
 1. **Which shifts are "on both sides" of a missing report?** A report is made at a handover, so we
    take them to be the shift that ends there and the one that begins there. If Tuesday afternoon has
    no report, Tuesday morning and Tuesday afternoon are unjudged. Tuesday night is judged as usual,
    since its own report and the next one are both in.
-2. **May a cashier who works a double rate their own first shift?** The brief doesn't say, and
-   refusing would leave two shifts unjudged. So they may, it counts, and the shift says so.
-3. **How late may a report be?** It can be filed until the next shift's report opens. One that's
-   over an hour late counts like any other, and is marked as late.
+2. **May a cashier file two reports in a row?** They may, since refusing a double shift would leave
+   two shifts unjudged. But someone who is about to leave can file the next report half an hour
+   early, and rate their own work. The real next cashier then can't file, and only that shift's own
+   screen says that both reports are one person's. Instead, another cashier's report could replace
+   such a one, or self-rated shifts could be left out of the figures.
+3. **How late may a report or a correction be?** A report can be filed until the next one opens, and
+   corrected until a later one is filed. Both are marked, but count in full. So a cashier can rate
+   their own mess as poor seven hours in, and the cashier before is blamed. Instead, whatever comes
+   after the first hour could leave the shift before unjudged.
 4. **What if the wrong person files a shift's report?** It can't be withdrawn or handed to someone
    else, since that would also be a way out of a bad verdict. They can attach an explanation.
    There's no rota, so the app can't tell who was meant to work, or whose report is missing.
+   Instead, a manager could void it.
 5. **Should a cashier wait to see how their last shift was judged?** If they work every other shift,
    the report that judged it is also the one before the report that they're about to file. The
-   check-in screen holds those verdicts back until they've filed, but their record doesn't.
+   check-in screen holds those verdicts back until they've filed, but the shift that it links to
+   shows them, and so does their record. Those could wait too.
+6. **Is a low repair rate a kind of blame?** Something that's found poor and left poor is never
+   "let slip", but it lowers the rate that cashiers are ranked by. The form says that it's "never
+   held against you". Instead, they could be ranked by how many things they fixed.
+7. **May an explanation be rewritten once it has a reply?** It may, and it's then unread again. But
+   the first words are gone, and the reply stays under the new ones. Instead, both could be kept.
+8. **Should a manager's invitations end when they're disabled?** They don't, so one who has invited
+   their own spare address as a manager can come back by it within a week. It shows in People, where
+   it can be withdrawn.
+9. **May two people have the same name?** They may. Their figures are kept apart, but the log and
+   the problems show only the name. Instead, a second "Sam" could be refused.
+10. **Should dates have a year?** Only the log's heading has one, so "All time" mixes the years.
 
 ## Rules that always hold
 ### Reports

@@ -22,22 +22,24 @@ Open http://127.0.0.1:8081, sign in with those, set the store's hours, and invit
 - Only its cashier can correct a report, and nobody can once a later one is filed. It's never removed, and what it first said stays.
 - Only a shift's cashier can explain it, and only a manager can reply, set the hours or change a name.
 - Someone who has reports has a name, and keeps it. That every account has a name is only tested: filing checks it on every call, and panics without one.
-- The saved time zone loads, and the shifts pass the test of what makes a day. That test (share/timetable.stet) is itself only tested.
-- New hours take over after the latest report, so a shift that has one keeps its day, name and start.
+- The saved time zone loads, and a day has two to four shifts, which start at least two hours apart by the clock (share/timetable.stet). That their names differ, and that good hours are accepted, is only tested.
+- New hours take over after the latest report, so a shift that has one keeps its day, name and start. On which day they take over is only tested.
 
 The server won't start on older rows in which a report has no name or a time zone doesn't load. The other rules are only about changes.
 
 **What's accepted** (src/check_in.stet, src/explanations.stet, src/changes.stet)
 - A report for the open shift is accepted unless that shift or a later one has one. A cashier's correction is accepted until it's locked, unless it comes from a screen that's out of date. What's saved is what they sent.
 - A cashier's explanation of their own shift is accepted and saved, unless it's blank or from such a screen, and it changes no report. They and every manager can then read it, and any reply.
-- The inbox leaves out no unread explanation. That a changed one is unread again is only tested.
+- The inbox leaves out no unread explanation, and one that's changed when it's marked as read becomes unread. That it stays so through further changes is only tested.
+- A manager's reply is saved as they typed it, on the shift that they were shown. When it's accepted or refused is only tested.
 
 **Verdicts and problems** (share/verdicts.stet, src/judging.stet, src/tracing.stet)
 - An area that was poor on arrival is never "let slip", and each of the four verdicts goes with its own pair of ratings.
 - A shift is judged just when it and the very next shift have reports, and by those two. Otherwise it's given the reason that's true of it, and a report isn't called missing while it can still be filed. The shift's own screen, the log, a record, the inbox and the overview all get that outcome.
+- A shift that has a report opens for its cashier and every manager, whatever the server's clock says.
 - A problem is traced through an unbroken run of poor ratings, to a shift that was judged to have let it slip, and that shift's cashier is the one who's named. It's untraced just when the report before that run is missing.
 - It's "fixed" just when its last shift was judged to have fixed it, "lost track" just when the report after it is missing, and otherwise "still poor".
-- The list of problems leaves out no poor rating in its period, and has no problem twice.
+- The list of problems leaves out no poor rating in its period, and has no problem twice. A manager who opens a shift gets a problem for each area that it found poor.
 
 **Figures** (share/tally.stet, src/overview.stet, src/starts.stet, src/records.stet)
 - The store's tally counts each area of each judged shift in the period once, under its own verdict.
@@ -56,7 +58,7 @@ The proofs are about calls that return, and they stop at what an export returns,
 ## What's only tested
 - Days, periods, time zones and clock changes, the counts of reports filed and missing, and that the log shows every shift. src/model.tests plays random weeks, and compares the screens' data with a plain model of the rules.
 - All that the page draws, including the overview's latest report and the marks for late and corrected reports.
-- That visitors are kept out, and cashiers kept from the managers' exports. src/access.tests tries every route as a stranger and as another cashier, and compares the replies with and without a secret.
+- That visitors are kept out, and cashiers kept from the managers' exports. src/access.tests fails if a cashier can use an export that it doesn't list. It tries every route as a stranger and as another cashier, and compares the replies with and without a secret.
 - Accounts, cashiers who file or correct at once, lost replies, crashes and a clock that's set back.
 
 Nothing can check that a rating is honest. A report that's late, corrected, or filed by the same cashier as the one before is marked for the manager.
