@@ -30,7 +30,7 @@ The server won't start on older rows in which a report has no name or a time zon
 **What's accepted** (src/check_in.stet, src/explanations.stet, src/changes.stet)
 - A report for the open shift is accepted unless that shift or a later one has one. A cashier's correction is accepted until it's locked, unless it comes from a screen that's out of date. What's saved is what they sent.
 - A cashier's explanation of their own shift is accepted and saved, unless it's blank or from such a screen, and it changes no report. They and every manager can then read it, and any reply.
-- The inbox leaves out no unread explanation, and one that's changed when it's marked as read becomes unread. That it stays so through further changes is only tested.
+- The inbox leaves out no unread explanation, and changing one that a manager has read makes it unread again. That it stays so through further changes is only tested.
 - A manager's reply is saved as they typed it, on the shift that they were shown. When it's accepted or refused is only tested.
 
 **Verdicts and problems** (share/verdicts.stet, src/judging.stet, src/tracing.stet)
