@@ -22,10 +22,23 @@ import ./shifts
 const cashier_names: [Str] = ["Ann", "Bo", "Cy"]
 const shift_names: [Str] = ["Morning", "Afternoon", "Night"]
 
-data Filed { cashier: Int, poor: List<Area>, explanation: Text = "", is_unread: Bool = false }
+// The minutes after a shift's start at which things happen. Each limit has one on either side.
+const minutes: [Int] = [-29, 0, 29, 30, 59, 61, 420]
 
-// Shift 1 is a Monday morning, and is always reported on.
-data Model { open: Int = 1, reports: Map<Int, Filed> = Map() }
+data Filed {
+  cashier: Int,
+  poor: List<Area>,
+  is_late: Bool,
+  note: Text = "",
+  explanation: Text = "",
+  is_unread: Bool = false,
+}
+
+// Shift 1 is a Monday morning, and is always reported on. `minute` counts from the open shift's
+// start.
+data Model { open: Int = 1, minute: Int = 0, reports: Map<Int, Filed> = Map() }
+
+fn Model.minutes_into(self, shift: Int) -> Int { (@open - shift) * 480 + @minute }
 
 fn day_of(shift: Int) -> Int { (shift - 1) / 3 }
 
@@ -39,7 +52,9 @@ fn Model.is_poor(self, shift: Int, area: Area) -> Bool {
   @reports.get(shift)?.poor.has(area) == true
 }
 
-fn Model.is_judged(self, shift: Int) -> Bool { @reports.has(shift) and @reports.has(shift + 1) }
+fn Model.is_judged(self, shift: Int) -> Bool {
+  @reports.get(shift)?.is_late == false and @reports.get(shift + 1)?.is_late == false
+}
 
 fn Model.verdict(self, shift: Int, area: Area) -> Verdict? {
   if not @is_judged(shift) { return none }
@@ -72,6 +87,10 @@ fn Model.name_on(self, shift: Int) -> Text? {
   @reports.get(shift).map(filed => Text(cashier_names[filed.cashier]))
 }
 
+fn Model.name_if_judged(self, shift: Int) -> Text? {
+  if @is_judged(shift) { @name_on(shift) } else { none }
+}
+
 // ## Playing
 
 test "the server agrees with a plain model" (seed: u32) with scenarios {
@@ -80,7 +99,7 @@ test "the server agrees with a plain model" (seed: u32) with scenarios {
     (meg, cashiers) = (open_store(), cashier_names.map(name => hired(name)))
     var model = Model {}, rng = random.new(seed)
     try_filing(edit model, cashiers, 0, some_areas(edit rng))
-    for _ in 0..40 + rng.below(120) { act(edit model, edit rng, meg, cashiers) }
+    for _ in 0..48 + rng.below(144) { act(edit model, edit rng, meg, cashiers) }
 
     kill()
     start([])
@@ -109,15 +128,27 @@ fn some_areas(edit rng: random.Rng) -> List<Area> {
 
 fn act(edit model: Model, edit rng: random.Rng, meg: TestClient, cashiers: [TestClient]) {
   (who, recent) = (rng.below(cashiers.size), model.open - rng.below(3))
-  match rng.below(10) {
+  minute = minutes[rng.below(minutes.size)]
+  match rng.below(12) {
     0..=2 => {
-      wait(8h, jumps: 1)
-      model.open += 1
+      // Most arrive in time, so that plenty of shifts are judged.
+      wait_until(
+        edit model,
+        model.open + 1,
+        if rng.below(3) > 0 { min(minute, 59) } else { minute },
+      )
       if rng.below(5) > 0 { try_filing(edit model, cashiers, who, some_areas(edit rng)) }
     }
     3 => try_filing(edit model, cashiers, who, some_areas(edit rng))
-    4..=6 => try_correcting(edit model, cashiers, who, recent, some_areas(edit rng))
+    4..=6 => {
+      // Half are by the report's own cashier, and half keep its ratings.
+      filed = copy model.reports.get(recent)
+      by = if rng.below(2) == 0 { filed?.cashier else who } else { who }
+      poor = if rng.below(2) == 0 { copy (filed?.poor else []) } else { some_areas(edit rng) }
+      try_correcting(edit model, cashiers, by, recent, poor, "Note {rng.below(2)}")
+    }
     7..=8 => try_explaining(edit model, cashiers, who, recent, "Reason {rng.below(2)}")
+    9..=10 => if minute > model.minute { wait_until(edit model, model.open, minute) }
     else => if meg.send(Server.explanations.thread(recent)) is some(thread) {
       meg.send(Server.inbox.mark_read(Seen.of(thread), none))
       model.reports[recent].is_unread = false
@@ -125,11 +156,19 @@ fn act(edit model: Model, edit rng: random.Rng, meg: TestClient, cashiers: [Test
   }
 }
 
+fn wait_until(edit model: Model, shift: Int, minute: Int) {
+  wait(1m * (minute - model.minutes_into(shift)), jumps: 1)
+  model.open = shift
+  model.minute = minute
+}
+
 fn try_filing(edit model: Model, cashiers: [TestClient], who: Int, poor: List<Area>) {
   is_allowed = not model.reports.has(model.open)
   reply = cashiers[who].post_call(Server.check_in.file(model.open, found(poor)))
   expect reply.status() == if is_allowed { 200 } else { 400 }
-  if is_allowed { model.reports[model.open] = Filed { cashier: who, poor } }
+  if is_allowed {
+    model.reports[model.open] = Filed { cashier: who, poor, is_late: model.minute > 60 }
+  }
 }
 
 fn try_correcting(
@@ -138,13 +177,21 @@ fn try_correcting(
   who: Int,
   shift: Int,
   poor: List<Area>,
+  note: Text,
 ) {
   is_own = model.reports.get(shift)?.cashier == who
   is_locked = model.reports.any((other, _) => other > shift)
-  change = Edit.of(found(model.reports.get(shift)?.poor else []), found(poor))
+  was = copy model.reports.get(shift)
+  change = Edit.of(found(was?.poor else [], note: was?.note else ""), found(poor, note: note))
   reply = cashiers[who].post_call(Server.check_in.correct(shift, change))
   expect reply.status() == if not is_own { 404 } else if is_locked { 400 } else { 200 }
-  if is_own and not is_locked { model.reports[shift].poor = poor }
+  if is_own and not is_locked {
+    is_past_the_hour = model.minutes_into(shift) > 60
+    edit filed = model.reports[shift]
+    if poor != filed.poor and is_past_the_hour { filed.is_late = true }
+    filed.poor = poor
+    filed.note = note
+  }
 }
 
 fn try_explaining(edit model: Model, cashiers: [TestClient], who: Int, shift: Int, text: Text) {
@@ -197,7 +244,7 @@ fn compare_problems(model: Model, meg: TestClient, period: Period) {
       if not model.shifts_in(period).has(last) { continue }
 
       ending = if model.reports.has(last + 1) {
-        "fixed {model.name_on(last) else ""}"
+        "fixed {model.name_if_judged(last) else ""}"
       } else if last + 1 < model.open {
         "lost_track "
       } else {
@@ -205,7 +252,7 @@ fn compare_problems(model: Model, meg: TestClient, period: Period) {
       }
 
       wanted.push(
-        "{area.name} {first}+{last - first + 1} {model.name_on(first - 1) else "?"} {ending}"
+        "{area.name} {first}+{last - first + 1} {model.name_if_judged(first - 1) else "?"} {ending}"
       )
     }
   }
@@ -248,6 +295,7 @@ fn compare_log(model: Model, meg: TestClient) {
   for entry in entries {
     shift = entry.shift.number
     expect entry.cashier == model.name_on(shift)
+    expect entry.is_late == (model.reports.get(shift)?.is_late == true)
     expect entry.shift.name == shift_names[(shift - 1) % 3]
     expect entry.shift.day.weekday() == day_of(shift) % 7 + 1
     for area in Area.all {
