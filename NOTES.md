@@ -1,7 +1,7 @@
 # Notes
 
 ## Open questions
-Please settle 2, 3 and 8 before a release, since each lets someone cheat.
+Please settle 2 and 8 before a release, since each lets someone cheat.
 
 1. **Which shifts are "on both sides" of a missing report?** A report is made at a handover, so we
    take them to be the shift that ends there and the one that begins there. If Tuesday afternoon has
@@ -12,10 +12,6 @@ Please settle 2, 3 and 8 before a release, since each lets someone cheat.
    early, and rate their own work. The real next cashier then can't file, and only that shift's own
    screen says that both reports are one person's. Instead, another cashier's report could replace
    such a one, or self-rated shifts could be left out of the figures.
-3. **How late may a report or a correction be?** A report can be filed until the next one opens, and
-   corrected until a later one is filed. Both are marked, but count in full. So a cashier can rate
-   their own mess as poor seven hours in, and the cashier before is blamed. Instead, whatever comes
-   after the first hour could leave the shift before unjudged.
 4. **What if the wrong person files a shift's report?** It can't be withdrawn or handed to someone
    else, since that would also be a way out of a bad verdict. They can attach an explanation.
    There's no rota, so the app can't tell who was meant to work, or whose report is missing.
@@ -52,8 +48,12 @@ Please settle 2, 3 and 8 before a release, since each lets someone cheat.
   fine then fine is *kept up*, poor then poor is *inherited*, and fine then poor is *let slip*.
 - Nobody is blamed for something that was already poor when they arrived.
 - A missing report leaves the shifts on both sides of it unjudged.
+- A late report never gives anyone blame or credit, so it leaves those two unjudged as well. A
+  report is *late* if it's filed, or any of its ratings is changed, more than an hour after its shift
+  starts. Putting the rating back doesn't undo that, and changing only the note never makes it late.
 - A problem is traced to the shift that found the area fine and left it poor. It's never traced
-  across a missing report.
+  across a missing report. It names the shift where it began, or the one that fixed it, only if that
+  shift was judged. Otherwise it's untraced, or fixed with nobody named.
 - A report isn't missing until it's too late to file it. A problem is *lost track of* once the
   report after it is missing, and is *still poor* while that report can yet be filed.
 - A tally counts each area of each judged shift once, for that shift's own cashier. The heat maps
@@ -79,6 +79,11 @@ Please settle 2, 3 and 8 before a release, since each lets someone cheat.
 - The check-in form doesn't show the previous report, or verdicts that give it away, so a cashier
   rates what they see.
 - If the next report is missing, a report locks when any later one is filed.
+- A late report is accepted, shown and locked like any other, and its ratings make up problems.
+- An unjudged shift says why. If it has two reasons, it gives the one about its own report.
+- A report that was saved before changes of rating were dated is late if it was filed late, or if
+  its last correction was late and its ratings differ from those first filed.
+- A problem that a late report found first began "during or before" that report's shift.
 - A shift's verdicts can change until the report after it has locked, and the shift says so.
 - New hours begin on the next day, or a day later if that day's first report would be open already,
   by the old hours or the new. They never begin before hours that are already waiting. Until the

@@ -39,6 +39,8 @@ pub type Outcome =
   | awaiting_next_report
   | report_missing
   | next_report_missing
+  | report_late
+  | next_report_late
 
 pub fn Outcome.handover(self) -> Handover? {
   claim every one: Handover { (result == one) == (self == :judged(one)) }

@@ -59,12 +59,14 @@ pub fn State.reports_around(self, user: User, shift: Int, open_shift: Int) -> (R
   (@reports.get(shift), @reports.get(shift + 1))
 }
 
-pub fn State.outcome(self, user: User, shift: Int, open_shift: Int) -> Outcome {
+pub fn State.outcome(self, user: User, schedule: Schedule, shift: Int, open_shift: Int) -> Outcome {
   claim succeeds == (is_manager(user) or @reports.row(shift)?.cashier_id == user.id)
-  claim if succeeds { result == judging.outcome(@reports, shift, open_shift) }
+  claim if succeeds {
+    result == judging.outcome(@reports, schedule, shift, open_shift)
+  }
 
   if not is_manager(user) { _ = @own_report(user, shift) }
-  judging.outcome(@reports, shift, open_shift)
+  judging.outcome(@reports, schedule, shift, open_shift)
 }
 
 // A cashier isn't told who rated their shift.

@@ -70,7 +70,7 @@ pub fn State.correct_report(edit self, tx: saved_state.Tx, shift: Int, findings:
   }
 
   if findings == filed.findings() { return }
-  @reports.put(shift, Report { ..filed, correction: Correction { made_at: tx.now, findings } })
+  @reports.put(shift, filed.corrected(findings, tx.now))
 }
 
 pub fn State.explain(edit self, tx: saved_state.Tx, shift: Int, text: Words, revision: Int = 1) {

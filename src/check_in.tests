@@ -153,7 +153,7 @@ test "a report can be corrected until a later one is filed, even after a missing
   })
 }
 
-test "a correction that races the next report is either saved and judged, or refused" {
+test "a correction that races the next report is either saved and late, or refused" {
   play(() => {
     (meg, ann, bo) = (open_store(), hired("Ann"), hired("Bo"))
     arrive(ann, [])
@@ -165,8 +165,12 @@ test "a correction that races the next report is either saved and judged, or ref
         bo.post_call(Server.check_in.file(2, found([:trash]))).status()
       })
 
-      verdict = meg.send(Server.shifts.sheet(1)).outcome.handover()?.verdict(:trash)
-      expect (statuses, verdict) is ([200, 200], some(:inherited)) | ([400, 200], some(:let_slip))
+      sheet = meg.send(Server.shifts.sheet(1))
+      if statuses == [200, 200] {
+        expect sheet.arrival?.findings == found([:trash]) and sheet.outcome is :report_late
+      } else {
+        expect statuses == [400, 200] and sheet.outcome.handover()?.verdict(:trash) == :let_slip
+      }
     })
   })
 }

@@ -64,7 +64,7 @@ fn letter(manager: Staff, db: State, span: Span, shift: Int) -> Letter {
   user = User.of_staff(manager)
   Letter {
     turn: problems.turn(manager, db, span.schedule, shift),
-    outcome: judging.outcome(db.all_reports(manager), shift, span.open),
+    outcome: judging.outcome(db.all_reports(manager), span.schedule, shift, span.open),
     thread: explanations.thread_in(user, db, span.schedule, shift)
       else panic("that shift is explained"),
   }

@@ -1,9 +1,24 @@
+import time
 import server/store
+import ../share/ratings { Findings }
+import ../share/timetable
 import ./check_in { found }
 import ./report { Correction, Report }
+import ./schedule { Hours }
 
+// Shift 1 starts at 06:00 on the first day of 1970.
+pub fn usual_schedule() -> Schedule {
+  first_day = time.date(Moment.epoch())
+  Schedule([(1, Hours { first_day, zone: "UTC", shifts: timetable.usual_shifts() })])
+}
+
+// This is on time for any shift from the first on.
 pub fn report_of(cashier_id: Str, poor: [Area]) -> Report {
   Report { cashier_id, filed_at: Moment.epoch(), first_findings: found(poor) }
+}
+
+pub fn late_report_of(shift: Int, poor: [Area]) -> Report {
+  Report { ..report_of("bo", poor), filed_at: usual_schedule().start_of(shift) + 1h + 1ms }
 }
 
 fn outcome_between(shift: Int, arrival: Report?, next: Report?, open_shift: Int) -> Outcome {
@@ -13,7 +28,7 @@ fn outcome_between(shift: Int, arrival: Report?, next: Report?, open_shift: Int)
 
   // The reports on either side make no difference.
   for other in [shift - 1, shift + 2] { reports.put(other, report_of("cy", Area.all)) }
-  outcome(reports, shift, open_shift)
+  outcome(reports, usual_schedule(), shift, open_shift)
 }
 
 fn verdicts(arrival: Report, next: Report) -> List<Verdict> {
@@ -40,4 +55,43 @@ test "a report isn't missing until it's too late to file it" {
   expect outcome_between(5, none, none, 4) is :not_begun
   expect outcome_between(5, none, none, 5) is :awaiting_report
   expect outcome_between(5, none, filed, 6) is :report_missing
+}
+
+test "a shift that has two reasons gives the one about its own report" {
+  (late, next_late) = (late_report_of(5, []), late_report_of(6, []))
+  expect outcome_between(5, report_of("ann", []), next_late, 6) is :next_report_late
+  expect outcome_between(5, late, each(some(next_late), report_of("cy", []), none), each(6, 7))
+    is :report_late
+  expect outcome_between(5, none, next_late, 6) is :report_missing
+}
+
+// Shift 2 starts at 14:00.
+fn is_second_late(filed: Report) -> Bool { usual_schedule().is_late(2, filed.rated_at()) }
+
+fn saved_earlier(filed_at: Duration, corrected_at: Duration, poor: [Area]) -> Report {
+  correction = Correction {
+    made_at: Moment.epoch() + corrected_at,
+    findings: found(poor, note: "Hm"),
+  }
+
+  Report { ..report_of("bo", []), filed_at: Moment.epoch() + filed_at, correction }
+}
+
+test "an older report is late if it was filed late, or its late correction differs in a rating" {
+  (filed, is_late) = each(
+    (saved_earlier(14h, 15h, [:trash]), false),
+    (saved_earlier(14h, 21h, []), false),
+    (saved_earlier(14h, 21h, [:trash]), true),
+    (saved_earlier(16h, 21h, []), true),
+  )
+  expect is_second_late(filed) == is_late
+
+  // A new note changes nothing about that.
+  noted = Findings { ..filed.findings(), note: "More" }
+  expect is_second_late(filed.corrected(noted, Moment.epoch() + 21h + 30m)) == is_late
+}
+
+test "a late report stays late if it's corrected after the clock is set back" {
+  late = report_of("bo", []).corrected(found([:trash]), Moment.epoch() + 21h)
+  expect is_second_late(late.corrected(found([]), Moment.epoch() + 14h))
 }

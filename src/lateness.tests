@@ -1,11 +1,14 @@
 // A late report judges nobody. Each scene starts on Monday at 06:00, with Ann's report.
 import calls { Edit }
-import server/scenarios { TestClient, wait }
+import test_tabs { css }
+import server/scenarios { TestClient, kill, start, wait }
 import ../share/ratings { Area }
 import ./check_in { arrive, found, open_store }
 import ./main { play }
 import ./people { hired }
-import ./records
+import ./overview
+import ./records { Crew, rows, take_over }
+import ./shifts { plain_texts }
 
 with scenarios
 
@@ -36,5 +39,127 @@ test "a rating that's changed seven hours in doesn't blame the shift before" {
     wait(7h)
     correct_second(bo, [], [:trash])
     expect times_blamed(ann) == 0
+  })
+}
+
+fn new_crew() -> Crew {
+  Crew { meg: open_store(), ann: hired("Ann"), bo: hired("Bo"), cy: hired("Cy") }
+}
+
+// What the log says of each of Monday's shifts: its verdict for the trash, or why it has none.
+fn monday(meg: TestClient) -> List<Text> {
+  tab = meg.open_tab("/log")
+  [1, 2, 3].map(shift => {
+    chip = css("[href='/shifts/{shift}'] [aria-label^=Trash]")
+    if tab.count(chip) == 0 {
+      return tab.texts(css("[href='/shifts/{shift}'] .reason")).join("")
+    }
+
+    tab.attribute(chip, "aria-label") else panic("a chip has a label")
+  })
+}
+
+// Bo and Cy find the trash poor, and Di finds it fine on Tuesday morning.
+fn bo_files_after(delay: Duration) -> Crew {
+  (crew, di) = (new_crew(), hired("Di"))
+  arrive(crew.ann, [])
+  wait(8h + delay)
+  arrive(crew.bo, [:trash])
+  wait(8h - delay)
+  arrive(crew.cy, [:trash])
+  take_over(di, [])
+  crew
+}
+
+test "a late report leaves both sides unjudged, and its problem untraced" with test_tabs {
+  play(() => {
+    crew = bo_files_after(61m)
+    expect monday(crew.meg) == ["Next report late", "Report late", "Trash: Fixed"]
+    expect rows(crew.meg.open_tab("/problems"))
+      == ["Trash | During or before Mon, Mar 1 · Afternoon | Untraced | 2 | Fixed | Cy"]
+    expect crew.meg.open_tab("/shifts/3").texts(css(".origin"))
+      == ["Untraced: first found by a late report, on Mon, Mar 1 · Afternoon"]
+    expect crew.meg.send(Server.overview.overview(:week))?.shifts_judged == 1
+
+    anns = crew.ann.open_tab("/shifts/1")
+    expect anns.texts(css(".alert"))
+      == ["The next shift's report was late, so this one counts neither way."]
+    expect anns.texts(css(".report .badge")) == ["Locked", "Late", "Locked"]
+    expect crew.bo.open_tab("/shifts/2").texts(css(".alert"))
+      == ["This shift's report was late, so it's unjudged."]
+  })
+}
+
+test "a report that's filed within the hour judges both sides" with test_tabs {
+  play(() => {
+    meg = bo_files_after(59m).meg
+    expect monday(meg) == ["Trash: Let slip", "Trash: Inherited", "Trash: Fixed"]
+    expect meg.send(Server.overview.overview(:week))?.shifts_judged == 3
+  })
+}
+
+test "a late change of rating leaves both sides unjudged, even if it's put back" with test_tabs {
+  play(() => {
+    (crew, is_put_back) = (new_crew(), each(false, true))
+    arrive(crew.ann, [])
+    take_over(crew.bo, [])
+    wait(7h)
+    correct_second(crew.bo, [], [:trash])
+    wait(5m)
+    if is_put_back { correct_second(crew.bo, [:trash], []) }
+    wait(55m)
+    arrive(crew.cy, [:trash])
+
+    expect monday(crew.meg) == ["Next report late", "Report late", "Awaiting next report"]
+    expect crew.meg.send(Server.overview.overview(:week))?.tally.let_slip == 0
+    tab = crew.meg.open_tab("/shifts/2")
+    expect tab.texts(css(".report .badge")) == ["Late", "Locked"]
+    if is_put_back {
+      expect plain_texts(tab, ".report .alert")
+        == ["Corrected at 9:05 PM. It's back to what it first said."]
+      tab.visit("/overview")
+      expect tab.texts(css(".origin"))
+        == ["Untraced: there's a late report before Mon, Mar 1 · Night"]
+    } else {
+      expect plain_texts(tab, ".report .alert")
+        == ["Corrected at 9:00 PM. Trash: first rated fine."]
+    }
+  })
+}
+
+test "a late change of the note alone leaves a report on time, even after a restart"
+    with test_tabs {
+  play(() => {
+    crew = new_crew()
+    arrive(crew.ann, [])
+    take_over(crew.bo, [])
+    wait(40m)
+    correct_second(crew.bo, [], [:trash])
+    wait(6h + 20m)
+    correct_second(crew.bo, [:trash], [:trash], note: "It was the bin outside.")
+    wait(1h)
+    arrive(crew.cy, [:trash])
+    if each(false, true) {
+      kill()
+      start([])
+    }
+
+    expect monday(crew.meg) == ["Trash: Let slip", "Trash: Inherited", "Awaiting next report"]
+    expect crew.meg.send(Server.shifts.sheet(2)).arrival?.is_late == false
+  })
+}
+
+test "a late report that finds a problem gone gives nobody the credit" with test_tabs {
+  play(() => {
+    crew = new_crew()
+    arrive(crew.ann, [:coffee])
+    wait(10h)
+    arrive(crew.bo, [])
+    expect rows(crew.meg.open_tab("/problems"))
+      == ["Coffee station | Before Mon, Mar 1 · Morning | Untraced | 1 | Fixed | "]
+    expect crew.ann.open_tab("/record").is_visible("1 shift worked, 0 judged.")
+
+    wait(14h)
+    expect monday(crew.meg) == ["Next report late", "Report late", "No report"]
   })
 }

@@ -76,24 +76,23 @@ fn judged_shifts(reports: Reports, span: Span) -> List<Judged> {
   claim result.strictly_sorted((a, b) => a.shift.number < b.shift.number)
   claim every number: Int {
     (any one in result { one.shift.number == number })
-      == (number >= span.first and judging.is_judged(reports, number))
+      == (number >= span.first and judging.is_judged(reports, span.schedule, number))
   }
 
   // It comes with its own cashier, its own verdicts and its own day.
   claim every one in result {
     reports.row(one.shift.number)?.cashier_id == one.cashier_id
-      and judging.outcome(reports, one.shift.number, span.open) == :judged(one.handover)
+      and judging.outcome(reports, span.schedule, one.shift.number, span.open)
+        == :judged(one.handover)
       and one.shift == span.schedule.shift(one.shift.number)
   }
 
-  numbers = reports.all().from(span.first).keys().filter(number => reports.has(number + 1))
-  numbers.map(number => judged_shift(reports, span, number))
+  reports.all().from(span.first).keys().filter_map(number => judged_shift(reports, span, number))
 }
 
-fn judged_shift(reports: Reports, span: Span, number: Int) -> Judged {
-  filed = reports.get(number) else panic("that shift has no report")
-  :judged(handover) =
-    judging.outcome(reports, number, span.open) else panic("the next shift has no report")
+fn judged_shift(reports: Reports, span: Span, number: Int) -> Judged? {
+  handover = try judging.outcome(reports, span.schedule, number, span.open).handover()
+  filed = reports.get(number) else panic("a shift that's judged has a report")
   Judged { shift: span.schedule.shift(number), cashier_id: filed.cashier_id, handover }
 }
 

@@ -62,7 +62,7 @@ fn worked(user: User, db: State, span: Span, number: Int) -> Worked {
 
   Worked {
     shift: span.schedule.shift(number),
-    outcome: db.outcome(user, number, span.open),
+    outcome: db.outcome(user, span.schedule, number, span.open),
     is_explained: db.explanation(user, number) is not none,
     is_answered: db.reading(user, number)?.reply is not none,
   }
@@ -88,8 +88,8 @@ pub spec fn are_worked_by(
 pub spec fn Worked.is_true_of(self, user: User, db: State, span: Span) -> Bool {
   number = @shift.number
   @shift == span.schedule.shift(number)
-    and judging.outcome(db.saved_reports(), number, span.open) returns _
-    and @outcome == judging.outcome(db.saved_reports(), number, span.open)
+    and judging.outcome(db.saved_reports(), span.schedule, number, span.open) returns _
+    and @outcome == judging.outcome(db.saved_reports(), span.schedule, number, span.open)
     and @is_explained == (db.explanation(user, number) is not none)
     and @is_answered == (db.reading(user, number)?.reply is not none)
 }

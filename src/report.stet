@@ -10,13 +10,41 @@ pub data Report {
   correction: Correction? = none,
 }
 
-pub data Correction { made_at: Moment, findings: Findings }
+// `rated_at` is for `Report.rated_at`. Corrections that were saved before it was kept have none.
+pub data Correction { made_at: Moment, findings: Findings, rated_at: Moment? = none }
 
 // What the report says now.
 pub fn Report.findings(self) -> Findings {
   claim result == if @correction is some(latest) { latest.findings } else { @first_findings }
 
   @correction?.findings else @first_findings
+}
+
+// When a rating was last given or changed, which decides whether the report is late.
+pub fn Report.rated_at(self) -> Moment {
+  claim result >= @filed_at
+  claim if @correction is none { result == @filed_at }
+
+  // An older correction counts as a change of rating just if it differs from what was first said.
+  claim if @correction is some(older) and older.rated_at is none {
+    result
+      == if older.findings.ratings == @first_findings.ratings {
+        @filed_at
+      } else {
+        max(@filed_at, older.made_at)
+      }
+  }
+
+  latest = @correction else return @filed_at
+  differs = latest.findings.ratings != @first_findings.ratings
+  max(@filed_at, latest.rated_at else if differs { latest.made_at } else { @filed_at })
+}
+
+pub fn Report.corrected(self, findings: Findings, now: Moment) -> Report {
+  // A clock that's been set back mustn't make a late report punctual again.
+  is_rerated = findings.ratings != @findings().ratings
+  rated_at = if is_rerated { max(@rated_at(), now) } else { @rated_at() }
+  Report { ..self, correction: Correction { made_at: now, findings, rated_at } }
 }
 
 pub data ReportIndexes { cashier: store.Index<Text> }

@@ -44,6 +44,10 @@ pub State is saved_state.Stored {
     kept_on_record = tx.keeps_rule("what a report first said stays on record", on_record)
     proved require kept_on_record
 
+    dated = dates_each_rating(before, after, tx)
+    kept_dated = tx.keeps_rule("a report is as late as its latest change of rating", dated)
+    proved require kept_dated
+
     own_report = reports.all_old_rows(before.reports, filed => filed.cashier_id == tx.user_id)
     kept_own_report = tx.keeps_rule("only its cashier can correct a report", own_report)
     proved require kept_own_report
@@ -128,6 +132,19 @@ fn only_adds_corrections(before: State, after: State, tx: saved_state.Tx) -> Boo
     new_report is some(corrected)
       and corrected == Report { ..filed, correction: corrected.correction }
       and corrected.correction?.made_at == tx.now
+  })
+}
+
+// A change of rating moves that time on to now. Nothing else moves it, and nothing moves it back.
+fn dates_each_rating(before: State, after: State, tx: saved_state.Tx) -> Bool {
+  after.reports.all_changes(before.reports, (_, old_report, new_report) => {
+    saved = new_report else return true
+    was = old_report else return saved.rated_at() == tx.now
+    if saved.findings().ratings == was.findings().ratings {
+      saved.rated_at() == was.rated_at()
+    } else {
+      saved.rated_at() == max(was.rated_at(), tx.now)
+    }
   })
 }
 

@@ -4,6 +4,7 @@
 import time
 import ../share/ratings { Area }
 import ./check_in { found }
+import ./report { Correction }
 
 // The time is the start of shift 3.
 const now = Moment.epoch() + 22h
@@ -120,6 +121,22 @@ test "what a report first said stays on record" {
   expect broken_rule("bo", db => db.reports.put(2, report_by("bo", poor: [:trash]))) == rule
   expect broken_rule("bo", db => db.reports.put(2, corrected("cy"))) == rule
   expect broken_rule("bo", db => db.reports.put(2, corrected("bo", made_at: now - 1m))) == rule
+}
+
+test "a report is as late as its latest change of rating" {
+  rule = "a report is as late as its latest change of rating"
+  var earlier = sample_state()
+  filed = Report { ..report_by("bo"), filed_at: now - 8h }
+  earlier.reports.put(2, filed)
+  (poor, rated_at): (List<Area>, Moment) = each(([:trash], now - 8h), ([], now))
+  correction = Correction { made_at: now, findings: found(poor, note: "Hm"), rated_at }
+  expect broken_from(earlier, "bo", db => db.reports.put(2, Report { ..filed, correction })) == rule
+  expect broken_rule("cy", db => db.reports.put(3, corrected("cy", made_at: now + 2h))) == rule
+
+  // Putting the rating back doesn't undo it.
+  earlier.reports.put(2, filed.corrected(found([:trash]), now - 1h))
+  undone = Report { ..filed, correction: Correction { made_at: now, findings: found([]) } }
+  expect broken_from(earlier, "bo", db => db.reports.put(2, undone)) == rule
 }
 
 test "only its cashier can correct a report" {

@@ -80,8 +80,10 @@ pub fn Schedule.start_of(self, number: Int) -> Moment {
 
 pub fn Schedule.opening_of(self, number: Int) -> Moment { @start_of(number) - opens_early_by }
 
-pub fn Schedule.is_late(self, number: Int, filed_at: Moment) -> Bool {
-  filed_at > @start_of(number) + late_after
+pub fn Schedule.is_late(self, number: Int, rated_at: Moment) -> Bool {
+  claim result == (rated_at > @start_of(number) + 1h)
+
+  rated_at > @start_of(number) + late_after
 }
 
 // What the store's clock showed at a moment, in the time zone that it had for this shift.

@@ -50,7 +50,7 @@ export query week(manager: Staff, db: State, now: Now, day: time.Date?) -> Week?
 // A day is shown whole once it has begun, and is empty if it's outside the span.
 fn logged_day(manager: Staff, db: State, span: Span, day: time.Date) -> LoggedDay {
   claim every one in result.entries {
-    one.outcome == judging.outcome(db.saved_reports(), one.shift.number, span.open)
+    one.outcome == judging.outcome(db.saved_reports(), span.schedule, one.shift.number, span.open)
       and one.cashier == db.cashier_name(one.shift.number)
   }
 
@@ -70,8 +70,8 @@ fn entry(manager: Staff, db: State, span: Span, number: Int) -> Entry {
   Entry {
     shift: span.schedule.shift(number),
     cashier: arrival.map(filed => db.name_of(manager, filed.cashier_id)),
-    outcome: judging.outcome(reports, number, span.open),
-    is_late: arrival is some(filed) and span.schedule.is_late(number, filed.filed_at),
+    outcome: judging.outcome(reports, span.schedule, number, span.open),
+    is_late: judging.has_late_report(reports, span.schedule, number),
     is_corrected: arrival?.correction is not none,
     is_explained: db.is_explained(manager, number),
   }

@@ -53,7 +53,7 @@ export query sheet(user: User, db: State, now: Now, number: Int) -> Sheet {
     is_double: arrival is some(own) and next?.cashier_id == own.cashier_id,
     arrival: arrival.map(filed => filing(db, user, schedule, number, filed)),
     next: next.map(filed => filing(db, user, schedule, number + 1, filed)),
-    outcome: db.outcome(user, number, open_shift),
+    outcome: db.outcome(user, schedule, number, open_shift),
   }
 }
 
@@ -63,7 +63,7 @@ fn filing(db: State, user: User, schedule: Schedule, number: Int, filed: Report)
   Filing {
     cashier: db.name_for(user, filed.cashier_id),
     filed: schedule.clock(number, filed.filed_at),
-    is_late: schedule.is_late(number, filed.filed_at),
+    is_late: schedule.is_late(number, filed.rated_at()),
     is_locked: db.is_locked(number),
     findings: filed.findings(),
     amendment: filed.correction.map(correction => Amendment {

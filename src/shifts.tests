@@ -21,15 +21,15 @@ test "a shift shows each area's two ratings and its verdict" with test_tabs {
     expect tab.is_visible("This shift is judged when the next cashier files their report.")
     tab.close()
 
-    wait(9h + 30m)
+    wait(8h + 30m)
     arrive(bo, [:trash, :register], note: "No receipt paper")
     own = ann.open_tab("/shifts/1")
     expect own.texts(css(".tile strong")) == ["Fixed", "Kept up", "Inherited", "Let slip"]
     expect own.texts(css(".tile dd"))
       == ["Poor", "Fine", "Fine", "Fine", "Poor", "Poor", "Fine", "Poor"]
-    expect own.texts(css(".report .badge")) == ["Locked", "Late"]
+    expect own.texts(css(".report .badge")) == ["Locked"]
     expect plain_texts(own, ".report p")
-      == ["Filed by Ann at 6:00 AM", "Filed at 3:30 PM", "No receipt paper"]
+      == ["Filed by Ann at 6:00 AM", "Filed at 2:30 PM", "No receipt paper"]
     expect own.has_text(css(".alert"), "these verdicts may change")
 
     managers = meg.open_tab("/shifts/1")

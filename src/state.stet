@@ -21,7 +21,7 @@ import ../share/timetable { ShiftPlan }
 import ../share/verdicts { Outcome }
 import ./judging
 import ./report
-import ./report { Correction, Report, Reports }
+import ./report { Report, Reports }
 import ./roles
 import ./roles { Role }
 import ./schedule

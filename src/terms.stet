@@ -21,7 +21,8 @@ pub spec fn State.cashier_name(self, shift: Int) -> Text? {
 }
 
 pub spec fn State.has_outcome(self, shift: Int, now: Moment, shown: Outcome) -> Bool {
-  @open_shift(now) is some(open) and shown == judging.outcome(@reports, shift, open)
+  @schedule() is some(current)
+    and shown == judging.outcome(@reports, current, shift, current.open_shift(now))
 }
 
 pub spec fn State.saved_explanation(self, shift: Int) -> Explanation? {

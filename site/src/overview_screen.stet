@@ -64,7 +64,9 @@ view Trends(overview: Overview, edit period: Period) {
         <dd>"{overview.reports_missing} missing"</dd>
       </div>
       <div>
-        <dt>"Shifts judged"</dt><dd>"{overview.shifts_judged}"</dd><dd>"With both reports in"</dd>
+        <dt>"Shifts judged"</dt>
+        <dd>"{overview.shifts_judged}"</dd>
+        <dd>"With both reports on time"</dd>
       </div>
       <div>
         <dt>"Let slip"</dt><dd>"{overview.tally.let_slip}"</dd><dd>"Problems traced to a shift"</dd>

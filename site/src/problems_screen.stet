@@ -33,8 +33,11 @@ data Row {
 Row is fields.Fields
 
 fn row_of(problem: Traced) -> Row {
-  Traced { area, origin, first_seen, times_found, ending, fixer } = problem
-  began = origin.map(turn => shift_text(turn.shift)) else "Before {shift_text(first_seen)}"
+  Traced { area, origin, gap, first_seen, times_found, ending, fixer } = problem
+
+  // What a late report found may have begun on its own shift.
+  bound = if gap == :found_late { "During or before" } else { "Before" }
+  began = origin.map(turn => shift_text(turn.shift)) else "{bound} {shift_text(first_seen)}"
   remark = match origin?.is_explained {
     none => "Untraced"
     some(true) => "Explained"

@@ -54,17 +54,19 @@ table why_unjudged(outcome: Outcome) -> Str? {
   :awaiting_next_report          => "This shift is judged when the next cashier files their report."
   :report_missing                => "Nobody filed a report for this shift, so it's unjudged."
   :next_report_missing           => "The next shift has no report, so this one counts neither way."
+  :report_late                   => "This shift's report was late, so it's unjudged."
+  :next_report_late              => "The next shift's report was late, so this one counts neither way."
 }
 
 // Why the shift has no verdicts, or what to bear in mind about them.
 fn caveats(sheet: Sheet) -> List<Text> {
-  if why_unjudged(sheet.outcome) is some(reason) { return [reason] }
   var found = List<Text>()
+  if why_unjudged(sheet.outcome) is some(reason) { found.push(reason) }
   if sheet.is_double {
     found.push("The same cashier stayed for the next shift, so both reports are theirs.")
   }
 
-  if sheet.next?.is_locked == false {
+  if sheet.outcome is :judged(_) and sheet.next?.is_locked == false {
     found.push("The next report can still be corrected, so these verdicts may change.")
   }
 

@@ -29,4 +29,6 @@ pub table outcome_label(outcome: Outcome) -> Str {
   :awaiting_next_report => "Awaiting next report"
   :report_missing       => "No report"
   :next_report_missing  => "Next report missing"
+  :report_late          => "Report late"
+  :next_report_late     => "Next report late"
 }
