@@ -80,6 +80,7 @@ Please settle 2 and 8 before a release, since each lets someone cheat.
   rates what they see.
 - If the next report is missing, a report locks when any later one is filed.
 - A late report is accepted, shown and locked like any other, and its ratings make up problems.
+- Before a cashier files or corrects late, the form says what that will do.
 - An unjudged shift says why. If it has two reasons, it gives the one about its own report.
 - A report that was saved before changes of rating were dated is late if it was filed late, or if
   its last correction was late and its ratings differ from those first filed.

@@ -163,3 +163,36 @@ test "a late report that finds a problem gone gives nobody the credit" with test
     expect monday(crew.meg) == ["Next report late", "Report late", "No report"]
   })
 }
+
+test "an open form begins to warn after the first hour, and says what filing will do"
+    with test_tabs {
+  play(() => {
+    (_, ann) = (open_store(), hired("Ann"))
+    wait(59m)
+    tab = ann.open_tab("/check-in")
+    expect tab.count(css(".alert")) == 0
+    wait(65s)
+    expect tab.has_text(css(".alert"), "your shift and the one before will be unjudged")
+  })
+}
+
+test "so does the form for a correction, which then says that the report is late" with test_tabs {
+  play(() => {
+    crew = new_crew()
+    arrive(crew.ann, [])
+    take_over(crew.bo, [])
+    wait(59m)
+    (tab, warning) = (crew.bo.open_tab("/shifts/2"), css("dialog .alert"))
+    tab.click("Correct my report")
+    expect tab.count(warning) == 0
+    wait(65s)
+    expect tab.has_text(warning, "changing a rating will make your report late")
+    expect tab.has_text(warning, "your shift and the one before will be unjudged")
+
+    tab.click("Trash poor")
+    tab.click("Save correction")
+    expect tab.texts(css(".report .badge")) == ["Late"]
+    tab.click("Correct my report")
+    expect tab.texts(warning) == ["Your report is late, so it judges nobody, whatever you change."]
+  })
+}

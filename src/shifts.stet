@@ -21,10 +21,12 @@ pub data Filing {
 }
 
 // `is_double` says that the same cashier took the next shift, and so rated their own work.
+// `is_past_first_hour` says that a rating which is changed now would make the arrival report late.
 pub data Sheet {
   shift: Shift,
   is_mine: Bool,
   is_double: Bool,
+  is_past_first_hour: Bool,
   arrival: Filing?,
   next: Filing?,
   outcome: Outcome,
@@ -51,6 +53,7 @@ export query sheet(user: User, db: State, now: Now, number: Int) -> Sheet {
     shift: schedule.shift(number),
     is_mine: arrival?.cashier_id == user.id,
     is_double: arrival is some(own) and next?.cashier_id == own.cashier_id,
+    is_past_first_hour: schedule.is_late(number, now),
     arrival: arrival.map(filed => filing(db, user, schedule, number, filed)),
     next: next.map(filed => filing(db, user, schedule, number + 1, filed)),
     outcome: db.outcome(user, schedule, number, open_shift),

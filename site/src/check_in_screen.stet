@@ -9,7 +9,7 @@ import ./findings_fields { FindingsFields }
 import ./last_shift { LastShift }
 import ./layout { Heading }
 import ./shell { NoHours, Shell }
-import ./wording { day_text, hours_text }
+import ./wording { day_text, hours_text, late_warning }
 
 view CheckInScreen() at "/check-in" in Shell {
   live found = await Server.check_in.current()
@@ -47,7 +47,7 @@ view ReportForm(open: CheckIn, name: Str) {
 
   if open.is_late {
     <p class="alert warning">
-      "This shift began over an hour ago, so your report will be marked late. Here for the next one? {next_opening(open)}"
+      "This shift began over an hour ago, so your report will be marked late. {late_warning} Here for the next one? {next_opening(open)}"
     </p>
   }
   <form

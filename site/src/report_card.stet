@@ -7,7 +7,7 @@ import ../../share/ratings { Area, Findings }
 import ../../src/check_in
 import ../../src/shifts { Amendment, Filing }
 import ./findings_fields { FindingsFields }
-import ./wording { clock_text }
+import ./wording { clock_text, late_warning }
 
 // A time on any day but `day` is shown with its date.
 pub view ReportCard(title: Str, filing: Filing?, day: time.Date, children: view()) {
@@ -50,7 +50,7 @@ fn changes(amendment: Amendment, now: Findings) -> Text {
   if sentences.is_empty() { "It's back to what it first said." } else { sentences.join(" ") }
 }
 
-pub view CorrectButton(shift: Int, findings: Findings) {
+pub view CorrectButton(shift: Int, filing: Filing, is_past_first_hour: Bool) {
   var is_open = false
 
   <div class="row">
@@ -58,12 +58,12 @@ pub view CorrectButton(shift: Int, findings: Findings) {
     <small class="muted">"It locks when the next cashier files theirs."</small>
   </div>
   if @is_open {
-    <CorrectionDialog shift={shift} findings={findings} on.close={@is_open = false}/>
+    <CorrectionDialog shift={shift} filing={filing} is_past_first_hour={is_past_first_hour} on.close={@is_open = false}/>
   }
 }
 
-view CorrectionDialog(shift: Int, findings: Findings, on.close) {
-  var draft = Draft.of(findings)
+view CorrectionDialog(shift: Int, filing: Filing, is_past_first_hour: Bool, on.close) {
+  var draft = Draft.of(filing.findings)
 
   <dialog.Dialog class="correction" aria-label="Correction" on.close={on.close()}>
     <form
@@ -78,6 +78,13 @@ view CorrectionDialog(shift: Int, findings: Findings, on.close) {
         <h2>"How did you find the store?"</h2>
         <p>"Your manager and the last cashier will see what you changed."</p>
       </hgroup>
+      if filing.is_late {
+        <p class="alert warning">"Your report is late, so it judges nobody, whatever you change."</p>
+      } else if is_past_first_hour {
+        <p class="alert warning">
+          "This shift began over an hour ago, so changing a rating will make your report late, even if you put it back. {late_warning} Changing only the note won't do that."
+        </p>
+      }
       <FindingsFields findings={edit @draft}/>
       <footer>
         <button type="button" on.click={on.close()}>"Cancel"</button>

@@ -35,7 +35,7 @@ view ShiftScreen(number: Int) at "/shifts/{number}" in Shell {
   <div class="columns">
     <ReportCard title="Arrival report" filing={@sheet.arrival} day={@shift.day}>
       if @sheet.is_mine and @sheet.arrival is some(own) and not own.is_locked {
-        <CorrectButton shift={number} findings={own.findings}/>
+        <CorrectButton shift={number} filing={own} is_past_first_hour={@sheet.is_past_first_hour}/>
       }
     </ReportCard>
     <ReportCard title="Next cashier's report" filing={@sheet.next} day={@shift.day}/>
