@@ -80,6 +80,8 @@ Please settle 2 and 8 before a release, since each lets someone cheat.
   rates what they see.
 - If the next report is missing, a report locks when any later one is filed.
 - A late report is accepted, shown and locked like any other, and its ratings make up problems.
+- The overview counts the period's late reports among those filed, and apart from the missing ones.
+  It says how many were each cashier's, even one with no judged shift.
 - Before a cashier files or corrects late, the form says what that will do.
 - An unjudged shift says why. If it has two reasons, it gives the one about its own report.
 - A report that was saved before changes of rating were dated is late if it was filed late, or if

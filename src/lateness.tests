@@ -90,6 +90,26 @@ test "a late report leaves both sides unjudged, and its problem untraced" with t
   })
 }
 
+test "the overview counts a late report against its cashier, though they have no judged shift"
+    with test_tabs {
+  play(() => {
+    meg = bo_files_after(61m).meg
+    tab = meg.open_tab("/overview")
+    expect tab.texts(css(".stats dd:first-of-type")) == ["4", "1", "0", "1"]
+    expect tab.is_visible("1 of them late") and tab.is_visible("0 missing")
+    expect rows(tab) == [
+      "C Cy | 100% 1 of 1 | 0 | 1 | 1 | 3 | 0 | 0",
+      "B Bo | No judged shift | 1 | 0 | 0 | 0 | 0 | 0",
+    ]
+
+    tab.close()
+    wait(144h)  // It's Monday again, so the week began after Bo's report.
+    week = meg.open_tab("/overview?period=week")
+    expect week.is_visible("0 of them late") and week.is_visible("17 missing")
+    expect not week.has_text(css("main"), "Bo")
+  })
+}
+
 test "a report that's filed within the hour judges both sides" with test_tabs {
   play(() => {
     meg = bo_files_after(59m).meg

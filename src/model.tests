@@ -211,15 +211,21 @@ fn compare_overview(model: Model, meg: TestClient, period: Period) {
   shown = meg.send(Server.overview.overview(period)) else panic("the hours are set")
   shifts = model.shifts_in(period)
   judged = shifts.filter(shift => model.is_judged(shift))
+  late = shifts.filter(shift => model.reports.get(shift)?.is_late == true)
   expect shown.reports_filed == shifts.count(shift => model.reports.has(shift))
+  expect shown.reports_late == late.size
   expect shown.reports_missing
     == shifts.count(shift => shift < model.open and not model.reports.has(shift))
   expect shown.shifts_judged == judged.size and shown.tally == model.tally(judged)
 
   for who, name in cashier_names {
-    own = model.worked_by(who, judged)
+    (own, times_late) = (model.worked_by(who, judged), model.worked_by(who, late).size)
     standing = shown.standings.first_where(it => it.name == name)
-    expect standing?.tally == if own.is_empty() { none } else { some(model.tally(own)) }
+    if own.is_empty() and times_late == 0 {
+      expect standing is none
+    } else {
+      expect standing?.tally == model.tally(own) and standing?.late == times_late
+    }
   }
 
   named = shift_names.filter(name => judged.any(shift => shift_names[(shift - 1) % 3] == name))

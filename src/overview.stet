@@ -18,13 +18,15 @@ import ./state { Span, State }
 // The newest report, however old it is.
 pub data Latest { turn: Turn, ratings: Ratings, problems: List<Traced> }
 
-pub data Standing { id: Text, name: Text, judged: Int, tally: Tally, repair_rate: F64? }
+pub data Standing { id: Text, name: Text, judged: Int, late: Int, tally: Tally, repair_rate: F64? }
 
 pub Standing is fields.Fields
 
+// `reports_late` is those of `reports_filed` that were late.
 pub data Overview {
   latest: Latest?,
   reports_filed: Int,
+  reports_late: Int,
   reports_missing: Int,
   shifts_judged: Int,
   tally: Tally,
@@ -36,10 +38,14 @@ pub data Overview {
 export query overview(manager: Staff, db: State, now: Now, period: Period) -> Overview? {
   claim succeeds and (result is none) == (db.schedule() is none)
 
-  // Every figure is drawn from the period's judged shifts, and from all of them.
+  // Every figure is drawn from the period's judged shifts and late reports, and from all of them.
   claim if succeeds and result is some(shown) {
     db.span(period, now) is some(covered)
-      and shown.sums_up(db, judged_shifts(db.saved_reports(), covered))
+      and shown.sums_up(
+        db,
+        judged_shifts(db.saved_reports(), covered),
+        late_reports(db.saved_reports(), covered),
+      )
   }
 
   // The heat maps add up to what was let slip.
@@ -50,24 +56,27 @@ export query overview(manager: Staff, db: State, now: Now, period: Period) -> Ov
   span = try db.span(period, now)
   reports = db.all_reports(manager)
   judged = judged_shifts(reports, span)
+  late = late_reports(reports, span)
   prove judged.sum(starts.times_slipped)
     == judged.map(one => one.handover).sum(handover => handover.times(:let_slip))
   closed_filed = reports.all().from(span.first).before(span.open).count()
   Overview {
     latest: latest(manager, db, now, span.schedule),
     reports_filed: reports.all().from(span.first).count(),
+    reports_late: late.size,
     reports_missing: max(0, span.open - span.first) - closed_filed,
     shifts_judged: judged.size,
     tally: tally.count(judged.map(one => one.handover)),
-    standings: standings(manager, db, judged),
+    standings: standings(manager, db, judged, late),
     starts: starts.by_shift(judged),
   }
 }
 
-spec fn Overview.sums_up(self, db: State, judged: [Judged]) -> Bool {
+spec fn Overview.sums_up(self, db: State, judged: [Judged], late: [Late]) -> Bool {
   @shifts_judged == judged.size
+    and @reports_late == late.size
     and @tally.counts(judged.map(one => one.handover))
-    and are_standings_of(@standings, db, judged)
+    and are_standings_of(@standings, db, judged, late)
     and starts.are_starts_of(@starts, judged)
 }
 
@@ -96,6 +105,27 @@ fn judged_shift(reports: Reports, span: Span, number: Int) -> Judged? {
   Judged { shift: span.schedule.shift(number), cashier_id: filed.cashier_id, handover }
 }
 
+data Late { shift: Int, cashier_id: Text }
+
+fn late_reports(reports: Reports, span: Span) -> List<Late> {
+  // Each late report of the span is here once, with its own cashier, and no other is.
+  claim result.strictly_sorted((a, b) => a.shift < b.shift)
+  claim every number: Int {
+    (any one in result { one.shift == number })
+      == (number >= span.first and judging.is_late(reports, span.schedule, number))
+  }
+
+  claim every one in result { reports.row(one.shift)?.cashier_id == one.cashier_id }
+
+  numbers = reports.all().from(span.first).keys()
+  numbers
+    .filter(number => judging.has_late_report(reports, span.schedule, number))
+    .map(shift => Late {
+      shift,
+      cashier_id: reports.get(shift)?.cashier_id else panic("that shift has no report"),
+    })
+}
+
 fn latest(manager: Staff, db: State, now: Now, schedule: Schedule) -> Latest? {
   reports = db.all_reports(manager)
   number = try report.latest_shift(reports)
@@ -106,15 +136,18 @@ fn latest(manager: Staff, db: State, now: Now, schedule: Schedule) -> Latest? {
   }
 }
 
-// Everyone who has a judged shift has one standing, which counts their own shifts and no others.
-spec fn are_standings_of(shown: [Standing], db: State, judged: [Judged]) -> Bool {
+// Everyone who has a judged shift or a late report has one standing, which counts their own and no
+// others.
+spec fn are_standings_of(shown: [Standing], db: State, judged: [Judged], late: [Late]) -> Bool {
   has_everyone = every one in judged { shown.any(standing => standing.id == one.cashier_id) }
+  has_latecomers = every one in late { shown.any(standing => standing.id == one.cashier_id) }
   has_no_repeats = every j in 0..shown.size {
     every i in 0..j { shown[i].id != shown[j].id }
   }
 
-  has_everyone and has_no_repeats and every standing in shown {
+  has_everyone and has_latecomers and has_no_repeats and every standing in shown {
     standing.sums_up(db, judged.filter(one => one.cashier_id == standing.id))
+      and standing.late == late.filter(one => one.cashier_id == standing.id).size
   }
 }
 
@@ -125,16 +158,22 @@ spec fn Standing.sums_up(self, db: State, own: [Judged]) -> Bool {
     and identical(@repair_rate, @tally.repair_rate())
 }
 
-fn standings(manager: Staff, db: State, judged: [Judged]) -> List<Standing> {
-  claim are_standings_of(result, db, judged)
+fn standings(manager: Staff, db: State, judged: [Judged], late: [Late]) -> List<Standing> {
+  claim are_standings_of(result, db, judged, late)
 
-  judged.group_by(one => one.cashier_id).map((id, own) => standing_of(manager, db, id, own))
+  late_by = late.group_by(one => one.cashier_id)
+  var judged_by = judged.group_by(one => one.cashier_id)
+  for id, _ in late_by {
+    if not judged_by.has(id) { judged_by[id] = [] }
+  }
+
+  judged_by.map((id, own) => standing_of(manager, db, id, own, late_by.get(id)?.size else 0))
 }
 
-fn standing_of(manager: Staff, db: State, id: Str, own: [Judged]) -> Standing {
-  claim result.id == id and result.sums_up(db, own)
+fn standing_of(manager: Staff, db: State, id: Str, own: [Judged], late: Int) -> Standing {
+  claim result.id == id and result.sums_up(db, own) and result.late == late
 
   total = tally.count(own.map(one => one.handover))
   name = db.name_of(manager, id)
-  Standing { id, name, judged: own.size, tally: total, repair_rate: total.repair_rate() }
+  Standing { id, name, judged: own.size, late, tally: total, repair_rate: total.repair_rate() }
 }

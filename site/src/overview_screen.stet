@@ -61,6 +61,7 @@ view Trends(overview: Overview, edit period: Period) {
       <div>
         <dt>"Reports filed"</dt>
         <dd>"{overview.reports_filed}"</dd>
+        <dd>"{overview.reports_late} of them late"</dd>
         <dd>"{overview.reports_missing} missing"</dd>
       </div>
       <div>

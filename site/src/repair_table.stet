@@ -9,10 +9,13 @@ fn standing_columns() -> List<data_table.Column> {
   var columns: List<data_table.Column> = [
     data_table.column("name", "Cashier"),
     data_table.column("repair_rate", "Repair rate", width: 320),
+    data_table.column("late", "Late reports"),
     data_table.column("judged", "Shifts judged", cell_class: "wide-only"),
   ]
   for verdict in Verdict.all {
-    columns.push(data_table.column("tally.{verdict.name}", verdict.label, cell_class: "wide-only"))
+    columns.push(
+      data_table.column("tally.{verdict.name}", verdict.label, width: 104, cell_class: "wide-only")
+    )
   }
 
   columns
@@ -51,6 +54,8 @@ view RepairRate(standing: Standing) {
       <b>{locale.percent(rate)}</b>
       <small class="muted">" {standing.tally.fixed} of {standing.tally.found_poor()}"</small>
     </span>
+  } else if standing.judged == 0 {
+    <span class="muted">"No judged shift"</span>
   } else {
     <span class="muted">"Found nothing poor"</span>
   }

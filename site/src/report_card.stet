@@ -58,7 +58,12 @@ pub view CorrectButton(shift: Int, filing: Filing, is_past_first_hour: Bool) {
     <small class="muted">"It locks when the next cashier files theirs."</small>
   </div>
   if @is_open {
-    <CorrectionDialog shift={shift} filing={filing} is_past_first_hour={is_past_first_hour} on.close={@is_open = false}/>
+    <CorrectionDialog
+      shift={shift}
+      filing={filing}
+      is_past_first_hour={is_past_first_hour}
+      on.close={@is_open = false}
+    />
   }
 }
 
@@ -79,7 +84,9 @@ view CorrectionDialog(shift: Int, filing: Filing, is_past_first_hour: Bool, on.c
         <p>"Your manager and the last cashier will see what you changed."</p>
       </hgroup>
       if filing.is_late {
-        <p class="alert warning">"Your report is late, so it judges nobody, whatever you change."</p>
+        <p class="alert warning">
+          "Your report is late, so it judges nobody, whatever you change."
+        </p>
       } else if is_past_first_hour {
         <p class="alert warning">
           "This shift began over an hour ago, so changing a rating will make your report late, even if you put it back. {late_warning} Changing only the note won't do that."

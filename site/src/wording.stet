@@ -22,8 +22,7 @@ pub fn clock_text(when: LocalTime, usual_day: time.Date) -> Text {
   if when.date == usual_day { at } else { "on {day_text(when.date)} {at}" }
 }
 
-pub const late_warning =
-  "A late report judges nobody, so your shift and the one before will be unjudged, and your manager will see that it was late."
+pub const late_warning = "A late report judges nobody, so your shift and the one before will be unjudged, and your manager will see that it was late."
 
 pub table outcome_label(outcome: Outcome) -> Str {
   :judged(_)            => "Judged"
