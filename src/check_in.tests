@@ -66,6 +66,17 @@ test "a report can't be filed for a shift that has passed or is still to come" {
   })
 }
 
+test "a cashier who is leaving can't take the next one's report" {
+  play(() => {
+    (_, ann, bo) = (open_store(), hired("Ann"), hired("Bo"))
+    arrive(ann, [])
+    wait(7h + 30m)
+    _ = ann.post_call(Server.check_in.file(2, found([])))
+    wait(30m)
+    expect bo.post_call(Server.check_in.file(2, found([:trash]))).status() == 200
+  })
+}
+
 test "nothing is filed by a visitor, or before the hours are set" {
   play(() => {
     (ann, filing) = (hired("Ann"), Server.check_in.file(1, found([])))
