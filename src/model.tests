@@ -163,7 +163,8 @@ fn wait_until(edit model: Model, shift: Int, minute: Int) {
 }
 
 fn try_filing(edit model: Model, cashiers: [TestClient], who: Int, poor: List<Area>) {
-  is_allowed = not model.reports.has(model.open)
+  must_wait = model.reports.get(model.open - 1)?.cashier == who and model.minute < 30
+  is_allowed = not model.reports.has(model.open) and not must_wait
   reply = cashiers[who].post_call(Server.check_in.file(model.open, found(poor)))
   expect reply.status() == if is_allowed { 200 } else { 400 }
   if is_allowed {

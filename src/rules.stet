@@ -40,6 +40,10 @@ pub State is saved_state.Stored {
     kept_honest = tx.keeps_rule("a report is filed in its cashier's name, while it's open", honest)
     proved require kept_honest
 
+    in_turn = lets_next_cashier_file(before, after, tx)
+    kept_in_turn = tx.keeps_rule("a shift's first half hour is kept for the next cashier", in_turn)
+    proved require kept_in_turn
+
     on_record = only_adds_corrections(before, after, tx)
     kept_on_record = tx.keeps_rule("what a report first said stays on record", on_record)
     proved require kept_on_record
@@ -122,6 +126,16 @@ fn files_honestly(before: State, after: State, tx: saved_state.Tx, open_shift: I
   after.reports.all_changes(before.reports, (shift, old_report, new_report) => {
     if old_report is not none { return true }
     new_report?.cashier_id == tx.user_id and new_report?.filed_at == tx.now and open_shift == shift
+  })
+}
+
+// Nobody files two reports in a row until the second shift is half an hour old.
+fn lets_next_cashier_file(before: State, after: State, tx: saved_state.Tx) -> Bool {
+  after.reports.all_changes(before.reports, (shift, old_report, new_report) => {
+    is_double =
+      old_report is none and after.reports.get(shift - 1)?.cashier_id == new_report?.cashier_id
+    not is_double
+      or (before.schedule() is some(current) and tx.now >= current.start_of(shift) + 30m)
   })
 }
 

@@ -44,9 +44,9 @@ fn broken_rule(user_id: Str, make_edit: fn(edit State)) -> Text? {
   broken_from(sample_state(), user_id, make_edit)
 }
 
-fn broken_from(before: State, user_id: Str, make_edit: fn(edit State)) -> Text? {
+fn broken_from(before: State, user_id: Str, make_edit: fn(edit State), at: Moment = now) -> Text? {
   role = if user_id == "meg" { Role.manager.rank() } else { 0 }
-  var after = copy before, tx = saved_state.fake_tx(user_id, now, role)
+  var after = copy before, tx = saved_state.fake_tx(user_id, at, role)
   make_edit(edit after)
   saved_state.run_rules(before, after, edit tx)
   tx.broken_rule.map(rule => "{rule.text()}")
@@ -113,6 +113,17 @@ test "a report is filed in its cashier's name, while it's open" {
   expect broken_rule("meg", db => db.reports.put(3, report_by("cy"))) == rule
   expect broken_rule("cy", db => db.reports.put(4, report_by("cy"))) == rule
   expect broken_rule("cy", db => db.reports.put(3, backdated)) == rule
+}
+
+test "a shift's first half hour is kept for the next cashier" {
+  (who, since_start) = (each("ann", "bo"), each(-30m, 30m - 1ms, 30m))
+  filed = Report { ..report_by(who), filed_at: now + since_start }
+  broken = broken_from(sample_state(), who, db => db.reports.put(3, filed), at: filed.filed_at)
+  if who == "bo" and since_start < 30m {
+    expect broken == "a shift's first half hour is kept for the next cashier"
+  } else {
+    expect broken is none
+  }
 }
 
 test "what a report first said stays on record" {
