@@ -1,17 +1,12 @@
 # Notes
 
 ## Open questions
-Please settle 2 and 8 before a release, since each lets someone cheat.
+Please settle 8 before a release, since it lets someone cheat.
 
 1. **Which shifts are "on both sides" of a missing report?** A report is made at a handover, so we
    take them to be the shift that ends there and the one that begins there. If Tuesday afternoon has
    no report, Tuesday morning and Tuesday afternoon are unjudged. Tuesday night is judged as usual,
    since its own report and the next one are both in.
-2. **May a cashier file two reports in a row?** They may, since refusing a double shift would leave
-   two shifts unjudged. But someone who is about to leave can file the next report half an hour
-   early, and rate their own work. The real next cashier then can't file, and only that shift's own
-   screen says that both reports are one person's. Instead, another cashier's report could replace
-   such a one, or self-rated shifts could be left out of the figures.
 4. **What if the wrong person files a shift's report?** It can't be withdrawn or handed to someone
    else, since that would also be a way out of a bad verdict. They can attach an explanation.
    There's no rota, so the app can't tell who was meant to work, or whose report is missing.
@@ -36,6 +31,8 @@ Please settle 2 and 8 before a release, since each lets someone cheat.
 ### Reports
 - Each shift has at most one arrival report. Whoever files it is that shift's cashier.
 - A report is filed in the cashier's own name, and only while its shift's report is open.
+- Until half an hour into a shift, whoever filed the report before can't take its report. That goes
+  for managers too.
 - Only its cashier can correct a report. What they first said, and when they last changed it, stay
   on record.
 - A report locks when the next cashier files theirs. Nobody can change it then, even a manager.
@@ -76,6 +73,8 @@ Please settle 2 and 8 before a release, since each lets someone cheat.
   starts, so in a store that closes overnight, the opener's report judges the closer.
 - A shift belongs to the day on which it starts, and all times are the store's.
 - A shift's report opens 30 minutes before it starts, and closes when the next one opens.
+- While the cashier before has to wait, their check-in screen has no form, and says when they can
+  file. From then on it's a double, which counts, and is marked on the first shift's screen.
 - The check-in form doesn't show the previous report, or verdicts that give it away, so a cashier
   rates what they see.
 - If the next report is missing, a report locks when any later one is filed.

@@ -27,6 +27,10 @@ pub fn State.filer(self, user: User, shift: Int) -> Filer {
   if filed.cashier_id == user.id { :me } else { :someone_else }
 }
 
+pub fn State.is_kept_from(self, user: User, schedule: Schedule, shift: Int, now: Moment) -> Bool {
+  @has_to_wait(user.id, schedule, shift, now)
+}
+
 // Only signing in makes a User, so no export can ask for a report under someone else's id.
 pub fn State.own_report(self, user: User, shift: Int) -> Report {
   claim succeeds == (@reports.row(shift)?.cashier_id == user.id)

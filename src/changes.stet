@@ -31,7 +31,10 @@ pub fn State.set_hours(edit self, tx: saved_state.Tx, zone: Text, shifts: List<S
 }
 
 pub fn State.file_report(edit self, tx: saved_state.Tx, shift: Int, findings: Findings) {
-  claim succeeds == (old @open_shift(tx.now) == shift and not old @has_reports_from(shift))
+  claim succeeds
+    == (old @open_shift(tx.now) == shift
+      and not old @has_reports_from(shift)
+      and not (old self).is_too_soon_for(tx.user_id, shift, tx.now))
   claim if succeeds {
     @reports.row(shift)
       == some(Report { cashier_id: tx.user_id, filed_at: tx.now, first_findings: findings })
@@ -47,6 +50,12 @@ pub fn State.file_report(edit self, tx: saved_state.Tx, shift: Int, findings: Fi
     }
 
     fail calls.invalid("The server's clock is behind the latest report, so yours wasn't filed.")
+  }
+
+  if @schedule() is some(current) and @has_to_wait(tx.user_id, current, shift, tx.now) {
+    fail calls.invalid(
+      "You filed the last report, so you can't file this one until half an hour into its shift."
+    )
   }
 
   if not @names.has(tx.user_id) { panic("every account is made with a name") }

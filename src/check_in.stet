@@ -6,10 +6,12 @@ import ../share/ratings { Findings }
 import ./schedule { Shift }
 import ./state { Filer, State }
 
-// The shift whose report is open, and the one after it.
+// The shift whose report is open, and the one after it. `kept_until` is set while the user has to
+// leave the report for the next cashier.
 pub data CheckIn {
   shift: Shift,
   filer: Filer,
+  kept_until: time.TimeOfDay?,
   is_late: Bool,
   next_shift: Shift,
   next_opens: time.TimeOfDay,
@@ -18,11 +20,21 @@ pub data CheckIn {
 // This is none until a manager has set the hours. It leaves out the previous report, so that a
 // cashier rates what they see.
 export query current(user: User, db: State, now: Now) -> CheckIn? {
+  // The form is held back just when filing would be too soon.
+  claim if succeeds and result is some(open) {
+    (open.kept_until is not none) == db.is_too_soon_for(user.id, open.shift.number, now)
+  }
+
   schedule = try db.schedule()
   number = schedule.open_shift(now)
   CheckIn {
     shift: schedule.shift(number),
     filer: db.filer(user, number),
+    kept_until: if db.is_kept_from(user, schedule, number, now) {
+      schedule.clock(number, schedule.double_opening_of(number)).time
+    } else {
+      none
+    },
     is_late: schedule.is_late(number, now),
     next_shift: schedule.shift(number + 1),
     next_opens: schedule.clock(number, schedule.opening_of(number + 1)).time,
@@ -31,7 +43,9 @@ export query current(user: User, db: State, now: Now) -> CheckIn? {
 
 // The page names the shift that it showed, so a form that was left open can't file for a later one.
 export mutation file(edit db: State, edit tx: Tx, shift: Int, findings: Findings) {
-  claim succeeds == (old db).awaits_report(shift, (old tx).now)
+  claim succeeds
+    == ((old db).awaits_report(shift, (old tx).now)
+      and not (old db).is_too_soon_for((old tx).user_id, shift, (old tx).now))
   claim if succeeds { db.saved_reports().row(shift)?.findings() == findings }
 
   db.file_report(tx, shift, findings)

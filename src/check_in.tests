@@ -12,7 +12,7 @@ import ./main { play }
 import ./people { hired, id_of }
 import ./problems
 import ./records
-import ./shifts
+import ./shifts { plain_texts }
 
 with scenarios
 
@@ -74,6 +74,23 @@ test "a cashier who is leaving can't take the next one's report" {
     _ = ann.post_call(Server.check_in.file(2, found([])))
     wait(30m)
     expect bo.post_call(Server.check_in.file(2, found([:trash]))).status() == 200
+  })
+}
+
+test "whoever filed the last report waits for half an hour, and the next cashier doesn't" {
+  play(() => {
+    (_, ann, bo) = (open_store(), hired("Ann", each(:cashier, :manager)), hired("Bo"))
+    arrive(ann, [])
+    wait(7h + 30m)
+    expect arrive(ann, []) fails e
+      and e.message
+        == "You filed the last report, so you can't file this one until half an hour into its shift."
+
+    wait(35m)
+    arrive(bo, [])
+    wait(7h + 25m)
+    arrive(ann, [])
+    expect ann.send(Server.shifts.sheet(3)).is_mine
   })
 }
 
@@ -299,6 +316,33 @@ test "a form that's left open warns that it's late, and then starts over for the
     rate_all_fine(tab)
     wait(2m)
     expect tab.is_visible("Afternoon shift") and not tab.is_checked("Shelves fine")
+  })
+}
+
+test "a cashier who stays on is told when they can file" with test_tabs {
+  play(() => {
+    (_, ann) = (open_store(), hired("Ann"))
+    arrive(ann, [])
+    wait(each(7h + 30m, 8h + 29m))
+    expect arrive(ann, []) fails e and e.kind is :invalid
+    tab = ann.open_tab("/check-in")
+    expect plain_texts(tab, ".filed p") == ["If you're staying on, you can file it at 2:30 PM."]
+    expect tab.count(css("main form")) == 0 and tab.is_visible("Not Ann? Sign out")
+  })
+}
+
+test "from half an hour in, the form comes back, and the report is a double that counts"
+    with test_tabs {
+  play(() => {
+    (meg, ann) = (open_store(), hired("Ann"))
+    arrive(ann, [])
+    wait(8h + 29m)
+    tab = ann.open_tab("/check-in")
+    wait(63s)
+    rate_all_fine(tab)
+    tab.click("File as Ann")
+    sheet = meg.send(Server.shifts.sheet(1))
+    expect sheet.outcome is :judged(_) and sheet.is_double
   })
 }
 

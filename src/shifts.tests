@@ -74,6 +74,7 @@ test "a correction that the next report overtakes is refused, and says why" with
 test "a missing report leaves the shifts on both sides of it unjudged, and no others" {
   play(() => {
     (meg, ann) = (open_store(), hired("Ann"))
+    wait(30m)  // Ann works every shift, so she files each report half an hour in.
     for shift in 1..=5 {
       if shift != 3 { arrive(ann, []) }
       if shift < 5 { wait(8h) }
@@ -109,11 +110,25 @@ test "a shift that its own cashier rated says so, and says when its verdicts are
   play(() => {
     (meg, ann) = (open_store(), hired("Ann"))
     arrive(ann, [])
+    wait(30m)
     take_over(ann, [])
     double = "The same cashier stayed for the next shift, so both reports are theirs."
     expect meg.open_tab("/shifts/1").texts(css(".alert"))
       == [double, "The next report can still be corrected, so these verdicts may change."]
     take_over(hired("Bo"), [])
     expect meg.open_tab("/shifts/1").texts(css(".alert")) == [double]
+  })
+}
+
+test "a double that's late is still marked as a double" with test_tabs {
+  play(() => {
+    (meg, ann) = (open_store(), hired("Ann"))
+    arrive(ann, [])
+    wait(10h)
+    arrive(ann, [])
+    expect meg.open_tab("/shifts/1").texts(css(".alert")) == [
+      "The next shift's report was late, so this one counts neither way.",
+      "The same cashier stayed for the next shift, so both reports are theirs.",
+    ]
   })
 }

@@ -82,6 +82,11 @@ fn State.has_reports_from(self, shift: Int) -> Bool {
   report.latest_shift(@reports) is some(latest) and latest >= shift
 }
 
+// Whoever filed the last report would be rating their own work, so the next cashier gets first go.
+fn State.has_to_wait(self, cashier_id: Str, schedule: Schedule, shift: Int, now: Moment) -> Bool {
+  @reports.get(shift - 1)?.cashier_id == cashier_id and now < schedule.double_opening_of(shift)
+}
+
 fn State.has_reports_by(self, cashier_id: Str) -> Bool {
   claim result == any shift: Int { @reports.row(shift)?.cashier_id == cashier_id }
 

@@ -12,6 +12,12 @@ pub spec fn State.awaits_report(self, shift: Int, now: Moment) -> Bool {
   @open_shift(now) == shift and @reports.row(shift) is none and not @has_later_report(shift)
 }
 
+pub spec fn State.is_too_soon_for(self, cashier_id: Str, shift: Int, now: Moment) -> Bool {
+  @reports.row(shift - 1)?.cashier_id == cashier_id
+    and @schedule() is some(current)
+    and now < current.start_of(shift) + 30m
+}
+
 pub spec fn State.has_hours_by(self, shift: Int) -> Bool {
   any first: Int { first <= shift and @hours.row(first) is not none }
 }

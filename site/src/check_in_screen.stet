@@ -2,6 +2,7 @@
 import editing { Draft }
 import icons { Icon }
 import locale
+import time
 import ../../share/ratings { Findings }
 import ../../src/account
 import ../../src/check_in { CheckIn }
@@ -25,7 +26,11 @@ view OpenShift(open: CheckIn, name: Str) {
       about="{day_text(open.shift.day)}, {hours_text(open.shift)}"
     />
     match open.filer {
-      :nobody => <ReportForm open={open} name={name} key={open.shift.number}/>
+      :nobody => if open.kept_until is some(until) {
+        <KeptForNext until={until} name={name}/>
+      } else {
+        <ReportForm open={open} name={name} key={open.shift.number}/>
+      }
       :me => <Filed open={open} headline="Your report is in. Have a good shift!">
         <a class="button" href="/shifts/{open.shift.number}">"See or correct my report"</a>
       </Filed>
@@ -61,13 +66,25 @@ view ReportForm(open: CheckIn, name: Str) {
       <p>"Rate it as it was when you walked in. What's already poor is never held against you."</p>
     </hgroup>
     <FindingsFields findings={edit @draft}/>
-    // The last cashier may still be signed in on the store's tablet, and a report can't be
-    // withdrawn.
     <button class="primary file">"File as {name}"</button>
-    <button type="button" class="link switch" on.click={Server.sign_out("/")}>
-      "Not {name}? Sign out"
-    </button>
+    <SwitchUser name={name}/>
   </form>
+}
+
+// The last cashier may still be signed in on the store's tablet, and a report can't be withdrawn.
+view SwitchUser(name: Str) {
+  <button type="button" class="link switch" on.click={Server.sign_out("/")}>
+    "Not {name}? Sign out"
+  </button>
+}
+
+view KeptForNext(until: time.TimeOfDay, name: Str) {
+  <div class="card filed" role="status">
+    <span class="icon-box"><Icon name={icons.clock}/></span>
+    <h2>"This report is for the next cashier."</h2>
+    <p class="muted">"If you're staying on, you can file it at {locale.time(until)}."</p>
+    <SwitchUser name={name}/>
+  </div>
 }
 
 view Filed(open: CheckIn, headline: Str, children: view()) {
