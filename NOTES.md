@@ -1,8 +1,6 @@
 # Notes
 
 ## Open questions
-Please settle 8 before a release, since it lets someone cheat.
-
 1. **Which shifts are "on both sides" of a missing report?** A report is made at a handover, so we
    take them to be the shift that ends there and the one that begins there. If Tuesday afternoon has
    no report, Tuesday morning and Tuesday afternoon are unjudged. Tuesday night is judged as usual,
@@ -20,9 +18,6 @@ Please settle 8 before a release, since it lets someone cheat.
    held against you". Instead, they could be ranked by how many things they fixed.
 7. **May an explanation be rewritten once it has a reply?** It may, and it's then unread again. But
    the first words are gone, and the reply stays under the new ones. Instead, both could be kept.
-8. **Should a manager's invitations end when they're disabled?** They don't, so one who has invited
-   their own spare address as a manager can come back by it within a week. It shows in People, where
-   it can be withdrawn.
 9. **May two people have the same name?** They may. Their figures are kept apart, but the log and
    the problems show only the name. Instead, a second "Sam" could be refused.
 10. **Should dates have a year?** Only the log's heading has one, so "All time" mixes the years.
@@ -67,6 +62,9 @@ Please settle 8 before a release, since it lets someone cheat.
   manager sets the hours, replies to explanations, and invites, renames, promotes or
   disables people.
 - Only a shift's cashier can write or change its explanation.
+- An invitation stops working when its sender stops being a manager. Disabling or demoting them
+  withdraws each one that hasn't been accepted, for either role, and nothing brings it back. An
+  invitation belongs to whoever sent it last.
 
 ## Other rules that you'd notice
 - A day has two to four shifts, which start at least two hours apart. Each lasts until the next one
@@ -105,3 +103,4 @@ Please settle 8 before a release, since it lets someone cheat.
 - If the server's clock is set back behind the latest report, no report can be filed until it has
   caught up. Every screen still shows the reports that are ahead of it.
 - Someone whose account is disabled keeps their record.
+- An invitation from before senders were recorded stays until it expires, or is sent again.

@@ -19,6 +19,13 @@ pub fn State.name_of(self, _manager: Staff, id: Str) -> Text {
   @names.get(id) else panic("a name is kept for as long as its account")
 }
 
+// This includes those who have since accepted.
+pub fn State.invited_by(self, _manager: Staff, sender_id: Str) -> List<Text> {
+  claim every id: Text { result.has(id) == (@inviters.row(id) == sender_id) }
+
+  @inviters.all().keys().filter(id => @inviters.get(id) == sender_id)
+}
+
 pub type Filer = nobody | me | someone_else
 
 // Anyone may know whether a shift has its report, since they'd find out by trying to file one.

@@ -1,12 +1,17 @@
 // The ways to change the tables. Each refuses in words that the person will understand.
 part of state
 
-pub fn State.remove_name(edit self, id: Str) {
+pub fn State.note_invitation(edit self, tx: saved_state.Tx, id: Str) {
+  @inviters.put(id, tx.user_id)
+}
+
+pub fn State.remove_invitee(edit self, id: Str) {
   if @has_reports_by(id) {
     fail calls.invalid("They've filed reports, so disable them instead.")
   }
 
   @names.remove(id)
+  @inviters.remove(id)
 }
 
 pub fn State.set_hours(edit self, tx: saved_state.Tx, zone: Text, shifts: List<ShiftPlan>) {

@@ -1,5 +1,7 @@
 // An invitation stops working when its sender stops being a manager.
 import random
+import tasks
+import test_tabs { css }
 import server/scenarios { TestClient, anonymous, checkpoint, kill, start }
 import ./account { mailed_code, signed_in }
 import ./main { play }
@@ -26,6 +28,65 @@ test "a manager who is disabled can't come back by an invitation to their spare 
     code = invite(ann, "Spare", :manager)
     meg.send(Server.people.set_disabled(id_of(meg, "Ann"), true))
     expect not accept(code)
+  })
+}
+
+fn names_listed(manager: TestClient) -> List<Text> {
+  manager.send(Server.people.list()).map(person => person.name).sorted()
+}
+
+test "removing a manager withdraws for good the invitations that they sent last" with test_tabs {
+  play(() => {
+    (meg, ann) = (signed_in("meg"), hired("Ann", :manager))
+    (pat, quinn) = (invite(ann, "Pat", :manager), invite(ann, "Quinn", :cashier))
+    expect accept(invite(ann, "Rae", :cashier))
+    _ = invite(ann, "Sid", :cashier)
+    sid = invite(meg, "Sid", :cashier)
+
+    office = meg.open_tab("/people")
+    (remove, restore) =
+      each(("Disable account", "Enable account"), ("Make cashier", "Make manager"))
+    for choice in [remove, restore] {
+      office.click("Change Ann")
+      office.click(choice)
+      expect office.texts(css("tbody a")) == ["Ann", "Manager", "Rae", "Sid"]
+      expect not accept(pat) and not accept(quinn)
+    }
+
+    expect signed_in("rae").send(Server.account.me()).name == "Rae"
+    expect accept(sid)
+  })
+}
+
+test "an invitee who was disabled meanwhile is withdrawn too, and can't be enabled" {
+  play(() => {
+    (meg, ann) = (signed_in("meg"), hired("Ann", :manager))
+    _ = invite(ann, "Pat", :manager)
+    pat = id_of(meg, "Pat")
+    ann.send(Server.people.set_disabled(pat, true))
+    meg.send(Server.people.set_disabled(id_of(meg, "Ann"), true))
+    expect meg.send(Server.people.set_disabled(pat, false)) fails e and e.kind is :not_found
+    expect names_listed(meg) == ["Ann", "Manager"]
+  })
+}
+
+test "an invitation that's sent or accepted as its sender is removed is never left waiting" {
+  play(() => {
+    (meg, ann) = (signed_in("meg"), hired("Ann", :manager))
+    (id, code) = (id_of(meg, "Ann"), invite(ann, "Pat", :cashier))
+    removal = each(Server.people.set_disabled(id, true), Server.people.set_role(id, :cashier))
+    simulate(only: [], () => {
+      worked = tasks.map_index(3, i => match i {
+        0 => meg.post_call(removal).status() == 200
+        1 => accept(code)
+        else => ann.post_call(Server.people.invite("Spare", "spare@example.com", :manager)).status()
+          == 200
+      })
+
+      expect worked[0]
+      expect names_listed(meg).filter(name => name != "Pat") == ["Ann", "Manager"]
+      expect names_listed(meg).has("Pat") == worked[1]
+    })
   })
 }
 

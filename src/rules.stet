@@ -1,5 +1,5 @@
 // The rules that every change has to follow. Each is tested as a change is saved, and `stet prove`
-// shows that no mutation can break it, including any that's added later.
+// shows of all but one that no mutation can break it, including any that's added later.
 part of state
 
 pub State is saved_state.Stored {
@@ -9,7 +9,7 @@ pub State is saved_state.Stored {
 
   fn rules(before: State, after: State, edit tx: saved_state.Tx) {
     // A new table won't compile until it's listed here.
-    State { names, hours, reports, explanations, readings } = after
+    State { names, hours, reports, inviters, explanations, readings } = after
     by_manager = tx.role >= Role.manager.rank()
 
     // The first manager's name is added with their account.
@@ -19,6 +19,16 @@ pub State is saved_state.Stored {
 
     kept_named = tx.keeps_rule("only a manager can change a name", named)
     proved require kept_named
+
+    own_invitation =
+      inviters.all_new_values(before.inviters, id => copy id, id => by_manager and id == tx.user_id)
+    kept_own_invitation =
+      tx.keeps_rule("an invitation is in the name of the manager who sent it", own_invitation)
+    proved require kept_own_invitation
+
+    // This one is only tested, since a proof can't follow what the library does to the accounts.
+    vouched_for = has_only_managers_invitations(after, tx.members)
+    tx.guard_rule("an invitation ends when its sender stops being a manager", vouched_for)
 
     set_by_manager = hours.all_changes(before.hours, (_, _, _) => by_manager)
     kept_set_by_manager = tx.keeps_rule("only a manager can set the hours", set_by_manager)
@@ -96,6 +106,16 @@ pub State is saved_state.Stored {
     kept_zone_loads = checks.keeps_rule("the store's time zone loads", zone_loads)
     proved require kept_zone_loads
   }
+}
+
+// A change to an account doesn't show in the tables, so this looks at every invitation.
+fn has_only_managers_invitations(after: State, accounts: members.Members) -> Bool {
+  after.inviters.all().to_list().all(((id, sender_id)) => {
+    if accounts.get(id)?.invited != true { return true }
+    accounts.get(sender_id) is some(sender)
+      and sender.role >= Role.manager.rank()
+      and not sender.disabled
+  })
 }
 
 // This covers a report that's filed in the same change.

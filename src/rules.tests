@@ -2,6 +2,7 @@
 // rule were weakened or removed.
 
 import time
+import server/password_reset
 import ../share/ratings { Area }
 import ./check_in { found }
 import ./report { Correction }
@@ -57,6 +58,26 @@ test "only a manager can change a name" {
   expect broken_rule("meg", db => db.names.put("ann", "Annie")) is none
   expect broken_rule("ann", db => db.names.put(each("ann", "bo"), "Annie")) == rule
   expect broken_rule("cy", db => db.names.remove("cy")) == rule
+}
+
+test "an invitation is in the name of the manager who sent it" {
+  rule = "an invitation is in the name of the manager who sent it"
+  expect broken_rule("meg", db => db.inviters.put("cy", "meg")) is none
+  expect broken_rule(each("meg", "ann"), db => db.inviters.put("cy", "ann")) == rule
+}
+
+test "an invitation ends when its sender stops being a manager" {
+  var tx = saved_state.fake_tx("meg", now, Role.manager.rank()), db = State {}
+  allowed = members.allowed_by_app()
+  sender = members.add_account(edit tx, "ann@example.com", members.no_password(), database).id
+  invitee = password_reset.invite(edit tx, "pat@example.com", allowed, database).id
+  db.inviters.put(invitee, sender)
+
+  (role, is_disabled) = (each(Role.manager, :cashier), each(false, true))
+  members.set_role(edit tx, sender, role.rank(), allowed, database)
+  if is_disabled { members.disable(edit tx, sender, allowed, database) }
+  saved_state.run_rules(db, db, edit tx)
+  expect (tx.broken_rule is none) == (role is :manager and not is_disabled)
 }
 
 test "a report's cashier has a name" {

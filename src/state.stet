@@ -45,6 +45,9 @@ pub type State {
   hours: store.Table<Int, Hours> = store.Table(),          // by the number of their first shift
   reports: Reports = store.Table(),
 
+  // The manager who last invited each user, by user id. The oldest invitations have none.
+  inviters: store.Table<Text, Text> = store.Table(),
+
   // By shift. These may be personal, so each is private to the shift's cashier.
   explanations: store.Table<Int, Private<Explanation>> = store.Table(),
   readings: store.Table<Int, Private<Reading>> = store.Table(),
