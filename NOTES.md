@@ -18,8 +18,6 @@
    held against you". Instead, they could be ranked by how many things they fixed.
 7. **May an explanation be rewritten once it has a reply?** It may, and it's then unread again. But
    the first words are gone, and the reply stays under the new ones. Instead, both could be kept.
-9. **May two people have the same name?** They may. Their figures are kept apart, but the log and
-   the problems show only the name. Instead, a second "Sam" could be refused.
 10. **Should dates have a year?** Only the log's heading has one, so "All time" mixes the years.
 
 ## Rules that always hold
@@ -104,3 +102,6 @@
   caught up. Every screen still shows the reports that are ahead of it.
 - Someone whose account is disabled keeps their record.
 - An invitation from before senders were recorded stays until it expires, or is sent again.
+- An invitation or a renaming can't give someone another person's name, ignoring capitals and spaces
+  at the ends. Disabled and invited people count. Names that are shared already may stay, and each
+  manager that the server's settings add is called "Manager" until they're renamed.

@@ -1,6 +1,25 @@
 // The ways to change the tables. Each refuses in words that the person will understand.
 part of state
 
+pub fn State.set_name(edit self, id: Str, name: UserName) {
+  // It's refused just when it would give them a name that's someone else's. One that they already
+  // share may stay.
+  claim fails
+    == (not (old self).is_named(id, name) and any other: Text { (old self).is_named(other, name) })
+  claim if succeeds { @names.row(id) == name }
+
+  wanted = unicode.name_key(name)
+  is_theirs = @names.get(id) is some(own) and unicode.name_key(own) == wanted
+  if not is_theirs and @names.all().values().any(other => unicode.name_key(other) == wanted) {
+    fail calls.invalid(
+      "Someone else has that name, and their shifts would be mixed up. Try adding an initial.",
+      field: "name",
+    )
+  }
+
+  @names.put(id, name)
+}
+
 pub fn State.note_invitation(edit self, tx: saved_state.Tx, id: Str) {
   @inviters.put(id, tx.user_id)
 }

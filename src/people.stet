@@ -65,7 +65,7 @@ Invitation is backend.Change {
   fn save(self, staff: Staff, edit db: State, edit tx: Tx) {
     member = password_reset.invite(edit tx, @email, members.as_staff(staff), database)
     members.set_role(edit tx, member.id, @role.rank(), members.as_staff(staff), database)
-    db.names.put(member.id, @name)
+    db.set_name(member.id, @name)
     db.note_invitation(tx, member.id)
   }
 }
@@ -87,7 +87,7 @@ fn withdraw_all_from(staff: Staff, edit db: State, edit tx: Tx, sender_id: Str) 
 // Verdicts are shown by name, so a cashier can't change theirs to someone else's.
 export mutation rename(_: Staff, edit db: State, id: Text, name: Edit<UserName>) -> UserName {
   new_name = name.over(db.names.get(id) else fail calls.not_found())
-  db.names.put(id, new_name)
+  db.set_name(id, new_name)
   new_name
 }
 

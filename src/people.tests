@@ -1,7 +1,7 @@
 import calls { Edit }
 import tasks
 import test_tabs { css }
-import server/scenarios { TestClient, anonymous, checkpoint, wait }
+import server/scenarios { TestClient, anonymous, checkpoint, kill, start, wait }
 import ./account { mailed_code, signed_in }
 import ./check_in { arrive, open_store }
 import ./explanations { explain_as }
@@ -115,6 +115,87 @@ test "a manager renames someone, and a cashier can't even rename themselves"
     office.type("Name to show beside their shifts", "Annie")
     office.click("Save name")
     expect office.is_visible("Annie") and ann.send(Server.account.me()).name == "Annie"
+  })
+}
+
+const name_taken =
+  "Someone else has that name, and their shifts would be mixed up. Try adding an initial."
+
+test "nobody is given another's name, even one who is disabled or only invited" with scenarios {
+  play(() => {
+    (meg, _, _) = (signed_in("meg"), hired("Sam"), hired("Bo"))
+    meg.send(Server.people.set_disabled(id_of(meg, "Sam"), true))
+    for _ in 0..2 {
+      meg.send(Server.people.invite("Sam K", "samk@example.com", :cashier))
+    }
+
+    meg.send(Server.people.invite("Zoë", "zoe@example.com", :cashier))
+
+    bo = id_of(meg, "Bo")
+    for name in ["sam", "SAM", " Sam ", "Sam\u{a0}", "sam k", "ZOË", "manager"] {
+      expect meg.send(Server.people.invite(name, "new@example.com", :cashier)) fails e
+        and e.message == name_taken
+      expect meg.send(Server.people.rename(bo, Edit.of("Bo", name))) fails e
+        and e.message == name_taken
+    }
+
+    expect meg.send(Server.people.invite("sam", "samk@example.com", :cashier)) fails e
+      and e.message == name_taken
+    expect meg.send(Server.people.rename(bo, Edit.of("Bo", "BO"))) == "BO"
+    expect meg.send(Server.people.list()).map(person => person.name).sorted()
+      == ["BO", "Manager", "Sam", "Sam K", "Zoë"]
+
+    meg.send(Server.people.withdraw(id_of(meg, "Sam K")))
+    expect meg.send(Server.people.rename(bo, Edit.of("BO", "Sam K"))) == "Sam K"
+  })
+}
+
+test "a name that's shared already may stay, but nobody else can take it" with scenarios {
+  play(() => {
+    kill()
+    start(["ADMIN_EMAIL=max@example.com"])
+    max = signed_in("max")
+    expect max.send(Server.people.list()).map(person => person.name) == ["Manager", "Manager"]
+    expect max.send(Server.people.rename(id_of(max, "Manager"), Edit.of("Manager", "MANAGER")))
+      == "MANAGER"
+    expect max.send(Server.people.invite("Manager", "new@example.com", :cashier)) fails e
+      and e.message == name_taken
+  })
+}
+
+test "when two people are given one name at once, just one gets it" with scenarios {
+  play(() => {
+    (meg, _) = (signed_in("meg"), hired("Bo"))
+    bo = id_of(meg, "Bo")
+    simulate(only: [], () => {
+      statuses = tasks.map_index(2, i => if i == 0 {
+        meg.post_call(Server.people.invite("Sam", "sam@example.com", :cashier)).status()
+      } else {
+        meg.post_call(Server.people.rename(bo, Edit.of("Bo", "Sam"))).status()
+      })
+
+      expect statuses.sorted() == [200, 400]
+    })
+  })
+}
+
+test "both dialogs say why a name is refused" with scenarios, test_tabs {
+  play(() => {
+    _ = hired("Bo")
+    office = signed_in("meg").open_tab("/people")
+    if each(false, true) {
+      office.click("Invite someone")
+      office.type("Their name", "manager")
+      office.type("Their email", "new@example.com")
+      office.click("Send invitation")
+    } else {
+      office.click("Change Bo")
+      office.click("Rename")
+      office.type("Name to show beside their shifts", "MANAGER")
+      office.click("Save name")
+    }
+
+    expect office.has_text(css("dialog"), name_taken)
   })
 }
 

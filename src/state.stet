@@ -8,6 +8,7 @@ part terms
 part proofs/state
 
 import calls
+import unicode
 import server/backend { Staff, User }
 import server/members
 import server/private_rows

@@ -22,6 +22,11 @@ pub spec fn State.has_hours_by(self, shift: Int) -> Bool {
   any first: Int { first <= shift and @hours.row(first) is not none }
 }
 
+// Someone has this name, apart from its capitals and any spaces at its ends.
+pub spec fn State.is_named(self, id: Str, name: Str) -> Bool {
+  @names.row(id) is some(saved) and unicode.name_key(saved) == unicode.name_key(name)
+}
+
 pub spec fn State.cashier_name(self, shift: Int) -> Text? {
   @names.row((try @reports.row(shift)).cashier_id)
 }
