@@ -18,7 +18,6 @@
    held against you". Instead, they could be ranked by how many things they fixed.
 7. **May an explanation be rewritten once it has a reply?** It may, and it's then unread again. But
    the first words are gone, and the reply stays under the new ones. Instead, both could be kept.
-10. **Should dates have a year?** Only the log's heading has one, so "All time" mixes the years.
 
 ## Rules that always hold
 ### Reports
@@ -68,6 +67,7 @@
 - A day has two to four shifts, which start at least two hours apart. Each lasts until the next one
   starts, so in a store that closes overnight, the opener's report judges the closer.
 - A shift belongs to the day on which it starts, and all times are the store's.
+- A date outside the store's current year shows its year.
 - A shift's report opens 30 minutes before it starts, and closes when the next one opens.
 - While the cashier before has to wait, their check-in screen has no form, and says when they can
   file. From then on it's a double, which counts, and is marked on the first shift's screen.

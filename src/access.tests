@@ -106,6 +106,7 @@ fn play_in_open_store(scene: fn()) {
 // prove it in privacy.stet.
 const open_to_cashiers: [Str] = [
   "account/me",
+  "calendar/this_year",
   "check_in/correct",
   "check_in/current",
   "check_in/file",

@@ -10,6 +10,7 @@ import server/backend { Now, Tx, User }
 import ../share/period { Period }
 import ../share/ratings { Findings }
 import ./account
+import ./calendar
 import ./check_in
 import ./explanations
 import ./records
@@ -30,6 +31,16 @@ pub fn me_keeps_secrets(a: State, b: State, user: User) -> ProofOnly<Bool> fails
 
   one = reply(() => account.me(user, a))
   other = reply(() => account.me(user, b))
+  proof_only(identical(one, other))
+}
+
+pub fn year_keeps_secrets(a: State, b: State, user: User, now: Now) -> ProofOnly<Bool>
+    fails nothing {
+  proved require a.looks_like(b, user)
+  claim result
+
+  one = reply(() => calendar.this_year(user, a, now))
+  other = reply(() => calendar.this_year(user, b, now))
   proof_only(identical(one, other))
 }
 

@@ -5,6 +5,7 @@ import locale
 import time
 import ../../share/ratings { Findings }
 import ../../src/account
+import ../../src/calendar
 import ../../src/check_in { CheckIn }
 import ./findings_fields { FindingsFields }
 import ./last_shift { LastShift }
@@ -15,15 +16,20 @@ import ./wording { day_text, hours_text, late_warning }
 view CheckInScreen() at "/check-in" in Shell {
   live found = await Server.check_in.current()
   live me = await Server.account.me()
+  live this_year = await Server.calendar.this_year()
 
-  if @found is some(open) { <OpenShift open={open} name={@me.name}/> } else { <NoHours/> }
+  if @found is some(open) {
+    <OpenShift open={open} name={@me.name} this_year={@this_year}/>
+  } else {
+    <NoHours/>
+  }
 }
 
-view OpenShift(open: CheckIn, name: Str) {
+view OpenShift(open: CheckIn, name: Str, this_year: Int?) {
   <div class="stack reading-width">
     <Heading
       title="{open.shift.name} shift"
-      about="{day_text(open.shift.day)}, {hours_text(open.shift)}"
+      about="{day_text(open.shift.day, this_year)}, {hours_text(open.shift)}"
     />
     match open.filer {
       :nobody => if open.kept_until is some(until) {
@@ -39,7 +45,11 @@ view OpenShift(open: CheckIn, name: Str) {
         headline="Someone has already checked in for this shift."
       />
     }
-    <LastShift open_shift={open.shift.number} is_rating={open.filer is :nobody}/>
+    <LastShift
+      open_shift={open.shift.number}
+      is_rating={open.filer is :nobody}
+      this_year={this_year}
+    />
   </div>
 }
 

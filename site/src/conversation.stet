@@ -5,15 +5,15 @@ import ../../src/explanations { Thread }
 import ../../src/inbox
 import ./wording { clock_text }
 
-pub view Conversation(thread: Thread, day: time.Date, may_answer: Bool) {
+pub view Conversation(thread: Thread, day: time.Date, this_year: Int?, may_answer: Bool) {
   <p class="quote">{thread.text}</p>
   <small class="muted">
-    "Written {clock_text(thread.written, day)} · {if thread.is_unread { "Not read yet" } else { "Read" }}"
+    "Written {clock_text(thread.written, day, this_year)} · {if thread.is_unread { "Not read yet" } else { "Read" }}"
   </small>
   if thread.reply is some(reply) {
     <div class="reply">
       <small class="muted">
-        "{reply.manager else "Your manager"} replied {clock_text(reply.written, day)}"
+        "{reply.manager else "Your manager"} replied {clock_text(reply.written, day, this_year)}"
       </small>
       <p>{reply.text}</p>
     </div>

@@ -5,7 +5,13 @@ import time
 import ../../src/explanations { Thread, Words }
 import ./conversation { Conversation }
 
-pub view ExplanationCard(shift: Int, day: time.Date, thread: Thread?, is_mine: Bool) {
+pub view ExplanationCard(
+  shift: Int,
+  day: time.Date,
+  this_year: Int?,
+  thread: Thread?,
+  is_mine: Bool,
+) {
   var is_editing = false
 
   <article class="card stack explanation" aria-label="Explanation">
@@ -16,7 +22,7 @@ pub view ExplanationCard(shift: Int, day: time.Date, thread: Thread?, is_mine: B
       <ExplanationForm shift={shift} text={thread?.text else ""} on.close={@is_editing = false}/>
     } else {
       if thread is some(shown) {
-        <Conversation thread={shown} day={day} may_answer={not is_mine}/>
+        <Conversation thread={shown} day={day} this_year={this_year} may_answer={not is_mine}/>
       } else {
         <p class="muted">
           "Was there a delivery, a rush or a broken machine? Only you and your manager can read what you write."

@@ -4,14 +4,14 @@ import ../../src/records
 import ./marks { AreaVerdict }
 import ./wording { outcome_label, shift_text }
 
-pub view LastShift(open_shift: Int, is_rating: Bool) {
+pub view LastShift(open_shift: Int, is_rating: Bool, this_year: Int?) {
   live record = Server.records.record(none, :month)
 
   if @record?.shifts.first_where(worked => worked.shift.number < open_shift) is some(last) {
     <article class="card stack last-shift">
       <hgroup>
         <h2>"How you left it last time"</h2>
-        <a href="/shifts/{last.shift.number}">{shift_text(last.shift)}</a>
+        <a href="/shifts/{last.shift.number}">{shift_text(last.shift, this_year)}</a>
       </hgroup>
       <div class="row">
         if last.outcome is :judged(handover) {

@@ -5,19 +5,21 @@ import time
 import widgets/tooltips
 import ../../share/ratings { Area }
 import ../../share/verdicts { Handover, Verdict }
+import ../../src/calendar
 import ../../src/shift_log { Entry, LoggedDay, Week }
 import ./layout { Heading }
 import ./marks { AreaIcon, VerdictBadge, VerdictIcon }
 import ./shell { NoHours, Shell }
-import ./wording { outcome_label }
+import ./wording { date_text, outcome_label }
 
 view LogScreen(week: time.Date? = none) at "/log" in Shell {
   live found = await Server.shift_log.week(week)
+  live this_year = await Server.calendar.this_year()
 
-  if @found is some(shown) { <WeekLog week={shown}/> } else { <NoHours/> }
+  if @found is some(shown) { <WeekLog week={shown} this_year={@this_year}/> } else { <NoHours/> }
 }
 
-view WeekLog(week: Week) {
+view WeekLog(week: Week, this_year: Int?) {
   <Heading title="Shift log" about="The week of {locale.date(week.monday, :long)}">
     <div class="row">
       if week.earlier is some(monday) {
@@ -34,16 +36,16 @@ view WeekLog(week: Week) {
     }
   </div>
   <ol class="days">
-    for logged in week.days { <DayRow logged={logged}/> }
+    for logged in week.days { <DayRow logged={logged} this_year={this_year}/> }
   </ol>
   <tooltips.Tooltips/>
 }
 
-view DayRow(logged: LoggedDay) {
+view DayRow(logged: LoggedDay, this_year: Int?) {
   <li class="day">
     <h2>
       {locale.date(logged.day, :short_weekday)} <small class="muted">
-        " {locale.date(logged.day, :month_and_day)}"
+        " {date_text(logged.day, this_year)}"
       </small>
     </h2>
     <div class="entries">

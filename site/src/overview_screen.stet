@@ -1,6 +1,7 @@
 // What a manager sees first.
 import ../../share/period { Period }
 import ../../share/ratings { Area }
+import ../../src/calendar
 import ../../src/overview { Latest, Overview }
 import ./heat_maps { WhenProblemsStart }
 import ./layout { Heading }
@@ -14,10 +15,11 @@ import ./wording { shift_text }
 
 view OverviewScreen(edit period: Period = :month) at "/overview" in Shell {
   live found = await Server.overview.overview(@period)
+  live this_year = await Server.calendar.this_year()
 
   if @found is some(overview) {
     if overview.latest is some(latest) {
-      <LatestReport latest={latest}/>
+      <LatestReport latest={latest} this_year={@this_year}/>
       <Trends overview={overview} period={edit @period}/>
     } else {
       <NoReports/>
@@ -36,10 +38,10 @@ view NoReports() {
   </div>
 }
 
-view LatestReport(latest: Latest) {
+view LatestReport(latest: Latest, this_year: Int?) {
   <Heading
     title="The store at the last check-in"
-    about="{shift_text(latest.turn.shift)}, as {latest.turn.cashier} found it"
+    about="{shift_text(latest.turn.shift, this_year)}, as {latest.turn.cashier} found it"
   />
   <Tiles>
     for area in Area.all {
@@ -47,7 +49,7 @@ view LatestReport(latest: Latest) {
       <Tile class={rating.name} title={area.label} headline={rating.label}>
         view icon() { <AreaIcon area={area}/> }
         if latest.problems.first_where(it => it.area == area) is some(problem) {
-          <Origin problem={problem}/>
+          <Origin problem={problem} this_year={this_year}/>
         }
       </Tile>
     }

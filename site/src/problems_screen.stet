@@ -4,6 +4,7 @@ import extra/data_table
 import extra/data_table { DataTable, FilterOption }
 import ../../share/period { Period }
 import ../../share/ratings { Area }
+import ../../src/calendar
 import ../../src/problems { Traced, Turn }
 import ../../src/tracing { Ending }
 import ./layout { Heading }
@@ -32,12 +33,13 @@ data Row {
 
 Row is fields.Fields
 
-fn row_of(problem: Traced) -> Row {
+fn row_of(problem: Traced, this_year: Int?) -> Row {
   Traced { area, origin, gap, first_seen, times_found, ending, fixer } = problem
 
   // What a late report found may have begun on its own shift.
   bound = if gap == :found_late { "During or before" } else { "Before" }
-  began = origin.map(turn => shift_text(turn.shift)) else "{bound} {shift_text(first_seen)}"
+  began = origin.map(turn => shift_text(turn.shift, this_year))
+    else "{bound} {shift_text(first_seen, this_year)}"
   remark = match origin?.is_explained {
     none => "Untraced"
     some(true) => "Explained"
@@ -63,9 +65,10 @@ fn problem_columns() -> List<data_table.Column> {
 
 view ProblemsScreen(edit period: Period = :month) at "/problems" in Shell {
   live problems = await Server.problems.list(@period)
+  live this_year = await Server.calendar.this_year()
   live columns = problem_columns()
   live table = data_table.table(
-    @problems.map(row_of),
+    @problems.map(problem => row_of(problem, @this_year)),
     problem => "{problem.area.name} {problem.first_seen}",
     @columns,
   )

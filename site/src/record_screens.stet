@@ -3,6 +3,7 @@ import extra/data_table
 import ../../share/period { Period }
 import ../../share/ratings { Area }
 import ../../share/verdicts { Verdict }
+import ../../src/calendar
 import ../../src/records { Record, Worked }
 import ./layout { Heading }
 import ./marks { VerdictBadge, VerdictIcon }
@@ -13,20 +14,22 @@ import ./wording { outcome_label, shift_text }
 
 view OwnRecord(edit period: Period = :month) at "/record" in Shell {
   live record = await Server.records.record(none, @period)
+  live this_year = await Server.calendar.this_year()
 
   <Heading title="My record" about={summary(@record)}>
     <PeriodPicker period={edit @period}/>
   </Heading>
-  <RecordBody record={@record}/>
+  <RecordBody record={@record} this_year={@this_year}/>
 }
 
 view TheirRecord(id: Text, edit period: Period = :month) at "/people/{id}" in Shell {
   live record = await Server.records.record(id, @period)
+  live this_year = await Server.calendar.this_year()
 
   <Heading title="{@record.name}'s record" about={summary(@record)}>
     <PeriodPicker period={edit @period}/>
   </Heading>
-  <RecordBody record={@record}/>
+  <RecordBody record={@record} this_year={@this_year}/>
 }
 
 fn summary(record: Record) -> Text {
@@ -37,7 +40,7 @@ fn summary(record: Record) -> Text {
   "{worked} Fixed {record.tally.fixed} of {found_poor.with_noun("thing", "things")} found poor."
 }
 
-view RecordBody(record: Record) {
+view RecordBody(record: Record, this_year: Int?) {
   <Tiles>
     for verdict in Verdict.all {
       <Tile
@@ -50,7 +53,7 @@ view RecordBody(record: Record) {
       </Tile>
     }
   </Tiles>
-  <ShiftTable shifts={record.shifts}/>
+  <ShiftTable shifts={record.shifts} this_year={this_year}/>
 }
 
 fn shift_columns() -> List<data_table.Column> {
@@ -63,7 +66,7 @@ fn shift_columns() -> List<data_table.Column> {
   columns
 }
 
-view ShiftTable(shifts: List<Worked>) {
+view ShiftTable(shifts: List<Worked>, this_year: Int?) {
   live columns = shift_columns()
   live table = data_table.table(shifts, worked => "{worked.shift.number}", @columns)
 
@@ -72,12 +75,14 @@ view ShiftTable(shifts: List<Worked>) {
     label="Shifts"
     empty="No shifts in this time. Each one that's checked in for is listed here."
   >
-    view cell(worked, field) { <ShiftCell worked={worked} field={field}/> }
+    view cell(worked, field) {
+      <ShiftCell worked={worked} field={field} this_year={this_year}/>
+    }
   </data_table.Table>
   if @table.page_count > 1 { <data_table.Footer table={@table}/> }
 }
 
-view ShiftCell(worked: Worked, field: Str) {
+view ShiftCell(worked: Worked, field: Str, this_year: Int?) {
   if Area.from_name(field) is some(area) {
     if worked.outcome is :judged(handover) {
       <VerdictBadge verdict={handover.verdict(area)}/>
@@ -94,6 +99,8 @@ view ShiftCell(worked: Worked, field: Str) {
       <span class="muted">{outcome_label(worked.outcome)}</span>
     }
   } else {
-    <a class="row-link" href="/shifts/{worked.shift.number}">{shift_text(worked.shift)}</a>
+    <a class="row-link" href="/shifts/{worked.shift.number}">
+      {shift_text(worked.shift, this_year)}
+    </a>
   }
 }

@@ -10,7 +10,13 @@ import ./findings_fields { FindingsFields }
 import ./wording { clock_text, late_warning }
 
 // A time on any day but `day` is shown with its date.
-pub view ReportCard(title: Str, filing: Filing?, day: time.Date, children: view()) {
+pub view ReportCard(
+  title: Str,
+  filing: Filing?,
+  day: time.Date,
+  this_year: Int?,
+  children: view(),
+) {
   <article class="card stack report" aria-label={title}>
     <div class="row">
       <h2>{title}</h2>
@@ -21,11 +27,11 @@ pub view ReportCard(title: Str, filing: Filing?, day: time.Date, children: view(
     </div>
     if filing is some(filed) {
       by = filed.cashier.map(name => " by {name}") else ""
-      <p class="muted">"Filed{by} {clock_text(filed.filed, day)}"</p>
+      <p class="muted">"Filed{by} {clock_text(filed.filed, day, this_year)}"</p>
       if not filed.findings.note.is_blank() { <p class="quote">{filed.findings.note}</p> }
       if filed.amendment is some(amendment) {
         <p class="alert warning">
-          "Corrected {clock_text(amendment.made, day)}. {changes(amendment, filed.findings)}"
+          "Corrected {clock_text(amendment.made, day, this_year)}. {changes(amendment, filed.findings)}"
         </p>
       }
     } else {

@@ -2,6 +2,7 @@
 import ../../share/ratings { Area }
 import ../../share/verdicts { Outcome }
 import ../../src/account
+import ../../src/calendar
 import ../../src/explanations
 import ../../src/problems
 import ../../src/shifts { Filing, Sheet }
@@ -18,27 +19,49 @@ view ShiftScreen(number: Int) at "/shifts/{number}" in Shell {
   live sheet = await Server.shifts.sheet(number)
   live thread = await Server.explanations.thread(number)
   live me = await Server.account.me()
+  live this_year = await Server.calendar.this_year()
   live shift = @sheet.shift
 
-  <Heading title={title_of(@sheet)} about="{day_text(@shift.day)}, {hours_text(@shift)}"/>
+  <Heading
+    title={title_of(@sheet)}
+    about="{day_text(@shift.day, @this_year)}, {hours_text(@shift)}"
+  />
   for text in caveats(@sheet) { <p class="alert">{text}</p> }
   <Tiles>
     for area in Area.all {
       <AreaTile sheet={@sheet} area={area}>
-        if @me.is_manager { <OriginOf shift={number} area={area}/> }
+        if @me.is_manager {
+          <OriginOf shift={number} area={area} this_year={@this_year}/>
+        }
       </AreaTile>
     }
   </Tiles>
   if @sheet.is_mine or @thread is not none {
-    <ExplanationCard shift={number} day={@shift.day} thread={@thread} is_mine={@sheet.is_mine}/>
+    <ExplanationCard
+      shift={number}
+      day={@shift.day}
+      this_year={@this_year}
+      thread={@thread}
+      is_mine={@sheet.is_mine}
+    />
   }
   <div class="columns">
-    <ReportCard title="Arrival report" filing={@sheet.arrival} day={@shift.day}>
+    <ReportCard
+      title="Arrival report"
+      filing={@sheet.arrival}
+      day={@shift.day}
+      this_year={@this_year}
+    >
       if @sheet.is_mine and @sheet.arrival is some(own) and not own.is_locked {
         <CorrectButton shift={number} filing={own} is_past_first_hour={@sheet.is_past_first_hour}/>
       }
     </ReportCard>
-    <ReportCard title="Next cashier's report" filing={@sheet.next} day={@shift.day}/>
+    <ReportCard
+      title="Next cashier's report"
+      filing={@sheet.next}
+      day={@shift.day}
+      this_year={@this_year}
+    />
   </div>
 }
 
@@ -101,10 +124,10 @@ view Seen(label: Str, filing: Filing?, area: Area) {
   </div>
 }
 
-view OriginOf(shift: Int, area: Area) {
+view OriginOf(shift: Int, area: Area, this_year: Int?) {
   live found = Server.problems.found_by(shift)
 
   if @found?.first_where(problem => problem.area == area) is some(problem) {
-    <Origin problem={problem}/>
+    <Origin problem={problem} this_year={this_year}/>
   }
 }

@@ -1,0 +1,9 @@
+// The store's own year, which the page leaves out of its dates.
+import server/backend { Now, User }
+import ./state { State }
+
+// This is none until a manager has set the hours, and there are no dates to show.
+export query this_year(_: User, db: State, now: Now) -> Int? {
+  schedule = try db.schedule()
+  schedule.clock(schedule.open_shift(now), now).date.year
+}
