@@ -1,23 +1,7 @@
 # Notes
 
 ## Open questions
-1. **Which shifts are "on both sides" of a missing report?** A report is made at a handover, so we
-   take them to be the shift that ends there and the one that begins there. If Tuesday afternoon has
-   no report, Tuesday morning and Tuesday afternoon are unjudged. Tuesday night is judged as usual,
-   since its own report and the next one are both in.
-4. **What if the wrong person files a shift's report?** It can't be withdrawn or handed to someone
-   else, since that would also be a way out of a bad verdict. They can attach an explanation.
-   There's no rota, so the app can't tell who was meant to work, or whose report is missing.
-   Instead, a manager could void it.
-5. **Should a cashier wait to see how their last shift was judged?** If they work every other shift,
-   the report that judged it is also the one before the report that they're about to file. The
-   check-in screen holds those verdicts back until they've filed, but the shift that it links to
-   shows them, and so does their record. Those could wait too.
-6. **Is a low repair rate a kind of blame?** Something that's found poor and left poor is never
-   "let slip", but it lowers the rate that cashiers are ranked by. The form says that it's "never
-   held against you". Instead, they could be ranked by how many things they fixed.
-7. **May an explanation be rewritten once it has a reply?** It may, and it's then unread again. But
-   the first words are gone, and the reply stays under the new ones. Instead, both could be kept.
+None.
 
 ## Rules that always hold
 ### Reports
@@ -28,7 +12,8 @@
 - Only its cashier can correct a report. What they first said, and when they last changed it, stay
   on record.
 - A report locks when the next cashier files theirs. Nobody can change it then, even a manager.
-- A report is never removed, and its cashier's name is kept.
+- A report is never removed or handed to someone else, and its cashier's name is kept. Someone who
+  filed the wrong shift's report can only explain that.
 - The store's saved time zone is always a real one, and its shifts always make up a day.
 - Changing the store's hours never changes the day, name or start of a shift that has a report.
 
@@ -36,7 +21,8 @@
 - Each area of a shift is judged by its own report and the next shift's: poor then fine is *fixed*,
   fine then fine is *kept up*, poor then poor is *inherited*, and fine then poor is *let slip*.
 - Nobody is blamed for something that was already poor when they arrived.
-- A missing report leaves the shifts on both sides of it unjudged.
+- A missing report leaves the shifts on both sides of it unjudged. Those are the shift that ends at
+  that handover and the one that begins there, and no others.
 - A late report never gives anyone blame or credit, so it leaves those two unjudged as well. A
   report is *late* if it's filed, or any of its ratings is changed, more than an hour after its shift
   starts. Putting the rating back doesn't undo that, and changing only the note never makes it late.
@@ -72,7 +58,7 @@
 - While the cashier before has to wait, their check-in screen has no form, and says when they can
   file. From then on it's a double, which counts, and is marked on the first shift's screen.
 - The check-in form doesn't show the previous report, or verdicts that give it away, so a cashier
-  rates what they see.
+  rates what they see. Their record and their own last shift still show those verdicts.
 - If the next report is missing, a report locks when any later one is filed.
 - A late report is accepted, shown and locked like any other, and its ratings make up problems.
 - The overview counts the period's late reports among those filed, and apart from the missing ones.
@@ -92,11 +78,14 @@
 - If an area is poor on both sides of a missing report, that's two problems, since it may have been
   fixed in between. The second is untraced.
 - A repair rate is what someone fixed, out of what they found poor on their judged shifts.
+  Cashiers are ranked by it. The form says that what's already poor never counts as your slip, and
+  that fixing it counts for you, and promises no more than that.
 - An explanation that's changed after a manager has read it is unread again.
 - "Mark as read" can't be pressed while a reply is typed.
 - The inbox has every unread explanation, and the 20 read ones whose shifts are newest.
 - A report may have a note, which a manager and the cashier of the shift before can read.
-- An explanation can be changed at any time, but not removed. It has one reply at a time.
+- An explanation can be changed at any time, but not removed. It has one reply at a time. If it's
+  changed after a reply, the first words are gone and the reply stays.
 - "7 days" is the open shift's day and the six before it, and the longer periods count likewise.
 - If the server's clock is set back behind the latest report, no report can be filed until it has
   caught up. Every screen still shows the reports that are ahead of it.

@@ -278,6 +278,10 @@ test "a cashier has to rate all four areas, and the next to look is told that it
     (ann, bo) = (hired("Ann").open_tab("/"), hired("Bo").open_tab("/"))
     expect ann.is_visible("Morning shift") and ann.count(css(".alert")) == 0
     expect ann.has_text(css("header p"), "Mon, Mar 1, 6:00")
+    expect ann.has_text(
+      css("form p"),
+      "What's already poor never counts as your slip, and fixing it counts for you.",
+    )
     ann.click("Shelves fine")
     ann.click("File as Ann")
     expect ann.count(css(".field-error")) == 3
