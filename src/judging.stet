@@ -1,7 +1,7 @@
 // Judges a shift by its own report and the next one.
-import ../share/ratings { Area }
+import ../share/ratings { Area, Findings }
 import ../share/verdicts { Handover, Outcome, Verdict }
-import ./report { Reports }
+import ./report { Report, Reports }
 import ./schedule { Schedule }
 
 // This finds both reports itself, so no caller can pair the wrong two. `open_shift` only tells a
@@ -43,6 +43,22 @@ pub fn outcome(reports: Reports, schedule: Schedule, shift: Int, open_shift: Int
     (none, _) if shift == open_shift => :awaiting_report
     (none, _) => :not_begun
   }
+}
+
+// Whatever a report said, once its cashier has changed a rating more than an hour in, neither they
+// nor the cashier before gets any blame or credit from it.
+pub proof fn late_change_judges_nobody(
+  reports: Reports,
+  schedule: Schedule,
+  shift: Int,
+  was: Report,
+  findings: Findings,
+  now: Moment,
+) {
+  require reports.row(shift) == was.corrected(findings, now) and shift > Int.min_value()
+  require findings.ratings != was.findings().ratings and now > schedule.start_of(shift) + 1h
+  claim if outcome(reports, schedule, shift, shift) returns own { own is not :judged(_) }
+  claim if outcome(reports, schedule, shift - 1, shift) returns before { before is not :judged(_) }
 }
 
 pub fn has_late_report(reports: Reports, schedule: Schedule, shift: Int) -> Bool {

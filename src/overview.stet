@@ -96,12 +96,24 @@ fn judged_shifts(reports: Reports, span: Span) -> List<Judged> {
       and one.shift == span.schedule.shift(one.shift.number)
   }
 
-  reports.all().from(span.first).keys().filter_map(number => judged_shift(reports, span, number))
+  filed = reports.all().from(span.first).keys()
+  numbers =
+    filed.filter(number => judging.outcome(reports, span.schedule, number, span.open) is :judged(_))
+  prove numbers.strictly_sorted((a, b) => a < b)
+  prove every number: Int {
+    numbers.has(number)
+      == (number >= span.first and judging.is_judged(reports, span.schedule, number))
+  }
+
+  numbers.map(number => judged_shift(reports, span, number))
 }
 
-fn judged_shift(reports: Reports, span: Span, number: Int) -> Judged? {
-  handover = try judging.outcome(reports, span.schedule, number, span.open).handover()
-  filed = reports.get(number) else panic("a shift that's judged has a report")
+fn judged_shift(reports: Reports, span: Span, number: Int) -> Judged {
+  claim result.shift.number == number
+
+  filed = reports.get(number) else panic("that shift has no report")
+  :judged(handover) =
+    judging.outcome(reports, span.schedule, number, span.open) else panic("that shift is unjudged")
   Judged { shift: span.schedule.shift(number), cashier_id: filed.cashier_id, handover }
 }
 
@@ -161,13 +173,27 @@ spec fn Standing.sums_up(self, db: State, own: [Judged]) -> Bool {
 fn standings(manager: Staff, db: State, judged: [Judged], late: [Late]) -> List<Standing> {
   claim are_standings_of(result, db, judged, late)
 
+  judged_by = judged.group_by(one => one.cashier_id)
   late_by = late.group_by(one => one.cashier_id)
-  var judged_by = judged.group_by(one => one.cashier_id)
-  for id, _ in late_by {
-    if not judged_by.has(id) { judged_by[id] = [] }
+  ids = judged_by.keys() + late_by.keys().filter(id => not judged_by.has(id))
+  prove every j in 0..ids.size {
+    every i in 0..j { ids[i] != ids[j] }
   }
 
-  judged_by.map((id, own) => standing_of(manager, db, id, own, late_by.get(id)?.size else 0))
+  prove every one in judged { ids.has(one.cashier_id) }
+  prove every one in late { ids.has(one.cashier_id) }
+  shown = ids.map(
+    id => standing_of(manager, db, id, judged_by.get(id) else [], late_by.get(id)?.size else 0)
+  )
+  prove every one in shown {
+    one.sums_up(db, judged.filter(own => own.cashier_id == one.id))
+  }
+
+  prove every one in shown {
+    one.late == late.filter(own => own.cashier_id == one.id).size
+  }
+
+  shown
 }
 
 fn standing_of(manager: Staff, db: State, id: Str, own: [Judged], late: Int) -> Standing {

@@ -22,8 +22,8 @@ pub fn Report.findings(self) -> Findings {
 
 // When a rating was last given or changed, which decides whether the report is late.
 pub fn Report.rated_at(self) -> Moment {
-  claim result >= @filed_at
   claim if @correction is none { result == @filed_at }
+  claim if @correction?.rated_at is some(saved) { result == max(@filed_at, saved) }
 
   // An older correction counts as a change of rating just if it differs from what was first said.
   claim if @correction is some(older) and older.rated_at is none {

@@ -73,7 +73,9 @@ view ReportForm(open: CheckIn, name: Str) {
   >
     <hgroup>
       <h2>"How did you find the store?"</h2>
-      <p>"Rate it as it was when you walked in. What's already poor never counts as your slip, and fixing it counts for you."</p>
+      <p>
+        "Rate it as it was when you walked in. What's already poor never counts as your slip, and fixing it counts for you."
+      </p>
     </hgroup>
     <FindingsFields findings={edit @draft}/>
     <button class="primary file">"File as {name}"</button>
