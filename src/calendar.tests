@@ -51,3 +51,16 @@ test "the year turns at the store's midnight, in the middle of the night shift" 
     expect plain_texts(tab, "header p") == ["Fri, Dec 31, 2027, 10:00 PM to 6:00 AM"]
   })
 }
+
+test "on a phone, a date that has its year fits its tile" with test_tabs {
+  play(() => {
+    wait(to_new_years_eve + 8h)
+    (meg, ann) = (open_store(), hired("Ann"))
+    arrive(ann, [:trash])
+    wait(24h)
+    tab = meg.open_tab(each("/overview", "/shifts/2"))
+    tab.resize(360, 800)
+    expect tab.texts(css(".origin a")) == ["Fri, Dec 31, 2027 · Afternoon"]
+    expect not tab.overflows_horizontally(css("html, .tile"))
+  })
+}

@@ -1,2 +1,2 @@
 .origin { font-size: 0.8125rem; color: var(--muted-foreground) }
-.origin a { white-space: nowrap }
+.origin a { display: inline-block }
