@@ -8,7 +8,8 @@ None.
 - Each shift has at most one arrival report. Whoever files it is that shift's cashier.
 - A report is filed in the cashier's own name, and only while its shift's report is open.
 - Until half an hour into a shift, whoever filed the report before can't take its report. That goes
-  for managers too.
+  for managers too, and for someone who is on both shifts.
+- Until then, if someone is on the shift, nobody else can take its report either.
 - Only its cashier can correct a report. What they first said, and when they last changed it, stay
   on record.
 - A report locks when the next cashier files theirs. Nobody can change it then, even a manager.
@@ -17,7 +18,21 @@ None.
 - The store's saved time zone is always a real one, and its shifts always make up a day.
 - Changing the store's hours never changes the day, name or start of a shift that has a report.
 
+### The roster
+- A shift has one *place*, with one person on it or nobody. Only a manager can change it, and nobody
+  can once the shift has started or has a report.
+- Only someone who has accepted their invitation and isn't disabled is put on a shift, and only
+  through this week and the next four. Disabling them empties those of their places that can still
+  be changed, for good.
+- When the hours change, a place follows its day and shift name. If there's no such shift any more,
+  it's dropped for good. Nobody is put on another day or shift name than the manager was shown.
+- A missing report is *missed* by the person who was on that shift when it started, and by nobody
+  else. It stays missed, whatever they explain.
+- A report that's filed by anyone but the person on the shift is a *cover*. The shift is the filer's,
+  and the person covered has missed nothing.
+
 ### Verdicts
+- Verdicts and problems come from the reports alone, whatever the roster says.
 - Each area of a shift is judged by its own report and the next shift's: poor then fine is *fixed*,
   fine then fine is *kept up*, poor then poor is *inherited*, and fine then poor is *let slip*.
 - Nobody is blamed for something that was already poor when they arrived.
@@ -41,10 +56,13 @@ None.
   shifts. They see the report that follows each of their shifts, without its cashier's name. They
   see no other report, and nobody else's record or explanation. They may learn whether a shift has
   a report.
+- A cashier also sees their own places, and can open and explain a shift that they missed, where
+  they're shown no report. They're never told who is on anyone else's shift, even one that they
+  covered. They may learn that someone is on the open one.
 - **A manager** can do all that a cashier can, and sees every shift, record and explanation. Only a
-  manager sets the hours, replies to explanations, and invites, renames, promotes or
-  disables people.
-- Only a shift's cashier can write or change its explanation.
+  manager sets the hours, sees and plans the roster, replies to explanations, and invites, renames,
+  promotes or disables people.
+- Only a shift's cashier, or the person who missed it, can write or change its explanation.
 - An invitation stops working when its sender stops being a manager. Disabling or demoting them
   withdraws each one that hasn't been accepted, for either role, and nothing brings it back. An
   invitation belongs to whoever sent it last.
@@ -57,12 +75,30 @@ None.
 - A shift's report opens 30 minutes before it starts, and closes when the next one opens.
 - While the cashier before has to wait, their check-in screen has no form, and says when they can
   file. From then on it's a double, which counts, and is marked on the first shift's screen.
+- While a report is kept for the person on its shift, others get no form either, and are told when
+  they can file if they're covering.
+- The roster's weeks run from Monday, and "this week" goes by the date in the store.
+- Filling a week copies who was on the week before, and not who filed. It fills only empty places
+  that can still be changed, skips disabled people, and says how many it filled.
+- Shift names match whatever their capitals, both in filling a week and in a change of hours. The
+  manager is told how many places a change dropped. Until the first report is filed, even a place
+  whose shift has started follows the new hours, since nobody can have missed it.
+- If a change of hours leaves a shift so short that its report closes before it starts, its place is
+  fixed from then on.
+- If two managers choose for one place, the later choice stands.
+- Someone's coming shifts include the open one, until it has a report.
+- Only managers see that a report was a cover. One who missed a shift still sees the report after it.
+- While the open shift has started and has no report, the overview says so, and who's on it, if anyone.
 - The check-in form doesn't show the previous report, or verdicts that give it away, so a cashier
   rates what they see. Their record and their own last shift still show those verdicts.
 - If the next report is missing, a report locks when any later one is filed.
 - A late report is accepted, shown and locked like any other, and its ratings make up problems.
 - The overview counts the period's late reports among those filed, and apart from the missing ones.
-  It says how many were each cashier's, even one with no judged shift.
+  It says how many were each cashier's, and how many each missed, even one with no judged shift.
+  Its total of missing reports includes shifts that nobody was on.
+- A record lists and counts missed shifts apart from those worked.
+- "When problems start" names the shift with the most slips per judged shift, and gives both numbers.
+  It names none in a tie, or if no other shift name was judged.
 - Before a cashier files or corrects late, the form says what that will do.
 - An unjudged shift says why. If it has two reasons, it gives the one about its own report.
 - A report that was saved before changes of rating were dated is late if it was filed late, or if
@@ -74,7 +110,7 @@ None.
   first report is filed, they apply at once.
 - The last shift of the old hours lasts until the first of the new, however long or short that makes
   it, and is judged like any other.
-- Shifts before the store's first report aren't counted as missing.
+- Shifts before the store's first report aren't counted as missing, so nobody misses them.
 - If an area is poor on both sides of a missing report, that's two problems, since it may have been
   fixed in between. The second is untraced.
 - A repair rate is what someone fixed, out of what they found poor on their judged shifts.
@@ -88,7 +124,8 @@ None.
   changed after a reply, the first words are gone and the reply stays.
 - "7 days" is the open shift's day and the six before it, and the longer periods count likewise.
 - If the server's clock is set back behind the latest report, no report can be filed until it has
-  caught up. Every screen still shows the reports that are ahead of it.
+  caught up. Every screen still shows the reports that are ahead of it. If it's set back into a shift
+  whose missed report has been explained, that shift's report can't be filed, nor its place changed.
 - Someone whose account is disabled keeps their record.
 - An invitation from before senders were recorded stays until it expires, or is sent again.
 - An invitation or a renaming can't give someone another person's name, ignoring capitals and spaces
