@@ -32,6 +32,7 @@ pub data Overview {
   tally: Tally,
   standings: List<Standing>,
   starts: List<Starts>,
+  worst_shift: Starts?,
 }
 
 // This is none until the hours are set.
@@ -59,6 +60,7 @@ export query overview(manager: Staff, db: State, now: Now, period: Period) -> Ov
   late = late_reports(reports, span)
   prove judged.sum(starts.times_slipped)
     == judged.map(one => one.handover).sum(handover => handover.times(:let_slip))
+  by_shift = starts.by_shift(judged)
   closed_filed = reports.all().from(span.first).before(span.open).count()
   Overview {
     latest: latest(manager, db, now, span.schedule),
@@ -68,7 +70,8 @@ export query overview(manager: Staff, db: State, now: Now, period: Period) -> Ov
     shifts_judged: judged.size,
     tally: tally.count(judged.map(one => one.handover)),
     standings: standings(manager, db, judged, late),
-    starts: starts.by_shift(judged),
+    starts: by_shift,
+    worst_shift: starts.worst(by_shift),
   }
 }
 
@@ -78,6 +81,7 @@ spec fn Overview.sums_up(self, db: State, judged: [Judged], late: [Late]) -> Boo
     and @tally.counts(judged.map(one => one.handover))
     and are_standings_of(@standings, db, judged, late)
     and starts.are_starts_of(@starts, judged)
+    and @worst_shift == starts.worst(@starts)
 }
 
 fn judged_shifts(reports: Reports, span: Span) -> List<Judged> {

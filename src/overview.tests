@@ -1,6 +1,7 @@
 import calls { Edit }
 import test_tabs { css }
 import server/scenarios { wait }
+import ../share/ratings { Area }
 import ./check_in { arrive, found, open_store }
 import ./main { play }
 import ./people { hired }
@@ -63,7 +64,9 @@ test "someone who never found anything poor has no rate, and a new store has no 
 test "the heat maps count each problem once, on the shift and day where it began" with test_tabs {
   play(() => {
     tab = three_days().meg.open_tab("/overview")
-    expect tab.is_visible("More start on the Morning shift than on any other: 3 of 6.")
+
+    // Morning has the most slips, but each shift has one for each time that it was judged.
+    expect tab.is_visible("No one shift stands out.")
     expect tab.texts(css(".heat-map tbody th"))[..3]
       == ["Morning 3 judged", "Afternoon 2 judged", "Night 1 judged"]
 
@@ -82,6 +85,36 @@ test "no shift is singled out in a tie" with test_tabs {
     take_over(ann, [:coffee])
     expect meg.open_tab("/overview").is_visible("No one shift stands out.")
   })
+}
+
+// Works a shift for each letter, from Monday's Morning on, and returns what the overview finds.
+// "s" lets an area slip, "k" doesn't, "?" is filed and comes before a gap, and "-" has no report.
+fn finding_after(shifts: Str) -> Text {
+  (meg, cashiers) = (open_store(), [hired("Ann"), hired("Bo")])
+  var poor = List<Area>()
+  for i, letter in shifts.replace(" ", "").bytes {
+    if letter != '-' { arrive(cashiers[i % 2], poor) }
+    poor = if letter != 's' { [] } else if poor.has(:trash) { [:coffee] } else { [:trash] }
+    wait(8h, jumps: 1)
+  }
+
+  meg.open_tab("/overview").texts(css(".finding")).join("")
+}
+
+// In the first two, Morning has 3 slips in 6 judged shifts, and Afternoon none in 4.
+test "the shift that's named has the most slips per judged shift" with test_tabs {
+  (shifts, finding) = each(
+    (
+      "sks sks sk? --- kk? --- k?- k?",
+      "Problems start most often on the Night shift: 2 slips in 2 judged shifts.",
+    ),
+    ("sks skk sk? --- kk? --- k?- k?", "No one shift stands out."),
+    ("--s ?-s ?", "There's no other judged shift to compare with."),
+    ("ks?", "Problems start most often on the Afternoon shift: 1 slip in 1 judged shift."),
+    ("kk?", "No problem has been traced to a shift in this time."),
+  )
+
+  play(() => { expect finding_after(shifts) == finding })
 }
 
 test "a shorter period leaves out the days before it" with test_tabs {

@@ -33,6 +33,24 @@ pub fn by_shift(judged: [Judged]) -> List<Starts> {
   rows
 }
 
+// The shift that has the most slips for each time that it's judged.
+pub fn worst(rows: [Starts]) -> Starts? {
+  claim if result is some(row) { any i in 0..rows.size { rows[i] == row and stands_out(rows, i) } }
+  claim if result is none { every i in 0..rows.size { not stands_out(rows, i) } }
+
+  if rows.size < 2 { return none }
+  for row in rows {
+    if rows.count(other => row.slips_more_than(other)) == rows.size - 1 { return row }
+  }
+
+  none
+}
+
+// Multiplying out keeps a tie exact.
+fn Starts.slips_more_than(self, other: Starts) -> Bool {
+  @total * other.judged > other.total * @judged
+}
+
 fn row_of(shift_name: Text, shifts: List<Judged>) -> Starts {
   claim result.shift_name == shift_name and result.sums_up(shifts)
 
@@ -70,6 +88,13 @@ pub spec fn are_starts_of(rows: [Starts], judged: [Judged]) -> Bool {
   }
 
   has_every_name and has_no_repeats and every row in rows { row.counts(judged) }
+}
+
+// There's another shift to compare it with, and each of them has fewer slips per judged shift.
+spec fn stands_out(rows: [Starts], i: Int) -> Bool {
+  rows.size >= 2 and every j, other in rows {
+    j == i or rows[i].total * other.judged > other.total * rows[i].judged
+  }
 }
 
 spec fn Starts.counts(self, judged: [Judged]) -> Bool {

@@ -7,9 +7,9 @@ data HeatRow { key label: Text, judged: Int, counts: List<Int?> }
 
 const weekdays: [locale.Weekday] = [1, 2, 3, 4, 5, 6, 7]
 
-pub view WhenProblemsStart(starts: List<Starts>) {
+pub view WhenProblemsStart(starts: List<Starts>, worst: Starts?) {
   <section>
-    <hgroup><h2>"When problems start"</h2><p class="finding">{finding(starts)}</p></hgroup>
+    <hgroup><h2>"When problems start"</h2><p class="finding">{finding(starts, worst)}</p></hgroup>
     if starts.any(row => row.total > 0) {
       <div class="columns">
         <HeatMap
@@ -31,13 +31,16 @@ fn heat_row(starts: Starts, counts: List<Int?>) -> HeatRow {
   HeatRow { label: starts.shift_name, judged: starts.judged, counts }
 }
 
-// In a tie, no shift is singled out.
-fn finding(starts: [Starts]) -> Text {
-  total = starts.sum(row => row.total)
-  if total == 0 { return "No problem has been traced to a shift in this time." }
-  most = starts.map(row => row.total).max() else 0
-  [worst] = starts.filter(row => row.total == most) else return "No one shift stands out."
-  "More start on the {worst.shift_name} shift than on any other: {most} of {total}."
+fn finding(starts: [Starts], worst: Starts?) -> Text {
+  if starts.all(row => row.total == 0) {
+    return "No problem has been traced to a shift in this time."
+  }
+
+  if starts.size == 1 { return "There's no other judged shift to compare with." }
+  row = worst else return "No one shift stands out."
+  slips = row.total.with_noun("slip", "slips")
+  judged = row.judged.with_noun("judged shift", "judged shifts")
+  "Problems start most often on the {row.shift_name} shift: {slips} in {judged}."
 }
 
 view HeatMap(caption: Str, headings: List<Text>, rows: List<HeatRow>) {

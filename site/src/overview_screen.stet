@@ -88,5 +88,5 @@ view Trends(overview: Overview, edit period: Period) {
     </hgroup>
     <RepairTable standings={overview.standings}/>
   </section>
-  <WhenProblemsStart starts={overview.starts}/>
+  <WhenProblemsStart starts={overview.starts} worst={overview.worst_shift}/>
 }
