@@ -29,6 +29,14 @@ test "the log shows who worked each shift, and its verdicts or why it has none" 
   })
 }
 
+test "the log has a key to the areas' icons" with test_tabs {
+  play(() => {
+    tab = open_store().open_tab("/log")
+    expect tab.texts(css(".area-key span:has(svg)"))
+      == ["Shelves", "Coffee station", "Trash", "Register"]
+  })
+}
+
 test "the log turns by weeks, from the first report to today" with test_tabs {
   play(() => {
     meg = three_days().meg

@@ -1,3 +1,4 @@
+.area-key { --gap: 0.25rem 1.25rem; font-size: 0.875rem }
 .days { display: grid; gap: 0.625rem; padding: 0; list-style: none }
 .day { display: grid; grid-template-columns: 4rem 1fr; align-items: center; gap: 0.5rem 1rem; margin: 0 }
 .day h2 small { display: block; font-weight: 400 }

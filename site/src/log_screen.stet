@@ -30,10 +30,13 @@ view WeekLog(week: Week, this_year: Int?) {
       }
     </div>
   </Heading>
-  <div class="row" role="group" aria-label="Key">
+  <div class="row" role="group" aria-label="Key to the verdicts">
     for verdict in Verdict.all {
       <span data-tip={verdict.meaning}><VerdictBadge verdict={verdict}/></span>
     }
+  </div>
+  <div class="row muted area-key" role="group" aria-label="Key to the areas">
+    for area in Area.all { <span class="with-icon"><AreaIcon area={area}/>{area.label}</span> }
   </div>
   <ol class="days">
     for logged in week.days { <DayRow logged={logged} this_year={this_year}/> }
