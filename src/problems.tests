@@ -53,7 +53,7 @@ test "on a shift, only a manager sees where what it walked into began" with test
   play(() => {
     crew = three_days()
     expect crew.meg.open_tab("/shifts/8").texts(css(".origin")) == [
-      "Untraced: there's no report before Wed, Mar 3 · Morning",
+      "Untraced: no report for the shift just before Wed, Mar 3 · Morning",
       "Began with Ann on Wed, Mar 3 · Morning",
     ]
     expect crew.bo.open_tab("/shifts/8").count(css(".origin")) == 0

@@ -3,7 +3,7 @@ import ../../src/problems { Gap, Traced }
 import ./wording { shift_text }
 
 table gap_text(gap: Gap) -> Str {
-  :missing_before => "there's no report before"
+  :missing_before => "no report for the shift just before"
   :late_before    => "there's a late report before"
   :found_late     => "first found by a late report, on"
 }
