@@ -15,6 +15,8 @@ pub fn State.newest_hours(self, _manager: Staff) -> Hours? {
 
 pub fn State.all_reports(self, _manager: Staff) -> read Reports { @reports }
 
+pub fn State.all_places(self, _manager: Staff) -> read Places { @places }
+
 pub fn State.name_of(self, _manager: Staff, id: Str) -> Text {
   @names.get(id) else panic("a name is kept for as long as its account")
 }

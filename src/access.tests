@@ -9,6 +9,7 @@ import ./inbox { thread_of }
 import ./main { play }
 import ./people { hired, id_of }
 import ./records { take_over }
+import ./roster { put_on }
 import ./shifts
 
 // This fails if a cashier can see or change what's another's, or use what's only for managers. It
@@ -130,6 +131,7 @@ fn set_up_users(name: Str) -> Customer {
   leaver = hired("left-{name}", :manager)
   _ = cashier.send(Server.records.record(id_of(meg, name), :week))
   work_a_shift(cashier, name)
+  put_on(meg, name, 20, "Night")
   Customer {
     people: [cashier],
     staff: [copy meg],
@@ -139,6 +141,7 @@ fn set_up_users(name: Str) -> Customer {
       "/_calls/overview/*",
       "/_calls/people/*",
       "/_calls/problems/*",
+      "/_calls/roster/*",
       "/_calls/shift_log/*",
     ],
     refused: [

@@ -3,7 +3,4 @@ import server/backend { Now, User }
 import ./state { State }
 
 // This is none until a manager has set the hours, and there are no dates to show.
-export query this_year(_: User, db: State, now: Now) -> Int? {
-  schedule = try db.schedule()
-  schedule.clock(schedule.open_shift(now), now).date.year
-}
+export query this_year(_: User, db: State, now: Now) -> Int? { (try db.schedule()).today(now).year }

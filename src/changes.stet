@@ -29,6 +29,10 @@ pub fn State.remove_invitee(edit self, id: Str) {
     fail calls.invalid("They've filed reports, so disable them instead.")
   }
 
+  if @has_places_for(id) {
+    fail calls.invalid("They're on the roster, so disable them instead.")
+  }
+
   @names.remove(id)
   @inviters.remove(id)
 }
@@ -52,6 +56,28 @@ pub fn State.set_hours(edit self, tx: saved_state.Tx, zone: Text, shifts: List<S
   }
 
   @hours.put(first_shift, Hours { first_day, zone, shifts })
+}
+
+// With no `person_id`, this empties the place.
+pub fn State.set_place(edit self, tx: saved_state.Tx, shift: Int, person_id: Text?) {
+  if not (@schedule() is some(current) and @can_change_place(current, shift, tx.now)) {
+    fail calls.invalid("That shift has started or has its report, so its place can't be changed.")
+  }
+
+  id = person_id else {
+    @places.remove(shift)
+    return
+  }
+
+  if not (can_work(tx, id) and @names.has(id)) {
+    fail calls.invalid("Choose someone who has accepted their invitation and isn't disabled.")
+  }
+
+  @places.put(shift, id)
+}
+
+pub fn can_work(tx: saved_state.Tx, id: Str) -> Bool {
+  tx.members.get(id) is some(member) and not member.invited and not member.disabled
 }
 
 pub fn State.file_report(edit self, tx: saved_state.Tx, shift: Int, findings: Findings) {

@@ -13,6 +13,7 @@ import ./people
 import ./problems
 import ./records
 import ./reset
+import ./roster
 import ./shift_log
 import ./shifts
 import ./state { database }
@@ -37,6 +38,7 @@ pub fn add(edit router: backend.Router) {
   problems.add_routes(edit router)
   records.add_routes(edit router)
   reset.add_routes(edit router)
+  roster.add_routes(edit router)
   shift_log.add_routes(edit router)
   shifts.add_routes(edit router)
   backend.add_sign_out(edit router, database)

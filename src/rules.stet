@@ -9,7 +9,7 @@ pub State is saved_state.Stored {
 
   fn rules(before: State, after: State, edit tx: saved_state.Tx) {
     // A new table won't compile until it's listed here.
-    State { names, hours, reports, inviters, explanations, readings } = after
+    State { names, hours, reports, places, inviters, explanations, readings } = after
     by_manager = tx.role >= Role.manager.rank()
 
     // The first manager's name is added with their account.
@@ -45,6 +45,14 @@ pub State is saved_state.Stored {
     only_later = changes_only_later_hours(before, after)
     kept_only_later = tx.keeps_rule("new hours don't move a shift that has a report", only_later)
     proved require kept_only_later
+
+    planned = places.all_changes(before.places, (_, _, _) => by_manager)
+    kept_planned = tx.keeps_rule("only a manager can change a place", planned)
+    proved require kept_planned
+
+    ahead = changes_only_coming_places(before, after, tx)
+    kept_ahead = tx.keeps_rule("a place is fixed once its shift starts or has a report", ahead)
+    proved require kept_ahead
 
     honest = files_honestly(before, after, tx, before.open_shift(tx.now))
     kept_honest = tx.keeps_rule("a report is filed in its cashier's name, while it's open", honest)
@@ -89,7 +97,7 @@ pub State is saved_state.Stored {
   // `name_of` and `load_zone` would panic without these. So the server also tests them as it
   // starts, on any rows that another release saved.
   fn invariants(before: State, after: State, edit checks: saved_state.Checks) {
-    State { names, hours, reports, .. } = after
+    State { names, hours, reports, places, .. } = after
 
     has_name =
       reports.all_new_values(before.reports, filed => filed.cashier_id, id => names.has(id))
@@ -100,6 +108,14 @@ pub State is saved_state.Stored {
       names.all_changes(before.names, (id, _, _) => names.has(id) or not after.has_reports_by(id))
     kept_name_stays = checks.keeps_rule("someone who has reports keeps their name", name_stays)
     proved require kept_name_stays
+
+    place_named = places.all_new_values(before.places, id => copy id, id => names.has(id))
+      and names.all_changes(
+        before.names,
+        (id, _, _) => names.has(id) or not after.has_places_for(id),
+      )
+    kept_place_named = checks.keeps_rule("someone who is on a shift has a name", place_named)
+    proved require kept_place_named
 
     zone_loads =
       hours.all_new_values(before.hours, saved => saved.zone, zone => schedule.is_zone(zone))
@@ -140,6 +156,17 @@ pub proof fn earlier_shifts_stay_put(before: State, after: State, shift: Int) {
   if before.schedule() returns some(was) and after.schedule() returns some(now) {
     schedule.later_hours_are_ignored(was, now, before.hours.entries(), after.hours.entries(), shift)
   }
+}
+
+// So a missed report counts against the person who was on its shift when that started.
+fn changes_only_coming_places(before: State, after: State, tx: saved_state.Tx) -> Bool {
+  latest = report.latest_shift(after.reports)
+  current = before.schedule()
+  after.places.all_changes(before.places, (shift, _, _) => {
+    is_to_come = current is some(times)
+      and (shift > times.open_shift(tx.now) or tx.now < times.start_of(shift))
+    is_to_come and not (latest is some(filed) and shift <= filed)
+  })
 }
 
 fn files_honestly(before: State, after: State, tx: saved_state.Tx, open_shift: Int?) -> Bool {

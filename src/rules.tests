@@ -127,6 +127,32 @@ test "the change that files the first report can't move its shift either" {
   expect broken == "new hours don't move a shift that has a report"
 }
 
+test "only a manager can change a place" {
+  expect broken_rule("meg", db => db.places.put(4, "ann")) is none
+  expect broken_rule("ann", db => db.places.put(4, each("ann", "bo")))
+    == "only a manager can change a place"
+}
+
+test "a place is fixed once its shift starts or has a report" {
+  rule = "a place is fixed once its shift starts or has a report"
+  var planned = sample_state()
+  planned.places.put(3, "ann")
+  expect broken_from(planned, "meg", db => db.places.put(3, "cy"), at: now - 1ms) is none
+  expect broken_from(planned, "meg", db => db.places.put(each(2, 3), "cy")) == rule
+  expect broken_from(planned, "meg", db => db.places.remove(3)) == rule
+
+  planned.reports.put(3, report_by("ann"))
+  expect broken_from(planned, "meg", db => db.places.remove(3), at: now - 1ms) == rule
+}
+
+test "someone who is on a shift has a name" {
+  rule = "someone who is on a shift has a name"
+  var planned = sample_state()
+  planned.places.put(4, "cy")
+  expect broken_from(planned, "meg", db => db.places.put(5, "dee")) == rule
+  expect broken_from(planned, "meg", db => db.names.remove("cy")) == rule
+}
+
 test "a report is filed in its cashier's name, while it's open" {
   rule = "a report is filed in its cashier's name, while it's open"
   backdated = Report { ..report_by("cy"), filed_at: now - 1m }

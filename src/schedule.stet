@@ -2,6 +2,7 @@
 // "the next shift" is always `number + 1`, and nothing else has to know about days or clocks.
 import time
 import tzdata
+import unicode
 import zone { LocalTime, Zone }
 import ../share/timetable { ShiftPlan, max_shifts, min_shifts }
 
@@ -118,6 +119,28 @@ pub fn Schedule.first_shift_from(self, day: time.Date) -> Int {
   if @eras.get(index + 1) is some(next) { min(number, next.first_shift) } else { number }
 }
 
+// The shifts that start on this day, in order.
+pub fn Schedule.shifts_on(self, day: time.Date) -> List<Shift> {
+  var shifts = List<Shift>()
+  for number in @first_shift_from(day)..@first_shift_from(days_after(day, 1)) {
+    shifts.push(@shift(number))
+  }
+
+  shifts
+}
+
+// The number of the shift that has this day and name, whatever its capitals.
+pub fn Schedule.find(self, day: time.Date, name: Str) -> Int? {
+  claim if result is some(number) { @is_called(number, day, name) }
+
+  wanted = unicode.name_key(name)
+  @shifts_on(day)
+    .first_where(shift => shift.day == day and unicode.name_key(shift.name) == wanted)?.number
+}
+
+// The date on the store's own calendar.
+pub fn Schedule.today(self, now: Moment) -> time.Date { @clock(@open_shift(now), now).date }
+
 // The one shift whose report can be filed at this moment.
 pub fn Schedule.open_shift(self, now: Moment) -> Int {
   // Apart from a new store's first, no report opens more than half an hour before its shift.
@@ -150,7 +173,7 @@ pub fn Schedule.takeover(
   new_zone: Str,
   first_start: time.TimeOfDay,
 ) -> (Int, time.Date) {
-  today = @clock(@open_shift(now), now).date
+  today = @today(now)
   newest_era = @eras[@eras.size - 1]
   store_zone = load_zone(new_zone)
   var number = max(@first_shift_from(days_after(today, 1)), newest_era.first_shift)
@@ -182,6 +205,10 @@ pub spec fn Schedule.is_made_of(self, saved: [(Int, Hours)]) -> Bool {
 
 pub spec fn Schedule.begins_by(self, number: Int) -> Bool {
   @eras.size > 0 and @eras[0].first_shift <= number
+}
+
+pub spec fn Schedule.is_called(self, number: Int, day: time.Date, name: Str) -> Bool {
+  @shift(number).day == day and unicode.name_key(@shift(number).name) == unicode.name_key(name)
 }
 
 // This shift has the same day, name and start in both.

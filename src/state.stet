@@ -41,10 +41,20 @@ pub data Explanation { text: Words, written_at: Moment, revision: Int }
 pub data Reading { revision: Int, reply: Reply? }
 pub data Reply { manager_id: Text, text: Words, written_at: Moment }
 
+pub data PlaceIndexes { person: store.Index<Text> }
+
+pub PlaceIndexes is store.Indexes<Int, Text> {
+  fn add_keys(edit self, _shift: Int, person_id: Text) { @person.add(person_id) }
+}
+
+// The id of the person who's on each shift, by the shift's number. An empty place has no row.
+pub type Places = store.Table<Int, Text, store.InMemory, PlaceIndexes>
+
 pub type State {
   pub names: store.Table<Text, UserName> = store.Table(),  // by user id
   hours: store.Table<Int, Hours> = store.Table(),          // by the number of their first shift
   reports: Reports = store.Table(),
+  places: Places = store.Table(),
 
   // The manager who last invited each user, by user id. The oldest invitations have none.
   inviters: store.Table<Text, Text> = store.Table(),
@@ -95,6 +105,20 @@ fn State.has_reports_by(self, cashier_id: Str) -> Bool {
   claim result == any shift: Int { @reports.row(shift)?.cashier_id == cashier_id }
 
   @reports.count_by(it => it.cashier, cashier_id) > 0
+}
+
+fn State.has_places_for(self, person_id: Str) -> Bool {
+  claim result == any shift: Int { @places.row(shift) == person_id }
+
+  @places.count_by(it => it.person, person_id) > 0
+}
+
+// A place is fixed once its shift has started or has a report. Looking for later reports too keeps
+// it so if the clock is set back.
+pub fn State.can_change_place(self, schedule: Schedule, shift: Int, now: Moment) -> Bool {
+  open = schedule.open_shift(now)
+  is_to_come = shift > open or (shift == open and now < schedule.start_of(shift))
+  is_to_come and not @has_reports_from(shift)
 }
 
 // Any later report locks this one, so a missing report doesn't leave it open for good.

@@ -1,0 +1,67 @@
+// Who is on each shift, which a manager plans a week at a time.
+import calls
+import time
+import server/backend { Now, Staff, Tx }
+import ./schedule { Schedule, Shift, days_after }
+import ./state { State }
+
+// The roster covers this week and this many more.
+const weeks_ahead = 4
+
+pub data Holder { id: Text, name: Text }
+pub data Place { shift: Shift, holder: Holder?, can_change: Bool }
+pub data PlannedDay { key day: time.Date, places: List<Place> }
+
+// `earlier` and `later` are the Mondays of the weeks beside this one, if the roster has them.
+pub data Week { monday: time.Date, days: List<PlannedDay>, earlier: time.Date?, later: time.Date? }
+
+// The page names a shift like this and not by its number, which a change of hours can give to
+// another day or name.
+pub data Slot { day: time.Date, shift_name: Text }
+
+// The Mondays of the roster's first and last weeks.
+fn mondays(schedule: Schedule, now: Moment) -> (time.Date, time.Date) {
+  first = schedule.today(now).monday()
+  (first, days_after(first, 7 * weeks_ahead))
+}
+
+// The week that has `day` in it, or the nearest that the roster has. This is none until the hours
+// are set.
+export query week(manager: Staff, db: State, now: Now, day: time.Date?) -> Week? {
+  schedule = try db.schedule()
+  (first, last) = mondays(schedule, now)
+  monday = min(max(day else first, first), last).monday()
+  Week {
+    monday,
+    days: monday.through(days_after(monday, 6)).map(one_day => PlannedDay {
+      day: one_day,
+      places: schedule.shifts_on(one_day).map(shift => Place {
+        shift,
+        holder: db.all_places(manager)
+          .get(shift.number)
+          .map(id => Holder { id, name: db.name_of(manager, id) }),
+        can_change: db.can_change_place(schedule, shift.number, now),
+      }),
+    }),
+    earlier: if monday > first { days_after(monday, -7) } else { none },
+    later: if monday < last { days_after(monday, 7) } else { none },
+  }
+}
+
+// Returns the schedule, and refuses a day that isn't on the roster.
+fn schedule_covering(db: State, day: time.Date, now: Moment) -> Schedule {
+  schedule = db.schedule() else fail calls.invalid("Set the store's hours first.")
+  (first, last) = mondays(schedule, now)
+  if not first <= day <= days_after(last, 6) {
+    fail calls.invalid("The roster only covers this week and the next four.")
+  }
+
+  schedule
+}
+
+// With no `person_id`, nobody is on the shift.
+export mutation put(_: Staff, edit db: State, edit tx: Tx, slot: Slot, person_id: Text?) {
+  shift = schedule_covering(db, slot.day, tx.now).find(slot.day, slot.shift_name)
+    else fail calls.invalid("The hours have changed, and that day no longer has that shift.")
+  db.set_place(tx, shift, person_id)
+}

@@ -1,0 +1,119 @@
+import tasks
+import server/scenarios { TestClient, move_clock, wait }
+import ./account { signed_in }
+import ./check_in { arrive, open_store }
+import ./main { play }
+import ./people { hired, id_of }
+import ./records { Crew }
+
+with scenarios
+
+// The ticket's cases all begin like this, on Monday, March 1, just after 06:00.
+pub fn first_morning() -> Crew {
+  crew = Crew { meg: open_store(), ann: hired("Ann"), bo: hired("Bo"), cy: hired("Cy") }
+  arrive(crew.ann, [:trash])
+  crew
+}
+
+// A day past 31 is in April.
+pub fn march(day: Int) -> time.Date {
+  days_after(time.Date { year: 2027, month: 3, day: 1 }, day - 1)
+}
+
+// Waits until the store's clock shows this time, on this day of March.
+pub fn wait_for(day: Int, hour: Int, minute: Int = 0) {
+  wait(march(day).start_of_day() + 1h * (hour + 3) + 1m * minute - Clock.now(), jumps: 1)
+}
+
+// With no `name`, this empties the place.
+pub fn put_on(meg: TestClient, name: Str?, day: Int, shift_name: Str) {
+  slot = Slot { day: march(day), shift_name }
+  meg.send(Server.roster.put(slot, name.map(it => id_of(meg, it))))
+}
+
+// Who is on each of a day's shifts, with a dash for nobody.
+pub fn planned(meg: TestClient, day: Int) -> Text {
+  days = meg.send(Server.roster.week(march(day)))?.days else []
+  shown = days.first_where(it => it.day == march(day)) else panic("that isn't on the roster")
+  shown.places.map(place => place.holder?.name else "-").join(" ")
+}
+
+const fixed = "That shift has started or has its report, so its place can't be changed."
+const too_far = "The roster only covers this week and the next four."
+const cannot_work = "Choose someone who has accepted their invitation and isn't disabled."
+
+test "a place can be changed until its shift starts or has a report" {
+  play(() => {
+    (crew, _) = (first_morning(), hired("Di"))
+    put_on(crew.meg, "Bo", 1, "Afternoon")
+    put_on(crew.meg, "Cy", 1, "Night")
+    wait_for(1, 13, minute: 59)
+    put_on(crew.meg, "Di", 1, "Afternoon")
+
+    other: Str? = each(some("Bo"), none)
+    wait_for(1, 14)
+    expect put_on(crew.meg, other, 1, "Afternoon") fails e and e.message == fixed
+    wait_for(1, 21, minute: 35)
+    arrive(crew.cy, [])
+    wait_for(1, 21, minute: 40)
+    expect put_on(crew.meg, other, 1, "Night") fails e and e.message == fixed
+
+    move_clock(-10h)
+    expect put_on(crew.meg, other, 1, "Afternoon") fails e and e.message == fixed
+    expect planned(crew.meg, 1) == "- Di Cy"
+  })
+}
+
+test "the roster covers this week and the next four, by the store's calendar" {
+  play(() => {
+    meg = first_morning().meg
+    put_on(meg, "Bo", 35, "Night")
+    wait_for(7, 23, minute: 59)
+    expect put_on(meg, "Bo", 36, "Morning") fails e and e.message == too_far
+    wait_for(8, 0)
+    put_on(meg, "Manager", 36, "Morning")
+    expect planned(meg, 35) == "- - Bo" and planned(meg, 36) == "Manager - -"
+
+    for (text, nearest) in [("0001-01-01", 8), ("9999-12-31", 36)] {
+      day = time.Date.parse(text) else panic("that's a date")
+      expect meg.send(Server.roster.week(day))?.monday == march(nearest)
+      expect meg.send(Server.roster.put(Slot { day, shift_name: "Night" }, none)) fails e
+        and e.message == too_far
+    }
+  })
+}
+
+test "only a manager plans, and only with people who have accepted and aren't disabled" {
+  play(() => {
+    crew = first_morning()
+    meg = crew.meg
+    meg.send(Server.people.invite("Pat", "pat@example.com", :cashier))
+    meg.send(Server.people.set_disabled(id_of(meg, "Cy"), true))
+    slot = Slot { day: march(2), shift_name: "Night" }
+    for id in [id_of(meg, "Pat"), id_of(meg, "Cy"), "nobody", ""] {
+      expect meg.send(Server.roster.put(slot, id)) fails e and e.message == cannot_work
+    }
+
+    expect crew.bo.send(Server.roster.put(slot, id_of(meg, "Bo"))) fails e and e.kind is :forbidden
+    expect planned(meg, 2) == "- - -"
+  })
+}
+
+test "a store has no roster until it has hours" {
+  play(() => {
+    meg = signed_in("meg")
+    expect meg.send(Server.roster.week(none)) is none
+    expect put_on(meg, "Manager", 2, "Night") fails e
+      and e.message == "Set the store's hours first."
+  })
+}
+
+test "when two managers choose for one place at once, it has one of their choices" {
+  play(() => {
+    managers = [first_morning().meg, hired("Max", :manager)]
+    simulate(only: [], () => {
+      _ = tasks.map_index(2, i => put_on(managers[i], ["Ann", "Bo"][i], 2, "Night"))
+      expect planned(managers[0], 2) is "- - Ann" | "- - Bo"
+    })
+  })
+}
