@@ -11,6 +11,7 @@ import ./records { take_over, three_days }
 import ./reset
 import ./roles { Role }
 import ./overview
+import ./roster { put_on }
 
 // Returns someone whom the manager has invited, and who has chosen a password.
 pub fn hired(name: Str, role: Role = :cashier) -> TestClient {
@@ -207,12 +208,15 @@ test "the longest name fits each screen of a phone" with scenarios, test_tabs {
     _ = crew.meg.send(Server.people.rename(id, Edit.of("Ann", name)))
     crew.meg.send(Server.people.set_role(id, :manager))
     explain_as(crew.ann, 7, "The dumpster was locked.")
+    put_on(crew.meg, name, 4, "Morning")
+    put_on(crew.meg, name, 5, "Morning")
     take_over(crew.ann, [:trash])
     wait(8h)
 
     tab = crew.ann.open_tab("/")
     tab.resize(360, 800)
-    for screen in "check-in overview log problems explanations people/{id} shifts/7 account".words() {
+    screens = "check-in overview roster log problems explanations people/{id} shifts/7 account"
+    for screen in screens.words() {
       tab.visit("/{screen}")
       expect not tab.overflows_horizontally(css("html, main :is(.card, hgroup, button)"))
     }

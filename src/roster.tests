@@ -1,5 +1,6 @@
 import tasks
-import server/scenarios { TestClient, move_clock, wait }
+import test_tabs { css }
+import server/scenarios { TestClient, becomes_true, move_clock, wait }
 import ./account { signed_in }
 import ./check_in { arrive, open_store }
 import ./main { play }
@@ -115,5 +116,45 @@ test "when two managers choose for one place at once, it has one of their choice
       _ = tasks.map_index(2, i => put_on(managers[i], ["Ann", "Bo"][i], 2, "Night"))
       expect planned(managers[0], 2) is "- - Ann" | "- - Bo"
     })
+  })
+}
+
+test "a manager plans a week on the roster screen, and turns through five weeks" with test_tabs {
+  play(() => {
+    meg = first_morning().meg
+    meg.send(Server.people.invite("Pat", "pat@example.com", :cashier))
+    meg.send(Server.people.set_disabled(id_of(meg, "Cy"), true))
+    tab = meg.open_tab("/")
+    tab.click("Roster")
+    expect tab.count(css(".place")) == 21 and tab.count(css("select")) == 20
+    expect tab.texts(css(".day:first-child .place:last-child option"))
+      == ["Nobody", "Ann", "Bo", "Manager"]
+
+    tab.type("Mon, Mar 1 · Afternoon", "Bo")
+    tab.type("Mon, Mar 1 · Night", "Ann")
+    expect planned(meg, 1) == "- Bo Ann"
+    tab.type("Mon, Mar 1 · Night", "Nobody")
+    expect planned(meg, 1) == "- Bo -"
+
+    expect not tab.is_visible("Earlier")
+    for _ in 0..4 { tab.click("Later") }
+    expect tab.is_visible("The week of March 29, 2027") and not tab.is_visible("Later")
+    tab.type("Sun, Apr 4 · Night", "Bo")
+    expect planned(meg, 35) == "- - Bo"
+  })
+}
+
+test "a screen that was opened earlier can't change a place that has since started" with test_tabs {
+  play(() => {
+    meg = first_morning().meg
+    put_on(meg, "Bo", 1, "Afternoon")
+    wait_for(1, 13, minute: 59)
+    tab = meg.open_tab("/roster")
+    tab.set_network(:offline)
+    wait_for(1, 14, minute: 1)
+    tab.type("Mon, Mar 1 · Afternoon", each("Cy", "Nobody"))
+    tab.set_network(:ok)
+    expect becomes_true(30s, () => tab.has_text(css("body"), fixed))
+    expect becomes_true(2m, () => tab.texts(css(".holder")) == ["Nobody", "Bo"])
   })
 }

@@ -12,6 +12,7 @@ import ./people_screen
 import ./problems_screen
 import ./record_screens
 import ./reset_screens
+import ./roster_screen
 import ./shift_screen
 import ./sign_in { Welcome }
 

@@ -1,8 +1,4 @@
 .area-key { --gap: 0.25rem 1.25rem; font-size: 0.875rem }
-.days { display: grid; gap: 0.625rem; padding: 0; list-style: none }
-.day { display: grid; grid-template-columns: 4rem 1fr; align-items: center; gap: 0.5rem 1rem; margin: 0 }
-.day h2 small { display: block; font-weight: 400 }
-.entries { display: grid; grid-auto-columns: minmax(0, 1fr); grid-auto-flow: column; gap: 0.625rem }
 
 .entry {
   display: grid;
@@ -25,10 +21,3 @@ a.entry:hover { border-color: var(--primary) }
 .reason:not(.danger) { color: var(--muted-foreground) }
 .chips { display: grid; grid-template-columns: repeat(4, 1fr); gap: 0.25rem }
 .area-chip { display: flex; align-items: center; justify-content: center; gap: 0.25rem; height: 1.75rem; border-radius: 0.375rem }
-
-@media (width < 52rem) {
-  .days { gap: 1.25rem }
-  .day { grid-template-columns: minmax(0, 1fr) }
-  .day h2 small { display: inline }
-  .entries { grid-auto-flow: row }
-}

@@ -10,7 +10,8 @@ import ../../src/shift_log { Entry, LoggedDay, Week }
 import ./layout { Heading }
 import ./marks { AreaIcon, VerdictBadge, VerdictIcon }
 import ./shell { NoHours, Shell }
-import ./wording { date_text, outcome_label }
+import ./week { Day, Days, WeekLinks }
+import ./wording { outcome_label }
 
 view LogScreen(week: time.Date? = none) at "/log" in Shell {
   live found = await Server.shift_log.week(week)
@@ -22,12 +23,7 @@ view LogScreen(week: time.Date? = none) at "/log" in Shell {
 view WeekLog(week: Week, this_year: Int?) {
   <Heading title="Shift log" about="The week of {locale.date(week.monday, :long)}">
     <div class="row">
-      if week.earlier is some(monday) {
-        <a class="button" href="/log?week={monday}"><Icon name={icons.chevron_left}/>"Earlier"</a>
-      }
-      if week.later is some(monday) {
-        <a class="button" href="/log?week={monday}">"Later"<Icon name={icons.chevron_right}/></a>
-      }
+      <WeekLinks path="log" earlier={week.earlier} later={week.later}/>
     </div>
   </Heading>
   <div class="row" role="group" aria-label="Key to the verdicts">
@@ -38,35 +34,28 @@ view WeekLog(week: Week, this_year: Int?) {
   <div class="row muted area-key" role="group" aria-label="Key to the areas">
     for area in Area.all { <span class="with-icon"><AreaIcon area={area}/>{area.label}</span> }
   </div>
-  <ol class="days">
+  <Days>
     for logged in week.days { <DayRow logged={logged} this_year={this_year}/> }
-  </ol>
+  </Days>
   <tooltips.Tooltips/>
 }
 
 view DayRow(logged: LoggedDay, this_year: Int?) {
-  <li class="day">
-    <h2>
-      {locale.date(logged.day, :short_weekday)} <small class="muted">
-        " {date_text(logged.day, this_year)}"
-      </small>
-    </h2>
-    <div class="entries">
-      for entry in logged.entries key entry.shift.number {
-        if entry.outcome is :not_begun {
-          <div class="entry unfiled"><EntryBody entry={entry}/></div>
-        } else {
-          <a
-            class="entry"
-            class.unfiled={entry.cashier is none}
-            href="/shifts/{entry.shift.number}"
-          >
-            <EntryBody entry={entry}/>
-          </a>
-        }
+  <Day day={logged.day} this_year={this_year}>
+    for entry in logged.entries key entry.shift.number {
+      if entry.outcome is :not_begun {
+        <div class="entry unfiled"><EntryBody entry={entry}/></div>
+      } else {
+        <a
+          class="entry"
+          class.unfiled={entry.cashier is none}
+          href="/shifts/{entry.shift.number}"
+        >
+          <EntryBody entry={entry}/>
+        </a>
       }
-    </div>
-  </li>
+    }
+  </Day>
 }
 
 view EntryBody(entry: Entry) {

@@ -34,6 +34,7 @@ view ManagerLinks() {
   live unread = Server.inbox.unread_count()
 
   <NavLink path="overview"><Icon name={icons.layout_dashboard}/>"Overview"</NavLink>
+  <NavLink path="roster"><Icon name={icons.calendar_clock}/>"Roster"</NavLink>
   <NavLink path="log"><Icon name={icons.calendar_days}/>"Shift log"</NavLink>
   <NavLink path="problems"><Icon name={icons.triangle_alert}/>"Problems"</NavLink>
   <NavLink path="explanations">
