@@ -76,6 +76,14 @@ pub fn State.set_place(edit self, tx: saved_state.Tx, shift: Int, person_id: Tex
   @places.put(shift, id)
 }
 
+// Empties those of someone's places that can still be changed.
+pub fn State.take_off_roster(edit self, tx: saved_state.Tx, id: Str) {
+  current = @schedule() else return
+  for shift in @places.all_with_key(it => it.person, id).from(current.open_shift(tx.now)).keys() {
+    if @can_change_place(current, shift, tx.now) { @places.remove(shift) }
+  }
+}
+
 pub fn can_work(tx: saved_state.Tx, id: Str) -> Bool {
   tx.members.get(id) is some(member) and not member.invited and not member.disabled
 }

@@ -96,7 +96,7 @@ export mutation set_role(staff: Staff, edit db: State, edit tx: Tx, id: Text, ro
   if role is not :manager { withdraw_all_from(staff, edit db, edit tx, id) }
 }
 
-// For someone who has left. They're signed out and can't sign in, and their rows stay.
+// For someone who has left. They're signed out and can't sign in, and their past stays.
 export mutation set_disabled(
   staff: Staff,
   edit db: State,
@@ -107,6 +107,7 @@ export mutation set_disabled(
   if is_disabled {
     members.disable(edit tx, id, members.as_staff(staff), database)
     withdraw_all_from(staff, edit db, edit tx, id)
+    db.take_off_roster(tx, id)
   } else {
     members.enable(edit tx, id, members.as_staff(staff), database)
   }

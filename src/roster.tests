@@ -158,3 +158,34 @@ test "a screen that was opened earlier can't change a place that has since start
     expect becomes_true(2m, () => tab.texts(css(".holder")) == ["Nobody", "Bo"])
   })
 }
+
+test "disabling someone empties their places that can still be changed, for good" {
+  play(() => {
+    meg = first_morning().meg
+    for name in ["Afternoon", "Night"] { put_on(meg, "Bo", 1, name) }
+    put_on(meg, "Bo", 35, "Morning")
+    put_on(meg, "Cy", 35, "Night")
+    (hour, minute, left) = each((13, 59, "- - -"), (14, 0, "- Bo -"))
+    wait_for(1, hour, minute: minute)
+    for is_disabled in [true, false] {
+      meg.send(Server.people.set_disabled(id_of(meg, "Bo"), is_disabled))
+      expect planned(meg, 1) == left and planned(meg, 35) == "- - Cy"
+    }
+  })
+}
+
+test "someone who is disabled as they're put on a shift isn't left on it" {
+  play(() => {
+    (meg, max) = (first_morning().meg, hired("Max", :manager))
+    id = id_of(meg, "Bo")
+    simulate(only: [], () => {
+      _ = tasks.map_index(2, i => if i == 0 {
+        meg.post_call(Server.roster.put(Slot { day: march(2), shift_name: "Night" }, id))
+      } else {
+        max.post_call(Server.people.set_disabled(id, true))
+      })
+
+      expect planned(meg, 2) == "- - -"
+    })
+  })
+}
