@@ -3,6 +3,7 @@ import calls
 import time
 import server/backend { Now, Staff, Tx }
 import ./schedule { Schedule, Shift, days_after }
+import ./state
 import ./state { State }
 
 // The roster covers this week and this many more.
@@ -25,6 +26,9 @@ fn mondays(schedule: Schedule, now: Moment) -> (time.Date, time.Date) {
   (first, days_after(first, 7 * weeks_ahead))
 }
 
+// The days of the week that has `day` in it.
+fn days_of(day: time.Date) -> List<time.Date> { day.monday().through(days_after(day.monday(), 6)) }
+
 // The week that has `day` in it, or the nearest that the roster has. This is none until the hours
 // are set.
 export query week(manager: Staff, db: State, now: Now, day: time.Date?) -> Week? {
@@ -33,7 +37,7 @@ export query week(manager: Staff, db: State, now: Now, day: time.Date?) -> Week?
   monday = min(max(day else first, first), last).monday()
   Week {
     monday,
-    days: monday.through(days_after(monday, 6)).map(one_day => PlannedDay {
+    days: days_of(monday).map(one_day => PlannedDay {
       day: one_day,
       places: schedule.shifts_on(one_day).map(shift => Place {
         shift,
@@ -64,4 +68,21 @@ export mutation put(_: Staff, edit db: State, edit tx: Tx, slot: Slot, person_id
   shift = schedule_covering(db, slot.day, tx.now).find(slot.day, slot.shift_name)
     else fail calls.invalid("The hours have changed, and that day no longer has that shift.")
   db.set_place(tx, shift, person_id)
+}
+
+// Fills the week that has `day` in it from the week before, and returns how many places it filled.
+export mutation fill(manager: Staff, edit db: State, edit tx: Tx, day: time.Date) -> Int {
+  schedule = schedule_covering(db, day, tx.now)
+  var filled = 0
+  for shift in days_of(day).flat_map(one_day => schedule.shifts_on(one_day)) {
+    if db.all_places(manager).has(shift.number) { continue }
+    week_before = schedule.find(days_after(shift.day, -7), shift.name) else continue
+    id = db.all_places(manager).get(week_before) else continue
+    if db.can_change_place(schedule, shift.number, tx.now) and state.can_work(tx, id) {
+      db.set_place(tx, shift.number, id)
+      filled += 1
+    }
+  }
+
+  filled
 }

@@ -1,8 +1,11 @@
 import tasks
 import test_tabs { css }
 import server/scenarios { TestClient, becomes_true, move_clock, wait }
+import ../share/timetable
+import ../share/timetable { plan }
 import ./account { signed_in }
 import ./check_in { arrive, open_store }
+import ./hours { set_hours }
 import ./main { play }
 import ./people { hired, id_of }
 import ./records { Crew }
@@ -30,6 +33,10 @@ pub fn wait_for(day: Int, hour: Int, minute: Int = 0) {
 pub fn put_on(meg: TestClient, name: Str?, day: Int, shift_name: Str) {
   slot = Slot { day: march(day), shift_name }
   meg.send(Server.roster.put(slot, name.map(it => id_of(meg, it))))
+}
+
+pub fn put_on_day(meg: TestClient, names: [Str], day: Int) {
+  for i, usual in timetable.usual_shifts() { put_on(meg, names[i], day, usual.name) }
 }
 
 // Who is on each of a day's shifts, with a dash for nobody.
@@ -186,6 +193,53 @@ test "someone who is disabled as they're put on a shift isn't left on it" {
       })
 
       expect planned(meg, 2) == "- - -"
+    })
+  })
+}
+
+test "filling a week leaves alone a place that's taken, and skips a disabled person"
+    with test_tabs {
+  play(() => {
+    (meg, _) = (first_morning().meg, hired("Di"))
+    put_on_day(meg, ["Ann", "Bo", "Cy"], 2)
+    put_on(meg, "Bo", 5, "Morning")
+    put_on(meg, "Di", 9, "Night")
+    wait_for(3, 6)
+    meg.send(Server.people.set_disabled(id_of(meg, "Bo"), true))
+
+    tab = meg.open_tab("/roster")
+    tab.click("Later")
+    tab.click("Fill from the week before")
+    expect tab.is_visible("Filled 1 place.")
+      and tab.value("Tue, Mar 9 · Morning") == id_of(meg, "Ann")
+    expect planned(meg, 9) == "Ann - Di"
+    tab.click("Fill from the week before")
+    expect tab.is_visible("Filled 0 places.")
+
+    meg.send(Server.people.set_disabled(id_of(meg, "Bo"), false))
+    expect planned(meg, 5) == "- - -" and planned(meg, 12) == "- - -"
+  })
+}
+
+test "filling a week goes by shift name, and only fills places that can still be changed" {
+  play(() => {
+    meg = first_morning().meg
+    for day in [2, 3] { put_on_day(meg, ["Ann", "Bo", "Cy"], day) }
+    wait_for(9, 14)
+    set_hours(meg, "America/Sao_Paulo", [plan("night", 1), plan("Morning", 9), plan("Late", 17)])
+    expect meg.send(Server.roster.fill(march(8))) == 3
+    expect planned(meg, 9) == "- - Cy" and planned(meg, 10) == "Cy Ann -"
+
+    expect meg.send(Server.roster.fill(march(each(1, 43)))) fails e and e.message == too_far
+  })
+}
+
+test "two managers who fill a week at once fill each place once" {
+  play(() => {
+    managers = [first_morning().meg, hired("Max", :manager)]
+    put_on_day(managers[0], ["Ann", "Bo", "Cy"], 2)
+    simulate(only: [], () => {
+      expect tasks.map_index(2, i => managers[i].send(Server.roster.fill(march(8)))).sum() == 3
     })
   })
 }

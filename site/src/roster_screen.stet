@@ -1,6 +1,7 @@
 // Where a manager puts people on shifts, a week at a time.
 import locale
 import time
+import widgets/toasts
 import ../../src/calendar
 import ../../src/people { Person }
 import ../../src/roster { Place, Slot, Week }
@@ -26,6 +27,15 @@ view WeekPlan(week: Week, staff: List<Person>, this_year: Int?) {
   <Heading title="Roster" about="The week of {locale.date(week.monday, :long)}">
     <div class="row">
       <WeekLinks path="roster" earlier={week.earlier} later={week.later}/>
+      <button
+        class="primary"
+        on.click={
+          filled = await Server.roster.fill(week.monday)
+          toasts.show("Filled {filled.with_noun("place", "places")}.")
+        }
+      >
+        "Fill from the week before"
+      </button>
     </div>
   </Heading>
   <Days>
