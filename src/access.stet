@@ -17,6 +17,8 @@ pub fn State.all_reports(self, _manager: Staff) -> read Reports { @reports }
 
 pub fn State.all_places(self, _manager: Staff) -> read Places { @places }
 
+pub fn State.dropped_by_new_hours(self, _manager: Staff) -> Int { @places_dropped }
+
 pub fn State.name_of(self, _manager: Staff, id: Str) -> Text {
   @names.get(id) else panic("a name is kept for as long as its account")
 }

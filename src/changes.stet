@@ -45,7 +45,8 @@ pub fn State.set_hours(edit self, tx: saved_state.Tx, zone: Text, shifts: List<S
   if timetable.flaw(shifts) is some(reason) { fail calls.invalid(reason) }
 
   // While there are no reports, nothing depends on the old hours, and these replace them.
-  (first_shift, first_day) = if @reports.size() > 0 and @schedule() is some(current) {
+  was = @schedule()
+  (first_shift, first_day) = if @reports.size() > 0 and was is some(current) {
     current.takeover(tx.now, zone, shifts[0].starts)
   } else {
     (1, schedule.opening_day(tx.now, zone, shifts))
@@ -56,6 +57,29 @@ pub fn State.set_hours(edit self, tx: saved_state.Tx, zone: Text, shifts: List<S
   }
 
   @hours.put(first_shift, Hours { first_day, zone, shifts })
+  if was is some(old_times) and @schedule() is some(new_times) {
+    @move_places(
+      old_times,
+      new_times,
+      if @reports.size() > 0 { first_shift } else { Int.min_value() },
+    )
+  }
+}
+
+// New hours renumber the shifts from `first` on, so each of their places follows its day and name.
+fn State.move_places(edit self, old_times: Schedule, new_times: Schedule, first: Int) {
+  moving = @places.all().from(first).to_list()
+  for (shift, _) in moving { @places.remove(shift) }
+
+  @places_dropped = 0
+  for (shift, id) in moving {
+    was = old_times.shift(shift)
+    if new_times.find(was.day, was.name) is some(number) and number >= first {
+      @places.put(number, id)
+    } else {
+      @places_dropped += 1
+    }
+  }
 }
 
 // With no `person_id`, this empties the place.

@@ -35,3 +35,6 @@ export mutation set(
   db.set_hours(tx, typed.zone else "", typed.shifts.sorted_by(shift => shift.starts))
   current(manager, db)
 }
+
+// How many places the latest change of hours dropped. `set` can only return what it saved.
+export query places_dropped(manager: Staff, db: State) -> Int { db.dropped_by_new_hours(manager) }

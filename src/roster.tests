@@ -2,7 +2,7 @@ import tasks
 import test_tabs { css }
 import server/scenarios { TestClient, becomes_true, move_clock, wait }
 import ../share/timetable
-import ../share/timetable { plan }
+import ../share/timetable { ShiftPlan, plan }
 import ./account { signed_in }
 import ./check_in { arrive, open_store }
 import ./hours { set_hours }
@@ -241,5 +241,57 @@ test "two managers who fill a week at once fill each place once" {
     simulate(only: [], () => {
       expect tasks.map_index(2, i => managers[i].send(Server.roster.fill(march(8)))).sum() == 3
     })
+  })
+}
+
+fn two_shifts() -> List<ShiftPlan> { [plan("Morning", 7), plan("Night", 19)] }
+
+test "when the hours change, a place follows its day and name, or is dropped for good"
+    with test_tabs {
+  play(() => {
+    meg = first_morning().meg
+    put_on(meg, "Bo", 1, "Afternoon")
+    put_on_day(meg, ["Ann", "Bo", "Cy"], 3)
+    tab = meg.open_tab("/hours")
+    tab.click("Remove the last")
+    tab.type("Shift 1 starts", "07:00")
+    tab.type("Shift 2 name", "Night")
+    tab.type("Shift 2 starts", "19:00")
+    tab.click("Save hours")
+    expect tab.has_text(css(".alert"), "1 place was dropped from the roster")
+    expect planned(meg, 1) == "- Bo -" and planned(meg, 3) == "Ann Cy"
+    expect meg.send(Server.roster.week(none))?.days[2].places.map(place => place.shift.starts.hour)
+      == [7, 19]
+
+    set_hours(meg, "America/Sao_Paulo", timetable.usual_shifts())
+    expect planned(meg, 3) == "Ann - Cy" and meg.send(Server.hours.places_dropped()) == 0
+  })
+}
+
+test "before the first report, places follow the new hours too" {
+  play(() => {
+    (meg, _, _) = (open_store(), hired("Ann"), hired("Bo"))
+    for day in [2, 3, 4] { put_on_day(meg, ["Ann", "Manager", "Bo"], day) }
+    wait_for(3, 12)
+    set_hours(meg, "America/Sao_Paulo", two_shifts())
+    expect meg.send(Server.hours.places_dropped()) == 3
+    expect [1, 2, 3, 4, 5].map(day => planned(meg, day))
+      == ["- -", "Ann Bo", "Ann Bo", "Ann Bo", "- -"]
+  })
+}
+
+test "a screen from before the hours changed puts nobody on another day or shift name"
+    with test_tabs {
+  play(() => {
+    meg = first_morning().meg
+    tab = meg.open_tab("/roster")
+    tab.set_network(:offline)
+    set_hours(meg, "America/Sao_Paulo", two_shifts())
+    tab.type("Wed, Mar 3 · Afternoon", "Bo")
+    tab.type("Wed, Mar 3 · Night", "Cy")
+    tab.set_network(:ok)
+    expect becomes_true(30s, () => tab.has_text(css("body"), "that day no longer has that shift"))
+    expect becomes_true(30s, () => planned(meg, 3) == "- Cy")
+    expect [2, 4, 5].all(day => planned(meg, day) == "- -")
   })
 }

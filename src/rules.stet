@@ -9,7 +9,8 @@ pub State is saved_state.Stored {
 
   fn rules(before: State, after: State, edit tx: saved_state.Tx) {
     // A new table won't compile until it's listed here.
-    State { names, hours, reports, places, inviters, explanations, readings } = after
+    State { names, hours, reports, places, places_dropped: _, inviters, explanations, readings } =
+      after
     by_manager = tx.role >= Role.manager.rank()
 
     // The first manager's name is added with their account.
@@ -160,12 +161,12 @@ pub proof fn earlier_shifts_stay_put(before: State, after: State, shift: Int) {
 
 // So a missed report counts against the person who was on its shift when that started.
 fn changes_only_coming_places(before: State, after: State, tx: saved_state.Tx) -> Bool {
-  latest = report.latest_shift(after.reports)
-  current = before.schedule()
+  // Until the first report nobody can have missed one, and new hours renumber every shift.
+  latest = report.latest_shift(after.reports) else return true
   after.places.all_changes(before.places, (shift, _, _) => {
-    is_to_come = current is some(times)
-      and (shift > times.open_shift(tx.now) or tx.now < times.start_of(shift))
-    is_to_come and not (latest is some(filed) and shift <= filed)
+    shift > latest
+      and before.schedule() is some(current)
+      and (shift > current.open_shift(tx.now) or tx.now < current.start_of(shift))
   })
 }
 

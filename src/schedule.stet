@@ -173,7 +173,9 @@ pub fn Schedule.takeover(
   new_zone: Str,
   first_start: time.TimeOfDay,
 ) -> (Int, time.Date) {
-  today = @today(now)
+  claim result.0 > @open_shift(now)
+
+  (today, open) = (@today(now), @open_shift(now))
   newest_era = @eras[@eras.size - 1]
   store_zone = load_zone(new_zone)
   var number = max(@first_shift_from(days_after(today, 1)), newest_era.first_shift)
@@ -185,7 +187,7 @@ pub fn Schedule.takeover(
     }
 
     new_opening = moment_of(store_zone, day, first_start) - opens_early_by
-    if now < @opening_of(number) and now < new_opening { return (number, day) }
+    if number > open and now < new_opening { return (number, day) }
     number = @first_shift_from(days_after(@shift(number).day, 1))
   }
 }

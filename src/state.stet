@@ -55,6 +55,7 @@ pub type State {
   hours: store.Table<Int, Hours> = store.Table(),          // by the number of their first shift
   reports: Reports = store.Table(),
   places: Places = store.Table(),
+  places_dropped: Int = 0,  // by the latest change of hours
 
   // The manager who last invited each user, by user id. The oldest invitations have none.
   inviters: store.Table<Text, Text> = store.Table(),

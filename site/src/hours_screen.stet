@@ -20,6 +20,7 @@ view HoursScreen() at "/hours" in Shell {
 }
 
 view HoursForm(timetable: Timetable) {
+  var dropped = 0
   var device_zone = locale.zone_name()
   var draft = Draft.of(timetable).preset((edit new) => {
     if timetable.zone is none { new.zone.set(@device_zone) }
@@ -32,13 +33,19 @@ view HoursForm(timetable: Timetable) {
     on.submit={
       await Server.hours.set(form)
       toasts.show("The hours have been saved.", kind: :success)
+      @dropped = await Server.hours.places_dropped()
     }
   >
     <ZoneField zone={edit @draft.zone} initial={timetable.zone else @device_zone}/>
     <ShiftFields shifts={edit @draft.shifts}/>
     <small class="muted">
-      "Once anyone has filed a report, changes begin the next day. Earlier shifts keep their hours."
+      "Once anyone has filed a report, changes begin the next day. Earlier shifts keep their hours. Renaming or removing a shift takes its people off the roster."
     </small>
+    if @dropped > 0 {
+      <p class="alert warning" role="status">
+        "{@dropped.with_noun("place was", "places were")} dropped from the roster, for lack of a shift with the same day and name."
+      </p>
+    }
     <footer><button class="primary">"Save hours"</button></footer>
   </form>
 }
