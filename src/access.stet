@@ -38,8 +38,9 @@ pub fn State.filer(self, user: User, shift: Int) -> Filer {
   if filed.cashier_id == user.id { :me } else { :someone_else }
 }
 
-pub fn State.is_kept_from(self, user: User, schedule: Schedule, shift: Int, now: Moment) -> Bool {
-  @has_to_wait(user.id, schedule, shift, now)
+// This tells them that someone is on the shift, as trying to file would, but not who.
+pub fn State.own_wait(self, user: User, schedule: Schedule, shift: Int, now: Moment) -> Wait? {
+  @wait_of(user.id, schedule, shift, now)
 }
 
 // Only signing in makes a User, so no export can ask for a report under someone else's id.

@@ -134,9 +134,13 @@ pub fn State.file_report(edit self, tx: saved_state.Tx, shift: Int, findings: Fi
     fail calls.invalid("The server's clock is behind the latest report, so yours wasn't filed.")
   }
 
-  if @schedule() is some(current) and @has_to_wait(tx.user_id, current, shift, tx.now) {
+  if @schedule() is some(current) and @wait_of(tx.user_id, current, shift, tx.now) is some(wait) {
     fail calls.invalid(
-      "You filed the last report, so you can't file this one until half an hour into its shift."
+      if wait is :covering {
+        "Someone else is on this shift, so you can't file its report until half an hour into it."
+      } else {
+        "You filed the last report, so you can't file this one until half an hour into its shift."
+      }
     )
   }
 

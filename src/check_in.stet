@@ -4,14 +4,16 @@ import time
 import server/backend { Now, Tx, User }
 import ../share/ratings { Findings }
 import ./schedule { Shift }
-import ./state { Filer, State }
+import ./state { Filer, State, Wait }
 
-// The shift whose report is open, and the one after it. `kept_until` is set while the user has to
-// leave the report for the next cashier.
+// Why the user has to leave the report for someone else, and until when.
+pub data Kept { reason: Wait, until: time.TimeOfDay }
+
+// The shift whose report is open, and the one after it.
 pub data CheckIn {
   shift: Shift,
   filer: Filer,
-  kept_until: time.TimeOfDay?,
+  kept: Kept?,
   is_late: Bool,
   next_shift: Shift,
   next_opens: time.TimeOfDay,
@@ -22,7 +24,7 @@ pub data CheckIn {
 export query current(user: User, db: State, now: Now) -> CheckIn? {
   // The form is held back just when filing would be too soon.
   claim if succeeds and result is some(open) {
-    (open.kept_until is not none) == db.is_too_soon_for(user.id, open.shift.number, now)
+    (open.kept is not none) == db.is_too_soon_for(user.id, open.shift.number, now)
   }
 
   schedule = try db.schedule()
@@ -30,11 +32,10 @@ export query current(user: User, db: State, now: Now) -> CheckIn? {
   CheckIn {
     shift: schedule.shift(number),
     filer: db.filer(user, number),
-    kept_until: if db.is_kept_from(user, schedule, number, now) {
-      schedule.clock(number, schedule.double_opening_of(number)).time
-    } else {
-      none
-    },
+    kept: db.own_wait(user, schedule, number, now).map(reason => Kept {
+      reason,
+      until: schedule.clock(number, schedule.opening_to_all(number)).time,
+    }),
     is_late: schedule.is_late(number, now),
     next_shift: schedule.shift(number + 1),
     next_opens: schedule.clock(number, schedule.opening_of(number + 1)).time,

@@ -63,6 +63,11 @@ pub State is saved_state.Stored {
     kept_in_turn = tx.keeps_rule("a shift's first half hour is kept for the next cashier", in_turn)
     proved require kept_in_turn
 
+    reserved = lets_rostered_person_file(before, after, tx)
+    kept_reserved =
+      tx.keeps_rule("a shift's first half hour is kept for the person who's on it", reserved)
+    proved require kept_reserved
+
     on_record = only_adds_corrections(before, after, tx)
     kept_on_record = tx.keeps_rule("what a report first said stays on record", on_record)
     proved require kept_on_record
@@ -184,6 +189,15 @@ fn lets_next_cashier_file(before: State, after: State, tx: saved_state.Tx) -> Bo
       old_report is none and after.reports.get(shift - 1)?.cashier_id == new_report?.cashier_id
     not is_double
       or (before.schedule() is some(current) and tx.now >= current.start_of(shift) + 30m)
+  })
+}
+
+// Nobody covers for someone else until the shift is half an hour old.
+fn lets_rostered_person_file(before: State, after: State, tx: saved_state.Tx) -> Bool {
+  after.reports.all_changes(before.reports, (shift, old_report, new_report) => {
+    is_cover =
+      old_report is none and before.places.get(shift) is some(id) and new_report?.cashier_id != id
+    not is_cover or (before.schedule() is some(current) and tx.now >= current.start_of(shift) + 30m)
   })
 }
 

@@ -173,6 +173,19 @@ test "a shift's first half hour is kept for the next cashier" {
   }
 }
 
+test "a shift's first half hour is kept for the person who's on it" {
+  (who, since_start) = (each("ann", "cy"), each(-30m, 30m - 1ms, 30m))
+  var planned = sample_state()
+  planned.places.put(3, "ann")
+  filed = Report { ..report_by(who), filed_at: now + since_start }
+  broken = broken_from(planned, who, db => db.reports.put(3, filed), at: filed.filed_at)
+  if who == "cy" and since_start < 30m {
+    expect broken == "a shift's first half hour is kept for the person who's on it"
+  } else {
+    expect broken is none
+  }
+}
+
 test "what a report first said stays on record" {
   rule = "what a report first said stays on record"
   expect broken_rule("bo", db => db.reports.remove(2)) == rule

@@ -9,8 +9,8 @@ import ../share/timetable { ShiftPlan, max_shifts, min_shifts }
 // A cashier who comes in a little early can file at once.
 const opens_early_by = 30m
 
-// A cashier who stays on has to leave this long for the next one to turn up.
-const double_opens_after = 30m
+// A cashier who stays on, or who covers, has to leave this long for the next one to turn up.
+const opens_to_all_after = 30m
 
 // After this long, a report may no longer show the store as the last shift left it.
 const late_after = 1h
@@ -84,9 +84,9 @@ pub fn Schedule.start_of(self, number: Int) -> Moment {
 
 pub fn Schedule.opening_of(self, number: Int) -> Moment { @start_of(number) - opens_early_by }
 
-// When the report opens to whoever filed the one before.
-pub fn Schedule.double_opening_of(self, number: Int) -> Moment {
-  @start_of(number) + double_opens_after
+// When the report opens to whoever filed the one before, and to those who aren't on its shift.
+pub fn Schedule.opening_to_all(self, number: Int) -> Moment {
+  @start_of(number) + opens_to_all_after
 }
 
 pub fn Schedule.is_late(self, number: Int, rated_at: Moment) -> Bool {

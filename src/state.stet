@@ -97,9 +97,19 @@ fn State.has_reports_from(self, shift: Int) -> Bool {
   report.latest_shift(@reports) is some(latest) and latest >= shift
 }
 
+// Why someone can't file a report yet.
+pub type Wait = staying_on | on_both_shifts | covering
+
 // Whoever filed the last report would be rating their own work, so the next cashier gets first go.
-fn State.has_to_wait(self, cashier_id: Str, schedule: Schedule, shift: Int, now: Moment) -> Bool {
-  @reports.get(shift - 1)?.cashier_id == cashier_id and now < schedule.double_opening_of(shift)
+// So does the person who's on the shift.
+fn State.wait_of(self, cashier_id: Str, schedule: Schedule, shift: Int, now: Moment) -> Wait? {
+  if now >= schedule.opening_to_all(shift) { return none }
+  is_on = @places.get(shift) == cashier_id
+  if @reports.get(shift - 1)?.cashier_id == cashier_id {
+    return if is_on { Wait.on_both_shifts } else { Wait.staying_on }
+  }
+
+  if @places.has(shift) and not is_on { Wait.covering } else { none }
 }
 
 fn State.has_reports_by(self, cashier_id: Str) -> Bool {

@@ -13,7 +13,8 @@ pub spec fn State.awaits_report(self, shift: Int, now: Moment) -> Bool {
 }
 
 pub spec fn State.is_too_soon_for(self, cashier_id: Str, shift: Int, now: Moment) -> Bool {
-  @reports.row(shift - 1)?.cashier_id == cashier_id
+  is_anothers = @places.row(shift) is some(id) and id != cashier_id
+  (@reports.row(shift - 1)?.cashier_id == cashier_id or is_anothers)
     and @schedule() is some(current)
     and now < current.start_of(shift) + 30m
 }

@@ -2,11 +2,11 @@
 import editing { Draft }
 import icons { Icon }
 import locale
-import time
 import ../../share/ratings { Findings }
 import ../../src/account
 import ../../src/calendar
-import ../../src/check_in { CheckIn }
+import ../../src/check_in { CheckIn, Kept }
+import ../../src/state { Wait }
 import ./findings_fields { FindingsFields }
 import ./last_shift { LastShift }
 import ./layout { Heading }
@@ -32,8 +32,8 @@ view OpenShift(open: CheckIn, name: Str, this_year: Int?) {
       about="{day_text(open.shift.day, this_year)}, {hours_text(open.shift)}"
     />
     match open.filer {
-      :nobody => if open.kept_until is some(until) {
-        <KeptForNext until={until} name={name}/>
+      :nobody => if open.kept is some(kept) {
+        <Waiting kept={kept} name={name}/>
       } else {
         <ReportForm open={open} name={name} key={open.shift.number}/>
       }
@@ -90,11 +90,19 @@ view SwitchUser(name: Str) {
   </button>
 }
 
-view KeptForNext(until: time.TimeOfDay, name: Str) {
+table wait_words(reason: Wait) -> (Str, Str) {
+  :staying_on => ("This report is for the next cashier.", "If you're staying on")
+  :on_both_shifts => ("This report is yours, but it isn't open to you yet.", "Since you filed the last one")
+  :covering => ("This report is for the person who's on this shift.", "If you're covering")
+}
+
+view Waiting(kept: Kept, name: Str) {
+  live words = wait_words(kept.reason)
+
   <div class="card filed" role="status">
     <span class="icon-box"><Icon name={icons.clock}/></span>
-    <h2>"This report is for the next cashier."</h2>
-    <p class="muted">"If you're staying on, you can file it at {locale.time(until)}."</p>
+    <h2>{@words.0}</h2>
+    <p class="muted">"{@words.1}, you can file it at {locale.time(kept.until)}."</p>
     <SwitchUser name={name}/>
   </div>
 }

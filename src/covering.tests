@@ -1,0 +1,79 @@
+// Who may file the report of a shift that someone is on.
+import tasks
+import test_tabs { css }
+import server/scenarios { becomes_true }
+import ./check_in { arrive, found }
+import ./main { play }
+import ./people { id_of }
+import ./roster { Slot, first_morning, march, planned, put_on, wait_for }
+import ./shifts { plain_texts }
+
+with scenarios
+
+test "until half an hour in, only the person who's on a shift can file its report" {
+  play(() => {
+    crew = first_morning()
+    put_on(crew.meg, "Bo", 1, "Afternoon")
+    (hour, minute) = each((13, 30), (14, 29))
+    wait_for(1, hour, minute: minute)
+    for other in [crew.cy, crew.meg] {
+      expect arrive(other, []) fails e
+        and e.message
+          == "Someone else is on this shift, so you can't file its report until half an hour into it."
+    }
+
+    arrive(crew.bo, [])
+  })
+}
+
+test "the others get no form, and are told when they can cover, but not for whom" with test_tabs {
+  play(() => {
+    crew = first_morning()
+    put_on(crew.meg, "Bo", 1, "Afternoon")
+    wait_for(1, 14, minute: 29)
+    expect crew.bo.open_tab("/check-in").is_visible("File as Bo")
+    tab = each(crew.cy, crew.meg).open_tab("/check-in")
+    expect plain_texts(tab, ".filed :is(h2, p)") == [
+      "This report is for the person who's on this shift.",
+      "If you're covering, you can file it at 2:30 PM.",
+    ]
+    expect tab.count(css("form")) == 0 and not tab.screen().contains("Bo")
+    expect becomes_true(3m, () => tab.count(css("form")) == 1)
+  })
+}
+
+test "the cashier before still has to wait, even if they're on both shifts" with test_tabs {
+  play(() => {
+    crew = first_morning()
+    put_on(crew.meg, "Ann", 1, "Afternoon")
+    wait_for(1, 14, minute: 29)
+    for cashier in [crew.ann, crew.bo] { expect arrive(cashier, []) fails e and e.kind is :invalid }
+    expect plain_texts(crew.ann.open_tab("/check-in"), ".filed p")
+      == ["Since you filed the last one, you can file it at 2:30 PM."]
+
+    wait_for(1, 14, minute: 30)
+    arrive(crew.ann, [])
+    expect crew.meg.send(Server.shifts.sheet(1)).is_double
+  })
+}
+
+test "if a place is changed as its person files, only one of the two takes effect" {
+  play(() => {
+    crew = first_morning()
+    put_on(crew.meg, "Bo", 1, "Afternoon")
+    cy_id = id_of(crew.meg, "Cy")
+    wait_for(1, 13, minute: 45)
+    simulate(only: [], () => {
+      replies = tasks.map_index(2, i => if i == 0 {
+        crew.bo.post_call(Server.check_in.file(2, found([])))
+      } else {
+        crew.meg.post_call(
+          Server.roster.put(Slot { day: march(1), shift_name: "Afternoon" }, cy_id)
+        )
+      })
+
+      expect replies.count(reply => reply.status() == 200) == 1
+      expect planned(crew.meg, 1) == if replies[0].status() == 200 { "- Bo -" } else { "- Cy -" }
+    })
+  })
+}
