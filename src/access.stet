@@ -106,6 +106,15 @@ pub fn State.shifts_worked(self, user: User, cashier_id: Str, first: Int) -> Lis
   @reports.all_with_key(it => it.cashier, cashier_id).from(first).reversed().keys()
 }
 
+// The user's own places from the open shift on, leaving out any that has its report.
+pub fn State.coming_shifts(self, user: User, open_shift: Int) -> List<Int> {
+  @places
+    .all_with_key(it => it.person, user.id)
+    .from(open_shift)
+    .keys()
+    .filter(shift => not @reports.has(shift))
+}
+
 // This is the only way to look inside a private row, as a claim in main.stet shows.
 pub fn open_private<T>(user: User, stored: Private<T>) -> read T? {
   from stored

@@ -108,6 +108,7 @@ fn play_in_open_store(scene: fn()) {
 const open_to_cashiers: [Str] = [
   "account/me",
   "calendar/this_year",
+  "check_in/coming",
   "check_in/correct",
   "check_in/current",
   "check_in/file",

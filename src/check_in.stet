@@ -42,6 +42,12 @@ export query current(user: User, db: State, now: Now) -> CheckIn? {
   }
 }
 
+// The user's own coming shifts, with the soonest first.
+export query coming(user: User, db: State, now: Now) -> List<Shift> {
+  schedule = db.schedule() else return []
+  db.coming_shifts(user, schedule.open_shift(now)).map(number => schedule.shift(number))
+}
+
 // The page names the shift that it showed, so a form that was left open can't file for a later one.
 export mutation file(edit db: State, edit tx: Tx, shift: Int, findings: Findings) {
   claim succeeds

@@ -9,6 +9,7 @@ import ./hours { set_hours }
 import ./main { play }
 import ./people { hired, id_of }
 import ./records { Crew }
+import ./shifts { plain_texts }
 
 with scenarios
 
@@ -293,5 +294,32 @@ test "a screen from before the hours changed puts nobody on another day or shift
     expect becomes_true(30s, () => tab.has_text(css("body"), "that day no longer has that shift"))
     expect becomes_true(30s, () => planned(meg, 3) == "- Cy")
     expect [2, 4, 5].all(day => planned(meg, day) == "- -")
+  })
+}
+
+fn coming(cashier: TestClient) -> List<Text> {
+  tab = cashier.open_tab("/check-in")
+  shown = plain_texts(tab, ".coming li")
+  tab.close()
+  shown
+}
+
+test "everyone sees their own coming shifts where they check in, until each has its report"
+    with test_tabs {
+  play(() => {
+    crew = first_morning()
+    put_on_day(crew.meg, ["Cy", "Manager", "Bo"], 2)
+    put_on(crew.meg, "Bo", 1, "Afternoon")
+    both: List<Text> = [
+      "Mon, Mar 1 · Afternoon 2:00 PM to 10:00 PM",
+      "Tue, Mar 2 · Night 10:00 PM to 6:00 AM",
+    ]
+    expect coming(crew.ann).is_empty()
+    expect crew.meg.send(Server.check_in.coming()).map(shift => shift.number) == [5]
+
+    wait_for(1, 15)
+    expect coming(crew.bo) == both
+    if each(false, true) { arrive(crew.bo, []) } else { wait_for(1, 21, minute: 31) }
+    expect coming(crew.bo) == [both[1]]
   })
 }

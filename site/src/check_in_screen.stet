@@ -7,6 +7,7 @@ import ../../src/account
 import ../../src/calendar
 import ../../src/check_in { CheckIn, Kept }
 import ../../src/state { Wait }
+import ./coming_shifts { ComingShifts }
 import ./findings_fields { FindingsFields }
 import ./last_shift { LastShift }
 import ./layout { Heading }
@@ -50,6 +51,7 @@ view OpenShift(open: CheckIn, name: Str, this_year: Int?) {
       is_rating={open.filer is :nobody}
       this_year={this_year}
     />
+    <ComingShifts this_year={this_year}/>
   </div>
 }
 
