@@ -92,6 +92,14 @@ pub fn State.name_for(self, user: User, id: Str) -> Text? {
   if is_manager(user) or id == user.id { @names.get(id) } else { none }
 }
 
+// The name of the person who was on a shift, if someone else filed its report. A cashier isn't told
+// whom they covered for, or that they did.
+pub fn State.covered_for(self, user: User, shift: Int) -> Text? {
+  if not is_manager(user) { return none }
+  id = try @places.get(shift)
+  if (try @reports.get(shift)).cashier_id == id { none } else { @names.get(id) }
+}
+
 // The shifts that someone has worked since `first`, newest first.
 pub fn State.shifts_worked(self, user: User, cashier_id: Str, first: Int) -> List<Int> {
   claim succeeds == (is_manager(user) or cashier_id == user.id)

@@ -5,6 +5,7 @@ import server/scenarios { becomes_true }
 import ./check_in { arrive, found }
 import ./main { play }
 import ./people { id_of }
+import ./records
 import ./roster { Slot, first_morning, march, planned, put_on, wait_for }
 import ./shifts { plain_texts }
 
@@ -42,6 +43,31 @@ test "the others get no form, and are told when they can cover, but not for whom
   })
 }
 
+test "a cover is the filer's own shift, and only managers see for whom it was" with test_tabs {
+  play(() => {
+    crew = first_morning()
+    put_on(crew.meg, "Bo", 1, "Afternoon")
+    is_late = each(false, true)
+    wait_for(1, if is_late { 15 } else { 14 }, minute: 30)
+    arrive(crew.cy, [])
+    wait_for(2, 6)
+
+    expect crew.ann.send(Server.records.record(none, :week)).tally.fixed
+      == if is_late { 0 } else { 1 }
+    tab = crew.meg.open_tab("/log")
+    expect tab.texts(css(".entry:has(.cover) :is(b, .badge)"))
+      == if is_late { ["Cy", "Cover for Bo", "Late"] } else { ["Cy", "Cover for Bo"] }
+    tab.visit("/shifts/2")
+    expect tab.is_visible("Cy's Afternoon shift")
+    expect tab.is_visible("This was a cover for Bo, who was on this shift.")
+
+    own = crew.cy.open_tab("/shifts/2")
+    expect own.is_visible("Your Afternoon shift") and not own.screen().contains("cover")
+    expect crew.cy.send(Server.shifts.sheet(2)).covered_for is none
+    expect crew.bo.send(Server.shifts.sheet(2)) fails e and e.kind is :not_found
+  })
+}
+
 test "the cashier before still has to wait, even if they're on both shifts" with test_tabs {
   play(() => {
     crew = first_morning()
@@ -54,6 +80,7 @@ test "the cashier before still has to wait, even if they're on both shifts" with
     wait_for(1, 14, minute: 30)
     arrive(crew.ann, [])
     expect crew.meg.send(Server.shifts.sheet(1)).is_double
+    expect crew.meg.send(Server.shifts.sheet(2)).covered_for is none
   })
 }
 

@@ -1,6 +1,6 @@
 // A week of shifts at a glance, for a manager.
 import time
-import server/backend { Now, Staff }
+import server/backend { Now, Staff, User }
 import ../share/verdicts { Outcome }
 import ./judging
 import ./schedule { Shift, days_after }
@@ -9,6 +9,7 @@ import ./state { Span, State }
 pub data Entry {
   shift: Shift,
   cashier: Text?,
+  covered_for: Text?,
   outcome: Outcome,
   is_late: Bool,
   is_corrected: Bool,
@@ -70,6 +71,7 @@ fn entry(manager: Staff, db: State, span: Span, number: Int) -> Entry {
   Entry {
     shift: span.schedule.shift(number),
     cashier: arrival.map(filed => db.name_of(manager, filed.cashier_id)),
+    covered_for: db.covered_for(User.of_staff(manager), number),
     outcome: judging.outcome(reports, span.schedule, number, span.open),
     is_late: judging.has_late_report(reports, span.schedule, number),
     is_corrected: arrival?.correction is not none,

@@ -25,6 +25,7 @@ pub data Filing {
 pub data Sheet {
   shift: Shift,
   is_mine: Bool,
+  covered_for: Text?,
   is_double: Bool,
   is_past_first_hour: Bool,
   arrival: Filing?,
@@ -52,6 +53,7 @@ export query sheet(user: User, db: State, now: Now, number: Int) -> Sheet {
   Sheet {
     shift: schedule.shift(number),
     is_mine: arrival?.cashier_id == user.id,
+    covered_for: db.covered_for(user, number),
     is_double: arrival is some(own) and next?.cashier_id == own.cashier_id,
     is_past_first_hour: schedule.is_late(number, now),
     arrival: arrival.map(filed => filing(db, user, schedule, number, filed)),

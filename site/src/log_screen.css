@@ -15,7 +15,8 @@
 a.entry:hover { border-color: var(--primary) }
 .unfiled { border-style: dashed; border-color: var(--input); background: none }
 .who { display: flex; flex-wrap: wrap; align-items: center; gap: 0.125rem 0.5rem; min-width: 0 }
-.who b { overflow: hidden; text-overflow: ellipsis; white-space: nowrap }
+.who .cover { min-width: 0; max-width: 100% }
+.who b, .cover span { overflow: hidden; text-overflow: ellipsis; white-space: nowrap }
 .explained { display: flex; margin-inline-start: auto; color: var(--primary-text) }
 .reason { line-height: 1.75rem }
 .reason:not(.danger) { color: var(--muted-foreground) }

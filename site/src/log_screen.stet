@@ -62,6 +62,9 @@ view EntryBody(entry: Entry) {
   <span class="who">
     if entry.cashier is some(name) { <b>"{name} "</b> }
     <span class="muted">{entry.shift.name}</span>
+    if entry.covered_for is some(name) {
+      <span class="badge cover"><span>"Cover for {name}"</span></span>
+    }
     if entry.is_late { <span class="badge warning">"Late"</span> }
     if entry.is_corrected { <span class="badge warning">"Corrected"</span> }
     if entry.is_explained {

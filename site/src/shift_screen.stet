@@ -85,6 +85,10 @@ table why_unjudged(outcome: Outcome) -> Str? {
 fn caveats(sheet: Sheet) -> List<Text> {
   var found = List<Text>()
   if why_unjudged(sheet.outcome) is some(reason) { found.push(reason) }
+  if sheet.covered_for is some(name) {
+    found.push("This was a cover for {name}, who was on this shift.")
+  }
+
   if sheet.is_double {
     found.push("The same cashier stayed for the next shift, so both reports are theirs.")
   }
