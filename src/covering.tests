@@ -4,6 +4,7 @@ import test_tabs { css }
 import server/scenarios { becomes_true }
 import ./check_in { arrive, found }
 import ./main { play }
+import ./overview
 import ./people { id_of }
 import ./records
 import ./roster { Slot, first_morning, march, planned, put_on, wait_for }
@@ -81,6 +82,25 @@ test "the cashier before still has to wait, even if they're on both shifts" with
     arrive(crew.ann, [])
     expect crew.meg.send(Server.shifts.sheet(1)).is_double
     expect crew.meg.send(Server.shifts.sheet(2)).covered_for is none
+  })
+}
+
+test "while the open shift has started and has no report, the overview says who is due"
+    with test_tabs {
+  play(() => {
+    crew = first_morning()
+    is_planned = each(true, false)
+    if is_planned { put_on(crew.meg, "Bo", 1, "Afternoon") }
+    wait_for(1, 13, minute: 59)
+    expect crew.meg.send(Server.overview.overview(:week))?.due is none
+
+    wait_for(1, 14, minute: 5)
+    tab = crew.meg.open_tab("/overview")
+    who = if is_planned { "Bo is due." } else { "Nobody is on it." }
+    expect plain_texts(tab, ".due")
+      == ["The Afternoon shift began at 2:00 PM, and has no report yet. {who}"]
+    arrive(crew.bo, [])
+    expect becomes_true(10s, () => tab.count(css(".due")) == 0)
   })
 }
 

@@ -18,6 +18,9 @@ import ./state { Span, State }
 // The newest report, however old it is.
 pub data Latest { turn: Turn, ratings: Ratings, problems: List<Traced> }
 
+// The open shift, while it has started and has no report. `person` is none if nobody is on it.
+pub data Due { shift: Shift, person: Text? }
+
 pub data Standing { id: Text, name: Text, judged: Int, late: Int, tally: Tally, repair_rate: F64? }
 
 pub Standing is fields.Fields
@@ -25,6 +28,7 @@ pub Standing is fields.Fields
 // `reports_late` is those of `reports_filed` that were late.
 pub data Overview {
   latest: Latest?,
+  due: Due?,
   reports_filed: Int,
   reports_late: Int,
   reports_missing: Int,
@@ -64,6 +68,7 @@ export query overview(manager: Staff, db: State, now: Now, period: Period) -> Ov
   closed_filed = reports.all().from(span.first).before(span.open).count()
   Overview {
     latest: latest(manager, db, now, span.schedule),
+    due: due(manager, db, now, span),
     reports_filed: reports.all().from(span.first).count(),
     reports_late: late.size,
     reports_missing: max(0, span.open - span.first) - closed_filed,
@@ -149,6 +154,17 @@ fn latest(manager: Staff, db: State, now: Now, schedule: Schedule) -> Latest? {
     turn: problems.turn(manager, db, schedule, number),
     ratings: (try reports.get(number)).findings().ratings,
     problems: problems.found_by(manager, db, now, number),
+  }
+}
+
+fn due(manager: Staff, db: State, now: Now, span: Span) -> Due? {
+  if now < span.schedule.start_of(span.open) or db.all_reports(manager).has(span.open) {
+    return none
+  }
+
+  Due {
+    shift: span.schedule.shift(span.open),
+    person: db.all_places(manager).get(span.open).map(id => db.name_of(manager, id)),
   }
 }
 

@@ -1,8 +1,9 @@
 // What a manager sees first.
+import locale
 import ../../share/period { Period }
 import ../../share/ratings { Area }
 import ../../src/calendar
-import ../../src/overview { Latest, Overview }
+import ../../src/overview { Due, Latest, Overview }
 import ./heat_maps { WhenProblemsStart }
 import ./layout { Heading }
 import ./marks { AreaIcon }
@@ -18,6 +19,7 @@ view OverviewScreen(edit period: Period = :month) at "/overview" in Shell {
   live this_year = await Server.calendar.this_year()
 
   if @found is some(overview) {
+    if overview.due is some(due) { <ReportDue due={due}/> }
     if overview.latest is some(latest) {
       <LatestReport latest={latest} this_year={@this_year}/>
       <Trends overview={overview} period={edit @period}/>
@@ -27,6 +29,13 @@ view OverviewScreen(edit period: Period = :month) at "/overview" in Shell {
   } else {
     <NoHours/>
   }
+}
+
+view ReportDue(due: Due) {
+  <p class="alert warning due" role="status">
+    "The {due.shift.name} shift began at {locale.time(due.shift.starts)}, and has no report yet. "
+    if due.person is some(name) { <b>"{name} is due."</b> } else { "Nobody is on it." }
+  </p>
 }
 
 view NoReports() {
