@@ -100,6 +100,12 @@ pub fn State.covered_for(self, user: User, shift: Int) -> Text? {
   if (try @reports.get(shift)).cashier_id == id { none } else { @names.get(id) }
 }
 
+// The id of the person who missed a shift's report. A cashier only learns of their own.
+pub fn State.missed_by(self, user: User, shift: Int, open_shift: Int) -> Text? {
+  id = try @misser(shift, open_shift)
+  if is_manager(user) or id == user.id { id } else { none }
+}
+
 // The shifts that someone has worked since `first`, newest first.
 pub fn State.shifts_worked(self, user: User, cashier_id: Str, first: Int) -> List<Int> {
   claim succeeds == (is_manager(user) or cashier_id == user.id)

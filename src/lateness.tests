@@ -98,8 +98,8 @@ test "the overview counts a late report against its cashier, though they have no
     expect tab.texts(css(".stats dd:first-of-type")) == ["4", "1", "0", "1"]
     expect tab.is_visible("1 of them late") and tab.is_visible("0 missing")
     expect rows(tab) == [
-      "C Cy | 100% 1 of 1 | 0 | 1 | 1 | 3 | 0 | 0",
-      "B Bo | No judged shift | 1 | 0 | 0 | 0 | 0 | 0",
+      "C Cy | 100% 1 of 1 | 0 | 0 | 1 | 1 | 3 | 0 | 0",
+      "B Bo | No judged shift | 1 | 0 | 0 | 0 | 0 | 0 | 0",
     ]
 
     tab.close()

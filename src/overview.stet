@@ -1,6 +1,6 @@
 // What a manager sees first: how the store stands, who repairs things, and when problems start.
 import fields
-import server/backend { Now, Staff }
+import server/backend { Now, Staff, User }
 import ../share/period { Period }
 import ../share/ratings { Ratings }
 import ../share/tally
@@ -21,7 +21,15 @@ pub data Latest { turn: Turn, ratings: Ratings, problems: List<Traced> }
 // The open shift, while it has started and has no report. `person` is none if nobody is on it.
 pub data Due { shift: Shift, person: Text? }
 
-pub data Standing { id: Text, name: Text, judged: Int, late: Int, tally: Tally, repair_rate: F64? }
+pub data Standing {
+  id: Text,
+  name: Text,
+  judged: Int,
+  late: Int,
+  missed: Int,
+  tally: Tally,
+  repair_rate: F64?,
+}
 
 pub Standing is fields.Fields
 
@@ -43,13 +51,15 @@ pub data Overview {
 export query overview(manager: Staff, db: State, now: Now, period: Period) -> Overview? {
   claim succeeds and (result is none) == (db.schedule() is none)
 
-  // Every figure is drawn from the period's judged shifts and late reports, and from all of them.
+  // Every figure is drawn from the period's judged shifts and its late and missed reports, and from
+  // all of them.
   claim if succeeds and result is some(shown) {
     db.span(period, now) is some(covered)
       and shown.sums_up(
         db,
         judged_shifts(db.saved_reports(), covered),
         late_reports(db.saved_reports(), covered),
+        missed_reports(manager, db, covered),
       )
   }
 
@@ -74,17 +84,23 @@ export query overview(manager: Staff, db: State, now: Now, period: Period) -> Ov
     reports_missing: max(0, span.open - span.first) - closed_filed,
     shifts_judged: judged.size,
     tally: tally.count(judged.map(one => one.handover)),
-    standings: standings(manager, db, judged, late),
+    standings: standings(manager, db, judged, late, missed_reports(manager, db, span)),
     starts: by_shift,
     worst_shift: starts.worst(by_shift),
   }
 }
 
-spec fn Overview.sums_up(self, db: State, judged: [Judged], late: [Late]) -> Bool {
+spec fn Overview.sums_up(
+  self,
+  db: State,
+  judged: [Judged],
+  late: [Lapse],
+  missed: [Lapse],
+) -> Bool {
   @shifts_judged == judged.size
     and @reports_late == late.size
     and @tally.counts(judged.map(one => one.handover))
-    and are_standings_of(@standings, db, judged, late)
+    and are_standings_of(@standings, db, judged, late, missed)
     and starts.are_starts_of(@starts, judged)
     and @worst_shift == starts.worst(@starts)
 }
@@ -126,9 +142,10 @@ fn judged_shift(reports: Reports, span: Span, number: Int) -> Judged {
   Judged { shift: span.schedule.shift(number), cashier_id: filed.cashier_id, handover }
 }
 
-data Late { shift: Int, cashier_id: Text }
+// A report that was late or missed, and whose it was.
+data Lapse { shift: Int, cashier_id: Text }
 
-fn late_reports(reports: Reports, span: Span) -> List<Late> {
+fn late_reports(reports: Reports, span: Span) -> List<Lapse> {
   // Each late report of the span is here once, with its own cashier, and no other is.
   claim result.strictly_sorted((a, b) => a.shift < b.shift)
   claim every number: Int {
@@ -141,10 +158,28 @@ fn late_reports(reports: Reports, span: Span) -> List<Late> {
   numbers = reports.all().from(span.first).keys()
   numbers
     .filter(number => judging.has_late_report(reports, span.schedule, number))
-    .map(shift => Late {
+    .map(shift => Lapse {
       shift,
       cashier_id: reports.get(shift)?.cashier_id else panic("that shift has no report"),
     })
+}
+
+fn missed_reports(manager: Staff, db: State, span: Span) -> List<Lapse> {
+  // Each missed report of the span is here once, with the person who missed it, and no other is.
+  claim result.strictly_sorted((a, b) => a.shift < b.shift)
+  claim every number: Int {
+    every id: Text {
+      (any one in result { one.shift == number and one.cashier_id == id })
+        == (number >= span.first and db.has_missed(id, number, span.open))
+    }
+  }
+
+  user = User.of_staff(manager)
+  numbers = db.all_places(manager).all().from(span.first).keys()
+  numbers.filter(number => db.missed_by(user, number, span.open) is not none).map(shift => Lapse {
+    shift,
+    cashier_id: db.missed_by(user, shift, span.open) else panic("nobody missed that report"),
+  })
 }
 
 fn latest(manager: Staff, db: State, now: Now, schedule: Schedule) -> Latest? {
@@ -168,18 +203,26 @@ fn due(manager: Staff, db: State, now: Now, span: Span) -> Due? {
   }
 }
 
-// Everyone who has a judged shift or a late report has one standing, which counts their own and no
-// others.
-spec fn are_standings_of(shown: [Standing], db: State, judged: [Judged], late: [Late]) -> Bool {
+// Everyone who has a judged shift, or a late or missed report, has one standing, which counts their
+// own and no others.
+spec fn are_standings_of(
+  shown: [Standing],
+  db: State,
+  judged: [Judged],
+  late: [Lapse],
+  missed: [Lapse],
+) -> Bool {
   has_everyone = every one in judged { shown.any(standing => standing.id == one.cashier_id) }
   has_latecomers = every one in late { shown.any(standing => standing.id == one.cashier_id) }
+  has_missers = every one in missed { shown.any(standing => standing.id == one.cashier_id) }
   has_no_repeats = every j in 0..shown.size {
     every i in 0..j { shown[i].id != shown[j].id }
   }
 
-  has_everyone and has_latecomers and has_no_repeats and every standing in shown {
+  has_everyone and has_latecomers and has_missers and has_no_repeats and every standing in shown {
     standing.sums_up(db, judged.filter(one => one.cashier_id == standing.id))
       and standing.late == late.filter(one => one.cashier_id == standing.id).size
+      and standing.missed == missed.filter(one => one.cashier_id == standing.id).size
   }
 }
 
@@ -190,20 +233,36 @@ spec fn Standing.sums_up(self, db: State, own: [Judged]) -> Bool {
     and identical(@repair_rate, @tally.repair_rate())
 }
 
-fn standings(manager: Staff, db: State, judged: [Judged], late: [Late]) -> List<Standing> {
-  claim are_standings_of(result, db, judged, late)
+fn standings(
+  manager: Staff,
+  db: State,
+  judged: [Judged],
+  late: [Lapse],
+  missed: [Lapse],
+) -> List<Standing> {
+  claim are_standings_of(result, db, judged, late, missed)
 
   judged_by = judged.group_by(one => one.cashier_id)
   late_by = late.group_by(one => one.cashier_id)
-  ids = judged_by.keys() + late_by.keys().filter(id => not judged_by.has(id))
+  missed_by = missed.group_by(one => one.cashier_id)
+  filers = judged_by.keys() + late_by.keys().filter(id => not judged_by.has(id))
+  ids = filers + missed_by.keys().filter(id => not filers.has(id))
   prove every j in 0..ids.size {
     every i in 0..j { ids[i] != ids[j] }
   }
 
   prove every one in judged { ids.has(one.cashier_id) }
   prove every one in late { ids.has(one.cashier_id) }
+  prove every one in missed { ids.has(one.cashier_id) }
   shown = ids.map(
-    id => standing_of(manager, db, id, judged_by.get(id) else [], late_by.get(id)?.size else 0)
+    id => standing_of(
+      manager,
+      db,
+      id,
+      judged_by.get(id) else [],
+      late_by.get(id)?.size else 0,
+      missed_by.get(id)?.size else 0,
+    )
   )
   prove every one in shown {
     one.sums_up(db, judged.filter(own => own.cashier_id == one.id))
@@ -213,13 +272,35 @@ fn standings(manager: Staff, db: State, judged: [Judged], late: [Late]) -> List<
     one.late == late.filter(own => own.cashier_id == one.id).size
   }
 
+  prove every one in shown {
+    one.missed == missed.filter(own => own.cashier_id == one.id).size
+  }
+
   shown
 }
 
-fn standing_of(manager: Staff, db: State, id: Str, own: [Judged], late: Int) -> Standing {
-  claim result.id == id and result.sums_up(db, own) and result.late == late
+fn standing_of(
+  manager: Staff,
+  db: State,
+  id: Str,
+  own: [Judged],
+  late: Int,
+  missed: Int,
+) -> Standing {
+  claim result.id == id
+    and result.sums_up(db, own)
+    and result.late == late
+    and result.missed == missed
 
   total = tally.count(own.map(one => one.handover))
   name = db.name_of(manager, id)
-  Standing { id, name, judged: own.size, late, tally: total, repair_rate: total.repair_rate() }
+  Standing {
+    id,
+    name,
+    judged: own.size,
+    late,
+    missed,
+    tally: total,
+    repair_rate: total.repair_rate(),
+  }
 }

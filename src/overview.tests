@@ -25,9 +25,9 @@ test "the totals and the repair rates count only judged shifts" with test_tabs {
     expect tab.texts(css(".stats dd:first-of-type")) == ["8", "6", "6", "4"]
     expect tab.is_visible("1 missing") and tab.is_visible("Out of 7 found poor")
     expect rows(tab) == [
-      "C Cy | 100% 2 of 2 | 0 | 1 | 2 | 1 | 0 | 1",
-      "A Ann | 50% 1 of 2 | 0 | 3 | 1 | 7 | 1 | 3",
-      "B Bo | 33% 1 of 3 | 0 | 2 | 1 | 3 | 2 | 2",
+      "C Cy | 100% 2 of 2 | 0 | 0 | 1 | 2 | 1 | 0 | 1",
+      "A Ann | 50% 1 of 2 | 0 | 0 | 3 | 1 | 7 | 1 | 3",
+      "B Bo | 33% 1 of 3 | 0 | 0 | 2 | 1 | 3 | 2 | 2",
     ]
     expect tab.attribute(css("tbody tr:nth-of-type(2) .bar"), "style")?.contains("50%") == true
   })
@@ -55,8 +55,8 @@ test "someone who never found anything poor has no rate, and a new store has no 
     take_over(bo, [:trash])
     take_over(ann, [:trash])
     expect rows(meg.open_tab("/overview")) == [
-      "B Bo | 0% 0 of 1 | 0 | 1 | 0 | 3 | 1 | 0",
-      "A Ann | Found nothing poor | 0 | 1 | 0 | 3 | 0 | 1",
+      "B Bo | 0% 0 of 1 | 0 | 0 | 1 | 0 | 3 | 1 | 0",
+      "A Ann | Found nothing poor | 0 | 0 | 1 | 0 | 3 | 0 | 1",
     ]
   })
 }

@@ -10,6 +10,7 @@ pub data Entry {
   shift: Shift,
   cashier: Text?,
   covered_for: Text?,
+  missed_by: Text?,
   outcome: Outcome,
   is_late: Bool,
   is_corrected: Bool,
@@ -66,12 +67,14 @@ fn logged_day(manager: Staff, db: State, span: Span, day: time.Date) -> LoggedDa
 }
 
 fn entry(manager: Staff, db: State, span: Span, number: Int) -> Entry {
+  user = User.of_staff(manager)
   reports = db.all_reports(manager)
   arrival = reports.get(number)
   Entry {
     shift: span.schedule.shift(number),
     cashier: arrival.map(filed => db.name_of(manager, filed.cashier_id)),
-    covered_for: db.covered_for(User.of_staff(manager), number),
+    covered_for: db.covered_for(user, number),
+    missed_by: db.missed_by(user, number, span.open).map(id => db.name_of(manager, id)),
     outcome: judging.outcome(reports, span.schedule, number, span.open),
     is_late: judging.has_late_report(reports, span.schedule, number),
     is_corrected: arrival?.correction is not none,

@@ -26,6 +26,7 @@ pub data Sheet {
   shift: Shift,
   is_mine: Bool,
   covered_for: Text?,
+  missed_by: Text?,
   is_double: Bool,
   is_past_first_hour: Bool,
   arrival: Filing?,
@@ -50,10 +51,12 @@ export query sheet(user: User, db: State, now: Now, number: Int) -> Sheet {
   schedule = db.schedule() else fail calls.not_found("The store has no shifts yet.")
   open_shift = schedule.open_shift(now)
   (arrival, next) = db.reports_around(user, number, open_shift)
+  misser = db.missed_by(user, number, open_shift)
   Sheet {
     shift: schedule.shift(number),
     is_mine: arrival?.cashier_id == user.id,
     covered_for: db.covered_for(user, number),
+    missed_by: if misser is some(id) { db.name_for(user, id) } else { none },
     is_double: arrival is some(own) and next?.cashier_id == own.cashier_id,
     is_past_first_hour: schedule.is_late(number, now),
     arrival: arrival.map(filed => filing(db, user, schedule, number, filed)),

@@ -149,6 +149,14 @@ pub fn State.first_shift(self, open_shift: Int) -> Int {
   @reports.all().limit(1).keys().first() else open_shift
 }
 
+// The person who was on a shift whose report is missing.
+fn State.misser(self, shift: Int, open_shift: Int) -> Text? {
+  claim every id: Text { (result == id) == @has_missed(id, shift, open_shift) }
+
+  if @reports.has(shift) or not @first_shift(open_shift) <= shift < open_shift { return none }
+  @places.get(shift)
+}
+
 // The shifts that a screen covers, from `first` through `last`, and the one that's open now.
 pub data Span { schedule: Schedule, first: Int, last: Int, open: Int }
 

@@ -19,6 +19,13 @@ pub spec fn State.is_too_soon_for(self, cashier_id: Str, shift: Int, now: Moment
     and now < current.start_of(shift) + 30m
 }
 
+// They were on the shift, its report is missing, and the store's records had begun by then.
+pub spec fn State.has_missed(self, id: Str, shift: Int, open_shift: Int) -> Bool {
+  @places.row(shift) == id
+    and judging.is_missing(@reports, shift, open_shift)
+    and any earlier: Int { earlier < shift and @reports.row(earlier) is not none }
+}
+
 pub spec fn State.has_hours_by(self, shift: Int) -> Bool {
   any first: Int { first <= shift and @hours.row(first) is not none }
 }

@@ -11,7 +11,7 @@ import ./layout { Heading }
 import ./marks { AreaIcon, VerdictBadge, VerdictIcon }
 import ./shell { NoHours, Shell }
 import ./week { Day, Days, WeekLinks }
-import ./wording { outcome_label }
+import ./wording { missed_label, outcome_label }
 
 view LogScreen(week: time.Date? = none) at "/log" in Shell {
   live found = await Server.shift_log.week(week)
@@ -60,7 +60,7 @@ view DayRow(logged: LoggedDay, this_year: Int?) {
 
 view EntryBody(entry: Entry) {
   <span class="who">
-    if entry.cashier is some(name) { <b>"{name} "</b> }
+    if (entry.cashier else entry.missed_by) is some(name) { <b>"{name} "</b> }
     <span class="muted">{entry.shift.name}</span>
     if entry.covered_for is some(name) {
       <span class="badge cover"><span>"Cover for {name}"</span></span>
@@ -77,7 +77,7 @@ view EntryBody(entry: Entry) {
     <Chips handover={handover}/>
   } else {
     <span class="reason" class.danger={entry.outcome is :report_missing}>
-      {outcome_label(entry.outcome)}
+      {if entry.missed_by is none { outcome_label(entry.outcome) } else { missed_label }}
     </span>
   }
 }

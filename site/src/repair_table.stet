@@ -10,6 +10,7 @@ fn standing_columns() -> List<data_table.Column> {
     data_table.column("name", "Cashier"),
     data_table.column("repair_rate", "Repair rate", width: 320),
     data_table.column("late", "Late reports"),
+    data_table.column("missed", "Missed reports"),
     data_table.column("judged", "Shifts judged", cell_class: "wide-only"),
   ]
   for verdict in Verdict.all {

@@ -84,6 +84,7 @@ table why_unjudged(outcome: Outcome) -> Str? {
 // Why the shift has no verdicts, or what to bear in mind about them.
 fn caveats(sheet: Sheet) -> List<Text> {
   var found = List<Text>()
+  if sheet.missed_by is some(name) { found.push("{name} was on this shift, and missed its report.") }
   if why_unjudged(sheet.outcome) is some(reason) { found.push(reason) }
   if sheet.covered_for is some(name) {
     found.push("This was a cover for {name}, who was on this shift.")

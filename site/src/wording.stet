@@ -31,6 +31,8 @@ pub fn clock_text(when: LocalTime, usual_day: time.Date, this_year: Int?) -> Tex
 
 pub const late_warning = "A late report judges nobody, so your shift and the one before will be unjudged, and your manager will see that it was late."
 
+pub const missed_label = "Missed report"
+
 pub table outcome_label(outcome: Outcome) -> Str {
   :judged(_)            => "Judged"
   :not_begun            => "Still to come"
