@@ -57,16 +57,32 @@ fn State.report_filed_by(self, cashier_id: Str, shift: Int) -> Report {
   fail calls.not_found("That isn't one of your shifts.")
 }
 
-// A shift's own report and the next one, which between them judge it.
+// Refuses a shift that they neither worked nor missed. This has to stay private too.
+fn State.check_theirs(self, id: Str, shift: Int, open_shift: Int) {
+  if @misser(shift, open_shift) != id { _ = @report_filed_by(id, shift) }
+}
+
+// A shift's own report and the next one, which between them judge it. A cashier who missed the
+// shift gets neither.
 pub fn State.reports_around(self, user: User, shift: Int, open_shift: Int) -> (Report?, Report?) {
-  claim if not is_manager(user) { succeeds == (@reports.row(shift)?.cashier_id == user.id) }
+  claim if not is_manager(user) { succeeds == @answers_for(user.id, shift, open_shift) }
   claim if is_manager(user) {
     succeeds == (@first_shift(open_shift) <= shift <= report.last_on_record(@reports, open_shift))
   }
 
-  claim if succeeds { result == (@reports.row(shift), @reports.row(shift + 1)) }
+  claim if succeeds {
+    result
+      == if is_manager(user) or @reports.row(shift) is not none {
+        (@reports.row(shift), @reports.row(shift + 1))
+      } else {
+        (none, none)
+      }
+  }
 
-  if not is_manager(user) { return (@own_report(user, shift), @reports.get(shift + 1)) }
+  if not is_manager(user) {
+    if @misser(shift, open_shift) == user.id { return (none, none) }
+    return (@own_report(user, shift), @reports.get(shift + 1))
+  }
 
   if not @first_shift(open_shift) <= shift <= report.last_on_record(@reports, open_shift) {
     fail calls.not_found("There's no such shift.")
@@ -76,12 +92,12 @@ pub fn State.reports_around(self, user: User, shift: Int, open_shift: Int) -> (R
 }
 
 pub fn State.outcome(self, user: User, schedule: Schedule, shift: Int, open_shift: Int) -> Outcome {
-  claim succeeds == (is_manager(user) or @reports.row(shift)?.cashier_id == user.id)
+  claim succeeds == (is_manager(user) or @answers_for(user.id, shift, open_shift))
   claim if succeeds {
     result == judging.outcome(@reports, schedule, shift, open_shift)
   }
 
-  if not is_manager(user) { _ = @own_report(user, shift) }
+  if not is_manager(user) { @check_theirs(user.id, shift, open_shift) }
   judging.outcome(@reports, schedule, shift, open_shift)
 }
 
@@ -118,6 +134,25 @@ pub fn State.shifts_worked(self, user: User, cashier_id: Str, first: Int) -> Lis
 
   if not is_manager(user) and cashier_id != user.id { fail calls.not_found() }
   @reports.all_with_key(it => it.cashier, cashier_id).from(first).reversed().keys()
+}
+
+// The shifts of a span whose reports someone missed, newest first.
+pub fn State.shifts_missed(self, user: User, id: Str, span: Span) -> List<Int> {
+  claim succeeds == (is_manager(user) or id == user.id)
+  claim if succeeds { result.strictly_sorted((a, b) => a > b) }
+  claim if succeeds {
+    every shift: Int {
+      result.has(shift) == (shift >= span.first and @has_missed(id, shift, span.open))
+    }
+  }
+
+  if not is_manager(user) and id != user.id { fail calls.not_found() }
+  @places
+    .all_with_key(it => it.person, id)
+    .from(span.first)
+    .reversed()
+    .keys()
+    .filter(shift => @misser(shift, span.open) == id)
 }
 
 // The user's own places from the open shift on, leaving out any that has its report.

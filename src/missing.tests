@@ -5,7 +5,8 @@ import ./check_in { arrive, open_store }
 import ./main { play }
 import ./overview
 import ./people { hired, id_of }
-import ./records { rows }
+import ./records
+import ./records { Crew, rows }
 import ./roster { first_morning, put_on, put_on_day, wait_for }
 import ./shift_log
 import ./shifts
@@ -66,6 +67,7 @@ test "whoever was covered has missed nothing, even if the cover was late" {
     arrive(crew.cy, [])
     wait_for(2, 6)
     expect missers(crew.meg).is_empty()
+    expect crew.bo.send(Server.records.record(none, :ever)).missed.is_empty()
   })
 }
 
@@ -91,5 +93,45 @@ test "nobody misses a shift from before the store's first report" {
     wait_for(2, 6)
     if each(false, true) { arrive(ann, []) }
     expect missers(meg).is_empty()
+  })
+}
+
+// Bo misses Monday's Afternoon, and Cy files Night's report with a note.
+fn bo_misses() -> Crew {
+  crew = first_morning()
+  put_on(crew.meg, "Bo", 1, "Afternoon")
+  wait_for(1, 22)
+  arrive(crew.cy, [:coffee], note: "The pot is cracked")
+  crew
+}
+
+test "a record lists and counts a missed shift, among those that were worked" with test_tabs {
+  play(() => {
+    crew = bo_misses()
+    wait_for(2, 6)
+    arrive(crew.bo, [])
+    address = "/people/{id_of(crew.meg, "Bo")}"
+    tab = if each(false, true) { crew.meg.open_tab(address) } else { crew.bo.open_tab("/record") }
+    expect tab.is_visible("1 shift worked, 0 judged. 1 report missed.")
+    expect rows(tab) == [
+      "Tue, Mar 2 · Morning | – | – | – | – | Awaiting next report",
+      "Mon, Mar 1 · Afternoon | – | – | – | – | Missed report",
+    ]
+    expect crew.ann.send(Server.records.record(none, :ever)).missed.is_empty()
+  })
+}
+
+test "a cashier opens a shift that they missed, and is sent no report" with test_tabs {
+  play(() => {
+    crew = bo_misses()
+    sheet = crew.bo.send(Server.shifts.sheet(2))
+    expect sheet.arrival is none and sheet.next is none and sheet.outcome is :report_missing
+    expect crew.bo.send(Server.shifts.sheet(3)) fails e and e.kind is :not_found
+    expect crew.meg.send(Server.shifts.sheet(2)).next?.findings.note == "The pot is cracked"
+
+    tab = crew.bo.open_tab("/record")
+    tab.click("Mon, Mar 1 · Afternoon")
+    expect tab.is_visible("You were on this shift, and missed its report.")
+    expect tab.count(css(".tile, .report")) == 0
   })
 }

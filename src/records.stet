@@ -1,4 +1,4 @@
-// A cashier's record: the shifts that they worked, and how those were judged.
+// A cashier's record: the shifts that they worked, how those were judged, and the ones they missed.
 import calls
 import fields
 import server/backend { Now, User }
@@ -15,7 +15,7 @@ pub data Worked { shift: Shift, outcome: Outcome, is_explained: Bool, is_answere
 
 pub Worked is fields.Fields
 
-pub data Record { name: Text, tally: Tally, shifts: List<Worked> }
+pub data Record { name: Text, tally: Tally, shifts: List<Worked>, missed: List<Worked> }
 
 // With no `cashier_id`, this is the user's own record.
 export query record(user: User, db: State, now: Now, cashier_id: Text?, period: Period) -> Record {
@@ -27,8 +27,9 @@ export query record(user: User, db: State, now: Now, cashier_id: Text?, period: 
   claim if succeeds {
     if db.span(period, now) is some(covered) {
       are_worked_by(result.shifts, user, db, covered, whose)
+        and are_missed_by(result.missed, user, db, covered, whose)
     } else {
-      result.shifts.is_empty()
+      result.shifts.is_empty() and result.missed.is_empty()
     }
   }
 
@@ -39,13 +40,18 @@ export query record(user: User, db: State, now: Now, cashier_id: Text?, period: 
 
   id = cashier_id else user.id
   name = db.name_for(user, id) else fail calls.not_found("There's no such record.")
-  shifts: List<Worked> = if db.span(period, now) is some(span) {
-    all_worked(user, db, span, id)
+  (shifts, missed): (List<Worked>, List<Worked>) = if db.span(period, now) is some(span) {
+    (all_worked(user, db, span, id), all_missed(user, db, span, id))
   } else {
-    []
+    ([], [])
   }
 
-  Record { name, tally: tally.count(shifts.filter_map(one => one.outcome.handover())), shifts }
+  Record {
+    name,
+    tally: tally.count(shifts.filter_map(one => one.outcome.handover())),
+    shifts,
+    missed,
+  }
 }
 
 fn all_worked(user: User, db: State, span: Span, cashier_id: Str) -> List<Worked> {
@@ -53,6 +59,13 @@ fn all_worked(user: User, db: State, span: Span, cashier_id: Str) -> List<Worked
   claim if succeeds { are_worked_by(result, user, db, span, cashier_id) }
 
   db.shifts_worked(user, cashier_id, span.first).map(number => worked(user, db, span, number))
+}
+
+fn all_missed(user: User, db: State, span: Span, id: Str) -> List<Worked> {
+  claim succeeds == (state.is_manager(user) or id == user.id)
+  claim if succeeds { are_missed_by(result, user, db, span, id) }
+
+  db.shifts_missed(user, id, span).map(number => worked(user, db, span, number))
 }
 
 fn worked(user: User, db: State, span: Span, number: Int) -> Worked {
@@ -80,6 +93,17 @@ pub spec fn are_worked_by(
   has_just_theirs = every number: Int {
     (any one in shifts { one.shift.number == number })
       == (number >= span.first and db.saved_reports().row(number)?.cashier_id == cashier_id)
+  }
+
+  is_newest_first and has_just_theirs and every one in shifts { one.is_true_of(user, db, span) }
+}
+
+// These are the span's shifts that this person missed, each once, and no others.
+pub spec fn are_missed_by(shifts: [Worked], user: User, db: State, span: Span, id: Str) -> Bool {
+  is_newest_first = shifts.strictly_sorted((a, b) => a.shift.number > b.shift.number)
+  has_just_theirs = every number: Int {
+    (any one in shifts { one.shift.number == number })
+      == (number >= span.first and db.has_missed(id, number, span.open))
   }
 
   is_newest_first and has_just_theirs and every one in shifts { one.is_true_of(user, db, span) }

@@ -20,6 +20,7 @@ pub data Filing {
   amendment: Amendment?,
 }
 
+// `is_mine` says that the reader worked the shift or missed it.
 // `is_double` says that the same cashier took the next shift, and so rated their own work.
 // `is_past_first_hour` says that a rating which is changed now would make the arrival report late.
 pub data Sheet {
@@ -45,7 +46,15 @@ export query sheet(user: User, db: State, now: Now, number: Int) -> Sheet {
     result.shift.number == number
       and db.has_outcome(number, now, result.outcome)
       and result.arrival?.findings == db.saved_reports().row(number)?.findings()
-      and result.next?.findings == db.saved_reports().row(number + 1)?.findings()
+  }
+
+  // A cashier who missed it isn't shown the next one.
+  claim if succeeds {
+    if state.is_manager(user) or result.arrival is not none {
+      result.next?.findings == db.saved_reports().row(number + 1)?.findings()
+    } else {
+      result.next is none
+    }
   }
 
   schedule = db.schedule() else fail calls.not_found("The store has no shifts yet.")
@@ -54,7 +63,7 @@ export query sheet(user: User, db: State, now: Now, number: Int) -> Sheet {
   misser = db.missed_by(user, number, open_shift)
   Sheet {
     shift: schedule.shift(number),
-    is_mine: arrival?.cashier_id == user.id,
+    is_mine: arrival?.cashier_id == user.id or misser == user.id,
     covered_for: db.covered_for(user, number),
     missed_by: if misser is some(id) { db.name_for(user, id) } else { none },
     is_double: arrival is some(own) and next?.cashier_id == own.cashier_id,

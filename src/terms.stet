@@ -26,6 +26,11 @@ pub spec fn State.has_missed(self, id: Str, shift: Int, open_shift: Int) -> Bool
     and any earlier: Int { earlier < shift and @reports.row(earlier) is not none }
 }
 
+// They worked the shift, or missed it.
+pub spec fn State.answers_for(self, id: Str, shift: Int, open_shift: Int) -> Bool {
+  @reports.row(shift)?.cashier_id == id or @has_missed(id, shift, open_shift)
+}
+
 pub spec fn State.has_hours_by(self, shift: Int) -> Bool {
   any first: Int { first <= shift and @hours.row(first) is not none }
 }

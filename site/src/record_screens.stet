@@ -10,7 +10,7 @@ import ./marks { VerdictBadge, VerdictIcon }
 import ./period_picker { PeriodPicker }
 import ./shell { Shell }
 import ./tile { Tile, Tiles }
-import ./wording { outcome_label, shift_text }
+import ./wording { missed_label, outcome_label, shift_text }
 
 view OwnRecord(edit period: Period = :month) at "/record" in Shell {
   live record = await Server.records.record(none, @period)
@@ -34,7 +34,11 @@ view TheirRecord(id: Text, edit period: Period = :month) at "/people/{id}" in Sh
 
 fn summary(record: Record) -> Text {
   judged = record.shifts.count(worked => worked.outcome is :judged(_))
-  worked = "{record.shifts.size.with_noun("shift", "shifts")} worked, {judged} judged."
+  var worked = "{record.shifts.size.with_noun("shift", "shifts")} worked, {judged} judged."
+  if not record.missed.is_empty() {
+    worked += " {record.missed.size.with_noun("report", "reports")} missed."
+  }
+
   found_poor = record.tally.found_poor()
   if found_poor == 0 { return worked }
   "{worked} Fixed {record.tally.fixed} of {found_poor.with_noun("thing", "things")} found poor."
@@ -53,7 +57,7 @@ view RecordBody(record: Record, this_year: Int?) {
       </Tile>
     }
   </Tiles>
-  <ShiftTable shifts={record.shifts} this_year={this_year}/>
+  <ShiftTable shifts={(record.shifts + record.missed).sorted_by(one => -one.shift.number)} this_year={this_year}/>
 }
 
 fn shift_columns() -> List<data_table.Column> {
@@ -95,7 +99,9 @@ view ShiftCell(worked: Worked, field: Str, this_year: Int?) {
     } else if worked.is_explained {
       <span class="badge">"Explained"</span>
     }
-    if worked.outcome is not :judged(_) {
+    if worked.outcome is :report_missing {
+      <span class="badge danger">{missed_label}</span>
+    } else if worked.outcome is not :judged(_) {
       <span class="muted">{outcome_label(worked.outcome)}</span>
     }
   } else {

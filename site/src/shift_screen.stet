@@ -21,21 +21,24 @@ view ShiftScreen(number: Int) at "/shifts/{number}" in Shell {
   live me = await Server.account.me()
   live this_year = await Server.calendar.this_year()
   live shift = @sheet.shift
+  live shows_reports = @me.is_manager or @sheet.missed_by is none
 
   <Heading
     title={title_of(@sheet)}
     about="{day_text(@shift.day, @this_year)}, {hours_text(@shift)}"
   />
   for text in caveats(@sheet) { <p class="alert">{text}</p> }
-  <Tiles>
-    for area in Area.all {
-      <AreaTile sheet={@sheet} area={area}>
-        if @me.is_manager {
-          <OriginOf shift={number} area={area} this_year={@this_year}/>
-        }
-      </AreaTile>
-    }
-  </Tiles>
+  if @shows_reports {
+    <Tiles>
+      for area in Area.all {
+        <AreaTile sheet={@sheet} area={area}>
+          if @me.is_manager {
+            <OriginOf shift={number} area={area} this_year={@this_year}/>
+          }
+        </AreaTile>
+      }
+    </Tiles>
+  }
   if @sheet.is_mine or @thread is not none {
     <ExplanationCard
       shift={number}
@@ -45,24 +48,26 @@ view ShiftScreen(number: Int) at "/shifts/{number}" in Shell {
       is_mine={@sheet.is_mine}
     />
   }
-  <div class="columns">
-    <ReportCard
-      title="Arrival report"
-      filing={@sheet.arrival}
-      day={@shift.day}
-      this_year={@this_year}
-    >
-      if @sheet.is_mine and @sheet.arrival is some(own) and not own.is_locked {
-        <CorrectButton shift={number} filing={own} is_past_first_hour={@sheet.is_past_first_hour}/>
-      }
-    </ReportCard>
-    <ReportCard
-      title="Next cashier's report"
-      filing={@sheet.next}
-      day={@shift.day}
-      this_year={@this_year}
-    />
-  </div>
+  if @shows_reports {
+    <div class="columns">
+      <ReportCard
+        title="Arrival report"
+        filing={@sheet.arrival}
+        day={@shift.day}
+        this_year={@this_year}
+      >
+        if @sheet.is_mine and @sheet.arrival is some(own) and not own.is_locked {
+          <CorrectButton shift={number} filing={own} is_past_first_hour={@sheet.is_past_first_hour}/>
+        }
+      </ReportCard>
+      <ReportCard
+        title="Next cashier's report"
+        filing={@sheet.next}
+        day={@shift.day}
+        this_year={@this_year}
+      />
+    </div>
+  }
 }
 
 fn title_of(sheet: Sheet) -> Text {
@@ -84,7 +89,11 @@ table why_unjudged(outcome: Outcome) -> Str? {
 // Why the shift has no verdicts, or what to bear in mind about them.
 fn caveats(sheet: Sheet) -> List<Text> {
   var found = List<Text>()
-  if sheet.missed_by is some(name) { found.push("{name} was on this shift, and missed its report.") }
+  if sheet.missed_by is some(name) {
+    who = if sheet.is_mine { "You were" } else { "{name} was" }
+    found.push("{who} on this shift, and missed its report.")
+  }
+
   if why_unjudged(sheet.outcome) is some(reason) { found.push(reason) }
   if sheet.covered_for is some(name) {
     found.push("This was a cover for {name}, who was on this shift.")
