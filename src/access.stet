@@ -57,9 +57,12 @@ fn State.report_filed_by(self, cashier_id: Str, shift: Int) -> Report {
   fail calls.not_found("That isn't one of your shifts.")
 }
 
-// Refuses a shift that they neither worked nor missed. This has to stay private too.
-fn State.check_theirs(self, id: Str, shift: Int, open_shift: Int) {
-  if @misser(shift, open_shift) != id { _ = @report_filed_by(id, shift) }
+// Refuses a shift that the user neither worked nor missed.
+pub fn State.check_explainable(self, tx: saved_state.Tx, shift: Int) {
+  claim succeeds == @may_explain(tx.user_id, shift, tx.now)
+
+  if @open_shift(tx.now) is some(open) and @misser(shift, open) == tx.user_id { return }
+  _ = @report_filed_by(tx.user_id, shift)
 }
 
 // A shift's own report and the next one, which between them judge it. A cashier who missed the
@@ -97,7 +100,7 @@ pub fn State.outcome(self, user: User, schedule: Schedule, shift: Int, open_shif
     result == judging.outcome(@reports, schedule, shift, open_shift)
   }
 
-  if not is_manager(user) { @check_theirs(user.id, shift, open_shift) }
+  if not is_manager(user) and @misser(shift, open_shift) != user.id { _ = @own_report(user, shift) }
   judging.outcome(@reports, schedule, shift, open_shift)
 }
 
@@ -181,6 +184,11 @@ pub fn State.explanation(self, user: User, shift: Int) -> Explanation? {
 }
 
 pub fn State.is_explained(self, _manager: Staff, shift: Int) -> Bool { @explanations.has(shift) }
+
+// The name of whoever explained a shift, which is its cashier or the person who missed it.
+pub fn State.explainer_name(self, manager: Staff, shift: Int) -> Text {
+  @name_of(manager, @explanations.get(shift)?.owner else panic("that shift isn't explained"))
+}
 
 pub fn State.explained_shifts(self, _manager: Staff) -> List<Int> {
   claim every shift: Int { result.has(shift) == (@explanations.row(shift) is not none) }

@@ -52,7 +52,7 @@ pub fn State.set_hours(edit self, tx: saved_state.Tx, zone: Text, shifts: List<S
     (1, schedule.opening_day(tx.now, zone, shifts))
   }
 
-  if @has_reports_from(first_shift) {
+  if @is_on_record_from(first_shift) {
     fail calls.invalid("The server's clock is behind the latest report, so try again later.")
   }
 
@@ -116,6 +116,7 @@ pub fn State.file_report(edit self, tx: saved_state.Tx, shift: Int, findings: Fi
   claim succeeds
     == (old @open_shift(tx.now) == shift
       and not old @has_reports_from(shift)
+      and old @explainer(shift) is none
       and not (old self).is_too_soon_for(tx.user_id, shift, tx.now))
   claim if succeeds {
     @reports.row(shift)
@@ -132,6 +133,11 @@ pub fn State.file_report(edit self, tx: saved_state.Tx, shift: Int, findings: Fi
     }
 
     fail calls.invalid("The server's clock is behind the latest report, so yours wasn't filed.")
+  }
+
+  // It was missed, and the clock has been set back since.
+  if @explanations.has(shift) {
+    fail calls.invalid("The server's clock is behind the store's records, so yours wasn't filed.")
   }
 
   if @schedule() is some(current) and @wait_of(tx.user_id, current, shift, tx.now) is some(wait) {
@@ -169,18 +175,19 @@ pub fn State.correct_report(edit self, tx: saved_state.Tx, shift: Int, findings:
 }
 
 pub fn State.explain(edit self, tx: saved_state.Tx, shift: Int, text: Words, revision: Int = 1) {
-  claim succeeds == ((old @reports).row(shift)?.cashier_id == tx.user_id)
+  claim succeeds == (old self).may_explain(tx.user_id, shift, tx.now)
   claim if succeeds {
     @explainer(shift) == tx.user_id
       and @saved_explanation(shift) == Explanation { text, written_at: tx.now, revision }
   }
 
   // An explanation never changes a verdict, since those come from the reports alone.
-  claim identical(@reports, old @reports)
+  // Nor does it change who missed one.
+  claim identical(@reports, old @reports) and identical(@places, old @places)
 
-  filed = @report_filed_by(tx.user_id, shift)
+  @check_explainable(tx, shift)
   explanation = Explanation { text, written_at: tx.now, revision }
-  @explanations.put(shift, Private(filed.cashier_id, explanation))
+  @explanations.put(shift, Private(tx.user_id, explanation))
 }
 
 // With no `text`, any earlier reply stays.

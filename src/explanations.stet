@@ -1,4 +1,4 @@
-// A cashier's explanation of one of their shifts, and the manager's reply.
+// A cashier's explanation of a shift that they worked or missed, and the manager's reply.
 import calls { Edit }
 import zone { LocalTime }
 import server/backend { Tx, User }
@@ -54,8 +54,7 @@ export mutation explain(
 ) -> Words {
   // A cashier's explanation of their own shift is accepted, however old the shift is, unless it's
   // blank or was typed over one that has since changed.
-  spec is_own =
-    (old tx).user_id == user.id and (old db).saved_reports().row(shift)?.cashier_id == user.id
+  spec is_own = (old tx).user_id == user.id and (old db).may_explain(user.id, shift, (old tx).now)
   claim if is_own and change.over((old db).explanation(user, shift)?.text else "") returns typed {
     if typed.is_blank() { fails } else { succeeds and result == typed }
   }
@@ -74,7 +73,7 @@ export mutation explain(
       and db.saved_reading(shift) == (old db).saved_reading(shift)
   }
 
-  _ = db.own_report(user, shift)
+  db.check_explainable(tx, shift)
   saved = db.explanation(user, shift)
   text = change.over(saved?.text else "")
   if text.is_blank() { fail calls.invalid("Write what happened first.") }

@@ -6,7 +6,6 @@ import ../share/verdicts { Outcome }
 import ./explanations
 import ./explanations { Thread, Words }
 import ./judging
-import ./problems
 import ./problems { Turn }
 import ./state { Span, State }
 
@@ -63,7 +62,11 @@ fn letter(manager: Staff, db: State, span: Span, shift: Int) -> Letter {
 
   user = User.of_staff(manager)
   Letter {
-    turn: problems.turn(manager, db, span.schedule, shift),
+    turn: Turn {
+      shift: span.schedule.shift(shift),
+      cashier: db.explainer_name(manager, shift),
+      is_explained: true,
+    },
     outcome: judging.outcome(db.all_reports(manager), span.schedule, shift, span.open),
     thread: explanations.thread_in(user, db, span.schedule, shift)
       else panic("that shift is explained"),

@@ -1,7 +1,13 @@
 // A missing report, and the person who was on its shift.
+import calls { Seen }
 import test_tabs { css }
-import server/scenarios { TestClient }
+import server/scenarios { TestClient, kill, move_clock, start }
+import ../share/timetable
 import ./check_in { arrive, open_store }
+import ./explanations
+import ./explanations { explain_as }
+import ./hours { set_hours }
+import ./inbox { thread_of }
 import ./main { play }
 import ./overview
 import ./people { hired, id_of }
@@ -133,5 +139,73 @@ test "a cashier opens a shift that they missed, and is sent no report" with test
     tab.click("Mon, Mar 1 · Afternoon")
     expect tab.is_visible("You were on this shift, and missed its report.")
     expect tab.count(css(".tile, .report")) == 0
+  })
+}
+
+test "a missed shift is explained and answered like any other, and stays missed" with test_tabs {
+  play(() => {
+    crew = bo_misses()
+    tab = crew.bo.open_tab("/shifts/2")
+    tab.click("Add an explanation")
+    tab.type("What happened?", "I was in the hospital.")
+    tab.click("Save explanation")
+    tab.close()
+    if each(false, true) {
+      kill()
+      start([])
+    }
+
+    office = crew.meg.open_tab("/explanations")
+    expect office.texts(css(".letter :is(h3, a, .badge)"))[..3]
+      == ["Bo", "Mon, Mar 1 · Afternoon", "No report"]
+    expect office.is_visible("I was in the hospital.")
+    office.close()
+    crew.meg.send(Server.inbox.mark_read(Seen.of(thread_of(crew.meg, 2)), "Get well soon."))
+    kill()
+    start([])
+
+    record = crew.bo.open_tab("/record")
+    expect record.is_visible("Manager replied") and record.is_visible("Missed report")
+    record.click("Mon, Mar 1 · Afternoon")
+    expect record.is_visible("Get well soon.")
+    for other in [crew.ann, crew.cy] {
+      expect other.send(Server.explanations.thread(2)) is none
+      expect explain_as(other, 2, "It was me.") fails e and e.kind is :not_found
+    }
+
+    expect missers(crew.meg) == ["Bo 1"]
+  })
+}
+
+test "a shift can't be explained just for being on it, while it's open or once it's covered" {
+  play(() => {
+    crew = first_morning()
+    put_on(crew.meg, "Bo", 1, "Afternoon")
+    wait_for(1, 21, minute: 29)
+    if each(false, true) {
+      arrive(crew.cy, [])
+      wait_for(1, 22)
+    }
+
+    expect explain_as(crew.bo, 2, "I'm ill.") fails e and e.kind is :not_found
+  })
+}
+
+test "an explained shift stays missed if the clock is set back into it, or before it" {
+  play(() => {
+    crew = first_morning()
+    put_on(crew.meg, "Bo", 2, "Afternoon")
+    wait_for(2, 22)
+    explain_as(crew.bo, 5, "I was in the hospital.")
+
+    move_clock(-7h)
+    expect arrive(crew.cy, []) fails e and e.message.starts_with("The server's clock is behind")
+    move_clock(-24h)
+    expect put_on(crew.meg, "Cy", 2, "Afternoon") fails e and e.kind is :invalid
+    expect set_hours(crew.meg, "UTC", timetable.usual_shifts()) fails e and e.kind is :invalid
+    expect crew.meg.send(Server.inbox.list()).unread.map(letter => letter.turn.cashier) == ["Bo"]
+
+    wait_for(2, 22)
+    expect missers(crew.meg) == ["Bo 1"]
   })
 }

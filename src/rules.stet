@@ -85,10 +85,11 @@ pub State is saved_state.Stored {
     proved require kept_locks
 
     own_shift = explanations.all_changes(before.explanations, (shift, _, written) => {
-      written?.owner == tx.user_id and before.reports.get(shift)?.cashier_id == tx.user_id
+      written?.owner == tx.user_id and answerable_for(before, shift, tx.now) == tx.user_id
     })
 
-    kept_own_shift = tx.keeps_rule("only a shift's cashier can explain it", own_shift)
+    kept_own_shift =
+      tx.keeps_rule("only a shift's cashier, or whoever missed it, can explain it", own_shift)
     proved require kept_own_shift
 
     replies = readings.all_changes(before.readings, (shift, _, reading) => {
@@ -228,4 +229,10 @@ fn dates_each_rating(before: State, after: State, tx: saved_state.Tx) -> Bool {
 fn respects_locks(before: State, after: State) -> Bool {
   latest = report.latest_shift(before.reports) else return true
   after.reports.all_changes(before.reports, (shift, _, _) => shift >= latest)
+}
+
+// Whoever filed a shift's report, or else whoever was on it, once it's too late to file.
+fn answerable_for(db: State, shift: Int, now: Moment) -> Text? {
+  if db.reports.get(shift) is some(filed) { return filed.cashier_id }
+  if shift < try db.open_shift(now) { db.places.get(shift) } else { none }
 }

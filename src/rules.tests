@@ -221,14 +221,22 @@ test "a report locks when a later one is filed" {
     == "a report locks when a later one is filed"
 }
 
-test "only a shift's cashier can explain it" {
-  rule = "only a shift's cashier can explain it"
+test "only a shift's cashier, or whoever missed it, can explain it" {
+  rule = "only a shift's cashier, or whoever missed it, can explain it"
   words = Explanation { text: "A rush", written_at: now, revision: 1 }
   expect broken_rule("ann", db => db.explanations.put(1, Private("ann", words))) is none
   expect broken_rule("ann", db => db.explanations.put(each(2, 3), Private("ann", words))) == rule
   expect broken_rule("ann", db => db.explanations.put(1, Private("bo", words))) == rule
   expect broken_rule("meg", db => db.explanations.put(1, Private("ann", words))) == rule
   expect broken_rule(each("bo", "meg"), db => db.explanations.remove(2)) == rule
+
+  // Ann covered for Cy on shift 1. Cy is on shift 3 too, whose report nobody files.
+  var planned = sample_state()
+  for shift in [1, 3] { planned.places.put(shift, "cy") }
+  (who, shift, at) = (each("ann", "cy"), each(1, 3), each(now, now + 8h))
+  broken = broken_from(planned, who, db => db.explanations.put(shift, Private(who, words)), at: at)
+  is_theirs = if shift == 1 { who == "ann" } else { who == "cy" and at > now }
+  expect broken == if is_theirs { none } else { some(rule) }
 }
 
 test "only a manager can reply, and only to the cashier who wrote" {

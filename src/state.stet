@@ -97,6 +97,11 @@ fn State.has_reports_from(self, shift: Int) -> Bool {
   report.latest_shift(@reports) is some(latest) and latest >= shift
 }
 
+// Such a shift has had its turn, whatever the clock says now.
+fn State.is_on_record_from(self, shift: Int) -> Bool {
+  @has_reports_from(shift) or @explanations.all().from(shift).limit(1).count() > 0
+}
+
 // Why someone can't file a report yet.
 pub type Wait = staying_on | on_both_shifts | covering
 
@@ -124,12 +129,11 @@ fn State.has_places_for(self, person_id: Str) -> Bool {
   @places.count_by(it => it.person, person_id) > 0
 }
 
-// A place is fixed once its shift has started or has a report. Looking for later reports too keeps
-// it so if the clock is set back.
+// A place is fixed once its shift has started or has a report.
 pub fn State.can_change_place(self, schedule: Schedule, shift: Int, now: Moment) -> Bool {
   open = schedule.open_shift(now)
   is_to_come = shift > open or (shift == open and now < schedule.start_of(shift))
-  is_to_come and not @has_reports_from(shift)
+  is_to_come and not @is_on_record_from(shift)
 }
 
 // Any later report locks this one, so a missing report doesn't leave it open for good.

@@ -9,7 +9,10 @@ pub spec fn State.has_later_report(self, shift: Int) -> Bool {
 }
 
 pub spec fn State.awaits_report(self, shift: Int, now: Moment) -> Bool {
-  @open_shift(now) == shift and @reports.row(shift) is none and not @has_later_report(shift)
+  @open_shift(now) == shift
+    and @reports.row(shift) is none
+    and @explanations.row(shift) is none
+    and not @has_later_report(shift)
 }
 
 pub spec fn State.is_too_soon_for(self, cashier_id: Str, shift: Int, now: Moment) -> Bool {
@@ -29,6 +32,11 @@ pub spec fn State.has_missed(self, id: Str, shift: Int, open_shift: Int) -> Bool
 // They worked the shift, or missed it.
 pub spec fn State.answers_for(self, id: Str, shift: Int, open_shift: Int) -> Bool {
   @reports.row(shift)?.cashier_id == id or @has_missed(id, shift, open_shift)
+}
+
+pub spec fn State.may_explain(self, id: Str, shift: Int, now: Moment) -> Bool {
+  @reports.row(shift)?.cashier_id == id
+    or (@open_shift(now) is some(open) and @has_missed(id, shift, open))
 }
 
 pub spec fn State.has_hours_by(self, shift: Int) -> Bool {

@@ -11,6 +11,7 @@ pub view ExplanationCard(
   this_year: Int?,
   thread: Thread?,
   is_mine: Bool,
+  is_missed: Bool,
 ) {
   var is_editing = false
 
@@ -25,7 +26,12 @@ pub view ExplanationCard(
         <Conversation thread={shown} day={day} this_year={this_year} may_answer={not is_mine}/>
       } else {
         <p class="muted">
-          "Was there a delivery, a rush or a broken machine? Only you and your manager can read what you write."
+          if is_missed {
+            "What kept you from filing? It stays missed, but your manager will know why. "
+          } else {
+            "Was there a delivery, a rush or a broken machine? "
+          }
+          "Only you and your manager can read what you write."
         </p>
       }
       if is_mine {

@@ -46,6 +46,7 @@ view ShiftScreen(number: Int) at "/shifts/{number}" in Shell {
       this_year={@this_year}
       thread={@thread}
       is_mine={@sheet.is_mine}
+      is_missed={@sheet.missed_by is not none}
     />
   }
   if @shows_reports {
