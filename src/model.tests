@@ -16,6 +16,7 @@ import ./overview
 import ./people { hired }
 import ./problems
 import ./records
+import ./roster { march, put_on }
 import ./shift_log { Entry }
 import ./shifts
 
@@ -25,18 +26,18 @@ const shift_names: [Str] = ["Morning", "Afternoon", "Night"]
 // The minutes after a shift's start at which things happen. Each limit has one on either side.
 const minutes: [Int] = [-29, 0, 29, 30, 59, 61, 420]
 
-data Filed {
-  cashier: Int,
-  poor: List<Area>,
-  is_late: Bool,
-  note: Text = "",
-  explanation: Text = "",
-  is_unread: Bool = false,
-}
+data Filed { cashier: Int, poor: List<Area>, is_late: Bool, note: Text = "" }
+data Explained { cashier: Int, text: Text, is_unread: Bool = true }
 
 // Shift 1 is a Monday morning, and is always reported on. `minute` counts from the open shift's
 // start.
-data Model { open: Int = 1, minute: Int = 0, reports: Map<Int, Filed> = Map() }
+data Model {
+  open: Int = 1,
+  minute: Int = 0,
+  reports: Map<Int, Filed> = Map(),
+  places: Map<Int, Int> = Map(),
+  explanations: Map<Int, Explained> = Map(),
+}
 
 fn Model.minutes_into(self, shift: Int) -> Int { (@open - shift) * 480 + @minute }
 
@@ -91,6 +92,16 @@ fn Model.name_if_judged(self, shift: Int) -> Text? {
   if @is_judged(shift) { @name_on(shift) } else { none }
 }
 
+fn Model.can_plan(self, shift: Int) -> Bool { @minutes_into(shift) < 0 and not @reports.has(shift) }
+
+fn Model.has_missed(self, cashier: Int, shift: Int) -> Bool {
+  @places.get(shift) == cashier and shift < @open and not @reports.has(shift)
+}
+
+fn Model.name_planned(self, shift: Int) -> Text? {
+  @places.get(shift).map(who => Text(cashier_names[who]))
+}
+
 // ## Playing
 
 test "the server agrees with a plain model" (seed: u32) with scenarios {
@@ -99,7 +110,7 @@ test "the server agrees with a plain model" (seed: u32) with scenarios {
     (meg, cashiers) = (open_store(), cashier_names.map(name => hired(name)))
     var model = Model {}, rng = random.new(seed)
     try_filing(edit model, cashiers, 0, some_areas(edit rng))
-    for _ in 0..48 + rng.below(144) { act(edit model, edit rng, meg, cashiers) }
+    for _ in 0..68 + rng.below(204) { act(edit model, edit rng, meg, cashiers) }
 
     kill()
     start([])
@@ -110,6 +121,7 @@ test "the server agrees with a plain model" (seed: u32) with scenarios {
     }
 
     compare_log(model, meg)
+    compare_coming(model, cashiers)
     compare_explanations(model, meg, cashiers)
 
     move_clock(-8h * (1 + rng.below(model.open)))
@@ -129,7 +141,7 @@ fn some_areas(edit rng: random.Rng) -> List<Area> {
 fn act(edit model: Model, edit rng: random.Rng, meg: TestClient, cashiers: [TestClient]) {
   (who, recent) = (rng.below(cashiers.size), model.open - rng.below(3))
   minute = minutes[rng.below(minutes.size)]
-  match rng.below(12) {
+  match rng.below(17) {
     0..=2 => {
       // Most arrive in time, so that plenty of shifts are judged.
       wait_until(
@@ -149,9 +161,14 @@ fn act(edit model: Model, edit rng: random.Rng, meg: TestClient, cashiers: [Test
     }
     7..=8 => try_explaining(edit model, cashiers, who, recent, "Reason {rng.below(2)}")
     9..=10 => if minute > model.minute { wait_until(edit model, model.open, minute) }
+    11..=14 => {
+      person = if rng.below(5) > 0 { some(who) } else { none }
+      try_planning(edit model, meg, person, model.open - 1 + rng.below(5))
+    }
+    15 => fill_week(edit model, meg, day_of(model.open + 1) / 7 + rng.below(2))
     else => if meg.send(Server.explanations.thread(recent)) is some(thread) {
       meg.send(Server.inbox.mark_read(Seen.of(thread), none))
-      model.reports[recent].is_unread = false
+      model.explanations[recent].is_unread = false
     }
   }
 }
@@ -162,8 +179,40 @@ fn wait_until(edit model: Model, shift: Int, minute: Int) {
   model.minute = minute
 }
 
+fn try_planning(edit model: Model, meg: TestClient, who: Int?, shift: Int) {
+  name: Str? = who.map(it => cashier_names[it])
+  (day, shift_name) = ((shift - 1).floor_div(3) + 1, shift_names[(shift - 1).floor_mod(3)])
+  if not model.can_plan(shift) {
+    expect put_on(meg, name, day, shift_name) fails e and e.kind is :invalid
+    return
+  }
+
+  put_on(meg, name, day, shift_name)
+  if who is some(cashier) {
+    model.places[shift] = cashier
+  } else {
+    _ = model.places.swap_remove(shift)
+  }
+}
+
+// A week has 21 shifts, and the first week is 0.
+fn fill_week(edit model: Model, meg: TestClient, week: Int) {
+  var filled = 0
+  for shift in week * 21 + 1..=week * 21 + 21 {
+    who = copy (model.places.get(shift - 21) else continue)
+    if model.can_plan(shift) and not model.places.has(shift) {
+      model.places[shift] = who
+      filled += 1
+    }
+  }
+
+  expect meg.send(Server.roster.fill(march(week * 7 + 1))) == filled
+}
+
 fn try_filing(edit model: Model, cashiers: [TestClient], who: Int, poor: List<Area>) {
-  must_wait = model.reports.get(model.open - 1)?.cashier == who and model.minute < 30
+  is_anothers = model.places.has(model.open) and model.places[model.open] != who
+  is_staying_on = model.reports.get(model.open - 1)?.cashier == who
+  must_wait = (is_anothers or is_staying_on) and model.minute < 30
   is_allowed = not model.reports.has(model.open) and not must_wait
   reply = cashiers[who].post_call(Server.check_in.file(model.open, found(poor)))
   expect reply.status() == if is_allowed { 200 } else { 400 }
@@ -196,14 +245,11 @@ fn try_correcting(
 }
 
 fn try_explaining(edit model: Model, cashiers: [TestClient], who: Int, shift: Int, text: Text) {
-  is_own = model.reports.get(shift)?.cashier == who
-  was = copy (model.reports.get(shift)?.explanation else "")
+  is_own = model.reports.get(shift)?.cashier == who or model.has_missed(who, shift)
+  was = copy (model.explanations.get(shift)?.text else "")
   reply = cashiers[who].post_call(Server.explanations.explain(shift, Edit.of(was, text)))
   expect reply.status() == if is_own { 200 } else { 404 }
-  if is_own and text != was {
-    model.reports[shift].explanation = text
-    model.reports[shift].is_unread = true
-  }
+  if is_own and text != was { model.explanations[shift] = Explained { cashier: who, text } }
 }
 
 // ## Comparing
@@ -219,13 +265,19 @@ fn compare_overview(model: Model, meg: TestClient, period: Period) {
     == shifts.count(shift => shift < model.open and not model.reports.has(shift))
   expect shown.shifts_judged == judged.size and shown.tally == model.tally(judged)
 
+  is_due = model.minute >= 0 and not model.reports.has(model.open)
+  expect shown.due?.shift.number == if is_due { some(model.open) } else { none }
+  if is_due { expect shown.due?.person == model.name_planned(model.open) }
+
   for who, name in cashier_names {
     (own, times_late) = (model.worked_by(who, judged), model.worked_by(who, late).size)
     standing = shown.standings.first_where(it => it.name == name)
-    if own.is_empty() and times_late == 0 {
+    missed = shifts.count(shift => model.has_missed(who, shift))
+    if own.is_empty() and times_late == 0 and missed == 0 {
       expect standing is none
     } else {
       expect standing?.tally == model.tally(own) and standing?.late == times_late
+      expect standing?.missed == missed
     }
   }
 
@@ -276,6 +328,17 @@ fn compare_records(model: Model, cashiers: [TestClient], period: Period) {
     shown = cashier.send(Server.records.record(none, period))
     expect shown.shifts.map(worked => worked.shift.number) == own.reversed()
     expect shown.tally == model.tally(own)
+    expect shown.missed.map(one => one.shift.number)
+      == model.shifts_in(period).filter(shift => model.has_missed(who, shift)).reversed()
+  }
+}
+
+fn compare_coming(model: Model, cashiers: [TestClient]) {
+  unfiled =
+    model.places.keys().filter(shift => shift >= model.open and not model.reports.has(shift))
+  for who, cashier in cashiers {
+    expect cashier.send(Server.check_in.coming()).map(shift => shift.number)
+      == unfiled.filter(shift => model.places[shift] == who).sorted()
   }
 }
 
@@ -301,7 +364,10 @@ fn compare_log(model: Model, meg: TestClient) {
 
   for entry in entries {
     shift = entry.shift.number
-    expect entry.cashier == model.name_on(shift)
+    (filer, planned) = (model.name_on(shift), model.name_planned(shift))
+    expect entry.cashier == filer
+    expect entry.covered_for == if filer is not none and filer != planned { planned } else { none }
+    expect entry.missed_by == if filer is none and shift < model.open { planned } else { none }
     expect entry.is_late == (model.reports.get(shift)?.is_late == true)
     expect entry.shift.name == shift_names[(shift - 1) % 3]
     expect entry.shift.day.weekday() == day_of(shift) % 7 + 1
@@ -325,16 +391,17 @@ fn find_every_report(model: Model, meg: TestClient) {
 }
 
 fn compare_explanations(model: Model, meg: TestClient, cashiers: [TestClient]) {
-  unread = model.reports.keys().filter(shift => model.reports[shift].is_unread).reversed()
-  expect meg.send(Server.inbox.list()).unread.map(letter => letter.thread.shift) == unread
+  explained = model.explanations.keys().sorted().reversed()
+  unread = explained.filter(shift => model.explanations[shift].is_unread)
+  expect meg.send(Server.inbox.list()).unread.map(it => (it.thread.shift, it.turn.cashier))
+    == unread.map(shift => (shift, Text(cashier_names[model.explanations[shift].cashier])))
   expect meg.send(Server.inbox.unread_count()) == unread.size
 
-  for shift, filed in model.reports {
-    asking = Server.explanations.thread(shift)
-    expect (meg.send(asking)?.text else "") == filed.explanation
+  for shift in 1..=model.open {
+    (asking, wanted) = (Server.explanations.thread(shift), model.explanations.get(shift))
+    expect meg.send(asking)?.text == wanted?.text
     for who, cashier in cashiers {
-      expect (cashier.send(asking)?.text else "")
-        == if who == filed.cashier { filed.explanation } else { "" }
+      expect cashier.send(asking)?.text == if wanted?.cashier == who { wanted?.text } else { none }
     }
   }
 }
