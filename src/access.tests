@@ -9,7 +9,7 @@ import ./inbox { thread_of }
 import ./main { play }
 import ./people { hired, id_of }
 import ./records { take_over }
-import ./roster { put_on }
+import ./roster { Slot, first_morning, march, put_on, wait_for }
 import ./shifts
 
 // This fails if a cashier can see or change what's another's, or use what's only for managers. It
@@ -84,6 +84,38 @@ test "a cashier can't tell whether another has explained a shift, or been answer
 
     try_writes(bo, [1, 2])
   })
+}
+
+test "a cashier can't tell who is on another's shift, who missed it, or whom they covered"
+    with scenarios {
+  set_time_limit(5m)
+  di_files_at = each(15, 22)
+  two_worlds.run(play, worlds => {
+    (crew, di) = (first_morning(), hired("Di"))
+    slot = Slot { day: march(1), shift_name: "Afternoon" }
+    (bo_id, cy_id) = (id_of(crew.meg, "Bo"), id_of(crew.meg, "Cy"))
+    _ = worlds.secretly_either(
+      owner: crew.meg,
+      outsiders: [crew.ann, di, anonymous()],
+      () => crew.meg.post_call(Server.roster.put(slot, bo_id)),
+      () => crew.meg.post_call(Server.roster.put(slot, cy_id)),
+    )
+    wait_for(1, 14, minute: 5)
+    _ = di.post_call(Server.check_in.file(2, found([])))
+    look_around([crew.ann, di])
+
+    wait_for(1, di_files_at)
+    arrive(di, [])
+    look_around([crew.ann, di])
+  })
+}
+
+fn look_around(outsiders: [TestClient]) {
+  for outsider in outsiders {
+    _ = outsider.post_call(Server.check_in.current())
+    for shift in 1..=3 { _ = outsider.post_call(Server.shifts.sheet(shift)) }
+    try_writes(outsider, [2])
+  }
 }
 
 // two_worlds can't make up an Edit that fits, so an outsider sends these in the scene.

@@ -1,3 +1,4 @@
+import random
 import tasks
 import test_tabs { css }
 import server/scenarios { TestClient, becomes_true, move_clock, wait }
@@ -294,6 +295,53 @@ test "a screen from before the hours changed puts nobody on another day or shift
     expect becomes_true(30s, () => tab.has_text(css("body"), "that day no longer has that shift"))
     expect becomes_true(30s, () => planned(meg, 3) == "- Cy")
     expect [2, 4, 5].all(day => planned(meg, day) == "- -")
+  })
+}
+
+// Every shift on the roster, by its day and name, with whoever is on it.
+fn whole_roster(meg: TestClient) -> Map<(time.Date, Text), Text?> {
+  var found = Map<(time.Date, Text), Text?>(), week = meg.send(Server.roster.week(none))
+  while week is some(shown) {
+    for place in shown.days.flat_map(one => one.places) {
+      found[(place.shift.day, place.shift.name)] = place.holder?.name
+    }
+
+    week = if shown.later is some(monday) { meg.send(Server.roster.week(monday)) } else { none }
+  }
+
+  found
+}
+
+// The zones are far enough apart for a move to leave out a day. It all happens within one week.
+test "whatever the changes of hours, a place is kept just when its day still has its shift" (
+  seed: u32,
+) {
+  set_time_limit(5m)
+  play(() => {
+    (meg, zones) = (open_store(), ["America/Sao_Paulo", "Pacific/Kiritimati", "Pacific/Pago_Pago"])
+    var rng = random.new(seed)
+    if rng.below(3) > 0 { arrive(meg, []) }
+    _ = hired("Ann")
+    ids = [id_of(meg, "Manager"), id_of(meg, "Ann")]
+    wait_for(2, 12)
+    for _ in 0..4 {
+      for (day, shift_name) in whole_roster(meg).keys()[..16] {
+        _ = meg.post_call(Server.roster.put(Slot { day, shift_name }, ids[rng.below(2)]))
+      }
+
+      wait(1m * rng.below(24 * 60), jumps: 1)
+      var names = ["Morning", "Afternoon", "Night", "Late"]
+      rng.shuffle(edit names)
+      first_hour = rng.below(6)
+      shifts = List.filled_by(2 + rng.below(3), i => plan(names[i], first_hour + 6 * i))
+      before = whole_roster(meg)
+      set_hours(meg, zones[rng.below(3)], shifts)
+
+      after = whole_roster(meg)
+      for slot, holder in after { expect holder == (before.get(slot) else none) }
+      expect meg.send(Server.hours.places_dropped())
+        == before.count((slot, holder) => holder is not none and not after.has(slot))
+    }
   })
 }
 
