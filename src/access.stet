@@ -17,6 +17,12 @@ pub fn State.all_reports(self, _manager: Staff) -> read Reports { @reports }
 
 pub fn State.all_places(self, _manager: Staff) -> read Places { @places }
 
+pub fn State.who_missed(self, _manager: Staff, shift: Int, open_shift: Int) -> Text? {
+  @misser(shift, open_shift)
+}
+
+pub fn State.who_was_covered(self, _manager: Staff, shift: Int) -> Text? { @covered(shift) }
+
 pub fn State.dropped_by_new_hours(self, _manager: Staff) -> Int { @places_dropped }
 
 pub fn State.name_of(self, _manager: Staff, id: Str) -> Text {
@@ -114,9 +120,9 @@ pub fn State.name_for(self, user: User, id: Str) -> Text? {
 // The name of the person who was on a shift, if someone else filed its report. A cashier isn't told
 // whom they covered for, or that they did.
 pub fn State.covered_for(self, user: User, shift: Int) -> Text? {
-  if not is_manager(user) { return none }
-  id = try @places.get(shift)
-  if (try @reports.get(shift)).cashier_id == id { none } else { @names.get(id) }
+  claim result == if is_manager(user) and @is_cover(shift) { @name_on(shift) } else { none }
+
+  if is_manager(user) { @names.get(try @covered(shift)) } else { none }
 }
 
 // The id of the person who missed a shift's report. A cashier only learns of their own.
@@ -150,21 +156,18 @@ pub fn State.shifts_missed(self, user: User, id: Str, span: Span) -> List<Int> {
   }
 
   if not is_manager(user) and id != user.id { fail calls.not_found() }
-  @places
-    .all_with_key(it => it.person, id)
-    .from(span.first)
-    .reversed()
-    .keys()
-    .filter(shift => @misser(shift, span.open) == id)
+  @places_from(id, span.first).filter(shift => @misser(shift, span.open) == id).reversed()
 }
 
 // The user's own places from the open shift on, leaving out any that has its report.
 pub fn State.coming_shifts(self, user: User, open_shift: Int) -> List<Int> {
-  @places
-    .all_with_key(it => it.person, user.id)
-    .from(open_shift)
-    .keys()
-    .filter(shift => not @reports.has(shift))
+  claim result.strictly_sorted((a, b) => a < b)
+  claim every shift: Int {
+    result.has(shift)
+      == (shift >= open_shift and @places.row(shift) == user.id and @reports.row(shift) is none)
+  }
+
+  @places_from(user.id, open_shift).filter(shift => not @reports.has(shift))
 }
 
 // This is the only way to look inside a private row, as a claim in main.stet shows.

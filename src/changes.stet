@@ -68,13 +68,18 @@ pub fn State.set_hours(edit self, tx: saved_state.Tx, zone: Text, shifts: List<S
 
 // New hours renumber the shifts from `first` on, so each of their places follows its day and name.
 fn State.move_places(edit self, old_times: Schedule, new_times: Schedule, first: Int) {
-  moving = @places.all().from(first).to_list()
-  for (shift, _) in moving { @places.remove(shift) }
+  claim identical(self, State { ..old self, places: @places, places_dropped: @places_dropped })
+  claim are_moved(old self, self, old_times, new_times, first)
 
+  moving = @places.all().from(first).to_list()
+  @empty_places(@places.all().from(first).keys())
   @places_dropped = 0
   for (shift, id) in moving {
+    invariant are_moved(old self, self, old_times, new_times, first)
+
     was = old_times.shift(shift)
     if new_times.find(was.day, was.name) is some(number) and number >= first {
+      if not @names.has(id) { panic("someone who is on a shift has a name") }
       @places.put(number, id)
     } else {
       @places_dropped += 1
@@ -82,8 +87,29 @@ fn State.move_places(edit self, old_times: Schedule, new_times: Schedule, first:
   }
 }
 
+// The earlier places stay, and nobody ends up on another day or shift name than they were on.
+spec fn are_moved(before: State, after: State, was: Schedule, now: Schedule, first: Int) -> Bool {
+  every number: Int {
+    if number < first {
+      after.places.row(number) == before.places.row(number)
+    } else if after.places.row(number) is some(id) {
+      before.names.row(id) is not none and any shift: Int {
+        before.places.row(shift) == id
+          and now.is_called(number, was.shift(shift).day, was.shift(shift).name)
+      }
+    }
+  }
+}
+
 // With no `person_id`, this empties the place.
 pub fn State.set_place(edit self, tx: saved_state.Tx, shift: Int, person_id: Text?) {
+  claim @differs_only_in_places(old self) and @places.differs_only_at(old @places, shift)
+  claim if fails { identical(self, old self) } else { @places.row(shift) == person_id }
+  claim succeeds
+    == (old @schedule() is some(times)
+      and old @can_change_place(times, shift, tx.now)
+      and if person_id is some(id) { can_work(tx, id) and @names.row(id) is not none })
+
   if not (@schedule() is some(current) and @can_change_place(current, shift, tx.now)) {
     fail calls.invalid("That shift has started or has its report, so its place can't be changed.")
   }
@@ -102,9 +128,31 @@ pub fn State.set_place(edit self, tx: saved_state.Tx, shift: Int, person_id: Tex
 
 // Empties those of someone's places that can still be changed.
 pub fn State.take_off_roster(edit self, tx: saved_state.Tx, id: Str) {
+  claim @differs_only_in_places(old self)
+  claim every shift: Int {
+    is_emptied = (old @places).row(shift) == id
+      and old @schedule() is some(times)
+      and old @can_change_place(times, shift, tx.now)
+    @places.row(shift) == if is_emptied { none } else { (old @places).row(shift) }
+  }
+
   current = @schedule() else return
-  for shift in @places.all_with_key(it => it.person, id).from(current.open_shift(tx.now)).keys() {
-    if @can_change_place(current, shift, tx.now) { @places.remove(shift) }
+  theirs = @places_from(id, current.open_shift(tx.now))
+  @empty_places(theirs.filter(shift => @can_change_place(current, shift, tx.now)))
+}
+
+fn State.empty_places(edit self, shifts: [Int]) {
+  claim @differs_only_in_places(old self)
+  claim every shift: Int {
+    @places.row(shift) == if shifts.has(shift) { none } else { (old @places).row(shift) }
+  }
+
+  for done, emptied in shifts {
+    invariant every shift: Int {
+      @places.row(shift) == if shifts[..done].has(shift) { none } else { (old @places).row(shift) }
+    }
+
+    @places.remove(emptied)
   }
 }
 

@@ -3,7 +3,7 @@ import calls { Edit }
 import time
 import server/backend { Now, Tx, User }
 import ../share/ratings { Findings }
-import ./schedule { Shift }
+import ./schedule { Schedule, Shift }
 import ./state { Filer, State, Wait }
 
 // Why the user has to leave the report for someone else, and until when.
@@ -44,8 +44,35 @@ export query current(user: User, db: State, now: Now) -> CheckIn? {
 
 // The user's own coming shifts, with the soonest first.
 export query coming(user: User, db: State, now: Now) -> List<Shift> {
+  claim succeeds
+    and if db.schedule() is some(times) {
+      are_coming(result, db, times, user.id, times.open_shift(now))
+    } else {
+      result.is_empty()
+    }
+
   schedule = db.schedule() else return []
-  db.coming_shifts(user, schedule.open_shift(now)).map(number => schedule.shift(number))
+  coming_from(user, db, schedule, schedule.open_shift(now))
+}
+
+fn coming_from(user: User, db: State, schedule: Schedule, open: Int) -> List<Shift> {
+  claim are_coming(result, db, schedule, user.id, open)
+
+  db.coming_shifts(user, open).map(number => schedule.shift(number))
+}
+
+// These are each of their places that's still to be reported on, once, and nobody else's.
+pub spec fn are_coming(shifts: [Shift], db: State, times: Schedule, id: Str, open: Int) -> Bool {
+  is_soonest_first = shifts.strictly_sorted((a, b) => a.number < b.number)
+  has_all = every number: Int {
+    if number >= open and db.is_expected(id, number) { shifts.any(one => one.number == number) }
+  }
+
+  is_soonest_first and has_all and every one in shifts {
+    one.number >= open
+      and db.is_expected(id, one.number)
+      and identical(one, times.shift(one.number))
+  }
 }
 
 // The page names the shift that it showed, so a form that was left open can't file for a later one.

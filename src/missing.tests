@@ -14,7 +14,6 @@ import ./people { hired, id_of }
 import ./records
 import ./records { Crew, rows }
 import ./roster { first_morning, put_on, put_on_day, wait_for }
-import ./shift_log
 import ./shifts
 
 with scenarios

@@ -1,6 +1,6 @@
 // What a manager sees first: how the store stands, who repairs things, and when problems start.
 import fields
-import server/backend { Now, Staff, User }
+import server/backend { Now, Staff }
 import ../share/period { Period }
 import ../share/ratings { Ratings }
 import ../share/tally
@@ -174,12 +174,13 @@ fn missed_reports(manager: Staff, db: State, span: Span) -> List<Lapse> {
     }
   }
 
-  user = User.of_staff(manager)
   numbers = db.all_places(manager).all().from(span.first).keys()
-  numbers.filter(number => db.missed_by(user, number, span.open) is not none).map(shift => Lapse {
-    shift,
-    cashier_id: db.missed_by(user, shift, span.open) else panic("nobody missed that report"),
-  })
+  numbers
+    .filter(number => db.who_missed(manager, number, span.open) is not none)
+    .map(shift => Lapse {
+      shift,
+      cashier_id: db.who_missed(manager, shift, span.open) else panic("nobody missed that report"),
+    })
 }
 
 fn latest(manager: Staff, db: State, now: Now, schedule: Schedule) -> Latest? {

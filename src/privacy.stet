@@ -15,6 +15,7 @@ import ./check_in
 import ./explanations
 import ./records
 import ./records { Worked }
+import ./schedule { Schedule, Shift }
 import ./shifts
 import ./state
 import ./state { Span, State, Words }
@@ -47,10 +48,30 @@ pub fn year_keeps_secrets(a: State, b: State, user: User, now: Now) -> ProofOnly
 pub fn check_in_keeps_secrets(a: State, b: State, user: User, now: Now) -> ProofOnly<Bool>
     fails nothing {
   proved require a.looks_like(b, user)
+  proved require a.is_open_shift_taken(now) == b.is_open_shift_taken(now)
   claim result
 
   one = reply(() => check_in.current(user, a, now))
   other = reply(() => check_in.current(user, b, now))
+  proof_only(identical(one, other))
+}
+
+pub fn coming_keeps_secrets(a: State, b: State, user: User, now: Now) -> ProofOnly<Bool>
+    fails nothing {
+  proved require a.looks_like(b, user)
+  claim result
+
+  one = reply(() => check_in.coming(user, a, now))
+  other = reply(() => check_in.coming(user, b, now))
+  if one is :replied(mine) and other is :replied(twin) {
+    prove identical(a.schedule(), b.schedule())
+    prove identical(mine, twin) by {
+      if a.schedule() is some(times) {
+        same_coming(a, b, user, times, times.open_shift(now), mine, twin)
+      }
+    }
+  }
+
   proof_only(identical(one, other))
 }
 
@@ -72,6 +93,7 @@ pub fn sheet_keeps_secrets(a: State, b: State, user: User, now: Now, shift: Int)
   one = reply(() => shifts.sheet(user, a, now, shift))
   other = reply(() => shifts.sheet(user, b, now, shift))
   proof state.same_shifts_reported(a, b, user)
+  proof state.same_places(a, b, user)
   proof state.same_own_shift(a, b, user, shift)
   prove (one is :replied(_)) == (other is :replied(_))
   if one is :replied(mine) and other is :replied(twin) {
@@ -104,6 +126,12 @@ pub fn record_keeps_secrets(
         same_shifts_listed(a, b, user, span, mine.shifts, twin.shifts)
       }
     }
+
+    prove identical(mine.missed, twin.missed) by {
+      if a.span(period, now) is some(span) {
+        same_misses_listed(a, b, user, span, mine.missed, twin.missed)
+      }
+    }
   }
 
   proof_only(identical(one, other))
@@ -120,6 +148,8 @@ pub fn file_keeps_secrets(
   findings: Findings,
 ) -> ProofOnly<Bool> fails nothing {
   proved require a.looks_like(b, user) and tx.user_id == user.id
+  proved require a.is_open_shift_taken(tx.now) == b.is_open_shift_taken(tx.now)
+  proved require a.is_explained_as_missed(shift) == b.is_explained_as_missed(shift)
   claim result
 
   proof state.same_shifts_reported(a, b, user)
@@ -157,6 +187,7 @@ pub fn explain_keeps_secrets(
   claim result
 
   proof state.same_shifts_reported(a, b, user)
+  proof state.same_places(a, b, user)
   one = reply(() => explanations.explain(user, edit a, edit tx, shift, change))
   other = reply(() => explanations.explain(user, edit b, edit tx, shift, change))
   proof_only(identical(one, other) and a.looks_like(b, user))

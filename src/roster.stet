@@ -65,6 +65,16 @@ fn schedule_covering(db: State, day: time.Date, now: Moment) -> Schedule {
 
 // With no `person_id`, nobody is on the shift.
 export mutation put(_: Staff, edit db: State, edit tx: Tx, slot: Slot, person_id: Text?) {
+  // It changes one place and nothing else, and that place has the day and name that were asked for.
+  claim db.differs_only_in_places(old db)
+  claim if succeeds {
+    (old db).schedule() is some(times) and any number: Int {
+      times.is_called(number, slot.day, slot.shift_name)
+        and db.saved_places().row(number) == person_id
+        and db.saved_places().differs_only_at((old db).saved_places(), number)
+    }
+  }
+
   shift = schedule_covering(db, slot.day, tx.now).find(slot.day, slot.shift_name)
     else fail calls.invalid("The hours have changed, and that day no longer has that shift.")
   db.set_place(tx, shift, person_id)
@@ -72,9 +82,17 @@ export mutation put(_: Staff, edit db: State, edit tx: Tx, slot: Slot, person_id
 
 // Fills the week that has `day` in it from the week before, and returns how many places it filled.
 export mutation fill(manager: Staff, edit db: State, edit tx: Tx, day: time.Date) -> Int {
+  claim only_fills(old db, db, tx)
+  claim if succeeds {
+    result == db.saved_places().size() - (old db).saved_places().size()
+  }
+
   schedule = schedule_covering(db, day, tx.now)
   var filled = 0
   for shift in days_of(day).flat_map(one_day => schedule.shifts_on(one_day)) {
+    invariant only_fills(old db, db, tx)
+    invariant filled == db.saved_places().size() - (old db).saved_places().size()
+
     if db.all_places(manager).has(shift.number) { continue }
     week_before = schedule.find(days_after(shift.day, -7), shift.name) else continue
     id = db.all_places(manager).get(week_before) else continue
@@ -85,4 +103,20 @@ export mutation fill(manager: Staff, edit db: State, edit tx: Tx, day: time.Date
   }
 
   filled
+}
+
+// All that has changed is empty places that could still be changed, and they have people who can
+// work.
+spec fn only_fills(before: State, after: State, tx: Tx) -> Bool {
+  after.differs_only_in_places(before) and every number: Int {
+    (was, now) = (before.saved_places().row(number), after.saved_places().row(number))
+    if now != was {
+      was is none
+        and now is some(id)
+        and state.can_work(tx, id)
+        and before.names.row(id) is not none
+        and before.schedule() is some(times)
+        and before.can_change_place(times, number, tx.now)
+    }
+  }
 }

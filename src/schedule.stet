@@ -121,6 +121,8 @@ pub fn Schedule.first_shift_from(self, day: time.Date) -> Int {
 
 // The shifts that start on this day, in order.
 pub fn Schedule.shifts_on(self, day: time.Date) -> List<Shift> {
+  claim every one in result { identical(one, @shift(one.number)) }
+
   var shifts = List<Shift>()
   for number in @first_shift_from(day)..@first_shift_from(days_after(day, 1)) {
     shifts.push(@shift(number))

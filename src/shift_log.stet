@@ -1,6 +1,6 @@
 // A week of shifts at a glance, for a manager.
 import time
-import server/backend { Now, Staff, User }
+import server/backend { Now, Staff }
 import ../share/verdicts { Outcome }
 import ./judging
 import ./schedule { Shift, days_after }
@@ -25,13 +25,9 @@ pub data Week { monday: time.Date, days: List<LoggedDay>, earlier: time.Date?, l
 // The week that has `day` in it, or the nearest that the log has. This is none until the hours are
 // set.
 export query week(manager: Staff, db: State, now: Now, day: time.Date?) -> Week? {
-  // Each entry has its own shift's outcome, beside the name of that shift's own cashier.
   claim if succeeds and result is some(shown) {
-    every logged in shown.days {
-      every one in logged.entries {
-        db.has_outcome(one.shift.number, now, one.outcome)
-          and one.cashier == db.cashier_name(one.shift.number)
-      }
+    db.span(:ever, now) is some(covered) and every logged in shown.days {
+      every one in logged.entries { one.is_true_of(db, covered) }
     }
   }
 
@@ -51,10 +47,7 @@ export query week(manager: Staff, db: State, now: Now, day: time.Date?) -> Week?
 
 // A day is shown whole once it has begun, and is empty if it's outside the span.
 fn logged_day(manager: Staff, db: State, span: Span, day: time.Date) -> LoggedDay {
-  claim every one in result.entries {
-    one.outcome == judging.outcome(db.saved_reports(), span.schedule, one.shift.number, span.open)
-      and one.cashier == db.cashier_name(one.shift.number)
-  }
+  claim every one in result.entries { one.is_true_of(db, span) }
 
   first = max(span.first, span.schedule.first_shift_from(day))
   end = span.schedule.first_shift_from(days_after(day, 1))
@@ -67,17 +60,28 @@ fn logged_day(manager: Staff, db: State, span: Span, day: time.Date) -> LoggedDa
 }
 
 fn entry(manager: Staff, db: State, span: Span, number: Int) -> Entry {
-  user = User.of_staff(manager)
+  claim result.shift.number == number and result.is_true_of(db, span)
+
   reports = db.all_reports(manager)
   arrival = reports.get(number)
   Entry {
     shift: span.schedule.shift(number),
     cashier: arrival.map(filed => db.name_of(manager, filed.cashier_id)),
-    covered_for: db.covered_for(user, number),
-    missed_by: db.missed_by(user, number, span.open).map(id => db.name_of(manager, id)),
+    covered_for: db.who_was_covered(manager, number).map(id => db.name_of(manager, id)),
+    missed_by: db.who_missed(manager, number, span.open).map(id => db.name_of(manager, id)),
     outcome: judging.outcome(reports, span.schedule, number, span.open),
     is_late: judging.has_late_report(reports, span.schedule, number),
     is_corrected: arrival?.correction is not none,
     is_explained: db.is_explained(manager, number),
   }
+}
+
+// It has its own shift's outcome, beside the name of that shift's own cashier. It names the person
+// who was on the shift just when they missed its report, or were covered.
+spec fn Entry.is_true_of(self, db: State, span: Span) -> Bool {
+  number = @shift.number
+  @outcome == judging.outcome(db.saved_reports(), span.schedule, number, span.open)
+    and @cashier == db.cashier_name(number)
+    and @missed_by == (if db.is_missed(number, span.open) { db.name_on(number) } else { none })
+    and @covered_for == if db.is_cover(number) { db.name_on(number) } else { none }
 }

@@ -35,8 +35,13 @@ pub fn by_shift(judged: [Judged]) -> List<Starts> {
 
 // The shift that has the most slips for each time that it's judged.
 pub fn worst(rows: [Starts]) -> Starts? {
-  claim if result is some(row) { any i in 0..rows.size { rows[i] == row and stands_out(rows, i) } }
-  claim if result is none { every i in 0..rows.size { not stands_out(rows, i) } }
+  claim if result is some(row) {
+    any i in 0..rows.size { rows[i] == row and stands_out(rows, i) }
+  }
+
+  claim if result is none {
+    every i in 0..rows.size { not stands_out(rows, i) }
+  }
 
   if rows.size < 2 { return none }
   for row in rows {

@@ -108,9 +108,10 @@ pub type Wait = staying_on | on_both_shifts | covering
 // Whoever filed the last report would be rating their own work, so the next cashier gets first go.
 // So does the person who's on the shift.
 fn State.wait_of(self, cashier_id: Str, schedule: Schedule, shift: Int, now: Moment) -> Wait? {
-  if now >= schedule.opening_to_all(shift) { return none }
+  filed_last = @reports.get(shift - 1)?.cashier_id == cashier_id
   is_on = @places.get(shift) == cashier_id
-  if @reports.get(shift - 1)?.cashier_id == cashier_id {
+  if now >= schedule.opening_to_all(shift) { return none }
+  if filed_last {
     return if is_on { Wait.on_both_shifts } else { Wait.staying_on }
   }
 
@@ -127,6 +128,16 @@ fn State.has_places_for(self, person_id: Str) -> Bool {
   claim result == any shift: Int { @places.row(shift) == person_id }
 
   @places.count_by(it => it.person, person_id) > 0
+}
+
+// The shifts that someone is on, from `first` on.
+fn State.places_from(self, person_id: Str, first: Int) -> List<Int> {
+  claim result.strictly_sorted((a, b) => a < b)
+  claim every shift: Int {
+    result.has(shift) == (shift >= first and @places.row(shift) == person_id)
+  }
+
+  @places.all_with_key(it => it.person, person_id).from(first).keys()
 }
 
 // A place is fixed once its shift has started or has a report.
@@ -161,11 +172,19 @@ fn State.misser(self, shift: Int, open_shift: Int) -> Text? {
   @places.get(shift)
 }
 
+// The person who was on a shift whose report someone else filed.
+fn State.covered(self, shift: Int) -> Text? {
+  claim result == if @is_cover(shift) { @places.row(shift) } else { none }
+
+  id = try @places.get(shift)
+  if (try @reports.get(shift)).cashier_id == id { none } else { id }
+}
+
 // The shifts that a screen covers, from `first` through `last`, and the one that's open now.
 pub data Span { schedule: Schedule, first: Int, last: Int, open: Int }
 
 pub fn State.span(self, period: Period, now: Moment) -> Span? {
-  claim result?.open == @open_shift(now)
+  claim result?.open == @open_shift(now) and identical(result?.schedule, @schedule())
 
   // "All time" leaves out no report.
   claim if period is :ever and result is some(span) { span.first == @first_shift(span.open) }

@@ -4,6 +4,14 @@ part of state
 
 pub spec fn State.saved_reports(self) -> Reports { @reports }
 
+pub spec fn State.saved_places(self) -> Places { @places }
+
+// Nothing differs but the places. So the reports, and the verdicts that come from them, are the
+// same.
+pub spec fn State.differs_only_in_places(self, other: State) -> Bool {
+  identical(self, State { ..other, places: @places })
+}
+
 pub spec fn State.has_later_report(self, shift: Int) -> Bool {
   any later: Int { later > shift and @reports.row(later) is not none }
 }
@@ -52,6 +60,21 @@ pub spec fn State.cashier_name(self, shift: Int) -> Text? {
   @names.row((try @reports.row(shift)).cashier_id)
 }
 
+pub spec fn State.name_on(self, shift: Int) -> Text? { @names.row(try @places.row(shift)) }
+
+// They're on the shift, and it has no report.
+pub spec fn State.is_expected(self, id: Str, shift: Int) -> Bool {
+  @places.row(shift) == id and @reports.row(shift) is none
+}
+
+pub spec fn State.is_cover(self, shift: Int) -> Bool {
+  @places.row(shift) is some(id) and @reports.row(shift) is some(filed) and filed.cashier_id != id
+}
+
+pub spec fn State.is_missed(self, shift: Int, open_shift: Int) -> Bool {
+  @places.row(shift) is some(id) and @has_missed(id, shift, open_shift)
+}
+
 pub spec fn State.has_outcome(self, shift: Int, now: Moment, shown: Outcome) -> Bool {
   @schedule() is some(current)
     and shown == judging.outcome(@reports, current, shift, current.open_shift(now))
@@ -72,8 +95,9 @@ pub spec fn State.may_read_explanation(self, user: User, shift: Int) -> Bool {
 spec fn inside<T>(stored: Private<T>) -> T? { stored.read(private_rows.read_as(stored.owner)) }
 
 // All that a cashier may know is the same in both stores. Anything else may differ, including what
-// other reports say, who filed them and when, other people's names, and whether they've explained
-// a shift or been answered. This calls nothing in access.stet, so a mistake there can't change it.
+// other reports say, who filed them and when, other people's names and places, and whether they've
+// explained a shift or been answered. This calls nothing in access.stet, so a mistake there can't
+// change it.
 pub spec fn State.looks_like(self, other: State, cashier: User) -> Bool {
   cashier.role < Role.manager.rank()
     and identical(@hours, other.hours)
@@ -83,9 +107,20 @@ pub spec fn State.looks_like(self, other: State, cashier: User) -> Bool {
     }
 }
 
+// Checking in may also tell a cashier that someone is on the open shift, but not who.
+pub spec fn State.is_open_shift_taken(self, now: Moment) -> Bool {
+  @open_shift(now) is some(open) and @places.row(open) is not none
+}
+
+// And filing may tell them this, which is only true of the open shift if the clock was set back.
+pub spec fn State.is_explained_as_missed(self, shift: Int) -> Bool {
+  @reports.row(shift) is none and @explanations.row(shift) is not none
+}
+
 // What a cashier may know of one shift.
 spec data Known {
   has_report: Bool,
+  is_on: Bool,
   own_report: Report?,
   report_after_own: Report?,
   own_explanation: Private<Explanation>?,
@@ -97,6 +132,7 @@ spec fn State.known_to(self, cashier_id: Str, shift: Int) -> Known {
   follows_own = shift > Int.min_value() and @reports.row(shift - 1)?.cashier_id == cashier_id
   Known {
     has_report: filed is not none,
+    is_on: @places.row(shift) == cashier_id,
     own_report: if filed?.cashier_id == cashier_id { filed } else { none },
     report_after_own: if follows_own and filed is some(next) {
       Report { ..next, cashier_id: "" }

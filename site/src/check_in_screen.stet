@@ -93,9 +93,9 @@ view SwitchUser(name: Str) {
 }
 
 table wait_words(reason: Wait) -> (Str, Str) {
-  :staying_on => ("This report is for the next cashier.", "If you're staying on")
+  :staying_on     => ("This report is for the next cashier.", "If you're staying on")
   :on_both_shifts => ("This report is yours, but it isn't open to you yet.", "Since you filed the last one")
-  :covering => ("This report is for the person who's on this shift.", "If you're covering")
+  :covering       => ("This report is for the person who's on this shift.", "If you're covering")
 }
 
 view Waiting(kept: Kept, name: Str) {

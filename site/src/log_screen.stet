@@ -32,7 +32,9 @@ view WeekLog(week: Week, this_year: Int?) {
     }
   </div>
   <div class="row muted area-key" role="group" aria-label="Key to the areas">
-    for area in Area.all { <span class="with-icon"><AreaIcon area={area}/>{area.label}</span> }
+    for area in Area.all {
+      <span class="with-icon"><AreaIcon area={area}/>{area.label}</span>
+    }
   </div>
   <Days>
     for logged in week.days { <DayRow logged={logged} this_year={this_year}/> }
@@ -46,11 +48,7 @@ view DayRow(logged: LoggedDay, this_year: Int?) {
       if entry.outcome is :not_begun {
         <div class="entry unfiled"><EntryBody entry={entry}/></div>
       } else {
-        <a
-          class="entry"
-          class.unfiled={entry.cashier is none}
-          href="/shifts/{entry.shift.number}"
-        >
+        <a class="entry" class.unfiled={entry.cashier is none} href="/shifts/{entry.shift.number}">
           <EntryBody entry={entry}/>
         </a>
       }

@@ -57,7 +57,10 @@ view RecordBody(record: Record, this_year: Int?) {
       </Tile>
     }
   </Tiles>
-  <ShiftTable shifts={(record.shifts + record.missed).sorted_by(one => -one.shift.number)} this_year={this_year}/>
+  <ShiftTable
+    shifts={(record.shifts + record.missed).sorted_by(one => -one.shift.number)}
+    this_year={this_year}
+  />
 }
 
 fn shift_columns() -> List<data_table.Column> {

@@ -14,7 +14,8 @@ view RosterScreen(week: time.Date? = none) at "/roster" in Shell {
   live found = await Server.roster.week(week)
   live everyone = await Server.people.list()
   live this_year = await Server.calendar.this_year()
-  live staff = @everyone.filter(person => person.status is :active).sorted_by(person => copy person.name)
+  live staff =
+    @everyone.filter(person => person.status is :active).sorted_by(person => copy person.name)
 
   if @found is some(shown) {
     <WeekPlan week={shown} staff={@staff} this_year={@this_year}/>

@@ -58,7 +58,11 @@ view ShiftScreen(number: Int) at "/shifts/{number}" in Shell {
         this_year={@this_year}
       >
         if @sheet.is_mine and @sheet.arrival is some(own) and not own.is_locked {
-          <CorrectButton shift={number} filing={own} is_past_first_hour={@sheet.is_past_first_hour}/>
+          <CorrectButton
+            shift={number}
+            filing={own}
+            is_past_first_hour={@sheet.is_past_first_hour}
+          />
         }
       </ReportCard>
       <ReportCard

@@ -1,4 +1,5 @@
-// The lemmas which show that a cashier's record is the same in two stores that look alike.
+// The lemmas which show that a cashier's lists of shifts are the same in two stores that look
+// alike.
 part of privacy
 
 proof fn same_shifts_listed(
@@ -25,12 +26,66 @@ proof fn same_shifts_listed(
   same_members_sorted(in_a, in_b, (newer, older) => newer.shift.number > older.shift.number)
 }
 
+proof fn same_misses_listed(
+  a: State,
+  b: State,
+  user: User,
+  span: Span,
+  in_a: [Worked],
+  in_b: [Worked],
+) {
+  require a.looks_like(b, user)
+  require records.are_missed_by(in_a, user, a, span, user.id)
+  require records.are_missed_by(in_b, user, b, span, user.id)
+  claim identical(in_a, in_b)
+
+  state.same_places(a, b, user)
+  prove every one in in_a {
+    every other in in_b {
+      if other.shift.number == one.shift.number { identical(one, other) }
+    }
+  } by {
+    same_row(a, b, user, span, one, other)
+  }
+
+  same_members_sorted(in_a, in_b, (newer, older) => newer.shift.number > older.shift.number)
+}
+
 proof fn same_row(a: State, b: State, user: User, span: Span, one: Worked, other: Worked) {
   require a.looks_like(b, user) and one.shift.number == other.shift.number
-  require a.saved_reports().row(one.shift.number)?.cashier_id == user.id
+  require a.answers_for(user.id, one.shift.number, span.open)
   require one.is_true_of(user, a, span) and other.is_true_of(user, b, span)
   claim identical(one, other)
 
   // The row is drawn from the two reports that the cashier may see, and their own explanation.
   state.same_own_shift(a, b, user, one.shift.number)
+}
+
+proof fn same_coming(
+  a: State,
+  b: State,
+  user: User,
+  times: Schedule,
+  open: Int,
+  in_a: [Shift],
+  in_b: [Shift],
+) {
+  require a.looks_like(b, user)
+  require check_in.are_coming(in_a, a, times, user.id, open)
+  require check_in.are_coming(in_b, b, times, user.id, open)
+  claim identical(in_a, in_b)
+
+  state.same_places(a, b, user)
+  state.same_shifts_reported(a, b, user)
+  prove every one in in_a { b.is_expected(user.id, one.number) }
+  prove every one in in_b { a.is_expected(user.id, one.number) }
+  prove every one in in_a { in_b.any(other => other.number == one.number) }
+  prove every one in in_b { in_a.any(other => other.number == one.number) }
+  prove every one in in_a {
+    every other in in_b {
+      if other.number == one.number { identical(one, other) }
+    }
+  }
+
+  same_members_sorted(in_a, in_b, (earlier, later) => earlier.number < later.number)
 }

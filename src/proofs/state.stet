@@ -14,6 +14,21 @@ pub proof fn same_shifts_reported(a: State, b: State, user: User) {
   claim every shift: Int { a.has_later_report(shift) == b.has_later_report(shift) }
 }
 
+pub proof fn same_places(a: State, b: State, user: User) {
+  require a.looks_like(b, user)
+  claim every shift: Int {
+    (a.places.row(shift) == user.id) == (b.places.row(shift) == user.id)
+  }
+
+  claim every shift: Int {
+    every open: Int {
+      a.has_missed(user.id, shift, open) == b.has_missed(user.id, shift, open)
+    }
+  }
+
+  same_shifts_reported(a, b, user)
+}
+
 pub proof fn same_own_shift(a: State, b: State, user: User, shift: Int) {
   require a.looks_like(b, user)
   claim if a.reports.row(shift)?.cashier_id == user.id {
