@@ -64,7 +64,6 @@ pub fn coming_keeps_secrets(a: State, b: State, user: User, now: Now) -> ProofOn
   one = reply(() => check_in.coming(user, a, now))
   other = reply(() => check_in.coming(user, b, now))
   if one is :replied(mine) and other is :replied(twin) {
-    prove identical(a.schedule(), b.schedule())
     prove identical(mine, twin) by {
       if a.schedule() is some(times) {
         same_coming(a, b, user, times, times.open_shift(now), mine, twin)

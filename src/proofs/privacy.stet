@@ -75,17 +75,5 @@ proof fn same_coming(
   require check_in.are_coming(in_b, b, times, user.id, open)
   claim identical(in_a, in_b)
 
-  state.same_places(a, b, user)
-  state.same_shifts_reported(a, b, user)
-  prove every one in in_a { b.is_expected(user.id, one.number) }
-  prove every one in in_b { a.is_expected(user.id, one.number) }
-  prove every one in in_a { in_b.any(other => other.number == one.number) }
-  prove every one in in_b { in_a.any(other => other.number == one.number) }
-  prove every one in in_a {
-    every other in in_b {
-      if other.number == one.number { identical(one, other) }
-    }
-  }
-
   same_members_sorted(in_a, in_b, (earlier, later) => earlier.number < later.number)
 }

@@ -25,8 +25,6 @@ pub proof fn same_places(a: State, b: State, user: User) {
       a.has_missed(user.id, shift, open) == b.has_missed(user.id, shift, open)
     }
   }
-
-  same_shifts_reported(a, b, user)
 }
 
 pub proof fn same_own_shift(a: State, b: State, user: User, shift: Int) {
