@@ -33,6 +33,14 @@ test "the totals and the repair rates count only judged shifts" with test_tabs {
   })
 }
 
+test "every column of the cashiers' table fits a laptop's screen" with test_tabs {
+  play(() => {
+    tab = three_days().meg.open_tab("/overview")
+    tab.resize(1280, 800)
+    expect not tab.overflows_horizontally(css("div:has(> table), th *, td"))
+  })
+}
+
 test "a report isn't missing before the first one, or while it's open" {
   play(() => {
     (meg, ann) = (open_store(), hired("Ann"))

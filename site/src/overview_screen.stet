@@ -33,8 +33,10 @@ view OverviewScreen(edit period: Period = :month) at "/overview" in Shell {
 
 view ReportDue(due: Due) {
   <p class="alert warning due" role="status">
-    "The {due.shift.name} shift began at {locale.time(due.shift.starts)}, and has no report yet. "
-    if due.person is some(name) { <b>"{name} is due."</b> } else { "Nobody is on it." }
+    <span>
+      "The {due.shift.name} shift began at {locale.time(due.shift.starts)}, and has no report yet. "
+      if due.person is some(name) { <b>"{name} is due."</b> } else { "Nobody is on it." }
+    </span>
   </p>
 }
 

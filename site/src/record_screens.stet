@@ -102,6 +102,7 @@ view ShiftCell(worked: Worked, field: Str, this_year: Int?) {
     } else if worked.is_explained {
       <span class="badge">"Explained"</span>
     }
+    " "
     if worked.outcome is :report_missing {
       <span class="badge danger">{missed_label}</span>
     } else if worked.outcome is not :judged(_) {

@@ -8,14 +8,14 @@ import ../../src/overview { Standing }
 fn standing_columns() -> List<data_table.Column> {
   var columns: List<data_table.Column> = [
     data_table.column("name", "Cashier"),
-    data_table.column("repair_rate", "Repair rate", width: 320),
-    data_table.column("late", "Late reports"),
-    data_table.column("missed", "Missed reports"),
+    data_table.column("repair_rate", "Repair rate", width: 248),
+    data_table.column("late", "Late reports", width: 120),
+    data_table.column("missed", "Missed reports", width: 140),
     data_table.column("judged", "Shifts judged", cell_class: "wide-only"),
   ]
   for verdict in Verdict.all {
     columns.push(
-      data_table.column("tally.{verdict.name}", verdict.label, width: 104, cell_class: "wide-only")
+      data_table.column("tally.{verdict.name}", verdict.label, width: 96, cell_class: "wide-only")
     )
   }
 

@@ -6,3 +6,8 @@
 @media (width >= 48rem) {
   nav .badge { color: var(--primary-foreground); background: var(--primary) }
 }
+
+/* On the narrowest, they only fit without their icons. */
+@media (48rem < width < 52rem) {
+  .shell > header nav svg { display: none }
+}
