@@ -7,7 +7,7 @@
   nav .badge { color: var(--primary-foreground); background: var(--primary) }
 }
 
-/* On the narrowest, they only fit without their icons. */
+/* On the narrowest, they also have to move closer together. */
 @media (48rem < width < 52rem) {
-  .shell > header nav svg { display: none }
+  nav a { padding-inline: 0.25rem }
 }
