@@ -2,21 +2,22 @@
 
 A convenience store's cashiers rate the shelves, coffee station, trash and register as fine or poor as they take over. Each report is compared with the next, to see what each shift **fixed**, **kept up**, **inherited** or **let slip**.
 
-- **A cashier** checks in with five taps, sees their own record, and can explain any of their shifts.
-- **A manager** sees how the store stands, who tends to repair things, when problems start, and the shift where each one began. They also read and answer the explanations.
+- **A cashier** checks in with five taps, sees their own record and coming shifts, and can explain any shift that they worked or missed.
+- **A manager** sees how the store stands, who tends to repair things, when problems start, and the shift where each one began. They also plan the roster, so that a missing report has a name, and read and answer the explanations.
 
 NOTES.md has the rules.
 
 ## Its limits
 - **The app can't tell who was really at the counter,** or whether a rating is honest. It knows only whose account filed a report, and when. A cashier who stays on rates their own work, which is marked as a double.
 - **A late report spares its own cashier a verdict.** It judges nobody, so someone who expects a bad one can file or change a rating late, which also costs the shift before its verdicts. The overview shows how many late reports each cashier has.
+- **A report is only missed if someone was on its shift.** An empty place names nobody, and can't be filled in afterwards. Someone who is covered has missed nothing, however often that happens.
 - **Removing a manager doesn't remove anyone who has already accepted their invitation,** so look through People when you do.
 
 ## Starting it
 
     ADMIN_EMAIL=you@example.com ADMIN_PASSWORD=… stet run --watch
 
-Open http://127.0.0.1:8081, sign in with those, set the store's hours, and invite your cashiers from People, in the menu under your name. `stet run` prints each invitation's link in place of mailing it. The server also starts with no settings, but nobody can sign in until it has a manager.
+Open http://127.0.0.1:8081, sign in with those, set the store's hours, and invite your cashiers from People, in the menu under your name. Once they've accepted, put them on shifts in Roster. `stet run` prints each invitation's link in place of mailing it. The server also starts with no settings, but nobody can sign in until it has a manager.
 
     stet prove --thorough
     stet test --thorough --scripts    # needs Node 22.15 or later, and Chromium
@@ -24,58 +25,68 @@ Open http://127.0.0.1:8081, sign in with those, set the store's hours, and invit
 ## What's proved
 **Saved data,** for every mutation, including any that's added later (src/rules.stet). Each rule is also checked as a change is saved.
 - A report is filed in its cashier's name, for the shift that's open. Apart from a new store's first, no report opens more than half an hour before its shift. Working out when a shift starts, and that its report closes when the next one opens, is only tested.
-- Whoever filed a report can't file the very next one until that shift is half an hour old.
+- Whoever filed a report can't file the very next one until that shift is half an hour old. Until then, if someone is on the shift, nobody else can either.
+- Only a manager can change a place on the roster. From the store's first report on, nobody can once its shift has started or has a report.
 - A report keeps the time of its filing or its latest change of rating, which is what makes it late. A change to the note alone doesn't move that time, and nothing moves it back.
 - Only its cashier can correct a report, and nobody can once a later one is filed. It's never removed, and what it first said stays.
-- Only a shift's cashier can explain it, and only a manager can reply, set the hours or change a name.
-- Someone who has reports has a name, and keeps it. That every account has a name is only tested: filing checks it on every call, and panics without one.
+- Only a shift's cashier can explain it, or the person who was on it once its report is missing. Only a manager can reply, set the hours or change a name.
+- Someone who has reports or places has a name, and keeps it. That every account has a name is only tested: filing and moving a place check it on every call, and panic without one.
 - An invitation's sender is only ever recorded as the manager who is making the change. That it's recorded at all is only tested. That no invitation outlasts its recorded sender's time as a manager isn't proved, but is checked on every save.
 - The saved time zone loads, and a day has two to four shifts, which start at least two hours apart by the clock (share/timetable.stet). That their names differ, and that good hours are accepted, is only tested.
 - New hours take over after the latest report, so a shift that has one keeps its day, name and start. On which day they take over is only tested.
 
-The server won't start on older rows in which a report has no name or a time zone doesn't load. The other rules are only about changes.
+The server won't start on older rows in which a report or a place has no name or a time zone doesn't load. The other rules are only about changes.
 
 **What's accepted** (src/check_in.stet, src/explanations.stet, src/changes.stet)
-- A report for the open shift is accepted unless that shift or a later one has one, or it's too soon for the cashier before. The check-in screen is told to wait just when it's too soon. A cashier's correction is accepted until it's locked, unless it comes from a screen that's out of date. What's saved is what they sent.
-- A cashier's explanation of their own shift is accepted and saved, unless it's blank or from such a screen, and it changes no report. They and every manager can then read it, and any reply.
+- A report for the open shift is accepted unless that shift or a later one has one, it's been explained as missed, or it's too soon for the cashier before or for a cover. The check-in screen is told to wait just when it's too soon. A cashier's correction is accepted until it's locked, unless it comes from a screen that's out of date. What's saved is what they sent.
+- A cashier's explanation of a shift that they worked or missed is accepted and saved, unless it's blank or from such a screen, and it changes no report or place. They and every manager can then read it, and any reply.
 - The inbox leaves out no unread explanation, and changing one that a manager has read makes it unread again. That it stays so through further changes is only tested.
 - A manager's reply is saved as they typed it, on the shift that they were shown. When it's accepted or refused is only tested.
 - A name is refused just when it's someone else's and not already theirs. That inviting and renaming both make that check, and which spellings count as the same, is only tested.
 
+**The roster** (src/roster.stet, src/changes.stet, src/shift_log.stet)
+- Choosing someone changes one place and nothing else, and that place has the day and shift name that the screen sent. Nobody who is disabled or only invited is put on a shift that way, or by filling a week. The five-week limit is only tested.
+- Filling a week changes only empty places that can still be changed, and says how many. Whom it copies, and that it leaves none out, is only tested.
+- Taking someone off the roster empties just those of their places that can still be changed. That disabling them does so is only tested.
+- Moving places to new hours puts nobody on another day or shift name. That a change of hours moves them all, and how many it says were dropped, is only tested.
+- A report is missed just when it's missing, an earlier one was filed, and someone was on its shift, and it's missed by that person. The log names them just then, and names the person covered just when someone else filed.
+- Someone's coming shifts are their own places that have no report, from the open shift on.
+
 **Verdicts and problems** (share/verdicts.stet, src/judging.stet, src/tracing.stet)
 - An area that was poor on arrival is never "let slip", and each of the four verdicts goes with its own pair of ratings.
-- A shift is judged just when it and the very next shift have reports, neither of them late, and by those two. A report that was saved earlier is late by the rule in NOTES.md. Otherwise it's given the reason that's true of it, its own report's first, and a report isn't called missing while it can still be filed. The shift's own screen, the log, a record, the inbox and the overview all get that outcome.
-- A shift that has a report opens for its cashier and every manager, whatever the server's clock says.
+- A shift is judged just when it and the very next shift have reports, neither of them late, and by those two, whatever the roster says. A report that was saved earlier is late by the rule in NOTES.md. Otherwise it's given the reason that's true of it, its own report's first, and a report isn't called missing while it can still be filed. The shift's own screen, the log, a record, the inbox and the overview all get that outcome.
+- A shift that has a report opens for its cashier and every manager, whatever the server's clock says. A cashier who opens a shift that has none is sent no report.
 - A problem is traced through an unbroken run of poor ratings, to a shift that was judged to have let it slip, and that shift's cashier is the one who's named. It's untraced just when the shift before that run is unjudged. The reason that's shown for that is only tested.
 - It's "fixed" just when the report after it found the area fine, "lost track" just when that report is missing, and otherwise "still poor". Someone is named for the repair just when their shift was judged to have made it.
 - The list of problems leaves out no poor rating in its period, and has no problem twice. A manager who opens a shift gets a problem for each area that it found poor.
 
 **Figures** (share/tally.stet, src/overview.stet, src/starts.stet, src/records.stet)
 - The store's tally counts each area of each judged shift in the period once, under its own verdict.
-- A cashier's tally and repair rate count their own judged shifts and no others. Their record has each shift that they worked in the period, once.
-- The overview counts each late report in the period once, in all and for its own cashier, even one with no judged shift.
-- Each slip is in the heat maps' cells for its own shift's name, weekday and area, and both maps add up to what was let slip.
+- A cashier's tally and repair rate count their own judged shifts and no others. Their record has each shift that they worked or missed in the period, once.
+- The overview counts each late report in the period once, in all and for its own cashier, even one with no judged shift. It counts each missed report once too, for the person who missed it.
+- Each slip is in the heat maps' cells for its own shift's name, weekday and area, and both maps add up to what was let slip. A shift is named as the worst just when there are others to compare, and it has more slips per judged shift than each of them.
 
 These take as given where a period begins, and each shift's day and name, which are only tested.
 
 **Privacy** (src/privacy.stet, src/access.stet)
-- What a cashier is sent, whether a reply or a refusal, depends on no saved data but the hours, which shifts have reports, their own name, reports, explanations and replies, and the report after each of their shifts, without its cashier. Nor can their own writes bring anything else into view.
-- That covers the nine exports that use the store's tables and don't need a manager. A new one needs its own proof. It leaves out signing in and passwords, how long a reply takes, panics, live updates, and whatever a manager chooses to tell them.
+- What a cashier is sent, whether a reply or a refusal, depends on no saved data but the hours, which shifts have reports, their own name, places, reports, explanations and replies, and the report after each of their shifts, without its cashier. Nor can their own writes bring anything else into view.
+- Checking in may tell them two more things: that someone is on the open shift, but not who, and that it's been explained as missed, which needs a clock that's been set back.
+- That covers the ten exports that use the store's tables and don't need a manager. A new one needs its own proof. It leaves out signing in and passwords, how long a reply takes, panics, live updates, and whatever a manager chooses to tell them.
 - One function alone can look inside an explanation or a reply.
 
 The proofs are about calls that return, and they stop at what an export returns, before it's sent and drawn. They take on trust Stet's store, its time zones, and its word on who is calling and who is a manager.
 
 ## What's only tested
-- Days, years, periods, time zones and clock changes, the counts of reports filed and missing, and that the log shows every shift. src/model.tests plays random weeks, and compares the screens' data with a plain model of the rules.
-- All that the page draws, including the overview's latest report, the warnings about being late, and the marks for late, corrected and double reports.
+- Days, years, periods, time zones and clock changes, the counts of reports filed and missing, who the overview says is due, whom a shift's own screen and the inbox name for a missed report or a cover, and that the log shows every shift. src/model.tests plays random weeks, and compares the screens' data with a plain model of the rules.
+- All that the page draws, including the overview's latest report, the warnings about being late, and the marks for late, corrected, double and covered reports.
 - That visitors are kept out, and cashiers kept from the managers' exports. src/access.tests fails if a cashier can use an export that it doesn't list. It tries every route as a stranger and as another cashier, and compares the replies with and without a secret.
 - That removing a manager withdraws their invitations, and no others. src/invitations.tests plays random changes of staff against a plain model.
-- Accounts, cashiers who file or correct at once, lost replies, crashes and a clock that's set back.
+- Accounts, people who file, correct or plan at once, lost replies, crashes and a clock that's set back.
 
 ## The code
 src/ is the server. Start with state.stet, which has the data, and its parts: rules.stet, access.stet, changes.stet and terms.stet. schedule.stet numbers the shifts, judging.stet and tracing.stet draw the conclusions, and most other files serve one screen each. privacy.stet and src/proofs/ are only for the prover. site/src/ is the page, and share/ has what both use. After changing a saved type, run `stet accept`.
 
-The page uses Stet's look, data_table, dialog, menus, combobox, toasts, tooltips, avatar and icons. The heat maps are plain `<table>`s and not data_table's, since they're charts with nothing to sort or filter. The period is chosen with the look's segmented buttons and not tabs, since it filters one view. Times are written out and not left to relative_time, since they have to be the store's.
+The page uses Stet's look, data_table, dialog, menus, combobox, toasts, tooltips, avatar and icons. The heat maps are plain `<table>`s and not data_table's, since they're charts with nothing to sort or filter. The roster is a card for each shift, like the log, and not a data_table, since it's a calendar with nothing to sort. Its people are picked with plain `<select>`s and not combobox or menus, since a store's staff is a short list and a phone has its own picker for one. The period is chosen with the look's segmented buttons and not tabs, since it filters one view. Times are written out and not left to relative_time, since they have to be the store's.
 
 ## Putting it online
 Stet's pages are experimental.
