@@ -1,7 +1,9 @@
 # Notes
 
 ## Open questions
-None.
+- Should a cashier's own download name whom they covered and the next cashier, and say how a shift
+  that they missed was left? The columns are asked for, but a cashier is never told those things. So
+  for now those cells are empty for them, and a manager's download has them.
 
 ## Rules that always hold
 ### Reports
@@ -50,6 +52,11 @@ None.
   add up to what was let slip.
 - An explanation never changes a verdict.
 
+### Downloads
+- A record's download has the same shifts and verdicts as its screen, for the chosen period, and
+  changes nothing.
+- Nothing that anyone typed can break one of its rows, or run as a formula in a spreadsheet.
+
 ### Who may see and do what
 - **A visitor** can only sign in, or choose a password by a mailed link. Nobody joins uninvited.
 - **A cashier** files and corrects their own reports, sees their own record, and explains their own
@@ -59,6 +66,10 @@ None.
 - A cashier also sees their own places, and can open and explain a shift that they missed, where
   they're shown no report. They're never told who is on anyone else's shift, even one that they
   covered. They may learn that someone is on the open one.
+- No refusal tells a cashier that someone else has explained a shift, except the open one.
+- A cashier can download their own record, and it tells them no more than those shifts' screens do.
+  So "Covered for" is empty, "Next cashier" is empty unless they stayed on themselves, and a shift
+  that they missed has no ratings and no next cashier.
 - **A manager** can do all that a cashier can, and sees every shift, record and explanation. Only a
   manager sets the hours, sees and plans the roster, replies to explanations, and invites, renames,
   promotes or disables people.
@@ -78,6 +89,7 @@ None.
 - While a report is kept for the person on its shift, others get no form either, and are told when
   they can file if they're covering.
 - The roster's weeks run from Monday, and "this week" goes by the date in the store.
+- The roster opens with the days before the store's date folded away, behind one button.
 - Filling a week copies who was on the week before, and not who filed. It fills only empty places
   that can still be changed, skips disabled people, and says how many it filled.
 - Shift names match whatever their capitals, both in filling a week and in a change of hours. The
@@ -97,6 +109,16 @@ None.
   It says how many were each cashier's, and how many each missed, even one with no judged shift.
   Its total of missing reports includes shifts that nobody was on.
 - A record lists and counts missed shifts apart from those worked.
+- A missed shift's screen has one notice, which says who missed it and that it's unjudged.
+- A download is a CSV file, named as in "Ann 2027-03-01.csv" for the date in the store, or in UTC
+  until the hours are set. It has a heading row, and a row for each shift worked or missed, oldest
+  first. Its twenty columns are Day, Shift and Status; found, left and verdict for each area; and
+  Covered for, Next cashier, Note, Explanation and Reply. A cell with nothing to show is empty.
+- There, found and left are the shift's report and the very next one, as last corrected, even if the
+  shift is unjudged. The note is its own report's.
+- In a download, an apostrophe goes before text that a spreadsheet would run, or turn into a number
+  or a date. One also goes before a sign such as = or - that follows a comma, a semicolon, a tab or
+  a line break, in case the spreadsheet splits its cells there.
 - "When problems start" names the shift with the most slips per judged shift, and gives both numbers.
   It names none in a tie, or if no other shift name was judged.
 - Before a cashier files or corrects late, the form says what that will do.
