@@ -44,7 +44,10 @@ test "a missing report is missed by the person who was on its shift" with test_t
     expect tab.texts(css(".day:first-child .entry"))
       == ["Ann Morning Next report missing", "Bo Afternoon Missed report", "Night No report"]
     tab.visit("/shifts/2")
-    expect tab.is_visible("Bo was on this shift, and missed its report.")
+    expect tab.texts(css(".alert"))
+      == ["Bo was on this shift and missed its report, so it's unjudged."]
+    tab.visit("/shifts/3")
+    expect tab.texts(css(".alert")) == ["Nobody filed a report for this shift, so it's unjudged."]
 
     anns = crew.ann.open_tab("/shifts/1")
     expect anns.is_visible("The next shift has no report, so this one counts neither way.")
@@ -136,8 +139,19 @@ test "a cashier opens a shift that they missed, and is sent no report" with test
 
     tab = crew.bo.open_tab("/record")
     tab.click("Mon, Mar 1 · Afternoon")
-    expect tab.is_visible("You were on this shift, and missed its report.")
+    expect tab.is_visible("You were on this shift and missed its report, so it's unjudged.")
     expect tab.count(css(".tile, .report")) == 0
+  })
+}
+
+test "a missed shift's screen has one notice, for whoever missed it and for a manager"
+    with test_tabs {
+  play(() => {
+    crew = bo_misses()
+    expect crew.bo.open_tab("/shifts/2").texts(css(".alert"))
+      == ["You were on this shift and missed its report, so it's unjudged."]
+    expect crew.meg.open_tab("/shifts/2").texts(css(".alert"))
+      == ["Bo was on this shift and missed its report, so it's unjudged."]
   })
 }
 

@@ -96,10 +96,11 @@ fn caveats(sheet: Sheet) -> List<Text> {
   var found = List<Text>()
   if sheet.missed_by is some(name) {
     who = if sheet.is_mine { "You were" } else { "{name} was" }
-    found.push("{who} on this shift, and missed its report.")
+    found.push("{who} on this shift and missed its report, so it's unjudged.")
+  } else if why_unjudged(sheet.outcome) is some(reason) {
+    found.push(reason)
   }
 
-  if why_unjudged(sheet.outcome) is some(reason) { found.push(reason) }
   if sheet.covered_for is some(name) {
     found.push("This was a cover for {name}, who was on this shift.")
   }
