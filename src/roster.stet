@@ -14,7 +14,13 @@ pub data Place { shift: Shift, holder: Holder?, can_change: Bool }
 pub data PlannedDay { key day: time.Date, places: List<Place> }
 
 // `earlier` and `later` are the Mondays of the weeks beside this one, if the roster has them.
-pub data Week { monday: time.Date, days: List<PlannedDay>, earlier: time.Date?, later: time.Date? }
+pub data Week {
+  monday: time.Date,
+  today: time.Date,
+  days: List<PlannedDay>,
+  earlier: time.Date?,
+  later: time.Date?,
+}
 
 // The page names a shift like this and not by its number, which a change of hours can give to
 // another day or name.
@@ -37,6 +43,7 @@ export query week(manager: Staff, db: State, now: Now, day: time.Date?) -> Week?
   monday = min(max(day else first, first), last).monday()
   Week {
     monday,
+    today: schedule.today(now),
     days: days_of(monday).map(one_day => PlannedDay {
       day: one_day,
       places: schedule.shifts_on(one_day).map(shift => Place {

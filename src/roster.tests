@@ -1,6 +1,6 @@
 import random
 import tasks
-import test_tabs { css }
+import test_tabs { BrowserTab, css }
 import server/scenarios { TestClient, becomes_true, move_clock, wait }
 import ../share/timetable
 import ../share/timetable { ShiftPlan, plan }
@@ -150,6 +150,44 @@ test "a manager plans a week on the roster screen, and turns through five weeks"
     expect tab.is_visible("The week of March 29, 2027") and not tab.is_visible("Later")
     tab.type("Sun, Apr 4 · Night", "Bo")
     expect planned(meg, 35) == "- - Bo"
+  })
+}
+
+fn days_shown(tab: BrowserTab) -> List<Text> { tab.texts(css(".day h2")) }
+
+test "the roster folds the days before today away, behind one button" with test_tabs {
+  play(() => {
+    meg = first_morning().meg
+    put_on(meg, "Bo", 2, "Night")
+    wait_for(7, 7)
+    tab = meg.open_tab("/roster")
+    expect days_shown(tab) == ["Sun Mar 7"]
+    tab.click("Show past days")
+    expect days_shown(tab)
+      == ["Mon Mar 1", "Tue Mar 2", "Wed Mar 3", "Thu Mar 4", "Fri Mar 5", "Sat Mar 6", "Sun Mar 7"]
+    expect tab.texts(css("b.holder")) == ["Bo"]
+    tab.type("Sun, Mar 7 · Night", "Cy")
+    expect days_shown(tab).size == 7
+    tab.click("Hide past days")
+    expect days_shown(tab) == ["Sun Mar 7"]
+
+    tab.click("Show past days")
+    tab.click("Later")
+    expect days_shown(tab).size == 7 and tab.count(css("main [aria-expanded]")) == 0
+    tab.click("Earlier")
+    expect days_shown(tab) == ["Sun Mar 7"] and tab.count(css("main [aria-expanded]")) == 1
+  })
+}
+
+test "a day is folded away at the store's midnight, and a Monday has nothing to fold"
+    with test_tabs {
+  play(() => {
+    meg = first_morning().meg
+    wait_for(1, 23, minute: 59)  // It has been Tuesday in UTC for three hours.
+    tab = meg.open_tab("/roster")
+    expect days_shown(tab).size == 7 and not tab.is_visible("Show past days")
+    wait(65s)
+    expect days_shown(tab)[0] == "Tue Mar 2" and tab.is_visible("Show past days")
   })
 }
 

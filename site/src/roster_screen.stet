@@ -1,4 +1,5 @@
 // Where a manager puts people on shifts, a week at a time.
+import icons { Icon }
 import locale
 import time
 import widgets/toasts
@@ -39,8 +40,22 @@ view WeekPlan(week: Week, staff: List<Person>, this_year: Int?) {
       </button>
     </div>
   </Heading>
+  <PlannedDays key={week.monday} week={week} staff={staff} this_year={this_year}/>
+}
+
+view PlannedDays(week: Week, staff: List<Person>, this_year: Int?) {
+  var shows_past = false
+
+  if week.monday < week.today {
+    <div class="row">
+      <button aria-expanded={@shows_past} on.click={@shows_past = not @shows_past}>
+        <Icon name={if @shows_past { icons.chevron_up } else { icons.chevron_down }}/>
+        {if @shows_past { "Hide past days" } else { "Show past days" }}
+      </button>
+    </div>
+  }
   <Days>
-    for planned in week.days {
+    for planned in week.days if @shows_past or planned.day >= week.today {
       <Day day={planned.day} this_year={this_year}>
         for place in planned.places key place.shift.name {
           <PlaceCard place={place} staff={staff} this_year={this_year}/>
