@@ -7,6 +7,7 @@ import ./check_in { arrive, found, open_now, open_store }
 import ./explanations { explain_as }
 import ./inbox { thread_of }
 import ./main { play }
+import ./missing { bo_misses }
 import ./people { hired, id_of }
 import ./records { take_over }
 import ./roster { Slot, first_morning, march, put_on, wait_for }
@@ -107,6 +108,24 @@ test "a cashier can't tell who is on another's shift, who missed it, or whom the
     wait_for(1, di_files_at)
     arrive(di, [])
     look_around([crew.ann, di])
+  })
+}
+
+test "a cashier can't tell that another has explained a missed shift, even by filing its report"
+    with scenarios {
+  set_time_limit(5m)
+  two_worlds.run(play, worlds => {
+    crew = bo_misses()
+    wait_for(2, 6)
+    _ = worlds.secretly(owner: crew.bo, outsiders: [crew.ann, anonymous()], () => {
+      crew.bo.post_call(Server.explanations.explain(2, Edit.of("", "I was unwell.")))
+    })
+
+    for shift in 1..=4 {
+      _ = crew.ann.post_call(Server.check_in.file(shift, found([])))
+    }
+
+    look_around([crew.ann])
   })
 }
 

@@ -3,7 +3,7 @@ import calls { Seen }
 import test_tabs { css }
 import server/scenarios { TestClient, kill, move_clock, start }
 import ../share/timetable
-import ./check_in { arrive, open_store }
+import ./check_in { arrive, found, open_store }
 import ./explanations
 import ./explanations { explain_as }
 import ./hours { set_hours }
@@ -105,7 +105,7 @@ test "nobody misses a shift from before the store's first report" {
 }
 
 // Bo misses Monday's Afternoon, and Cy files Night's report with a note.
-fn bo_misses() -> Crew {
+pub fn bo_misses() -> Crew {
   crew = first_morning()
   put_on(crew.meg, "Bo", 1, "Afternoon")
   wait_for(1, 22)
@@ -187,6 +187,20 @@ test "a missed shift is explained and answered like any other, and stays missed"
     }
 
     expect missers(crew.meg) == ["Bo 1"]
+  })
+}
+
+test "a report for a missed shift gets the same refusal before and after it's explained" {
+  play(() => {
+    crew = bo_misses()
+    wait_for(each(2, 9), 6)
+    filing = Server.check_in.file(2, found([]))
+    for is_explained in [false, true] {
+      if is_explained { explain_as(crew.bo, 2, "I was in the hospital.") }
+      expect crew.ann.send(filing) fails e
+        and e.kind is :invalid
+        and e.message == "That shift's report isn't open now, so yours wasn't filed."
+    }
   })
 }
 

@@ -148,7 +148,8 @@ pub fn file_keeps_secrets(
 ) -> ProofOnly<Bool> fails nothing {
   proved require a.looks_like(b, user) and tx.user_id == user.id
   proved require a.is_open_shift_taken(tx.now) == b.is_open_shift_taken(tx.now)
-  proved require a.is_explained_as_missed(shift) == b.is_explained_as_missed(shift)
+  proved require a.is_open_and_explained_as_missed(shift, tx.now)
+    == b.is_open_and_explained_as_missed(shift, tx.now)
   claim result
 
   proof state.same_shifts_reported(a, b, user)

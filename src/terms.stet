@@ -112,9 +112,10 @@ pub spec fn State.is_open_shift_taken(self, now: Moment) -> Bool {
   @open_shift(now) is some(open) and @places.row(open) is not none
 }
 
-// And filing may tell them this, which is only true of the open shift if the clock was set back.
-pub spec fn State.is_explained_as_missed(self, shift: Int) -> Bool {
-  @reports.row(shift) is none and @explanations.row(shift) is not none
+// And filing may tell them this, which is only true if the clock was set back. It's false of every
+// shift but the open one, so no refusal may reveal that another has been explained.
+pub spec fn State.is_open_and_explained_as_missed(self, shift: Int, now: Moment) -> Bool {
+  @open_shift(now) == shift and @reports.row(shift) is none and @explanations.row(shift) is not none
 }
 
 // What a cashier may know of one shift.
