@@ -47,3 +47,16 @@ pub fn Outcome.handover(self) -> Handover? {
 
   if self is :judged(handover) { handover } else { none }
 }
+
+pub const missed_label = "Missed report"
+
+pub table outcome_label(outcome: Outcome) -> Str {
+  :judged(_)            => "Judged"
+  :not_begun            => "Still to come"
+  :awaiting_report      => "Report due"
+  :awaiting_next_report => "Awaiting next report"
+  :report_missing       => "No report"
+  :next_report_missing  => "Next report missing"
+  :report_late          => "Report late"
+  :next_report_late     => "Next report late"
+}

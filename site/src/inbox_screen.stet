@@ -1,13 +1,14 @@
 // The cashiers' explanations, with the unread ones first.
 import avatar { Avatar }
 import ../../share/ratings { Area }
+import ../../share/verdicts { outcome_label }
 import ../../src/calendar
 import ../../src/inbox { Letter }
 import ./conversation { Conversation }
 import ./layout { Heading }
 import ./marks { AreaVerdict }
 import ./shell { Shell }
-import ./wording { outcome_label, shift_text }
+import ./wording { shift_text }
 
 view InboxScreen() at "/explanations" in Shell {
   live letters = await Server.inbox.list()

@@ -1,8 +1,9 @@
 // How a cashier left the store last time, which they see as they check in.
 import ../../share/ratings { Area }
+import ../../share/verdicts { outcome_label }
 import ../../src/records
 import ./marks { AreaVerdict }
-import ./wording { outcome_label, shift_text }
+import ./wording { shift_text }
 
 pub view LastShift(open_shift: Int, is_rating: Bool, this_year: Int?) {
   live record = Server.records.record(none, :month)

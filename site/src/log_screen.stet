@@ -4,14 +4,13 @@ import locale
 import time
 import widgets/tooltips
 import ../../share/ratings { Area }
-import ../../share/verdicts { Handover, Verdict }
+import ../../share/verdicts { Handover, Verdict, missed_label, outcome_label }
 import ../../src/calendar
 import ../../src/shift_log { Entry, LoggedDay, Week }
 import ./layout { Heading }
 import ./marks { AreaIcon, VerdictBadge, VerdictIcon }
 import ./shell { NoHours, Shell }
 import ./week { Day, Days, WeekLinks }
-import ./wording { missed_label, outcome_label }
 
 view LogScreen(week: time.Date? = none) at "/log" in Shell {
   live found = await Server.shift_log.week(week)

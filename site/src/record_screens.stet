@@ -2,7 +2,7 @@
 import extra/data_table
 import ../../share/period { Period }
 import ../../share/ratings { Area }
-import ../../share/verdicts { Verdict }
+import ../../share/verdicts { Verdict, missed_label, outcome_label }
 import ../../src/calendar
 import ../../src/records { Record, Worked }
 import ./layout { Heading }
@@ -10,7 +10,7 @@ import ./marks { VerdictBadge, VerdictIcon }
 import ./period_picker { PeriodPicker }
 import ./shell { Shell }
 import ./tile { Tile, Tiles }
-import ./wording { missed_label, outcome_label, shift_text }
+import ./wording { shift_text }
 
 view OwnRecord(edit period: Period = :month) at "/record" in Shell {
   live record = await Server.records.record(none, @period)

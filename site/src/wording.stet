@@ -2,7 +2,6 @@
 import locale
 import time
 import zone { LocalTime }
-import ../../share/verdicts { Outcome }
 import ../../src/schedule { Shift }
 
 // As in "Mar 1", or "Dec 31, 2026" outside the store's current year.
@@ -30,16 +29,3 @@ pub fn clock_text(when: LocalTime, usual_day: time.Date, this_year: Int?) -> Tex
 }
 
 pub const late_warning = "A late report judges nobody, so your shift and the one before will be unjudged, and your manager will see that it was late."
-
-pub const missed_label = "Missed report"
-
-pub table outcome_label(outcome: Outcome) -> Str {
-  :judged(_)            => "Judged"
-  :not_begun            => "Still to come"
-  :awaiting_report      => "Report due"
-  :awaiting_next_report => "Awaiting next report"
-  :report_missing       => "No report"
-  :next_report_missing  => "Next report missing"
-  :report_late          => "Report late"
-  :next_report_late     => "Next report late"
-}
