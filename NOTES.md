@@ -118,7 +118,8 @@
   shift is unjudged. The note is its own report's.
 - In a download, an apostrophe goes before text that a spreadsheet would run, or turn into a number
   or a date. One also goes before a sign such as = or - that follows a comma, a semicolon, a tab or
-  a line break, in case the spreadsheet splits its cells there.
+  a line break, in case the spreadsheet splits its cells there. Text that opens with such a sign
+  loses any blank space at its ends, and NUL characters are dropped, since either could hide a formula.
 - "When problems start" names the shift with the most slips per judged shift, and gives both numbers.
   It names none in a tie, or if no other shift name was judged.
 - Before a cashier files or corrects late, the form says what that will do.

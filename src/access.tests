@@ -163,6 +163,7 @@ const open_to_cashiers: [Str] = [
   "check_in/correct",
   "check_in/current",
   "check_in/file",
+  "download/record",
   "explanations/explain",
   "explanations/thread",
   "records/record",

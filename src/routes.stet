@@ -5,6 +5,7 @@ import ./account
 import ./account_mail
 import ./calendar
 import ./check_in
+import ./download
 import ./explanations
 import ./hours
 import ./inbox
@@ -30,6 +31,7 @@ pub fn add(edit router: backend.Router) {
   account.add_routes(edit router)
   calendar.add_routes(edit router)
   check_in.add_routes(edit router)
+  download.add_routes(edit router)
   explanations.add_routes(edit router)
   hours.add_routes(edit router)
   inbox.add_routes(edit router)

@@ -1,0 +1,206 @@
+import calls { Edit, Seen }
+import server/scenarios { TestClient, anonymous }
+import ./account { signed_in }
+import ./check_in { arrive, found, open_store }
+import ./explanations { explain_as }
+import ./inbox { thread_of }
+import ./main { play }
+import ./people { hired, id_of }
+import ./records { Crew }
+import ./roster { first_morning, march, put_on, wait_for }
+
+with scenarios
+
+// Reads a file as a spreadsheet would, and returns the cells of each row after the heading.
+pub fn cells_in(file: Str) -> List<List<Text>> {
+  expect file.starts_with("\u{feff}")
+  all = csv.rows(file, ',')
+  expect all[0] == [
+    "Day", "Shift", "Status",
+    "Shelves found", "Shelves left", "Shelves verdict",
+    "Coffee station found", "Coffee station left", "Coffee station verdict",
+    "Trash found", "Trash left", "Trash verdict",
+    "Register found", "Register left", "Register verdict",
+    "Covered for", "Next cashier", "Note", "Explanation", "Reply",
+  ]
+  expect all.all(row => row.size == 20)
+  all[1..]
+}
+
+// Each row has its cells joined by commas, with bars around each area's three.
+fn rows_in(file: Str) -> List<Text> {
+  cells_in(file).map(row => {
+    "{row[..15].chunks(3).map(three => three.join(",")).join(" | ")} | {row[15..].join(",")}"
+  })
+}
+
+fn rows_for(meg: TestClient, name: Str) -> List<Text> {
+  rows_in(meg.send(Server.download.record(id_of(meg, name), :month)).text)
+}
+
+fn own_rows(cashier: TestClient) -> List<Text> {
+  rows_in(cashier.send(Server.download.record(none, :month)).text)
+}
+
+test "a judged shift's row has both ratings and the verdict for each area" {
+  play(() => {
+    (meg, ann, bo) = (open_store(), hired("Ann"), hired("Bo"))
+    arrive(ann, [:trash], note: "Bins overflowing")
+    wait_for(1, 14)
+    arrive(bo, [:coffee], note: "The pot is cold")
+    judged = "2027-03-01,Morning,Judged | Fine,Fine,Kept up | Fine,Poor,Let slip | Poor,Fine,Fixed | Fine,Fine,Kept up"
+    expect rows_for(meg, "Ann") == ["{judged} | ,Bo,Bins overflowing,,"]
+
+    // She isn't told who rated her shift.
+    expect own_rows(ann) == ["{judged} | ,,Bins overflowing,,"]
+  })
+}
+
+// Bo is on both Afternoons. Cy covers Monday's, and nobody files again until Tuesday's Night.
+fn covered_then_missed() -> Crew {
+  crew = first_morning()
+  for day in [1, 2] { put_on(crew.meg, "Bo", day, "Afternoon") }
+  wait_for(1, 14, minute: 30)
+  arrive(crew.cy, [])
+  wait_for(1, 22)
+  arrive(crew.ann, [])
+  wait_for(2, 22)
+  arrive(crew.cy, [:trash])
+  crew
+}
+
+const all_kept_up = "Fine,Fine,Kept up | Fine,Fine,Kept up | Fine,Fine,Kept up | Fine,Fine,Kept up"
+
+test "a manager's download names whom a shift covered, and says how a missed one was left" {
+  play(() => {
+    meg = covered_then_missed().meg
+    expect rows_for(meg, "Cy") == [
+      "2027-03-01,Afternoon,Judged | {all_kept_up} | Bo,Ann,,,",
+      "2027-03-02,Night,Awaiting next report | Fine,, | Fine,, | Poor,, | Fine,, | ,,,,",
+    ]
+    expect rows_for(meg, "Bo")
+      == ["2027-03-02,Afternoon,Missed report | ,Fine, | ,Fine, | ,Poor, | ,Fine, | ,Cy,,,"]
+
+    // A later report isn't the next one.
+    expect rows_for(meg, "Ann")[1]
+      == "2027-03-01,Night,Next report missing | Fine,, | Fine,, | Fine,, | Fine,, | ,,,,"
+  })
+}
+
+test "a cashier's download names nobody else, and has no report for a shift that they missed" {
+  play(() => {
+    crew = covered_then_missed()
+    explain_as(crew.bo, 5, "I was ill.")
+    expect own_rows(crew.cy)[0] == "2027-03-01,Afternoon,Judged | {all_kept_up} | ,,,,"
+    expect own_rows(crew.bo)
+      == ["2027-03-02,Afternoon,Missed report | ,, | ,, | ,, | ,, | ,,,I was ill.,"]
+
+    wait_for(3, 6, minute: 30)
+    arrive(crew.cy, [])
+    expect own_rows(crew.cy)[1].ends_with(" | ,Cy,,,")
+  })
+}
+
+test "an unjudged shift's row has its ratings as last corrected, and no verdicts" {
+  play(() => {
+    crew = first_morning()
+    wait_for(1, 6, minute: 20)
+    change = Edit.of(found([:trash]), found([:shelves, :trash], note: " \n"))
+    _ = crew.ann.send(Server.check_in.correct(1, change))
+    wait_for(1, 15, minute: 30)
+    arrive(crew.bo, [])
+    expect rows_for(crew.meg, "Ann") == [
+      "2027-03-01,Morning,Next report late | Poor,Fine, | Fine,Fine, | Poor,Fine, | Fine,Fine, | ,Bo,,,",
+    ]
+    expect rows_for(crew.meg, "Bo")[0].starts_with("2027-03-01,Afternoon,Report late | Fine,, |")
+  })
+}
+
+test "a download leaves an explanation unread, and shows it and its reply whole, as text" {
+  play(() => {
+    (crew, typed) = (first_morning(), "=1+1, \"really\"\nThe café was busy")
+    wait_for(1, 7)
+    explain_as(crew.ann, 1, typed)
+    start = "2027-03-01,Morning,Awaiting next report | Fine,, | Fine,, | Poor,, | Fine,,"
+    expect rows_for(crew.meg, "Ann") == ["{start} | ,,,'{typed},"]
+    expect crew.meg.send(Server.inbox.list()).unread.map(letter => letter.thread.shift) == [1]
+
+    crew.meg.send(Server.inbox.mark_read(Seen.of(thread_of(crew.meg, 1)), "@Ann thanks"))
+    expect own_rows(crew.ann) == ["{start} | ,,,'{typed},'@Ann thanks"]
+  })
+}
+
+test "someone with no shifts gets just the heading, and a visitor or another cashier gets no file" {
+  play(() => {
+    (meg, di) = (first_morning().meg, hired("Di"))
+    expect own_rows(di).is_empty()
+    anns = Server.download.record(id_of(meg, "Ann"), :ever)
+    expect anonymous().send(anns) fails e and e.kind is :signed_out
+    expect di.send(anns) fails e and e.kind is :not_found
+    expect meg.send(Server.download.record("nobody", :ever)) fails e and e.kind is :not_found
+  })
+}
+
+test "a file is named for its person and the store's date, or UTC's until the hours are set" {
+  play(() => {
+    (meg, _) = (signed_in("meg"), hired("Ann"))
+    anns = Server.download.record(id_of(meg, "Ann"), :week)
+    wait_for(1, 23, minute: 59)
+    expect meg.send(anns).file_name == "Ann 2027-03-02.csv" and rows_for(meg, "Ann").is_empty()
+    _ = open_store()
+    expect meg.send(anns).file_name == "Ann 2027-03-01.csv"
+    wait_for(2, 0)
+    expect meg.send(anns).file_name == "Ann 2027-03-02.csv"
+  })
+}
+
+// ## Whatever is typed
+
+const pieces = "=+-@\"',;\t\r\n \u{a0}\u{0}\u{feff}é1A("
+
+fn row_saying(text: Text) -> Row {
+  six = time.TimeOfDay { hour: 6, minute: 0, second: 0, ms: 0 }
+  Row {
+    shift: Shift { number: 1, day: march(1), name: text, starts: six, ends: six },
+    outcome: :awaiting_next_report,
+    found: none,
+    left: none,
+    covered_for: text,
+    next_cashier: text,
+    note: text,
+    explanation: text,
+    reply: text,
+  }
+}
+
+test "no text breaks a row, is lost, or begins a formula" (choices: List<List<u8>>) {
+  chars = pieces.chars.list()
+  texts = choices.map(picks => picks.map(pick => "{chars[Int(pick) % chars.size]}").join(""))
+  rows = cells_in(csv_of(texts.map(text => row_saying(text))))
+  expect rows.size == texts.size
+  for i, row in rows {
+    typed = texts[i].replace("\u{0}", "")
+    for cell in [row[1]] + row[15..] {
+      expect not could_run(cell)
+      expect [typed, unicode.trim(typed)].has(csv.unescape_formula(cell))
+    }
+  }
+}
+
+// A plus or a minus with nothing to work on, as in "-,", is only text.
+fn could_run(cell: Str) -> Bool {
+  match unicode.trim(cell.replace("\u{0}", "")).bytes {
+    ['=' | '@', ..] => true
+    ['+' | '-', ..] => ["1", "A", "é", "(", "\""].any(operand => cell.contains(operand))
+    else => false
+  }
+}
+
+test "a formula isn't run from behind a space or a NUL" {
+  (typed, shown) = each((" =", "'="), (" -A1", "'-A1"), ("\u{0}=1+1", "'=1+1"), (" Hi", " Hi"))
+  expect cells_in(csv_of([row_saying(typed)]))[0][17] == shown
+}
+
+test "a day is left as a date, and a name that looks like one stays a name" {
+  expect cells_in(csv_of([row_saying("6-2")]))[0][..2] == ["2027-03-01", "'6-2"]
+}
