@@ -1,5 +1,6 @@
 import calls { Edit, Seen }
-import server/scenarios { TestClient, anonymous }
+import test_tabs { css }
+import server/scenarios { TestClient, anonymous, wait }
 import ./account { signed_in }
 import ./check_in { arrive, found, open_store }
 import ./explanations { explain_as }
@@ -151,6 +152,63 @@ test "a file is named for its person and the store's date, or UTC's until the ho
     expect meg.send(anns).file_name == "Ann 2027-03-01.csv"
     wait_for(2, 0)
     expect meg.send(anns).file_name == "Ann 2027-03-02.csv"
+  })
+}
+
+// ## The button
+
+test "a cashier's button saves their own record, with its letters and its mark intact"
+    with test_tabs {
+  play(() => {
+    crew = first_morning()
+    explain_as(crew.ann, 1, "The café was busy")
+    tab = crew.ann.open_tab("/record")
+    tab.resize(360, 800)
+    expect not tab.overflows_horizontally(css("html"))
+    tab.click("Download")
+    expect tab.downloads().map(file => file.name) == ["Ann 2027-03-01.csv"]
+    expect cells_in(tab.downloads()[0].text()).map(row => row[18]) == ["The café was busy"]
+  })
+}
+
+test "a manager's button saves all of the chosen period, even for someone who is disabled"
+    with test_tabs {
+  set_time_limit(2m)
+  play(() => {
+    _ = first_morning()
+    for day in 2..=40 {
+      wait_for(day, 6)
+      arrive(signed_in("ann"), [])  // One session wouldn't last that long.
+    }
+
+    wait_for(40, 7)
+    meg = signed_in("meg")
+    id = id_of(meg, "Ann")
+    meg.send(Server.people.set_disabled(id, true))
+    tab = meg.open_tab("/people/{id}")
+    for i, (period, first_day) in [("7 days", 34), ("4 weeks", 13), ("All time", 1)] {
+      tab.click(period)
+      tab.click("Download")
+      file = tab.downloads()[i]
+      expect file.name == "Ann 2027-04-09.csv"
+      expect cells_in(file.text()).map(row => row[0])
+        == march(first_day).through(march(40)).map(day => "{day}")
+    }
+
+    expect tab.downloads().map(file => cells_in(file.text()).size) == [7, 28, 40]
+  })
+}
+
+test "a screen whose session has ended saves no file" with test_tabs {
+  play(() => {
+    crew = first_morning()
+    tab = crew.ann.open_tab("/record")
+    tab.set_network(:offline)
+    crew.meg.send(Server.people.set_disabled(id_of(crew.meg, "Ann"), true))
+    tab.click("Download")
+    tab.set_network(:ok)
+    wait(1m)
+    expect tab.is_visible(css("[aria-label='Sign in again']")) and tab.downloads().is_empty()
   })
 }
 

@@ -1,9 +1,12 @@
 // A cashier's record, as they see it and as a manager does.
+import browser
+import icons { Icon }
 import extra/data_table
 import ../../share/period { Period }
 import ../../share/ratings { Area }
 import ../../share/verdicts { Verdict, missed_label, outcome_label }
 import ../../src/calendar
+import ../../src/download
 import ../../src/records { Record, Worked }
 import ./layout { Heading }
 import ./marks { VerdictBadge, VerdictIcon }
@@ -17,7 +20,7 @@ view OwnRecord(edit period: Period = :month) at "/record" in Shell {
   live this_year = await Server.calendar.this_year()
 
   <Heading title="My record" about={summary(@record)}>
-    <PeriodPicker period={edit @period}/>
+    <RecordButtons id={none} period={edit @period}/>
   </Heading>
   <RecordBody record={@record} this_year={@this_year}/>
 }
@@ -27,9 +30,24 @@ view TheirRecord(id: Text, edit period: Period = :month) at "/people/{id}" in Sh
   live this_year = await Server.calendar.this_year()
 
   <Heading title="{@record.name}'s record" about={summary(@record)}>
-    <PeriodPicker period={edit @period}/>
+    <RecordButtons id={id} period={edit @period}/>
   </Heading>
   <RecordBody record={@record} this_year={@this_year}/>
+}
+
+view RecordButtons(id: Text?, edit period: Period) {
+  <div class="row">
+    <PeriodPicker period={edit @period}/>
+    <button
+      on.click={
+        file = await Server.download.record(id, @period)
+        Files.download(File([file.text], file.file_name))
+      }
+    >
+      <Icon name={icons.download}/>
+      "Download"
+    </button>
+  </div>
 }
 
 fn summary(record: Record) -> Text {
