@@ -4,6 +4,7 @@ import server/scenarios { TestClient, anonymous, wait }
 import server/two_worlds
 import ./account { signed_in }
 import ./check_in { arrive, found, open_now, open_store }
+import ./download
 import ./explanations { explain_as }
 import ./inbox { thread_of }
 import ./main { play }
@@ -129,9 +130,26 @@ test "a cashier can't tell that another has explained a missed shift, even by fi
   })
 }
 
+test "a cashier can't tell what the report after a shift that they missed says" with scenarios {
+  set_time_limit(5m)
+  two_worlds.run(play, worlds => {
+    crew = first_morning()
+    put_on(crew.meg, "Bo", 1, "Afternoon")
+    wait_for(1, 22)
+    _ = worlds.secretly_either(
+      owner: crew.cy,
+      outsiders: [crew.bo],
+      () => crew.cy.post_call(Server.check_in.file(3, found([]))),
+      () => crew.cy.post_call(Server.check_in.file(3, found([:trash]))),
+    )
+    look_around([crew.bo])
+  })
+}
+
 fn look_around(outsiders: [TestClient]) {
   for outsider in outsiders {
     _ = outsider.post_call(Server.check_in.current())
+    _ = outsider.post_call(Server.download.record(none, :ever))
     for shift in 1..=3 { _ = outsider.post_call(Server.shifts.sheet(shift)) }
     try_writes(outsider, [2])
   }

@@ -9,11 +9,12 @@ import ../share/ratings { Area }
 import ../share/tally { Tally }
 import ../share/verdicts { Outcome, Verdict }
 import ./check_in { found, open_store }
+import ./download { cells_in }
 import ./explanations
 import ./inbox
 import ./main { play }
 import ./overview
-import ./people { hired }
+import ./people { hired, id_of }
 import ./problems
 import ./records
 import ./roster { march, put_on }
@@ -102,6 +103,44 @@ fn Model.name_planned(self, shift: Int) -> Text? {
   @places.get(shift).map(who => Text(cashier_names[who]))
 }
 
+fn Model.rating(self, shift: Int, area: Area) -> Text {
+  if not @reports.has(shift) { "" } else if @is_poor(shift, area) { "Poor" } else { "Fine" }
+}
+
+fn Model.status(self, shift: Int) -> Text {
+  own = @reports.get(shift) else return "Missed report"
+  if own.is_late { return "Report late" }
+  if @reports.get(shift + 1) is some(next) {
+    return if next.is_late { "Next report late" } else { "Judged" }
+  }
+
+  if shift + 1 < @open { "Next report missing" } else { "Awaiting next report" }
+}
+
+// A shift's row in the download of `who`'s record, by a manager or by themselves.
+fn Model.row(self, shift: Int, who: Int, is_for_manager: Bool) -> List<Text> {
+  sees_next = is_for_manager or @reports.has(shift)
+  var cells: List<Text> = [
+    "{march(day_of(shift) + 1)}",
+    shift_names[(shift - 1) % 3],
+    @status(shift),
+  ]
+  for area in Area.all {
+    left = if sees_next { @rating(shift + 1, area) } else { "" }
+    cells.append([@rating(shift, area), left, @verdict(shift, area)?.label else ""])
+  }
+
+  names_cover = is_for_manager and @places.get(shift) != who
+  names_next = is_for_manager or (sees_next and @reports.get(shift + 1)?.cashier == who)
+  cells + [
+    if names_cover { @name_planned(shift) else "" } else { "" },
+    if names_next { @name_on(shift + 1) else "" } else { "" },
+    @reports.get(shift)?.note else "",
+    @explanations.get(shift)?.text else "",
+    "",  // The model's manager never replies.
+  ]
+}
+
 // ## Playing
 
 test "the server agrees with a plain model" (seed: u32) with scenarios {
@@ -118,6 +157,7 @@ test "the server agrees with a plain model" (seed: u32) with scenarios {
       compare_overview(model, meg, period)
       compare_problems(model, meg, period)
       compare_records(model, cashiers, period)
+      compare_downloads(model, meg, cashiers, period)
     }
 
     compare_log(model, meg)
@@ -126,6 +166,7 @@ test "the server agrees with a plain model" (seed: u32) with scenarios {
 
     move_clock(-8h * (1 + rng.below(model.open)))
     find_every_report(model, meg)
+    download_every_report(model, cashiers)
   })
 }
 
@@ -333,6 +374,16 @@ fn compare_records(model: Model, cashiers: [TestClient], period: Period) {
   }
 }
 
+fn compare_downloads(model: Model, meg: TestClient, cashiers: [TestClient], period: Period) {
+  for who, cashier in cashiers {
+    listed = model.shifts_in(period)
+      .filter(shift => model.reports.get(shift)?.cashier == who or model.has_missed(who, shift))
+    asking = Server.download.record(id_of(meg, cashier_names[who]), period)
+    expect cells_in(meg.send(asking).text) == listed.map(shift => model.row(shift, who, true))
+    expect cells_in(cashier.send(asking).text) == listed.map(shift => model.row(shift, who, false))
+  }
+}
+
 fn compare_coming(model: Model, cashiers: [TestClient]) {
   unfiled =
     model.places.keys().filter(shift => shift >= model.open and not model.reports.has(shift))
@@ -387,6 +438,15 @@ fn find_every_report(model: Model, meg: TestClient) {
 
   for shift, _ in model.reports {
     expect meg.send(Server.shifts.sheet(shift)).arrival?.cashier == model.name_on(shift)
+  }
+}
+
+// So does this.
+fn download_every_report(model: Model, cashiers: [TestClient]) {
+  for who, cashier in cashiers {
+    rows = cells_in(cashier.send(Server.download.record(none, :ever)).text)
+    expect rows.count(row => row[2] != "Missed report")
+      == model.reports.count((_, filed) => filed.cashier == who)
   }
 }
 
