@@ -9,6 +9,7 @@ import ../share/verdicts { Outcome, missed_label, outcome_label }
 import ./records
 import ./records { Record, Worked }
 import ./schedule { Shift }
+import ./state
 import ./state { State }
 
 pub data Download { file_name: Text, text: Text }
@@ -35,9 +36,19 @@ export query record(
   cashier_id: Text?,
   period: Period,
 ) -> Download {
+  // Whoever can open the record can download it, and nobody else.
+  spec whose = cashier_id else user.id
+  claim succeeds
+    == ((state.is_manager(user) or whose == user.id) and db.names.row(whose) is not none)
+
+  // This holds whatever anyone typed.
+  claim if succeeds { runs_nothing(result.text) }
+
   shown = records.record(user, db, now, cashier_id, period)
   (today, rows): (time.Date, List<Row>) = if db.schedule() is some(schedule) {
-    (schedule.today(now), rows_of(user, db, shown, schedule.open_shift(now)))
+    (listed, open_shift) = (oldest_first(shown), schedule.open_shift(now))
+    prove every one in listed { db.answers_for(whose, one.shift.number, open_shift) }
+    (schedule.today(now), rows_of(user, db, listed, open_shift))
   } else {
     (time.date(now), [])
   }
@@ -45,13 +56,25 @@ export query record(
   Download { file_name: "{shown.name} {today}.csv", text: csv_of(rows) }
 }
 
-fn rows_of(user: User, db: State, shown: Record, open_shift: Int) -> List<Row> {
-  (shown.shifts + shown.missed)
-    .sorted_by(one => one.shift.number)
-    .map(one => row_of(user, db, one, open_shift))
+// The shifts that were worked and those that were missed, in one list.
+pub fn oldest_first(shown: Record) -> List<Worked> {
+  claim is_permutation(result, shown.shifts + shown.missed)
+  claim every i in 1..result.size { result[i - 1].shift.number <= result[i].shift.number }
+
+  (shown.shifts + shown.missed).sorted_by(one => one.shift.number)
+}
+
+pub fn rows_of(user: User, db: State, listed: [Worked], open_shift: Int) -> List<Row> {
+  claim if listed.all(one => may_open(user, db, one.shift.number, open_shift)) { succeeds }
+  claim if succeeds { are_rows_of(result, listed, user, db) }
+
+  listed.map(one => row_of(user, db, one, open_shift))
 }
 
 fn row_of(user: User, db: State, listed: Worked, open_shift: Int) -> Row {
+  claim if may_open(user, db, listed.shift.number, open_shift) { succeeds }
+  claim if succeeds { result.is_for(listed) and result.is_true_of(user, db) }
+
   number = listed.shift.number
   (arrival, next) = db.reports_around(user, number, open_shift)
   Row {
@@ -68,6 +91,8 @@ fn row_of(user: User, db: State, listed: Worked, open_shift: Int) -> Row {
 }
 
 fn csv_of(rows: [Row]) -> Text {
+  claim runs_nothing(result)
+
   // Only the day is left for a spreadsheet to convert, so a shift that's called 6-2 isn't a date.
   formats = headings().map(name => if name == "Day" { csv.ColumnFormat.general } else { :words })
   var sheet = csv.Writer.for_people(',', formats)
@@ -109,4 +134,42 @@ fn typed_cell(typed: Str) -> Text {
   text = typed.replace("\u{0}", "")
   trimmed = unicode.trim(text)
   if trimmed.is_empty() or trimmed[0] is '=' | '+' | '-' | '@' { trimmed } else { text }
+}
+
+// ## What the claims mean
+
+// After the three bytes of its mark, no formula begins where a spreadsheet might start a cell.
+spec fn runs_nothing(file: Str) -> Bool { file.size >= 3 and csv.is_formula_free(file.bytes[3..]) }
+
+// It's a shift that they worked or missed, or they're a manager and someone did.
+spec fn may_open(user: User, db: State, shift: Int, open_shift: Int) -> Bool {
+  any id: Text {
+    db.answers_for(id, shift, open_shift) and (state.is_manager(user) or id == user.id)
+  }
+}
+
+pub spec fn are_rows_of(rows: [Row], listed: [Worked], user: User, db: State) -> Bool {
+  rows.size == listed.size
+    and every i, row in rows { row.is_for(listed[i]) and row.is_true_of(user, db) }
+}
+
+spec fn Row.is_for(self, listed: Worked) -> Bool {
+  @shift == listed.shift and @outcome == listed.outcome
+}
+
+// It has what its own shift's report and the very next one say now. A manager gets all of it, and
+// a cashier gets no other person's name, and nothing of the report after a shift that they missed.
+spec fn Row.is_true_of(self, user: User, db: State) -> Bool {
+  (number, is_manager) = (@shift.number, state.is_manager(user))
+  own = db.saved_reports().row(number)
+  shows_next = (is_manager or own is not none) and number < Int.max_value()
+  next = if shows_next { db.saved_reports().row(number + 1) } else { none }
+  names_next = next is some(filed) and (is_manager or filed.cashier_id == user.id)
+  @found == own?.findings().ratings
+    and @left == next?.findings().ratings
+    and @covered_for == (if is_manager and db.is_cover(number) { db.name_on(number) } else { none })
+    and @next_cashier == (if names_next { db.cashier_name(number + 1) } else { none })
+    and @note == own?.findings().note
+    and @explanation == db.explanation(user, number)?.text
+    and @reply == db.reading(user, number)?.reply?.text
 }

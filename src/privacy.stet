@@ -12,6 +12,8 @@ import ../share/ratings { Findings }
 import ./account
 import ./calendar
 import ./check_in
+import ./download
+import ./download { Row }
 import ./explanations
 import ./records
 import ./records { Worked }
@@ -129,6 +131,39 @@ pub fn record_keeps_secrets(
     prove identical(mine.missed, twin.missed) by {
       if a.span(period, now) is some(span) {
         same_misses_listed(a, b, user, span, mine.missed, twin.missed)
+      }
+    }
+  }
+
+  proof_only(identical(one, other))
+}
+
+pub fn download_keeps_secrets(
+  a: State,
+  b: State,
+  user: User,
+  now: Now,
+  cashier_id: Text?,
+  period: Period,
+) -> ProofOnly<Bool> fails nothing {
+  proved require a.looks_like(b, user)
+  claim result
+
+  _ = record_keeps_secrets(a, b, user, now, cashier_id, period)
+  one = reply(() => download.record(user, a, now, cashier_id, period))
+  other = reply(() => download.record(user, b, now, cashier_id, period))
+  prove (one is :replied(_)) == (other is :replied(_))
+  if one is :replied(mine) and other is :replied(twin) {
+    prove identical(mine.file_name, twin.file_name)
+    prove identical(mine.text, twin.text) by {
+      if records.record(user, a, now, cashier_id, period) returns shown
+          and a.schedule() is some(times) {
+        listed = download.oldest_first(shown)
+        open = times.open_shift(now)
+        if download.rows_of(user, a, listed, open) returns in_a
+            and download.rows_of(user, b, listed, open) returns in_b {
+          same_rows_downloaded(a, b, user, listed, in_a, in_b)
+        }
       }
     }
   }

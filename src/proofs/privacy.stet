@@ -61,6 +61,30 @@ proof fn same_row(a: State, b: State, user: User, span: Span, one: Worked, other
   state.same_own_shift(a, b, user, one.shift.number)
 }
 
+proof fn same_rows_downloaded(
+  a: State,
+  b: State,
+  user: User,
+  listed: [Worked],
+  in_a: [Row],
+  in_b: [Row],
+) {
+  require a.looks_like(b, user)
+  require download.are_rows_of(in_a, listed, user, a)
+  require download.are_rows_of(in_b, listed, user, b)
+  require every one in listed {
+    a.saved_reports().row(one.shift.number) is none
+      or a.saved_reports().row(one.shift.number)?.cashier_id == user.id
+  }
+
+  claim identical(in_a, in_b)
+
+  state.same_shifts_reported(a, b, user)
+  prove every i in 0..listed.size { identical(in_a[i], in_b[i]) } by {
+    state.same_own_shift(a, b, user, listed[i].shift.number)
+  }
+}
+
 proof fn same_coming(
   a: State,
   b: State,
