@@ -4,6 +4,7 @@ A convenience store's cashiers rate the shelves, coffee station, trash and regis
 
 - **A cashier** checks in with five taps, sees their own record and coming shifts, and can explain any shift that they worked or missed.
 - **A manager** sees how the store stands, who tends to repair things, when problems start, and the shift where each one began. They also plan the roster, so that a missing report has a name, and read and answer the explanations.
+- **Any record downloads as a CSV file,** for a pay review or a disputed write-up. A cashier's own copy leaves out what their screens do, such as other people's names.
 
 NOTES.md has the rules.
 
@@ -68,10 +69,16 @@ The server won't start on older rows in which a report or a place has no name or
 
 These take as given where a period begins, and each shift's day and name, which are only tested.
 
+**Downloads** (src/download.stet)
+- Whoever can open a record can download it, and nobody else. A download is a query, so it can't change anything.
+- A record's shifts become one row each, oldest first, with the outcome that the record gave them. A row has its own shift's ratings, note, explanation and reply, and the very next report's ratings, as they are now. It names the person covered and the next cashier, where the reader may know them.
+- No formula begins anywhere in the file that a spreadsheet might start a cell, whatever was typed. That goes by Stet's csv library's account of spreadsheets. One that's behind a space or a NUL is only tested, and no real spreadsheet was tried.
+- That the file is made from the chosen period's rows, which column each value goes in, that no text breaks a row, and the file's name are only tested.
+
 **Privacy** (src/privacy.stet, src/access.stet)
 - What a cashier is sent, whether a reply or a refusal, depends on no saved data but the hours, which shifts have reports, their own name, places, reports, explanations and replies, and the report after each of their shifts, without its cashier. Nor can their own writes bring anything else into view.
-- Checking in may tell them two more things: that someone is on the open shift, but not who, and that it's been explained as missed, which needs a clock that's been set back.
-- That covers the ten exports that use the store's tables and don't need a manager. A new one needs its own proof. It leaves out signing in and passwords, how long a reply takes, panics, live updates, and whatever a manager chooses to tell them.
+- Checking in may tell them two more things: that someone is on the open shift, but not who, and that it's been explained as missed, which needs a clock that's been set back. No refusal reveals that someone else has explained any other shift.
+- That covers the eleven exports that use the store's tables and don't need a manager. A new one needs its own proof. It leaves out signing in and passwords, how long a reply takes, panics, live updates, and whatever a manager chooses to tell them.
 - One function alone can look inside an explanation or a reply.
 
 The proofs are about calls that return, and they stop at what an export returns, before it's sent and drawn. They take on trust Stet's store, its time zones, and its word on who is calling and who is a manager.
@@ -86,7 +93,7 @@ The proofs are about calls that return, and they stop at what an export returns,
 ## The code
 src/ is the server. Start with state.stet, which has the data, and its parts: rules.stet, access.stet, changes.stet and terms.stet. schedule.stet numbers the shifts, judging.stet and tracing.stet draw the conclusions, and most other files serve one screen each. privacy.stet and src/proofs/ are only for the prover. site/src/ is the page, and share/ has what both use. After changing a saved type, run `stet accept`.
 
-The page uses Stet's look, data_table, dialog, menus, combobox, toasts, tooltips, avatar and icons. The heat maps are plain `<table>`s and not data_table's, since they're charts with nothing to sort or filter. The roster is a card for each shift, like the log, and not a data_table, since it's a calendar with nothing to sort. Its people are picked with plain `<select>`s and not combobox or menus, since a store's staff is a short list and a phone has its own picker for one. The period is chosen with the look's segmented buttons and not tabs, since it filters one view. Times are written out and not left to relative_time, since they have to be the store's.
+The page uses Stet's look, data_table, dialog, menus, combobox, toasts, tooltips, avatar and icons. The heat maps are plain `<table>`s and not data_table's, since they're charts with nothing to sort or filter. The roster is a card for each shift, like the log, and not a data_table, since it's a calendar with nothing to sort. Its people are picked with plain `<select>`s and not combobox or menus, since a store's staff is a short list and a phone has its own picker for one. The period is chosen with the look's segmented buttons and not tabs, since it filters one view. Times are written out and not left to relative_time, since they have to be the store's. The roster's past days are behind a plain button, since they belong to the same list as the rest. A download is a query whose text the page saves, and not a route with server/sheets, so that the privacy proofs cover it like any other export.
 
 ## Putting it online
 Stet's pages are experimental.
