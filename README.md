@@ -25,29 +25,36 @@ Open http://127.0.0.1:8081, sign in with those, set the store's hours, and invit
     stet test --thorough --scripts    # needs Node 22.15 or later, and Chromium
 
 ## What's proved
-**Saved data,** for every mutation, including any that's added later (src/rules.stet). Each rule is also checked as a change is saved.
-- A report is filed in its cashier's name, for the shift that's open. Apart from a new store's first, no report opens more than half an hour before its shift. Working out when a shift starts, and that its report closes when the next one opens, is only tested.
-- Whoever filed a report can't file the very next one until that shift is half an hour old. Until then, if someone is on the shift, nobody else can either.
+Here, the *open* shift is the one whose report can be filed now, and a *place* is a shift's spot on the roster. A report is *late* if it's filed, or a rating is changed, more than an hour into its shift.
+
+All of these rules rely on the store's calendar, which is only tested: each shift's day, name and start, when its report closes, and where a period such as "7 days" begins.
+
+**Saved data** (src/rules.stet). These hold for every way of changing it, including any that's added later. Each is also checked as a change is saved.
+- A report is filed in its cashier's name, for the open shift. Apart from a new store's first, no report opens more than half an hour before its shift.
+- Whoever filed a report can't file the very next one until that shift is half an hour old. Until then, if someone is on the shift, only they can file it.
 - Only a manager can change a place on the roster. From the store's first report on, nobody can once its shift has started or has a report.
 - A report keeps the time of its filing or its latest change of rating, which is what makes it late. A change to the note alone doesn't move that time, and nothing moves it back.
 - Only its cashier can correct a report, and nobody can once a later one is filed. It's never removed, and what it first said stays.
-- Only a shift's cashier can explain it, or the person who was on it once its report is missing. Only a manager can reply, set the hours or change a name.
-- Someone who has reports or places has a name, and keeps it. That every account has a name is only tested: filing and moving a place check it on every call, and panic without one.
-- An invitation's sender is only ever recorded as the manager who is making the change. That it's recorded at all is only tested. That no invitation outlasts its recorded sender's time as a manager isn't proved, but is checked on every save.
+- Only a shift's cashier can explain it. If its report is missing, only the person who was on it can. Only a manager can reply, set the hours or change a name.
+- Someone who has reports or places has a name, and keeps it. That every account has a name is only tested, and checked whenever a report is filed or a place is moved.
+- An invitation can't be recorded in another manager's name. That its sender is recorded at all is only tested. That it ends when they stop being a manager isn't proved, but is checked on every save.
 - The saved time zone loads, and a day has two to four shifts, which start at least two hours apart by the clock (share/timetable.stet). That their names differ, and that good hours are accepted, is only tested.
 - New hours take over after the latest report, so a shift that has one keeps its day, name and start. On which day they take over is only tested.
 
 The server won't start on older rows in which a report or a place has no name or a time zone doesn't load. The other rules are only about changes.
 
 **What's accepted** (src/check_in.stet, src/explanations.stet, src/changes.stet)
-- A report for the open shift is accepted unless that shift or a later one has one, it's been explained as missed, or it's too soon for the cashier before or for a cover. The check-in screen is told to wait just when it's too soon. A cashier's correction is accepted until it's locked, unless it comes from a screen that's out of date. What's saved is what they sent.
+- A report for the open shift is accepted and saved as it was sent, with three exceptions: that shift or a later one has a report, it's been explained as missed, or the cashier has to wait for the half hour above.
+- The check-in screen is told to wait just when the cashier has to. Nothing proves that the report is still open when the wait ends, and in a shift of an hour or less it isn't (REVIEWS.md).
+- A cashier's correction is accepted and saved until the report locks, unless it comes from a screen that's out of date.
 - A cashier's explanation of a shift that they worked or missed is accepted and saved, unless it's blank or from such a screen, and it changes no report or place. They and every manager can then read it, and any reply.
 - The inbox leaves out no unread explanation, and changing one that a manager has read makes it unread again. That it stays so through further changes is only tested.
 - A manager's reply is saved as they typed it, on the shift that they were shown. When it's accepted or refused is only tested.
 - A name is refused just when it's someone else's and not already theirs. That inviting and renaming both make that check, and which spellings count as the same, is only tested.
 
 **The roster** (src/roster.stet, src/changes.stet, src/shift_log.stet)
-- Choosing someone changes one place and nothing else, and that place has the day and shift name that the screen sent. Nobody who is disabled or only invited is put on a shift that way, or by filling a week. The five-week limit is only tested.
+- Choosing someone changes one place and nothing else, and that place has the day and shift name that the screen sent. That a good choice is accepted, and the five-week limit, are only tested.
+- Nobody is chosen for a shift, or copied to one, without a check that they can work. That the check turns away disabled and invited people is only tested.
 - Filling a week changes only empty places that can still be changed, and says how many. Whom it copies, and that it leaves none out, is only tested.
 - Taking someone off the roster empties just those of their places that can still be changed. That disabling them does so is only tested.
 - Moving places to new hours puts nobody on another day or shift name. That a change of hours moves them all, and how many it says were dropped, is only tested.
@@ -56,7 +63,9 @@ The server won't start on older rows in which a report or a place has no name or
 
 **Verdicts and problems** (share/verdicts.stet, src/judging.stet, src/tracing.stet)
 - An area that was poor on arrival is never "let slip", and each of the four verdicts goes with its own pair of ratings.
-- A shift is judged just when it and the very next shift have reports, neither of them late, and by those two, whatever the roster says. A report that was saved earlier is late by the rule in NOTES.md. Otherwise it's given the reason that's true of it, its own report's first, and a report isn't called missing while it can still be filed. The shift's own screen, the log, a record, the inbox and the overview all get that outcome.
+- A shift is judged just when it and the very next shift have reports, and neither is late. Its verdicts come from those two, whatever the roster says. NOTES.md says when a report from an older release counts as late.
+- An unjudged shift is given a true reason. If it has two, that's the one about its own report. A report isn't called missing while it can still be filed.
+- A shift's own screen, the log, a record, the inbox and the overview all get the same verdicts or reason for it.
 - A shift that has a report opens for its cashier and every manager, whatever the server's clock says. A cashier who opens a shift that has none is sent no report.
 - A problem is traced through an unbroken run of poor ratings, to a shift that was judged to have let it slip, and that shift's cashier is the one who's named. It's untraced just when the shift before that run is unjudged. The reason that's shown for that is only tested.
 - It's "fixed" just when the report after it found the area fine, "lost track" just when that report is missing, and otherwise "still poor". Someone is named for the repair just when their shift was judged to have made it.
@@ -66,23 +75,24 @@ The server won't start on older rows in which a report or a place has no name or
 - The store's tally counts each area of each judged shift in the period once, under its own verdict.
 - A cashier's tally and repair rate count their own judged shifts and no others. Their record has each shift that they worked or missed in the period, once.
 - The overview counts each late report in the period once, in all and for its own cashier, even one with no judged shift. It counts each missed report once too, for the person who missed it.
-- Each slip is in the heat maps' cells for its own shift's name, weekday and area, and both maps add up to what was let slip. A shift is named as the worst just when there are others to compare, and it has more slips per judged shift than each of them.
-
-These take as given where a period begins, and each shift's day and name, which are only tested.
+- Each slip is in the heat maps' cells for its own shift's name, weekday and area, and both maps add up to what was let slip. A shift is named as the worst just when there are others to compare, and it has more slips per judged shift than each of them. Both go by the name exactly as it was typed, so a shift counts as two if even its capitals or spaces were changed (REVIEWS.md).
 
 **Downloads** (src/download.stet)
 - Whoever can open a record can download it, and nobody else. A download is a query, so it can't change anything.
-- A record's shifts become one row each, oldest first, with the outcome that the record gave them. A row has its own shift's ratings, note, explanation and reply, and the very next report's ratings, as they are now. It names the person covered and the next cashier, where the reader may know them.
-- No formula begins anywhere in the file that a spreadsheet might start a cell, whatever was typed. That goes by Stet's csv library's account of spreadsheets. One that's behind a space or a NUL is only tested, and no real spreadsheet was tried.
-- That the file is made from the chosen period's rows, which column each value goes in, that no text breaks a row, and the file's name are only tested.
+- The facts for its rows are gathered correctly. Each of a record's shifts gets one row, oldest first, with the record's verdicts or reason. A row has its own shift's ratings, note, explanation and reply, and the very next report's ratings, as they are now. It names the person covered and the next cashier, where the reader may know them.
+- Writing those rows into the file is only tested: that it has all of the chosen period's, what each cell says, that no text breaks a row, and the file's name. So it's tested, and not proved, that the file has the same shifts and verdicts as the screen.
+- Whatever was typed, no formula begins where a spreadsheet might start a cell. That goes by what Stet's csv library knows of spreadsheets, and no real one was tried. It doesn't cover a formula behind a space or a NUL. At the start of a text, such a formula gets an apostrophe, which is only tested. Further in, as in `a; =1+1`, it gets none.
 
 **Privacy** (src/privacy.stet, src/access.stet)
-- What a cashier is sent, whether a reply or a refusal, depends on no saved data but the hours, which shifts have reports, their own name, places, reports, explanations and replies, and the report after each of their shifts, without its cashier. Nor can their own writes bring anything else into view.
+- Nothing that a cashier is sent, even a refusal, reveals any saved data but the following, and nothing that they save brings more into view:
+  - the hours, and which shifts have reports
+  - their own name, places, reports and explanations, and the replies to those
+  - the report after each shift that they worked, but not who filed it
 - Checking in may tell them two more things: that someone is on the open shift, but not who, and that it's been explained as missed, which needs a clock that's been set back. No refusal reveals that someone else has explained any other shift.
-- That covers the eleven exports that use the store's tables and don't need a manager. A new one needs its own proof. It leaves out signing in and passwords, how long a reply takes, panics, live updates, and whatever a manager chooses to tell them.
-- One function alone can look inside an explanation or a reply.
+- That covers the eleven calls by which a cashier can reach the store's data, and a new one needs its own proof. It leaves out signing in and passwords, how long a reply takes, panics, live updates, and whatever a manager chooses to tell them.
+- Explanations and replies can be read only through one function, which checks who is asking.
 
-The proofs are about calls that return, and they stop at what an export returns, before it's sent and drawn. They take on trust Stet's store, its time zones, and its word on who is calling and who is a manager.
+The proofs say nothing of a call that panics or runs out of memory, and they stop at the server's answer, before it's sent and drawn. They take on trust Stet's store, its time zones, and its word on who is calling and who is a manager.
 
 ## What's only tested
 - Days, years, periods, time zones and clock changes, the counts of reports filed and missing, who the overview says is due, whom a shift's own screen and the inbox name for a missed report or a cover, and that the log shows every shift. src/model.tests plays random weeks, and compares the screens' data with a plain model of the rules.
