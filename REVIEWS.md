@@ -42,3 +42,36 @@ These follow NOTES.md or README.md, or fall in a gap that they leave. I tried ea
 - **Someone who is disabled at 14:01 has missed the 14:00 report,** though they could no longer sign in.
 - **One report that's filed while the server's clock is 20 days fast stops all filing** until that day really comes. Nobody can remove it.
 - **A manager who is disabled can still get in** by a spare manager's account whose invitation they accepted beforehand.
+
+## 2027-01-09, a second look
+
+The code is the same as above, so those four bugs stand. I looked where that review didn't.
+- In scenes: three years of reports, invitations and reset links that are stale or sent twice, two managers on the hours form, a form that's offline or hidden as the first hour ends, tabs left open for 32 hours, a shared tablet, the tables' search, filter, sorting and pages, a narrow phone, random clicking, a full disk and a power cut.
+- On the built server: data from the release before "Close three ways to cheat", data files that are cut short, missing or behind a link, a second server on the same data, an ADMIN_EMAIL that's in use, and mail that's down and comes back.
+
+I found no wrong verdict, no lost data and no leak. I didn't try out/backup or a real mail relay. Each case starts as those above do.
+
+### Bugs, worst first
+Both are minor, and they're numbered on from the four above.
+
+**5. After two corrections, a shift's screen misleads about when a rating was changed.**
+- Input: Bo files all fine at 14:10, changes the coffee station to poor at 14:20, and adds a note at 21:00. Meg opens Ann's shift.
+- Right: the screen doesn't date the change of rating to 21:00. By NOTES.md, a change at that time would blame nobody, so it's just what a dispute would turn on.
+- Seen: "Corrected at 9:00 PM. Coffee station: first rated fine. The note was added." Ann has "Let slip", which is right, but it reads as blame from a change that was seven hours late. 2:20 PM is shown nowhere.
+- The other way round: Bo files all fine at 14:00, changes the coffee station at 16:00, and at 17:00 puts it back and adds a note. The card says "Late", "Filed by Bo at 2:00 PM" and "Corrected at 5:00 PM. The note was added." So it shows a note as all that made the report late, which NOTES.md says never happens. Nothing shows that he changed a rating, though the form says that his manager will see what he changed.
+
+**6. Two people can be given names that read the same.**
+- Input: Meg renames Ann to `Sam Lee`, and Bo to `Sam  Lee`, with two spaces. Bo files all fine at 14:00, and Cy finds the coffee station poor at 22:00.
+- Right: the second name is refused, as `sam lee ` is, since their shifts would be mixed up. NOTES.md speaks only of capitals and spaces at the ends, but the page draws two spaces as one.
+- Seen: it's accepted. The overview says "Began with Sam Lee" and has two rows for "Sam Lee", and the roster offers "Sam Lee" twice. An invitation also accepts it, or the name with a no-break space, or `Ann` with a zero-width space after it, as pasted text may have.
+
+### For the owner to decide
+I tried each one. None breaks NOTES.md, but each could hurt someone.
+- **A manager can answer their own explanation.** Max, a second manager, lets the coffee station slip and explains it. His shift's screen gives him no reply form, but the inbox does, and he replies "Excused". It's then no longer unread for Meg, she has no form to reply with, and his download has `Machine broke,Excused` with no sign of who replied.
+- **A manager can't correct a reply, but a later one erases it.** Once Meg has replied, even to the wrong person, no screen lets her change or remove it. If the cashier then changes their explanation and she replies again, her first reply is gone.
+- **A shared tablet stays signed in as the last cashier.** The screen that Ann gets after filing doesn't prompt her to sign out, and an idle session still works after 19 days. At 13:35, whoever picks the tablet up can read her explanation and change one of her ratings. That makes her report late for good, in her name.
+- **Someone can miss a shift that they were put on a minute before.** Meg puts Bo on Afternoon at 13:59. From 14:00 she can't undo it, and he gets a "Missed report" unless someone files.
+- **A store can't be closed for a day.** With shifts at 06:00 and 14:00 and nobody in on Sunday, Saturday's closer is never judged, and what Monday's opener finds poor is untraced.
+- **An email address can't be changed.** Inviting Ann at a new one is refused for her name, and under another name it would start a second record. So if she loses both her mailbox and her password, she can't get back to her own.
+- **An expired invitation still shows as "Invited",** 19 days on. The invitee's "Forgot your password?" then sends nothing, and no screen tells the manager.
+- **An invitation from the older release outlives its sender,** as NOTES.md says. After the upgrade, Meg disabled Max, and the link that he'd sent to a spare address still made a manager.
