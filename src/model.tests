@@ -11,7 +11,7 @@ import ../share/verdicts { Outcome, Verdict }
 import ./check_in { found, open_store }
 import ./download { cells_in }
 import ./explanations
-import ./inbox
+import ./inbox { thread_of }
 import ./main { play }
 import ./overview
 import ./people { hired, id_of }
@@ -29,6 +29,7 @@ const minutes: [Int] = [-29, 0, 29, 30, 59, 61, 420]
 
 data Filed { cashier: Int, poor: List<Area>, is_late: Bool, note: Text = "" }
 data Explained { cashier: Int, text: Text, is_unread: Bool = true }
+data Replied { text: Text, has_changed_since: Bool = false }
 
 // Shift 1 is a Monday morning, and is always reported on. `minute` counts from the open shift's
 // start.
@@ -38,6 +39,7 @@ data Model {
   reports: Map<Int, Filed> = Map(),
   places: Map<Int, Int> = Map(),
   explanations: Map<Int, Explained> = Map(),
+  replies: Map<Int, Replied> = Map(),
 }
 
 fn Model.minutes_into(self, shift: Int) -> Int { (@open - shift) * 480 + @minute }
@@ -117,6 +119,11 @@ fn Model.status(self, shift: Int) -> Text {
   if shift + 1 < @open { "Next report missing" } else { "Awaiting next report" }
 }
 
+fn Model.reply_cell(self, shift: Int) -> Text {
+  reply = @replies.get(shift) else return ""
+  if reply.has_changed_since { "(To an earlier version) {reply.text}" } else { reply.text }
+}
+
 // A shift's row in the download of `who`'s record, by a manager or by themselves.
 fn Model.row(self, shift: Int, who: Int, is_for_manager: Bool) -> List<Text> {
   sees_next = is_for_manager or @reports.has(shift)
@@ -137,7 +144,7 @@ fn Model.row(self, shift: Int, who: Int, is_for_manager: Bool) -> List<Text> {
     if names_next { @name_on(shift + 1) else "" } else { "" },
     @reports.get(shift)?.note else "",
     @explanations.get(shift)?.text else "",
-    "",  // The model's manager never replies.
+    @reply_cell(shift),
   ]
 }
 
@@ -207,11 +214,21 @@ fn act(edit model: Model, edit rng: random.Rng, meg: TestClient, cashiers: [Test
       try_planning(edit model, meg, person, model.open - 1 + rng.below(5))
     }
     15 => fill_week(edit model, meg, day_of(model.open + 1) / 7 + rng.below(2))
-    else => if meg.send(Server.explanations.thread(recent)) is some(thread) {
-      meg.send(Server.inbox.mark_read(Seen.of(thread), none))
-      model.explanations[recent].is_unread = false
-    }
+    else => answer_one(edit model, edit rng, meg, cashiers)
   }
+}
+
+// Meg reads an explanation and may reply, and its writer may then have second thoughts.
+fn answer_one(edit model: Model, edit rng: random.Rng, meg: TestClient, cashiers: [TestClient]) {
+  if model.explanations.size == 0 { return }
+  shift = model.explanations.keys()[rng.below(model.explanations.size)]
+  reply = if rng.below(3) > 0 { some("Reply {rng.below(2)}") } else { none }
+  meg.send(Server.inbox.mark_read(Seen.of(thread_of(meg, shift)), reply))
+  model.explanations[shift].is_unread = false
+  if reply is some(text) { model.replies[shift] = Replied { text } }
+
+  writer = model.explanations[shift].cashier
+  try_explaining(edit model, cashiers, writer, shift, "Reason {rng.below(2)}")
 }
 
 fn wait_until(edit model: Model, shift: Int, minute: Int) {
@@ -290,7 +307,10 @@ fn try_explaining(edit model: Model, cashiers: [TestClient], who: Int, shift: In
   was = copy (model.explanations.get(shift)?.text else "")
   reply = cashiers[who].post_call(Server.explanations.explain(shift, Edit.of(was, text)))
   expect reply.status() == if is_own { 200 } else { 404 }
-  if is_own and text != was { model.explanations[shift] = Explained { cashier: who, text } }
+  if is_own and text != was {
+    model.explanations[shift] = Explained { cashier: who, text }
+    if edit model.replies.get(shift) is some(sent) { sent.has_changed_since = true }
+  }
 }
 
 // ## Comparing

@@ -1,14 +1,15 @@
 // A reply is only ever shown as the answer to the words that it was written under.
 import calls { Seen }
+import random
 import test_tabs { css }
-import server/scenarios { TestClient, kill, start }
+import server/scenarios { TestClient, kill, move_clock, start }
 import ./download { cells_in }
 import ./explanations { explain_as }
 import ./inbox { thread_of }
 import ./main { play }
 import ./people { id_of }
 import ./records { Crew }
-import ./roster { first_morning }
+import ./roster { first_morning, wait_for }
 
 with scenarios
 
@@ -32,9 +33,10 @@ fn says_earlier(reader: TestClient, address: Str) -> Bool {
 
 fn expect_reply(crew: Crew, cell: Text, is_marked: Bool) {
   expect reply_cells(crew) == [cell, cell]
-  expect says_earlier(crew.ann, "/shifts/1") == is_marked
-  expect says_earlier(crew.meg, "/shifts/1") == is_marked
-  expect says_earlier(crew.meg, "/explanations") == is_marked
+  for address in ["/shifts/1", "/record"] { expect says_earlier(crew.ann, address) == is_marked }
+  for address in ["/shifts/1", "/explanations"] {
+    expect says_earlier(crew.meg, address) == is_marked
+  }
 }
 
 test "a reply is marked once its explanation has changed, until there's a new one" with test_tabs {
@@ -57,5 +59,39 @@ test "a reply is marked once its explanation has changed, until there's a new on
 
     answer(crew.meg, "Not excused")
     expect_reply(crew, "Not excused", false)
+  })
+}
+
+// The clock jumps both ways, since the order of events mustn't be read from their times.
+test "whatever happens, a reply is marked just if the words have changed since it was sent" (
+  seed: u32,
+) with test_tabs {
+  set_time_limit(5m)
+  play(() => {
+    crew = first_morning()
+    wait_for(1, 12)
+    var rng = random.new(seed), words = "Reason 0", reply = "", has_changed = false
+    explain_as(crew.ann, 1, words)
+    for step in 1..=40 {
+      match rng.below(5) {
+        0 | 1 => {
+          typed = "Reason {rng.below(2)}"
+          explain_as(crew.ann, 1, typed, was: words)
+          if typed != words and reply != "" { has_changed = true }
+          words = typed
+        }
+        2 => {
+          reply = "Reply {rng.below(2)}"
+          answer(crew.meg, reply)
+          has_changed = false
+        }
+        3 => answer(crew.meg, if rng.below(2) == 0 { none } else { some(" ") })
+        else => move_clock(1m * (rng.below(15) - 10))
+      }
+
+      cell = if has_changed { "(To an earlier version) {reply}" } else { copy reply }
+      expect reply_cells(crew) == [cell, cell]
+      if step % 10 == 0 { expect_reply(crew, cell, has_changed) }
+    }
   })
 }
