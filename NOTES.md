@@ -52,6 +52,9 @@
   add up to what was let slip.
 - An explanation never changes a verdict.
 
+### Replies
+- No screen or download passes off a reply as the answer to words that were written after it.
+
 ### Downloads
 - A record's download has the same shifts and verdicts as its screen, for the chosen period, and
   changes nothing.
@@ -145,6 +148,12 @@
 - A report may have a note, which a manager and the cashier of the shift before can read.
 - An explanation can be changed at any time, but not removed. It has one reply at a time. If it's
   changed after a reply, the first words are gone and the reply stays.
+- That reply is then marked as being to an earlier version: on the shift's screen, in the inbox, in
+  the "Manager replied" badge, and by "(To an earlier version) " at the start of a download's Reply
+  cell. Only a new reply ends the mark, and a manager is offered the form for one until then.
+  Marking it as read doesn't, and nor does changing the words back.
+- A reply from before that was recorded is marked if its explanation is unread again, or has been
+  changed and is dated no earlier than the reply.
 - "7 days" is the open shift's day and the six before it, and the longer periods count likewise.
 - If the server's clock is set back behind the latest report, no report can be filed until it has
   caught up. Every screen still shows the reports that are ahead of it. If it's set back into a shift

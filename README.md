@@ -49,6 +49,7 @@ The server won't start on older rows in which a report or a place has no name or
 - A cashier's correction is accepted and saved until the report locks, unless it comes from a screen that's out of date.
 - A cashier's explanation of a shift that they worked or missed is accepted and saved, unless it's blank or from such a screen, and it changes no report or place. They and every manager can then read it, and any reply.
 - The inbox leaves out no unread explanation, and changing one that a manager has read makes it unread again. That it stays so through further changes is only tested.
+- Changing an explanation that has a reply marks the reply as being to an earlier version. Marking it as read keeps the mark, and a new reply ends it. A shift's screen, the inbox, a record and a download's rows are all given that same mark. That it lasts through further changes, how it's worded, and which replies from an older release get it, are only tested.
 - A manager's reply is saved as they typed it, on the shift that they were shown. When it's accepted or refused is only tested.
 - A name is refused just when it's someone else's and not already theirs. That inviting and renaming both make that check, and which spellings count as the same, is only tested.
 

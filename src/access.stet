@@ -211,6 +211,16 @@ pub fn State.reading(self, user: User, shift: Int) -> Reading? {
   open_private(user, stored)
 }
 
+// Whatever shows a reply has to say if it was to an earlier version of the explanation.
+pub fn State.is_reply_outdated(self, user: User, shift: Int) -> Bool {
+  spec may_read = @explanation(user, shift) is not none and @reading(user, shift) is not none
+  claim result == (may_read and @has_outdated_reply(shift))
+
+  @reading(user, shift) is some(reading)
+    and @explanation(user, shift) is some(explanation)
+    and reading.is_reply_outdated(explanation)
+}
+
 pub fn State.is_unread(self, user: User, shift: Int) -> Bool {
   claim if is_manager(user) {
     result == (@saved_explanation(shift)?.revision != @saved_reading(shift)?.revision)

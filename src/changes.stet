@@ -259,13 +259,20 @@ pub fn State.mark_read(edit self, manager: User, tx: saved_state.Tx, shift: Int,
       }
   }
 
-  stored = @explanations.get(shift) else fail calls.not_found()
-  explanation = open_private(manager, stored) else fail calls.not_found()
-  reply = if text is some(words) and not words.is_blank() {
-    some(Reply { manager_id: tx.user_id, text: words, written_at: tx.now })
-  } else {
-    @reading(manager, shift)?.reply
+  // A new reply is to the words as they stand. Only reading them leaves the old one as it was.
+  claim if succeeds and is_manager(manager) {
+    is_new = text is some(words) and not words.is_blank()
+    @has_outdated_reply(shift) == (not is_new and (old self).has_outdated_reply(shift))
   }
 
-  @readings.put(shift, Private(stored.owner, Reading { revision: explanation.revision, reply }))
+  stored = @explanations.get(shift) else fail calls.not_found()
+  explanation = open_private(manager, stored) else fail calls.not_found()
+  (reply, was_reply_outdated) = if text is some(words) and not words.is_blank() {
+    (some(Reply { manager_id: tx.user_id, text: words, written_at: tx.now }), false)
+  } else {
+    (@reading(manager, shift)?.reply, @is_reply_outdated(manager, shift))
+  }
+
+  reading = Reading { revision: explanation.revision, reply, was_reply_outdated }
+  @readings.put(shift, Private(stored.owner, reading))
 }

@@ -25,6 +25,7 @@ pub data Row {
   note: Text?,
   explanation: Text?,
   reply: Text?,
+  is_reply_outdated: Bool,
 }
 
 // With no `cashier_id`, this is the user's own record. It starts from what the record's screen is
@@ -87,6 +88,7 @@ fn row_of(user: User, db: State, listed: Worked, open_shift: Int) -> Row {
     note: arrival?.findings().note,
     explanation: db.explanation(user, number)?.text,
     reply: db.reading(user, number)?.reply?.text,
+    is_reply_outdated: db.is_reply_outdated(user, number),
   }
 }
 
@@ -121,10 +123,12 @@ fn Row.cells(self) -> List<Text> {
     cells.push(@outcome.handover()?.verdict(area).label else "")
   }
 
-  for typed in [@covered_for, @next_cashier, @note, @explanation, @reply] {
+  for typed in [@covered_for, @next_cashier, @note, @explanation] {
     cells.push(typed_cell(typed else ""))
   }
 
+  mark = if @is_reply_outdated { "(To an earlier version) " } else { "" }
+  cells.push(mark + typed_cell(@reply else ""))
   cells
 }
 
@@ -172,4 +176,5 @@ spec fn Row.is_true_of(self, user: User, db: State) -> Bool {
     and @note == own?.findings().note
     and @explanation == db.explanation(user, number)?.text
     and @reply == db.reading(user, number)?.reply?.text
+    and @is_reply_outdated == db.is_reply_outdated(user, number)
 }

@@ -228,6 +228,7 @@ fn row_saying(text: Text) -> Row {
     note: text,
     explanation: text,
     reply: text,
+    is_reply_outdated: false,
   }
 }
 
@@ -257,6 +258,12 @@ fn could_run(cell: Str) -> Bool {
 test "a formula isn't run from behind a space or a NUL" {
   (typed, shown) = each((" =", "'="), (" -A1", "'-A1"), ("\u{0}=1+1", "'=1+1"), (" Hi", " Hi"))
   expect cells_in(csv_of([row_saying(typed)]))[0][17] == shown
+}
+
+test "the mark goes before an outdated reply, and a formula further in is still kept from running" {
+  (typed, shown) = each(("=1+1", "=1+1"), ("\n=1+1", "=1+1"), ("No;=1+1", "No;'=1+1"))
+  row = Row { ..row_saying(typed), is_reply_outdated: true }
+  expect cells_in(csv_of([row]))[0][19] == "(To an earlier version) {shown}"
 }
 
 test "a day is left as a date, and a name that looks like one stays a name" {

@@ -7,8 +7,9 @@ import ./state { State }
 
 pub type Words = state.Words
 
-// `manager` is none for a cashier, who is told nobody else's name.
-pub data Answer { manager: Text?, text: Words, written: LocalTime }
+// `manager` is none for a cashier, who is told nobody else's name. `is_outdated` says that the
+// explanation has changed since.
+pub data Answer { manager: Text?, text: Words, written: LocalTime, is_outdated: Bool }
 
 pub data Thread { shift: Int, text: Words, written: LocalTime, is_unread: Bool, reply: Answer? }
 
@@ -23,6 +24,7 @@ export query thread(user: User, db: State, shift: Int) -> Thread? {
     db.may_read_explanation(user, shift)
       and shown.shift == shift
       and shown.reply?.text == db.reading(user, shift)?.reply?.text
+      and (shown.reply?.is_outdated == true) == db.is_reply_outdated(user, shift)
   }
 
   thread_in(user, db, try db.schedule(), shift)
@@ -40,6 +42,7 @@ pub fn thread_in(user: User, db: State, schedule: Schedule, shift: Int) -> Threa
       manager: db.name_for(user, sent.manager_id),
       text: sent.text,
       written: schedule.clock(shift, sent.written_at),
+      is_outdated: db.is_reply_outdated(user, shift),
     }),
   }
 }
@@ -71,6 +74,15 @@ export mutation explain(
     db.saved_explanation(shift) is some(changed)
       and changed.revision > was.revision
       and db.saved_reading(shift) == (old db).saved_reading(shift)
+  }
+
+  // Nor can they pass off a reply as the answer to the new words.
+  claim if succeeds
+      and (old db).explanation(user, shift) is some(was)
+      and was.text != result
+      and (old db).saved_reading(shift) is some(reading)
+      and reading.revision <= was.revision {
+    db.has_outdated_reply(shift) == (reading.reply is not none)
   }
 
   db.check_explainable(tx, shift)

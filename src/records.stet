@@ -11,7 +11,13 @@ import ./schedule { Shift }
 import ./state
 import ./state { Span, State }
 
-pub data Worked { shift: Shift, outcome: Outcome, is_explained: Bool, is_answered: Bool }
+pub data Worked {
+  shift: Shift,
+  outcome: Outcome,
+  is_explained: Bool,
+  is_answered: Bool,
+  is_reply_outdated: Bool,
+}
 
 pub Worked is fields.Fields
 
@@ -78,6 +84,7 @@ fn worked(user: User, db: State, span: Span, number: Int) -> Worked {
     outcome: db.outcome(user, span.schedule, number, span.open),
     is_explained: db.explanation(user, number) is not none,
     is_answered: db.reading(user, number)?.reply is not none,
+    is_reply_outdated: db.is_reply_outdated(user, number),
   }
 }
 
@@ -116,4 +123,5 @@ pub spec fn Worked.is_true_of(self, user: User, db: State, span: Span) -> Bool {
     and @outcome == judging.outcome(db.saved_reports(), span.schedule, number, span.open)
     and @is_explained == (db.explanation(user, number) is not none)
     and @is_answered == (db.reading(user, number)?.reply is not none)
+    and @is_reply_outdated == db.is_reply_outdated(user, number)
 }

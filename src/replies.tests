@@ -62,6 +62,32 @@ test "a reply is marked once its explanation has changed, until there's a new on
   })
 }
 
+test "a manager who has only read the new words can still answer them" with test_tabs {
+  play(() => {
+    crew = first_morning()
+    explain_as(crew.ann, 1, "Delivery came")
+    answer(crew.meg, "That's excused")
+    explain_as(crew.ann, 1, "I left early for a film", was: "Delivery came")
+    office = crew.meg.open_tab(each("/explanations", "/shifts/1"))
+    office.click("Mark as read")
+    office.type("Your reply", "Not excused")
+    office.click("Reply")
+    expect office.texts(css(".reply p")) == ["Not excused"] and not office.is_visible("Reply")
+  })
+}
+
+test "checking in says that the reply on your last shift was to an earlier version" with test_tabs {
+  play(() => {
+    crew = first_morning()
+    explain_as(crew.ann, 1, "Delivery came")
+    answer(crew.meg, "That's excused")
+    wait_for(1, 22)
+    expect crew.ann.open_tab("/check-in").is_visible("Manager replied")
+    explain_as(crew.ann, 1, "I left early for a film", was: "Delivery came")
+    expect crew.ann.open_tab("/check-in").is_visible("Manager replied to an earlier version")
+  })
+}
+
 // The clock jumps both ways, since the order of events mustn't be read from their times.
 test "whatever happens, a reply is marked just if the words have changed since it was sent" (
   seed: u32,

@@ -86,6 +86,12 @@ pub spec fn State.saved_explanation(self, shift: Int) -> Explanation? {
 
 pub spec fn State.saved_reading(self, shift: Int) -> Reading? { inside(try @readings.row(shift)) }
 
+pub spec fn State.has_outdated_reply(self, shift: Int) -> Bool {
+  @saved_reading(shift) is some(reading)
+    and @saved_explanation(shift) is some(explanation)
+    and reading.is_reply_outdated(explanation)
+}
+
 pub spec fn State.explainer(self, shift: Int) -> Text? { @explanations.row(shift)?.owner }
 
 pub spec fn State.may_read_explanation(self, user: User, shift: Int) -> Bool {

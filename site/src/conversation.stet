@@ -15,10 +15,16 @@ pub view Conversation(thread: Thread, day: time.Date, this_year: Int?, may_answe
       <small class="muted">
         "{reply.manager else "Your manager"} replied {clock_text(reply.written, day, this_year)}"
       </small>
+      if reply.is_outdated {
+        <small><b>"This reply was to an earlier version of the explanation."</b></small>
+      }
       <p>{reply.text}</p>
     </div>
   }
-  if may_answer and (thread.is_unread or thread.reply is none) { <ReplyForm thread={thread}/> }
+
+  is_answered = thread.reply is some(reply) and not reply.is_outdated
+
+  if may_answer and not is_answered { <ReplyForm thread={thread}/> }
 }
 
 view ReplyForm(thread: Thread) {

@@ -2,7 +2,7 @@
 import ../../share/ratings { Area }
 import ../../share/verdicts { outcome_label }
 import ../../src/records
-import ./marks { AreaVerdict }
+import ./marks { AreaVerdict, RepliedBadge }
 import ./wording { shift_text }
 
 pub view LastShift(open_shift: Int, is_rating: Bool, this_year: Int?) {
@@ -27,7 +27,7 @@ pub view LastShift(open_shift: Int, is_rating: Bool, this_year: Int?) {
         } else {
           <span class="badge">{outcome_label(last.outcome)}</span>
         }
-        if last.is_answered { <span class="badge primary">"Manager replied"</span> }
+        if last.is_answered { <RepliedBadge is_outdated={last.is_reply_outdated}/> }
       </div>
     </article>
   }

@@ -32,3 +32,9 @@ pub view AreaVerdict(area: Area, verdict: Verdict) {
     "{area.label}: {verdict.label}"
   </span>
 }
+
+pub view RepliedBadge(is_outdated: Bool) {
+  <span class="badge primary">
+    {if is_outdated { "Manager replied to an earlier version" } else { "Manager replied" }}
+  </span>
+}

@@ -9,7 +9,7 @@ import ../../src/calendar
 import ../../src/download
 import ../../src/records { Record, Worked }
 import ./layout { Heading }
-import ./marks { VerdictBadge, VerdictIcon }
+import ./marks { RepliedBadge, VerdictBadge, VerdictIcon }
 import ./period_picker { PeriodPicker }
 import ./shell { Shell }
 import ./tile { Tile, Tiles }
@@ -116,7 +116,7 @@ view ShiftCell(worked: Worked, field: Str, this_year: Int?) {
     }
   } else if field == "remarks" {
     if worked.is_answered {
-      <span class="badge primary">"Manager replied"</span>
+      <RepliedBadge is_outdated={worked.is_reply_outdated}/>
     } else if worked.is_explained {
       <span class="badge">"Explained"</span>
     }
