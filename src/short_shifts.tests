@@ -1,0 +1,104 @@
+// The wait to file a report, in a shift that new hours or a change of the clocks has cut short.
+import test_tabs
+import time
+import server/scenarios { TestClient, wait }
+import ../share/timetable { ShiftPlan, plan }
+import ./account { signed_in }
+import ./check_in { arrive }
+import ./hours { set_hours }
+import ./main { play }
+import ./people { hired }
+import ./records { Crew }
+import ./roster { first_morning, put_on, wait_for }
+import ./shifts { plain_texts }
+
+with scenarios
+
+// Bo is on Tuesday's Afternoon and Night, and has filed the first. That Night is shift 6 and starts
+// at 23:00. By the new hours, Wednesday's starts this many minutes after midnight.
+fn night_ending_at(minutes: Int) -> Crew {
+  crew = first_morning()
+  set_hours(crew.meg, "America/Sao_Paulo", [
+    plan("Morning", 7),
+    plan("Afternoon", 15),
+    plan("Night", 23),
+  ])
+  for name in ["Afternoon", "Night"] { put_on(crew.meg, "Bo", 2, name) }
+  wait_for(2, 15)
+  arrive(crew.bo, [])
+
+  starts = time.TimeOfDay { hour: minutes / 60, minute: minutes % 60, second: 0, ms: 0 }
+  set_hours(crew.meg, "America/Sao_Paulo", [
+    ShiftPlan { name: "Night", starts },
+    plan("Morning", 8),
+    plan("Afternoon", 16),
+  ])
+  crew
+}
+
+fn told(cashier: TestClient) -> List<Text> {
+  tab = cashier.open_tab("/check-in")
+  texts = plain_texts(tab, ".filed p")
+  tab.close()
+  texts
+}
+
+test "in a shift of an hour, the wait ends 15 minutes before its report closes" with test_tabs {
+  play(() => {
+    crew = night_ending_at(0)
+    wait_for(2, 23)
+    expect told(crew.bo) == ["Since you filed the last one, you can file it at 11:15 PM."]
+    expect told(crew.cy) == ["If you're covering, you can file it at 11:15 PM."]
+
+    wait_for(2, 23, minute: 14)
+    expect arrive(crew.bo, []) fails e
+      and e.message
+        == "You filed the last report, so you can't file this one until 15 minutes before it closes."
+    expect arrive(crew.cy, []) fails e
+      and e.message
+        == "Someone else is on this shift, so you can't file its report until 15 minutes before it closes."
+
+    wait_for(2, 23, minute: 15)
+    arrive(crew.bo, [])
+    wait_for(3, 1)
+    record = crew.bo.send(Server.records.record(none, :week))
+    expect record.shifts.map(one => "{one.shift.day} {one.shift.name}")
+      == ["2027-03-02 Night", "2027-03-02 Afternoon"]
+    expect record.shifts[1].outcome is :judged(_) and record.missed.is_empty()
+  })
+}
+
+test "the wait never goes on past half an hour into the shift" with test_tabs {
+  (minutes, clock, words) = each(
+    (10, "11:25 PM", "15 minutes before it closes"),
+    (15, "11:30 PM", "half an hour into its shift"),
+    (60, "11:30 PM", "half an hour into its shift"),
+  )
+
+  play(() => {
+    bo = night_ending_at(minutes).bo
+    wait_for(2, 23)
+    expect told(bo) == ["Since you filed the last one, you can file it at {clock}."]
+    expect arrive(bo, []) fails e and e.message.ends_with("until {words}.")
+  })
+}
+
+fn wait_until(text: Str) {
+  wait((time.parse(text) else panic("not a time")) - Clock.now(), jumps: 1)
+}
+
+test "someone who stays on as the clocks go forward can still file" with test_tabs {
+  play(() => {
+    (meg, bo) = (signed_in("meg"), hired("Bo"))
+    set_hours(meg, "America/Chicago", [plan("Night", 1), plan("Dawn", 3), plan("Day", 12)])
+    wait_until("2027-03-13T12:00:00-06:00")
+    arrive(bo, [])
+    wait_until("2027-03-14T01:00:00-06:00")
+    expect told(bo) == ["If you're staying on, you can file it at 1:15 AM."]
+
+    wait_until("2027-03-14T01:15:00-06:00")
+    arrive(bo, [])
+    expect bo.send(Server.records.record(none, :week)).shifts.map(one => one.shift.name)
+      == ["Night", "Day"]
+  })
+}
