@@ -27,6 +27,17 @@ export query current(user: User, db: State, now: Now) -> CheckIn? {
     (open.kept is not none) == db.is_too_soon_for(user.id, open.shift.number, now)
   }
 
+  // Whoever is told to wait is free to file at the time that they're told, and the report doesn't
+  // close for 15 minutes after that.
+  claim if succeeds and result is some(open) and open.kept is some(kept) {
+    shift = open.shift.number
+    db.schedule() is some(times)
+      and kept.until == times.clock(shift, times.opening_to_all(shift)).time
+      and not db.is_too_soon_for(user.id, shift, times.opening_to_all(shift))
+      and times.opening_to_all(shift) + 15m <= times.opening_of(shift + 1)
+      and not db.has_later_report(shift)
+  }
+
   schedule = try db.schedule()
   number = schedule.open_shift(now)
   CheckIn {

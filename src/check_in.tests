@@ -246,6 +246,17 @@ test "a report that's refused because of the clock isn't said to have been filed
   })
 }
 
+test "nobody is told to wait for a report that the clock will still keep them from filing" {
+  play(() => {
+    (meg, ann) = (open_store(), hired("Ann"))
+    arrive(ann, [])
+    wait(16h)
+    arrive(meg, [])
+    move_clock(-8h)
+    expect open_now(ann).shift.number == 2 and open_now(ann).kept is none
+  })
+}
+
 test "nobody else can correct a report, even a manager" {
   play(() => {
     (meg, ann, bo) = (open_store(), hired("Ann"), hired("Bo"))

@@ -114,6 +114,45 @@ test "whatever the changes, shifts stay in order, and none that has opened is mo
   }
 }
 
+// A report that's open to all as soon as it opens keeps nobody waiting.
+fn expect_time_to_file(times: Schedule, shift: Int) {
+  ends = times.opening_to_all(shift)
+  if ends > times.opening_of(shift) {
+    expect times.open_shift(ends) == shift and times.open_shift(ends + 15m - 1ms) == shift
+  }
+}
+
+fn starting_at(minutes: Int, name: Text) -> ShiftPlan {
+  starts = time.TimeOfDay { hour: minutes / 60, minute: minutes % 60, second: 0, ms: 0 }
+  ShiftPlan { name, starts }
+}
+
+test "however short new hours leave a shift, whoever waits for its report has 15 minutes to file" {
+  old_hours = Hours { ..chicago_hours(), shifts: [plan("Day", 9), starting_at(1439, "Last")] }
+  for minutes in 0..=120 {
+    shifts = [starting_at(minutes, "First"), plan("Day", 9)]
+    new_hours = Hours { ..old_hours, first_day: on("2027-03-02"), shifts }
+    expect_time_to_file(Schedule([(1, old_hours), (3, new_hours)]), 2)
+  }
+}
+
+// Lord Howe's clocks move by half an hour, and Troll's by two hours.
+test "so do they when the clocks change, whenever their shift starts" {
+  (store_zone, day) = each(
+    ("America/Chicago", "2027-03-14"),
+    ("America/Chicago", "2027-11-07"),
+    ("Australia/Lord_Howe", "2027-10-03"),
+    ("Antarctica/Troll", "2027-03-28"),
+  )
+
+  for minutes in 0..=240 by 5 {
+    shifts = [starting_at(minutes, "A"), starting_at(minutes + 120, "B")]
+    changing = Schedule([(1, Hours { ..chicago_hours(), zone: store_zone, shifts })])
+    first = changing.first_shift_from(on(day))
+    for shift in first - 1..=first + 1 { expect_time_to_file(changing, shift) }
+  }
+}
+
 test "a new store begins on the day of the shift that's under way, by its own clock" {
   now = at(
     each("2027-03-01T05:30:00-06:00", "2027-03-01T20:00:00-06:00", "2027-03-02T05:29:00-06:00")
