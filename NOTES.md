@@ -9,9 +9,13 @@
 ### Reports
 - Each shift has at most one arrival report. Whoever files it is that shift's cashier.
 - A report is filed in the cashier's own name, and only while its shift's report is open.
-- Until half an hour into a shift, whoever filed the report before can't take its report. That goes
-  for managers too, and for someone who is on both shifts.
-- Until then, if someone is on the shift, nobody else can take its report either.
+- Whoever filed the report before has to *wait* to take a shift's report. That goes for managers too,
+  and for someone who is on both shifts. If someone is on the shift, everyone else has to wait too.
+- The wait ends half an hour into the shift, or 15 minutes before its report closes, whichever is
+  sooner. If that's no later than the report opens, nobody waits.
+- Whoever is told to wait for a report then has at least 15 minutes to file it, unless someone else
+  files first or the hours are changed meanwhile. The one exception, below, needs a server's clock
+  that's been set back.
 - Only its cashier can correct a report. What they first said, and when they last changed it, stay
   on record.
 - A report locks when the next cashier files theirs. Nobody can change it then, even a manager.
@@ -89,6 +93,8 @@
 - A shift's report opens 30 minutes before it starts, and closes when the next one opens.
 - While the cashier before has to wait, their check-in screen has no form, and says when they can
   file. From then on it's a double, which counts, and is marked on the first shift's screen.
+- A refusal says that the wait lasts until half an hour in, or until 15 minutes before the report
+  closes if that's sooner.
 - While a report is kept for the person on its shift, others get no form either, and are told when
   they can file if they're covering.
 - The roster's weeks run from Monday, and "this week" goes by the date in the store.
@@ -156,8 +162,11 @@
   changed and is dated no earlier than the reply.
 - "7 days" is the open shift's day and the six before it, and the longer periods count likewise.
 - If the server's clock is set back behind the latest report, no report can be filed until it has
-  caught up. Every screen still shows the reports that are ahead of it. If it's set back into a shift
-  whose missed report has been explained, that shift's report can't be filed, nor its place changed.
+  caught up, and nobody is told to wait for one. Every screen still shows the reports that are ahead
+  of it.
+- If the clock is set back into a shift whose missed report has been explained, that shift's report
+  can't be filed, nor its place changed. Its check-in screen may still give a time to file, since it
+  mustn't show that there's an explanation.
 - Someone whose account is disabled keeps their record.
 - An invitation from before senders were recorded stays until it expires, or is sent again.
 - An invitation or a renaming can't give someone another person's name, ignoring capitals and spaces

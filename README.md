@@ -31,7 +31,7 @@ All of these rules rely on the store's calendar, which is only tested: each shif
 
 **Saved data** (src/rules.stet). These hold for every way of changing it, including any that's added later. Each is also checked as a change is saved.
 - A report is filed in its cashier's name, for the open shift. Apart from a new store's first, no report opens more than half an hour before its shift.
-- Whoever filed a report can't file the very next one until that shift is half an hour old. Until then, if someone is on the shift, only they can file it.
+- Whoever filed a report can't file the very next one until that shift is half an hour old, or its report closes within 15 minutes. Until then, if someone is on the shift, only they can file it.
 - Only a manager can change a place on the roster. From the store's first report on, nobody can once its shift has started or has a report.
 - A report keeps the time of its filing or its latest change of rating, which is what makes it late. A change to the note alone doesn't move that time, and nothing moves it back.
 - Only its cashier can correct a report, and nobody can once a later one is filed. It's never removed, and what it first said stays.
@@ -44,8 +44,8 @@ All of these rules rely on the store's calendar, which is only tested: each shif
 The server won't start on older rows in which a report or a place has no name or a time zone doesn't load. The other rules are only about changes.
 
 **What's accepted** (src/check_in.stet, src/explanations.stet, src/changes.stet)
-- A report for the open shift is accepted and saved as it was sent, with three exceptions: that shift or a later one has a report, it's been explained as missed, or the cashier has to wait for the half hour above.
-- The check-in screen is told to wait just when the cashier has to. Nothing proves that the report is still open when the wait ends, and in a shift of an hour or less it isn't (REVIEWS.md).
+- A report for the open shift is accepted and saved as it was sent, with three exceptions: that shift or a later one has a report, it's been explained as missed, or the cashier has to wait, as above.
+- The check-in screen is told to wait just when the cashier has to, and no later shift has a report. It's given a time at which their wait is over, and which is at least 15 minutes before the next report opens. That a report stays open until then, and what a refusal says of the wait, are only tested.
 - A cashier's correction is accepted and saved until the report locks, unless it comes from a screen that's out of date.
 - A cashier's explanation of a shift that they worked or missed is accepted and saved, unless it's blank or from such a screen, and it changes no report or place. They and every manager can then read it, and any reply.
 - The inbox leaves out no unread explanation, and changing one that a manager has read makes it unread again. That it stays so through further changes is only tested.

@@ -189,13 +189,7 @@ pub fn State.file_report(edit self, tx: saved_state.Tx, shift: Int, findings: Fi
   }
 
   if @schedule() is some(current) and @wait_of(tx.user_id, current, shift, tx.now) is some(wait) {
-    fail calls.invalid(
-      if wait is :covering {
-        "Someone else is on this shift, so you can't file its report until half an hour into it."
-      } else {
-        "You filed the last report, so you can't file this one until half an hour into its shift."
-      }
-    )
+    fail calls.invalid(too_soon(wait, current.is_wait_cut_short(shift)))
   }
 
   if not @names.has(tx.user_id) { panic("every account is made with a name") }
@@ -204,6 +198,13 @@ pub fn State.file_report(edit self, tx: saved_state.Tx, shift: Int, findings: Fi
     filed_at: tx.now,
     first_findings: findings,
   })
+}
+
+table too_soon(wait: Wait, is_cut_short: Bool) -> Str {
+  :covering | false => "Someone else is on this shift, so you can't file its report until half an hour into it."
+  :covering | true  => "Someone else is on this shift, so you can't file its report until 15 minutes before it closes."
+  _         | false => "You filed the last report, so you can't file this one until half an hour into its shift."
+  _         | true  => "You filed the last report, so you can't file this one until 15 minutes before it closes."
 }
 
 pub fn State.correct_report(edit self, tx: saved_state.Tx, shift: Int, findings: Findings) {

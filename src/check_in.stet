@@ -22,9 +22,11 @@ pub data CheckIn {
 // This is none until a manager has set the hours. It leaves out the previous report, so that a
 // cashier rates what they see.
 export query current(user: User, db: State, now: Now) -> CheckIn? {
-  // The form is held back just when filing would be too soon.
+  // The form is held back just when filing would be too soon, unless a later report rules it out.
   claim if succeeds and result is some(open) {
-    (open.kept is not none) == db.is_too_soon_for(user.id, open.shift.number, now)
+    shift = open.shift.number
+    (open.kept is not none)
+      == (db.is_too_soon_for(user.id, shift, now) and not db.has_later_report(shift))
   }
 
   // Whoever is told to wait is free to file at the time that they're told, and the report doesn't

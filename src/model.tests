@@ -270,7 +270,8 @@ fn fill_week(edit model: Model, meg: TestClient, week: Int) {
 fn try_filing(edit model: Model, cashiers: [TestClient], who: Int, poor: List<Area>) {
   is_anothers = model.places.has(model.open) and model.places[model.open] != who
   is_staying_on = model.reports.get(model.open - 1)?.cashier == who
-  must_wait = (is_anothers or is_staying_on) and model.minute < 30
+  closes = 480 - 30
+  must_wait = (is_anothers or is_staying_on) and model.minute < min(30, closes - 15)
   is_allowed = not model.reports.has(model.open) and not must_wait
   reply = cashiers[who].post_call(Server.check_in.file(model.open, found(poor)))
   expect reply.status() == if is_allowed { 200 } else { 400 }

@@ -60,12 +60,12 @@ pub State is saved_state.Stored {
     proved require kept_honest
 
     in_turn = lets_next_cashier_file(before, after, tx)
-    kept_in_turn = tx.keeps_rule("a shift's first half hour is kept for the next cashier", in_turn)
+    kept_in_turn = tx.keeps_rule("a report is kept for the next cashier at first", in_turn)
     proved require kept_in_turn
 
     reserved = lets_rostered_person_file(before, after, tx)
     kept_reserved =
-      tx.keeps_rule("a shift's first half hour is kept for the person who's on it", reserved)
+      tx.keeps_rule("a report is kept for the person who's on its shift at first", reserved)
     proved require kept_reserved
 
     on_record = only_adds_corrections(before, after, tx)
@@ -183,23 +183,28 @@ fn files_honestly(before: State, after: State, tx: saved_state.Tx, open_shift: I
   })
 }
 
-// Nobody files two reports in a row until the second shift is half an hour old.
+// Nobody files two reports in a row until the wait for the second is over.
 fn lets_next_cashier_file(before: State, after: State, tx: saved_state.Tx) -> Bool {
   after.reports.all_changes(before.reports, (shift, old_report, new_report) => {
     is_double =
       old_report is none and after.reports.get(shift - 1)?.cashier_id == new_report?.cashier_id
-    not is_double
-      or (before.schedule() is some(current) and tx.now >= current.start_of(shift) + 30m)
+    not is_double or is_wait_over(before, shift, tx.now)
   })
 }
 
-// Nobody covers for someone else until the shift is half an hour old.
+// Nobody covers for someone else until the wait is over.
 fn lets_rostered_person_file(before: State, after: State, tx: saved_state.Tx) -> Bool {
   after.reports.all_changes(before.reports, (shift, old_report, new_report) => {
     is_cover =
       old_report is none and before.places.get(shift) is some(id) and new_report?.cashier_id != id
-    not is_cover or (before.schedule() is some(current) and tx.now >= current.start_of(shift) + 30m)
+    not is_cover or is_wait_over(before, shift, tx.now)
   })
+}
+
+// The shift is half an hour old, or its report closes within 15 minutes.
+fn is_wait_over(db: State, shift: Int, now: Moment) -> Bool {
+  current = db.schedule() else return false
+  now >= current.start_of(shift) + 30m or now >= current.opening_of(shift + 1) - 15m
 }
 
 // A report that's there isn't removed, and all that it may gain is a correction that's dated now.

@@ -167,7 +167,7 @@ test "a shift's first half hour is kept for the next cashier" {
   filed = Report { ..report_by(who), filed_at: now + since_start }
   broken = broken_from(sample_state(), who, db => db.reports.put(3, filed), at: filed.filed_at)
   if who == "bo" and since_start < 30m {
-    expect broken == "a shift's first half hour is kept for the next cashier"
+    expect broken == "a report is kept for the next cashier at first"
   } else {
     expect broken is none
   }
@@ -180,10 +180,26 @@ test "a shift's first half hour is kept for the person who's on it" {
   filed = Report { ..report_by(who), filed_at: now + since_start }
   broken = broken_from(planned, who, db => db.reports.put(3, filed), at: filed.filed_at)
   if who == "cy" and since_start < 30m {
-    expect broken == "a shift's first half hour is kept for the person who's on it"
+    expect broken == "a report is kept for the person who's on its shift at first"
   } else {
     expect broken is none
   }
+}
+
+test "a short shift's report is kept until 15 minutes before it closes" {
+  (who, rule) = each(
+    ("bo", "a report is kept for the next cashier at first"),
+    ("cy", "a report is kept for the person who's on its shift at first"),
+  )
+
+  // Shift 3 lasts an hour.
+  var short = sample_state()
+  shifts = [timetable.plan("Early", 0), timetable.plan("Late", 12)]
+  short.hours.put(4, Hours { first_day: time.date(now + 24h), zone: "Etc/GMT-1", shifts })
+  short.places.put(3, "ann")
+  filed = Report { ..report_by(who), filed_at: now + each(15m - 1ms, 15m) }
+  broken = broken_from(short, who, db => db.reports.put(3, filed), at: filed.filed_at)
+  expect broken == if filed.filed_at < now + 15m { some(rule) } else { none }
 }
 
 test "what a report first said stays on record" {

@@ -12,6 +12,9 @@ const opens_early_by = 30m
 // A cashier who stays on, or who covers, has to leave this long for the next one to turn up.
 const opens_to_all_after = 30m
 
+// Even in a short shift, they're then left this long to file.
+const least_time_to_file = 15m
+
 // After this long, a report may no longer show the store as the last shift left it.
 const late_after = 1h
 
@@ -86,7 +89,11 @@ pub fn Schedule.opening_of(self, number: Int) -> Moment { @start_of(number) - op
 
 // When the report opens to whoever filed the one before, and to those who aren't on its shift.
 pub fn Schedule.opening_to_all(self, number: Int) -> Moment {
-  @start_of(number) + opens_to_all_after
+  min(@start_of(number) + opens_to_all_after, @opening_of(number + 1) - least_time_to_file)
+}
+
+pub fn Schedule.is_wait_cut_short(self, number: Int) -> Bool {
+  @opening_to_all(number) < @start_of(number) + opens_to_all_after
 }
 
 pub fn Schedule.is_late(self, number: Int, rated_at: Moment) -> Bool {

@@ -122,7 +122,8 @@ fn expect_time_to_file(times: Schedule, shift: Int) {
   }
 }
 
-fn starting_at(minutes: Int, name: Text) -> ShiftPlan {
+// A shift that starts this many minutes after midnight.
+pub fn starting_at(minutes: Int, name: Text) -> ShiftPlan {
   starts = time.TimeOfDay { hour: minutes / 60, minute: minutes % 60, second: 0, ms: 0 }
   ShiftPlan { name, starts }
 }

@@ -2,14 +2,15 @@
 import test_tabs
 import time
 import server/scenarios { TestClient, wait }
-import ../share/timetable { ShiftPlan, plan }
+import ../share/timetable { plan }
 import ./account { signed_in }
-import ./check_in { arrive }
+import ./check_in { arrive, open_now }
 import ./hours { set_hours }
 import ./main { play }
 import ./people { hired }
 import ./records { Crew }
 import ./roster { first_morning, put_on, wait_for }
+import ./schedule { starting_at }
 import ./shifts { plain_texts }
 
 with scenarios
@@ -27,9 +28,8 @@ fn night_ending_at(minutes: Int) -> Crew {
   wait_for(2, 15)
   arrive(crew.bo, [])
 
-  starts = time.TimeOfDay { hour: minutes / 60, minute: minutes % 60, second: 0, ms: 0 }
   set_hours(crew.meg, "America/Sao_Paulo", [
-    ShiftPlan { name: "Night", starts },
+    starting_at(minutes, "Night"),
     plan("Morning", 8),
     plan("Afternoon", 16),
   ])
@@ -80,6 +80,22 @@ test "the wait never goes on past half an hour into the shift" with test_tabs {
     wait_for(2, 23)
     expect told(bo) == ["Since you filed the last one, you can file it at {clock}."]
     expect arrive(bo, []) fails e and e.message.ends_with("until {words}.")
+  })
+}
+
+// The report opens at 23:29, and closes a minute or a quarter of an hour later.
+test "nobody waits for a report that's open for 15 minutes or less" {
+  play(() => {
+    crew = first_morning()
+    set_hours(crew.meg, "America/Sao_Paulo", [plan("Day", 12), starting_at(1439, "Night")])
+    put_on(crew.meg, "Bo", 2, "Night")
+    wait_for(2, 12)
+    arrive(crew.bo, [])
+    set_hours(crew.meg, "America/Sao_Paulo", [starting_at(each(0, 14), "Night"), plan("Day", 12)])
+    wait_for(2, 23, minute: 29)
+    for cashier in [crew.bo, crew.cy] { expect open_now(cashier).kept is none }
+    arrive(each(crew.bo, crew.cy), [])
+    expect crew.meg.send(Server.shifts.sheet(4)).outcome is :judged(_)
   })
 }
 

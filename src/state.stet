@@ -117,11 +117,11 @@ fn State.is_on_record_from(self, shift: Int) -> Bool {
 pub type Wait = staying_on | on_both_shifts | covering
 
 // Whoever filed the last report would be rating their own work, so the next cashier gets first go.
-// So does the person who's on the shift.
+// So does the person who's on the shift. Nobody waits for a report that a later one rules out.
 fn State.wait_of(self, cashier_id: Str, schedule: Schedule, shift: Int, now: Moment) -> Wait? {
   filed_last = @reports.get(shift - 1)?.cashier_id == cashier_id
   is_on = @places.get(shift) == cashier_id
-  if now >= schedule.opening_to_all(shift) { return none }
+  if now >= schedule.opening_to_all(shift) or @is_locked(shift) { return none }
   if filed_last {
     return if is_on { Wait.on_both_shifts } else { Wait.staying_on }
   }

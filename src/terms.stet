@@ -28,6 +28,7 @@ pub spec fn State.is_too_soon_for(self, cashier_id: Str, shift: Int, now: Moment
   (@reports.row(shift - 1)?.cashier_id == cashier_id or is_anothers)
     and @schedule() is some(current)
     and now < current.start_of(shift) + 30m
+    and now < current.opening_of(shift + 1) - 15m
 }
 
 // They were on the shift, its report is missing, and the store's records had begun by then.
