@@ -2,10 +2,13 @@ import calls { Edit }
 import test_tabs { css }
 import server/scenarios { wait }
 import ../share/ratings { Area }
+import ../share/timetable { plan }
 import ./check_in { arrive, found, open_store }
+import ./hours { set_hours }
 import ./main { play }
 import ./people { hired }
 import ./records { rows, take_over, three_days }
+import ./roster { first_morning }
 
 with scenarios
 
@@ -123,6 +126,34 @@ test "the shift that's named has the most slips per judged shift" with test_tabs
   )
 
   play(() => { expect finding_after(shifts) == finding })
+}
+
+test "a shift whose name was saved with other capitals or a space is still one shift"
+    with test_tabs {
+  (respelled, label) = each(("Night ", "Night"), ("NIGHT", "NIGHT"))
+  play(() => {
+    crew = first_morning()
+    take_over(crew.bo, [:trash])
+    take_over(crew.cy, [])
+    take_over(crew.ann, [])
+    take_over(crew.bo, [:shelves])
+    shifts = [plan("Morning", 6), plan("Afternoon", 14), plan(respelled, 22)]
+    set_hours(crew.meg, "America/Sao_Paulo", shifts)
+    take_over(crew.cy, [])
+    take_over(crew.ann, [])
+    take_over(crew.bo, [:shelves])
+    take_over(crew.cy, [])
+    take_over(crew.ann, [:trash])
+
+    tab = crew.meg.open_tab("/overview")
+    expect tab.texts(css(".finding"))
+      == ["Problems start most often on the Morning shift: 2 slips in 3 judged shifts."]
+    labels: List<Text> = ["Morning 3 judged", "Afternoon 3 judged", "{label} 3 judged"]
+    expect tab.texts(css(".heat-map tbody th")) == labels + labels
+    cells = tab.texts(css(".heat-map tbody td"))
+    expect cells[..21].chunks(7).map(row => row.join("")) == ["011––––", "000––––", "001––––"]
+    expect cells[21..].chunks(4).map(row => row.join("")) == ["2000", "0000", "0010"]
+  })
 }
 
 test "a shorter period leaves out the days before it" with test_tabs {
