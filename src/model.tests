@@ -7,10 +7,12 @@ import server/scenarios { TestClient, kill, move_clock, start, wait }
 import ../share/period { Period }
 import ../share/ratings { Area }
 import ../share/tally { Tally }
+import ../share/timetable { plan }
 import ../share/verdicts { Outcome, Verdict }
 import ./check_in { found, open_store }
 import ./download { cells_in }
 import ./explanations
+import ./hours { set_hours }
 import ./inbox { thread_of }
 import ./main { play }
 import ./overview
@@ -31,6 +33,9 @@ data Filed { cashier: Int, poor: List<Area>, is_late: Bool, note: Text = "" }
 data Explained { cashier: Int, text: Text, is_unread: Bool = true }
 data Replied { text: Text, has_changed_since: Bool = false }
 
+// How the manager spelled the day's three shifts, from some day on.
+data Spelling { first_day: Int, names: List<Text> }
+
 // Shift 1 is a Monday morning, and is always reported on. `minute` counts from the open shift's
 // start.
 data Model {
@@ -40,11 +45,17 @@ data Model {
   places: Map<Int, Int> = Map(),
   explanations: Map<Int, Explained> = Map(),
   replies: Map<Int, Replied> = Map(),
+  spellings: List<Spelling> = [],
 }
 
 fn Model.minutes_into(self, shift: Int) -> Int { (@open - shift) * 480 + @minute }
 
 fn day_of(shift: Int) -> Int { (shift - 1) / 3 }
+
+fn Model.shift_name(self, shift: Int) -> Text {
+  spelling = @spellings.last_where(it => it.first_day <= day_of(shift))
+  spelling?.names[(shift - 1) % 3] else shift_names[(shift - 1) % 3]
+}
 
 fn Model.shifts_in(self, period: Period) -> List<Int> {
   List
@@ -127,11 +138,7 @@ fn Model.reply_cell(self, shift: Int) -> Text {
 // A shift's row in the download of `who`'s record, by a manager or by themselves.
 fn Model.row(self, shift: Int, who: Int, is_for_manager: Bool) -> List<Text> {
   sees_next = is_for_manager or @reports.has(shift)
-  var cells: List<Text> = [
-    "{march(day_of(shift) + 1)}",
-    shift_names[(shift - 1) % 3],
-    @status(shift),
-  ]
+  var cells: List<Text> = ["{march(day_of(shift) + 1)}", @shift_name(shift), @status(shift)]
   for area in Area.all {
     left = if sees_next { @rating(shift + 1, area) } else { "" }
     cells.append([@rating(shift, area), left, @verdict(shift, area)?.label else ""])
@@ -156,7 +163,7 @@ test "the server agrees with a plain model" (seed: u32) with scenarios {
     (meg, cashiers) = (open_store(), cashier_names.map(name => hired(name)))
     var model = Model {}, rng = random.new(seed)
     try_filing(edit model, cashiers, 0, some_areas(edit rng))
-    for _ in 0..68 + rng.below(204) { act(edit model, edit rng, meg, cashiers) }
+    for _ in 0..72 + rng.below(216) { act(edit model, edit rng, meg, cashiers) }
 
     kill()
     start([])
@@ -189,7 +196,7 @@ fn some_areas(edit rng: random.Rng) -> List<Area> {
 fn act(edit model: Model, edit rng: random.Rng, meg: TestClient, cashiers: [TestClient]) {
   (who, recent) = (rng.below(cashiers.size), model.open - rng.below(3))
   minute = minutes[rng.below(minutes.size)]
-  match rng.below(17) {
+  match rng.below(18) {
     0..=2 => {
       // Most arrive in time, so that plenty of shifts are judged.
       wait_until(
@@ -214,6 +221,7 @@ fn act(edit model: Model, edit rng: random.Rng, meg: TestClient, cashiers: [Test
       try_planning(edit model, meg, person, model.open - 1 + rng.below(5))
     }
     15 => fill_week(edit model, meg, day_of(model.open + 1) / 7 + rng.below(2))
+    16 => respell(edit model, edit rng, meg)
     else => answer_one(edit model, edit rng, meg, cashiers)
   }
 }
@@ -229,6 +237,19 @@ fn answer_one(edit model: Model, edit rng: random.Rng, meg: TestClient, cashiers
 
   writer = model.explanations[shift].cashier
   try_explaining(edit model, cashiers, writer, shift, "Reason {rng.below(2)}")
+}
+
+// Meg saves the same hours, with other capitals or spaces. They begin on the calendar's next day.
+fn respell(edit model: Model, edit rng: random.Rng, meg: TestClient) {
+  var names = List<Text>()
+  for name in shift_names {
+    ways: List<Text> = [name, name.upper_ascii(), "{name} ", "\u{a0}{name.lower_ascii()}"]
+    names.push(ways[rng.below(ways.size)])
+  }
+
+  set_hours(meg, "America/Sao_Paulo", [plan(names[0], 6), plan(names[1], 14), plan(names[2], 22)])
+  today = (6 * 60 + model.minutes_into(1)) / (24 * 60)
+  model.spellings.push(Spelling { first_day: today + 1, names })
 }
 
 fn wait_until(edit model: Model, shift: Int, minute: Int) {
@@ -343,10 +364,14 @@ fn compare_overview(model: Model, meg: TestClient, period: Period) {
     }
   }
 
-  named = shift_names.filter(name => judged.any(shift => shift_names[(shift - 1) % 3] == name))
-  expect shown.starts.map(row => row.shift_name) == named.map(name => Text(name))
-  for row in shown.starts {
-    own = judged.filter(shift => shift_names[(shift - 1) % 3] == row.shift_name)
+  by_turn = [0, 1, 2]
+    .map(turn => judged.filter(shift => (shift - 1) % 3 == turn))
+    .filter(own => not own.is_empty())
+  expect shown.starts.map(row => row.shift_name)
+    == by_turn.map(own => model.shift_name(own[own.size - 1]))
+  for i, row in shown.starts {
+    own = by_turn[i]
+    expect row.judged == own.size and row.total == model.times(own, :let_slip)
     expect row.by_area == Area.all.map(area => model.times(own, :let_slip, areas: [area]))
     for weekday, cell in row.by_weekday {
       on_day = own.filter(shift => day_of(shift) % 7 == weekday)
@@ -441,7 +466,7 @@ fn compare_log(model: Model, meg: TestClient) {
     expect entry.covered_for == if filer is not none and filer != planned { planned } else { none }
     expect entry.missed_by == if filer is none and shift < model.open { planned } else { none }
     expect entry.is_late == (model.reports.get(shift)?.is_late == true)
-    expect entry.shift.name == shift_names[(shift - 1) % 3]
+    expect entry.shift.name == model.shift_name(shift)
     expect entry.shift.day.weekday() == day_of(shift) % 7 + 1
     for area in Area.all {
       expect entry.outcome.handover()?.verdict(area) == model.verdict(shift, area)

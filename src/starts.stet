@@ -1,6 +1,7 @@
 // When problems start, by shift and by day of the week or area.
 part proofs/starts
 
+import unicode
 import ../share/ratings { Area }
 import ../share/verdicts { Handover }
 import ./schedule { Shift }
@@ -85,14 +86,28 @@ fn slips_on(shifts: [Judged], weekday: Int) -> Int? {
 
 // ## What the claims mean
 
-// Each shift's name has one row, which counts the shifts that have that name and no others.
+// Each shift's name has one row, which counts the shifts that have that name and no others. It's
+// spelled as on the latest of them.
 pub spec fn are_starts_of(rows: [Starts], judged: [Judged]) -> Bool {
-  has_every_name = every one in judged { rows.any(row => row.shift_name == one.shift.name) }
+  has_every_name = every one in judged { rows.any(row => is_same(row.shift_name, one.shift.name)) }
   has_no_repeats = every j in 0..rows.size {
-    every i in 0..j { rows[i].shift_name != rows[j].shift_name }
+    every i in 0..j { not is_same(rows[i].shift_name, rows[j].shift_name) }
   }
 
-  has_every_name and has_no_repeats and every row in rows { row.counts(judged) }
+  has_every_name and has_no_repeats and every row in rows {
+    row.counts(judged) and row.is_spelled_as_latest(judged)
+  }
+}
+
+// The roster takes these for one name.
+spec fn is_same(name: Str, other: Str) -> Bool { unicode.name_key(name) == unicode.name_key(other) }
+
+spec fn Starts.is_spelled_as_latest(self, judged: [Judged]) -> Bool {
+  any latest in judged {
+    latest.shift.name == @shift_name and every one in judged {
+      if is_same(one.shift.name, @shift_name) { one.shift.number <= latest.shift.number }
+    }
+  }
 }
 
 // There's another shift to compare it with, and each of them has fewer slips per judged shift.
@@ -103,7 +118,7 @@ spec fn stands_out(rows: [Starts], i: Int) -> Bool {
 }
 
 spec fn Starts.counts(self, judged: [Judged]) -> Bool {
-  @sums_up(judged.filter(one => one.shift.name == @shift_name))
+  @sums_up(judged.filter(one => is_same(one.shift.name, @shift_name)))
 }
 
 // Each slip is in the cell for its own weekday and the cell for its own area, and each heat map

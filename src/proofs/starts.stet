@@ -5,7 +5,7 @@ proof fn order_is_ignored(row: Starts, a: [Judged], b: [Judged]) {
   require is_permutation(a, b) and row.counts(a)
   claim row.counts(b)
 
-  permutation_filter(a, b, one => one.shift.name == row.shift_name)
+  permutation_filter(a, b, one => is_same(one.shift.name, row.shift_name))
 }
 
 proof fn cells_add_up(shifts: [Judged]) {
