@@ -55,6 +55,7 @@
 - A tally counts each area of each judged shift once, for that shift's own cashier. The heat maps
   add up to what was let slip.
 - An explanation never changes a verdict.
+- Changing only the capitals of a shift's name, or the spaces at its ends, changes no figure.
 
 ### Replies
 - No screen or download passes off a reply as the answer to words that were written after it.
@@ -101,9 +102,11 @@
 - The roster opens with the days before the store's date folded away, behind one button.
 - Filling a week copies who was on the week before, and not who filed. It fills only empty places
   that can still be changed, skips disabled people, and says how many it filled.
-- Shift names match whatever their capitals, both in filling a week and in a change of hours. The
-  manager is told how many places a change dropped. Until the first report is filed, even a place
-  whose shift has started follows the new hours, since nobody can have missed it.
+- Shift names match whatever their capitals or the spaces at their ends: in filling a week, in a
+  change of hours, in the heat maps and in "When problems start". Those last two spell a name as on
+  the latest of its shifts that was judged in the period.
+- The manager is told how many places a change of hours dropped. Until the first report is filed,
+  even a place whose shift has started follows the new hours, since nobody can have missed it.
 - If a change of hours leaves a shift so short that its report closes before it starts, its place is
   fixed from then on.
 - If two managers choose for one place, the later choice stands.

@@ -76,7 +76,7 @@ The server won't start on older rows in which a report or a place has no name or
 - The store's tally counts each area of each judged shift in the period once, under its own verdict.
 - A cashier's tally and repair rate count their own judged shifts and no others. Their record has each shift that they worked or missed in the period, once.
 - The overview counts each late report in the period once, in all and for its own cashier, even one with no judged shift. It counts each missed report once too, for the person who missed it.
-- Each slip is in the heat maps' cells for its own shift's name, weekday and area, and both maps add up to what was let slip. A shift is named as the worst just when there are others to compare, and it has more slips per judged shift than each of them. Both go by the name exactly as it was typed, so a shift counts as two if even its capitals or spaces were changed (REVIEWS.md).
+- Each slip is in the heat maps' cells for its own shift's name, weekday and area, and both maps add up to what was let slip. A shift is named as the worst just when there are others to compare, and it has more slips per judged shift than each of them. Names that the roster takes for the same have one row, which is spelled as on the latest of its judged shifts. That those are the names which differ only in capitals or in spaces at their ends is only tested.
 
 **Downloads** (src/download.stet)
 - Whoever can open a record can download it, and nobody else. A download is a query, so it can't change anything.

@@ -8,8 +8,9 @@ import ./schedule { Shift }
 
 pub data Judged { shift: Shift, cashier_id: Text, handover: Handover }
 
-// The problems that began on the shifts that have one name. `by_weekday` starts with Monday, and
-// has none for a day on which no such shift was judged. `by_area` is in the order of `Area.all`.
+// The problems that began on the shifts that have one name, whatever its capitals or the spaces at
+// its ends. `by_weekday` starts with Monday, and has none for a day on which no such shift was
+// judged. `by_area` is in the order of `Area.all`.
 pub data Starts {
   key shift_name: Text,
   judged: Int,
@@ -24,11 +25,20 @@ pub fn by_shift(judged: [Judged]) -> List<Starts> {
   claim result.sum(row => row.total) == judged.sum(times_slipped)
 
   in_order = judged.sorted_by(one => one.shift.starts)
-  by_name = in_order.group_by(one => one.shift.name)
-  rows = by_name.map(row_of)
+  by_name = in_order.group_by(one => unicode.name_key(one.shift.name))
+  rows = by_name.map((_, shifts) => row_of(shifts))
+  prove every i, row in rows {
+    unicode.name_key(row.shift_name) == by_name.entry_list()[i].key
+  }
+
+  prove every one in in_order { rows.any(row => is_same(row.shift_name, one.shift.name)) }
   prove every row in rows { row.counts(in_order) }
-  prove every row in rows { row.counts(judged) } by { order_is_ignored(row, in_order, judged) }
-  proof sum_by_groups(in_order, one => one.shift.name, by_name, times_slipped)
+  prove every row in rows { row.is_spelled_as_latest(in_order) }
+  prove every row in rows { row.counts(judged) and row.is_spelled_as_latest(judged) } by {
+    order_is_ignored(row, in_order, judged)
+  }
+
+  proof sum_by_groups(in_order, one => unicode.name_key(one.shift.name), by_name, times_slipped)
   prove rows.sum(row => row.total)
     == by_name.entry_list().sum(entry => entry.value.sum(times_slipped))
   rows
@@ -57,12 +67,17 @@ fn Starts.slips_more_than(self, other: Starts) -> Bool {
   @total * other.judged > other.total * @judged
 }
 
-fn row_of(shift_name: Text, shifts: List<Judged>) -> Starts {
-  claim result.shift_name == shift_name and result.sums_up(shifts)
+fn row_of(shifts: List<Judged>) -> Starts {
+  claim result.sums_up(shifts)
+  claim any latest in shifts {
+    latest.shift.name == result.shift_name
+      and every one in shifts { one.shift.number <= latest.shift.number }
+  }
 
+  latest = shifts.max_by(one => one.shift.number) else panic("a name has at least one shift")
   proof cells_add_up(shifts)
   Starts {
-    shift_name,
+    shift_name: latest.shift.name,
     judged: shifts.size,
     total: slips(shifts),
     by_weekday: List.filled_by(7, i => slips_on(shifts, i + 1)),
@@ -94,9 +109,9 @@ pub spec fn are_starts_of(rows: [Starts], judged: [Judged]) -> Bool {
     every i in 0..j { not is_same(rows[i].shift_name, rows[j].shift_name) }
   }
 
-  has_every_name and has_no_repeats and every row in rows {
-    row.counts(judged) and row.is_spelled_as_latest(judged)
-  }
+  has_every_name
+    and has_no_repeats
+    and every row in rows { row.counts(judged) and row.is_spelled_as_latest(judged) }
 }
 
 // The roster takes these for one name.

@@ -2,8 +2,8 @@
 part of starts
 
 proof fn order_is_ignored(row: Starts, a: [Judged], b: [Judged]) {
-  require is_permutation(a, b) and row.counts(a)
-  claim row.counts(b)
+  require is_permutation(a, b) and row.counts(a) and row.is_spelled_as_latest(a)
+  claim row.counts(b) and row.is_spelled_as_latest(b)
 
   permutation_filter(a, b, one => is_same(one.shift.name, row.shift_name))
 }
