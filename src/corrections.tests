@@ -1,0 +1,67 @@
+// What a shift's screen says of a corrected report. Each scene corrects Bo's, for Monday afternoon.
+import calls { Edit }
+import test_tabs { css }
+import server/scenarios { TestClient }
+import ../share/ratings { Findings }
+import ./check_in { arrive, found }
+import ./main { play }
+import ./roster { first_morning, wait_for }
+import ./shifts { plain_texts }
+
+with scenarios
+
+fn correct_to(bo: TestClient, findings: Findings) {
+  was = bo.send(Server.shifts.sheet(2)).arrival?.findings else panic("he hasn't filed")
+  _ = bo.send(Server.check_in.correct(2, Edit.of(was, findings)))
+}
+
+test "a change of rating keeps its own time when a note is added later" with test_tabs {
+  play(() => {
+    crew = first_morning()
+    wait_for(1, 14, minute: 10)
+    arrive(crew.bo, [])
+    wait_for(1, 14, minute: 20)
+    correct_to(crew.bo, found([:coffee]))
+    wait_for(1, 21)
+    correct_to(crew.bo, found([:coffee], note: "The pot was cold"))
+
+    for reader in [crew.meg, crew.ann] {
+      tab = reader.open_tab("/shifts/1")
+      expect plain_texts(tab, ".report .alert") == [
+        "A rating was last changed at 2:20 PM. Coffee station: first rated fine. Last corrected at 9:00 PM. The note was added.",
+      ]
+      expect tab.texts(css(".report .badge")) == ["Locked"]
+      expect tab.texts(css(".tile strong")) == ["Kept up", "Let slip", "Fixed", "Kept up"]
+    }
+  })
+}
+
+test "a note alone isn't said to have changed a rating" with test_tabs {
+  play(() => {
+    crew = first_morning()
+    wait_for(1, 14, minute: 10)
+    arrive(crew.bo, [])
+    wait_for(1, 21)
+    correct_to(crew.bo, found([], note: "All good"))
+    expect plain_texts(crew.meg.open_tab("/shifts/1"), ".report .alert")
+      == ["Corrected at 9:00 PM. The note was added."]
+  })
+}
+
+test "a rating that was put back is still shown as what made a report late" with test_tabs {
+  play(() => {
+    crew = first_morning()
+    wait_for(1, 14)
+    arrive(crew.bo, [])
+    wait_for(1, 16)
+    correct_to(crew.bo, found([:coffee]))
+    wait_for(1, 17)
+    correct_to(crew.bo, found([], note: "My mistake"))
+
+    tab = crew.meg.open_tab("/shifts/2")
+    expect tab.texts(css(".report .badge")) == ["Late"]
+    expect plain_texts(tab, ".report .alert") == [
+      "A rating was last changed at 5:00 PM. The ratings are back to what they first were. The note was added.",
+    ]
+  })
+}
