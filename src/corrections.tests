@@ -65,3 +65,43 @@ test "a rating that was put back is still shown as what made a report late" with
     ]
   })
 }
+
+type Change = rating | note | both
+
+// The first is on time and the others are late. Making the same change again puts it back.
+test "after any three corrections, the screen gives the times of the last one and the last rating"
+    with test_tabs {
+  set_time_limit(5m)
+  changes = [1, 2, 3].map(_ => each(Change.rating, :note, :both))
+  play(() => {
+    crew = first_morning()
+    wait_for(1, 14)
+    arrive(crew.bo, [])
+    var is_poor = false, has_note = false, last_rerated: Text? = none
+    for i, change in changes {
+      wait_for(1, 14 + i, minute: 20)
+      at = "at {2 + i}:20 PM"
+      if change is :rating | :both {
+        is_poor = not is_poor
+        last_rerated = at
+      }
+
+      if change is :note | :both { has_note = not has_note }
+      correct_to(
+        crew.bo,
+        found(if is_poor { [:coffee] } else { [] }, note: if has_note { "Hm" } else { "" }),
+      )
+
+      tab = crew.ann.open_tab("/shifts/1")
+      said = plain_texts(tab, ".report .alert").join("")
+      tab.close()
+      expect said.contains(at)
+      if last_rerated is some(then) {
+        expect said.contains("A rating was last changed {then}.")
+        expect said.contains("The ratings are back") == not is_poor
+      } else {
+        expect not said.contains("rat")
+      }
+    }
+  })
+}
