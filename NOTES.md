@@ -18,6 +18,8 @@
   that's been set back.
 - Only its cashier can correct a report. What they first said, and when they last changed it, stay
   on record.
+- Once a rating has been changed, even if it was put back, the report says so, with the time of the
+  latest such change. A correction to the note alone never moves that time, and none is made up.
 - A report locks when the next cashier files theirs. Nobody can change it then, even a manager.
 - A report is never removed or handed to someone else, and its cashier's name is kept. Someone who
   filed the wrong shift's report can only explain that.
@@ -138,6 +140,9 @@
 - An unjudged shift says why. If it has two reasons, it gives the one about its own report.
 - A report that was saved before changes of rating were dated is late if it was filed late, or if
   its last correction was late and its ratings differ from those first filed.
+- Such a report, if its ratings differ, says that one was changed and that the time wasn't recorded,
+  even after its note is corrected. If they don't differ, it says nothing of a change of rating.
+- A report gives the time of its last correction too, if that isn't its last change of rating.
 - A problem that a late report found first began "during or before" that report's shift.
 - A shift's verdicts can change until the report after it has locked, and the shift says so.
 - New hours begin on the next day, or a day later if that day's first report would be open already,

@@ -34,6 +34,7 @@ All of these rules rely on the store's calendar, which is only tested: each shif
 - Whoever filed a report can't file the very next one until that shift is half an hour old, or its report closes within 15 minutes. Until then, if someone is on the shift, only they can file it.
 - Only a manager can change a place on the roster. From the store's first report on, nobody can once its shift has started or has a report.
 - A report keeps the time of its filing or its latest change of rating, which is what makes it late. A change to the note alone doesn't move that time, and nothing moves it back.
+- Once a rating is changed, even back again, the report keeps that fact and the time of the latest such change. A change to the note alone doesn't add, move or remove them.
 - Only its cashier can correct a report, and nobody can once a later one is filed. It's never removed, and what it first said stays.
 - Only a shift's cashier can explain it. If its report is missing, only the person who was on it can. Only a manager can reply, set the hours or change a name.
 - Someone who has reports or places has a name, and keeps it. That every account has a name is only tested, and checked whenever a report is filed or a place is moved.
@@ -67,6 +68,7 @@ The server won't start on older rows in which a report or a place has no name or
 - A shift is judged just when it and the very next shift have reports, and neither is late. Its verdicts come from those two, whatever the roster says. NOTES.md says when a report from an older release counts as late.
 - An unjudged shift is given a true reason. If it has two, that's the one about its own report. A report isn't called missing while it can still be filed.
 - A shift's own screen, the log, a record, the inbox and the overview all get the same verdicts or reason for it.
+- A report whose ratings differ from its first, or that a correction made late, is always shown as having had a rating changed, with the time that it holds for that. The wording, and which time is read from an older release's report, are only tested.
 - A shift that has a report opens for its cashier and every manager, whatever the server's clock says. A cashier who opens a shift that has none is sent no report.
 - A problem is traced through an unbroken run of poor ratings, to a shift that was judged to have let it slip, and that shift's cashier is the one who's named. It's untraced just when the shift before that run is unjudged. The reason that's shown for that is only tested.
 - It's "fixed" just when the report after it found the area fine, "lost track" just when that report is missing, and otherwise "still poor". Someone is named for the repair just when their shift was judged to have made it.

@@ -136,13 +136,13 @@ test "a late change of rating leaves both sides unjudged, even if it's put back"
     expect tab.texts(css(".report .badge")) == ["Late", "Locked"]
     if is_put_back {
       expect plain_texts(tab, ".report .alert")
-        == ["Corrected at 9:05 PM. It's back to what it first said."]
+        == ["A rating was last changed at 9:05 PM. The ratings are back to what they first were."]
       tab.visit("/overview")
       expect tab.texts(css(".origin"))
         == ["Untraced: there's a late report before Mon, Mar 1 · Night"]
     } else {
       expect plain_texts(tab, ".report .alert")
-        == ["Corrected at 9:00 PM. Trash: first rated fine."]
+        == ["A rating was last changed at 9:00 PM. Trash: first rated fine."]
     }
   })
 }

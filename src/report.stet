@@ -10,8 +10,17 @@ pub data Report {
   correction: Correction? = none,
 }
 
-// `rated_at` is for `Report.rated_at`. Corrections that were saved before it was kept have none.
-pub data Correction { made_at: Moment, findings: Findings, rated_at: Moment? = none }
+// The last two are for the methods of those names. Corrections that were saved before they were
+// kept have none.
+pub data Correction {
+  made_at: Moment,
+  findings: Findings,
+  rated_at: Moment? = none,
+  rerating: Rerating? = none,
+}
+
+// The latest change of rating. An older report may not hold its time.
+pub data Rerating { made_at: Moment? }
 
 // What the report says now.
 pub fn Report.findings(self) -> Findings {
@@ -40,11 +49,35 @@ pub fn Report.rated_at(self) -> Moment {
   max(@filed_at, latest.rated_at else if differs { latest.made_at } else { @filed_at })
 }
 
+// This is none if no rating is known to have changed. Unlike `rated_at`, it never guesses a time.
+pub fn Report.rerating(self) -> Rerating? {
+  // A report can't differ in a rating, or be made late by a correction, without saying so.
+  claim if @findings().ratings != @first_findings.ratings or @rated_at() > @filed_at {
+    result is not none
+  }
+
+  // The time of a correction that may have changed only the note is never given for it.
+  claim if result?.made_at is some(time) {
+    @correction?.rerating?.made_at == time or @correction?.rated_at == time
+  }
+
+  latest = try @correction
+  if latest.rerating is some(saved) { return saved }
+  if latest.rated_at is some(made_at) and made_at > @filed_at { return Rerating { made_at } }
+  if latest.findings.ratings == @first_findings.ratings { none } else { Rerating { made_at: none } }
+}
+
 pub fn Report.corrected(self, findings: Findings, now: Moment) -> Report {
   // A clock that's been set back mustn't make a late report punctual again.
   is_rerated = findings.ratings != @findings().ratings
   rated_at = if is_rerated { max(@rated_at(), now) } else { @rated_at() }
-  Report { ..self, correction: Correction { made_at: now, findings, rated_at } }
+  rerating = if is_rerated {
+    some(Rerating { made_at: max(@rerating()?.made_at else now, now) })
+  } else {
+    @rerating()
+  }
+
+  Report { ..self, correction: Correction { made_at: now, findings, rated_at, rerating } }
 }
 
 pub data ReportIndexes { cashier: store.Index<Text> }

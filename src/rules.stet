@@ -76,6 +76,10 @@ pub State is saved_state.Stored {
     kept_dated = tx.keeps_rule("a report is as late as its latest change of rating", dated)
     proved require kept_dated
 
+    shown = shows_each_rerating(before, after, tx)
+    kept_shown = tx.keeps_rule("a report says when a rating was last changed", shown)
+    proved require kept_shown
+
     own_report = reports.all_old_rows(before.reports, filed => filed.cashier_id == tx.user_id)
     kept_own_report = tx.keeps_rule("only its cashier can correct a report", own_report)
     proved require kept_own_report
@@ -226,6 +230,20 @@ fn dates_each_rating(before: State, after: State, tx: saved_state.Tx) -> Bool {
       saved.rated_at() == was.rated_at()
     } else {
       saved.rated_at() == max(was.rated_at(), tx.now)
+    }
+  })
+}
+
+// A change of rating is dated now, unless the clock is behind an earlier one. Nothing else gives a
+// report such a time, moves it or takes it away.
+fn shows_each_rerating(before: State, after: State, tx: saved_state.Tx) -> Bool {
+  after.reports.all_changes(before.reports, (_, old_report, new_report) => {
+    saved = new_report else return true
+    was = old_report else return saved.rerating() is none
+    if saved.findings().ratings == was.findings().ratings {
+      saved.rerating() == was.rerating()
+    } else {
+      saved.rerating()?.made_at == max(was.rerating()?.made_at else tx.now, tx.now)
     }
   })
 }

@@ -5,7 +5,7 @@ import time
 import server/password_reset
 import ../share/ratings { Area }
 import ./check_in { found }
-import ./report { Correction }
+import ./report { Correction, Rerating }
 
 // The time is the start of shift 3.
 const now = Moment.epoch() + 22h
@@ -19,7 +19,7 @@ fn report_by(cashier_id: Str, poor: [Area] = []) -> Report {
 }
 
 fn corrected(cashier_id: Str, made_at: Moment = now) -> Report {
-  Report { ..report_by(cashier_id), correction: Correction { made_at, findings: found([:trash]) } }
+  report_by(cashier_id).corrected(found([:trash]), made_at)
 }
 
 // Ann worked shift 1, and Bo worked shift 2 and has explained it.
@@ -224,6 +224,25 @@ test "a report is as late as its latest change of rating" {
   earlier.reports.put(2, filed.corrected(found([:trash]), now - 1h))
   undone = Report { ..filed, correction: Correction { made_at: now, findings: found([]) } }
   expect broken_from(earlier, "bo", db => db.reports.put(2, undone)) == rule
+}
+
+test "a report says when a rating was last changed" {
+  var earlier = sample_state()
+  filed = Report { ..report_by("bo"), filed_at: now - 8h }.corrected(found([:trash]), now - 1h)
+  earlier.reports.put(2, filed)
+  (poor, wrong_time): (List<Area>, Moment?) =
+    each(([:trash], some(now)), ([:trash], none), ([], some(now - 1h)), ([], none))
+  honest = filed.corrected(found(poor, note: "Hm"), now)
+  expect broken_from(earlier, "bo", db => db.reports.put(2, honest)) is none
+
+  misdated = Report {
+    ..honest,
+    correction: honest.correction.map(
+      it => Correction { ..it, rerating: Rerating { made_at: wrong_time } }
+    ),
+  }
+  expect broken_from(earlier, "bo", db => db.reports.put(2, misdated))
+    == "a report says when a rating was last changed"
 }
 
 test "only its cashier can correct a report" {

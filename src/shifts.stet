@@ -8,7 +8,9 @@ import ./report { Report }
 import ./schedule { Schedule, Shift }
 import ./state { State }
 
-pub data Amendment { made: LocalTime, was: Findings }
+// `made` is the time of the last correction, and `rerated` that of the last change of rating, if
+// the report holds it.
+pub data Amendment { made: LocalTime, was: Findings, is_rerated: Bool, rerated: LocalTime? }
 
 // A report as it's shown. `cashier` is none if the reader may not know who filed it.
 pub data Filing {
@@ -76,6 +78,9 @@ export query sheet(user: User, db: State, now: Now, number: Int) -> Sheet {
 
 fn filing(db: State, user: User, schedule: Schedule, number: Int, filed: Report) -> Filing {
   claim result.is_locked == db.has_later_report(number)
+  claim (result.amendment?.is_rerated == true) == (filed.rerating() is not none)
+  claim result.amendment?.rerated
+    == (filed.rerating()?.made_at).map(moment => schedule.clock(number, moment))
 
   Filing {
     cashier: db.name_for(user, filed.cashier_id),
@@ -86,6 +91,8 @@ fn filing(db: State, user: User, schedule: Schedule, number: Int, filed: Report)
     amendment: filed.correction.map(correction => Amendment {
       made: schedule.clock(number, correction.made_at),
       was: filed.first_findings,
+      is_rerated: filed.rerating() is not none,
+      rerated: (filed.rerating()?.made_at).map(moment => schedule.clock(number, moment)),
     }),
   }
 }

@@ -51,7 +51,7 @@ test "a correction changes the verdict before it, and shows what was first said"
     bos.click("Save correction")
     expect becomes_true(5s, () => anns.is_visible("Let slip"))
     expect plain_texts(anns, ".report .alert")
-      == ["Corrected at 2:00 PM. Coffee station: first rated fine."]
+      == ["A rating was last changed at 2:00 PM. Coffee station: first rated fine."]
   })
 }
 

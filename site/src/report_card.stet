@@ -30,9 +30,7 @@ pub view ReportCard(
       <p class="muted">"Filed{by} {clock_text(filed.filed, day, this_year)}"</p>
       if not filed.findings.note.is_blank() { <p class="quote">{filed.findings.note}</p> }
       if filed.amendment is some(amendment) {
-        <p class="alert warning">
-          "Corrected {clock_text(amendment.made, day, this_year)}. {changes(amendment, filed.findings)}"
-        </p>
+        <p class="alert warning">{changes(amendment, filed.findings, day, this_year)}</p>
       }
     } else {
       <p class="muted">"Not filed"</p>
@@ -41,19 +39,38 @@ pub view ReportCard(
   </article>
 }
 
-fn changes(amendment: Amendment, now: Findings) -> Text {
+fn changes(amendment: Amendment, now: Findings, day: time.Date, this_year: Int?) -> Text {
+  (was, made) = (amendment.was, clock_text(amendment.made, day, this_year))
+  if not amendment.is_rerated {
+    return "Corrected {made}. {note_change(was, now) else "It's back to what it first said."}"
+  }
+
   var sentences = List<Text>()
+  if amendment.rerated is some(when) {
+    sentences.push("A rating was last changed {clock_text(when, day, this_year)}.")
+  } else {
+    sentences.push("A rating was changed, but the time wasn't recorded.")
+  }
+
+  if was.ratings == now.ratings {
+    sentences.push("The ratings are back to what they first were.")
+  }
+
   for area in Area.all {
-    was = amendment.was.ratings.for_area(area)
-    if was != now.ratings.for_area(area) { sentences.push("{area.label}: first rated {was.name}.") }
+    first = was.ratings.for_area(area)
+    if first != now.ratings.for_area(area) {
+      sentences.push("{area.label}: first rated {first.name}.")
+    }
   }
 
-  if amendment.was.note != now.note {
-    note = amendment.was.note
-    sentences.push(if note.is_blank() { "The note was added." } else { "The note said “{note}”" })
-  }
+  if amendment.rerated != amendment.made { sentences.push("Last corrected {made}.") }
+  if note_change(was, now) is some(sentence) { sentences.push(sentence) }
+  sentences.join(" ")
+}
 
-  if sentences.is_empty() { "It's back to what it first said." } else { sentences.join(" ") }
+fn note_change(was: Findings, now: Findings) -> Text? {
+  if was.note == now.note { return none }
+  if was.note.is_blank() { "The note was added." } else { "The note said “{was.note}”" }
 }
 
 pub view CorrectButton(shift: Int, filing: Filing, is_past_first_hour: Bool) {

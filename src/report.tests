@@ -1,0 +1,31 @@
+import ../share/ratings { Area }
+import ./check_in { found }
+
+fn at(hour: Int) -> Moment { Moment.epoch() + 1h * hour }
+
+fn filed_at_two() -> Report { Report { cashier_id: "bo", filed_at: at(14), first_findings: found([]) } }
+
+// The oldest reports have no `rated_at`. Later ones have it, but no `rerating`.
+test "an older report gives the time of a change of rating only if it holds one" {
+  (poor, rated_at, shown): (List<Area>, Moment?, Rerating?) = each(
+    ([:trash], none, some(Rerating { made_at: none })),
+    ([], none, none),
+    ([:trash], some(at(16)), some(Rerating { made_at: at(16) })),
+    ([], some(at(16)), some(Rerating { made_at: at(16) })),
+    ([], some(at(14)), none),
+    ([:trash], some(at(14)), some(Rerating { made_at: none })),  // The clock was set back.
+  )
+  correction = Correction { made_at: at(20), findings: found(poor, note: "Hm"), rated_at }
+  older = Report { ..filed_at_two(), correction }
+  expect older.rerating() == shown
+
+  // A new note doesn't give it a time, and a new rating does.
+  expect older.corrected(found(poor, note: "More"), at(21)).rerating() == shown
+  expect older.corrected(found([:coffee]), at(21)).rerating()?.made_at == at(21)
+}
+
+test "a rating that's changed and put back is on record, even if the clock is behind the filing" {
+  now = at(each(13, 14))
+  undone = filed_at_two().corrected(found([:trash]), now).corrected(found([]), now)
+  expect undone.rerating()?.made_at == now
+}
