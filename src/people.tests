@@ -11,7 +11,7 @@ import ./records { take_over, three_days }
 import ./reset
 import ./roles { Role }
 import ./overview
-import ./roster { put_on }
+import ./roster { first_morning, put_on }
 
 // Returns someone whom the manager has invited, and who has chosen a password.
 pub fn hired(name: Str, role: Role = :cashier) -> TestClient {
@@ -148,6 +148,27 @@ test "nobody is given another's name, even one who is disabled or only invited" 
 
     meg.send(Server.people.withdraw(id_of(meg, "Sam K")))
     expect meg.send(Server.people.rename(bo, Edit.of("BO", "Sam K"))) == "Sam K"
+  })
+}
+
+test "a name is refused if only its blank space, or what doesn't show, sets it apart"
+    with scenarios {
+  play(() => {
+    meg = first_morning().meg
+    (ann, bo) = (id_of(meg, "Ann"), id_of(meg, "Bo"))
+    _ = meg.send(Server.people.rename(ann, Edit.of("Ann", "Sam Lee")))
+    for name in ["Sam  Lee", "Sam\tLee", "Sam\u{a0}Lee", "Cy\u{200b}"] {
+      expect meg.send(Server.people.rename(bo, Edit.of("Bo", name))) fails e
+        and e.message == name_taken
+      expect meg.send(Server.people.invite(name, "new@example.com", :cashier)) fails e
+        and e.message == name_taken
+    }
+
+    _ = meg.send(Server.people.rename(bo, Edit.of("Bo", "SamLee")))
+    meg.send(Server.people.invite("Sam Lee Jr", "new@example.com", :cashier))
+    _ = meg.send(Server.people.rename(ann, Edit.of("Sam Lee", "Sam  Lee")))
+    expect meg.send(Server.people.list()).map(person => person.name).sorted()
+      == ["Cy", "Manager", "Sam  Lee", "Sam Lee Jr", "SamLee"]
   })
 }
 
