@@ -1,7 +1,8 @@
-// Rows as an older release saved them.
+import random
 
 const noon = Moment.epoch() + 12h
 
+// An older release saved no `was_reply_outdated`.
 test "an older reply is outdated if its explanation has changed since, read or not" {
   (revision, written_at, revision_read, is_outdated) = each(
     (1, noon - 1h, 1, false),
@@ -16,4 +17,59 @@ test "an older reply is outdated if its explanation has changed since, read or n
   explanation = Explanation { text: "A film", written_at, revision }
   expect Reading { revision: revision_read, reply }.is_reply_outdated(explanation) == is_outdated
   expect not Reading { revision: revision_read, reply: none }.is_reply_outdated(explanation)
+}
+
+// ## Names
+
+const blanks = " \t\n\r\u{85}\u{a0}\u{1680}\u{2003}\u{200a}\u{2028}\u{202f}\u{205f}\u{2800}\u{3000}"
+const unseen = "\u{0}\u{7f}\u{ad}\u{34f}\u{200b}\u{200d}\u{200e}\u{2060}\u{3164}\u{fe0f}\u{feff}\u{fff9}\u{fffc}\u{e0041}"
+
+fn any_of(chars: Str, edit rng: random.Rng) -> Text {
+  all = chars.chars.list()
+  "{all[rng.below(all.size)]}"
+}
+
+// Types a name another way that reads the same. Each space becomes a run of blanks.
+fn disguised(name: Str, edit rng: random.Rng) -> Text {
+  var typed = ""
+  for c in " {name} ".chars {
+    if rng.below(3) == 0 { typed += any_of(unseen, edit rng) }
+    if c != ' ' {
+      typed.push_char(if rng.below(2) == 0 { unicode.upper_char(c) } else { c })
+      continue
+    }
+
+    typed += any_of(blanks, edit rng)
+    for _ in 0..rng.below(3) { typed += any_of("{blanks}{unseen}", edit rng) }
+  }
+
+  typed
+}
+
+// Each of these reads differently from the others.
+const plain_names: [Str] = [
+  "sam lee",
+  "samlee",
+  "sam le e",
+  "sam-lee",
+  "zoe",
+  "zoe\u{308}",
+  "李 明",
+]
+
+test "however two names are typed, the second is refused just if they read the same" (seed: u32) {
+  var rng = random.new(seed)
+  for first in plain_names {
+    for second in plain_names {
+      var db = State {}
+      db.set_name("ann", disguised(first, edit rng))
+      typed = disguised(second, edit rng)
+      if first == second {
+        expect db.set_name("bo", typed) fails e and e.kind is :invalid
+      } else {
+        expect db.set_name("bo", typed) succeeds
+        expect db.names.get("bo") == typed
+      }
+    }
+  }
 }
