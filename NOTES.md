@@ -177,6 +177,7 @@
   mustn't show that there's an explanation.
 - Someone whose account is disabled keeps their record.
 - An invitation from before senders were recorded stays until it expires, or is sent again.
-- An invitation or a renaming can't give someone another person's name, ignoring capitals and spaces
-  at the ends. Disabled and invited people count. Names that are shared already may stay, and each
-  manager that the server's settings add is called "Manager" until they're renamed.
+- An invitation or a renaming can't give someone another person's name, ignoring capitals, spaces
+  at the ends and characters that don't show, and counting any run of blank space as one space.
+  Disabled and invited people count. Names are saved as typed. Those that are shared already may
+  stay, and each manager that the server's settings add is called "Manager" until they're renamed.

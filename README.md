@@ -13,6 +13,7 @@ NOTES.md has the rules.
 - **A late report spares its own cashier a verdict.** It judges nobody, so someone who expects a bad one can file or change a rating late, which also costs the shift before its verdicts. The overview shows how many late reports each cashier has.
 - **A report is only missed if someone was on its shift.** An empty place names nobody, and can't be filled in afterwards. Someone who is covered has missed nothing, however often that happens.
 - **A download is made in memory.** Ten years of four shifts a day in one record, all explained and answered at length, made 57 MB in a quarter of a second. One of 134 MB was refused for its size, and a shorter period still worked.
+- **Two people's names can still look alike** if one borrows a letter from another alphabet, such as a Cyrillic "а" for a Latin "a". Only differences of capitals, blank space and characters that don't show are caught.
 - **Removing a manager doesn't remove anyone who has already accepted their invitation,** so look through People when you do.
 
 ## Starting it

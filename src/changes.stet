@@ -8,9 +8,9 @@ pub fn State.set_name(edit self, id: Str, name: UserName) {
     == (not (old self).is_named(id, name) and any other: Text { (old self).is_named(other, name) })
   claim if succeeds { @names.row(id) == name }
 
-  wanted = unicode.name_key(name)
-  is_theirs = @names.get(id) is some(own) and unicode.name_key(own) == wanted
-  if not is_theirs and @names.all().values().any(other => unicode.name_key(other) == wanted) {
+  wanted = name_as_read(name)
+  is_theirs = @names.get(id) is some(own) and name_as_read(own) == wanted
+  if not is_theirs and @names.all().values().any(other => name_as_read(other) == wanted) {
     fail calls.invalid(
       "Someone else has that name, and their shifts would be mixed up. Try adding an initial.",
       field: "name",

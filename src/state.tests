@@ -73,3 +73,11 @@ test "however two names are typed, the second is refused just if they read the s
     }
   }
 }
+
+test "names that an older release told apart may stay, but nobody else can take them" {
+  var db = State {}
+  db.names.put("ann", "Sam Lee")
+  db.names.put("bo", "Sam  Lee")
+  expect db.set_name("bo", "Sam  Lee") succeeds
+  expect db.set_name("cy", "Sam   Lee") fails e and e.kind is :invalid
+}

@@ -52,9 +52,9 @@ pub spec fn State.has_hours_by(self, shift: Int) -> Bool {
   any first: Int { first <= shift and @hours.row(first) is not none }
 }
 
-// Someone has this name, apart from its capitals and any spaces at its ends.
+// Someone has this name, or one that reads the same.
 pub spec fn State.is_named(self, id: Str, name: Str) -> Bool {
-  @names.row(id) is some(saved) and unicode.name_key(saved) == unicode.name_key(name)
+  @names.row(id) is some(saved) and name_as_read(saved) == name_as_read(name)
 }
 
 pub spec fn State.cashier_name(self, shift: Int) -> Text? {
