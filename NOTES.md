@@ -1,9 +1,7 @@
 # Notes
 
 ## Open questions
-- Should a cashier's own download name whom they covered and the next cashier, and say how a shift
-  that they missed was left? The columns are asked for, but a cashier is never told those things. So
-  for now those cells are empty for them, and a manager's download has them.
+None.
 
 ## Rules that always hold
 ### Reports

@@ -1,5 +1,7 @@
 # Reviews
 
+Bugs 1, 2, 5 and 6 below have since been fixed, and so has the reply beside words that it didn't answer. The owner has decided that a cashier's own download stays as it is. The other findings stand.
+
 ## 2027-01-09, after "Download a record as a spreadsheet"
 
 I read the server, the page and the claims, and played scenes on the real page and server: changes of hours and clocks, two managers on one explanation, a demotion or a sign-out with a screen open, lost and late calls on the roster, odd addresses and names, 120 days in one record, and some thirty odd texts in a download. On the built server I had three cashiers file twice at once, killed and restarted it, asked for files as a stranger and as another cashier, and saved them in Chromium. I found no wrong verdict, no lost data and no leak. No spreadsheet was at hand, so I only read the files.
