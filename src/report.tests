@@ -3,7 +3,9 @@ import ./check_in { found }
 
 fn at(hour: Int) -> Moment { Moment.epoch() + 1h * hour }
 
-fn filed_at_two() -> Report { Report { cashier_id: "bo", filed_at: at(14), first_findings: found([]) } }
+fn filed_at_two() -> Report {
+  Report { cashier_id: "bo", filed_at: at(14), first_findings: found([]) }
+}
 
 // The oldest reports have no `rated_at`. Later ones have it, but no `rerating`.
 test "an older report gives the time of a change of rating only if it holds one" {

@@ -237,10 +237,12 @@ test "a report says when a rating was last changed" {
 
   misdated = Report {
     ..honest,
-    correction: honest.correction.map(
-      it => Correction { ..it, rerating: Rerating { made_at: wrong_time } }
-    ),
+    correction: honest.correction.map(it => Correction {
+      ..it,
+      rerating: Rerating { made_at: wrong_time },
+    }),
   }
+
   expect broken_from(earlier, "bo", db => db.reports.put(2, misdated))
     == "a report says when a rating was last changed"
 }

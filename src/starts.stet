@@ -36,6 +36,7 @@ pub fn by_shift(judged: [Judged]) -> List<Starts> {
   prove every row in rows { row.is_spelled_as_latest(in_order) }
   prove every row in rows { row.counts(judged) and row.is_spelled_as_latest(judged) } by {
     order_is_ignored(row, in_order, judged)
+    latest_ignores_order(row, in_order, judged)
   }
 
   proof sum_by_groups(in_order, one => unicode.name_key(one.shift.name), by_name, times_slipped)

@@ -2,10 +2,15 @@
 part of starts
 
 proof fn order_is_ignored(row: Starts, a: [Judged], b: [Judged]) {
-  require is_permutation(a, b) and row.counts(a) and row.is_spelled_as_latest(a)
-  claim row.counts(b) and row.is_spelled_as_latest(b)
+  require is_permutation(a, b) and row.counts(a)
+  claim row.counts(b)
 
   permutation_filter(a, b, one => is_same(one.shift.name, row.shift_name))
+}
+
+proof fn latest_ignores_order(row: Starts, a: [Judged], b: [Judged]) {
+  require is_permutation(a, b) and row.is_spelled_as_latest(a)
+  claim row.is_spelled_as_latest(b)
 }
 
 proof fn cells_add_up(shifts: [Judged]) {
