@@ -88,6 +88,18 @@ test "checking in says that the reply on your last shift was to an earlier versi
   })
 }
 
+test "on a phone, that badge fits a record's row" with test_tabs {
+  play(() => {
+    crew = first_morning()
+    explain_as(crew.ann, 1, "Delivery came")
+    answer(crew.meg, "That's excused")
+    explain_as(crew.ann, 1, "I left early for a film", was: "Delivery came")
+    tab = crew.ann.open_tab("/record")
+    tab.resize(360, 900)
+    expect not tab.overflows_horizontally(css("div:has(> table), td"))
+  })
+}
+
 // The clock jumps both ways, since the order of events mustn't be read from their times.
 test "whatever happens, a reply is marked just if the words have changed since it was sent" (
   seed: u32,

@@ -34,7 +34,7 @@ pub view AreaVerdict(area: Area, verdict: Verdict) {
 }
 
 pub view RepliedBadge(is_outdated: Bool) {
-  <span class="badge primary">
+  <span class="badge primary replied">
     {if is_outdated { "Manager replied to an earlier version" } else { "Manager replied" }}
   </span>
 }

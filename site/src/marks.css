@@ -1,0 +1,1 @@
+.badge.replied { height: auto; white-space: normal }
