@@ -140,6 +140,8 @@ None.
   its last correction was late and its ratings differ from those first filed.
 - Such a report, if its ratings differ, says that one was changed and that the time wasn't recorded,
   even after its note is corrected. If they don't differ, it says nothing of a change of rating.
+  But if an earlier release saved a later note on it, it holds the correction before that note as its
+  change of rating, and gives that time.
 - A report gives the time of its last correction too, if that isn't its last change of rating.
 - A problem that a late report found first began "during or before" that report's shift.
 - A shift's verdicts can change until the report after it has locked, and the shift says so.

@@ -14,6 +14,7 @@ NOTES.md has the rules.
 - **A report is only missed if someone was on its shift.** An empty place names nobody, and can't be filled in afterwards. Someone who is covered has missed nothing, however often that happens.
 - **A download is made in memory.** Ten years of four shifts a day in one record, all explained and answered at length, made 57 MB in a quarter of a second. One of 134 MB was refused for its size, and a shorter period still worked.
 - **Two people's names can still look alike** if one borrows a letter from another alphabet, such as a Cyrillic "а" for a Latin "a". Only differences of capitals, blank space and characters that don't show are caught.
+- **Capitals go by Unicode's general rules,** which don't pair the Turkish "ı" with "I", or "i" with "İ". So a shift's or a person's name counts as another if one of those is changed.
 - **Removing a manager doesn't remove anyone who has already accepted their invitation,** so look through People when you do.
 
 ## Starting it
@@ -51,7 +52,7 @@ The server won't start on older rows in which a report or a place has no name or
 - A cashier's correction is accepted and saved until the report locks, unless it comes from a screen that's out of date.
 - A cashier's explanation of a shift that they worked or missed is accepted and saved, unless it's blank or from such a screen, and it changes no report or place. They and every manager can then read it, and any reply.
 - The inbox leaves out no unread explanation, and changing one that a manager has read makes it unread again. That it stays so through further changes is only tested.
-- Changing an explanation that has a reply marks the reply as being to an earlier version. Marking it as read keeps the mark, and a new reply ends it. A shift's screen, the inbox, a record and a download's rows are all given that same mark. That it lasts through further changes, how it's worded, and which replies from an older release get it, are only tested.
+- Changing the words that a manager has answered marks the reply as being to an earlier version. Marking it as read keeps the mark, and a new reply ends it. A shift's screen, the inbox, a record and a download's rows are all given that same mark. That it lasts through further changes, how it's worded, and which replies from an older release get it, are only tested.
 - A manager's reply is saved as they typed it, on the shift that they were shown. When it's accepted or refused is only tested.
 - A name is refused just when it's someone else's and not already theirs. That inviting and renaming both make that check, and which spellings count as the same, is only tested.
 

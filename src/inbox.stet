@@ -32,6 +32,14 @@ export query list(manager: Staff, db: State, now: Now) -> Inbox {
     }
   }
 
+  // A reply is marked just if its explanation has changed since.
+  claim if succeeds {
+    every one in result.unread + result.read {
+      (one.thread.reply?.is_outdated == true)
+        == db.is_reply_outdated(User.of_staff(manager), one.thread.shift)
+    }
+  }
+
   // No unread explanation is left out.
   claim if succeeds and db.schedule() is not none {
     every shift: Int {

@@ -59,6 +59,12 @@ export query sheet(user: User, db: State, now: Now, number: Int) -> Sheet {
     }
   }
 
+  // Each report that's shown says whether a rating was changed, and when.
+  claim if succeeds and db.schedule() is some(times) {
+    shows_rerating(result.arrival, db, times, number)
+      and if result.next is not none { shows_rerating(result.next, db, times, number + 1) }
+  }
+
   schedule = db.schedule() else fail calls.not_found("The store has no shifts yet.")
   open_shift = schedule.open_shift(now)
   (arrival, next) = db.reports_around(user, number, open_shift)
@@ -78,9 +84,6 @@ export query sheet(user: User, db: State, now: Now, number: Int) -> Sheet {
 
 fn filing(db: State, user: User, schedule: Schedule, number: Int, filed: Report) -> Filing {
   claim result.is_locked == db.has_later_report(number)
-  claim (result.amendment?.is_rerated == true) == (filed.rerating() is not none)
-  claim result.amendment?.rerated
-    == (filed.rerating()?.made_at).map(moment => schedule.clock(number, moment))
 
   Filing {
     cashier: db.name_for(user, filed.cashier_id),
@@ -95,4 +98,10 @@ fn filing(db: State, user: User, schedule: Schedule, number: Int, filed: Report)
       rerated: (filed.rerating()?.made_at).map(moment => schedule.clock(number, moment)),
     }),
   }
+}
+
+spec fn shows_rerating(shown: Filing?, db: State, times: Schedule, number: Int) -> Bool {
+  saved = db.saved_reports().row(number)?.rerating()
+  (shown?.amendment?.is_rerated == true) == (saved is not none)
+    and shown?.amendment?.rerated == (saved?.made_at).map(moment => times.clock(number, moment))
 }
