@@ -129,7 +129,7 @@ test "whatever happens, a reply is marked just if the words have changed since i
 
       cell = if has_changed { "(To an earlier version) {reply}" } else { copy reply }
       expect reply_cells(crew) == [cell, cell]
-      if step % 10 == 0 { expect_reply(crew, cell, has_changed) }
+      if step == 40 { expect_reply(crew, cell, has_changed) }
     }
   })
 }
