@@ -2,16 +2,19 @@ import calls { Edit, Seen }
 import server/access_test { Customer }
 import server/scenarios { TestClient, anonymous, wait }
 import server/two_worlds
-import ./account { signed_in }
-import ./check_in { arrive, found, open_now, open_store }
+import ./check_in
 import ./download
-import ./explanations { explain_as }
-import ./inbox { thread_of }
+import ./explanations
+import ./helpers {
+  arrive, bo_misses, explain_as, first_morning, hired, id_of, open_now, open_store, put_on,
+  signed_in, take_over, thread_of, wait_for,
+}
+import ./inbox
 import ./main { play }
-import ./missing { bo_misses }
-import ./people { hired, id_of }
-import ./records { take_over }
-import ./roster { Slot, first_morning, march, put_on, wait_for }
+import ./people
+import ./records
+import ./roster { Slot }
+import ./samples { found, march }
 import ./shifts
 
 // This fails if a cashier can see or change what's another's, or use what's only for managers. It

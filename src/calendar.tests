@@ -1,11 +1,7 @@
 import test_tabs { css }
 import server/scenarios { wait }
-import ./check_in { arrive, open_store }
-import ./explanations { explain_as }
+import ./helpers { arrive, explain_as, hired, open_store, plain_texts, take_over }
 import ./main { play }
-import ./people { hired }
-import ./records { take_over }
-import ./shifts { plain_texts }
 
 with scenarios
 

@@ -1,44 +1,22 @@
 import tasks
 import test_tabs { BrowserTab, css }
 import server/scenarios { TestClient, anonymous, becomes_true, kill, move_clock, start, wait }
-import ../share/ratings { Area, Rating, Ratings }
+import ../share/ratings { Area }
 import ../share/timetable
 import ../share/timetable { ShiftPlan, plan }
-import ./account { sign_in_by_form, signed_in }
-import ./explanations { explain_as }
-import ./hours { set_hours }
+import ./helpers {
+  arrive, explain_as, hired, id_of, open_now, open_store, plain_texts, set_hours, sign_in_by_form,
+  signed_in,
+}
 import ./inbox
 import ./main { play }
-import ./people { hired, id_of }
+import ./people
 import ./problems
 import ./records
-import ./shifts { plain_texts }
+import ./samples { found }
+import ./shifts
 
 with scenarios
-
-// Sets the usual hours, and returns the manager. A scene starts on Monday, March 1, just after
-// 06:00 in São Paulo. So shift 1 has just begun, and each wait of eight hours brings the next.
-pub fn open_store() -> TestClient {
-  meg = signed_in("meg")
-  set_hours(meg, "America/Sao_Paulo", timetable.usual_shifts())
-  meg
-}
-
-// Findings in which just these areas are poor.
-pub fn found(poor: [Area], note: Str = "") -> Findings {
-  rated = Area.all.map(area => if poor.has(area) { Rating.poor } else { Rating.fine })
-  ratings = Ratings { shelves: rated[0], coffee: rated[1], trash: rated[2], register: rated[3] }
-  Findings { ratings, note }
-}
-
-pub fn open_now(cashier: TestClient) -> CheckIn {
-  cashier.send(Server.check_in.current()) else panic("the hours aren't set")
-}
-
-// Files the report that's open now.
-pub fn arrive(cashier: TestClient, poor: [Area], note: Str = "") {
-  cashier.send(Server.check_in.file(open_now(cashier).shift.number, found(poor, note: note)))
-}
 
 test "a shift takes one report, even when several cashiers file at once" {
   play(() => {

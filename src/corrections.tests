@@ -3,10 +3,11 @@ import calls { Edit }
 import test_tabs { css }
 import server/scenarios { TestClient }
 import ../share/ratings { Findings }
-import ./check_in { arrive, found }
+import ./check_in
+import ./helpers { arrive, first_morning, plain_texts, wait_for }
 import ./main { play }
-import ./roster { first_morning, wait_for }
-import ./shifts { plain_texts }
+import ./samples { found }
+import ./shifts
 
 with scenarios
 

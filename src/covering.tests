@@ -2,13 +2,14 @@
 import tasks
 import test_tabs { css }
 import server/scenarios { becomes_true }
-import ./check_in { arrive, found }
+import ./check_in
+import ./helpers { arrive, first_morning, id_of, plain_texts, planned, put_on, wait_for }
 import ./main { play }
 import ./overview
-import ./people { id_of }
 import ./records
-import ./roster { Slot, first_morning, march, planned, put_on, wait_for }
-import ./shifts { plain_texts }
+import ./roster { Slot }
+import ./samples { found, march }
+import ./shifts
 
 with scenarios
 

@@ -1,32 +1,17 @@
 import calls { Edit, Seen }
 import test_tabs { css }
 import server/scenarios { TestClient, anonymous, wait }
-import ./account { signed_in }
-import ./check_in { arrive, found, open_store }
-import ./explanations { explain_as }
-import ./inbox { thread_of }
+import ./check_in
+import ./helpers {
+  Crew, arrive, cells_in, explain_as, first_morning, hired, id_of, open_store, put_on, signed_in,
+  thread_of, wait_for,
+}
+import ./inbox
 import ./main { play }
-import ./people { hired, id_of }
-import ./records { Crew }
-import ./roster { first_morning, march, put_on, wait_for }
+import ./people
+import ./samples { found, march }
 
 with scenarios
-
-// Reads a file as a spreadsheet would, and returns the cells of each row after the heading.
-pub fn cells_in(file: Str) -> List<List<Text>> {
-  expect file.starts_with("\u{feff}")
-  all = csv.rows(file, ',')
-  expect all[0] == [
-    "Day", "Shift", "Status",
-    "Shelves found", "Shelves left", "Shelves verdict",
-    "Coffee station found", "Coffee station left", "Coffee station verdict",
-    "Trash found", "Trash left", "Trash verdict",
-    "Register found", "Register left", "Register verdict",
-    "Covered for", "Next cashier", "Note", "Explanation", "Reply",
-  ]
-  expect all.all(row => row.size == 20)
-  all[1..]
-}
 
 // Each row has its cells joined by commas, with bars around each area's three.
 fn rows_in(file: Str) -> List<Text> {

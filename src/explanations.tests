@@ -1,13 +1,9 @@
 import test_tabs { css }
-import server/scenarios { TestClient }
+import server/scenarios
+import ./helpers { explain_as, rows, three_days }
 import ./main { play }
-import ./records { rows, three_days }
 
 with scenarios
-
-pub fn explain_as(cashier: TestClient, shift: Int, text: Words, was: Words = "") {
-  _ = cashier.send(Server.explanations.explain(shift, Edit.of(was, text)))
-}
 
 test "a cashier explains a locked shift, which the manager sees, and no verdict changes"
     with test_tabs {

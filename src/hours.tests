@@ -1,16 +1,10 @@
 import test_tabs { open_blank_tab }
-import server/scenarios { TestClient }
+import server/scenarios
 import ../share/timetable { plan }
-import ./account { sign_in_by_form, signed_in }
+import ./helpers { hired, set_hours, sign_in_by_form, signed_in }
 import ./main { play }
-import ./people { hired }
 
 with scenarios
-
-pub fn set_hours(manager: TestClient, zone: Str, shifts: List<ShiftPlan>) {
-  was = manager.send(Server.hours.current())
-  _ = manager.send(Server.hours.set(Edit.of(was, Timetable { zone: Text(zone), shifts })))
-}
 
 test "a manager sets the hours, and the shifts are put in order" with test_tabs {
   play(() => {

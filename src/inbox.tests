@@ -1,16 +1,9 @@
 import test_tabs { css }
-import server/scenarios { TestClient, becomes_true }
-import ./check_in { arrive, open_store }
-import ./explanations { explain_as }
+import server/scenarios { becomes_true }
+import ./helpers { arrive, explain_as, hired, open_store, rows, thread_of, three_days }
 import ./main { play }
-import ./people { hired }
-import ./records { rows, three_days }
 
 with scenarios
-
-pub fn thread_of(reader: TestClient, shift: Int) -> Thread {
-  reader.send(Server.explanations.thread(shift)) else panic("there's no explanation")
-}
 
 test "a manager replies to an explanation, and its cashier sees that" with test_tabs {
   play(() => {

@@ -3,9 +3,10 @@ import random
 import tasks
 import test_tabs { css }
 import server/scenarios { TestClient, anonymous, checkpoint, kill, start }
-import ./account { mailed_code, signed_in }
+import ./account
+import ./helpers { hired, id_of, mailed_code, signed_in }
 import ./main { play }
-import ./people { hired, id_of }
+import ./people
 import ./reset
 import ./roles { Role }
 

@@ -1,25 +1,7 @@
-import time
 import server/store
 import ../share/ratings { Findings }
-import ../share/timetable
-import ./check_in { found }
 import ./report { Correction, Report }
-import ./schedule { Hours }
-
-// Shift 1 starts at 06:00 on the first day of 1970.
-pub fn usual_schedule() -> Schedule {
-  first_day = time.date(Moment.epoch())
-  Schedule([(1, Hours { first_day, zone: "UTC", shifts: timetable.usual_shifts() })])
-}
-
-// This is on time for any shift from the first on.
-pub fn report_of(cashier_id: Str, poor: [Area]) -> Report {
-  Report { cashier_id, filed_at: Moment.epoch(), first_findings: found(poor) }
-}
-
-pub fn late_report_of(shift: Int, poor: [Area]) -> Report {
-  Report { ..report_of("bo", poor), filed_at: usual_schedule().start_of(shift) + 1h + 1ms }
-}
+import ./samples { found, late_report_of, report_of, usual_schedule }
 
 fn outcome_between(shift: Int, arrival: Report?, next: Report?, open_shift: Int) -> Outcome {
   var reports: Reports = store.Table()

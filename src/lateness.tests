@@ -3,12 +3,13 @@ import calls { Edit }
 import test_tabs { css }
 import server/scenarios { TestClient, kill, start, wait }
 import ../share/ratings { Area }
-import ./check_in { arrive, found, open_store }
+import ./check_in
+import ./helpers { Crew, arrive, hired, open_store, plain_texts, rows, take_over }
 import ./main { play }
-import ./people { hired }
 import ./overview
-import ./records { Crew, rows, take_over }
-import ./shifts { plain_texts }
+import ./records
+import ./samples { found }
+import ./shifts
 
 with scenarios
 

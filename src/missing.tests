@@ -3,23 +3,24 @@ import calls { Seen }
 import test_tabs { css }
 import server/scenarios { TestClient, kill, move_clock, start }
 import ../share/timetable
-import ./check_in { arrive, found, open_store }
+import ./check_in
 import ./explanations
-import ./explanations { explain_as }
-import ./hours { set_hours }
-import ./inbox { thread_of }
+import ./helpers {
+  arrive, bo_misses, explain_as, first_morning, hired, id_of, open_store, put_on, put_on_day, rows,
+  set_hours, thread_of, wait_for,
+}
+import ./inbox
 import ./main { play }
 import ./overview
-import ./people { hired, id_of }
+import ./people
 import ./records
-import ./records { Crew, rows }
-import ./roster { first_morning, put_on, put_on_day, wait_for }
+import ./samples { found }
 import ./shifts
 
 with scenarios
 
 // Each person who has missed a report, and how many, as the overview has it.
-pub fn missers(meg: TestClient) -> List<Text> {
+fn missers(meg: TestClient) -> List<Text> {
   standings = meg.send(Server.overview.overview(:week))?.standings else []
   standings.filter(one => one.missed > 0).map(one => "{one.name} {one.missed}").sorted()
 }
@@ -102,15 +103,6 @@ test "nobody misses a shift from before the store's first report" {
     if each(false, true) { arrive(ann, []) }
     expect missers(meg).is_empty()
   })
-}
-
-// Bo misses Monday's Afternoon, and Cy files Night's report with a note.
-pub fn bo_misses() -> Crew {
-  crew = first_morning()
-  put_on(crew.meg, "Bo", 1, "Afternoon")
-  wait_for(1, 22)
-  arrive(crew.cy, [:coffee], note: "The pot is cracked")
-  crew
 }
 
 test "a record lists and counts a missed shift, among those that were worked" with test_tabs {

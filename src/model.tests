@@ -8,18 +8,18 @@ import ../share/period { Period }
 import ../share/ratings { Area }
 import ../share/tally { Tally }
 import ../share/timetable { plan }
-import ../share/verdicts { Outcome, Verdict }
-import ./check_in { found, open_store }
-import ./download { cells_in }
+import ../share/verdicts { Verdict }
+import ./check_in
+import ./download
 import ./explanations
-import ./hours { set_hours }
-import ./inbox { thread_of }
+import ./helpers { cells_in, hired, id_of, open_store, put_on, set_hours, thread_of }
+import ./inbox
 import ./main { play }
 import ./overview
-import ./people { hired, id_of }
 import ./problems
 import ./records
-import ./roster { march, put_on }
+import ./roster
+import ./samples { found, march }
 import ./shift_log { Entry }
 import ./shifts
 

@@ -3,12 +3,12 @@ import test_tabs { css }
 import server/scenarios { wait }
 import ../share/ratings { Area }
 import ../share/timetable { plan }
-import ./check_in { arrive, found, open_store }
-import ./hours { set_hours }
+import ./check_in
+import ./helpers {
+  arrive, first_morning, hired, open_store, rows, set_hours, take_over, three_days,
+}
 import ./main { play }
-import ./people { hired }
-import ./records { rows, take_over, three_days }
-import ./roster { first_morning }
+import ./samples { found }
 
 with scenarios
 

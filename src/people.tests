@@ -1,30 +1,15 @@
 import calls { Edit }
 import tasks
 import test_tabs { css }
-import server/scenarios { TestClient, anonymous, checkpoint, kill, start, wait }
-import ./account { mailed_code, signed_in }
-import ./check_in { arrive, open_store }
-import ./explanations { explain_as }
+import server/scenarios { anonymous, checkpoint, kill, start, wait }
+import ./helpers {
+  arrive, explain_as, first_morning, hired, id_of, mailed_code, open_store, put_on, signed_in,
+  take_over, three_days,
+}
 import ./main { play }
-import ./people
-import ./records { take_over, three_days }
-import ./reset
-import ./roles { Role }
 import ./overview
-import ./roster { first_morning, put_on }
-
-// Returns someone whom the manager has invited, and who has chosen a password.
-pub fn hired(name: Str, role: Role = :cashier) -> TestClient {
-  (meg, since) = (signed_in("meg"), checkpoint())
-  meg.send(Server.people.invite(name, "{name.lower_ascii()}@example.com", role))
-  anonymous().send(Server.reset.set_password(mailed_code(name, since), "a-password"))
-  signed_in(name)
-}
-
-pub fn id_of(manager: TestClient, name: Str) -> Text {
-  everyone = manager.send(Server.people.list())
-  copy (everyone.first_where(person => person.name == name) else panic("not listed")).id
-}
+import ./people
+import ./reset
 
 test "a manager invites someone as a manager, demotes them, and disables them"
     with scenarios, test_tabs {

@@ -1,8 +1,7 @@
 import test_tabs { css }
 import server/scenarios { wait }
-import ./explanations { explain_as }
+import ./helpers { explain_as, rows, three_days }
 import ./main { play }
-import ./records { rows, three_days }
 
 with scenarios
 

@@ -1,44 +1,11 @@
 import test_tabs { BrowserTab, css }
-import server/scenarios { TestClient, becomes_true, wait }
+import server/scenarios { becomes_true, wait }
 import ../share/ratings { Area }
 import ../share/timetable { plan }
-import ./check_in { arrive, open_store }
-import ./hours { set_hours }
+import ./helpers { arrive, hired, id_of, open_store, rows, set_hours, three_days }
 import ./main { play }
-import ./people { hired, id_of }
 
 with scenarios
-
-pub data Crew { meg: TestClient, ann: TestClient, bo: TestClient, cy: TestClient }
-
-// Ann works mornings, Bo afternoons and Cy nights, from Monday until Wednesday night has begun.
-// Several screens' tests have worked out their answers from this.
-pub fn three_days() -> Crew {
-  crew = Crew { meg: open_store(), ann: hired("Ann"), bo: hired("Bo"), cy: hired("Cy") }
-  arrive(crew.ann, [])
-  take_over(crew.bo, [:trash])
-  take_over(crew.cy, [:coffee, :trash])
-
-  take_over(crew.ann, [:register])
-  take_over(crew.bo, [:coffee])
-  wait(8h)  // Cy forgets Tuesday night's report.
-
-  take_over(crew.ann, [:shelves])
-  take_over(crew.bo, [:shelves, :trash])
-  take_over(crew.cy, [:trash, :register])
-  crew
-}
-
-pub fn take_over(cashier: TestClient, poor: [Area]) {
-  wait(8h)
-  arrive(cashier, poor)
-}
-
-// Each row of the table, with its cells joined by bars.
-pub fn rows(tab: BrowserTab) -> List<Text> {
-  cells = tab.texts(css("table:not(.heat-map) tbody td"))
-  cells.chunks(tab.count(css("table:not(.heat-map) thead th"))).map(row => row.join(" | "))
-}
 
 fn totals(tab: BrowserTab) -> List<Text> {
   tab.texts(css(".tile :is(h2, strong)")).chunks(2).map(pair => pair.join(" "))

@@ -3,13 +3,10 @@ import calls { Seen }
 import random
 import test_tabs { css }
 import server/scenarios { TestClient, kill, move_clock, start }
-import ./download { cells_in }
-import ./explanations { explain_as }
-import ./inbox { thread_of }
+import ./download
+import ./helpers { Crew, cells_in, explain_as, first_morning, id_of, thread_of, wait_for }
+import ./inbox
 import ./main { play }
-import ./people { id_of }
-import ./records { Crew }
-import ./roster { first_morning, wait_for }
 
 with scenarios
 

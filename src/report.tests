@@ -1,5 +1,5 @@
 import ../share/ratings { Area }
-import ./check_in { found }
+import ./samples { found }
 
 fn at(hour: Int) -> Moment { Moment.epoch() + 1h * hour }
 

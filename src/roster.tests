@@ -4,49 +4,17 @@ import test_tabs { BrowserTab, css }
 import server/scenarios { TestClient, becomes_true, move_clock, wait }
 import ../share/timetable
 import ../share/timetable { ShiftPlan, plan }
-import ./account { signed_in }
-import ./check_in { arrive, open_store }
-import ./hours { set_hours }
+import ./check_in
+import ./helpers {
+  arrive, first_morning, hired, id_of, open_store, plain_texts, planned, put_on, put_on_day,
+  set_hours, signed_in, wait_for,
+}
+import ./hours
 import ./main { play }
-import ./people { hired, id_of }
-import ./records { Crew }
-import ./shifts { plain_texts }
+import ./people
+import ./samples { march }
 
 with scenarios
-
-// The ticket's cases all begin like this, on Monday, March 1, just after 06:00.
-pub fn first_morning() -> Crew {
-  crew = Crew { meg: open_store(), ann: hired("Ann"), bo: hired("Bo"), cy: hired("Cy") }
-  arrive(crew.ann, [:trash])
-  crew
-}
-
-// A day past 31 is in April.
-pub fn march(day: Int) -> time.Date {
-  days_after(time.Date { year: 2027, month: 3, day: 1 }, day - 1)
-}
-
-// Waits until the store's clock shows this time, on this day of March.
-pub fn wait_for(day: Int, hour: Int, minute: Int = 0) {
-  wait(march(day).start_of_day() + 1h * (hour + 3) + 1m * minute - Clock.now(), jumps: 1)
-}
-
-// With no `name`, this empties the place.
-pub fn put_on(meg: TestClient, name: Str?, day: Int, shift_name: Str) {
-  slot = Slot { day: march(day), shift_name }
-  meg.send(Server.roster.put(slot, name.map(it => id_of(meg, it))))
-}
-
-pub fn put_on_day(meg: TestClient, names: [Str], day: Int) {
-  for i, usual in timetable.usual_shifts() { put_on(meg, names[i], day, usual.name) }
-}
-
-// Who is on each of a day's shifts, with a dash for nobody.
-pub fn planned(meg: TestClient, day: Int) -> Text {
-  days = meg.send(Server.roster.week(march(day)))?.days else []
-  shown = days.first_where(it => it.day == march(day)) else panic("that isn't on the roster")
-  shown.places.map(place => place.holder?.name else "-").join(" ")
-}
 
 const fixed = "That shift has started or has its report, so its place can't be changed."
 const too_far = "The roster only covers this week and the next four."

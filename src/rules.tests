@@ -4,8 +4,8 @@
 import time
 import server/password_reset
 import ../share/ratings { Area }
-import ./check_in { found }
 import ./report { Correction, Rerating }
+import ./samples { found }
 
 // The time is the start of shift 3.
 const now = Moment.epoch() + 22h

@@ -1,5 +1,6 @@
 import ../share/timetable
 import ../share/timetable { plan }
+import ./samples { starting_at }
 
 fn at(text: Str) -> Moment { time.parse(text) else panic("not a time") }
 fn on(text: Str) -> time.Date { time.Date.parse(text) else panic("not a date") }
@@ -120,12 +121,6 @@ fn expect_time_to_file(times: Schedule, shift: Int) {
   if ends > times.opening_of(shift) {
     expect times.open_shift(ends) == shift and times.open_shift(ends + 15m - 1ms) == shift
   }
-}
-
-// A shift that starts this many minutes after midnight.
-pub fn starting_at(minutes: Int, name: Text) -> ShiftPlan {
-  starts = time.TimeOfDay { hour: minutes / 60, minute: minutes % 60, second: 0, ms: 0 }
-  ShiftPlan { name, starts }
 }
 
 test "however short new hours leave a shift, whoever waits for its report has 15 minutes to file" {

@@ -1,10 +1,10 @@
 import calls { Edit }
 import test_tabs { css }
 import server/scenarios { wait }
-import ./check_in { arrive, found, open_store }
+import ./check_in
+import ./helpers { arrive, hired, open_store, three_days }
 import ./main { play }
-import ./people { hired }
-import ./records { three_days }
+import ./samples { found }
 
 with scenarios
 

@@ -1,16 +1,9 @@
-import test_tabs { BrowserTab, css }
+import test_tabs { css }
 import server/scenarios { becomes_true, wait }
-import ./check_in { arrive, open_store }
+import ./helpers { arrive, hired, open_store, plain_texts, take_over }
 import ./main { play }
-import ./people { hired }
-import ./records { take_over }
 
 with scenarios
-
-// A time's AM or PM follows a narrow space, which is hard to see in a test.
-pub fn plain_texts(tab: BrowserTab, selector: Str) -> List<Text> {
-  tab.texts(css(selector)).map(text => text.replace("\u{202f}", " "))
-}
 
 test "a shift shows each area's two ratings and its verdict" with test_tabs {
   play(() => {

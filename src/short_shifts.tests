@@ -3,15 +3,13 @@ import test_tabs
 import time
 import server/scenarios { TestClient, wait }
 import ../share/timetable { plan }
-import ./account { signed_in }
-import ./check_in { arrive, open_now }
-import ./hours { set_hours }
+import ./helpers {
+  Crew, arrive, first_morning, hired, open_now, plain_texts, put_on, set_hours, signed_in, wait_for,
+}
 import ./main { play }
-import ./people { hired }
-import ./records { Crew }
-import ./roster { first_morning, put_on, wait_for }
-import ./schedule { starting_at }
-import ./shifts { plain_texts }
+import ./records
+import ./samples { starting_at }
+import ./shifts
 
 with scenarios
 

@@ -1,5 +1,5 @@
 import server/store
-import ./judging { late_report_of, report_of, usual_schedule }
+import ./samples { late_report_of, report_of, usual_schedule }
 
 type Mark = fine | poor | late_fine | late_poor | missing
 
