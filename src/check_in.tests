@@ -1,12 +1,12 @@
 import tasks
-import test_tabs { BrowserTab, css }
-import server/scenarios { TestClient, anonymous, becomes_true, kill, move_clock, start, wait }
+import test_tabs { css }
+import server/scenarios { anonymous, becomes_true, kill, move_clock, start, wait }
 import ../share/ratings { Area }
 import ../share/timetable
 import ../share/timetable { ShiftPlan, plan }
 import ./helpers {
-  arrive, explain_as, hired, id_of, open_now, open_store, plain_texts, set_hours, sign_in_by_form,
-  signed_in,
+  arrive, correct_as, explain_as, hired, id_of, open_now, open_store, plain_texts, rate_all_fine,
+  set_hours, sign_in_by_form, signed_in,
 }
 import ./inbox
 import ./main { play }
@@ -143,18 +143,14 @@ test "a late move to a zone that's an hour ahead leaves tomorrow its shifts" {
   })
 }
 
-fn correct_first(cashier: TestClient, was: [Area], poor: [Area]) {
-  _ = cashier.send(Server.check_in.correct(1, Edit.of(found(was), found(poor))))
-}
-
 test "a report can be corrected until a later one is filed, even after a missing one" {
   play(() => {
     (_, ann, bo) = (open_store(), hired("Ann"), hired("Bo"))
     arrive(ann, [])
     wait(each(8h, 16h))
-    correct_first(ann, [], [:coffee])
+    correct_as(ann, 1, found([:coffee]), was: found([]))
     arrive(bo, [:trash])
-    expect correct_first(ann, [:coffee], [:trash]) fails e
+    expect correct_as(ann, 1, found([:trash]), was: found([:coffee])) fails e
       and e.message == "The next cashier has filed their report, so yours is locked."
   })
 }
@@ -240,7 +236,7 @@ test "nobody else can correct a report, even a manager" {
     (meg, ann, bo) = (open_store(), hired("Ann"), hired("Bo"))
     arrive(ann, [])
     for other in [meg, bo] {
-      expect correct_first(other, [], [:trash]) fails e and e.kind is :not_found
+      expect correct_as(other, 1, found([:trash]), was: found([])) fails e and e.kind is :not_found
     }
   })
 }
@@ -249,16 +245,13 @@ test "a correction from a screen that's behind doesn't undo a newer one" {
   play(() => {
     (_, ann) = (open_store(), hired("Ann"))
     arrive(ann, [])
-    correct_first(ann, [], [:coffee])
-    expect correct_first(ann, [], [:trash]) fails e and e.code == "changed_elsewhere"
+    correct_as(ann, 1, found([:coffee]), was: found([]))
+    expect correct_as(ann, 1, found([:trash]), was: found([])) fails e
+      and e.code == "changed_elsewhere"
   })
 }
 
 // ## Through the page
-
-fn rate_all_fine(tab: BrowserTab) {
-  for area in Area.all { tab.click("{area.label} fine") }
-}
 
 test "a cashier has to rate all four areas, and the next to look is told that it's done"
     with test_tabs {

@@ -1,20 +1,11 @@
 // What a shift's screen says of a corrected report. Each scene corrects Bo's, for Monday afternoon.
-import calls { Edit }
 import test_tabs { css }
-import server/scenarios { TestClient }
-import ../share/ratings { Findings }
-import ./check_in
-import ./helpers { arrive, first_morning, plain_texts, wait_for }
+import server/scenarios
+import ./helpers { arrive, correct_as, first_morning, glance, plain_texts, wait_for }
 import ./main { play }
 import ./samples { found }
-import ./shifts
 
 with scenarios
-
-fn correct_to(bo: TestClient, findings: Findings) {
-  was = bo.send(Server.shifts.sheet(2)).arrival?.findings else panic("he hasn't filed")
-  _ = bo.send(Server.check_in.correct(2, Edit.of(was, findings)))
-}
 
 test "a change of rating keeps its own time when a note is added later" with test_tabs {
   play(() => {
@@ -22,9 +13,9 @@ test "a change of rating keeps its own time when a note is added later" with tes
     wait_for(1, 14, minute: 10)
     arrive(crew.bo, [])
     wait_for(1, 14, minute: 20)
-    correct_to(crew.bo, found([:coffee]))
+    correct_as(crew.bo, 2, found([:coffee]))
     wait_for(1, 21)
-    correct_to(crew.bo, found([:coffee], note: "The pot was cold"))
+    correct_as(crew.bo, 2, found([:coffee], note: "The pot was cold"))
 
     for reader in [crew.meg, crew.ann] {
       tab = reader.open_tab("/shifts/1")
@@ -43,7 +34,7 @@ test "a note alone isn't said to have changed a rating" with test_tabs {
     wait_for(1, 14, minute: 10)
     arrive(crew.bo, [])
     wait_for(1, 21)
-    correct_to(crew.bo, found([], note: "All good"))
+    correct_as(crew.bo, 2, found([], note: "All good"))
     expect plain_texts(crew.meg.open_tab("/shifts/1"), ".report .alert")
       == ["Corrected at 9:00 PM. The note was added."]
   })
@@ -55,9 +46,9 @@ test "a rating that was put back is still shown as what made a report late" with
     wait_for(1, 14)
     arrive(crew.bo, [])
     wait_for(1, 16)
-    correct_to(crew.bo, found([:coffee]))
+    correct_as(crew.bo, 2, found([:coffee]))
     wait_for(1, 17)
-    correct_to(crew.bo, found([], note: "My mistake"))
+    correct_as(crew.bo, 2, found([], note: "My mistake"))
 
     tab = crew.meg.open_tab("/shifts/2")
     expect tab.texts(css(".report .badge")) == ["Late"]
@@ -88,14 +79,13 @@ test "after any three corrections, the screen gives the times of the last one an
       }
 
       if change is :note | :both { has_note = not has_note }
-      correct_to(
+      correct_as(
         crew.bo,
+        2,
         found(if is_poor { [:coffee] } else { [] }, note: if has_note { "Hm" } else { "" }),
       )
 
-      tab = crew.ann.open_tab("/shifts/1")
-      said = plain_texts(tab, ".report .alert").join("")
-      tab.close()
+      said = glance(crew.ann, "/shifts/1", ".report .alert").join("")
       expect said.contains(at)
       if last_rerated is some(then) {
         expect said.contains("A rating was last changed {then}.")

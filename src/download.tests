@@ -1,10 +1,8 @@
-import calls { Edit, Seen }
 import test_tabs { css }
 import server/scenarios { TestClient, anonymous, wait }
-import ./check_in
 import ./helpers {
-  Crew, arrive, cells_in, explain_as, first_morning, hired, id_of, open_store, put_on, signed_in,
-  thread_of, wait_for,
+  Crew, answer, arrive, cells_in, correct_as, explain_as, first_morning, hired, id_of, open_store,
+  put_on, signed_in, wait_for,
 }
 import ./inbox
 import ./main { play }
@@ -91,8 +89,7 @@ test "an unjudged shift's row has its ratings as last corrected, and no verdicts
   play(() => {
     crew = first_morning()
     wait_for(1, 6, minute: 20)
-    change = Edit.of(found([:trash]), found([:shelves, :trash], note: " \n"))
-    _ = crew.ann.send(Server.check_in.correct(1, change))
+    correct_as(crew.ann, 1, found([:shelves, :trash], note: " \n"), was: found([:trash]))
     wait_for(1, 15, minute: 30)
     arrive(crew.bo, [])
     expect rows_for(crew.meg, "Ann") == [
@@ -111,7 +108,7 @@ test "a download leaves an explanation unread, and shows it and its reply whole,
     expect rows_for(crew.meg, "Ann") == ["{start} | ,,,'{typed},"]
     expect crew.meg.send(Server.inbox.list()).unread.map(letter => letter.thread.shift) == [1]
 
-    crew.meg.send(Server.inbox.mark_read(Seen.of(thread_of(crew.meg, 1)), "@Ann thanks"))
+    answer(crew.meg, 1, "@Ann thanks")
     expect own_rows(crew.ann) == ["{start} | ,,,'{typed},'@Ann thanks"]
   })
 }

@@ -1,23 +1,25 @@
 // Every helper that several files' scenes use. A scene runs inside `play`, from main.tests, and
 // samples.tests has the plain values.
-import calls { Edit }
+import calls { Edit, Seen }
 import csv
 import test_tabs { BrowserTab, css }
 import server/scenarios {
   Checkpoint, TestClient, anonymous, as_user, becomes_true, checkpoint, last_as_reply, wait,
 }
-import ../share/ratings { Area }
+import ../share/ratings { Area, Findings }
 import ../share/timetable
 import ../share/timetable { ShiftPlan }
 import ./account
 import ./check_in { CheckIn }
 import ./explanations { Thread, Words }
 import ./hours { Timetable }
+import ./inbox
 import ./people
 import ./reset
 import ./roles { Role }
 import ./roster { Slot }
 import ./samples { found, march }
+import ./shifts
 
 // ## Stores to start from
 
@@ -31,9 +33,14 @@ pub fn open_store() -> TestClient {
 
 pub data Crew { meg: TestClient, ann: TestClient, bo: TestClient, cy: TestClient }
 
+// An open store with three cashiers, in which nobody has filed yet.
+pub fn new_crew() -> Crew {
+  Crew { meg: open_store(), ann: hired("Ann"), bo: hired("Bo"), cy: hired("Cy") }
+}
+
 // It's Monday, March 1, just after 06:00, and Ann has filed with only the trash poor.
 pub fn first_morning() -> Crew {
-  crew = Crew { meg: open_store(), ann: hired("Ann"), bo: hired("Bo"), cy: hired("Cy") }
+  crew = new_crew()
   arrive(crew.ann, [:trash])
   crew
 }
@@ -50,7 +57,7 @@ pub fn bo_misses() -> Crew {
 // Ann works mornings, Bo afternoons and Cy nights, from Monday until Wednesday night has begun.
 // Several screens' tests have worked out their answers from this.
 pub fn three_days() -> Crew {
-  crew = Crew { meg: open_store(), ann: hired("Ann"), bo: hired("Bo"), cy: hired("Cy") }
+  crew = new_crew()
   arrive(crew.ann, [])
   take_over(crew.bo, [:trash])
   take_over(crew.cy, [:coffee, :trash])
@@ -145,6 +152,18 @@ pub fn take_over(cashier: TestClient, poor: [Area]) {
   arrive(cashier, poor)
 }
 
+// `was` is what the cashier's screen showed. With none, that's what the report says now.
+pub fn correct_as(cashier: TestClient, shift: Int, findings: Findings, was: Findings? = none) {
+  shown = was
+    else cashier.send(Server.shifts.sheet(shift)).arrival?.findings
+    else panic("that shift has no report")
+  _ = cashier.send(Server.check_in.correct(shift, Edit.of(shown, findings)))
+}
+
+pub fn rate_all_fine(tab: BrowserTab) {
+  for area in Area.all { tab.click("{area.label} fine") }
+}
+
 // ## Explanations
 
 pub fn explain_as(cashier: TestClient, shift: Int, text: Words, was: Words = "") {
@@ -155,11 +174,24 @@ pub fn thread_of(reader: TestClient, shift: Int) -> Thread {
   reader.send(Server.explanations.thread(shift)) else panic("there's no explanation")
 }
 
+// With no `reply`, this only marks the explanation as read.
+pub fn answer(manager: TestClient, shift: Int, reply: Text?) {
+  manager.send(Server.inbox.mark_read(Seen.of(thread_of(manager, shift)), reply))
+}
+
 // ## Reading screens and downloads
 
 // A time's AM or PM follows a narrow space, which is hard to see in a test.
 pub fn plain_texts(tab: BrowserTab, selector: Str) -> List<Text> {
   tab.texts(css(selector)).map(text => text.replace("\u{202f}", " "))
+}
+
+// Opens a screen, reads it and closes it, so that no tab is left to follow what happens next.
+pub fn glance(reader: TestClient, address: Str, selector: Str) -> List<Text> {
+  tab = reader.open_tab(address)
+  texts = plain_texts(tab, selector)
+  tab.close()
+  texts
 }
 
 // Each row of the table, with its cells joined by bars.

@@ -1,6 +1,6 @@
 import test_tabs { css }
 import server/scenarios { becomes_true }
-import ./helpers { arrive, explain_as, hired, open_store, rows, thread_of, three_days }
+import ./helpers { answer, arrive, explain_as, hired, open_store, rows, thread_of, three_days }
 import ./main { play }
 
 with scenarios
@@ -31,7 +31,7 @@ test "a changed explanation is unread again, and marking it as read keeps the re
   play(() => {
     crew = three_days()
     explain_as(crew.bo, 8, "A jam")
-    crew.meg.send(Server.inbox.mark_read(Seen.of(thread_of(crew.meg, 8)), "Thanks"))
+    answer(crew.meg, 8, "Thanks")
     office = crew.meg.open_tab("/explanations")
     explain_as(crew.bo, 8, "Two jams", was: "A jam")
     expect becomes_true(5s, () => office.is_visible("Mark as read"))
@@ -61,7 +61,7 @@ test "whichever button is pressed, a typed reply is sent or stays on the screen"
     arrive(bo, [])
     explain_as(bo, 1, "A jam")
     if each(false, true) {
-      meg.send(Server.inbox.mark_read(Seen.of(thread_of(meg, 1)), "Thanks"))
+      answer(meg, 1, "Thanks")
       explain_as(bo, 1, "Two jams", was: "A jam")
     }
 

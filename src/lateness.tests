@@ -1,10 +1,9 @@
 // A late report judges nobody. Each scene starts on Monday at 06:00, with Ann's report.
-import calls { Edit }
 import test_tabs { css }
 import server/scenarios { TestClient, kill, start, wait }
-import ../share/ratings { Area }
-import ./check_in
-import ./helpers { Crew, arrive, hired, open_store, plain_texts, rows, take_over }
+import ./helpers {
+  Crew, arrive, correct_as, hired, new_crew, open_store, plain_texts, rows, take_over,
+}
 import ./main { play }
 import ./overview
 import ./records
@@ -12,10 +11,6 @@ import ./samples { found }
 import ./shifts
 
 with scenarios
-
-fn correct_second(cashier: TestClient, was: [Area], poor: [Area], note: Str = "") {
-  _ = cashier.send(Server.check_in.correct(2, Edit.of(found(was), found(poor, note: note))))
-}
 
 fn times_blamed(cashier: TestClient) -> Int {
   cashier.send(Server.records.record(none, :ever)).tally.let_slip
@@ -38,13 +33,9 @@ test "a rating that's changed seven hours in doesn't blame the shift before" {
     wait(8h)
     arrive(bo, [])
     wait(7h)
-    correct_second(bo, [], [:trash])
+    correct_as(bo, 2, found([:trash]), was: found([]))
     expect times_blamed(ann) == 0
   })
-}
-
-fn new_crew() -> Crew {
-  Crew { meg: open_store(), ann: hired("Ann"), bo: hired("Bo"), cy: hired("Cy") }
 }
 
 // What the log says of each of Monday's shifts: its verdict for the trash, or why it has none.
@@ -125,9 +116,9 @@ test "a late change of rating leaves both sides unjudged, even if it's put back"
     arrive(crew.ann, [])
     take_over(crew.bo, [])
     wait(7h)
-    correct_second(crew.bo, [], [:trash])
+    correct_as(crew.bo, 2, found([:trash]), was: found([]))
     wait(5m)
-    if is_put_back { correct_second(crew.bo, [:trash], []) }
+    if is_put_back { correct_as(crew.bo, 2, found([]), was: found([:trash])) }
     wait(55m)
     arrive(crew.cy, [:trash])
 
@@ -155,9 +146,9 @@ test "a late change of the note alone leaves a report on time, even after a rest
     arrive(crew.ann, [])
     take_over(crew.bo, [])
     wait(40m)
-    correct_second(crew.bo, [], [:trash])
+    correct_as(crew.bo, 2, found([:trash]), was: found([]))
     wait(6h + 20m)
-    correct_second(crew.bo, [:trash], [:trash], note: "It was the bin outside.")
+    correct_as(crew.bo, 2, found([:trash], note: "It was the bin outside."), was: found([:trash]))
     wait(1h)
     arrive(crew.cy, [:trash])
     if each(false, true) {

@@ -1,13 +1,12 @@
 // A missing report, and the person who was on its shift.
-import calls { Seen }
 import test_tabs { css }
 import server/scenarios { TestClient, kill, move_clock, start }
 import ../share/timetable
 import ./check_in
 import ./explanations
 import ./helpers {
-  arrive, bo_misses, explain_as, first_morning, hired, id_of, open_store, put_on, put_on_day, rows,
-  set_hours, thread_of, wait_for,
+  answer, arrive, bo_misses, explain_as, first_morning, hired, id_of, open_store, put_on,
+  put_on_day, rows, set_hours, wait_for,
 }
 import ./inbox
 import ./main { play }
@@ -165,7 +164,7 @@ test "a missed shift is explained and answered like any other, and stays missed"
       == ["Bo", "Mon, Mar 1 · Afternoon", "No report"]
     expect office.is_visible("I was in the hospital.")
     office.close()
-    crew.meg.send(Server.inbox.mark_read(Seen.of(thread_of(crew.meg, 2)), "Get well soon."))
+    answer(crew.meg, 2, "Get well soon.")
     kill()
     start([])
 

@@ -1,7 +1,7 @@
 // Plays random weeks in the store, and compares the server with a plain model of NOTES.md. The
 // model calls none of the server's code. It covers what the proofs take as given: which shift is
 // open, each shift's day and name, and where a period begins.
-import calls { Edit, Seen }
+import calls { Edit }
 import random
 import server/scenarios { TestClient, kill, move_clock, start, wait }
 import ../share/period { Period }
@@ -12,7 +12,7 @@ import ../share/verdicts { Verdict }
 import ./check_in
 import ./download
 import ./explanations
-import ./helpers { cells_in, hired, id_of, open_store, put_on, set_hours, thread_of }
+import ./helpers { answer, cells_in, hired, id_of, open_store, put_on, set_hours }
 import ./inbox
 import ./main { play }
 import ./overview
@@ -231,7 +231,7 @@ fn answer_one(edit model: Model, edit rng: random.Rng, meg: TestClient, cashiers
   if model.explanations.size == 0 { return }
   shift = model.explanations.keys()[rng.below(model.explanations.size)]
   reply = if rng.below(3) > 0 { some("Reply {rng.below(2)}") } else { none }
-  meg.send(Server.inbox.mark_read(Seen.of(thread_of(meg, shift)), reply))
+  answer(meg, shift, reply)
   model.explanations[shift].is_unread = false
   if reply is some(text) { model.replies[shift] = Replied { text } }
 

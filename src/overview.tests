@@ -1,11 +1,9 @@
-import calls { Edit }
 import test_tabs { css }
 import server/scenarios { wait }
 import ../share/ratings { Area }
 import ../share/timetable { plan }
-import ./check_in
 import ./helpers {
-  arrive, first_morning, hired, open_store, rows, set_hours, take_over, three_days,
+  arrive, correct_as, first_morning, hired, open_store, rows, set_hours, take_over, three_days,
 }
 import ./main { play }
 import ./samples { found }
@@ -172,7 +170,7 @@ test "the store's latest state follows a correction" with test_tabs {
   play(() => {
     (meg, ann) = (open_store(), hired("Ann"))
     arrive(ann, [:shelves])
-    _ = ann.send(Server.check_in.correct(1, Edit.of(found([:shelves]), found([:coffee]))))
+    correct_as(ann, 1, found([:coffee]), was: found([:shelves]))
     expect meg.open_tab("/overview").texts(css(".tile strong")) == ["Fine", "Poor", "Fine", "Fine"]
   })
 }

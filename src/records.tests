@@ -1,8 +1,7 @@
 import test_tabs { BrowserTab, css }
 import server/scenarios { becomes_true, wait }
-import ../share/ratings { Area }
 import ../share/timetable { plan }
-import ./helpers { arrive, hired, id_of, open_store, rows, set_hours, three_days }
+import ./helpers { arrive, hired, id_of, open_store, rate_all_fine, rows, set_hours, three_days }
 import ./main { play }
 
 with scenarios
@@ -73,7 +72,7 @@ test "checking in doesn't give away the previous report until yours is filed" wi
     expect tab.texts(css(".last-shift a")) == ["Mon, Mar 1 · Day"]
     expect tab.texts(css(".last-shift .badge")) == ["Shown once you've checked in"]
 
-    for area in Area.all { tab.click("{area.label} fine") }
+    rate_all_fine(tab)
     tab.click("File as Ann")
     expect becomes_true(5s, () => tab.texts(css(".last-shift .badge")).has("Trash: Let slip"))
   })

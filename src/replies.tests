@@ -1,19 +1,12 @@
 // A reply is only ever shown as the answer to the words that it was written under.
-import calls { Seen }
 import random
 import test_tabs { css }
-import server/scenarios { TestClient, kill, move_clock, start }
+import server/scenarios { kill, move_clock, start }
 import ./download
-import ./helpers { Crew, cells_in, explain_as, first_morning, id_of, thread_of, wait_for }
-import ./inbox
+import ./helpers { Crew, answer, cells_in, explain_as, first_morning, glance, id_of, wait_for }
 import ./main { play }
 
 with scenarios
-
-// With no `reply`, this only marks Ann's explanation as read.
-fn answer(meg: TestClient, reply: Text?) {
-  meg.send(Server.inbox.mark_read(Seen.of(thread_of(meg, 1)), reply))
-}
 
 // The Reply cell of Ann's shift, in her own download and in Meg's.
 fn reply_cells(crew: Crew) -> List<Text> {
@@ -21,18 +14,16 @@ fn reply_cells(crew: Crew) -> List<Text> {
   [crew.ann, crew.meg].map(reader => copy cells_in(reader.send(asking).text)[0][19])
 }
 
-fn says_earlier(reader: TestClient, address: Str) -> Bool {
-  tab = reader.open_tab(address)
-  is_said = tab.has_text(css("main"), "to an earlier version")
-  tab.close()
-  is_said
-}
-
 fn expect_reply(crew: Crew, cell: Text, is_marked: Bool) {
   expect reply_cells(crew) == [cell, cell]
-  for address in ["/shifts/1", "/record"] { expect says_earlier(crew.ann, address) == is_marked }
-  for address in ["/shifts/1", "/explanations"] {
-    expect says_earlier(crew.meg, address) == is_marked
+  screens = [
+    glance(crew.ann, "/shifts/1", "main"),
+    glance(crew.ann, "/record", "main"),
+    glance(crew.meg, "/shifts/1", "main"),
+    glance(crew.meg, "/explanations", "main"),
+  ]
+  for screen in screens {
+    expect screen[0].contains("to an earlier version") == is_marked
   }
 }
 
@@ -41,12 +32,12 @@ test "a reply is marked once its explanation has changed, until there's a new on
   play(() => {
     (crew, marked) = (first_morning(), "(To an earlier version) That's excused")
     explain_as(crew.ann, 1, "Delivery came")
-    answer(crew.meg, "That's excused")
+    answer(crew.meg, 1, "That's excused")
     expect_reply(crew, "That's excused", false)
 
     explain_as(crew.ann, 1, "I left early for a film", was: "Delivery came")
     expect_reply(crew, marked, true)
-    answer(crew.meg, none)
+    answer(crew.meg, 1, none)
     expect_reply(crew, marked, true)
     kill()
     start([])
@@ -54,7 +45,7 @@ test "a reply is marked once its explanation has changed, until there's a new on
     explain_as(crew.ann, 1, "Delivery came", was: "I left early for a film")
     expect_reply(crew, marked, true)
 
-    answer(crew.meg, "Not excused")
+    answer(crew.meg, 1, "Not excused")
     expect_reply(crew, "Not excused", false)
   })
 }
@@ -63,7 +54,7 @@ test "a manager who has only read the new words can still answer them" with test
   play(() => {
     crew = first_morning()
     explain_as(crew.ann, 1, "Delivery came")
-    answer(crew.meg, "That's excused")
+    answer(crew.meg, 1, "That's excused")
     explain_as(crew.ann, 1, "I left early for a film", was: "Delivery came")
     office = crew.meg.open_tab(each("/explanations", "/shifts/1"))
     office.click("Mark as read")
@@ -77,7 +68,7 @@ test "checking in says that the reply on your last shift was to an earlier versi
   play(() => {
     crew = first_morning()
     explain_as(crew.ann, 1, "Delivery came")
-    answer(crew.meg, "That's excused")
+    answer(crew.meg, 1, "That's excused")
     wait_for(1, 22)
     expect crew.ann.open_tab("/check-in").is_visible("Manager replied")
     explain_as(crew.ann, 1, "I left early for a film", was: "Delivery came")
@@ -89,7 +80,7 @@ test "on a phone, that badge fits a record's row" with test_tabs {
   play(() => {
     crew = first_morning()
     explain_as(crew.ann, 1, "Delivery came")
-    answer(crew.meg, "That's excused")
+    answer(crew.meg, 1, "That's excused")
     explain_as(crew.ann, 1, "I left early for a film", was: "Delivery came")
     tab = crew.ann.open_tab("/record")
     tab.resize(360, 900)
@@ -117,10 +108,10 @@ test "whatever happens, a reply is marked just if the words have changed since i
         }
         2 => {
           reply = "Reply {rng.below(2)}"
-          answer(crew.meg, reply)
+          answer(crew.meg, 1, reply)
           has_changed = false
         }
-        3 => answer(crew.meg, if rng.below(2) == 0 { none } else { some(" ") })
+        3 => answer(crew.meg, 1, if rng.below(2) == 0 { none } else { some(" ") })
         else => move_clock(1m * (rng.below(15) - 10))
       }
 

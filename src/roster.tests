@@ -6,8 +6,8 @@ import ../share/timetable
 import ../share/timetable { ShiftPlan, plan }
 import ./check_in
 import ./helpers {
-  arrive, first_morning, hired, id_of, open_store, plain_texts, planned, put_on, put_on_day,
-  set_hours, signed_in, wait_for,
+  arrive, first_morning, glance, hired, id_of, open_store, planned, put_on, put_on_day, set_hours,
+  signed_in, wait_for,
 }
 import ./hours
 import ./main { play }
@@ -351,13 +351,6 @@ test "whatever the changes of hours, a place is kept just when its day still has
   })
 }
 
-fn coming(cashier: TestClient) -> List<Text> {
-  tab = cashier.open_tab("/check-in")
-  shown = plain_texts(tab, ".coming li")
-  tab.close()
-  shown
-}
-
 test "everyone sees their own coming shifts where they check in, until each has its report"
     with test_tabs {
   play(() => {
@@ -368,12 +361,12 @@ test "everyone sees their own coming shifts where they check in, until each has 
       "Mon, Mar 1 · Afternoon 2:00 PM to 10:00 PM",
       "Tue, Mar 2 · Night 10:00 PM to 6:00 AM",
     ]
-    expect coming(crew.ann).is_empty()
+    expect glance(crew.ann, "/check-in", ".coming li").is_empty()
     expect crew.meg.send(Server.check_in.coming()).map(shift => shift.number) == [5]
 
     wait_for(1, 15)
-    expect coming(crew.bo) == both
+    expect glance(crew.bo, "/check-in", ".coming li") == both
     if each(false, true) { arrive(crew.bo, []) } else { wait_for(1, 21, minute: 31) }
-    expect coming(crew.bo) == [both[1]]
+    expect glance(crew.bo, "/check-in", ".coming li") == [both[1]]
   })
 }

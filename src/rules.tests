@@ -162,7 +162,7 @@ test "a report is filed in its cashier's name, while it's open" {
   expect broken_rule("cy", db => db.reports.put(3, backdated)) == rule
 }
 
-test "a shift's first half hour is kept for the next cashier" {
+test "a report is kept for the next cashier at first" {
   (who, since_start) = (each("ann", "bo"), each(-30m, 30m - 1ms, 30m))
   filed = Report { ..report_by(who), filed_at: now + since_start }
   broken = broken_from(sample_state(), who, db => db.reports.put(3, filed), at: filed.filed_at)
@@ -173,7 +173,7 @@ test "a shift's first half hour is kept for the next cashier" {
   }
 }
 
-test "a shift's first half hour is kept for the person who's on it" {
+test "a report is kept for the person who's on its shift at first" {
   (who, since_start) = (each("ann", "cy"), each(-30m, 30m - 1ms, 30m))
   var planned = sample_state()
   planned.places.put(3, "ann")

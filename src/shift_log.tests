@@ -1,8 +1,6 @@
-import calls { Edit }
 import test_tabs { css }
 import server/scenarios { wait }
-import ./check_in
-import ./helpers { arrive, hired, open_store, three_days }
+import ./helpers { arrive, correct_as, hired, open_store, three_days }
 import ./main { play }
 import ./samples { found }
 
@@ -57,7 +55,7 @@ test "the log marks a report that was corrected, or over an hour late" with test
     (meg, ann) = (open_store(), hired("Ann"))
     wait(59m)
     arrive(ann, [])
-    _ = ann.send(Server.check_in.correct(1, Edit.of(found([]), found([:trash]))))
+    correct_as(ann, 1, found([:trash]), was: found([]))
     wait(8h + 2m)
     arrive(ann, [])
     tab = meg.open_tab("/log")

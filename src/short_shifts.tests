@@ -1,10 +1,10 @@
 // The wait to file a report, in a shift that new hours or a change of the clocks has cut short.
 import test_tabs
 import time
-import server/scenarios { TestClient, wait }
+import server/scenarios { wait }
 import ../share/timetable { plan }
 import ./helpers {
-  Crew, arrive, first_morning, hired, open_now, plain_texts, put_on, set_hours, signed_in, wait_for,
+  Crew, arrive, first_morning, glance, hired, open_now, put_on, set_hours, signed_in, wait_for,
 }
 import ./main { play }
 import ./records
@@ -34,19 +34,14 @@ fn night_ending_at(minutes: Int) -> Crew {
   crew
 }
 
-fn told(cashier: TestClient) -> List<Text> {
-  tab = cashier.open_tab("/check-in")
-  texts = plain_texts(tab, ".filed p")
-  tab.close()
-  texts
-}
-
 test "in a shift of an hour, the wait ends 15 minutes before its report closes" with test_tabs {
   play(() => {
     crew = night_ending_at(0)
     wait_for(2, 23)
-    expect told(crew.bo) == ["Since you filed the last one, you can file it at 11:15 PM."]
-    expect told(crew.cy) == ["If you're covering, you can file it at 11:15 PM."]
+    expect glance(crew.bo, "/check-in", ".filed p")
+      == ["Since you filed the last one, you can file it at 11:15 PM."]
+    expect glance(crew.cy, "/check-in", ".filed p")
+      == ["If you're covering, you can file it at 11:15 PM."]
 
     wait_for(2, 23, minute: 14)
     expect arrive(crew.bo, []) fails e
@@ -76,7 +71,8 @@ test "the wait never goes on past half an hour into the shift" with test_tabs {
   play(() => {
     bo = night_ending_at(minutes).bo
     wait_for(2, 23)
-    expect told(bo) == ["Since you filed the last one, you can file it at {clock}."]
+    expect glance(bo, "/check-in", ".filed p")
+      == ["Since you filed the last one, you can file it at {clock}."]
     expect arrive(bo, []) fails e and e.message.ends_with("until {words}.")
   })
 }
@@ -108,7 +104,8 @@ test "someone who stays on as the clocks go forward can still file" with test_ta
     wait_until("2027-03-13T12:00:00-06:00")
     arrive(bo, [])
     wait_until("2027-03-14T01:00:00-06:00")
-    expect told(bo) == ["If you're staying on, you can file it at 1:15 AM."]
+    expect glance(bo, "/check-in", ".filed p")
+      == ["If you're staying on, you can file it at 1:15 AM."]
 
     wait_until("2027-03-14T01:15:00-06:00")
     arrive(bo, [])
