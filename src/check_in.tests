@@ -5,8 +5,8 @@ import ../share/ratings { Area }
 import ../share/timetable
 import ../share/timetable { ShiftPlan, plan }
 import ./helpers {
-  arrive, correct_as, explain_as, hired, id_of, open_now, open_store, plain_texts, rate_all_fine,
-  set_hours, sign_in_by_form, signed_in,
+  arrive, correct_as, explain_as, first_morning, hired, id_of, open_now, open_store, plain_texts,
+  rate_all_fine, set_hours, sign_in_by_form, signed_in, wait_for,
 }
 import ./inbox
 import ./main { play }
@@ -372,5 +372,23 @@ test "each question saves its own area" with test_tabs {
     tab.type("Note (optional)", "A mess")
     tab.click("File as Ann")
     expect ann.send(Server.shifts.sheet(1)).arrival?.findings == found([poor], note: "A mess")
+  })
+}
+
+test "a note is limited to 300 characters, and not bytes, and what's refused stays" with test_tabs {
+  play(() => {
+    bo = first_morning().bo
+    wait_for(1, 14)
+    tab = bo.open_tab("/check-in")
+    rate_all_fine(tab)
+    tab.type("Note (optional)", "é".repeat(301))
+    tab.click("File as Bo")
+    expect tab.texts(css(".field-error")) == ["Keep the note to 300 characters."]
+    expect open_now(bo).filer is :nobody
+    expect tab.value(css("textarea")) == "é".repeat(301) and tab.is_checked("Trash fine")
+
+    tab.type(css("textarea"), "é".repeat(300))
+    tab.click("File as Bo")
+    expect bo.send(Server.shifts.sheet(2)).arrival?.findings == found([], note: "é".repeat(300))
   })
 }

@@ -1,4 +1,4 @@
-// What a shift's screen says of a corrected report. Each scene corrects Bo's, for Monday afternoon.
+// What a shift's screen says of a corrected report.
 import test_tabs { css }
 import server/scenarios
 import ./helpers { arrive, correct_as, first_morning, glance, plain_texts, wait_for }
@@ -37,6 +37,41 @@ test "a note alone isn't said to have changed a rating" with test_tabs {
     correct_as(crew.bo, 2, found([], note: "All good"))
     expect plain_texts(crew.meg.open_tab("/shifts/1"), ".report .alert")
       == ["Corrected at 9:00 PM. The note was added."]
+  })
+}
+
+test "a note that's changed shows what it first said, until it's put back" with test_tabs {
+  play(() => {
+    crew = first_morning()
+    wait_for(1, 14)
+    arrive(crew.bo, [], note: "Cups low")
+    wait_for(1, 15, minute: 30)
+    correct_as(crew.bo, 2, found([], note: "Lids low"))
+    expect glance(crew.ann, "/shifts/1", ".report .alert")
+      == ["Corrected at 3:30 PM. The note said “Cups low”"]
+
+    wait_for(1, 16)
+    correct_as(crew.bo, 2, found([], note: "Cups low"))
+    tab = crew.ann.open_tab("/shifts/1")
+    expect plain_texts(tab, ".report .alert")
+      == ["Corrected at 4:00 PM. It's back to what it first said."]
+    expect tab.texts(css(".report .badge")) == ["Locked"]
+    expect tab.texts(css(".tile strong")) == ["Kept up", "Kept up", "Fixed", "Kept up"]
+  })
+}
+
+test "a rating that's changed after midnight is shown with its date" with test_tabs {
+  play(() => {
+    cy = first_morning().cy
+    wait_for(1, 22)
+    arrive(cy, [])
+    wait_for(2, 0, minute: 30)
+    correct_as(cy, 3, found([:register]))
+
+    tab = cy.open_tab("/shifts/3")
+    expect tab.texts(css(".report .badge")) == ["Late"]
+    expect plain_texts(tab, ".report .alert")
+      == ["A rating was last changed on Tue, Mar 2 at 12:30 AM. Register: first rated fine."]
   })
 }
 

@@ -1,11 +1,16 @@
 // Who may file the report of a shift that someone is on.
+import calls { Edit }
 import tasks
 import test_tabs { css }
 import server/scenarios { becomes_true }
 import ./check_in
-import ./helpers { arrive, first_morning, id_of, plain_texts, planned, put_on, wait_for }
+import ./download
+import ./helpers {
+  arrive, cells_in, first_morning, glance, id_of, plain_texts, planned, put_on, rows, wait_for,
+}
 import ./main { play }
 import ./overview
+import ./people
 import ./records
 import ./roster { Slot }
 import ./samples { found, march }
@@ -123,5 +128,27 @@ test "if a place is changed as its person files, only one of the two takes effec
       expect replies.count(reply => reply.status() == 200) == 1
       expect planned(crew.meg, 1) == if replies[0].status() == 200 { "- Bo -" } else { "- Cy -" }
     })
+  })
+}
+
+test "someone who is renamed and disabled has their new name wherever they were covered or missed"
+    with test_tabs {
+  play(() => {
+    crew = first_morning()
+    for name in ["Afternoon", "Night"] { put_on(crew.meg, "Bo", 1, name) }
+    wait_for(1, 14, minute: 30)
+    arrive(crew.cy, [])
+    wait_for(2, 6)
+    (meg, id) = (crew.meg, id_of(crew.meg, "Bo"))
+    _ = meg.send(Server.people.rename(id, Edit.of("Bo", "Robert")))
+    meg.send(Server.people.set_disabled(id, true))
+
+    expect glance(meg, "/log", "[href='/shifts/2'] .cover") == ["Cover for Robert"]
+    expect glance(meg, "/log", "[href='/shifts/3']") == ["Robert Night Missed report"]
+    expect rows(meg.open_tab("/overview"))
+      .has("R Robert | No judged shift | 0 | 1 | 0 | 0 | 0 | 0 | 0")
+    cys = meg.send(Server.download.record(id_of(meg, "Cy"), :month))
+    expect cells_in(cys.text).map(row => row[15]) == ["Robert"]
+    expect meg.send(Server.download.record(id, :month)).file_name == "Robert 2027-03-02.csv"
   })
 }

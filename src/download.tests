@@ -251,3 +251,13 @@ test "the mark goes before an outdated reply, and a formula further in is still 
 test "a day is left as a date, and a name that looks like one stays a name" {
   expect cells_in(csv_of([row_saying("6-2")]))[0][..2] == ["2027-03-01", "'6-2"]
 }
+
+test "some text that a spreadsheet could convert gets an apostrophe, and some doesn't" {
+  for text in ["10:30", "1.50", "007"] {
+    expect cells_in(csv_of([row_saying(text)]))[0][17] == "'{text}"
+  }
+
+  for text in ["March 3", "6 AM", "12"] {
+    expect cells_in(csv_of([row_saying(text)]))[0][17] == text
+  }
+}

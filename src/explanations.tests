@@ -1,6 +1,6 @@
 import test_tabs { css }
 import server/scenarios
-import ./helpers { explain_as, rows, three_days }
+import ./helpers { explain_as, first_morning, rows, thread_of, three_days }
 import ./main { play }
 
 with scenarios
@@ -53,5 +53,21 @@ test "an explanation can't be blank, or overwrite one that its writer hasn't see
     expect explain_as(ann, 7, " ") fails e and e.message == "Write what happened first."
     explain_as(ann, 7, "From my phone")
     expect explain_as(ann, 7, "From the till") fails e and e.code == "changed_elsewhere"
+  })
+}
+
+test "an explanation is limited to 1,000 characters, and not bytes" with test_tabs {
+  play(() => {
+    ann = first_morning().ann
+    tab = ann.open_tab("/shifts/1")
+    tab.click("Add an explanation")
+    tab.type(css("textarea"), "é".repeat(1_001))
+    tab.click("Save explanation")
+    expect tab.texts(css(".field-error")) == ["Keep it to 1,000 characters."]
+    expect ann.send(Server.explanations.thread(1)) is none
+
+    tab.type(css("textarea"), "é".repeat(1_000))
+    tab.click("Save explanation")
+    expect thread_of(ann, 1).text == "é".repeat(1_000)
   })
 }

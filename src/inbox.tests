@@ -1,6 +1,9 @@
 import test_tabs { css }
 import server/scenarios { becomes_true }
-import ./helpers { answer, arrive, explain_as, hired, open_store, rows, thread_of, three_days }
+import ./helpers {
+  answer, arrive, explain_as, first_morning, glance, hired, open_store, rows, thread_of, three_days,
+  wait_for,
+}
 import ./main { play }
 
 with scenarios
@@ -23,6 +26,47 @@ test "a manager replies to an explanation, and its cashier sees that" with test_
     tab.click("Wed, Mar 3 · Afternoon")
     expect tab.has_text(css(".reply"), "Your manager replied")
     expect tab.texts(css(".reply p")) == ["A new one is coming."] and not tab.is_visible("Reply")
+  })
+}
+
+test "an explanation and its reply give their times, and only managers see who replied"
+    with test_tabs {
+  play(() => {
+    (crew, max) = (first_morning(), hired("Max", :manager))
+    wait_for(1, 7)
+    explain_as(crew.ann, 1, "A delivery came.")
+    expect glance(crew.ann, "/shifts/1", ".explanation small")
+      == ["Written at 7:00 AM · Not read yet"]
+
+    wait_for(1, 9)
+    answer(max, 1, "Noted")
+    expect glance(crew.meg, "/shifts/1", ".explanation small")
+      == ["Written at 7:00 AM · Read", "Max replied at 9:00 AM"]
+    expect glance(crew.ann, "/shifts/1", ".explanation small")
+      == ["Written at 7:00 AM · Read", "Your manager replied at 9:00 AM"]
+  })
+}
+
+test "the inbox has every unread explanation, and then the twenty newest that were read"
+    with test_tabs {
+  set_time_limit(2m)
+  play(() => {
+    crew = first_morning()
+    for day in 2..=23 {
+      wait_for(day, 6)
+      arrive(crew.ann, [])
+    }
+
+    for day in 1..=23 {
+      morning = 3 * day - 2
+      explain_as(crew.ann, morning, "March {day}")
+      if day > 1 { answer(crew.meg, morning, none) }
+    }
+
+    var wanted: List<Text> = ["March 1", "Recently read"]
+    for day in reverse 4..=23 { wanted.push("March {day}") }
+    expect glance(crew.meg, "/explanations", "main :is(h2, .quote)") == wanted
+    expect glance(crew.meg, "/shifts/4", ".explanation .quote") == ["March 2"]
   })
 }
 

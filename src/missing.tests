@@ -5,7 +5,7 @@ import ../share/timetable
 import ./check_in
 import ./explanations
 import ./helpers {
-  answer, arrive, bo_misses, explain_as, first_morning, hired, id_of, open_store, put_on,
+  answer, arrive, bo_misses, explain_as, first_morning, glance, hired, id_of, open_store, put_on,
   put_on_day, rows, set_hours, wait_for,
 }
 import ./inbox
@@ -117,6 +117,16 @@ test "a record lists and counts a missed shift, among those that were worked" wi
       "Mon, Mar 1 · Afternoon | – | – | – | – | Missed report",
     ]
     expect crew.ann.send(Server.records.record(none, :ever)).missed.is_empty()
+  })
+}
+
+test "checking in shows the last shift that you worked, and not one that you missed since"
+    with test_tabs {
+  play(() => {
+    crew = first_morning()
+    put_on(crew.meg, "Ann", 1, "Night")
+    wait_for(2, 6)
+    expect glance(crew.ann, "/check-in", ".last-shift a") == ["Mon, Mar 1 · Morning"]
   })
 }
 

@@ -3,7 +3,8 @@ import server/scenarios { wait }
 import ../share/ratings { Area }
 import ../share/timetable { plan }
 import ./helpers {
-  arrive, correct_as, first_morning, hired, open_store, rows, set_hours, take_over, three_days,
+  arrive, correct_as, first_morning, hired, open_store, put_on, rows, set_hours, take_over,
+  three_days, wait_for,
 }
 import ./main { play }
 import ./samples { found }
@@ -66,6 +67,24 @@ test "someone who never found anything poor has no rate, and a new store has no 
     expect rows(meg.open_tab("/overview")) == [
       "B Bo | 0% 0 of 1 | 0 | 0 | 1 | 0 | 3 | 1 | 0",
       "A Ann | Found nothing poor | 0 | 0 | 1 | 0 | 3 | 0 | 1",
+    ]
+  })
+}
+
+test "among cashiers with no rate, the judged come first, then the late, then those who missed"
+    with test_tabs {
+  play(() => {
+    crew = first_morning()
+    put_on(crew.meg, "Ann", 1, "Afternoon")
+    wait_for(1, 23, minute: 30)
+    arrive(crew.bo, [])
+    wait_for(2, 6)
+    arrive(crew.cy, [])
+    take_over(crew.bo, [])
+    expect rows(crew.meg.open_tab("/overview")) == [
+      "C Cy | Found nothing poor | 0 | 0 | 1 | 0 | 4 | 0 | 0",
+      "B Bo | No judged shift | 1 | 0 | 0 | 0 | 0 | 0 | 0",
+      "A Ann | No judged shift | 0 | 1 | 0 | 0 | 0 | 0 | 0",
     ]
   })
 }

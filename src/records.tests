@@ -1,7 +1,10 @@
 import test_tabs { BrowserTab, css }
 import server/scenarios { becomes_true, wait }
 import ../share/timetable { plan }
-import ./helpers { arrive, hired, id_of, open_store, rate_all_fine, rows, set_hours, three_days }
+import ./helpers {
+  arrive, first_morning, glance, hired, id_of, open_store, rate_all_fine, rows, set_hours,
+  signed_in, three_days, wait_for,
+}
 import ./main { play }
 
 with scenarios
@@ -32,6 +35,22 @@ test "a manager opens anyone's record, and a week is today and the six days befo
     expect totals(tab) == ["Fixed 1", "Kept up 7", "Inherited 1", "Let slip 3"]
     tab.click("7 days")
     expect totals(tab) == ["Fixed 1", "Kept up 4", "Inherited 1", "Let slip 2"]
+  })
+}
+
+test "a shift drops out of 13 weeks as the 92nd day's first report opens" with test_tabs {
+  play(() => {
+    _ = first_morning()
+    wait_for(92, 5, minute: 29)  // It's May 31.
+    (ann, quarter) = (signed_in("ann"), "/record?period=quarter")
+    expect glance(ann, quarter, "[aria-pressed=true], tbody a")
+      == ["13 weeks", "Mon, Mar 1 · Morning"]
+
+    wait_for(92, 5, minute: 30)
+    tab = ann.open_tab(quarter)
+    expect tab.is_visible("0 shifts worked, 0 judged.")
+    tab.click("All time")
+    expect tab.texts(css("tbody a")) == ["Mon, Mar 1 · Morning"]
   })
 }
 

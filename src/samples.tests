@@ -13,7 +13,7 @@ pub fn found(poor: [Area], note: Str = "") -> Findings {
   Findings { ratings, note }
 }
 
-// A day past 31 is in April.
+// A day past 31 is in a later month.
 pub fn march(day: Int) -> time.Date {
   days_after(time.Date { year: 2027, month: 3, day: 1 }, day - 1)
 }
