@@ -29,3 +29,7 @@ pub fn Ratings.for_area(self, area: Area) -> Rating {
 pub type Note = Text where it.char_count() <= 300, "Keep the note to 300 characters."
 
 pub data Findings { ratings: Ratings, note: Note = "" }
+
+// A report's latest change of rating, even one that put a rating back. An older report may not hold
+// its time. That's saved as a Moment, and sent to the page as the store's clock had it.
+pub data RatingChange<Time> { made_at: Time? }

@@ -104,13 +104,13 @@ test "after any three corrections, the screen gives the times of the last one an
     crew = first_morning()
     wait_for(1, 14)
     arrive(crew.bo, [])
-    var is_poor = false, has_note = false, last_rerated: Text? = none
+    var is_poor = false, has_note = false, last_rating_change: Text? = none
     for i, change in changes {
       wait_for(1, 14 + i, minute: 20)
       at = "at {2 + i}:20 PM"
       if change is :rating | :both {
         is_poor = not is_poor
-        last_rerated = at
+        last_rating_change = at
       }
 
       if change is :note | :both { has_note = not has_note }
@@ -122,7 +122,7 @@ test "after any three corrections, the screen gives the times of the last one an
 
       said = glance(crew.ann, "/shifts/1", ".report .alert").join("")
       expect said.contains(at)
-      if last_rerated is some(then) {
+      if last_rating_change is some(then) {
         expect said.contains("A rating was last changed {then}.")
         expect said.contains("The ratings are back") == not is_poor
       } else {

@@ -32,8 +32,8 @@ pub fn outcome(reports: Reports, schedule: Schedule, shift: Int, open_shift: Int
   claim (result is :awaiting_next_report) == (has_own and next is none and shift + 1 >= open_shift)
 
   match (reports.get(shift), reports.get(shift + 1)) {
-    (some(own), _) if schedule.is_late(shift, own.rated_at()) => :report_late
-    (some(_), some(following)) if schedule.is_late(shift + 1, following.rated_at()) =>
+    (some(own), _) if schedule.is_late(shift, own.counts_as_filed_at()) => :report_late
+    (some(_), some(following)) if schedule.is_late(shift + 1, following.counts_as_filed_at()) =>
       :next_report_late
     (some(own), some(following)) =>
       :judged(Handover { found: own.findings().ratings, left: following.findings().ratings })
@@ -64,7 +64,7 @@ pub proof fn late_change_judges_nobody(
 pub fn has_late_report(reports: Reports, schedule: Schedule, shift: Int) -> Bool {
   claim result == is_late(reports, schedule, shift)
 
-  reports.get(shift) is some(filed) and schedule.is_late(shift, filed.rated_at())
+  reports.get(shift) is some(filed) and schedule.is_late(shift, filed.counts_as_filed_at())
 }
 
 pub spec fn is_judged(reports: Reports, schedule: Schedule, shift: Int) -> Bool {
@@ -74,7 +74,7 @@ pub spec fn is_judged(reports: Reports, schedule: Schedule, shift: Int) -> Bool 
 }
 
 pub spec fn is_late(reports: Reports, schedule: Schedule, shift: Int) -> Bool {
-  reports.row(shift) is some(filed) and filed.rated_at() > schedule.start_of(shift) + 1h
+  reports.row(shift) is some(filed) and filed.counts_as_filed_at() > schedule.start_of(shift) + 1h
 }
 
 spec fn is_on_time(reports: Reports, schedule: Schedule, shift: Int) -> Bool {

@@ -24,7 +24,7 @@ test "each area gets its own verdict" {
 }
 
 test "a corrected report is judged by its correction" {
-  correction = Correction { made_at: Moment.epoch(), findings: found([:coffee]) }
+  correction = Correction { corrected_at: Moment.epoch(), findings: found([:coffee]) }
   corrected = Report { ..report_of("ann", [:trash]), correction }
   expect verdicts(corrected, report_of("bo", [])) == [:kept_up, :fixed, :kept_up, :kept_up]
   expect verdicts(report_of("bo", []), corrected) == [:kept_up, :let_slip, :kept_up, :kept_up]
@@ -48,11 +48,11 @@ test "a shift that has two reasons gives the one about its own report" {
 }
 
 // Shift 2 starts at 14:00.
-fn is_second_late(filed: Report) -> Bool { usual_schedule().is_late(2, filed.rated_at()) }
+fn is_second_late(filed: Report) -> Bool { usual_schedule().is_late(2, filed.counts_as_filed_at()) }
 
 fn saved_earlier(filed_at: Duration, corrected_at: Duration, poor: [Area]) -> Report {
   correction = Correction {
-    made_at: Moment.epoch() + corrected_at,
+    corrected_at: Moment.epoch() + corrected_at,
     findings: found(poor, note: "Hm"),
   }
 

@@ -1,6 +1,8 @@
 // An arrival report, as it's saved.
+part older_reports
+
 import server/store
-import ../share/ratings { Findings }
+import ../share/ratings { Findings, RatingChange }
 
 // A correction goes beside what was first said, so that a quiet change can't shift the blame.
 pub data Report {
@@ -10,17 +12,20 @@ pub data Report {
   correction: Correction? = none,
 }
 
-// The last two are for the methods of those names. Corrections that were saved before they were
-// kept have none.
+// Older corrections lack the last two fields, so read those through the Report.
 pub data Correction {
-  made_at: Moment,
+  corrected_at: Moment,  // moves with every correction, even one to the note alone
   findings: Findings,
-  rated_at: Moment? = none,
-  rerating: Rerating? = none,
+  counts_as_filed_at: Moment? = none,           // decides whether the report is late
+  rating_change: RatingChange<Moment>? = none,  // is for the screens, and decides nothing
 }
 
-// The latest change of rating. An older report may not hold its time.
-pub data Rerating { made_at: Moment? }
+// Earlier releases saved the fields under these names.
+pub Correction is store.Row {
+  corrected_at as "made_at"
+  counts_as_filed_at as "rated_at"
+  rating_change as "rerating"
+}
 
 // What the report says now.
 pub fn Report.findings(self) -> Findings {
@@ -29,55 +34,59 @@ pub fn Report.findings(self) -> Findings {
   @correction?.findings else @first_findings
 }
 
-// When a rating was last given or changed, which decides whether the report is late.
-pub fn Report.rated_at(self) -> Moment {
+// A report is as late as its filing or its latest change of rating. So this is usually the time of
+// `rating_change`, but it's never before the filing, and for an older report it may be a guess.
+pub fn Report.counts_as_filed_at(self) -> Moment {
   claim if @correction is none { result == @filed_at }
-  claim if @correction?.rated_at is some(saved) { result == max(@filed_at, saved) }
+  claim if @correction?.counts_as_filed_at is some(saved) { result == max(@filed_at, saved) }
 
   // An older correction counts as a change of rating just if it differs from what was first said.
-  claim if @correction is some(older) and older.rated_at is none {
+  claim if @correction is some(older) and older.counts_as_filed_at is none {
     result
       == if older.findings.ratings == @first_findings.ratings {
         @filed_at
       } else {
-        max(@filed_at, older.made_at)
+        max(@filed_at, older.corrected_at)
       }
   }
 
   latest = @correction else return @filed_at
-  differs = latest.findings.ratings != @first_findings.ratings
-  max(@filed_at, latest.rated_at else if differs { latest.made_at } else { @filed_at })
+  max(@filed_at, latest.counts_as_filed_at else @guess_rating_time(latest))
 }
 
-// This is none if no rating is known to have changed. Unlike `rated_at`, it never guesses a time.
-pub fn Report.rerating(self) -> Rerating? {
+// This is none if no rating is known to have changed. Its time is never a guess.
+pub fn Report.rating_change(self) -> RatingChange<Moment>? {
   // A report can't differ in a rating, or be made late by a correction, without saying so.
-  claim if @findings().ratings != @first_findings.ratings or @rated_at() > @filed_at {
+  claim if @findings().ratings != @first_findings.ratings or @counts_as_filed_at() > @filed_at {
     result is not none
   }
 
   // The time of a correction that may have changed only the note is never given for it.
   claim if result?.made_at is some(time) {
-    @correction?.rerating?.made_at == time or @correction?.rated_at == time
+    @correction?.rating_change?.made_at == time or @correction?.counts_as_filed_at == time
   }
 
   latest = try @correction
-  if latest.rerating is some(saved) { return saved }
-  if latest.rated_at is some(made_at) and made_at > @filed_at { return Rerating { made_at } }
-  if latest.findings.ratings == @first_findings.ratings { none } else { Rerating { made_at: none } }
+  if latest.rating_change is some(saved) { saved } else { @infer_rating_change(latest) }
 }
 
 pub fn Report.corrected(self, findings: Findings, now: Moment) -> Report {
-  // A clock that's been set back mustn't make a late report punctual again.
-  is_rerated = findings.ratings != @findings().ratings
-  rated_at = if is_rerated { max(@rated_at(), now) } else { @rated_at() }
-  rerating = if is_rerated {
-    some(Rerating { made_at: max(@rerating()?.made_at else now, now) })
-  } else {
-    @rerating()
+  var correction = Correction {
+    corrected_at: now,
+    findings,
+    counts_as_filed_at: @counts_as_filed_at(),
+    rating_change: @rating_change(),
   }
 
-  Report { ..self, correction: Correction { made_at: now, findings, rated_at, rerating } }
+  // Neither time moves back, so a clock that's been set back can't make a late report punctual.
+  if findings.ratings != @findings().ratings {
+    correction.counts_as_filed_at = max(@counts_as_filed_at(), now)
+    correction.rating_change = RatingChange {
+      made_at: max(@rating_change()?.made_at else now, now),
+    }
+  }
+
+  Report { ..self, correction }
 }
 
 pub data ReportIndexes { cashier: store.Index<Text> }

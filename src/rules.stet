@@ -76,7 +76,7 @@ pub State is saved_state.Stored {
     kept_dated = tx.keeps_rule("a report is as late as its latest change of rating", dated)
     proved require kept_dated
 
-    shown = shows_each_rerating(before, after, tx)
+    shown = shows_each_rating_change(before, after, tx)
     kept_shown = tx.keeps_rule("a report says when a rating was last changed", shown)
     proved require kept_shown
 
@@ -217,7 +217,7 @@ fn only_adds_corrections(before: State, after: State, tx: saved_state.Tx) -> Boo
     filed = old_report else return true
     new_report is some(corrected)
       and corrected == Report { ..filed, correction: corrected.correction }
-      and corrected.correction?.made_at == tx.now
+      and corrected.correction?.corrected_at == tx.now
   })
 }
 
@@ -225,25 +225,25 @@ fn only_adds_corrections(before: State, after: State, tx: saved_state.Tx) -> Boo
 fn dates_each_rating(before: State, after: State, tx: saved_state.Tx) -> Bool {
   after.reports.all_changes(before.reports, (_, old_report, new_report) => {
     saved = new_report else return true
-    was = old_report else return saved.rated_at() == tx.now
+    was = old_report else return saved.counts_as_filed_at() == tx.now
     if saved.findings().ratings == was.findings().ratings {
-      saved.rated_at() == was.rated_at()
+      saved.counts_as_filed_at() == was.counts_as_filed_at()
     } else {
-      saved.rated_at() == max(was.rated_at(), tx.now)
+      saved.counts_as_filed_at() == max(was.counts_as_filed_at(), tx.now)
     }
   })
 }
 
 // A change of rating is dated now, unless the clock is behind an earlier one. Nothing else gives a
 // report such a time, moves it or takes it away.
-fn shows_each_rerating(before: State, after: State, tx: saved_state.Tx) -> Bool {
+fn shows_each_rating_change(before: State, after: State, tx: saved_state.Tx) -> Bool {
   after.reports.all_changes(before.reports, (_, old_report, new_report) => {
     saved = new_report else return true
-    was = old_report else return saved.rerating() is none
+    was = old_report else return saved.rating_change() is none
     if saved.findings().ratings == was.findings().ratings {
-      saved.rerating() == was.rerating()
+      saved.rating_change() == was.rating_change()
     } else {
-      saved.rerating()?.made_at == max(was.rerating()?.made_at else tx.now, tx.now)
+      saved.rating_change()?.made_at == max(was.rating_change()?.made_at else tx.now, tx.now)
     }
   })
 }

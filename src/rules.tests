@@ -3,8 +3,8 @@
 
 import time
 import server/password_reset
-import ../share/ratings { Area }
-import ./report { Correction, Rerating }
+import ../share/ratings { Area, RatingChange }
+import ./report { Correction }
 import ./samples { found }
 
 // The time is the start of shift 3.
@@ -18,8 +18,8 @@ fn report_by(cashier_id: Str, poor: [Area] = []) -> Report {
   Report { cashier_id, filed_at: now, first_findings: found(poor) }
 }
 
-fn corrected(cashier_id: Str, made_at: Moment = now) -> Report {
-  report_by(cashier_id).corrected(found([:trash]), made_at)
+fn corrected(cashier_id: Str, corrected_at: Moment = now) -> Report {
+  report_by(cashier_id).corrected(found([:trash]), corrected_at)
 }
 
 // Ann worked shift 1, and Bo worked shift 2 and has explained it.
@@ -207,7 +207,7 @@ test "what a report first said stays on record" {
   expect broken_rule("bo", db => db.reports.remove(2)) == rule
   expect broken_rule("bo", db => db.reports.put(2, report_by("bo", poor: [:trash]))) == rule
   expect broken_rule("bo", db => db.reports.put(2, corrected("cy"))) == rule
-  expect broken_rule("bo", db => db.reports.put(2, corrected("bo", made_at: now - 1m))) == rule
+  expect broken_rule("bo", db => db.reports.put(2, corrected("bo", corrected_at: now - 1m))) == rule
 }
 
 test "a report is as late as its latest change of rating" {
@@ -215,14 +215,19 @@ test "a report is as late as its latest change of rating" {
   var earlier = sample_state()
   filed = Report { ..report_by("bo"), filed_at: now - 8h }
   earlier.reports.put(2, filed)
-  (poor, rated_at): (List<Area>, Moment) = each(([:trash], now - 8h), ([], now))
-  correction = Correction { made_at: now, findings: found(poor, note: "Hm"), rated_at }
+  (poor, counts_as_filed_at): (List<Area>, Moment) = each(([:trash], now - 8h), ([], now))
+  correction = Correction {
+    corrected_at: now,
+    findings: found(poor, note: "Hm"),
+    counts_as_filed_at,
+  }
+
   expect broken_from(earlier, "bo", db => db.reports.put(2, Report { ..filed, correction })) == rule
-  expect broken_rule("cy", db => db.reports.put(3, corrected("cy", made_at: now + 2h))) == rule
+  expect broken_rule("cy", db => db.reports.put(3, corrected("cy", corrected_at: now + 2h))) == rule
 
   // Putting the rating back doesn't undo it.
   earlier.reports.put(2, filed.corrected(found([:trash]), now - 1h))
-  undone = Report { ..filed, correction: Correction { made_at: now, findings: found([]) } }
+  undone = Report { ..filed, correction: Correction { corrected_at: now, findings: found([]) } }
   expect broken_from(earlier, "bo", db => db.reports.put(2, undone)) == rule
 }
 
@@ -239,7 +244,7 @@ test "a report says when a rating was last changed" {
     ..honest,
     correction: honest.correction.map(it => Correction {
       ..it,
-      rerating: Rerating { made_at: wrong_time },
+      rating_change: RatingChange { made_at: wrong_time },
     }),
   }
 

@@ -96,10 +96,10 @@ pub fn Schedule.is_wait_cut_short(self, number: Int) -> Bool {
   @opening_to_all(number) < @start_of(number) + opens_to_all_after
 }
 
-pub fn Schedule.is_late(self, number: Int, rated_at: Moment) -> Bool {
-  claim result == (rated_at > @start_of(number) + 1h)
+pub fn Schedule.is_late(self, number: Int, filed_at: Moment) -> Bool {
+  claim result == (filed_at > @start_of(number) + 1h)
 
-  rated_at > @start_of(number) + late_after
+  filed_at > @start_of(number) + late_after
 }
 
 // What the store's clock showed at a moment, in the time zone that it had for this shift.

@@ -2,15 +2,18 @@
 import calls
 import zone { LocalTime }
 import server/backend { Now, User }
-import ../share/ratings { Findings }
+import ../share/ratings { Findings, RatingChange }
 import ../share/verdicts { Outcome }
 import ./report { Report }
 import ./schedule { Schedule, Shift }
 import ./state { State }
 
-// `made` is the time of the last correction, and `rerated` that of the last change of rating, if
-// the report holds it.
-pub data Amendment { made: LocalTime, was: Findings, is_rerated: Bool, rerated: LocalTime? }
+// A report's Correction as it's shown, with what the report first said.
+pub data Amendment {
+  corrected_at: LocalTime,
+  first_findings: Findings,
+  rating_change: RatingChange<LocalTime>?,
+}
 
 // A report as it's shown. `cashier` is none if the reader may not know who filed it.
 pub data Filing {
@@ -61,8 +64,8 @@ export query sheet(user: User, db: State, now: Now, number: Int) -> Sheet {
 
   // Each report that's shown says whether a rating was changed, and when.
   claim if succeeds and db.schedule() is some(times) {
-    shows_rerating(result.arrival, db, times, number)
-      and if result.next is not none { shows_rerating(result.next, db, times, number + 1) }
+    shows_rating_change(result.arrival, db, times, number)
+      and if result.next is not none { shows_rating_change(result.next, db, times, number + 1) }
   }
 
   schedule = db.schedule() else fail calls.not_found("The store has no shifts yet.")
@@ -88,20 +91,21 @@ fn filing(db: State, user: User, schedule: Schedule, number: Int, filed: Report)
   Filing {
     cashier: db.name_for(user, filed.cashier_id),
     filed: schedule.clock(number, filed.filed_at),
-    is_late: schedule.is_late(number, filed.rated_at()),
+    is_late: schedule.is_late(number, filed.counts_as_filed_at()),
     is_locked: db.is_locked(number),
     findings: filed.findings(),
     amendment: filed.correction.map(correction => Amendment {
-      made: schedule.clock(number, correction.made_at),
-      was: filed.first_findings,
-      is_rerated: filed.rerating() is not none,
-      rerated: (filed.rerating()?.made_at).map(moment => schedule.clock(number, moment)),
+      corrected_at: schedule.clock(number, correction.corrected_at),
+      first_findings: filed.first_findings,
+      rating_change: filed.rating_change().map(change => RatingChange {
+        made_at: change.made_at.map(moment => schedule.clock(number, moment)),
+      }),
     }),
   }
 }
 
-spec fn shows_rerating(shown: Filing?, db: State, times: Schedule, number: Int) -> Bool {
-  saved = db.saved_reports().row(number)?.rerating()
-  (shown?.amendment?.is_rerated == true) == (saved is not none)
-    and shown?.amendment?.rerated == (saved?.made_at).map(moment => times.clock(number, moment))
+spec fn shows_rating_change(shown: Filing?, db: State, times: Schedule, number: Int) -> Bool {
+  (sent, saved) = (shown?.amendment?.rating_change, db.saved_reports().row(number)?.rating_change())
+  (sent is none) == (saved is none)
+    and sent?.made_at == (saved?.made_at).map(moment => times.clock(number, moment))
 }

@@ -40,13 +40,13 @@ pub view ReportCard(
 }
 
 fn changes(amendment: Amendment, now: Findings, day: time.Date, this_year: Int?) -> Text {
-  (was, made) = (amendment.was, clock_text(amendment.made, day, this_year))
-  if not amendment.is_rerated {
+  (was, made) = (amendment.first_findings, clock_text(amendment.corrected_at, day, this_year))
+  rating_change = amendment.rating_change else {
     return "Corrected {made}. {note_change(was, now) else "It's back to what it first said."}"
   }
 
   var sentences = List<Text>()
-  if amendment.rerated is some(when) {
+  if rating_change.made_at is some(when) {
     sentences.push("A rating was last changed {clock_text(when, day, this_year)}.")
   } else {
     sentences.push("A rating was changed, but the time wasn't recorded.")
@@ -63,7 +63,7 @@ fn changes(amendment: Amendment, now: Findings, day: time.Date, this_year: Int?)
     }
   }
 
-  if amendment.rerated != amendment.made { sentences.push("Last corrected {made}.") }
+  if rating_change.made_at != amendment.corrected_at { sentences.push("Last corrected {made}.") }
   if note_change(was, now) is some(sentence) { sentences.push(sentence) }
   sentences.join(" ")
 }
