@@ -1,8 +1,9 @@
 // Signing in, and a user's own account. Nobody joins by themselves: a manager invites them.
 import server/backend { Password, Session, User }
+import ./person_names
 import ./state { database, State }
 
-pub type UserName = state.UserName
+pub type UserName = person_names.UserName
 
 pub data Me { name: UserName, is_manager: Bool }
 

@@ -200,13 +200,6 @@ pub fn State.file_report(edit self, tx: saved_state.Tx, shift: Int, findings: Fi
   })
 }
 
-table too_soon(wait: Wait, is_cut_short: Bool) -> Str {
-  :covering | false => "Someone else is on this shift, so you can't file its report until half an hour into it."
-  :covering | true  => "Someone else is on this shift, so you can't file its report until 15 minutes before it closes."
-  _         | false => "You filed the last report, so you can't file this one until half an hour into its shift."
-  _         | true  => "You filed the last report, so you can't file this one until 15 minutes before it closes."
-}
-
 pub fn State.correct_report(edit self, tx: saved_state.Tx, shift: Int, findings: Findings) {
   claim succeeds
     == ((old @reports).row(shift)?.cashier_id == tx.user_id and not old @is_locked(shift))

@@ -2,10 +2,11 @@
 import calls { Edit }
 import zone { LocalTime }
 import server/backend { Tx, User }
+import ./replies
 import ./schedule { Schedule }
 import ./state { State }
 
-pub type Words = state.Words
+pub type Words = replies.Words
 
 // `manager` is none for a cashier, who is told nobody else's name. `is_outdated` says that the
 // explanation has changed since.

@@ -17,10 +17,11 @@ import ./download { Row }
 import ./explanations
 import ./records
 import ./records { Worked }
+import ./replies { Words }
 import ./schedule { Schedule, Shift }
 import ./shifts
 import ./state
-import ./state { Span, State, Words }
+import ./state { Span, State }
 
 type Reply<T, E> = replied(T) | refused(E)
 

@@ -96,12 +96,12 @@ pub State is saved_state.Stored {
       tx.keeps_rule("only a shift's cashier, or whoever missed it, can explain it", own_shift)
     proved require kept_own_shift
 
-    replies = readings.all_changes(before.readings, (shift, _, reading) => {
+    own_reply = readings.all_changes(before.readings, (shift, _, reading) => {
       by_manager and reading?.owner == explanations.get(shift)?.owner
     })
 
     kept_replies =
-      tx.keeps_rule("only a manager can reply, and only to the cashier who wrote", replies)
+      tx.keeps_rule("only a manager can reply, and only to the cashier who wrote", own_reply)
     proved require kept_replies
   }
 

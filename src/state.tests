@@ -1,25 +1,6 @@
+// Which names may be given to people.
 import random
-
-const noon = Moment.epoch() + 12h
-
-// An older release saved no `was_reply_outdated`.
-test "an older reply is outdated if its explanation has changed since, read or not" {
-  (revision, written_at, revision_read, is_outdated) = each(
-    (1, noon - 1h, 1, false),
-    (1, noon + 1h, 1, false),  // The clock was set back before the reply.
-    (2, noon - 1h, 2, false),
-    (2, noon - 1h, 1, true),  // The clock was set back before the change.
-    (2, noon + 1h, 1, true),
-    (2, noon + 1h, 2, true),
-    (2, noon, 2, true),
-  )
-  reply = Reply { manager_id: "meg", text: "That's excused", written_at: noon }
-  explanation = Explanation { text: "A film", written_at, revision }
-  expect Reading { revision: revision_read, reply }.is_reply_outdated(explanation) == is_outdated
-  expect not Reading { revision: revision_read, reply: none }.is_reply_outdated(explanation)
-}
-
-// ## Names
+import unicode
 
 const blanks = " \t\n\r\u{85}\u{a0}\u{1680}\u{2003}\u{200a}\u{2028}\u{202f}\u{205f}\u{2800}\u{3000}"
 const unseen = "\u{0}\u{7f}\u{ad}\u{34f}\u{200b}\u{200d}\u{200e}\u{2060}\u{3164}\u{fe0f}\u{feff}\u{fff9}\u{fffc}\u{e0041}"
