@@ -45,8 +45,14 @@ pub fn State.filer(self, user: User, shift: Int) -> Filer {
 }
 
 // This tells them that someone is on the shift, as trying to file would, but not who.
-pub fn State.own_wait(self, user: User, schedule: Schedule, shift: Int, now: Moment) -> Wait? {
-  @wait_of(user.id, schedule, shift, now)
+pub fn State.own_wait_reason(
+  self,
+  user: User,
+  schedule: Schedule,
+  shift: Int,
+  now: Moment,
+) -> WaitReason? {
+  @wait_reason(user.id, schedule, shift, now)
 }
 
 // Only signing in makes a User, so no export can ask for a report under someone else's id.

@@ -165,7 +165,7 @@ pub fn State.file_report(edit self, tx: saved_state.Tx, shift: Int, findings: Fi
     == (old @open_shift(tx.now) == shift
       and not old @has_reports_from(shift)
       and old @explainer(shift) is none
-      and not (old self).is_too_soon_for(tx.user_id, shift, tx.now))
+      and not (old self).has_to_wait(tx.user_id, shift, tx.now))
   claim if succeeds {
     @reports.row(shift)
       == some(Report { cashier_id: tx.user_id, filed_at: tx.now, first_findings: findings })
@@ -188,8 +188,9 @@ pub fn State.file_report(edit self, tx: saved_state.Tx, shift: Int, findings: Fi
     fail calls.invalid("The server's clock is behind the store's records, so yours wasn't filed.")
   }
 
-  if @schedule() is some(current) and @wait_of(tx.user_id, current, shift, tx.now) is some(wait) {
-    fail calls.invalid(too_soon(wait, current.is_wait_cut_short(shift)))
+  if @schedule() is some(current)
+      and @wait_reason(tx.user_id, current, shift, tx.now) is some(reason) {
+    fail calls.invalid(wait_refusal(reason, current.is_wait_cut_short(shift)))
   }
 
   if not @names.has(tx.user_id) { panic("every account is made with a name") }

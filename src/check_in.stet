@@ -4,16 +4,16 @@ import time
 import server/backend { Now, Tx, User }
 import ../share/ratings { Findings }
 import ./schedule { Schedule, Shift }
-import ./state { Filer, State, Wait }
+import ./state { Filer, State, WaitReason }
 
 // Why the user has to leave the report for someone else, and until when.
-pub data Kept { reason: Wait, until: time.TimeOfDay }
+pub data Wait { reason: WaitReason, until: time.TimeOfDay }
 
 // The shift whose report is open, and the one after it.
 pub data CheckIn {
   shift: Shift,
   filer: Filer,
-  kept: Kept?,
+  wait: Wait?,
   is_late: Bool,
   next_shift: Shift,
   next_opens: time.TimeOfDay,
@@ -22,21 +22,21 @@ pub data CheckIn {
 // This is none until a manager has set the hours. It leaves out the previous report, so that a
 // cashier rates what they see.
 export query current(user: User, db: State, now: Now) -> CheckIn? {
-  // The form is held back just when filing would be too soon, unless a later report rules it out.
+  // The form is held back just when they have to wait, unless a later report rules filing out.
   claim if succeeds and result is some(open) {
     shift = open.shift.number
-    (open.kept is not none)
-      == (db.is_too_soon_for(user.id, shift, now) and not db.has_later_report(shift))
+    (open.wait is not none)
+      == (db.has_to_wait(user.id, shift, now) and not db.has_later_report(shift))
   }
 
   // Whoever is told to wait is free to file at the time that they're told, and the report doesn't
   // close for 15 minutes after that.
-  claim if succeeds and result is some(open) and open.kept is some(kept) {
+  claim if succeeds and result is some(open) and open.wait is some(wait) {
     shift = open.shift.number
     db.schedule() is some(times)
-      and kept.until == times.clock(shift, times.opening_to_all(shift)).time
-      and not db.is_too_soon_for(user.id, shift, times.opening_to_all(shift))
-      and times.opening_to_all(shift) + 15m <= times.opening_of(shift + 1)
+      and wait.until == times.clock(shift, times.end_of_wait(shift)).time
+      and not db.has_to_wait(user.id, shift, times.end_of_wait(shift))
+      and times.end_of_wait(shift) + 15m <= times.opening_of(shift + 1)
       and not db.has_later_report(shift)
   }
 
@@ -45,9 +45,9 @@ export query current(user: User, db: State, now: Now) -> CheckIn? {
   CheckIn {
     shift: schedule.shift(number),
     filer: db.filer(user, number),
-    kept: db.own_wait(user, schedule, number, now).map(reason => Kept {
+    wait: db.own_wait_reason(user, schedule, number, now).map(reason => Wait {
       reason,
-      until: schedule.clock(number, schedule.opening_to_all(number)).time,
+      until: schedule.clock(number, schedule.end_of_wait(number)).time,
     }),
     is_late: schedule.is_late(number, now),
     next_shift: schedule.shift(number + 1),
@@ -92,7 +92,7 @@ pub spec fn are_coming(shifts: [Shift], db: State, times: Schedule, id: Str, ope
 export mutation file(edit db: State, edit tx: Tx, shift: Int, findings: Findings) {
   claim succeeds
     == ((old db).awaits_report(shift, (old tx).now)
-      and not (old db).is_too_soon_for((old tx).user_id, shift, (old tx).now))
+      and not (old db).has_to_wait((old tx).user_id, shift, (old tx).now))
   claim if succeeds { db.saved_reports().row(shift)?.findings() == findings }
 
   db.file_report(tx, shift, findings)

@@ -227,7 +227,7 @@ test "nobody is told to wait for a report that the clock will still keep them fr
     wait(16h)
     arrive(meg, [])
     move_clock(-8h)
-    expect open_now(ann).shift.number == 2 and open_now(ann).kept is none
+    expect open_now(ann).shift.number == 2 and open_now(ann).wait is none
   })
 }
 

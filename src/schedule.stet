@@ -9,8 +9,8 @@ import ../share/timetable { ShiftPlan, max_shifts, min_shifts }
 // A cashier who comes in a little early can file at once.
 const opens_early_by = 30m
 
-// A cashier who stays on, or who covers, has to leave this long for the next one to turn up.
-const opens_to_all_after = 30m
+// A cashier who stays on, or who covers, waits this far into the shift for the next one to turn up.
+const wait_ends_after = 30m
 
 // Even in a short shift, they're then left this long to file.
 const least_time_to_file = 15m
@@ -87,13 +87,14 @@ pub fn Schedule.start_of(self, number: Int) -> Moment {
 
 pub fn Schedule.opening_of(self, number: Int) -> Moment { @start_of(number) - opens_early_by }
 
-// When the report opens to whoever filed the one before, and to those who aren't on its shift.
-pub fn Schedule.opening_to_all(self, number: Int) -> Moment {
-  min(@start_of(number) + opens_to_all_after, @opening_of(number + 1) - least_time_to_file)
+// From then on anyone may file the report, even if they filed the one before or aren't on its
+// shift.
+pub fn Schedule.end_of_wait(self, number: Int) -> Moment {
+  min(@start_of(number) + wait_ends_after, @opening_of(number + 1) - least_time_to_file)
 }
 
 pub fn Schedule.is_wait_cut_short(self, number: Int) -> Bool {
-  @opening_to_all(number) < @start_of(number) + opens_to_all_after
+  @end_of_wait(number) < @start_of(number) + wait_ends_after
 }
 
 pub fn Schedule.is_late(self, number: Int, filed_at: Moment) -> Bool {

@@ -115,9 +115,9 @@ test "whatever the changes, shifts stay in order, and none that has opened is mo
   }
 }
 
-// A report that's open to all as soon as it opens keeps nobody waiting.
+// Nobody waits if the wait would end by the time that the report opens.
 fn expect_time_to_file(times: Schedule, shift: Int) {
-  ends = times.opening_to_all(shift)
+  ends = times.end_of_wait(shift)
   if ends > times.opening_of(shift) {
     expect times.open_shift(ends) == shift and times.open_shift(ends + 15m - 1ms) == shift
   }

@@ -87,7 +87,7 @@ test "nobody waits for a report that's open for 15 minutes or less" {
     arrive(crew.bo, [])
     set_hours(crew.meg, "America/Sao_Paulo", [starting_at(each(0, 14), "Night"), plan("Day", 12)])
     wait_for(2, 23, minute: 29)
-    for cashier in [crew.bo, crew.cy] { expect open_now(cashier).kept is none }
+    for cashier in [crew.bo, crew.cy] { expect open_now(cashier).wait is none }
     arrive(each(crew.bo, crew.cy), [])
     expect crew.meg.send(Server.shifts.sheet(4)).outcome is :judged(_)
   })

@@ -23,7 +23,7 @@ pub spec fn State.awaits_report(self, shift: Int, now: Moment) -> Bool {
     and not @has_later_report(shift)
 }
 
-pub spec fn State.is_too_soon_for(self, cashier_id: Str, shift: Int, now: Moment) -> Bool {
+pub spec fn State.has_to_wait(self, cashier_id: Str, shift: Int, now: Moment) -> Bool {
   is_anothers = @places.row(shift) is some(id) and id != cashier_id
   (@reports.row(shift - 1)?.cashier_id == cashier_id or is_anothers)
     and @schedule() is some(current)

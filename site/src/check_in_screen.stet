@@ -5,8 +5,8 @@ import locale
 import ../../share/ratings { Findings }
 import ../../src/account
 import ../../src/calendar
-import ../../src/check_in { CheckIn, Kept }
-import ../../src/state { Wait }
+import ../../src/check_in { CheckIn, Wait }
+import ../../src/state { WaitReason }
 import ./coming_shifts { ComingShifts }
 import ./findings_fields { FindingsFields }
 import ./last_shift { LastShift }
@@ -33,8 +33,8 @@ view OpenShift(open: CheckIn, name: Str, this_year: Int?) {
       about="{day_text(open.shift.day, this_year)}, {hours_text(open.shift)}"
     />
     match open.filer {
-      :nobody => if open.kept is some(kept) {
-        <Waiting kept={kept} name={name}/>
+      :nobody => if open.wait is some(wait) {
+        <Waiting wait={wait} name={name}/>
       } else {
         <ReportForm open={open} name={name} key={open.shift.number}/>
       }
@@ -92,19 +92,19 @@ view SwitchUser(name: Str) {
   </button>
 }
 
-table wait_words(reason: Wait) -> (Str, Str) {
+table wait_words(reason: WaitReason) -> (Str, Str) {
   :staying_on     => ("This report is for the next cashier.", "If you're staying on")
   :on_both_shifts => ("This report is yours, but it isn't open to you yet.", "Since you filed the last one")
   :covering       => ("This report is for the person who's on this shift.", "If you're covering")
 }
 
-view Waiting(kept: Kept, name: Str) {
-  live words = wait_words(kept.reason)
+view Waiting(wait: Wait, name: Str) {
+  live words = wait_words(wait.reason)
 
   <div class="card filed" role="status">
     <span class="icon-box"><Icon name={icons.clock}/></span>
     <h2>{@words.0}</h2>
-    <p class="muted">"{@words.1}, you can file it at {locale.time(kept.until)}."</p>
+    <p class="muted">"{@words.1}, you can file it at {locale.time(wait.until)}."</p>
     <SwitchUser name={name}/>
   </div>
 }
