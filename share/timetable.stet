@@ -11,6 +11,10 @@ const min_length_ms = 2h.ms()
 pub type ShiftName = Text
   where not it.is_blank() and it.char_count() <= 20, "Enter a name of up to 20 characters."
 
+// Two names are for the same shift just when they have the same key, which ignores capitals and the
+// spaces at their ends.
+pub fn shift_key(name: Str) -> Text { unicode.name_key(name) }
+
 // A shift lasts until the next one starts.
 pub data ShiftPlan { name: ShiftName, starts: time.TimeOfDay }
 
@@ -22,7 +26,7 @@ pub fn flaw(shifts: [ShiftPlan]) -> Str? {
   }
 
   if not min_shifts <= shifts.size <= max_shifts { return "A day needs two to four shifts." }
-  if Set.of(shifts.map(shift => unicode.name_key(shift.name))).size < shifts.size {
+  if Set.of(shifts.map(shift => shift_key(shift.name))).size < shifts.size {
     return "Give each shift a different name."
   }
 
@@ -56,6 +60,9 @@ pub fn plan(name: ShiftName, hour: time.Hour) -> ShiftPlan {
 pub fn usual_shifts() -> List<ShiftPlan> {
   [plan("Morning", 6), plan("Afternoon", 14), plan("Night", 22)]
 }
+
+expect shift_key(" NIGHT\u{a0}") == shift_key("Night")
+expect shift_key("Late night") != shift_key("Latenight")
 
 expect flaw(usual_shifts()) is none
 expect flaw([plan("Open", 0), plan("Close", 22)]) is none

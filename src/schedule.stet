@@ -4,7 +4,7 @@ import time
 import tzdata
 import unicode
 import zone { LocalTime, Zone }
-import ../share/timetable { ShiftPlan, max_shifts, min_shifts }
+import ../share/timetable { ShiftPlan, max_shifts, min_shifts, shift_key }
 
 // A cashier who comes in a little early can file at once.
 const opens_early_by = 30m
@@ -139,13 +139,13 @@ pub fn Schedule.shifts_on(self, day: time.Date) -> List<Shift> {
   shifts
 }
 
-// The number of the shift that has this day and name, whatever its capitals.
+// The number of the shift that has this day and name, by `shift_key`.
 pub fn Schedule.find(self, day: time.Date, name: Str) -> Int? {
   claim if result is some(number) { @is_called(number, day, name) }
 
-  wanted = unicode.name_key(name)
+  wanted = shift_key(name)
   @shifts_on(day)
-    .first_where(shift => shift.day == day and unicode.name_key(shift.name) == wanted)?.number
+    .first_where(shift => shift.day == day and shift_key(shift.name) == wanted)?.number
 }
 
 // The date on the store's own calendar.

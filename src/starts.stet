@@ -3,6 +3,7 @@ part proofs/starts
 
 import unicode
 import ../share/ratings { Area }
+import ../share/timetable { shift_key }
 import ../share/verdicts { Handover }
 import ./schedule { Shift }
 
@@ -25,10 +26,10 @@ pub fn by_shift(judged: [Judged]) -> List<Starts> {
   claim result.sum(row => row.total) == judged.sum(times_slipped)
 
   in_order = judged.sorted_by(one => one.shift.starts)
-  by_name = in_order.group_by(one => unicode.name_key(one.shift.name))
+  by_name = in_order.group_by(one => shift_key(one.shift.name))
   rows = by_name.map((_, shifts) => row_of(shifts))
   prove every i, row in rows {
-    unicode.name_key(row.shift_name) == by_name.entry_list()[i].key
+    shift_key(row.shift_name) == by_name.entry_list()[i].key
   }
 
   prove every one in in_order { rows.any(row => is_same(row.shift_name, one.shift.name)) }
@@ -39,7 +40,7 @@ pub fn by_shift(judged: [Judged]) -> List<Starts> {
     latest_ignores_order(row, in_order, judged)
   }
 
-  proof sum_by_groups(in_order, one => unicode.name_key(one.shift.name), by_name, times_slipped)
+  proof sum_by_groups(in_order, one => shift_key(one.shift.name), by_name, times_slipped)
   prove rows.sum(row => row.total)
     == by_name.entry_list().sum(entry => entry.value.sum(times_slipped))
   rows
