@@ -8,101 +8,43 @@ pub State is saved_state.Stored {
   staff_role = Role.manager.rank()  // The lowest rank for an export that takes `Staff`.
 
   fn rules(before: State, after: State, edit tx: saved_state.Tx) {
-    // A new table won't compile until it's listed here.
-    State { names, hours, reports, places, places_dropped: _, inviters, explanations, readings } =
-      after
-    by_manager = tx.role >= Role.manager.rank()
+    // A new table won't compile until it's listed here, so that it isn't left without rules.
+    State {
+      names,
+      hours,
+      places,
+      places_dropped: _,
+      inviters: _,
+      reports: _,
+      explanations: _,
+      readings: _,
+    } = after
+
+    by_manager = is_by_manager(tx)
 
     // The first manager's name is added with their account.
-    named = names.all_changes(before.names, (id, old_name, _) => {
+    may_change_names = names.all_changes(before.names, (id, old_name, _) => {
       by_manager or (old_name is none and id == tx.user_id)
     })
 
-    kept_named = tx.keeps_rule("only a manager can change a name", named)
-    proved require kept_named
+    kept_names = tx.keeps_rule("only a manager can change a name", may_change_names)
+    proved require kept_names
 
-    own_invitation =
-      inviters.all_new_values(before.inviters, id => copy id, id => by_manager and id == tx.user_id)
-    kept_own_invitation =
-      tx.keeps_rule("an invitation is in the name of the manager who sent it", own_invitation)
-    proved require kept_own_invitation
+    may_set_hours = hours.all_changes(before.hours, (_, _, _) => by_manager)
+    kept_hours = tx.keeps_rule("only a manager can set the hours", may_set_hours)
+    proved require kept_hours
 
-    // This one is only tested, since a proof can't follow what the library does to the accounts.
-    vouched_for = has_only_managers_invitations(after, tx.members)
-    tx.guard_rule("an invitation ends when its sender stops being a manager", vouched_for)
+    may_change_places = places.all_changes(before.places, (_, _, _) => by_manager)
+    kept_places = tx.keeps_rule("only a manager can change a place", may_change_places)
+    proved require kept_places
 
-    set_by_manager = hours.all_changes(before.hours, (_, _, _) => by_manager)
-    kept_set_by_manager = tx.keeps_rule("only a manager can set the hours", set_by_manager)
-    proved require kept_set_by_manager
-
-    make_a_day = hours.all_new_values(
-      before.hours,
-      saved => saved.shifts,
-      shifts => timetable.flaw(shifts) is none,
-    )
-    kept_make_a_day = tx.keeps_rule("the shifts make up a day", make_a_day)
-    proved require kept_make_a_day
-
-    only_later = changes_only_later_hours(before, after)
-    kept_only_later = tx.keeps_rule("new hours don't move a shift that has a report", only_later)
-    proved require kept_only_later
-
-    planned = places.all_changes(before.places, (_, _, _) => by_manager)
-    kept_planned = tx.keeps_rule("only a manager can change a place", planned)
-    proved require kept_planned
-
-    ahead = changes_only_coming_places(before, after, tx)
-    kept_ahead = tx.keeps_rule("a place is fixed once its shift starts or has a report", ahead)
-    proved require kept_ahead
-
-    honest = files_honestly(before, after, tx, before.open_shift(tx.now))
-    kept_honest = tx.keeps_rule("a report is filed in its cashier's name, while it's open", honest)
-    proved require kept_honest
-
-    in_turn = lets_next_cashier_file(before, after, tx)
-    kept_in_turn = tx.keeps_rule("a report is kept for the next cashier at first", in_turn)
-    proved require kept_in_turn
-
-    reserved = lets_rostered_person_file(before, after, tx)
-    kept_reserved =
-      tx.keeps_rule("a report is kept for the person who's on its shift at first", reserved)
-    proved require kept_reserved
-
-    on_record = only_adds_corrections(before, after, tx)
-    kept_on_record = tx.keeps_rule("what a report first said stays on record", on_record)
-    proved require kept_on_record
-
-    dated = dates_each_rating(before, after, tx)
-    kept_dated = tx.keeps_rule("a report is as late as its latest change of rating", dated)
-    proved require kept_dated
-
-    shown = shows_each_rating_change(before, after, tx)
-    kept_shown = tx.keeps_rule("a report says when a rating was last changed", shown)
-    proved require kept_shown
-
-    own_report = reports.all_old_rows(before.reports, filed => filed.cashier_id == tx.user_id)
-    kept_own_report = tx.keeps_rule("only its cashier can correct a report", own_report)
-    proved require kept_own_report
-
-    locks = respects_locks(before, after)
-    kept_locks = tx.keeps_rule("a report locks when a later one is filed", locks)
-    proved require kept_locks
-
-    own_shift = explanations.all_changes(before.explanations, (shift, _, written) => {
-      written?.owner == tx.user_id and answerable_for(before, shift, tx.now) == tx.user_id
-    })
-
-    kept_own_shift =
-      tx.keeps_rule("only a shift's cashier, or whoever missed it, can explain it", own_shift)
-    proved require kept_own_shift
-
-    own_reply = readings.all_changes(before.readings, (shift, _, reading) => {
-      by_manager and reading?.owner == explanations.get(shift)?.owner
-    })
-
-    kept_replies =
-      tx.keeps_rule("only a manager can reply, and only to the cashier who wrote", own_reply)
-    proved require kept_replies
+    // Their proofs only reach the mutations while this function has a `proved require` of its own.
+    invitation_rules(before, after, edit tx)
+    hours_rules(before, after, edit tx)
+    roster_rules(before, after, edit tx)
+    filing_rules(before, after, edit tx)
+    correction_rules(before, after, edit tx)
+    explanation_rules(before, after, edit tx)
   }
 
   // `name_of` and `load_zone` would panic without these. So the server also tests them as it
@@ -135,6 +77,25 @@ pub State is saved_state.Stored {
   }
 }
 
+fn is_by_manager(tx: saved_state.Tx) -> Bool { tx.role >= Role.manager.rank() }
+
+// ## Invitations
+
+fn invitation_rules(before: State, after: State, edit tx: saved_state.Tx) {
+  records_sender = after.inviters.all_new_values(
+    before.inviters,
+    id => copy id,
+    id => is_by_manager(tx) and id == tx.user_id,
+  )
+  kept_senders =
+    tx.keeps_rule("an invitation is in the name of the manager who sent it", records_sender)
+  proved require kept_senders
+
+  // This one is only tested, since a proof can't follow what the library does to the accounts.
+  senders_are_managers = has_only_managers_invitations(after, tx.members)
+  tx.guard_rule("an invitation ends when its sender stops being a manager", senders_are_managers)
+}
+
 // A change to an account doesn't show in the tables, so this looks at every invitation.
 fn has_only_managers_invitations(after: State, accounts: members.Members) -> Bool {
   after.inviters.all().to_list().all(((id, sender_id)) => {
@@ -143,6 +104,23 @@ fn has_only_managers_invitations(after: State, accounts: members.Members) -> Boo
       and sender.role >= Role.manager.rank()
       and not sender.disabled
   })
+}
+
+// ## The hours
+
+fn hours_rules(before: State, after: State, edit tx: saved_state.Tx) {
+  shifts_make_a_day = after.hours.all_new_values(
+    before.hours,
+    saved => saved.shifts,
+    shifts => timetable.flaw(shifts) is none,
+  )
+  kept_day = tx.keeps_rule("the shifts make up a day", shifts_make_a_day)
+  proved require kept_day
+
+  moves_no_report = changes_only_later_hours(before, after)
+  kept_reported_shifts =
+    tx.keeps_rule("new hours don't move a shift that has a report", moves_no_report)
+  proved require kept_reported_shifts
 }
 
 // This covers a report that's filed in the same change.
@@ -169,6 +147,15 @@ pub proof fn earlier_shifts_stay_put(before: State, after: State, shift: Int) {
   }
 }
 
+// ## The roster
+
+fn roster_rules(before: State, after: State, edit tx: saved_state.Tx) {
+  leaves_fixed_places = changes_only_coming_places(before, after, tx)
+  kept_fixed_places =
+    tx.keeps_rule("a place is fixed once its shift starts or has a report", leaves_fixed_places)
+  proved require kept_fixed_places
+}
+
 // So a missed report counts against the person who was on its shift when that started.
 fn changes_only_coming_places(before: State, after: State, tx: saved_state.Tx) -> Bool {
   // Until the first report nobody can have missed one, and new hours renumber every shift.
@@ -178,6 +165,24 @@ fn changes_only_coming_places(before: State, after: State, tx: saved_state.Tx) -
       and before.schedule() is some(current)
       and (shift > current.open_shift(tx.now) or tx.now < current.start_of(shift))
   })
+}
+
+// ## Filing a report
+
+fn filing_rules(before: State, after: State, edit tx: saved_state.Tx) {
+  is_own_and_open = files_honestly(before, after, tx, before.open_shift(tx.now))
+  kept_filer =
+    tx.keeps_rule("a report is filed in its cashier's name, while it's open", is_own_and_open)
+  proved require kept_filer
+
+  doubles_wait = lets_next_cashier_file(before, after, tx)
+  kept_doubles = tx.keeps_rule("a report is kept for the next cashier at first", doubles_wait)
+  proved require kept_doubles
+
+  covers_wait = lets_rostered_person_file(before, after, tx)
+  kept_covers =
+    tx.keeps_rule("a report is kept for the person who's on its shift at first", covers_wait)
+  proved require kept_covers
 }
 
 fn files_honestly(before: State, after: State, tx: saved_state.Tx, open_shift: Int?) -> Bool {
@@ -211,6 +216,34 @@ fn is_wait_over(db: State, shift: Int, now: Moment) -> Bool {
   now >= current.start_of(shift) + 30m or now >= current.opening_of(shift + 1) - 15m
 }
 
+// ## Correcting a report
+
+fn correction_rules(before: State, after: State, edit tx: saved_state.Tx) {
+  keeps_first_findings = only_adds_corrections(before, after, tx)
+  kept_first_findings =
+    tx.keeps_rule("what a report first said stays on record", keeps_first_findings)
+  proved require kept_first_findings
+
+  lateness_is_true = dates_each_rating(before, after, tx)
+  kept_lateness =
+    tx.keeps_rule("a report is as late as its latest change of rating", lateness_is_true)
+  proved require kept_lateness
+
+  rating_change_is_true = shows_each_rating_change(before, after, tx)
+  kept_rating_change =
+    tx.keeps_rule("a report says when a rating was last changed", rating_change_is_true)
+  proved require kept_rating_change
+
+  corrects_own_report =
+    after.reports.all_old_rows(before.reports, filed => filed.cashier_id == tx.user_id)
+  kept_corrector = tx.keeps_rule("only its cashier can correct a report", corrects_own_report)
+  proved require kept_corrector
+
+  leaves_locked_reports = respects_locks(before, after)
+  kept_locks = tx.keeps_rule("a report locks when a later one is filed", leaves_locked_reports)
+  proved require kept_locks
+}
+
 // A report that's there isn't removed, and all that it may gain is a correction that's dated now.
 fn only_adds_corrections(before: State, after: State, tx: saved_state.Tx) -> Bool {
   after.reports.all_changes(before.reports, (_, old_report, new_report) => {
@@ -221,7 +254,8 @@ fn only_adds_corrections(before: State, after: State, tx: saved_state.Tx) -> Boo
   })
 }
 
-// A change of rating moves that time on to now. Nothing else moves it, and nothing moves it back.
+// A change of rating moves `counts_as_filed_at` on to now. Nothing else moves it, and nothing moves
+// it back.
 fn dates_each_rating(before: State, after: State, tx: saved_state.Tx) -> Bool {
   after.reports.all_changes(before.reports, (_, old_report, new_report) => {
     saved = new_report else return true
@@ -252,6 +286,28 @@ fn shows_each_rating_change(before: State, after: State, tx: saved_state.Tx) -> 
 fn respects_locks(before: State, after: State) -> Bool {
   latest = report.latest_shift(before.reports) else return true
   after.reports.all_changes(before.reports, (shift, _, _) => shift >= latest)
+}
+
+// ## Explanations and replies
+
+fn explanation_rules(before: State, after: State, edit tx: saved_state.Tx) {
+  explains_own_shift = after.explanations.all_changes(before.explanations, (shift, _, written) => {
+    written?.owner == tx.user_id and answerable_for(before, shift, tx.now) == tx.user_id
+  })
+
+  kept_explainer = tx.keeps_rule(
+    "only a shift's cashier, or whoever missed it, can explain it",
+    explains_own_shift,
+  )
+  proved require kept_explainer
+
+  replies_to_writer = after.readings.all_changes(before.readings, (shift, _, reading) => {
+    is_by_manager(tx) and reading?.owner == after.explanations.get(shift)?.owner
+  })
+
+  kept_replier =
+    tx.keeps_rule("only a manager can reply, and only to the cashier who wrote", replies_to_writer)
+  proved require kept_replier
 }
 
 // Whoever filed a shift's report, or else whoever was on it, once it's too late to file.

@@ -144,8 +144,7 @@ pub fn Schedule.find(self, day: time.Date, name: Str) -> Int? {
   claim if result is some(number) { @is_called(number, day, name) }
 
   wanted = shift_key(name)
-  @shifts_on(day)
-    .first_where(shift => shift.day == day and shift_key(shift.name) == wanted)?.number
+  @shifts_on(day).first_where(shift => shift.day == day and shift_key(shift.name) == wanted)?.number
 }
 
 // The date on the store's own calendar.

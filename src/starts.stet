@@ -28,9 +28,7 @@ pub fn by_shift(judged: [Judged]) -> List<Starts> {
   in_order = judged.sorted_by(one => one.shift.starts)
   by_name = in_order.group_by(one => shift_key(one.shift.name))
   rows = by_name.map((_, shifts) => row_of(shifts))
-  prove every i, row in rows {
-    shift_key(row.shift_name) == by_name.entry_list()[i].key
-  }
+  prove every i, row in rows { shift_key(row.shift_name) == by_name.entry_list()[i].key }
 
   prove every one in in_order { rows.any(row => is_same(row.shift_name, one.shift.name)) }
   prove every row in rows { row.counts(in_order) }
