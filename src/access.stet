@@ -8,6 +8,8 @@ pub fn is_manager(user: User) -> Bool {
   roles.with_rank(user.role) is :manager
 }
 
+// ## For managers only
+
 // The hours that were set last, which may not have begun yet.
 pub fn State.newest_hours(self, _manager: Staff) -> Hours? {
   @hours.all().reversed().limit(1).values().first()
@@ -17,17 +19,7 @@ pub fn State.all_reports(self, _manager: Staff) -> read Reports { @reports }
 
 pub fn State.all_places(self, _manager: Staff) -> read Places { @places }
 
-pub fn State.who_missed(self, _manager: Staff, shift: Int, open_shift: Int) -> Text? {
-  @misser(shift, open_shift)
-}
-
-pub fn State.who_was_covered(self, _manager: Staff, shift: Int) -> Text? { @covered(shift) }
-
 pub fn State.dropped_by_new_hours(self, _manager: Staff) -> Int { @places_dropped }
-
-pub fn State.name_of(self, _manager: Staff, id: Str) -> Text {
-  @names.get(id) else panic("a name is kept for as long as its account")
-}
 
 // This includes those who have since accepted.
 pub fn State.invited_by(self, _manager: Staff, sender_id: Str) -> List<Text> {
@@ -35,6 +27,56 @@ pub fn State.invited_by(self, _manager: Staff, sender_id: Str) -> List<Text> {
 
   @inviters.all().keys().filter(id => @inviters.get(id) == sender_id)
 }
+
+// ## Who someone is
+// Each of these says whether it gives an id or a name. One that takes a `User` gives none for a
+// person whom that user may not know of. The `unchecked` ones behind them are in places.stet.
+
+pub fn State.name_of(self, _manager: Staff, id: Str) -> Text {
+  @names.get(id) else panic("a name is kept for as long as its account")
+}
+
+// A cashier is told no name but their own, so not who rated their shift.
+pub fn State.name_if_allowed(self, user: User, id: Str) -> Text? {
+  claim result == if is_manager(user) or id == user.id { @names.row(id) } else { none }
+
+  if is_manager(user) or id == user.id { @names.get(id) } else { none }
+}
+
+// The person who was on a shift, if someone else filed its report. A cashier isn't told whom they
+// covered for, or that they did.
+pub fn State.covered_for_name(self, user: User, shift: Int) -> Text? {
+  claim result == if is_manager(user) and @is_cover(shift) { @name_on(shift) } else { none }
+
+  if is_manager(user) { @names.get(try @unchecked_covered_for_id(shift)) } else { none }
+}
+
+pub fn State.covered_for_id(self, _manager: Staff, shift: Int) -> Text? {
+  @unchecked_covered_for_id(shift)
+}
+
+// The person who missed a shift's report. A cashier only learns of their own.
+pub fn State.missed_by_name(self, user: User, shift: Int, open_shift: Int) -> Text? {
+  spec may_know = is_manager(user) or @places.row(shift) == user.id
+  claim result == if may_know and @is_missed(shift, open_shift) { @name_on(shift) } else { none }
+
+  @name_if_allowed(user, try @unchecked_missed_by_id(shift, open_shift))
+}
+
+pub fn State.missed_by_id(self, _manager: Staff, shift: Int, open_shift: Int) -> Text? {
+  @unchecked_missed_by_id(shift, open_shift)
+}
+
+pub fn State.is_missed_by_user(self, user: User, shift: Int, open_shift: Int) -> Bool {
+  @unchecked_missed_by_id(shift, open_shift) == user.id
+}
+
+// Whoever explained a shift, which is its cashier or the person who missed it.
+pub fn State.explainer_name(self, manager: Staff, shift: Int) -> Text {
+  @name_of(manager, @explanations.get(shift)?.owner else panic("that shift isn't explained"))
+}
+
+// ## Shifts and their reports
 
 pub type Filer = nobody | me | someone_else
 
@@ -69,14 +111,6 @@ fn State.report_filed_by(self, cashier_id: Str, shift: Int) -> Report {
   fail calls.not_found("That isn't one of your shifts.")
 }
 
-// Refuses a shift that the user neither worked nor missed.
-pub fn State.check_explainable(self, tx: saved_state.Tx, shift: Int) {
-  claim succeeds == @may_explain(tx.user_id, shift, tx.now)
-
-  if @open_shift(tx.now) is some(open) and @misser(shift, open) == tx.user_id { return }
-  _ = @report_filed_by(tx.user_id, shift)
-}
-
 // A shift's own report and the next one, which between them judge it. A cashier who missed the
 // shift gets neither.
 pub fn State.reports_around(self, user: User, shift: Int, open_shift: Int) -> (Report?, Report?) {
@@ -95,7 +129,7 @@ pub fn State.reports_around(self, user: User, shift: Int, open_shift: Int) -> (R
   }
 
   if not is_manager(user) {
-    if @misser(shift, open_shift) == user.id { return (none, none) }
+    if @is_missed_by_user(user, shift, open_shift) { return (none, none) }
     return (@own_report(user, shift), @reports.get(shift + 1))
   }
 
@@ -112,29 +146,11 @@ pub fn State.outcome(self, user: User, schedule: Schedule, shift: Int, open_shif
     result == judging.outcome(@reports, schedule, shift, open_shift)
   }
 
-  if not is_manager(user) and @misser(shift, open_shift) != user.id { _ = @own_report(user, shift) }
+  if not is_manager(user) and not @is_missed_by_user(user, shift, open_shift) {
+    _ = @own_report(user, shift)
+  }
+
   judging.outcome(@reports, schedule, shift, open_shift)
-}
-
-// A cashier isn't told who rated their shift.
-pub fn State.name_for(self, user: User, id: Str) -> Text? {
-  claim result == if is_manager(user) or id == user.id { @names.row(id) } else { none }
-
-  if is_manager(user) or id == user.id { @names.get(id) } else { none }
-}
-
-// The name of the person who was on a shift, if someone else filed its report. A cashier isn't told
-// whom they covered for, or that they did.
-pub fn State.covered_for(self, user: User, shift: Int) -> Text? {
-  claim result == if is_manager(user) and @is_cover(shift) { @name_on(shift) } else { none }
-
-  if is_manager(user) { @names.get(try @covered(shift)) } else { none }
-}
-
-// The id of the person who missed a shift's report. A cashier only learns of their own.
-pub fn State.missed_by(self, user: User, shift: Int, open_shift: Int) -> Text? {
-  id = try @misser(shift, open_shift)
-  if is_manager(user) or id == user.id { id } else { none }
 }
 
 // The shifts that someone has worked since `first`, newest first.
@@ -162,7 +178,9 @@ pub fn State.shifts_missed(self, user: User, id: Str, span: Span) -> List<Int> {
   }
 
   if not is_manager(user) and id != user.id { fail calls.not_found() }
-  @places_from(id, span.first).filter(shift => @misser(shift, span.open) == id).reversed()
+  @places_from(id, span.first)
+    .filter(shift => @unchecked_missed_by_id(shift, span.open) == id)
+    .reversed()
 }
 
 // The user's own places from the open shift on, leaving out any that has its report.
@@ -174,6 +192,19 @@ pub fn State.coming_shifts(self, user: User, open_shift: Int) -> List<Int> {
   }
 
   @places_from(user.id, open_shift).filter(shift => not @reports.has(shift))
+}
+
+// ## Explanations and replies
+
+// Refuses a shift that the user neither worked nor missed.
+pub fn State.check_explainable(self, tx: saved_state.Tx, shift: Int) {
+  claim succeeds == @may_explain(tx.user_id, shift, tx.now)
+
+  if @open_shift(tx.now) is some(open) and @unchecked_missed_by_id(shift, open) == tx.user_id {
+    return
+  }
+
+  _ = @report_filed_by(tx.user_id, shift)
 }
 
 // This is the only way to look inside a private row, as a claim in main.stet shows.
@@ -193,11 +224,6 @@ pub fn State.explanation(self, user: User, shift: Int) -> Explanation? {
 }
 
 pub fn State.is_explained(self, _manager: Staff, shift: Int) -> Bool { @explanations.has(shift) }
-
-// The name of whoever explained a shift, which is its cashier or the person who missed it.
-pub fn State.explainer_name(self, manager: Staff, shift: Int) -> Text {
-  @name_of(manager, @explanations.get(shift)?.owner else panic("that shift isn't explained"))
-}
 
 pub fn State.explained_shifts(self, _manager: Staff) -> List<Int> {
   claim every shift: Int { result.has(shift) == (@explanations.row(shift) is not none) }

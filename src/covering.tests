@@ -70,7 +70,7 @@ test "a cover is the filer's own shift, and only managers see for whom it was" w
 
     own = crew.cy.open_tab("/shifts/2")
     expect own.is_visible("Your Afternoon shift") and not own.screen().contains("cover")
-    expect crew.cy.send(Server.shifts.sheet(2)).covered_for is none
+    expect crew.cy.send(Server.shifts.sheet(2)).covered_for_name is none
     expect crew.bo.send(Server.shifts.sheet(2)) fails e and e.kind is :not_found
   })
 }
@@ -87,7 +87,7 @@ test "the cashier before still has to wait, even if they're on both shifts" with
     wait_for(1, 14, minute: 30)
     arrive(crew.ann, [])
     expect crew.meg.send(Server.shifts.sheet(1)).is_double
-    expect crew.meg.send(Server.shifts.sheet(2)).covered_for is none
+    expect crew.meg.send(Server.shifts.sheet(2)).covered_for_name is none
   })
 }
 

@@ -20,7 +20,7 @@ pub data Row {
   outcome: Outcome,
   found: Ratings?,
   left: Ratings?,
-  covered_for: Text?,
+  covered_for_name: Text?,
   next_cashier: Text?,
   note: Text?,
   explanation: Text?,
@@ -83,8 +83,12 @@ fn row_of(user: User, db: State, listed: Worked, open_shift: Int) -> Row {
     outcome: listed.outcome,
     found: arrival?.findings().ratings,
     left: next?.findings().ratings,
-    covered_for: db.covered_for(user, number),
-    next_cashier: if next is some(filed) { db.name_for(user, filed.cashier_id) } else { none },
+    covered_for_name: db.covered_for_name(user, number),
+    next_cashier: if next is some(filed) {
+      db.name_if_allowed(user, filed.cashier_id)
+    } else {
+      none
+    },
     note: arrival?.findings().note,
     explanation: db.explanation(user, number)?.text,
     reply: db.reading(user, number)?.reply?.text,
@@ -123,7 +127,7 @@ fn Row.cells(self) -> List<Text> {
     cells.push(@outcome.handover()?.verdict(area).label else "")
   }
 
-  for typed in [@covered_for, @next_cashier, @note, @explanation] {
+  for typed in [@covered_for_name, @next_cashier, @note, @explanation] {
     cells.push(typed_cell(typed else ""))
   }
 
@@ -171,7 +175,8 @@ spec fn Row.is_true_of(self, user: User, db: State) -> Bool {
   names_next = next is some(filed) and (is_manager or filed.cashier_id == user.id)
   @found == own?.findings().ratings
     and @left == next?.findings().ratings
-    and @covered_for == (if is_manager and db.is_cover(number) { db.name_on(number) } else { none })
+    and @covered_for_name
+      == (if is_manager and db.is_cover(number) { db.name_on(number) } else { none })
     and @next_cashier == (if names_next { db.cashier_name(number + 1) } else { none })
     and @note == own?.findings().note
     and @explanation == db.explanation(user, number)?.text

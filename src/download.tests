@@ -205,7 +205,7 @@ fn row_saying(text: Text) -> Row {
     outcome: :awaiting_next_report,
     found: none,
     left: none,
-    covered_for: text,
+    covered_for_name: text,
     next_cashier: text,
     note: text,
     explanation: text,

@@ -40,7 +40,7 @@ pub fn thread_in(user: User, db: State, schedule: Schedule, shift: Int) -> Threa
     written: schedule.clock(shift, explanation.written_at),
     is_unread: db.is_unread(user, shift),
     reply: reply.map(sent => Answer {
-      manager: db.name_for(user, sent.manager_id),
+      manager: db.name_if_allowed(user, sent.manager_id),
       text: sent.text,
       written: schedule.clock(shift, sent.written_at),
       is_outdated: db.is_reply_outdated(user, shift),

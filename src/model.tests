@@ -463,8 +463,9 @@ fn compare_log(model: Model, meg: TestClient) {
     shift = entry.shift.number
     (filer, planned) = (model.name_on(shift), model.name_planned(shift))
     expect entry.cashier == filer
-    expect entry.covered_for == if filer is not none and filer != planned { planned } else { none }
-    expect entry.missed_by == if filer is none and shift < model.open { planned } else { none }
+    expect entry.covered_for_name
+      == if filer is not none and filer != planned { planned } else { none }
+    expect entry.missed_by_name == if filer is none and shift < model.open { planned } else { none }
     expect entry.is_late == (model.reports.get(shift)?.is_late == true)
     expect entry.shift.name == model.shift_name(shift)
     expect entry.shift.day.weekday() == day_of(shift) % 7 + 1

@@ -176,10 +176,11 @@ fn missed_reports(manager: Staff, db: State, span: Span) -> List<Lapse> {
 
   numbers = db.all_places(manager).all().from(span.first).keys()
   numbers
-    .filter(number => db.who_missed(manager, number, span.open) is not none)
+    .filter(number => db.missed_by_id(manager, number, span.open) is not none)
     .map(shift => Lapse {
       shift,
-      cashier_id: db.who_missed(manager, shift, span.open) else panic("nobody missed that report"),
+      cashier_id: db.missed_by_id(manager, shift, span.open)
+        else panic("nobody missed that report"),
     })
 }
 

@@ -33,8 +33,9 @@ pub fn State.can_change_place(self, schedule: Schedule, shift: Int, now: Moment)
   is_to_come and not @is_on_record_from(shift)
 }
 
-// The person who was on a shift whose report is missing.
-fn State.misser(self, shift: Int, open_shift: Int) -> Text? {
+// The person who was on a shift whose report is missing. Like the next function, this doesn't ask
+// who wants to know, so it has to stay private.
+fn State.unchecked_missed_by_id(self, shift: Int, open_shift: Int) -> Text? {
   claim every id: Text { (result == id) == @has_missed(id, shift, open_shift) }
 
   if @reports.has(shift) or not @first_shift(open_shift) <= shift < open_shift { return none }
@@ -42,7 +43,7 @@ fn State.misser(self, shift: Int, open_shift: Int) -> Text? {
 }
 
 // The person who was on a shift whose report someone else filed.
-fn State.covered(self, shift: Int) -> Text? {
+fn State.unchecked_covered_for_id(self, shift: Int) -> Text? {
   claim result == if @is_cover(shift) { @places.row(shift) } else { none }
 
   id = try @places.get(shift)

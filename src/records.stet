@@ -45,7 +45,7 @@ export query record(user: User, db: State, now: Now, cashier_id: Text?, period: 
   }
 
   id = cashier_id else user.id
-  name = db.name_for(user, id) else fail calls.not_found("There's no such record.")
+  name = db.name_if_allowed(user, id) else fail calls.not_found("There's no such record.")
   (shifts, missed): (List<Worked>, List<Worked>) = if db.span(period, now) is some(span) {
     (all_worked(user, db, span, id), all_missed(user, db, span, id))
   } else {

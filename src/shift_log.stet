@@ -9,8 +9,8 @@ import ./state { Span, State }
 pub data Entry {
   shift: Shift,
   cashier: Text?,
-  covered_for: Text?,
-  missed_by: Text?,
+  covered_for_name: Text?,
+  missed_by_name: Text?,
   outcome: Outcome,
   is_late: Bool,
   is_corrected: Bool,
@@ -67,8 +67,8 @@ fn entry(manager: Staff, db: State, span: Span, number: Int) -> Entry {
   Entry {
     shift: span.schedule.shift(number),
     cashier: arrival.map(filed => db.name_of(manager, filed.cashier_id)),
-    covered_for: db.who_was_covered(manager, number).map(id => db.name_of(manager, id)),
-    missed_by: db.who_missed(manager, number, span.open).map(id => db.name_of(manager, id)),
+    covered_for_name: db.covered_for_id(manager, number).map(id => db.name_of(manager, id)),
+    missed_by_name: db.missed_by_id(manager, number, span.open).map(id => db.name_of(manager, id)),
     outcome: judging.outcome(reports, span.schedule, number, span.open),
     is_late: judging.has_late_report(reports, span.schedule, number),
     is_corrected: arrival?.correction is not none,
@@ -82,6 +82,6 @@ spec fn Entry.is_true_of(self, db: State, span: Span) -> Bool {
   number = @shift.number
   @outcome == judging.outcome(db.saved_reports(), span.schedule, number, span.open)
     and @cashier == db.cashier_name(number)
-    and @missed_by == (if db.is_missed(number, span.open) { db.name_on(number) } else { none })
-    and @covered_for == if db.is_cover(number) { db.name_on(number) } else { none }
+    and @missed_by_name == (if db.is_missed(number, span.open) { db.name_on(number) } else { none })
+    and @covered_for_name == if db.is_cover(number) { db.name_on(number) } else { none }
 }

@@ -31,8 +31,8 @@ pub data Filing {
 pub data Sheet {
   shift: Shift,
   is_mine: Bool,
-  covered_for: Text?,
-  missed_by: Text?,
+  covered_for_name: Text?,
+  missed_by_name: Text?,
   is_double: Bool,
   is_past_first_hour: Bool,
   arrival: Filing?,
@@ -71,12 +71,11 @@ export query sheet(user: User, db: State, now: Now, number: Int) -> Sheet {
   schedule = db.schedule() else fail calls.not_found("The store has no shifts yet.")
   open_shift = schedule.open_shift(now)
   (arrival, next) = db.reports_around(user, number, open_shift)
-  misser = db.missed_by(user, number, open_shift)
   Sheet {
     shift: schedule.shift(number),
-    is_mine: arrival?.cashier_id == user.id or misser == user.id,
-    covered_for: db.covered_for(user, number),
-    missed_by: if misser is some(id) { db.name_for(user, id) } else { none },
+    is_mine: arrival?.cashier_id == user.id or db.is_missed_by_user(user, number, open_shift),
+    covered_for_name: db.covered_for_name(user, number),
+    missed_by_name: db.missed_by_name(user, number, open_shift),
     is_double: arrival is some(own) and next?.cashier_id == own.cashier_id,
     is_past_first_hour: schedule.is_late(number, now),
     arrival: arrival.map(filed => filing(db, user, schedule, number, filed)),
@@ -89,7 +88,7 @@ fn filing(db: State, user: User, schedule: Schedule, number: Int, filed: Report)
   claim result.is_locked == db.has_later_report(number)
 
   Filing {
-    cashier: db.name_for(user, filed.cashier_id),
+    cashier: db.name_if_allowed(user, filed.cashier_id),
     filed: schedule.clock(number, filed.filed_at),
     is_late: schedule.is_late(number, filed.counts_as_filed_at()),
     is_locked: db.is_locked(number),

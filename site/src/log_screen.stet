@@ -57,9 +57,9 @@ view DayRow(logged: LoggedDay, this_year: Int?) {
 
 view EntryBody(entry: Entry) {
   <span class="who">
-    if (entry.cashier else entry.missed_by) is some(name) { <b>"{name} "</b> }
+    if (entry.cashier else entry.missed_by_name) is some(name) { <b>"{name} "</b> }
     <span class="muted">{entry.shift.name}</span>
-    if entry.covered_for is some(name) {
+    if entry.covered_for_name is some(name) {
       <span class="badge cover"><span>"Cover for {name}"</span></span>
     }
     if entry.is_late { <span class="badge warning">"Late"</span> }
@@ -74,7 +74,7 @@ view EntryBody(entry: Entry) {
     <Chips handover={handover}/>
   } else {
     <span class="reason" class.danger={entry.outcome is :report_missing}>
-      {if entry.missed_by is none { outcome_label(entry.outcome) } else { missed_label }}
+      {if entry.missed_by_name is none { outcome_label(entry.outcome) } else { missed_label }}
     </span>
   }
 }

@@ -21,7 +21,7 @@ view ShiftScreen(number: Int) at "/shifts/{number}" in Shell {
   live me = await Server.account.me()
   live this_year = await Server.calendar.this_year()
   live shift = @sheet.shift
-  live shows_reports = @me.is_manager or @sheet.missed_by is none
+  live shows_reports = @me.is_manager or @sheet.missed_by_name is none
 
   <Heading
     title={title_of(@sheet)}
@@ -46,7 +46,7 @@ view ShiftScreen(number: Int) at "/shifts/{number}" in Shell {
       this_year={@this_year}
       thread={@thread}
       is_mine={@sheet.is_mine}
-      is_missed={@sheet.missed_by is not none}
+      is_missed={@sheet.missed_by_name is not none}
     />
   }
   if @shows_reports {
@@ -94,14 +94,14 @@ table why_unjudged(outcome: Outcome) -> Str? {
 // Why the shift has no verdicts, or what to bear in mind about them.
 fn caveats(sheet: Sheet) -> List<Text> {
   var found = List<Text>()
-  if sheet.missed_by is some(name) {
+  if sheet.missed_by_name is some(name) {
     who = if sheet.is_mine { "You were" } else { "{name} was" }
     found.push("{who} on this shift and missed its report, so it's unjudged.")
   } else if why_unjudged(sheet.outcome) is some(reason) {
     found.push(reason)
   }
 
-  if sheet.covered_for is some(name) {
+  if sheet.covered_for_name is some(name) {
     found.push("This was a cover for {name}, who was on this shift.")
   }
 
