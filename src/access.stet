@@ -153,34 +153,21 @@ pub fn State.outcome(self, user: User, schedule: Schedule, shift: Int, open_shif
   judging.outcome(@reports, schedule, shift, open_shift)
 }
 
-// The shifts that someone has worked since `first`, newest first.
-pub fn State.shifts_worked(self, user: User, cashier_id: Str, first: Int) -> List<Int> {
-  claim succeeds == (is_manager(user) or cashier_id == user.id)
-  claim if succeeds { result.strictly_sorted((a, b) => a > b) }
-  claim if succeeds {
-    every shift: Int {
-      result.has(shift) == (shift >= first and @reports.row(shift)?.cashier_id == cashier_id)
-    }
-  }
-
-  if not is_manager(user) and cashier_id != user.id { fail calls.not_found() }
-  @reports.all_with_key(it => it.cashier, cashier_id).from(first).reversed().keys()
-}
-
-// The shifts of a span whose reports someone missed, newest first.
-pub fn State.shifts_missed(self, user: User, id: Str, span: Span) -> List<Int> {
+// The shifts of a span that someone worked or missed, newest first.
+pub fn State.shifts_answered_for(self, user: User, id: Str, span: Span) -> List<Int> {
   claim succeeds == (is_manager(user) or id == user.id)
   claim if succeeds { result.strictly_sorted((a, b) => a > b) }
   claim if succeeds {
     every shift: Int {
-      result.has(shift) == (shift >= span.first and @has_missed(id, shift, span.open))
+      result.has(shift) == (shift >= span.first and @answers_for(id, shift, span.open))
     }
   }
 
   if not is_manager(user) and id != user.id { fail calls.not_found() }
-  @places_from(id, span.first)
-    .filter(shift => @unchecked_missed_by_id(shift, span.open) == id)
-    .reversed()
+  worked = @reports.all_with_key(it => it.cashier, id).from(span.first).keys()
+  missed =
+    @places_from(id, span.first).filter(shift => @unchecked_missed_by_id(shift, span.open) == id)
+  (worked + missed).sorted().reversed()
 }
 
 // The user's own places from the open shift on, leaving out any that has its report.
@@ -231,7 +218,8 @@ pub fn State.explained_shifts(self, _manager: Staff) -> List<Int> {
   @explanations.all().reversed().keys()
 }
 
-pub fn State.reading(self, user: User, shift: Int) -> Reading? {
+// This stays private, so that nobody gets a reply without its mark.
+fn State.reading(self, user: User, shift: Int) -> Reading? {
   claim result
     == if is_manager(user) or @readings.row(shift)?.owner == user.id {
       @saved_reading(shift)
@@ -243,14 +231,17 @@ pub fn State.reading(self, user: User, shift: Int) -> Reading? {
   open_private(user, stored)
 }
 
-// Whatever shows a reply has to say if it was to an earlier version of the explanation.
-pub fn State.is_reply_outdated(self, user: User, shift: Int) -> Bool {
-  spec may_read = @explanation(user, shift) is not none and @reading(user, shift) is not none
-  claim result == (may_read and @has_outdated_reply(shift))
+pub fn State.reply(self, user: User, shift: Int) -> MarkedReply? {
+  claim result?.reply == @reading(user, shift)?.reply
+  claim if result is some(marked) {
+    marked.is_outdated == (@explanation(user, shift) is not none and @has_outdated_reply(shift))
+  }
 
-  @reading(user, shift) is some(reading)
-    and @explanation(user, shift) is some(explanation)
-    and reading.is_reply_outdated(explanation)
+  reading = try @reading(user, shift)
+  MarkedReply {
+    reply: try reading.reply,
+    is_outdated: @explanation(user, shift) is some(now) and reading.is_reply_outdated(now),
+  }
 }
 
 pub fn State.is_unread(self, user: User, shift: Int) -> Bool {

@@ -84,7 +84,7 @@ test "a cashier can't tell whether another has explained a shift, or been answer
     take_over(bo, [:trash])
     _ = worlds.secretly(owner: ann, outsiders: [bo, anonymous()], () => {
       explain_as(ann, 1, "I was unwell.")
-      meg.post_call(Server.inbox.mark_read(Seen.of(thread_of(meg, 1)), "Get well soon."))
+      meg.post_call(Server.inbox.mark_read_and_reply(Seen.of(thread_of(meg, 1)), "Get well soon."))
     })
 
     try_writes(bo, [1, 2])

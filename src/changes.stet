@@ -233,8 +233,14 @@ pub fn State.explain(edit self, tx: saved_state.Tx, shift: Int, text: Words, rev
   @explanations.put(shift, Private(tx.user_id, explanation))
 }
 
-// With no `text`, any earlier reply stays.
-pub fn State.mark_read(edit self, manager: User, tx: saved_state.Tx, shift: Int, text: Words?) {
+// With no `text`, or a blank one, this only marks it as read, and any earlier reply stays.
+pub fn State.mark_read_and_reply(
+  edit self,
+  manager: User,
+  tx: saved_state.Tx,
+  shift: Int,
+  text: Words?,
+) {
   claim if is_manager(manager) { succeeds == (old @explainer(shift) is not none) }
 
   // The explanation is left as it was, and is now read.
@@ -265,7 +271,8 @@ pub fn State.mark_read(edit self, manager: User, tx: saved_state.Tx, shift: Int,
   (reply, was_reply_outdated) = if text is some(words) and not words.is_blank() {
     (some(Reply { manager_id: tx.user_id, text: words, written_at: tx.now }), false)
   } else {
-    (@reading(manager, shift)?.reply, @is_reply_outdated(manager, shift))
+    earlier = @reply(manager, shift)
+    (earlier?.reply, earlier?.is_outdated == true)
   }
 
   reading = Reading { revision: explanation.revision, reply, was_reply_outdated }

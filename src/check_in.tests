@@ -191,7 +191,8 @@ test "when the clock is set back, nothing moves a later report, and its explanat
     expect set_hours(meg, "UTC", timetable.usual_shifts()) fails e
       and e.message == "The server's clock is behind the latest report, so try again later."
     expect meg.send(Server.inbox.list()).unread.map(letter => letter.thread.text) == ["A jam"]
-    expect meg.send(Server.records.record(id_of(meg, "Bo"), :ever)).shifts.size == 1
+    expect meg.send(Server.records.record(id_of(meg, "Bo"), :ever)).shifts.map(one => one.is_missed)
+      == [false]
   })
 }
 

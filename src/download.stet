@@ -7,12 +7,14 @@ import ../share/period { Period }
 import ../share/ratings { Area, Ratings }
 import ../share/verdicts { Outcome, missed_label, outcome_label }
 import ./records
-import ./records { Record, Worked }
+import ./records { ListedShift }
 import ./schedule { Shift }
 import ./state
 import ./state { State }
 
 pub data Download { file_name: Text, text: Text }
+
+pub data ReplyCell { text: Text, is_outdated: Bool }
 
 // One shift, without whatever the reader may not know.
 pub data Row {
@@ -24,8 +26,7 @@ pub data Row {
   next_cashier: Text?,
   note: Text?,
   explanation: Text?,
-  reply: Text?,
-  is_reply_outdated: Bool,
+  reply: ReplyCell?,
 }
 
 // With no `cashier_id`, this is the user's own record. It starts from what the record's screen is
@@ -47,9 +48,9 @@ export query record(
 
   shown = records.record(user, db, now, cashier_id, period)
   (today, rows): (time.Date, List<Row>) = if db.schedule() is some(schedule) {
-    (listed, open_shift) = (oldest_first(shown), schedule.open_shift(now))
-    prove every one in listed { db.answers_for(whose, one.shift.number, open_shift) }
-    (schedule.today(now), rows_of(user, db, listed, open_shift))
+    open_shift = schedule.open_shift(now)
+    prove every one in shown.shifts { db.answers_for(whose, one.shift.number, open_shift) }
+    (schedule.today(now), rows_of(user, db, shown.shifts, open_shift))
   } else {
     (time.date(now), [])
   }
@@ -57,22 +58,21 @@ export query record(
   Download { file_name: "{shown.name} {today}.csv", text: csv_of(rows) }
 }
 
-// The shifts that were worked and those that were missed, in one list.
-pub fn oldest_first(shown: Record) -> List<Worked> {
-  claim is_permutation(result, shown.shifts + shown.missed)
-  claim every i in 1..result.size { result[i - 1].shift.number <= result[i].shift.number }
-
-  (shown.shifts + shown.missed).sorted_by(one => one.shift.number)
-}
-
-pub fn rows_of(user: User, db: State, listed: [Worked], open_shift: Int) -> List<Row> {
+pub fn rows_of(user: User, db: State, listed: [ListedShift], open_shift: Int) -> List<Row> {
   claim if listed.all(one => may_open(user, db, one.shift.number, open_shift)) { succeeds }
   claim if succeeds { are_rows_of(result, listed, user, db) }
 
-  listed.map(one => row_of(user, db, one, open_shift))
+  // A record has its newest shift first, and a file its oldest.
+  claim if succeeds and records.is_newest_first(listed) {
+    result.strictly_sorted((a, b) => a.shift.number < b.shift.number)
+  }
+
+  var rows = listed.map(one => row_of(user, db, one, open_shift))
+  rows.reverse()
+  rows
 }
 
-fn row_of(user: User, db: State, listed: Worked, open_shift: Int) -> Row {
+fn row_of(user: User, db: State, listed: ListedShift, open_shift: Int) -> Row {
   claim if may_open(user, db, listed.shift.number, open_shift) { succeeds }
   claim if succeeds { result.is_for(listed) and result.is_true_of(user, db) }
 
@@ -91,8 +91,8 @@ fn row_of(user: User, db: State, listed: Worked, open_shift: Int) -> Row {
     },
     note: arrival?.findings().note,
     explanation: db.explanation(user, number)?.text,
-    reply: db.reading(user, number)?.reply?.text,
-    is_reply_outdated: db.is_reply_outdated(user, number),
+    reply: db.reply(user, number)
+      .map(marked => ReplyCell { text: marked.reply.text, is_outdated: marked.is_outdated }),
   }
 }
 
@@ -131,8 +131,8 @@ fn Row.cells(self) -> List<Text> {
     cells.push(typed_cell(typed else ""))
   }
 
-  mark = if @is_reply_outdated { "(To an earlier version) " } else { "" }
-  cells.push(mark + typed_cell(@reply else ""))
+  mark = if @reply?.is_outdated == true { "(To an earlier version) " } else { "" }
+  cells.push(mark + typed_cell(@reply?.text else ""))
   cells
 }
 
@@ -156,12 +156,14 @@ spec fn may_open(user: User, db: State, shift: Int, open_shift: Int) -> Bool {
   }
 }
 
-pub spec fn are_rows_of(rows: [Row], listed: [Worked], user: User, db: State) -> Bool {
-  rows.size == listed.size
-    and every i, row in rows { row.is_for(listed[i]) and row.is_true_of(user, db) }
+// Each shift has one row, in the opposite order.
+pub spec fn are_rows_of(rows: [Row], listed: [ListedShift], user: User, db: State) -> Bool {
+  rows.size == listed.size and every i, row in rows {
+    row.is_for(listed[listed.size - 1 - i]) and row.is_true_of(user, db)
+  }
 }
 
-spec fn Row.is_for(self, listed: Worked) -> Bool {
+spec fn Row.is_for(self, listed: ListedShift) -> Bool {
   @shift == listed.shift and @outcome == listed.outcome
 }
 
@@ -180,6 +182,6 @@ spec fn Row.is_true_of(self, user: User, db: State) -> Bool {
     and @next_cashier == (if names_next { db.cashier_name(number + 1) } else { none })
     and @note == own?.findings().note
     and @explanation == db.explanation(user, number)?.text
-    and @reply == db.reading(user, number)?.reply?.text
-    and @is_reply_outdated == db.is_reply_outdated(user, number)
+    and @reply?.text == db.reply(user, number)?.reply.text
+    and @reply?.is_outdated == db.reply(user, number)?.is_outdated
 }

@@ -198,7 +198,7 @@ test "a screen whose session has ended saves no file" with test_tabs {
 
 const pieces = "=+-@\"',;\t\r\n \u{a0}\u{0}\u{feff}é1A("
 
-fn row_saying(text: Text) -> Row {
+fn row_saying(text: Text, is_outdated: Bool = false) -> Row {
   six = time.TimeOfDay { hour: 6, minute: 0, second: 0, ms: 0 }
   Row {
     shift: Shift { number: 1, day: march(1), name: text, starts: six, ends: six },
@@ -209,8 +209,7 @@ fn row_saying(text: Text) -> Row {
     next_cashier: text,
     note: text,
     explanation: text,
-    reply: text,
-    is_reply_outdated: false,
+    reply: ReplyCell { text, is_outdated },
   }
 }
 
@@ -244,7 +243,7 @@ test "a formula isn't run from behind a space or a NUL" {
 
 test "the mark goes before an outdated reply, and a formula further in is still kept from running" {
   (typed, shown) = each(("=1+1", "=1+1"), ("\n=1+1", "=1+1"), ("No;=1+1", "No;'=1+1"))
-  row = Row { ..row_saying(typed), is_reply_outdated: true }
+  row = row_saying(typed, is_outdated: true)
   expect cells_in(csv_of([row]))[0][19] == "(To an earlier version) {shown}"
 }
 

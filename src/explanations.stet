@@ -24,8 +24,8 @@ export query thread(user: User, db: State, shift: Int) -> Thread? {
   claim if succeeds and result is some(shown) {
     db.may_read_explanation(user, shift)
       and shown.shift == shift
-      and shown.reply?.text == db.reading(user, shift)?.reply?.text
-      and (shown.reply?.is_outdated == true) == db.is_reply_outdated(user, shift)
+      and shown.reply?.text == db.reply(user, shift)?.reply.text
+      and shown.reply?.is_outdated == db.reply(user, shift)?.is_outdated
   }
 
   thread_in(user, db, try db.schedule(), shift)
@@ -33,17 +33,16 @@ export query thread(user: User, db: State, shift: Int) -> Thread? {
 
 pub fn thread_in(user: User, db: State, schedule: Schedule, shift: Int) -> Thread? {
   explanation = try db.explanation(user, shift)
-  reply = db.reading(user, shift)?.reply
   Thread {
     shift,
     text: explanation.text,
     written: schedule.clock(shift, explanation.written_at),
     is_unread: db.is_unread(user, shift),
-    reply: reply.map(sent => Answer {
-      manager: db.name_if_allowed(user, sent.manager_id),
-      text: sent.text,
-      written: schedule.clock(shift, sent.written_at),
-      is_outdated: db.is_reply_outdated(user, shift),
+    reply: db.reply(user, shift).map(marked => Answer {
+      manager: db.name_if_allowed(user, marked.reply.manager_id),
+      text: marked.reply.text,
+      written: schedule.clock(shift, marked.reply.written_at),
+      is_outdated: marked.is_outdated,
     }),
   }
 }

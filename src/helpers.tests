@@ -176,7 +176,7 @@ pub fn thread_of(reader: TestClient, shift: Int) -> Thread {
 
 // With no `reply`, this only marks the explanation as read.
 pub fn answer(manager: TestClient, shift: Int, reply: Text?) {
-  manager.send(Server.inbox.mark_read(Seen.of(thread_of(manager, shift)), reply))
+  manager.send(Server.inbox.mark_read_and_reply(Seen.of(thread_of(manager, shift)), reply))
 }
 
 // ## Reading screens and downloads

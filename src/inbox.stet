@@ -35,8 +35,8 @@ export query list(manager: Staff, db: State, now: Now) -> Inbox {
   // A reply is marked just if its explanation has changed since.
   claim if succeeds {
     every one in result.unread + result.read {
-      (one.thread.reply?.is_outdated == true)
-        == db.is_reply_outdated(User.of_staff(manager), one.thread.shift)
+      one.thread.reply?.is_outdated
+        == db.reply(User.of_staff(manager), one.thread.shift)?.is_outdated
     }
   }
 
@@ -81,8 +81,9 @@ fn letter(manager: Staff, db: State, span: Span, shift: Int) -> Letter {
   }
 }
 
+// With no `reply`, it's only marked as read.
 // This takes what the manager saw, so they can't mark words as read that they weren't shown.
-export mutation mark_read(
+export mutation mark_read_and_reply(
   manager: Staff,
   edit db: State,
   edit tx: Tx,
@@ -103,5 +104,5 @@ export mutation mark_read(
   (user, shift) = (User.of_staff(manager), seen.value.shift)
   current = explanations.thread(user, db, shift) else fail calls.not_found()
   seen.check_unchanged(current)
-  db.mark_read(user, tx, shift, reply)
+  db.mark_read_and_reply(user, tx, shift, reply)
 }

@@ -125,16 +125,16 @@ test "a reply from a screen that's behind is refused, and so is a cashier's" {
     (crew, max) = (three_days(), hired("Max", :manager))
     explain_as(crew.bo, 8, "A jam")
     first = Seen.of(thread_of(crew.meg, 8))
-    expect crew.bo.send(Server.inbox.mark_read(first, "Well done, me")) fails e
+    expect crew.bo.send(Server.inbox.mark_read_and_reply(first, "Well done, me")) fails e
       and e.kind is :forbidden
 
     explain_as(crew.bo, 8, "Two jams", was: "A jam")
-    expect crew.meg.send(Server.inbox.mark_read(first, none)) fails e
+    expect crew.meg.send(Server.inbox.mark_read_and_reply(first, none)) fails e
       and e.code == "changed_elsewhere"
 
     second = Seen.of(thread_of(crew.meg, 8))
-    max.send(Server.inbox.mark_read(second, "I'll call them."))
-    expect crew.meg.send(Server.inbox.mark_read(second, "Ignore it.")) fails e
+    max.send(Server.inbox.mark_read_and_reply(second, "I'll call them."))
+    expect crew.meg.send(Server.inbox.mark_read_and_reply(second, "Ignore it.")) fails e
       and e.code == "changed_elsewhere"
   })
 }

@@ -75,7 +75,7 @@ test "whoever was covered has missed nothing, even if the cover was late" {
     arrive(crew.cy, [])
     wait_for(2, 6)
     expect missers(crew.meg).is_empty()
-    expect crew.bo.send(Server.records.record(none, :ever)).missed.is_empty()
+    expect not crew.bo.send(Server.records.record(none, :ever)).shifts.any(one => one.is_missed)
   })
 }
 
@@ -116,7 +116,7 @@ test "a record lists and counts a missed shift, among those that were worked" wi
       "Tue, Mar 2 · Morning | – | – | – | – | Awaiting next report",
       "Mon, Mar 1 · Afternoon | – | – | – | – | Missed report",
     ]
-    expect crew.ann.send(Server.records.record(none, :ever)).missed.is_empty()
+    expect not crew.ann.send(Server.records.record(none, :ever)).shifts.any(one => one.is_missed)
   })
 }
 

@@ -413,10 +413,10 @@ fn compare_records(model: Model, cashiers: [TestClient], period: Period) {
   for who, cashier in cashiers {
     own = model.worked_by(who, model.shifts_in(period))
     shown = cashier.send(Server.records.record(none, period))
-    expect shown.shifts.map(worked => worked.shift.number) == own.reversed()
+    listed = model.shifts_in(period).filter(shift => own.has(shift) or model.has_missed(who, shift))
+    expect shown.shifts.map(one => (one.shift.number, one.is_missed))
+      == listed.reversed().map(shift => (shift, model.has_missed(who, shift)))
     expect shown.tally == model.tally(own)
-    expect shown.missed.map(one => one.shift.number)
-      == model.shifts_in(period).filter(shift => model.has_missed(who, shift)).reversed()
   }
 }
 

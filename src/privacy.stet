@@ -16,7 +16,7 @@ import ./download
 import ./download { Row }
 import ./explanations
 import ./records
-import ./records { Worked }
+import ./records { ListedShift }
 import ./replies { Words }
 import ./schedule { Schedule, Shift }
 import ./shifts
@@ -128,12 +128,6 @@ pub fn record_keeps_secrets(
         same_shifts_listed(a, b, user, span, mine.shifts, twin.shifts)
       }
     }
-
-    prove identical(mine.missed, twin.missed) by {
-      if a.span(period, now) is some(span) {
-        same_misses_listed(a, b, user, span, mine.missed, twin.missed)
-      }
-    }
   }
 
   proof_only(identical(one, other))
@@ -159,8 +153,7 @@ pub fn download_keeps_secrets(
     prove identical(mine.text, twin.text) by {
       if records.record(user, a, now, cashier_id, period) returns shown
           and a.schedule() is some(times) {
-        listed = download.oldest_first(shown)
-        open = times.open_shift(now)
+        (listed, open) = (shown.shifts, times.open_shift(now))
         if download.rows_of(user, a, listed, open) returns in_a
             and download.rows_of(user, b, listed, open) returns in_b {
           same_rows_downloaded(a, b, user, listed, in_a, in_b)

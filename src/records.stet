@@ -11,17 +11,21 @@ import ./schedule { Shift }
 import ./state
 import ./state { Span, State }
 
-pub data Worked {
+// How far a shift's explanation has got.
+pub type ExplanationStage = unexplained | explained | answered | answered_before_change
+
+// A shift that they worked or missed.
+pub data ListedShift {
   shift: Shift,
+  is_missed: Bool,
   outcome: Outcome,
-  is_explained: Bool,
-  is_answered: Bool,
-  is_reply_outdated: Bool,
+  explanation: ExplanationStage,
 }
 
-pub Worked is fields.Fields
+pub ListedShift is fields.Fields
 
-pub data Record { name: Text, tally: Tally, shifts: List<Worked>, missed: List<Worked> }
+// The newest shift comes first.
+pub data Record { name: Text, tally: Tally, shifts: List<ListedShift> }
 
 // With no `cashier_id`, this is the user's own record.
 export query record(user: User, db: State, now: Now, cashier_id: Text?, period: Period) -> Record {
@@ -32,10 +36,9 @@ export query record(user: User, db: State, now: Now, cashier_id: Text?, period: 
 
   claim if succeeds {
     if db.span(period, now) is some(covered) {
-      are_worked_by(result.shifts, user, db, covered, whose)
-        and are_missed_by(result.missed, user, db, covered, whose)
+      are_shifts_of(result.shifts, user, db, covered, whose)
     } else {
-      result.shifts.is_empty() and result.missed.is_empty()
+      result.shifts.is_empty()
     }
   }
 
@@ -46,82 +49,74 @@ export query record(user: User, db: State, now: Now, cashier_id: Text?, period: 
 
   id = cashier_id else user.id
   name = db.name_if_allowed(user, id) else fail calls.not_found("There's no such record.")
-  (shifts, missed): (List<Worked>, List<Worked>) = if db.span(period, now) is some(span) {
-    (all_worked(user, db, span, id), all_missed(user, db, span, id))
-  } else {
-    ([], [])
-  }
-
-  Record {
-    name,
-    tally: tally.count(shifts.filter_map(one => one.outcome.handover())),
-    shifts,
-    missed,
-  }
+  shifts = if db.span(period, now) is some(span) { shifts_of(user, db, span, id) } else { [] }
+  Record { name, tally: tally.count(shifts.filter_map(one => one.outcome.handover())), shifts }
 }
 
-fn all_worked(user: User, db: State, span: Span, cashier_id: Str) -> List<Worked> {
-  claim succeeds == (state.is_manager(user) or cashier_id == user.id)
-  claim if succeeds { are_worked_by(result, user, db, span, cashier_id) }
-
-  db.shifts_worked(user, cashier_id, span.first).map(number => worked(user, db, span, number))
-}
-
-fn all_missed(user: User, db: State, span: Span, id: Str) -> List<Worked> {
+fn shifts_of(user: User, db: State, span: Span, id: Str) -> List<ListedShift> {
   claim succeeds == (state.is_manager(user) or id == user.id)
-  claim if succeeds { are_missed_by(result, user, db, span, id) }
+  claim if succeeds { are_shifts_of(result, user, db, span, id) }
 
-  db.shifts_missed(user, id, span).map(number => worked(user, db, span, number))
+  db.shifts_answered_for(user, id, span).map(number => listed_shift(user, db, span, number))
 }
 
-fn worked(user: User, db: State, span: Span, number: Int) -> Worked {
+fn listed_shift(user: User, db: State, span: Span, number: Int) -> ListedShift {
   claim if succeeds {
     result.shift.number == number and result.is_true_of(user, db, span)
   }
 
-  Worked {
+  outcome = db.outcome(user, span.schedule, number, span.open)
+  ListedShift {
     shift: span.schedule.shift(number),
-    outcome: db.outcome(user, span.schedule, number, span.open),
-    is_explained: db.explanation(user, number) is not none,
-    is_answered: db.reading(user, number)?.reply is not none,
-    is_reply_outdated: db.is_reply_outdated(user, number),
+    is_missed: outcome is :report_missing,
+    outcome,
+    explanation: stage_of(user, db, number),
   }
 }
 
-// These are the span's shifts that this cashier worked, each once, and no others.
-pub spec fn are_worked_by(
-  shifts: [Worked],
+fn stage_of(user: User, db: State, number: Int) -> ExplanationStage {
+  if db.reply(user, number) is some(marked) {
+    return if marked.is_outdated { :answered_before_change } else { :answered }
+  }
+
+  if db.explanation(user, number) is none { :unexplained } else { :explained }
+}
+
+// ## What the claims mean
+
+// These are the span's shifts that this person worked or missed, each once, and no others.
+pub spec fn are_shifts_of(
+  shifts: [ListedShift],
   user: User,
   db: State,
   span: Span,
-  cashier_id: Str,
+  id: Str,
 ) -> Bool {
-  is_newest_first = shifts.strictly_sorted((a, b) => a.shift.number > b.shift.number)
   has_just_theirs = every number: Int {
     (any one in shifts { one.shift.number == number })
-      == (number >= span.first and db.saved_reports().row(number)?.cashier_id == cashier_id)
+      == (number >= span.first and db.answers_for(id, number, span.open))
   }
 
-  is_newest_first and has_just_theirs and every one in shifts { one.is_true_of(user, db, span) }
-}
-
-// These are the span's shifts that this person missed, each once, and no others.
-pub spec fn are_missed_by(shifts: [Worked], user: User, db: State, span: Span, id: Str) -> Bool {
-  is_newest_first = shifts.strictly_sorted((a, b) => a.shift.number > b.shift.number)
-  has_just_theirs = every number: Int {
-    (any one in shifts { one.shift.number == number })
-      == (number >= span.first and db.has_missed(id, number, span.open))
+  is_newest_first(shifts) and has_just_theirs and every one in shifts {
+    one.is_true_of(user, db, span)
+      and one.is_missed == db.has_missed(id, one.shift.number, span.open)
   }
-
-  is_newest_first and has_just_theirs and every one in shifts { one.is_true_of(user, db, span) }
 }
 
-pub spec fn Worked.is_true_of(self, user: User, db: State, span: Span) -> Bool {
+pub spec fn is_newest_first(shifts: [ListedShift]) -> Bool {
+  shifts.strictly_sorted((a, b) => a.shift.number > b.shift.number)
+}
+
+pub spec fn ListedShift.is_true_of(self, user: User, db: State, span: Span) -> Bool {
   number = @shift.number
   @shift == span.schedule.shift(number)
+    and @is_missed == judging.is_missing(db.saved_reports(), number, span.open)
     and judging.outcome(db.saved_reports(), span.schedule, number, span.open) returns _
     and @outcome == judging.outcome(db.saved_reports(), span.schedule, number, span.open)
-    and @is_explained == (db.explanation(user, number) is not none)
-    and @is_answered == (db.reading(user, number)?.reply is not none)
-    and @is_reply_outdated == db.is_reply_outdated(user, number)
+    and match @explanation {
+      :unexplained => db.explanation(user, number) is none and db.reply(user, number) is none
+      :explained => db.explanation(user, number) is not none and db.reply(user, number) is none
+      :answered => db.reply(user, number)?.is_outdated == false
+      :answered_before_change => db.reply(user, number)?.is_outdated == true
+    }
 }

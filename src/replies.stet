@@ -1,4 +1,4 @@
-// An explanation, and a manager's reading of it and reply to it, as they're saved.
+// An explanation, and a manager's reading of it and reply to it.
 
 pub type Words = Text where it.char_count() <= 1_000, "Keep it to 1,000 characters."
 
@@ -10,6 +10,10 @@ pub data Explanation { text: Words, written_at: Moment, revision: Int }
 // saved before it was kept have none.
 pub data Reading { revision: Int, reply: Reply?, was_reply_outdated: Bool? = none }
 pub data Reply { manager_id: Text, text: Words, written_at: Moment }
+
+// A reply as it's read. `is_outdated` says that the explanation has changed since it was written,
+// which has to be said wherever the reply is shown or mentioned.
+pub data MarkedReply { reply: Reply, is_outdated: Bool }
 
 // It has a reply, and the explanation has changed since that was written.
 pub fn Reading.is_reply_outdated(self, explanation: Explanation) -> Bool {

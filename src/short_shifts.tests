@@ -57,7 +57,7 @@ test "in a shift of an hour, the wait ends 15 minutes before its report closes" 
     record = crew.bo.send(Server.records.record(none, :week))
     expect record.shifts.map(one => "{one.shift.day} {one.shift.name}")
       == ["2027-03-02 Night", "2027-03-02 Afternoon"]
-    expect record.shifts[1].outcome is :judged(_) and record.missed.is_empty()
+    expect record.shifts[1].outcome is :judged(_) and not record.shifts.any(one => one.is_missed)
   })
 }
 

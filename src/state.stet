@@ -25,7 +25,7 @@ import ../share/timetable { ShiftPlan }
 import ../share/verdicts { Outcome }
 import ./judging
 import ./person_names { UserName, name_as_read }
-import ./replies { Explanation, Reading, Reply, Words }
+import ./replies { Explanation, MarkedReply, Reading, Reply, Words }
 import ./report
 import ./report { Report, Reports }
 import ./roles

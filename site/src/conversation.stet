@@ -34,7 +34,7 @@ view ReplyForm(thread: Thread) {
   <form
     class="row"
     key={thread.shift}
-    on.submit={await Server.inbox.mark_read(@decision.seen, form)}
+    on.submit={await Server.inbox.mark_read_and_reply(@decision.seen, form)}
   >
     <div class="reply-field">
       <input
@@ -53,7 +53,7 @@ view ReplyForm(thread: Thread) {
         type="button"
         class="ghost"
         disabled={@has_typed}
-        on.click={await Server.inbox.mark_read(@decision.seen, none)}
+        on.click={await Server.inbox.mark_read_and_reply(@decision.seen, none)}
       >
         "Mark as read"
       </button>

@@ -7,8 +7,10 @@ import ./wording { shift_text }
 
 pub view LastShift(open_shift: Int, is_rating: Bool, this_year: Int?) {
   live record = Server.records.record(none, :month)
+  live last_worked =
+    @record?.shifts.first_where(one => not one.is_missed and one.shift.number < open_shift)
 
-  if @record?.shifts.first_where(worked => worked.shift.number < open_shift) is some(last) {
+  if @last_worked is some(last) {
     <article class="card stack last-shift">
       <hgroup>
         <h2>"How you left it last time"</h2>
@@ -27,7 +29,7 @@ pub view LastShift(open_shift: Int, is_rating: Bool, this_year: Int?) {
         } else {
           <span class="badge">{outcome_label(last.outcome)}</span>
         }
-        if last.is_answered { <RepliedBadge is_outdated={last.is_reply_outdated}/> }
+        <RepliedBadge stage={last.explanation}/>
       </div>
     </article>
   }

@@ -2,6 +2,7 @@
 import icons { Icon }
 import ../../share/ratings { Area }
 import ../../share/verdicts { Verdict }
+import ../../src/records { ExplanationStage }
 
 pub view AreaIcon(area: Area) {
   match area {
@@ -33,8 +34,13 @@ pub view AreaVerdict(area: Area, verdict: Verdict) {
   </span>
 }
 
-pub view RepliedBadge(is_outdated: Bool) {
-  <span class="badge primary replied">
-    {if is_outdated { "Manager replied to an earlier version" } else { "Manager replied" }}
-  </span>
+table reply_label(stage: ExplanationStage) -> Str? {
+  :unexplained or :explained => none
+  :answered                  => "Manager replied"
+  :answered_before_change    => "Manager replied to an earlier version"
+}
+
+// This shows nothing until there's a reply.
+pub view RepliedBadge(stage: ExplanationStage) {
+  if reply_label(stage) is some(label) { <span class="badge primary replied">{label}</span> }
 }

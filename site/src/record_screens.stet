@@ -7,7 +7,7 @@ import ../../share/ratings { Area }
 import ../../share/verdicts { Verdict, missed_label, outcome_label }
 import ../../src/calendar
 import ../../src/download
-import ../../src/records { Record, Worked }
+import ../../src/records { Record, ListedShift }
 import ./layout { Heading }
 import ./marks { RepliedBadge, VerdictBadge, VerdictIcon }
 import ./period_picker { PeriodPicker }
@@ -51,15 +51,15 @@ view RecordButtons(id: Text?, edit period: Period) {
 }
 
 fn summary(record: Record) -> Text {
-  judged = record.shifts.count(worked => worked.outcome is :judged(_))
-  var worked = "{record.shifts.size.with_noun("shift", "shifts")} worked, {judged} judged."
-  if not record.missed.is_empty() {
-    worked += " {record.missed.size.with_noun("report", "reports")} missed."
-  }
+  judged = record.shifts.count(listed => listed.outcome is :judged(_))
+  missed = record.shifts.count(listed => listed.is_missed)
+  worked = record.shifts.size - missed
+  var counts = "{worked.with_noun("shift", "shifts")} worked, {judged} judged."
+  if missed > 0 { counts += " {missed.with_noun("report", "reports")} missed." }
 
   found_poor = record.tally.found_poor()
-  if found_poor == 0 { return worked }
-  "{worked} Fixed {record.tally.fixed} of {found_poor.with_noun("thing", "things")} found poor."
+  if found_poor == 0 { return counts }
+  "{counts} Fixed {record.tally.fixed} of {found_poor.with_noun("thing", "things")} found poor."
 }
 
 view RecordBody(record: Record, this_year: Int?) {
@@ -75,10 +75,7 @@ view RecordBody(record: Record, this_year: Int?) {
       </Tile>
     }
   </Tiles>
-  <ShiftTable
-    shifts={(record.shifts + record.missed).sorted_by(one => -one.shift.number)}
-    this_year={this_year}
-  />
+  <ShiftTable shifts={record.shifts} this_year={this_year}/>
 }
 
 fn shift_columns() -> List<data_table.Column> {
@@ -91,44 +88,41 @@ fn shift_columns() -> List<data_table.Column> {
   columns
 }
 
-view ShiftTable(shifts: List<Worked>, this_year: Int?) {
+view ShiftTable(shifts: List<ListedShift>, this_year: Int?) {
   live columns = shift_columns()
-  live table = data_table.table(shifts, worked => "{worked.shift.number}", @columns)
+  live table = data_table.table(shifts, listed => "{listed.shift.number}", @columns)
 
   <data_table.Table
     table={@table}
     label="Shifts"
     empty="No shifts in this time. Each one that's checked in for is listed here."
   >
-    view cell(worked, field) {
-      <ShiftCell worked={worked} field={field} this_year={this_year}/>
+    view cell(listed, field) {
+      <ShiftCell listed={listed} field={field} this_year={this_year}/>
     }
   </data_table.Table>
   if @table.page_count > 1 { <data_table.Footer table={@table}/> }
 }
 
-view ShiftCell(worked: Worked, field: Str, this_year: Int?) {
+view ShiftCell(listed: ListedShift, field: Str, this_year: Int?) {
   if Area.from_name(field) is some(area) {
-    if worked.outcome is :judged(handover) {
+    if listed.outcome is :judged(handover) {
       <VerdictBadge verdict={handover.verdict(area)}/>
     } else {
       <span class="muted">"–"</span>
     }
   } else if field == "remarks" {
-    if worked.is_answered {
-      <RepliedBadge is_outdated={worked.is_reply_outdated}/>
-    } else if worked.is_explained {
-      <span class="badge">"Explained"</span>
-    }
+    if listed.explanation is :explained { <span class="badge">"Explained"</span> }
+    <RepliedBadge stage={listed.explanation}/>
     " "
-    if worked.outcome is :report_missing {
+    if listed.is_missed {
       <span class="badge danger">{missed_label}</span>
-    } else if worked.outcome is not :judged(_) {
-      <span class="muted">{outcome_label(worked.outcome)}</span>
+    } else if listed.outcome is not :judged(_) {
+      <span class="muted">{outcome_label(listed.outcome)}</span>
     }
   } else {
-    <a class="row-link" href="/shifts/{worked.shift.number}">
-      {shift_text(worked.shift, this_year)}
+    <a class="row-link" href="/shifts/{listed.shift.number}">
+      {shift_text(listed.shift, this_year)}
     </a>
   }
 }

@@ -7,36 +7,12 @@ proof fn same_shifts_listed(
   b: State,
   user: User,
   span: Span,
-  in_a: [Worked],
-  in_b: [Worked],
+  in_a: [ListedShift],
+  in_b: [ListedShift],
 ) {
   require a.looks_like(b, user)
-  require records.are_worked_by(in_a, user, a, span, user.id)
-  require records.are_worked_by(in_b, user, b, span, user.id)
-  claim identical(in_a, in_b)
-
-  prove every one in in_a {
-    every other in in_b {
-      if other.shift.number == one.shift.number { identical(one, other) }
-    }
-  } by {
-    same_row(a, b, user, span, one, other)
-  }
-
-  same_members_sorted(in_a, in_b, (newer, older) => newer.shift.number > older.shift.number)
-}
-
-proof fn same_misses_listed(
-  a: State,
-  b: State,
-  user: User,
-  span: Span,
-  in_a: [Worked],
-  in_b: [Worked],
-) {
-  require a.looks_like(b, user)
-  require records.are_missed_by(in_a, user, a, span, user.id)
-  require records.are_missed_by(in_b, user, b, span, user.id)
+  require records.are_shifts_of(in_a, user, a, span, user.id)
+  require records.are_shifts_of(in_b, user, b, span, user.id)
   claim identical(in_a, in_b)
 
   state.same_places(a, b, user)
@@ -51,7 +27,14 @@ proof fn same_misses_listed(
   same_members_sorted(in_a, in_b, (newer, older) => newer.shift.number > older.shift.number)
 }
 
-proof fn same_row(a: State, b: State, user: User, span: Span, one: Worked, other: Worked) {
+proof fn same_row(
+  a: State,
+  b: State,
+  user: User,
+  span: Span,
+  one: ListedShift,
+  other: ListedShift,
+) {
   require a.looks_like(b, user) and one.shift.number == other.shift.number
   require a.answers_for(user.id, one.shift.number, span.open)
   require one.is_true_of(user, a, span) and other.is_true_of(user, b, span)
@@ -65,7 +48,7 @@ proof fn same_rows_downloaded(
   a: State,
   b: State,
   user: User,
-  listed: [Worked],
+  listed: [ListedShift],
   in_a: [Row],
   in_b: [Row],
 ) {
@@ -81,7 +64,7 @@ proof fn same_rows_downloaded(
 
   state.same_shifts_reported(a, b, user)
   prove every i in 0..listed.size { identical(in_a[i], in_b[i]) } by {
-    state.same_own_shift(a, b, user, listed[i].shift.number)
+    state.same_own_shift(a, b, user, in_a[i].shift.number)
   }
 }
 
