@@ -4,10 +4,7 @@ part proofs/starts
 import unicode
 import ../share/ratings { Area }
 import ../share/timetable { shift_key }
-import ../share/verdicts { Handover }
-import ./schedule { Shift }
-
-pub data Judged { shift: Shift, cashier_id: Text, handover: Handover }
+import ./history { Judged }
 
 // The problems that began on the shifts that have one name, whatever its capitals or the spaces at
 // its ends. `by_weekday` starts with Monday, and has none for a day on which no such shift was

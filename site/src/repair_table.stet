@@ -3,7 +3,7 @@ import avatar { Avatar }
 import locale
 import extra/data_table
 import ../../share/verdicts { Verdict }
-import ../../src/overview { Standing }
+import ../../src/standings { Standing }
 
 fn standing_columns() -> List<data_table.Column> {
   var columns: List<data_table.Column> = [
