@@ -164,10 +164,21 @@ pub fn State.shifts_answered_for(self, user: User, id: Str, span: Span) -> List<
   }
 
   if not is_manager(user) and id != user.id { fail calls.not_found() }
-  worked = @reports.all_with_key(it => it.cashier, id).from(span.first).keys()
-  missed =
-    @places_from(id, span.first).filter(shift => @unchecked_missed_by_id(shift, span.open) == id)
-  (worked + missed).sorted().reversed()
+  (worked, missed) = (@shifts_worked(id, span.first), @shifts_missed(id, span))
+  newest_first(worked, missed)
+}
+
+// Puts two lists of shifts together, if no shift is in both.
+fn newest_first(some_shifts: [Int], others: [Int]) -> List<Int> {
+  proved require some_shifts.strictly_sorted((a, b) => a < b)
+    and others.strictly_sorted((a, b) => a < b)
+  proved require every shift in some_shifts { not others.has(shift) }
+  claim result.strictly_sorted((a, b) => a > b)
+  claim every shift: Int {
+    result.has(shift) == (some_shifts.has(shift) or others.has(shift))
+  }
+
+  (some_shifts + others).sorted().reversed()
 }
 
 // The user's own places from the open shift on, leaving out any that has its report.

@@ -70,23 +70,34 @@ type Fault = late | missed
 fn lapses(manager: Staff, db: State, span: Span, fault: Fault) -> List<Lapse> {
   claim are_lapses(result, db, span, fault)
 
+  shifts_with(manager, db, span, fault).map(shift => Lapse {
+    shift,
+    cashier_id: id_at_fault(manager, db, span, fault, shift) else panic("nobody is at fault"),
+  })
+}
+
+fn shifts_with(manager: Staff, db: State, span: Span, fault: Fault) -> List<Int> {
+  claim result.strictly_sorted((a, b) => a < b)
+  claim every shift: Int {
+    result.has(shift) == (shift >= span.first and at_fault(db, span, fault, shift) is not none)
+  }
+
   // Only a shift that has a report can be late, and only one that has a place can be missed.
   numbers = match fault {
     :late => db.all_reports(manager).all().from(span.first).keys()
     :missed => db.all_places(manager).all().from(span.first).keys()
   }
 
-  numbers.filter_map(shift => {
-    id_at_fault(manager, db, span, fault, shift).map(cashier_id => Lapse { shift, cashier_id })
-  })
+  numbers.filter(shift => id_at_fault(manager, db, span, fault, shift) is not none)
 }
 
 fn id_at_fault(manager: Staff, db: State, span: Span, fault: Fault, shift: Int) -> Text? {
-  claim every id: Text { (result == id) == is_at_fault(db, span, fault, shift, id) }
+  claim result == at_fault(db, span, fault, shift)
 
   reports = db.all_reports(manager)
   match fault {
-    :late if judging.has_late_report(reports, span.schedule, shift) => reports.get(shift)?.cashier_id
+    :late if judging.has_late_report(reports, span.schedule, shift) =>
+      reports.get(shift)?.cashier_id
     :late => none
     :missed => db.missed_by_id(manager, shift, span.open)
   }
@@ -100,15 +111,17 @@ spec fn are_lapses(found: [Lapse], db: State, span: Span, fault: Fault) -> Bool 
   found.strictly_sorted((a, b) => a.shift < b.shift) and every number: Int {
     every id: Text {
       (any one in found { one.shift == number and one.cashier_id == id })
-        == (number >= span.first and is_at_fault(db, span, fault, number, id))
+        == (number >= span.first and at_fault(db, span, fault, number) == id)
     }
   }
 }
 
-spec fn is_at_fault(db: State, span: Span, fault: Fault, shift: Int, id: Str) -> Bool {
+// Whoever filed a shift's late report, or whoever missed its report, if anyone did.
+spec fn at_fault(db: State, span: Span, fault: Fault, shift: Int) -> Text? {
   match fault {
-    :late => judging.is_late(db.saved_reports(), span.schedule, shift)
-      and db.saved_reports().row(shift)?.cashier_id == id
-    :missed => db.has_missed(id, shift, span.open)
+    :late if judging.is_late(db.saved_reports(), span.schedule, shift) =>
+      db.saved_reports().row(shift)?.cashier_id
+    :missed if db.is_missed(shift, span.open) => db.saved_places().row(shift)
+    else => none
   }
 }

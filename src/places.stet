@@ -33,6 +33,16 @@ pub fn State.can_change_place(self, schedule: Schedule, shift: Int, now: Moment)
   is_to_come and not @is_on_record_from(shift)
 }
 
+// The shifts of a span whose reports someone missed.
+fn State.shifts_missed(self, id: Str, span: Span) -> List<Int> {
+  claim result.strictly_sorted((a, b) => a < b)
+  claim every shift: Int {
+    result.has(shift) == (shift >= span.first and @has_missed(id, shift, span.open))
+  }
+
+  @places_from(id, span.first).filter(shift => @unchecked_missed_by_id(shift, span.open) == id)
+}
+
 // The person who was on a shift whose report is missing. Like the next function, this doesn't ask
 // who wants to know, so it has to stay private.
 fn State.unchecked_missed_by_id(self, shift: Int, open_shift: Int) -> Text? {

@@ -1,10 +1,12 @@
 // How each cashier did in a period.
+part proofs/standings
+
 import fields
 import server/backend { Staff }
 import ../share/tally
 import ../share/tally { Tally }
 import ../share/verdicts { Handover }
-import ./history { History }
+import ./history { History, Judged, Lapse }
 import ./state { State }
 
 pub data Standing {
@@ -27,10 +29,21 @@ type EventKind = judged(Handover) | late | missed
 pub fn by_cashier(manager: Staff, db: State, past: History) -> List<Standing> {
   claim are_standings_of(result, db, past)
 
-  events_in(past).group_by(one => one.cashier_id).map((id, own) => standing_of(manager, db, id, own))
+  events = events_in(past)
+  shown = events.group_by(one => one.cashier_id).map((id, own) => standing_of(manager, db, id, own))
+
+  // The code goes by the events, and the claim by the history that they came from.
+  proof events_name_everyone(shown, past, events)
+  prove every standing in shown { standing.sums_up(db, past) } by {
+    events_add_up(standing, db, past, events)
+  }
+
+  shown
 }
 
 fn events_in(past: History) -> List<Event> {
+  claim are_events_of(result, past)
+
   past.judged.map(one => Event { cashier_id: one.cashier_id, kind: :judged(one.handover) })
     + past.late.map(one => Event { cashier_id: one.cashier_id, kind: :late })
     + past.missed.map(one => Event { cashier_id: one.cashier_id, kind: :missed })
@@ -41,6 +54,8 @@ fn Event.handover(self) -> Handover? {
 }
 
 fn standing_of(manager: Staff, db: State, id: Str, own: [Event]) -> Standing {
+  claim result.id == id and result.counts(db, own)
+
   handovers = own.filter_map(one => one.handover())
   total = tally.count(handovers)
   Standing {
@@ -66,9 +81,11 @@ pub spec fn are_standings_of(shown: [Standing], db: State, past: History) -> Boo
     every i in 0..j { shown[i].id != shown[j].id }
   }
 
-  has_everyone and has_latecomers and has_missers and has_no_repeats and every standing in shown {
-    standing.sums_up(db, past)
-  }
+  has_everyone
+    and has_latecomers
+    and has_missers
+    and has_no_repeats
+    and every standing in shown { standing.sums_up(db, past) }
 }
 
 spec fn Standing.sums_up(self, db: State, past: History) -> Bool {

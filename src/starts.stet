@@ -29,7 +29,12 @@ pub fn by_shift(judged: [Judged]) -> List<Starts> {
 
   prove every one in in_order { rows.any(row => is_same(row.shift_name, one.shift.name)) }
   prove every row in rows { row.counts(in_order) }
-  prove every row in rows { row.is_spelled_as_latest(in_order) }
+  prove every row in rows {
+    row.is_named_for_latest(in_order.filter(one => is_same(one.shift.name, row.shift_name)))
+  }
+
+  prove every row in rows { row.is_spelled_as_latest(in_order) } by { latest_of_own(row, in_order) }
+
   prove every row in rows { row.counts(judged) and row.is_spelled_as_latest(judged) } by {
     order_is_ignored(row, in_order, judged)
     latest_ignores_order(row, in_order, judged)
@@ -66,10 +71,7 @@ fn Starts.slips_more_than(self, other: Starts) -> Bool {
 
 fn row_of(shifts: List<Judged>) -> Starts {
   claim result.sums_up(shifts)
-  claim any latest in shifts {
-    latest.shift.name == result.shift_name
-      and every one in shifts { one.shift.number <= latest.shift.number }
-  }
+  claim result.is_named_for_latest(shifts)
 
   latest = shifts.max_by(one => one.shift.number) else panic("a name has at least one shift")
   proof cells_add_up(shifts)
@@ -119,6 +121,13 @@ spec fn Starts.is_spelled_as_latest(self, judged: [Judged]) -> Bool {
     latest.shift.name == @shift_name and every one in judged {
       if is_same(one.shift.name, @shift_name) { one.shift.number <= latest.shift.number }
     }
+  }
+}
+
+spec fn Starts.is_named_for_latest(self, own: [Judged]) -> Bool {
+  any latest in own {
+    latest.shift.name == @shift_name
+      and every one in own { one.shift.number <= latest.shift.number }
   }
 }
 

@@ -35,6 +35,16 @@ fn State.has_reports_by(self, cashier_id: Str) -> Bool {
   @reports.count_by(it => it.cashier, cashier_id) > 0
 }
 
+// The shifts that someone has worked, from `first` on.
+fn State.shifts_worked(self, cashier_id: Str, first: Int) -> List<Int> {
+  claim result.strictly_sorted((a, b) => a < b)
+  claim every shift: Int {
+    result.has(shift) == (shift >= first and @reports.row(shift)?.cashier_id == cashier_id)
+  }
+
+  @reports.all_with_key(it => it.cashier, cashier_id).from(first).keys()
+}
+
 // Such a shift has had its turn, whatever the clock says now.
 fn State.is_on_record_from(self, shift: Int) -> Bool {
   @has_reports_from(shift) or @explanations.all().from(shift).limit(1).count() > 0

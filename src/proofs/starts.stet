@@ -8,6 +8,11 @@ proof fn order_is_ignored(row: Starts, a: [Judged], b: [Judged]) {
   permutation_filter(a, b, one => is_same(one.shift.name, row.shift_name))
 }
 
+proof fn latest_of_own(row: Starts, judged: [Judged]) {
+  require row.is_named_for_latest(judged.filter(one => is_same(one.shift.name, row.shift_name)))
+  claim row.is_spelled_as_latest(judged)
+}
+
 proof fn latest_ignores_order(row: Starts, a: [Judged], b: [Judged]) {
   require is_permutation(a, b) and row.is_spelled_as_latest(a)
   claim row.is_spelled_as_latest(b)
