@@ -70,25 +70,36 @@ type Fault = late | missed
 fn lapses(manager: Staff, db: State, span: Span, fault: Fault) -> List<Lapse> {
   claim are_lapses(result, db, span, fault)
 
-  shifts_with(manager, db, span, fault).map(shift => Lapse {
-    shift,
-    cashier_id: id_at_fault(manager, db, span, fault, shift) else panic("nobody is at fault"),
-  })
-}
+  var found = List<Lapse>()
+  shifts = shifts_to_check(manager, db, span, fault)
+  for done, shift in shifts {
+    invariant found.strictly_sorted((a, b) => a.shift < b.shift)
+    invariant every one in found {
+      shifts[..done].has(one.shift) and at_fault(db, span, fault, one.shift) == one.cashier_id
+    }
 
-fn shifts_with(manager: Staff, db: State, span: Span, fault: Fault) -> List<Int> {
-  claim result.strictly_sorted((a, b) => a < b)
-  claim every shift: Int {
-    result.has(shift) == (shift >= span.first and at_fault(db, span, fault, shift) is not none)
+    invariant every checked in shifts[..done] {
+      at_fault(db, span, fault, checked) is none or found.any(one => one.shift == checked)
+    }
+
+    cashier_id = id_at_fault(manager, db, span, fault, shift) else continue
+    found.push(Lapse { shift, cashier_id })
   }
 
-  // Only a shift that has a report can be late, and only one that has a place can be missed.
-  numbers = match fault {
+  found
+}
+
+// Only a shift that has a report can be late, and only one that has a place can be missed.
+fn shifts_to_check(manager: Staff, db: State, span: Span, fault: Fault) -> List<Int> {
+  claim result.strictly_sorted((a, b) => a < b) and every shift in result { shift >= span.first }
+  claim every shift: Int {
+    if shift >= span.first and at_fault(db, span, fault, shift) is not none { result.has(shift) }
+  }
+
+  match fault {
     :late => db.all_reports(manager).all().from(span.first).keys()
     :missed => db.all_places(manager).all().from(span.first).keys()
   }
-
-  numbers.filter(shift => id_at_fault(manager, db, span, fault, shift) is not none)
 }
 
 fn id_at_fault(manager: Staff, db: State, span: Span, fault: Fault, shift: Int) -> Text? {

@@ -22,7 +22,7 @@ pub data Standing {
 pub Standing is fields.Fields
 
 // Something that counts toward a cashier's standing.
-data Event { cashier_id: Text, kind: EventKind }
+data Event { cashier_id: Str, kind: EventKind }
 type EventKind = judged(Handover) | late | missed
 
 // Those who have a judged shift come first, and then those who have a late report.
