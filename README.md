@@ -1,113 +1,119 @@
 # How You Left the Store
 
-A convenience store's cashiers rate the shelves, coffee station, trash and register as fine or poor as they take over. Each report is compared with the next, to see what each shift **fixed**, **kept up**, **inherited** or **let slip**.
+This web app shows a convenience store who leaves it in good order, and on which shift each problem began. As cashiers take over, they rate the shelves, coffee station, trash and register as fine or poor. The app compares each report with the next one, and gives the shift a verdict for each area:
 
-- **A cashier** checks in with five taps, sees their own record and coming shifts, and can explain any shift that they worked or missed.
-- **A manager** sees how the store stands, who tends to repair things, when problems start, and the shift where each one began. They also plan the roster, so that a missing report has a name, and read and answer the explanations.
-- **Any record downloads as a CSV file,** for a pay review or a disputed write-up. A cashier's own copy leaves out what their screens do, such as other people's names.
+| Found | Left | Verdict |
+|-|-|-|
+| Poor | Fine | Fixed |
+| Fine | Fine | Kept up |
+| Poor | Poor | Inherited |
+| Fine | Poor | Let slip |
 
-NOTES.md has the rules.
+A shift gets no verdicts if either report is missing or *late*. A report is late if it's filed, or a rating is changed, more than an hour into its shift.
+
+Cashiers see their own record and coming shifts, and can explain any shift that they worked or missed. Managers see who tends to repair things and when problems start. They also plan the roster, so that a missing report has a name, and answer the explanations. Any record can be downloaded as a spreadsheet. NOTES.md has the exact rules.
+
+## From starting it to the first verdict
+Run this in the project's folder, and open http://127.0.0.1:8081.
+
+    ADMIN_EMAIL=you@example.com ADMIN_PASSWORD=try-the-store-today stet run --watch
+
+A verdict takes two shifts' reports, so this trial takes about 45 minutes, most of it waiting. Its times suppose that it's now 9:40 AM. Move them all by the same amount to suit your clock.
+
+1. Sign in with that email address and password. You're the store's manager.
+2. Press **Set the hours**, and then **Remove the last**, which leaves two shifts. Have the first start at 9:00 AM and the second at 11:00 AM, check the time zone, and press **Save hours**.
+3. Choose **People** in the menu under your name, and press **Invite someone**. Invite Ann, at ann@example.com. No mail is sent in this trial, and her link is printed in the terminal instead, between quotes.
+4. Open that link in a private window, choose a password for Ann, and sign in as her. Before 10:00 AM, rate the trash poor and the rest fine, and press **File as Ann**.
+5. The second shift's report opens at 10:30 AM. Some time in the next hour and a half, go back to the manager's window and press **Check in**. Rate the coffee station poor and the rest fine, and press **File as Manager**.
+6. In Ann's window, press **My record**. She has **fixed** the trash, **let slip** the coffee station, and **kept up** the other two.
+
+The trial is saved in the folder data/, so delete that to start again. A real store would also put its cashiers on shifts in **Roster**, and needs the settings under "Putting it online".
 
 ## Its limits
-- **The app can't tell who was really at the counter,** or whether a rating is honest. It knows only whose account filed a report, and when. A cashier who stays on rates their own work, which is marked as a double.
-- **A late report spares its own cashier a verdict.** It judges nobody, so someone who expects a bad one can file or change a rating late, which also costs the shift before its verdicts. The overview shows how many late reports each cashier has.
-- **A report is only missed if someone was on its shift.** An empty place names nobody, and can't be filled in afterwards. Someone who is covered has missed nothing, however often that happens.
-- **A download is made in memory.** Ten years of four shifts a day in one record, all explained and answered at length, made 57 MB in a quarter of a second. One of 134 MB was refused for its size, and a shorter period still worked.
-- **Two people's names can still look alike** if one borrows a letter from another alphabet, such as a Cyrillic "а" for a Latin "a". Only differences of capitals, blank space and characters that don't show are caught.
-- **Capitals go by Unicode's general rules,** which don't pair the Turkish "ı" with "I", or "i" with "İ". So a shift's or a person's name counts as another if one of those is changed.
-- **Removing a manager doesn't remove anyone who has already accepted their invitation,** so look through People when you do.
+**Reports**
+- The app can't tell who was at the counter, or whether a rating is honest. A cashier who stays on for the next shift rates their own work.
+- A shared tablet stays signed in as the last cashier, even for weeks. Whoever picks it up can read their explanations and change their ratings, so have everyone sign out.
+- Someone who expects a bad verdict can avoid it by filing or changing a rating late. That costs the shift before its verdicts too. The overview shows each cashier's late reports.
+- A report can't be withdrawn. Someone who comes over half an hour early may file the previous shift's, if it has none. And once a cashier is half an hour late, the one before can file in their place.
+- A store can't be marked as closed. After a day with no reports, the last shift before it is unjudged, and what's found poor next is untraced.
+- If a report is filed while the server's clock is days ahead, nobody can file again until that day comes.
 
-## Starting it
+**The roster**
+- A report only counts as missed if someone was on its shift, which can't be changed once it starts. So a person who is put on at the last minute, or disabled just after it starts, misses it. Someone who is covered has missed nothing, however often that happens.
+- New hours can move someone's shift by most of a day with no warning, as when Night goes from 10:00 PM to 12:00 AM. Check the roster afterwards.
 
-    ADMIN_EMAIL=you@example.com ADMIN_PASSWORD=… stet run --watch
+**Replies**
+- A manager can't correct a reply. If the explanation changes and is answered again, the first reply is gone.
+- A manager who works a shift can answer their own explanation, and other managers then see it as read.
 
-Open http://127.0.0.1:8081, sign in with those, set the store's hours, and invite your cashiers from People, in the menu under your name. Once they've accepted, put them on shifts in Roster. `stet run` prints each invitation's link in place of mailing it. The server also starts with no settings, but nobody can sign in until it has a manager.
+**Accounts**
+- An email address can't be changed, and an invitation that has expired still shows as "Invited".
+- Removing a manager doesn't remove anyone who has accepted their invitation, such as a spare account of their own. Nor does it end an invitation that was sent before the app recorded senders. So look through People when you remove one.
+- Two names can look alike if one borrows a letter from another alphabet. The Turkish "ı" and "İ" aren't matched with "I" and "i", in people's names or in shifts'.
+
+**Downloads**
+- A download doesn't show that a rating was changed, or who replied. In a dispute, look at the shift's screen too.
+- A spreadsheet may turn a note such as "March 3" into a date, and a typed list gets an apostrophe before each "- item". A formula behind a semicolon and a space, as in `a; =1+1`, gets none, so it could run in a spreadsheet that splits the cell there and trims the space.
+- The browser may save no file for someone whose name is very long, such as 85 Thai letters. A file of 134 MB was refused for its size, though ten years of long explanations made only 57 MB. A shorter period still works.
+
+## What's proved
+Stet's compiler has checked that these hold in every possible case, given the store's calendar.
+
+**Reports**
+- A report is saved as it was sent, in its cashier's name, and only for the shift whose report is open. One that's properly filled in is refused only if that shift or a later one has a report, the shift has been explained as missed, or the cashier has to wait.
+- Whoever filed the last report has to wait, and so does anyone who is covering for someone else. The wait ends half an hour into the shift, or sooner if that's needed to leave 15 minutes before the next report opens.
+- Only its cashier can correct a report, and only until a later one is filed. It's never removed, and what it first said stays on record.
+- Once a rating is changed, even back again, the report keeps the time of the latest such change. Changing only the note never makes a report late.
+
+**Verdicts and figures**
+- A shift is judged just when it and the next one have reports, and neither is late. Otherwise it's given a true reason. Its own screen, the log, a record, the inbox and the overview all get the same answer.
+- Nobody is said to have let slip what was already poor when they arrived.
+- A problem names only the cashier whose shift was judged to have let it slip, and the one whose shift was judged to have fixed it. The list of problems leaves out no poor rating in its period.
+- The tallies, repair rates and heat maps count each judged shift once, for its own cashier, shift name and weekday. The overview counts each late or missed report once, for its own cashier.
+
+**The roster**
+- Only a manager can change the hours, the roster or a name. New hours never move a shift that has a report.
+- From the store's first report on, nobody can change who is on a shift once it has started. If its report is missing, that person has missed it, and nobody else has.
+- Choosing someone changes only the day and shift that were chosen, and filling a week takes nobody off a shift.
+
+**Explanations**
+- Only a shift's cashier, or the person who missed it, can explain it, and that changes no verdict. Only a manager can reply.
+- The inbox leaves out no unread explanation.
+- Changing the words that a manager has answered marks the reply as being to an earlier version. Marking it as read keeps that mark, and a new reply ends it.
+
+**Privacy and downloads**
+- Nothing that a cashier is sent about the store, even a refusal, reveals more than this:
+  - the hours, and which shifts have reports
+  - their own name, shifts, reports and explanations, and the replies to those
+  - the report after each shift that they worked, but not who filed it
+  - as they check in, that someone is on that shift, or that it's been explained as missed
+- Only someone who can open a record can download it. Whatever was typed, no formula begins right where a spreadsheet might start a cell. No real spreadsheet was tried.
+
+The proofs stop at the server's answer, and say nothing of a request that crashes. They take on trust Stet's store, its time zones, and its word on who is signed in and who is a manager. The one about privacy leaves out passwords, live updates and how long an answer takes, and any call that's added later needs a proof of its own.
+
+## What's only tested
+These are tried on examples. Many are also compared with a plain model of the rules, over weeks of random events.
+- The calendar is only tested. That's each shift's day, name and start, when its report closes, when new hours begin, where a period begins, and changes of the clocks.
+- So is all that the screens draw, including their wording, warnings and badges.
+- So are signing in, keeping visitors out, and keeping cashiers off the managers' screens. That removing a manager ends their invitations is tested, and also checked on every save.
+- In the roster, tests cover who may be chosen and how far ahead, whom filling a week copies, and what disabling someone or changing the hours does to it.
+- They cover which spellings count as the same name, and that inviting and renaming both refuse a name that's taken.
+- They cover the counts of reports filed and missing, who is due, that the log shows every shift, the reason why a problem is untraced, and whom a shift's screen or the inbox names for a cover or a missed report.
+- They cover when a manager's reply is accepted, and that an explanation stays unread, and its reply marked, through further changes.
+- They cover writing a download's file, so that it has the same shifts and verdicts as the screen, and no text breaks a row.
+- They cover corrections and replies that an earlier release saved, people who act at once, lost connections, crashes, and a clock that's set back.
+
+## The code
+The server is in src/, the page is in site/src/, and share/ has what both use.
+- Start with state.stet, which lists the saved tables. Its parts read them (access.stet), edit them (changes.stet) and test every edit (rules.stet).
+- schedule.stet numbers the shifts, and judging.stet and tracing.stet draw the conclusions. history.stet, standings.stet and starts.stet work out the overview's figures. Most other files serve one screen each.
+- A claim is at the top of the function that it's about. privacy.stet, terms.stet and src/proofs/ are only for the prover.
+- The tests' shared helpers are in helpers.tests and samples.tests, and the plain model is in model.tests.
+
+These check a change. If it changes a saved type, run `stet accept` too.
 
     stet prove --thorough
     stet test --thorough --scripts    # needs Node 22.15 or later, and Chromium
-
-## What's proved
-Here, the *open* shift is the one whose report can be filed now, and a *place* is a shift's spot on the roster. A report is *late* if it's filed, or a rating is changed, more than an hour into its shift.
-
-All of these rules rely on the store's calendar, which is only tested: each shift's day, name and start, when its report closes, and where a period such as "7 days" begins.
-
-**Saved data** (src/rules.stet). These hold for every way of changing it, including any that's added later. Each is also checked as a change is saved.
-- A report is filed in its cashier's name, for the open shift. Apart from a new store's first, no report opens more than half an hour before its shift.
-- Whoever filed a report can't file the very next one until that shift is half an hour old, or its report closes within 15 minutes. Until then, if someone is on the shift, only they can file it.
-- Only a manager can change a place on the roster. From the store's first report on, nobody can once its shift has started or has a report.
-- A report keeps the time of its filing or its latest change of rating, which is what makes it late. A change to the note alone doesn't move that time, and nothing moves it back.
-- Once a rating is changed, even back again, the report keeps that fact and the time of the latest such change. A change to the note alone doesn't add, move or remove them.
-- Only its cashier can correct a report, and nobody can once a later one is filed. It's never removed, and what it first said stays.
-- Only a shift's cashier can explain it. If its report is missing, only the person who was on it can. Only a manager can reply, set the hours or change a name.
-- Someone who has reports or places has a name, and keeps it. That every account has a name is only tested, and checked whenever a report is filed or a place is moved.
-- An invitation can't be recorded in another manager's name. That its sender is recorded at all is only tested. That it ends when they stop being a manager isn't proved, but is checked on every save.
-- The saved time zone loads, and a day has two to four shifts, which start at least two hours apart by the clock (share/timetable.stet). That their names differ, and that good hours are accepted, is only tested.
-- New hours take over after the latest report, so a shift that has one keeps its day, name and start. On which day they take over is only tested.
-
-The server won't start on older rows in which a report or a place has no name or a time zone doesn't load. The other rules are only about changes.
-
-**What's accepted** (src/check_in.stet, src/explanations.stet, src/changes.stet)
-- A report for the open shift is accepted and saved as it was sent, with three exceptions: that shift or a later one has a report, it's been explained as missed, or the cashier has to wait, as above.
-- The check-in screen is told to wait just when the cashier has to, and no later shift has a report. It's given a time at which their wait is over, and which is at least 15 minutes before the next report opens. That a report stays open until then, and what a refusal says of the wait, are only tested.
-- A cashier's correction is accepted and saved until the report locks, unless it comes from a screen that's out of date.
-- A cashier's explanation of a shift that they worked or missed is accepted and saved, unless it's blank or from such a screen, and it changes no report or place. They and every manager can then read it, and any reply.
-- The inbox leaves out no unread explanation, and changing one that a manager has read makes it unread again. That it stays so through further changes is only tested.
-- Changing the words that a manager has answered marks the reply as being to an earlier version. Marking it as read keeps the mark, and a new reply ends it. A shift's screen, the inbox, a record and a download's rows are all given that same mark. That it lasts through further changes, how it's worded, and which replies from an older release get it, are only tested.
-- A manager's reply is saved as they typed it, on the shift that they were shown. When it's accepted or refused is only tested.
-- A name is refused just when it's someone else's and not already theirs. That inviting and renaming both make that check, and which spellings count as the same, is only tested.
-
-**The roster** (src/roster.stet, src/changes.stet, src/shift_log.stet)
-- Choosing someone changes one place and nothing else, and that place has the day and shift name that the screen sent. That a good choice is accepted, and the five-week limit, are only tested.
-- Nobody is chosen for a shift, or copied to one, without a check that they can work. That the check turns away disabled and invited people is only tested.
-- Filling a week changes only empty places that can still be changed, and says how many. Whom it copies, and that it leaves none out, is only tested.
-- Taking someone off the roster empties just those of their places that can still be changed. That disabling them does so is only tested.
-- Moving places to new hours puts nobody on another day or shift name. That a change of hours moves them all, and how many it says were dropped, is only tested.
-- A report is missed just when it's missing, an earlier one was filed, and someone was on its shift, and it's missed by that person. The log names them just then, and names the person covered just when someone else filed.
-- Someone's coming shifts are their own places that have no report, from the open shift on.
-
-**Verdicts and problems** (share/verdicts.stet, src/judging.stet, src/tracing.stet)
-- An area that was poor on arrival is never "let slip", and each of the four verdicts goes with its own pair of ratings.
-- A shift is judged just when it and the very next shift have reports, and neither is late. Its verdicts come from those two, whatever the roster says. NOTES.md says when a report from an older release counts as late.
-- An unjudged shift is given a true reason. If it has two, that's the one about its own report. A report isn't called missing while it can still be filed.
-- A shift's own screen, the log, a record, the inbox and the overview all get the same verdicts or reason for it.
-- A report whose ratings differ from its first, or that a correction made late, is always shown as having had a rating changed, with the time that it holds for that. The wording, and which time is read from an older release's report, are only tested.
-- A shift that has a report opens for its cashier and every manager, whatever the server's clock says. A cashier who opens a shift that has none is sent no report.
-- A problem is traced through an unbroken run of poor ratings, to a shift that was judged to have let it slip, and that shift's cashier is the one who's named. It's untraced just when the shift before that run is unjudged. The reason that's shown for that is only tested.
-- It's "fixed" just when the report after it found the area fine, "lost track" just when that report is missing, and otherwise "still poor". Someone is named for the repair just when their shift was judged to have made it.
-- The list of problems leaves out no poor rating in its period, and has no problem twice. A manager who opens a shift gets a problem for each area that it found poor.
-
-**Figures** (share/tally.stet, src/overview.stet, src/starts.stet, src/records.stet)
-- The store's tally counts each area of each judged shift in the period once, under its own verdict.
-- A cashier's tally and repair rate count their own judged shifts and no others. Their record has each shift that they worked or missed in the period, once.
-- The overview counts each late report in the period once, in all and for its own cashier, even one with no judged shift. It counts each missed report once too, for the person who missed it.
-- Each slip is in the heat maps' cells for its own shift's name, weekday and area, and both maps add up to what was let slip. A shift is named as the worst just when there are others to compare, and it has more slips per judged shift than each of them. Names that the roster takes for the same have one row, which is spelled as on the latest of its judged shifts. That those are the names which differ only in capitals or in spaces at their ends is only tested.
-
-**Downloads** (src/download.stet)
-- Whoever can open a record can download it, and nobody else. A download is a query, so it can't change anything.
-- The facts for its rows are gathered correctly. Each of a record's shifts gets one row, oldest first, with the record's verdicts or reason. A row has its own shift's ratings, note, explanation and reply, and the very next report's ratings, as they are now. It names the person covered and the next cashier, where the reader may know them.
-- Writing those rows into the file is only tested: that it has all of the chosen period's, what each cell says, that no text breaks a row, and the file's name. So it's tested, and not proved, that the file has the same shifts and verdicts as the screen.
-- Whatever was typed, no formula begins where a spreadsheet might start a cell. That goes by what Stet's csv library knows of spreadsheets, and no real one was tried. It doesn't cover a formula behind a space or a NUL. At the start of a text, such a formula gets an apostrophe, which is only tested. Further in, as in `a; =1+1`, it gets none.
-
-**Privacy** (src/privacy.stet, src/access.stet)
-- Nothing that a cashier is sent, even a refusal, reveals any saved data but the following, and nothing that they save brings more into view:
-  - the hours, and which shifts have reports
-  - their own name, places, reports and explanations, and the replies to those
-  - the report after each shift that they worked, but not who filed it
-- Checking in may tell them two more things: that someone is on the open shift, but not who, and that it's been explained as missed, which needs a clock that's been set back. No refusal reveals that someone else has explained any other shift.
-- That covers the eleven calls by which a cashier can reach the store's data, and a new one needs its own proof. It leaves out signing in and passwords, how long a reply takes, panics, live updates, and whatever a manager chooses to tell them.
-- Explanations and replies can be read only through one function, which checks who is asking.
-
-The proofs say nothing of a call that panics or runs out of memory, and they stop at the server's answer, before it's sent and drawn. They take on trust Stet's store, its time zones, and its word on who is calling and who is a manager.
-
-## What's only tested
-- Days, years, periods, time zones and clock changes, the counts of reports filed and missing, who the overview says is due, whom a shift's own screen and the inbox name for a missed report or a cover, and that the log shows every shift. src/model.tests plays random weeks, and compares the screens' data with a plain model of the rules.
-- All that the page draws, including the overview's latest report, the warnings about being late, and the marks for late, corrected, double and covered reports.
-- That visitors are kept out, and cashiers kept from the managers' exports. src/access.tests fails if a cashier can use an export that it doesn't list. It tries every route as a stranger and as another cashier, and compares the replies with and without a secret.
-- That removing a manager withdraws their invitations, and no others. src/invitations.tests plays random changes of staff against a plain model.
-- Accounts, people who file, correct or plan at once, lost replies, crashes and a clock that's set back.
-
-## The code
-src/ is the server. Start with state.stet, which has the data, and its parts: rules.stet, access.stet, changes.stet and terms.stet. schedule.stet numbers the shifts, judging.stet and tracing.stet draw the conclusions, and most other files serve one screen each. privacy.stet and src/proofs/ are only for the prover. site/src/ is the page, and share/ has what both use. After changing a saved type, run `stet accept`.
 
 The page uses Stet's look, data_table, dialog, menus, combobox, toasts, tooltips, avatar and icons. The heat maps are plain `<table>`s and not data_table's, since they're charts with nothing to sort or filter. The roster is a card for each shift, like the log, and not a data_table, since it's a calendar with nothing to sort. Its people are picked with plain `<select>`s and not combobox or menus, since a store's staff is a short list and a phone has its own picker for one. The period is chosen with the look's segmented buttons and not tabs, since it filters one view. Times are written out and not left to relative_time, since they have to be the store's. The roster's past days are behind a plain button, since they belong to the same list as the rest. A download is a query whose text the page saves, and not a route with server/sheets, so that the privacy proofs cover it like any other export.
 
