@@ -91,9 +91,14 @@ fn lapses(manager: Staff, db: State, span: Span, fault: Fault) -> List<Lapse> {
 
 // Only a shift that has a report can be late, and only one that has a place can be missed.
 fn shifts_to_check(manager: Staff, db: State, span: Span, fault: Fault) -> List<Int> {
-  claim result.strictly_sorted((a, b) => a < b) and every shift in result { shift >= span.first }
+  claim result.strictly_sorted((a, b) => a < b)
   claim every shift: Int {
-    if shift >= span.first and at_fault(db, span, fault, shift) is not none { result.has(shift) }
+    has_row = match fault {
+      :late => db.saved_reports().row(shift) is not none
+      :missed => db.saved_places().row(shift) is not none
+    }
+
+    result.has(shift) == (shift >= span.first and has_row)
   }
 
   match fault {

@@ -102,6 +102,8 @@ pub fn sheet_keeps_secrets(a: State, b: State, user: User, now: Now, shift: Int)
     prove identical(mine.outcome, twin.outcome)
     prove identical(mine.arrival, twin.arrival)
     prove identical(mine.next, twin.next)
+    prove identical(mine.missed_by_name, twin.missed_by_name)
+    prove mine.is_mine == twin.is_mine
   }
 
   proof_only(identical(one, other))
