@@ -18,7 +18,7 @@ Run this in the project's folder, and open http://127.0.0.1:8081.
 
     ADMIN_EMAIL=you@example.com ADMIN_PASSWORD=try-the-store-today stet run --watch
 
-A verdict takes two shifts' reports, so this trial takes about 45 minutes, most of it waiting. Its times suppose that it's now 9:40 AM. Move them all by the same amount to suit your clock.
+A verdict takes two shifts' reports, so this trial takes about 50 minutes, most of it waiting. Its times suppose that it's now 9:40 AM. Move them all by the same amount to suit your clock.
 
 1. Sign in with that email address and password. You're the store's manager.
 2. Press **Set the hours**, and then **Remove the last**, which leaves two shifts. Have the first start at 9:00 AM and the second at 11:00 AM, check the time zone, and press **Save hours**.
